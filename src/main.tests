@@ -1,0 +1,39 @@
+// These tests run the real server on a simulated network, disk and clock.
+import server/scenarios { TestClient, anonymous, as_user, kill, start }
+
+with scenarios
+
+fn with_server(scene: fn()) {
+  scenarios.run(
+    main,
+    settings: [
+      "SUPERVISOR_TOKENS=sofia:token-of-sofia-0123456789,marco:token-of-marco-0123456789",
+      "VIEWER_TOKENS=screen:token-of-screen-0123456789",
+    ],
+    scene,
+  )
+}
+
+fn client(name: Str) -> TestClient {
+  as_user(name).with_header("authorization", "Bearer token-of-{name}-0123456789")
+}
+
+const ana = `{"name":"ana","full_name":"Ana Solís"}`
+
+test "only a supervisor adds a person" {
+  with_server(() => {
+    expect anonymous().post("/people", ana).status() == 401
+    expect client("stranger").post("/people", ana).status() == 401
+    expect client("screen").post("/people", ana).status() == 403
+    expect client("sofia").post("/people", ana).status() == 201
+  })
+}
+
+test "a person outlasts a crash, and their name stays taken" {
+  with_server(() => {
+    expect client("sofia").post("/people", ana).status() == 201
+    kill()
+    start([])
+    expect client("marco").post("/people", ana).text_at("error") == "name_taken"
+  })
+}
