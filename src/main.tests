@@ -37,3 +37,23 @@ test "a person outlasts a crash, and their name stays taken" {
     expect client("marco").post("/people", ana).text_at("error") == "name_taken"
   })
 }
+
+test "people and carts are listed in pages, and can be removed" {
+  with_server(() => {
+    (sofia, screen) = (client("sofia"), client("screen"))
+    expect sofia.post("/people", ana).status() == 201
+    expect sofia.post("/carts", `{"name":"trays","load":"clean"}`).status() == 201
+    expect sofia.post("/carts", `{"name":"bin","load":"waste"}`).status() == 201
+    expect sofia.post("/carts", `{"name":"bin","load":"clean"}`).status() == 409
+    expect screen.get("/people").body == `{"people":[` + ana + "]}"
+
+    first = screen.get("/carts?limit=1")
+    expect first.json_at("carts") == `[{"name":"bin","load":"waste"}]`
+    expect screen.get("/carts?from={first.text_at("next")}").text_at("carts.0.name") == "trays"
+
+    for path in ["/people/ana", "/carts/bin"] {
+      expect sofia.delete(path).status() == 204
+      expect sofia.delete(path).status() == 404
+    }
+  })
+}
