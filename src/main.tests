@@ -1,5 +1,6 @@
 // These tests run the real server on a simulated network, disk and clock.
 import server/scenarios { TestClient, anonymous, as_user, kill, start }
+import ./samples { plant_json }
 
 with scenarios
 
@@ -55,5 +56,19 @@ test "people and carts are listed in pages, and can be removed" {
       expect sofia.delete(path).status() == 204
       expect sofia.delete(path).status() == 404
     }
+  })
+}
+
+test "a layout is saved only if its parts fit together" {
+  with_server(() => {
+    sofia = client("sofia")
+    expect sofia.put("/plant", plant_json).status() == 200
+
+    refused = sofia.put("/plant", plant_json.replace(`"to": "testing"`, `"to": "hall"`))
+    expect refused.status() == 400 and refused.text_at("field") == "doors[2]"
+
+    kill()
+    start([])
+    expect client("screen").get("/plant").text_at("doors.2.to") == "testing"
   })
 }

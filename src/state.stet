@@ -3,10 +3,12 @@ import server/saved_state { Tx }
 import server/store
 import ./cart { Load }
 import ./name { Label, Name }
+import ./plant { Plant }
 
 pub data Person { full_name: Label }
 
 pub type State {
+  pub plant: Plant = Plant {},
   pub people: store.Table<Name, Person> = store.Table(),  // by name
   pub carts: store.Table<Name, Load> = store.Table(),     // by name
 }
@@ -18,6 +20,6 @@ pub const database = saved_state.Database<State>.new()
 pub State is saved_state.Stored {
   fn rules(_before: State, after: State, edit _tx: Tx) {
     // A new table won't compile until it's listed here.
-    State { people: _, carts: _ } = after
+    State { plant: _, people: _, carts: _ } = after
   }
 }
