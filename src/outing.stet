@@ -1,0 +1,23 @@
+// What a person's itinerary is made of.
+import ./cart { Cart }
+import ./minute { Span }
+import ./name { Name }
+import ./plant { Grade }
+
+pub type Activity =
+  | walk        // into or through a room
+  | wait        // in a room
+  | work(Name)  // on this task
+  | change      // in an airlock, into fresh garments
+  | pass        // through an airlock, with no change
+  | leave       // the minute outside that ends an outing
+
+// `place` is a room, an airlock or outside. `clothing` is the cleanest grade that the person is
+// dressed for when the step ends.
+pub data Step { place: Name, span: Span, activity: Activity, clothing: Grade }
+
+pub fn Step.is_in_airlock(self) -> Bool { @activity is :change | :pass }
+
+// One person's way from outside, in street clothes, to outside again. They push the same cart, if
+// they have one, all the way.
+pub data Outing { person: Name, cart: Cart?, steps: List<Step> } where not steps.is_empty()

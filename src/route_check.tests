@@ -1,0 +1,79 @@
+import ./minute { Span }
+import ./outing { Activity }
+import ./samples { sample_plant }
+
+// Each stop is a place, its minutes, the activity and the clothing.
+fn one_after_another(stops: [(Str, Int, Activity, Grade)]) -> List<Step> {
+  var steps = List<Step>(), clock = 0
+  for (place, minutes, activity, clothing) in stops {
+    steps.push(Step {
+      place,
+      span: Span { start: clock, end: clock + minutes },
+      activity,
+      clothing,
+    })
+
+    clock += minutes
+  }
+
+  steps
+}
+
+fn to_assembly_and_back() -> List<Step> {
+  one_after_another([
+    ("lobby", 1, :walk, :unclassified),
+    ("gowning", 4, :change, :iso8),
+    ("hall", 1, :walk, :iso8),
+    ("inner", 6, :change, :iso7),
+    ("assembly", 1, :walk, :iso7),
+    ("assembly", 30, :work("fit"), :iso7),
+    ("inner", 1, :pass, :iso7),
+    ("hall", 1, :walk, :iso8),
+    ("gowning", 1, :pass, :iso8),
+    ("lobby", 1, :walk, :unclassified),
+    ("outside", 1, :leave, :unclassified),
+  ])
+}
+
+fn can_walk(plant: Plant, steps: [Step]) -> Bool {
+  is_walkable(plant, Set.of(plant.passages()), steps)
+}
+
+test "a route with both changes passes" {
+  expect is_gowned(sample_plant(), to_assembly_and_back())
+  expect can_walk(sample_plant(), to_assembly_and_back())
+}
+
+test "a change can't be skipped, cut short or made into the wrong garments" {
+  var steps = to_assembly_and_back()
+  match each(0..3) {
+    0 => steps[3] = Step { ..steps[3], activity: :pass, clothing: :iso8 }
+    1 => steps[3].span.end -= 1
+    else => steps[3].clothing = :iso8
+  }
+
+  expect not is_gowned(sample_plant(), steps)
+}
+
+test "a minute in a dirtier room spoils the clothing" {
+  back_in = one_after_another([("inner", 6, :pass, :iso8), ("assembly", 1, :walk, :iso7)])
+  expect not is_gowned(sample_plant(), to_assembly_and_back()[..8] + back_in)
+}
+
+test "an outing has no gaps, and ends outside" {
+  var steps = to_assembly_and_back()
+  _ = steps.remove(each(0..11))
+  expect not can_walk(sample_plant(), steps)
+}
+
+test "a route can't go against a one-way airlock, through a wall or faster than a walk" {
+  var plant = sample_plant()
+  match each(0..4) {
+    0 => plant.airlocks["inner"].one_way = true
+    1 => _ = plant.doors.remove(0)
+    2 => plant.airlocks["inner"].pass_minutes = 2
+    else => plant.rooms["hall"].walk_minutes = 2
+  }
+
+  expect not can_walk(plant, to_assembly_and_back())
+}
