@@ -21,3 +21,19 @@ pub fn Step.is_in_airlock(self) -> Bool { @activity is :change | :pass }
 // One person's way from outside, in street clothes, to outside again. They push the same cart, if
 // they have one, all the way.
 pub data Outing { person: Name, cart: Cart?, steps: List<Step> } where not steps.is_empty()
+
+// One use of an airlock. Those who share a turn go in together, and come out together into
+// `toward`.
+pub data Turn { airlock: Name, span: Span, toward: Name }
+
+pub fn Outing.turns(self) -> List<Turn> {
+  var turns = List<Turn>()
+  for next in 1..@steps.size {
+    step = @steps[next - 1]
+    if step.is_in_airlock() {
+      turns.push(Turn { airlock: step.place, span: step.span, toward: @steps[next].place })
+    }
+  }
+
+  turns
+}

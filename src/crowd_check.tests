@@ -1,0 +1,70 @@
+import ./cart { Cart }
+import ./name { Name }
+import ./plant { outside }
+import ./samples { sample_plant }
+
+const hour = Span { start: 0, end: 60 }
+const bin = Cart { name: "bin", load: :waste }
+const trays = Cart { name: "trays", load: :clean }
+
+// Four minutes in a place, and then one in `next`.
+fn visit(
+  person: Name,
+  place: Name,
+  start: Minute,
+  cart: Cart? = none,
+  next: Name = outside,
+) -> Outing {
+  there = Step {
+    place,
+    span: Span { start, end: start + 4 },
+    activity: if place is "gowning" | "inner" { :pass } else { :walk },
+    clothing: :iso8,
+  }
+
+  onward = Step {
+    ..there,
+    place: next,
+    span: Span { start: start + 4, end: start + 5 },
+    activity: :walk,
+  }
+
+  Outing { person, cart, steps: [there, onward] }
+}
+
+test "one minute over a limit is too many, but someone may enter as another leaves" {
+  place: Name = each("testing", "inner")
+  ana = visit("ana", place, 0)
+  expect not is_within_limits(sample_plant(), [ana, visit("beto", place, 3)], hour)
+  expect is_within_limits(sample_plant(), [ana, visit("beto", place, 4)], hour)
+}
+
+test "an airlock takes only so many carts" {
+  var plant = sample_plant()
+  plant.airlocks["gowning"].cart_capacity = 1
+  ana = visit("ana", "gowning", 0, trays)
+  expect is_within_limits(plant, [ana, visit("beto", "gowning", 0)], hour)
+  expect not is_within_limits(plant, [ana, visit("beto", "gowning", 0, bin)], hour)
+}
+
+test "waste and clean materials may share a room, but not an airlock" {
+  (plant, waste) = (sample_plant(), visit("ana", "gowning", 0, bin, "hall"))
+  expect not keeps_loads_apart(plant, [waste, visit("beto", "gowning", 3, trays)], hour)
+  expect keeps_loads_apart(plant, [waste, visit("beto", "gowning", 4, trays)], hour)
+  expect keeps_loads_apart(plant, [waste, visit("beto", "hall", 4, trays)], hour)
+  expect keeps_loads_apart(plant, [waste, visit("beto", "gowning", 0)], hour)
+}
+
+test "a person or a cart is in one place at a time" {
+  ana = visit("ana", "hall", 0, bin)
+  expect not has_no_double_booking([ana, visit("ana", "packing", 4)], hour)
+  expect not has_no_double_booking([ana, visit("beto", "packing", 4, bin)], hour)
+  expect has_no_double_booking([ana, visit("ana", "packing", 5, bin)], hour)
+}
+
+test "a turn is shared only by those who start together and go the same way" {
+  ana = visit("ana", "gowning", 0, next: "hall")
+  expect takes_turns([ana, visit("beto", "gowning", each(0, 4), next: "hall")], hour)
+  expect not takes_turns([ana, visit("beto", "gowning", 1, next: "hall")], hour)
+  expect not takes_turns([ana, visit("beto", "gowning", 0, next: "lobby")], hour)
+}
