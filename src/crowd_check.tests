@@ -1,11 +1,9 @@
 import ./cart { Cart }
 import ./name { Name }
 import ./plant { outside }
-import ./samples { sample_plant }
+import ./samples { bin, sample_plant, trays }
 
 const hour = Span { start: 0, end: 60 }
-const bin = Cart { name: "bin", load: :waste }
-const trays = Cart { name: "trays", load: :clean }
 
 // Four minutes in a place, and then one in `next`.
 fn visit(

@@ -22,6 +22,13 @@ pub fn Step.is_in_airlock(self) -> Bool { @activity is :change | :pass }
 // they have one, all the way.
 pub data Outing { person: Name, cart: Cart?, steps: List<Step> } where not steps.is_empty()
 
+pub fn Outing.span(self) -> Span {
+  Span { start: @steps[0].span.start, end: @steps[@steps.size - 1].span.end }
+}
+
+// One person in a task's team, and the cart that they bring.
+pub data Member { person: Name, cart: Cart? = none }
+
 // One use of an airlock. Those who share a turn go in together, and come out together into
 // `toward`.
 pub data Turn { airlock: Name, span: Span, toward: Name }

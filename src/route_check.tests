@@ -1,39 +1,4 @@
-import ./minute { Span }
-import ./outing { Activity }
-import ./samples { sample_plant }
-
-// Each stop is a place, its minutes, the activity and the clothing.
-fn one_after_another(stops: [(Str, Int, Activity, Grade)]) -> List<Step> {
-  var steps = List<Step>(), clock = 0
-  for (place, minutes, activity, clothing) in stops {
-    steps.push(Step {
-      place,
-      span: Span { start: clock, end: clock + minutes },
-      activity,
-      clothing,
-    })
-
-    clock += minutes
-  }
-
-  steps
-}
-
-fn to_assembly_and_back() -> List<Step> {
-  one_after_another([
-    ("lobby", 1, :walk, :unclassified),
-    ("gowning", 4, :change, :iso8),
-    ("hall", 1, :walk, :iso8),
-    ("inner", 6, :change, :iso7),
-    ("assembly", 1, :walk, :iso7),
-    ("assembly", 30, :work("fit"), :iso7),
-    ("inner", 1, :pass, :iso7),
-    ("hall", 1, :walk, :iso8),
-    ("gowning", 1, :pass, :iso8),
-    ("lobby", 1, :walk, :unclassified),
-    ("outside", 1, :leave, :unclassified),
-  ])
-}
+import ./samples { one_after_another, sample_plant, to_assembly_and_back }
 
 fn can_walk(plant: Plant, steps: [Step]) -> Bool {
   is_walkable(plant, Set.of(plant.passages()), steps)

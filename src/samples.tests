@@ -1,6 +1,9 @@
 // What several test files share.
 import json
-import ./plant { Plant }
+import ./cart { Cart }
+import ./minute { Span }
+import ./outing { Activity, Step }
+import ./plant { Grade, Plant }
 
 //   outside - lobby =gowning= hall - packing
 //                              |
@@ -30,3 +33,39 @@ pub const plant_json = """
   """
 
 pub fn sample_plant() -> Plant { json.decode<Plant>(plant_json) }
+
+pub const bin = Cart { name: "bin", load: :waste }
+pub const trays = Cart { name: "trays", load: :clean }
+
+// Each stop is a place, its minutes, the activity and the clothing.
+pub fn one_after_another(stops: [(Str, Int, Activity, Grade)]) -> List<Step> {
+  var steps = List<Step>(), clock = 0
+  for (place, minutes, activity, clothing) in stops {
+    steps.push(Step {
+      place,
+      span: Span { start: clock, end: clock + minutes },
+      activity,
+      clothing,
+    })
+
+    clock += minutes
+  }
+
+  steps
+}
+
+pub fn to_assembly_and_back() -> List<Step> {
+  one_after_another([
+    ("lobby", 1, :walk, :unclassified),
+    ("gowning", 4, :change, :iso8),
+    ("hall", 1, :walk, :iso8),
+    ("inner", 6, :change, :iso7),
+    ("assembly", 1, :walk, :iso7),
+    ("assembly", 30, :work("fit"), :iso7),
+    ("inner", 1, :pass, :iso7),
+    ("hall", 1, :walk, :iso8),
+    ("gowning", 1, :pass, :iso8),
+    ("lobby", 1, :walk, :unclassified),
+    ("outside", 1, :leave, :unclassified),
+  ])
+}

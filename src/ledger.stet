@@ -1,0 +1,107 @@
+// What's already reserved at each minute of a window: places in rooms, turns in airlocks, and
+// people and carts.
+import ./cart { Load }
+import ./floor { Floor, Link, outside_id }
+import ./minute { Minute, Span }
+import ./outing { Member, Outing }
+
+// A turn that someone has taken. It's recorded at each of its minutes.
+data TakenTurn { span: Span, toward: Size, people: Int, carts: Int, load: Load? }
+
+// Each row has an item for each minute of the window.
+pub type Ledger {
+  pub readonly floor: Floor,
+  pub readonly window: Span,
+  free_places: List<List<i32>>,   // by room
+  turns: List<List<TakenTurn?>>,  // by airlock
+  busy_people: Map<Text, List<Bool>> = Map(),
+  busy_carts: Map<Text, List<Bool>> = Map(),
+}
+
+pub fn Ledger.new(take floor: Floor, window: Span) -> Ledger {
+  size = window.minutes()
+  free_places = floor.rooms.map(room => List.filled(size, i32(room.capacity else 0)))
+  turns = floor.airlocks.map(_ => List<TakenTurn?>.filled(size, none))
+  Ledger { floor, window, free_places, turns }
+}
+
+// This doesn't test that the outing fits. Whatever is outside the window is left out.
+pub fn Ledger.reserve(edit self, outing: Outing) { @record(outing, 1) }
+
+// Undoes `reserve`.
+pub fn Ledger.release(edit self, outing: Outing) { @record(outing, -1) }
+
+fn Ledger.record(edit self, outing: Outing, people: i32) {
+  for step in outing.steps {
+    if step.is_in_airlock() or not step.span.overlaps(@window) { continue }
+    room = @floor.id(step.place)
+    if room == outside_id { continue }
+    (first, end) = @positions(step.span)
+    for i in first..end { @free_places[room][i] -= people }
+  }
+
+  for turn in outing.turns() {
+    if not turn.span.overlaps(@window) { continue }
+    (airlock, toward) = (@floor.id(turn.airlock), @floor.id(turn.toward))
+    (first, end) = @positions(turn.span)
+    var taken = @turns[airlock][first]
+      else TakenTurn { span: turn.span, toward, people: 0, carts: 0, load: none }
+    taken.people += people
+    if outing.cart is some(cart) {
+      taken.carts += people
+      taken.load = if taken.carts > 0 { cart.load } else { none }
+    }
+
+    for i in first..end {
+      @turns[airlock][i] = if taken.people > 0 { taken } else { none }
+    }
+  }
+
+  (first, end) = @positions(outing.span())
+  size = @window.minutes()
+  edit person = @busy_people.get_or_insert_by(outing.person, () => List.filled(size, false))
+  for i in first..end { person[i] = people > 0 }
+  if outing.cart is some(cart) {
+    edit row = @busy_carts.get_or_insert_by(cart.name, () => List.filled(size, false))
+    for i in first..end { row[i] = people > 0 }
+  }
+}
+
+// The range of a row's positions that the span covers.
+fn Ledger.positions(self, span: Span) -> (Int, Int) {
+  (max(span.start, @window.start) - @window.start, min(span.end, @window.end) - @window.start)
+}
+
+// Whether the person or their cart is already booked, for each minute of the window.
+pub fn Ledger.busy_minutes(self, member: Member) -> List<Bool> {
+  var is_busy = @busy_people.get(member.person) else List.filled(@window.minutes(), false)
+  if member.cart is some(cart) and @busy_carts.get(cart.name) is some(row) {
+    for i, is_taken in row { is_busy[i] = is_busy[i] or is_taken }
+  }
+
+  is_busy
+}
+
+pub fn Ledger.has_places(self, room: Size, minute: Minute, people: Int) -> Bool {
+  room == outside_id or @free_places[room][minute - @window.start] >= people
+}
+
+// Whether one more person, with this load, can go through the link from this minute on. That takes
+// an empty airlock, or a turn that they can share.
+pub fn Ledger.can_cross(self, link: Link, start: Minute, load: Load?) -> Bool {
+  id = link.airlock else return true
+  (_, airlock) = @floor.airlocks[id]
+  first = start - @window.start
+  taken = @turns[id][first]
+    else return @turns[id][first..first + link.turn_minutes].all(turn => turn is none)
+      and (load is none or link.takes_carts)
+
+  is_same_turn = taken.span.start == start
+    and taken.span.minutes() == link.turn_minutes
+    and taken.toward == link.to
+
+  fits_cart = load is none
+    or (taken.carts < airlock.cart_capacity and (taken.load is none or taken.load == load))
+
+  is_same_turn and taken.people < airlock.capacity and fits_cart
+}

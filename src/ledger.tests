@@ -1,0 +1,52 @@
+import ./cart { Cart }
+import ./name { Name }
+import ./samples { bin, sample_plant, to_assembly_and_back, trays }
+
+// This changes in "gowning" from minute 1 to 5, and is in "assembly" from 12 to 43.
+fn outing_of(person: Name, cart: Cart? = none) -> Outing {
+  Outing { person, cart, steps: to_assembly_and_back() }
+}
+
+fn ledger_with(outings: [Outing]) -> Ledger {
+  var ledger = Ledger(Floor(sample_plant()), Span { start: 0, end: 40 })
+  for outing in outings { ledger.reserve(outing) }
+  ledger
+}
+
+fn Ledger.link(self, from: Str, to: Str) -> Link {
+  @floor.links.first_where(link => link.from == @floor.id(from) and link.to == @floor.id(to))
+    else panic("the sample has that link")
+}
+
+test "a turn can be joined only at its start, in its direction, and while it has room" {
+  ledger = ledger_with([outing_of("ana")])
+  (inward, outward) = (ledger.link("lobby", "hall"), ledger.link("hall", "lobby"))
+  expect ledger.can_cross(inward, each(1, 5), none)
+  expect not ledger.can_cross(inward, each(0, 2, 4), none)
+  expect not ledger.can_cross(outward, 1, none)
+  expect not ledger_with([outing_of("ana"), outing_of("beto")]).can_cross(inward, 1, none)
+}
+
+test "a cart joins a turn that has no cart of the other kind" {
+  ledger = ledger_with([outing_of("ana", bin)])
+  inward = ledger.link("lobby", "hall")
+  expect ledger.can_cross(inward, 1, :waste) and ledger.can_cross(inward, 1, none)
+  expect not ledger.can_cross(inward, 1, :clean)
+}
+
+test "an outing takes a place in each room, its person and its cart" {
+  ledger = ledger_with([outing_of("ana", bin)])
+  assembly = ledger.floor.id("assembly")
+  expect ledger.has_places(assembly, 11, 4) and not ledger.has_places(assembly, 12, 4)
+  expect ledger.busy_minutes(Member { person: "ana" })[39]
+  expect ledger.busy_minutes(Member { person: "beto", cart: bin })[0]
+  expect not ledger.busy_minutes(Member { person: "beto", cart: trays }).has(true)
+}
+
+test "releasing an outing undoes reserving it" {
+  var ledger = ledger_with([outing_of("ana"), outing_of("beto", bin)])
+  ledger.release(outing_of("beto", bin))
+  without = ledger_with([outing_of("ana")])
+  expect ledger.free_places == without.free_places and ledger.turns == without.turns
+  expect not ledger.busy_minutes(Member { person: "beto", cart: bin }).has(true)
+}
