@@ -69,3 +69,8 @@ pub fn to_assembly_and_back() -> List<Step> {
     ("outside", 1, :leave, :unclassified),
   ])
 }
+
+// As in "lobby walk 0-1, gowning change 1-5".
+pub fn describe(steps: [Step]) -> Text {
+  steps.map(step => "{step.place} {step.activity} {step.span.start}-{step.span.end}").join(", ")
+}

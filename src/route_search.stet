@@ -1,0 +1,181 @@
+// Finds one person's route around what's already reserved. It sweeps forward a minute at a time,
+// and keeps the cheapest way to be in each room, free to move on, at each minute.
+import ./cart { Load }
+import ./floor { Link, outside_id }
+import ./ledger { Ledger }
+import ./minute { Minute, Span }
+import ./outing { Activity, Member, Step }
+
+// Waiting outside costs nothing, so people set out as late as they can. A minute inside costs about
+// 10, and least in the room that they're going to, where they aren't in their teammates' way.
+const cost_of_waiting_at_goal = 10
+const cost_of_waiting_on_the_way = 11
+const cost_of_moving = 12
+
+// How long it's worth waiting to save one change.
+const minutes_per_change = 30
+const cost_of_change = 10 * minutes_per_change
+
+// Where someone is, and when they're free to move on.
+pub data Position { room: Size, minute: Minute }
+
+// `steps` leaves out the time that's spent waiting outside.
+pub data Route { steps: List<Step>, arrival: Minute }
+
+// Returns the cheapest route that has the member in `goal` at `due`, or else as soon afterward as
+// any can. Returns none if there's none in the ledger's window.
+pub fn route_to(ledger: Ledger, member: Member, from: Position, goal: Size, due: Minute) -> Route? {
+  var search = Search(ledger, member, from, goal)
+  arrival = try search.first_arrival(due)
+  Route { steps: search.steps_to(arrival), arrival }
+}
+
+// Returns steps that lead outside. They may be a little slower than others, if that saves a change.
+pub fn route_out(ledger: Ledger, member: Member, from: Position) -> List<Step>? {
+  var search = Search(ledger, member, from, outside_id)
+  first = try search.first_arrival(from.minute)
+  last = try search.first_arrival(min(first + minutes_per_change, ledger.window.end))
+  search.steps_to(last)
+}
+
+// The cheapest way found to a room at a minute. `link` is the last one taken, or none after a wait.
+data Way { cost: i32, link: u16? }
+
+const unreached = Way { cost: i32.max_value(), link: none }
+
+type Search {
+  ledger: read Ledger,
+  load: Load?,
+  is_busy: List<Bool>,
+  from: Position,
+  goal: Size,
+  ways: List<Way>,  // for each minute since `from`, and each room
+  now: Minute,      // The ways up to this minute are final.
+}
+
+fn Search.new(ledger: Ledger, member: Member, from: Position, goal: Size) -> Search {
+  var ways = List.filled(ledger.floor.rooms.size, unreached)
+  ways[from.room].cost = 0
+  is_busy = ledger.busy_minutes(member)
+  Search { ledger, load: member.cart?.load, is_busy, from, goal, ways, now: from.minute }
+}
+
+inline fn Search.index(self, room: Size, minute: Minute) -> Int {
+  (minute - @from.minute) * @ledger.floor.rooms.size + room
+}
+
+fn Search.first_arrival(edit self, due: Minute) -> Minute? {
+  // `ways` ends with the last minute that anything reaches.
+  while @index(0, @now) < @ways.size {
+    if @now >= due and @ways[@index(@goal, @now)] != unreached { return @now }
+    if @now == @ledger.window.end { break }
+    @advance()
+  }
+
+  none
+}
+
+// Tries every way on from the current minute.
+fn Search.advance(edit self) {
+  (ledger, row) = (@ledger, @index(0, @now))
+  for room in 0..ledger.floor.rooms.size {
+    way = @ways[row + room]
+    if way == unreached { continue }
+    cost = Int(way.cost) + @cost_of_waiting(room)
+    if @improves(room, @now + 1, cost) and (room == outside_id or @can_stay(room, @now)) {
+      @record(room, @now + 1, Way { cost: i32(cost), link: none })
+    }
+  }
+
+  for id, link in ledger.floor.links {
+    way = @ways[row + link.from]
+    if way == unreached { continue }
+    minutes = link.turn_minutes + ledger.floor.rooms[link.to].walk_minutes
+    cost = Int(way.cost)
+      + minutes * cost_of_moving
+      + if link.is_change { cost_of_change } else { 0 }
+    if @improves(link.to, @now + minutes, cost) and @can_take(link, @now + minutes) {
+      @record(link.to, @now + minutes, Way { cost: i32(cost), link: u16(id) })
+    }
+  }
+
+  @now += 1
+}
+
+fn Search.cost_of_waiting(self, room: Size) -> Int {
+  if room == outside_id { return 0 }
+  if room == @goal { cost_of_waiting_at_goal } else { cost_of_waiting_on_the_way }
+}
+
+fn Search.improves(self, room: Size, minute: Minute, cost: Int) -> Bool {
+  at = @index(room, minute)
+  minute <= @ledger.window.end and (at >= @ways.size or cost < @ways[at].cost)
+}
+
+fn Search.record(edit self, room: Size, minute: Minute, way: Way) {
+  @ways.grow_to(@index(0, minute + 1), unreached)
+  @ways[@index(room, minute)] = way
+}
+
+fn Search.is_free(self, minute: Minute) -> Bool { not @is_busy[minute - @ledger.window.start] }
+
+fn Search.can_stay(self, room: Size, minute: Minute) -> Bool {
+  @is_free(minute) and @ledger.has_places(room, minute, 1)
+}
+
+// Whether the member can go through the link now, and then walk in the next room until `end`.
+fn Search.can_take(self, link: Link, end: Minute) -> Bool {
+  entry = @now + link.turn_minutes
+  @ledger.can_cross(link, @now, @load)
+    and (every minute in @now..entry { @is_free(minute) })
+    and every minute in entry..end { @can_stay(link.to, minute) }
+}
+
+// Follows the ways back from the goal at this minute.
+fn Search.steps_to(self, arrival: Minute) -> List<Step> {
+  floor = @ledger.floor
+  var steps = List<Step>(), room = @goal, end = arrival
+  while end > @from.minute {
+    here = floor.rooms[room]
+    if @ways[@index(room, end)].link is some(id) {
+      link = floor.links[id]
+      entry = end - here.walk_minutes
+      activity: Activity = if room == outside_id { :leave } else { :walk }
+      steps.push(Step {
+        place: here.name,
+        span: Span { start: entry, end },
+        activity,
+        clothing: here.grade,
+      })
+
+      (room, end) = (link.from, entry - link.turn_minutes)
+      if link.airlock is some(airlock) { steps.push(@turn_step(link, airlock, end)) }
+    } else {
+      var start = end - 1
+      while start > @from.minute and @ways[@index(room, start)].link is none { start -= 1 }
+      if room != outside_id {
+        steps.push(Step {
+          place: here.name,
+          span: Span { start, end },
+          activity: :wait,
+          clothing: here.grade,
+        })
+      }
+
+      end = start
+    }
+  }
+
+  steps.reverse()
+  steps
+}
+
+fn Search.turn_step(self, link: Link, airlock: Size, start: Minute) -> Step {
+  floor = @ledger.floor
+  Step {
+    place: floor.airlocks[airlock].0,
+    span: Span { start, end: start + link.turn_minutes },
+    activity: if link.is_change { :change } else { :pass },
+    clothing: floor.rooms[if link.is_change { link.to } else { link.from }].grade,
+  }
+}
