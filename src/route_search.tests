@@ -1,15 +1,8 @@
-import ./floor { Floor }
 import ./outing { Outing }
-import ./plant { Airlock, Plant }
-import ./samples { bin, describe, sample_plant, to_assembly_and_back, trays }
+import ./plant { Airlock }
+import ./samples { bin, describe, ledger_of, sample_plant, to_assembly_and_back, trays }
 
 const ana = Member { person: "ana" }
-
-fn ledger_of(plant: Plant, outings: [Outing] = []) -> Ledger {
-  var ledger = Ledger(Floor(plant), Span { start: 0, end: 300 })
-  for outing in outings { ledger.reserve(outing) }
-  ledger
-}
 
 // Describes the member's route from a room at minute 0.
 fn route(ledger: Ledger, member: Member, from: Str, to: Str, due: Minute) -> Text {

@@ -1,9 +1,13 @@
 // What several test files share.
 import json
 import ./cart { Cart }
+import ./floor { Floor }
+import ./ledger { Ledger }
 import ./minute { Span }
-import ./outing { Activity, Step }
+import ./name { Name }
+import ./outing { Activity, Member, Outing, Step }
 import ./plant { Grade, Plant }
+import ./task { Task, TaskMinutes }
 
 //   outside - lobby =gowning= hall - packing
 //                              |
@@ -73,4 +77,19 @@ pub fn to_assembly_and_back() -> List<Step> {
 // As in "lobby walk 0-1, gowning change 1-5".
 pub fn describe(steps: [Step]) -> Text {
   steps.map(step => "{step.place} {step.activity} {step.span.start}-{step.span.end}").join(", ")
+}
+
+// A task for people who bring no carts.
+pub fn task_for(people: [Str], name: Name, room: Name, minutes: TaskMinutes = 10) -> Task {
+  Task { name, room, minutes, team: people.map(person => Member { person }) }
+}
+
+pub fn task_with_cart(person: Name, cart: Cart, name: Name, room: Name) -> Task {
+  Task { name, room, minutes: 10, team: [Member { person, cart }] }
+}
+
+pub fn ledger_of(plant: Plant, outings: [Outing] = []) -> Ledger {
+  var ledger = Ledger(Floor(plant), Span { start: 0, end: 300 })
+  for outing in outings { ledger.reserve(outing) }
+  ledger
 }

@@ -1,0 +1,194 @@
+// Fits a booking's tasks, one at a time, around what's already reserved.
+//
+// After each task, everyone has an itinerary that ends outside, and all of it is reserved. Their
+// next task replaces that way out. So nobody is ever stranded by the tasks in between.
+import ./floor { outside_id }
+import ./ledger { Ledger }
+import ./minute { Minute, Span }
+import ./outing { Member, Outing, Step }
+import ./route_search { Position, route_out, route_to }
+import ./task { Task }
+
+// `starts` has a minute for each task. `outings` are grouped by person, and then in order of time.
+pub data Plan { starts: List<Minute>, outings: List<Outing> }
+
+pub fn Plan.changes(self) -> Int {
+  @outings.sum(outing => outing.steps.count(step => step.activity is :change))
+}
+
+// Why the task at this position couldn't be planned.
+pub data Unplannable { task: Size, reason: Reason }
+pub type Reason = team_too_large | no_route_for_cart | no_time
+
+// Each task's room has to be in the ledger's layout.
+pub fn plan(take ledger: Ledger, tasks: [Task]) -> Plan {
+  for at, task in tasks {
+    if never_possible(ledger, task) is some(reason) { fail Unplannable { task: at, reason } }
+  }
+
+  var planner = Planner { ledger }, starts = List<Minute>()
+  for at, task in tasks {
+    var earliest =
+      max(planner.ledger.window.start, task.not_before else planner.ledger.window.start)
+    for i, start in starts {
+      if task.waits_for(tasks[i]) { earliest = max(earliest, start + tasks[i].minutes) }
+    }
+
+    starts.push(planner.add(task, earliest) else fail Unplannable { task: at, reason: :no_time })
+  }
+
+  Plan { starts, outings: planner.itineraries.values().flat_map(outings => outings) }
+}
+
+// Returns why the task couldn't be done even in an empty plant.
+fn never_possible(ledger: Ledger, task: Task) -> Reason? {
+  floor = ledger.floor
+  room = floor.id(task.room)
+  if floor.rooms[room].capacity is some(limit) and task.team.size > limit { return :team_too_large }
+  if task.team.all(member => member.cart is none) { return none }
+  has_way_in = floor.fewest_changes(outside_id, room, with_cart: true) is not none
+  has_way_out = floor.fewest_changes(room, outside_id, with_cart: true) is not none
+  if has_way_in and has_way_out { none } else { :no_route_for_cart }
+}
+
+type Planner { ledger: Ledger, itineraries: Map<Text, List<Outing>> = Map() }
+
+type Attempt = started | try_again_at(Minute) | hopeless
+
+// Returns the task's start, or none if it doesn't fit in the window.
+fn Planner.add(edit self, task: Task, earliest: Minute) -> Minute? {
+  before = task.team.map(member => @withdraw(member.person))
+  is_open = @open_minutes(task)
+  var from = earliest
+  loop {
+    for i, member in task.team { @commit(member.person, before[i]) }
+    start = try first_opening(is_open, @ledger.window, from, task.minutes)
+    match @attempt(task, start) {
+      :started => return start
+      :try_again_at(later) => from = later
+      :hopeless => return none
+    }
+
+    for member in task.team { _ = @withdraw(member.person) }
+  }
+}
+
+// Removes a person's itinerary, and frees what it had reserved.
+fn Planner.withdraw(edit self, person: Str) -> List<Outing> {
+  outings = replace(edit @itineraries.get_or_insert(person, []), [])
+  for outing in outings { @ledger.release(outing) }
+  outings
+}
+
+// The person's itinerary must have been withdrawn.
+fn Planner.commit(edit self, person: Str, take outings: List<Outing>) {
+  for outing in outings { @ledger.reserve(outing) }
+  @itineraries[person] = outings
+}
+
+// For each minute of the window, whether the whole team is free and the room has places for it.
+fn Planner.open_minutes(self, task: Task) -> List<Bool> {
+  (room, window) = (@ledger.floor.id(task.room), @ledger.window)
+  busy = task.team.map(member => @ledger.busy_minutes(member))
+  List.filled_by(window.minutes(), i => {
+    @ledger.has_places(room, window.start + i, task.team.size) and not busy.any(row => row[i])
+  })
+}
+
+// Returns the first minute, from `from` on, that begins this many open ones.
+fn first_opening(is_open: [Bool], window: Span, from: Minute, minutes: Int) -> Minute? {
+  var start = from
+  for minute in from..window.end {
+    if not is_open[minute - window.start] { start = minute + 1 }
+    if minute + 1 - start == minutes { return start }
+  }
+
+  none
+}
+
+// Tries to bring the team in for this start, and out again. Unless it returns `:started`, the
+// team's itineraries are left unfinished.
+fn Planner.attempt(edit self, task: Task, start: Minute) -> Attempt {
+  // Those who are inside go first, so that their old ways out don't hold up those who are coming
+  // in.
+  team = task.team.sorted_by(member => not is_inside(@itineraries[member.person], member))
+  var last_arrival = start
+  for member in team {
+    arrival = @bring_in(member, task, start) else return :hopeless
+    last_arrival = max(last_arrival, arrival)
+  }
+
+  if last_arrival > start { return :try_again_at(last_arrival) }
+
+  end = Position { room: @ledger.floor.id(task.room), minute: start + task.minutes }
+  for member in team {
+    var outings = @withdraw(member.person)
+    steps = route_out(@ledger, member, end) else return @after_being_trapped(member, end)
+    extend(edit outings, member, steps)
+    @commit(member.person, outings)
+  }
+
+  :started
+}
+
+// Returns when the member arrives. One who's late still takes their turns, so that the last arrival
+// shows how long the whole team needs.
+fn Planner.bring_in(edit self, member: Member, task: Task, start: Minute) -> Minute? {
+  var outings = @withdraw(member.person)
+  from = @set_out(edit outings, member)
+  room = @ledger.floor.id(task.room)
+  route = try route_to(@ledger, member, from, room, start)
+  extend(edit outings, member, route.steps)
+  if route.arrival == start {
+    span = Span { start, end: start + task.minutes }
+    clothing = @ledger.floor.rooms[room].grade
+    extend(edit outings, member, [
+      Step { place: task.room, span, activity: :work(task.name), clothing },
+    ])
+  }
+
+  @commit(member.person, outings)
+  route.arrival
+}
+
+// Whether the member can go straight on from their last task. To change carts, they go outside.
+fn is_inside(outings: [Outing], member: Member) -> Bool {
+  outings.last() is some(last) and last.cart == member.cart
+}
+
+// Returns where the member's next route begins. If that's inside, this drops their old way out.
+fn Planner.set_out(self, edit outings: List<Outing>, member: Member) -> Position {
+  if not is_inside(outings, member) {
+    minute = outings.last().map(last => last.span().end) else @ledger.window.start
+    return Position { room: outside_id, minute }
+  }
+
+  edit steps = outings[outings.size - 1].steps
+  work = steps.find_last_where(step => step.activity is :work(_)) else panic("an outing has a task")
+  steps.truncate(work + 1)
+  Position { room: @ledger.floor.id(steps[work].place), minute: steps[work].span.end }
+}
+
+// Adds steps to an itinerary. One that follows a `leave` begins a new outing.
+fn extend(edit outings: List<Outing>, member: Member, steps: [Step]) {
+  for step in steps {
+    if edit outings.last() is some(last) and last.steps.last()?.activity != :leave {
+      last.steps.push(step)
+    } else {
+      outings.push(Outing { person: member.person, cart: member.cart, steps: [step] })
+    }
+  }
+}
+
+// Someone who has no way out would have none if they finished later in the same stay. So the next
+// start that's worth trying comes after whatever would force them out of the room.
+fn Planner.after_being_trapped(self, member: Member, at: Position) -> Attempt {
+  is_busy = @ledger.busy_minutes(member)
+  for minute in at.minute..@ledger.window.end {
+    if is_busy[minute - @ledger.window.start] or not @ledger.has_places(at.room, minute, 1) {
+      return :try_again_at(minute)
+    }
+  }
+
+  :hopeless
+}

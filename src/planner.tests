@@ -1,0 +1,102 @@
+import ./samples { bin, describe, ledger_of, sample_plant, task_for, task_with_cart, trays }
+
+fn plan_alone(tasks: [Task]) -> Plan { plan(ledger_of(sample_plant()), tasks) }
+
+// When each of the plan's changes in this airlock starts.
+fn Plan.changes_in(self, airlock: Str) -> List<Minute> {
+  steps = @outings.flat_map(outing => outing.steps)
+  steps
+    .filter(step => step.place == airlock and step.activity is :change)
+    .map(step => step.span.start)
+    .sorted()
+}
+
+test "an itinerary has each change on the way in, and none on the way out" {
+  found = plan_alone([task_for(["ana"], "fit", "assembly", 30)])
+  expect found.starts == [13] and found.outings.size == 1
+  expect found.outings[0].steps == samples.to_assembly_and_back()
+}
+
+test "a team is staggered through a small airlock, and starts together" {
+  fit = task_for(["ana", "beto", "caro"], "fit", "assembly")
+  soonest = plan_alone([fit])
+  expect soonest.starts == [25] and soonest.changes_in("inner") == [6, 12, 18]
+
+  later = plan_alone([Task { ..fit, not_before: 100 }])
+  expect later.starts == [100] and later.changes_in("inner") == [81, 87, 93]
+}
+
+test "clothing lasts from task to task, until a dirtier room" {
+  (fit, probe) = (task_for(["ana"], "fit", "assembly"), task_for(["ana"], "probe", "testing"))
+  pack = task_for(["ana"], "pack", "packing")
+  expect plan_alone([fit, probe, pack]).changes() == 2
+  expect plan_alone([fit, pack, probe]).changes() == 3
+}
+
+test "a team that fills a room can do two tasks there without a break" {
+  team = ["ana", "beto", "caro", "dani"]
+  found = plan_alone([task_for(team, "fit", "assembly"), task_for(team, "glue", "assembly")])
+  expect found.starts == [31, 41] and found.changes() == 8
+}
+
+test "tasks with different teams run side by side, unless one is after the other" {
+  (pack, sweep) = (task_for(["ana"], "pack", "packing"), task_for(["beto"], "sweep", "hall"))
+  expect plan_alone([pack, sweep]).starts == [7, 6]
+  expect plan_alone([pack, Task { ..sweep, after: ["pack"] }]).starts == [7, 17]
+}
+
+test "someone goes outside to swap carts, and a cart goes outside to swap people" {
+  deliver = task_with_cart("ana", trays, "deliver", "packing")
+  next = each(
+    task_with_cart("ana", bin, "clear", "packing"),
+    task_with_cart("beto", trays, "more", "packing"),
+  )
+  found = plan_alone([deliver, next])
+  expect found.outings.map(outing => outing.span())
+    == [Span { start: 0, end: 21 }, Span { start: 21, end: 42 }]
+}
+
+test "someone who's waiting for their next task makes way for others" {
+  var again = task_for(["ana"], "again", "testing")
+  again.after = ["between"]
+  found = plan_alone([
+    task_for(["ana"], "first", "testing"),
+    task_for(["beto"], "between", "testing"),
+    again,
+  ])
+  expect describe(found.outings[0].steps)
+    .contains("24, assembly walk 24-25, assembly wait 25-35, testing")
+  expect found.changes() == 4
+}
+
+test "a task isn't put where its team couldn't get out afterward" {
+  var plant = sample_plant()
+  plant.rooms["assembly"].capacity = 1
+  others = plan(ledger_of(plant), [
+    Task { ..task_for(["beto"], "fit", "assembly", 60), not_before: 20 },
+    Task { ..task_for(["caro"], "probe", "testing"), not_before: 100 },
+  ])
+
+  // Ana could reach "testing" before Beto blocks its door, and would be shut in until he left.
+  long = task_for(["ana"], "soak", "testing", 60)
+  expect plan(ledger_of(plant, others.outings), [long]).starts == [14]
+  expect plan(ledger_of(plant, others.outings), [Task { ..long, minutes: 90 }]).starts[0] > 110
+}
+
+test "a task that can't be done says why" {
+  var plant = sample_plant()
+  plant.airlocks["inner"].cart_capacity = 0
+  (task, reason) = each(
+    (task_for(["ana", "beto"], "probe", "testing"), Reason.team_too_large),
+    (task_with_cart("ana", bin, "clear", "assembly"), Reason.no_route_for_cart),
+    (task_for(["ana"], "soak", "hall", 292), Reason.no_time),
+    (Task { ..task_for(["ana"], "late", "hall"), not_before: 1_000_000 }, Reason.no_time),
+  )
+
+  expect plan(ledger_of(plant), [task_for(["caro"], "wait", "lobby"), task]) fails Unplannable {
+    task: 1,
+    reason,
+  }
+}
+
+expect plan_alone([task_for(["ana"], "soak", "hall", 291)]).outings[0].span().end == 300
