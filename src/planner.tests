@@ -1,3 +1,8 @@
+import random
+import ./crowd_check
+import ./floor { Floor }
+import ./model
+import ./route_check
 import ./samples { bin, describe, ledger_of, sample_plant, task_for, task_with_cart, trays }
 
 fn plan_alone(tasks: [Task]) -> Plan { plan(ledger_of(sample_plant()), tasks) }
@@ -100,3 +105,31 @@ test "a task that can't be done says why" {
 }
 
 expect plan_alone([task_for(["ana"], "soak", "hall", 291)]).outings[0].span().end == 300
+
+// With days to spare, there's always a plan, since people can go in one team at a time.
+test "in any small plant, bookings are planned in full and keep every rule" (seed: u64) {
+  var rng = random.new(seed), booked = List<Outing>()
+  plant = model.random_plant(edit rng)
+  plant.validate()
+  window = Span { start: 0, end: 3_000 }
+  for _ in 0..4 {
+    var ledger = Ledger(Floor(plant), window)
+    for outing in booked { ledger.reserve(outing) }
+    count = 1 + rng.below(5)
+    tasks = model.random_tasks(edit rng, plant, count)
+    found = plan(ledger, tasks)
+    model.expect_done(tasks, found.starts, found.outings)
+    booked += found.outings
+  }
+
+  model.expect_safe(plant, booked)
+
+  // The checks that guard the store don't refuse a fair plan.
+  passages = Set.of(plant.passages())
+  expect booked.all(outing => route_check.is_walkable(plant, passages, outing.steps))
+  expect booked.all(outing => route_check.is_gowned(plant, outing.steps))
+  expect crowd_check.is_within_limits(plant, booked, window)
+  expect crowd_check.keeps_loads_apart(plant, booked, window)
+  expect crowd_check.has_no_double_booking(booked, window)
+    and crowd_check.takes_turns(booked, window)
+}

@@ -1,0 +1,138 @@
+// A slow, plain reading of the rules, and random plants and tasks to try them on. The rules here
+// call none of the program's code, so that they can't share its mistakes.
+import random { Rng }
+import ./cart { Cart }
+import ./name { Name }
+import ./outing { Member, Outing, Step }
+import ./plant { Airlock, Door, Garments, Grade, Plant, Room }
+import ./task { Task }
+
+data Sighting { person: Name, cart: Cart?, step: Step }
+
+fn sightings_at(outings: [Outing], minute: Int) -> List<Sighting> {
+  outings.flat_map(outing => {
+    outing.steps
+      .filter(step => step.span.start <= minute < step.span.end)
+      .map(step => Sighting { person: outing.person, cart: outing.cart, step })
+  })
+}
+
+// Looks round the whole plant at each minute.
+pub fn expect_safe(plant: Plant, outings: [Outing]) {
+  for outing in outings { expect_changes(plant, outing) }
+  spans = outings.flat_map(outing => outing.steps.map(step => step.span))
+  first = spans.map(span => span.start).min() else return
+  end = spans.map(span => span.end).max() else return
+  for minute in first..end {
+    everyone = sightings_at(outings, minute)
+    for seen in everyone {
+      expect everyone.count(other => other.person == seen.person) == 1
+      if seen.cart is not none { expect everyone.count(other => other.cart == seen.cart) == 1 }
+
+      company = everyone.filter(other => other.step.place == seen.step.place)
+      if plant.rooms.get(seen.step.place) is some(room) { expect company.size <= room.capacity }
+      if plant.airlocks.get(seen.step.place) is some(airlock) {
+        loads = company.filter_map(other => other.cart?.load)
+        expect company.size <= airlock.capacity and loads.size <= airlock.cart_capacity
+        expect not (loads.has(:waste) and loads.has(:clean))
+        expect company.all(other => other.step.span == seen.step.span)
+      }
+    }
+  }
+}
+
+// There's a change just before each room that's cleaner than the last, and nowhere else.
+fn expect_changes(plant: Plant, outing: Outing) {
+  var last_grade = 0, change: Step? = none
+  for step in outing.steps {
+    if plant.airlocks.has(step.place) {
+      if step.activity is :change { change = step }
+      continue
+    }
+
+    grade = plant.rooms.get(step.place)?.grade else Grade.unclassified
+    expect (change is not none) == (Int(grade) > last_grade)
+    if change is some(made) {
+      expect made.clothing == grade
+      expect made.span.end - made.span.start == plant.airlocks[made.place].change_minutes
+    }
+
+    last_grade = Int(grade)
+    change = none
+  }
+}
+
+// Each team is in its room for the whole of its task, and the tasks come in the order asked for.
+pub fn expect_done(tasks: [Task], starts: [Int], outings: [Outing]) {
+  for at, task in tasks {
+    if task.not_before is some(earliest) { expect starts[at] >= earliest }
+    for minute in starts[at]..starts[at] + task.minutes {
+      working = sightings_at(outings, minute).filter(seen => seen.step.activity == :work(task.name))
+      expect working.size == task.team.size and working.all(seen => seen.step.place == task.room)
+      expect working.all(seen => task.team.has(Member { person: seen.person, cart: seen.cart }))
+    }
+
+    for i, earlier in tasks[..at] {
+      shares_a_person = task.team.any(a => earlier.team.any(b => a.person == b.person))
+      if shares_a_person or task.after.has(earlier.name) {
+        expect starts[i] + earlier.minutes <= starts[at]
+      }
+    }
+  }
+}
+
+// A few small rooms. Each can be reached with a cart, and some have one-way shortcuts too.
+pub fn random_plant(edit rng: Rng) -> Plant {
+  var plant = Plant { garments: Garments { iso8: ["smock"], iso7: ["coverall"], iso6: ["hood"] } }
+  var places: List<(Name, Grade)> = [("outside", :unclassified)]
+  for i in 0..1 + rng.below(6) {
+    (name, grade) = ("room-{i}", Grade.all[rng.below(4)])
+    plant.rooms[name] = Room { grade, capacity: 1 + rng.below(4), walk_minutes: 1 + rng.below(2) }
+    for way in 0..1 + rng.below(2) {
+      (other, other_grade) = places[rng.below(places.size)]
+      (from, to) = if rng.below(2) == 0 { (other, name) } else { (name, other) }
+      one_way = way > 0
+      if grade == other_grade and rng.below(3) > 0 {
+        plant.doors.push(Door { from, to, one_way })
+      } else {
+        plant.airlocks["airlock-{i}-{way}"] = Airlock {
+          from,
+          to,
+          capacity: 1 + rng.below(3),
+          cart_capacity: rng.below(2) + if one_way { 0 } else { 1 },
+          change_minutes: 1 + rng.below(5),
+          pass_minutes: 1 + rng.below(2),
+          one_way,
+        }
+      }
+    }
+
+    places.push((name, grade))
+  }
+
+  plant
+}
+
+// Tasks that fit their rooms, for six people and three carts.
+pub fn random_tasks(edit rng: Rng, plant: Plant, count: Int) -> List<Task> {
+  var tasks = List<Task>()
+  for i in 0..count {
+    room = plant.rooms.keys()[rng.below(plant.rooms.size)]
+    var people = List<Name>.filled_by(6, n => "person-{n}")
+    var carts =
+      List.filled_by(3, n => Cart { name: "cart-{n}", load: if n == 0 { :waste } else { :clean } })
+    rng.shuffle(edit people)
+    rng.shuffle(edit carts)
+    team = people[..1 + rng.below(plant.rooms[room].capacity)].map(person => Member {
+      person,
+      cart: if rng.below(4) == 0 { carts.pop() } else { none },
+    })
+
+    var task = Task { name: "task-{i}", room, minutes: 1 + rng.below(20), team }
+    if rng.below(4) == 0 { task.not_before = rng.below(150) }
+    if i > 0 and rng.below(5) == 0 { task.after = ["task-{rng.below(i)}"] }
+    tasks.push(task)
+  }
+
+  tasks
+}
