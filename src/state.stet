@@ -1,25 +1,79 @@
 // The stored data, and the rules that every change to it has to pass.
 import server/saved_state { Tx }
 import server/store
+import ./booking { Booking, longest_booking }
 import ./cart { Load }
+import ./minute { Minute, Span, rounded_down, rounded_up }
 import ./name { Label, Name }
+import ./outing { Member, Outing }
 import ./plant { Plant }
+import ./safety
 
 pub data Person { full_name: Label }
 
 pub type State {
   pub plant: Plant = Plant {},
-  pub people: store.Table<Name, Person> = store.Table(),  // by name
-  pub carts: store.Table<Name, Load> = store.Table(),     // by name
+  pub people: store.Table<Name, Person> = store.Table(),
+  pub carts: store.Table<Name, Load> = store.Table(),
+  // by id
+  pub bookings: store.Table<Text, Booking, store.InMemory, BookingIndexes> = store.Table(),
 }
 
 pub State is store.Tables
 
 pub const database = saved_state.Database<State>.new()
 
+pub data BookingIndexes { end: store.Index<Minute> }
+
+BookingIndexes is store.Indexes<Text, Booking> {
+  fn add_keys(edit self, _id: Text, booking: Booking) { @end.add(booking.span().end) }
+}
+
+// The outings that overlap the window, apart from those of the booking whose id is `except`.
+pub fn State.outings_during(self, window: Span, except: Str? = none) -> List<Outing> {
+  var found = List<Outing>()
+  for row in @bookings
+      .all_by(it => it.end)
+      .after(window.start)
+      .before(window.end + longest_booking) {
+    if row.key() == except { continue }
+    found += row.value().plan.outings.filter(outing => outing.span().overlaps(window))
+  }
+
+  found
+}
+
+// Whether this booking may be saved under this id, in place of any that has it now.
+pub fn State.accepts(self, id: Str, booking: Booking, now: Moment) -> Bool {
+  span = booking.span()
+  span.start >= rounded_up(now)
+    and span.minutes() <= longest_booking
+    and booking.members().all(member => @has_on_roster(member))
+    and safety.has_whole_teams(booking)
+    and safety.find_hazard(@plant, booking.plan.outings + @outings_during(span, id), span) is none
+}
+
+fn State.has_on_roster(self, member: Member) -> Bool {
+  if member.cart is some(cart) and @carts.get(cart.name) != cart.load { return false }
+  @people.has(member.person)
+}
+
 pub State is saved_state.Stored {
-  fn rules(_before: State, after: State, edit _tx: Tx) {
+  fn rules(before: State, after: State, edit tx: Tx) {
     // A new table won't compile until it's listed here.
-    State { plant: _, people: _, carts: _ } = after
+    State { plant: _, people: _, carts: _, bookings } = after
+
+    are_safe = bookings.all_changes(before.bookings, (id, _, saved) => {
+      after.accepts(id, saved else return true, tx.now)
+    })
+
+    tx.guard_rule("a booking is saved only if it's safe beside the others", are_safe)
+
+    // People who are inside have to go on being counted.
+    none_under_way = bookings.all_old_rows(before.bookings, booking => {
+      not booking.span().has(rounded_down(tx.now))
+    })
+
+    tx.guard_rule("a booking doesn't change while it's under way", none_under_way)
   }
 }

@@ -1,0 +1,22 @@
+import ./minute { Span, minutes_per_day }
+import ./name { Label }
+import ./outing { Member }
+import ./planner { Plan }
+import ./task { Task }
+
+// No booking lasts longer, which limits how far to look for those that overlap a given time.
+pub const longest_booking = minutes_per_day
+
+pub data Booking { title: Label?, booked_by: Text, tasks: List<Task>, plan: Plan }
+
+// From the first person's first step to the last one's last.
+pub fn Booking.span(self) -> Span {
+  Span {
+    start: @plan.outings.map(outing => outing.span().start).min() else panic("it has a task"),
+    end: @plan.outings.map(outing => outing.span().end).max() else panic("it has a task"),
+  }
+}
+
+pub fn Booking.members(self) -> List<Member> {
+  @plan.outings.map(outing => Member { person: outing.person, cart: outing.cart })
+}

@@ -1,0 +1,76 @@
+// These tests break each rule in `State.rules` on purpose. The routes never do, so nothing else
+// would notice if a rule were weakened or removed.
+import ./planner
+import ./samples { bin, ledger_of, sample_plant, task_for, task_with_cart, trays }
+import ./task { Task }
+
+// A booking that's planned as if the plant were empty.
+fn booking_of(task: Task) -> Booking {
+  plan = planner.plan(ledger_of(sample_plant()), [task])
+  Booking { title: none, booked_by: "sofia", tasks: [task], plan }
+}
+
+// Ana takes the waste cart through "gowning" from minute 1 to 5, and works in "packing" from 7
+// to 17.
+fn state_with_ana() -> State {
+  var state = State { plant: sample_plant() }
+  for name in ["ana", "beto", "caro"] { state.people.insert(name, Person { full_name: name }) }
+  for cart in [bin, trays] { state.carts.insert(cart.name, cart.load) }
+  state.bookings.insert("first", booking_of(task_with_cart("ana", bin, "clear", "packing")))
+  state
+}
+
+fn is_allowed(at: Minute, make_edit: fn(edit State)) -> Bool {
+  before = state_with_ana()
+  var after = copy before, tx = saved_state.fake_tx("sofia", Moment.from_seconds(at * 60))
+  make_edit(edit after)
+  saved_state.run_rules(before, after, edit tx)
+  tx.broken_rule is none
+}
+
+fn may_add(booking: Booking, at: Minute = 0) -> Bool {
+  is_allowed(at, state => state.bookings.insert("second", booking))
+}
+
+fn beto_fits() -> Booking { booking_of(task_for(["beto"], "fit", "assembly")) }
+
+test "a booking is saved only if it's safe beside the others" {
+  expect may_add(beto_fits())
+  expect not may_add(
+    booking_of(
+      each(
+        task_for(["beto", "caro"], "pack", "packing"),  // a third person in "gowning"
+        task_with_cart("beto", trays, "deliver", "packing"),
+        task_for(["ana"], "sweep", "lobby"),
+        task_with_cart("beto", bin, "empty", "lobby"),
+        // a minute into Ana's turn
+        Task { ..task_for(["beto"], "pack", "packing"), not_before: 8 },
+        task_for(["stranger"], "sweep", "lobby"),
+      )
+    )
+  )
+}
+
+test "a booking is refused if it lacks a change, a step or a worker, or begins in the past" {
+  var booking = beto_fits()
+  expect not may_add(booking, at: 1)
+  match each(0..4) {
+    0 => booking.plan.outings[0].steps[3].activity = :pass
+    1 => _ = booking.plan.outings[0].steps.remove(2)
+    2 => booking.plan.starts[0] += 1
+    else => booking.tasks[0].team.push(Member { person: "caro" })
+  }
+
+  expect not may_add(booking)
+}
+
+test "a booking doesn't change while it's under way" {
+  expect is_allowed(each(-1, 21), state => state.bookings.remove("first"))
+  expect not is_allowed(each(0, 20), state => state.bookings.remove("first"))
+}
+
+test "an outing is found at each of its minutes, and at no others" {
+  start = each(-1_500, -1, 0, 20, 21)
+  found = state_with_ana().outings_during(Span { start, end: start + 1 })
+  expect found.size == if 0 <= start < 21 { 1 } else { 0 }
+}
