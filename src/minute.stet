@@ -1,4 +1,5 @@
 // Everything is planned in whole minutes.
+import time
 
 // Minutes since 1970 in UTC.
 pub type Minute = Int
@@ -21,3 +22,19 @@ pub fn Span.overlaps(self, other: Span) -> Bool { @start < other.end and other.s
 
 expect Span { start: 0, end: 2 }.overlaps(Span { start: 1, end: 3 })
 expect not Span { start: 0, end: 2 }.overlaps(Span { start: 2, end: 3 })
+
+// Costa Rica is six hours behind UTC all year.
+const plant_offset = -360
+
+// A minute as the plant's clocks show it, such as 2027-03-01T08:30:00-06:00.
+pub data LocalTime { minute: Minute }
+
+pub LocalTime is Shown, FromText {
+  fn text(self) -> Text {
+    time.Timestamp.of(Moment.from_seconds(@minute * 60)).format_with_offset(plant_offset)
+  }
+
+  fn read(text: Str) -> LocalTime? { LocalTime { minute: rounded_down(try time.parse(text)) } }
+}
+
+expect "{LocalTime { minute: 90 }}" == "1969-12-31T19:30:00-06:00"
