@@ -6,6 +6,7 @@ import server/auth
 import server/config
 import server/http
 import server/saved_state
+import ./booking_routes
 import ./plant_routes
 import ./roster_routes
 import ./state { database }
@@ -42,6 +43,7 @@ fn Callers.sign_in(self, request: http.SignInRequest) -> auth.SignIn<Text> {
 fn add_routes(edit router: http.Router<Text>) {
   plant_routes.add_routes(edit router)
   roster_routes.add_routes(edit router)
+  booking_routes.add_routes(edit router)
   router.health("/healthz", () => true)
 }
 

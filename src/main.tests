@@ -1,5 +1,7 @@
 // These tests run the real server on a simulated network, disk and clock.
-import server/scenarios { TestClient, anonymous, as_user, kill, start }
+import json
+import tasks
+import server/scenarios { Reply, TestClient, anonymous, as_user, kill, start }
 import ./samples { plant_json }
 
 with scenarios
@@ -70,5 +72,122 @@ test "a layout is saved only if its parts fit together" {
     kill()
     start([])
     expect client("screen").get("/plant").text_at("doors.2.to") == "testing"
+  })
+}
+
+// Saves the sample plant, four people and two carts, and returns a supervisor.
+fn set_up_plant() -> TestClient {
+  sofia = client("sofia")
+  _ = sofia.put("/plant", plant_json)
+  for name in ["ana", "beto", "caro", "dani"] {
+    _ = sofia.post("/people", json.object().put("name", name).put("full_name", name).finish())
+  }
+
+  _ = sofia.post("/carts", `{"name":"bin","load":"waste"}`)
+  _ = sofia.post("/carts", `{"name":"trays","load":"clean"}`)
+  sofia
+}
+
+// A scene begins at 03:00 on March 1 by the plant's clocks.
+fn at(clock: Str) -> Text { "2027-03-01T{clock}:00-06:00" }
+
+fn from_eight(tasks_json: [Str]) -> Text {
+  `{"from":"` + at("08:00") + `","tasks":[` + tasks_json.join(",") + "]}"
+}
+
+// Ten minutes of work. A member is a person, or a person and a cart, as in "ana+bin".
+fn task(name: Str, room: Str, team: [Str]) -> Text {
+  members = team.map(member => `{"person":"` + member.replace("+", `","cart":"`) + `"}`)
+  `{"name":"` + name + `","room":"` + room + `","minutes":10,"team":[` + members.join(",") + "]}"
+}
+
+test "a booking gives each person's steps and the garments, and outlasts a crash" {
+  with_server(() => {
+    booked =
+      set_up_plant().post("/bookings", from_eight([task("fit", "assembly", ["ana+trays", "beto"])]))
+    expect booked.status() == 201 and booked.text_at("booked_by") == "sofia"
+    expect booked.text_at("tasks.0.start") == at("08:19")
+    expect booked.json_at("itineraries.0.steps.3")
+      == `{"start":"2027-03-01T08:12:00-06:00","end":"2027-03-01T08:18:00-06:00","place":"inner",`
+        + `"activity":"change","put_on":["coverall","gloves"],"clothing":"iso7",`
+        + `"cart":{"name":"trays","load":"clean"}}`
+
+    expect booked.json_at("garments.2") == `{"airlock":"inner","garment":"coverall","count":2}`
+
+    kill()
+    start([])
+    expect client("screen").get("/bookings/{booked.text_at("id")}").body == booked.body
+  })
+}
+
+test "a booking that's refused names the field at fault" {
+  with_server(() => {
+    sofia = set_up_plant()
+    good = from_eight([
+      task("fit", "assembly", ["ana+trays", "beto"]),
+      task("pack", "packing", ["caro"]),
+    ])
+    for (from, to, status, field) in [
+      (`"pack"`, `"fit"`, 400, "tasks[1].name"),
+      (`"packing"`, `"outside"`, 400, "tasks[1].room"),
+      (`"packing"`, `"gowning"`, 400, "tasks[1].room"),
+      (`"fit"`, `"fit","after":["pack"]`, 400, "tasks[0].after[0]"),
+      (`"beto"`, `"zoe"`, 400, "tasks[0].team[1].person"),
+      (`"beto"`, `"ana"`, 400, "tasks[0].team[1].person"),
+      (`"beto"`, `"beto","cart":"trays"`, 400, "tasks[0].team[1].cart"),
+      (`"trays"`, `"sled"`, 400, "tasks[0].team[0].cart"),
+      ("2027-03", "2027-02", 400, "from"),
+      ("2027-03", "9999-03", 400, "from"),
+      (`"tasks"`, `"until":"2027-03-01T08:00:59-06:00","tasks"`, 400, "until"),
+      (`"tasks"`, `"until":"2027-03-02T08:01:00-06:00","tasks"`, 400, "until"),
+      (`"tasks"`, `"until":"2027-03-01T08:30:00-06:00","tasks"`, 409, "tasks[0]"),
+      (`"assembly"`, `"testing"`, 409, "tasks[0]"),
+    ] {
+      refused = sofia.post("/bookings", good.replace(from, to))
+      expect (refused.status(), refused.text_at("field")) == (status, field)
+    }
+  })
+}
+
+test "nobody is sent anywhere in the past" {
+  with_server(() => {
+    early = from_eight([task("sweep", "lobby", ["ana"])]).replace("T08", "T02")
+    expect set_up_plant().post("/bookings", early).text_at("start") == at("03:01")
+  })
+}
+
+// The room holds one person. Both requests have the same plan at first.
+test "supervisors who book one room at the same time get it one after another" {
+  with_server(() => {
+    _ = set_up_plant()
+    wishes = [("sofia", "ana+bin"), ("marco", "beto+trays"), ("sofia", "caro")]
+    starts = simulate(only: [], () => tasks.map(wishes, ((supervisor, member)) => {
+      body = from_eight([task("probe", "testing", [member])])
+      client(supervisor).post("/bookings", body).text_at("tasks.0.start")
+    }))
+
+    expect starts.sorted() == [at("08:14"), at("08:25"), at("08:36")]
+  })
+}
+
+// There's no time to do the task twice, so a retry that was planned afresh would be refused.
+fn book_with_key(person: Str) -> Reply {
+  body = from_eight([task("sweep", "lobby", [person])])
+    .replace(`"tasks"`, `"until":"2027-03-01T08:15:00-06:00","tasks"`)
+
+  client("sofia").with_header("idempotency-key", person).post("/bookings", body)
+}
+
+test "whatever fails, a confirmed booking is kept, and a retry doesn't book twice" {
+  with_server(() => {
+    _ = set_up_plant()
+    people = ["ana", "beto"]
+    replies = simulate(() => tasks.map(people, person => book_with_key(person)))
+    for i, reply in replies {
+      retry = book_with_key(people[i])
+      expect retry.status() == 201
+      if reply.end is :status(201) { expect retry.body == reply.body }
+      expect client("screen").get("/bookings/{retry.text_at("id")}").body == retry.body
+    }
   })
 }

@@ -1,0 +1,105 @@
+// Turns what a supervisor sends into a planned booking, or a refusal that names the field at fault.
+import error
+import json { Json }
+import ./booking { Booking, longest_booking }
+import ./cart { Cart }
+import ./floor { Floor }
+import ./ledger { Ledger }
+import ./minute { Span, rounded_down, rounded_up }
+import ./name { Label, Name }
+import ./outing { Member }
+import ./planner { Unplannable }
+import ./plant { invalid }
+import ./state { State }
+import ./task { Task, TaskMinutes }
+
+const furthest_ahead = 366 * 24h
+
+pub data NewMember { person: Name, cart: Name? }
+pub type NewTeam = List<NewMember> where 1 <= it.size <= 20
+
+pub data NewTask {
+  name: Name,
+  room: Name,
+  minutes: TaskMinutes,
+  team: NewTeam,
+  not_before: Moment?,
+  after: List<Name> = [],
+}
+
+pub type NewTasks = List<NewTask> where 1 <= it.size <= 30
+
+// Nobody goes in before `from`, and everyone is out by `until`.
+pub data NewBooking { title: Label?, from: Moment, until: Moment?, tasks: NewTasks }
+pub NewBooking is Json
+
+pub fn NewBooking.plan(self, state: State, booked_by: Str, now: Moment) -> Booking {
+  window = @window(now)
+  var tasks = List<Task>()
+  for new in @tasks { tasks.push(new.resolve(state, tasks)) }
+
+  var ledger = Ledger(Floor(state.plant), window)
+  for outing in state.outings_during(window) { ledger.reserve(outing) }
+  plan = planner.plan(ledger, tasks) catch e { fail refusal(e) }
+  Booking { title: @title, booked_by, tasks, plan }
+}
+
+// The whole minutes that the booking may use.
+fn NewBooking.window(self, now: Moment) -> Span {
+  if @from > now + furthest_ahead { fail invalid("from", "is over a year away") }
+  from = rounded_up(@from)
+  end = @until.map(until => rounded_down(until)) else from + longest_booking
+  if not from < end <= from + longest_booking {
+    fail invalid("until", "must be after from, by at most 24 hours")
+  }
+
+  start = max(from, rounded_up(now))
+  if start >= end {
+    fail invalid(if @until is none { "from" } else { "until" }, "has passed")
+  }
+
+  Span { start, end }
+}
+
+// Looks up the task's names. `earlier` are the tasks that are listed before it.
+fn NewTask.resolve(self, state: State, earlier: [Task]) -> Task {
+  field = "tasks[{earlier.size}]"
+  if earlier.any(task => task.name == @name) { fail invalid("{field}.name", "is used twice") }
+  if not state.plant.rooms.has(@room) { fail invalid("{field}.room", "isn't a room") }
+  for i, name in @after {
+    if not earlier.any(task => task.name == name) {
+      fail invalid("{field}.after[{i}]", "isn't an earlier task")
+    }
+  }
+
+  var team = List<Member>()
+  for i, new in @team { team.push(new.resolve(state, team, "{field}.team[{i}]")) }
+
+  not_before = @not_before.map(moment => rounded_up(moment))
+  Task { name: @name, room: @room, minutes: @minutes, team, not_before, after: @after }
+}
+
+fn NewMember.resolve(self, state: State, teammates: [Member], field: Str) -> Member {
+  if not state.people.has(@person) { fail invalid("{field}.person", "isn't a known person") }
+  if teammates.any(other => other.person == @person) {
+    fail invalid("{field}.person", "is already in the team")
+  }
+
+  name = @cart else return Member { person: @person }
+  load = state.carts.get(name) else fail invalid("{field}.cart", "isn't a known cart")
+  if teammates.any(other => other.cart?.name == name) {
+    fail invalid("{field}.cart", "is already in the team")
+  }
+
+  Member { person: @person, cart: Cart { name, load } }
+}
+
+fn refusal(failure: Unplannable) -> error.Error {
+  message: error.Sentence = match failure.reason {
+    :team_too_large => "has more people than its room may hold"
+    :no_route_for_cart => "is in a room that a cart can't get into and out of"
+    :no_time => "doesn't fit in the time allowed, around what's already booked"
+  }
+
+  error.with_field(error.conflict(message, code: "{failure.reason}"), "tasks[{failure.task}]")
+}
