@@ -1,7 +1,7 @@
 // These tests run the real server on a simulated network, disk and clock.
 import json
 import tasks
-import server/scenarios { Reply, TestClient, anonymous, as_user, kill, start }
+import server/scenarios { Reply, TestClient, anonymous, as_user, kill, start, wait }
 import ./samples { plant_json }
 
 with scenarios
@@ -189,5 +189,25 @@ test "whatever fails, a confirmed booking is kept, and a retry doesn't book twic
       if reply.end is :status(201) { expect retry.body == reply.body }
       expect client("screen").get("/bookings/{retry.text_at("id")}").body == retry.body
     }
+  })
+}
+
+test "what a booking relies on can't be taken away until it has ended" {
+  with_server(() => {
+    sofia = set_up_plant()
+    for member in ["ana+bin", "beto"] {
+      expect sofia.post("/bookings", from_eight([task("sweep", "lobby", [member])])).status() == 201
+    }
+
+    smaller = plant_json.replace(`"capacity": 10`, `"capacity": 1`)
+    refused = sofia.put("/plant", smaller)
+    expect refused.status() == 409 and refused.text_at("date") == "2027-03-01"
+    expect sofia.delete("/people/ana").status() == 409
+      and sofia.delete("/carts/bin").status() == 409
+
+    wait(6h)
+    expect sofia.put("/plant", smaller).status() == 200
+    expect sofia.delete("/people/ana").status() == 204
+      and sofia.delete("/carts/bin").status() == 204
   })
 }

@@ -38,3 +38,18 @@ pub LocalTime is Shown, FromText {
 }
 
 expect "{LocalTime { minute: 90 }}" == "1969-12-31T19:30:00-06:00"
+
+// The plant's day, from midnight to midnight.
+pub fn day_of(date: time.Date) -> Span {
+  start = date.day_number() * minutes_per_day - plant_offset
+  Span { start, end: start + minutes_per_day }
+}
+
+pub fn date_of(minute: Minute) -> time.Date {
+  time.date(Moment.from_seconds((minute + plant_offset) * 60))
+}
+
+test "the plant's day begins at 06:00 UTC" {
+  expect "{date_of(359)}" == "1969-12-31" and "{date_of(360)}" == "1970-01-01"
+  expect day_of(date_of(each(360, 1_799))) == Span { start: 360, end: 1_800 }
+}

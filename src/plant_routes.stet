@@ -1,4 +1,5 @@
 // The routes for the plant's layout.
+import json
 import server/http { Request, Response, SignedIn, Staff }
 import server/verbs { Verbs }
 import ./plant { Plant }
@@ -17,7 +18,18 @@ fn show(_: SignedIn<Text>, request: Request) -> Plant {
 
 fn replace_layout(caller: Staff<Text>, request: Request, plant: Plant) -> Response {
   plant.validate()
-  database.write(request, caller, (state, _) => {
+  database.write(request, caller, (state, tx) => {
+    if state.first_unsafe_day(plant, tx.now) is some(date) {
+      return http.json(
+        409,
+        json.object()
+          .put("error", "bookings_in_the_way")
+          .put("message", "a booking doesn't fit that layout")
+          .put("date", "{date}")
+          .finish(),
+      )
+    }
+
     state.plant = plant
     http.json_of(200, plant)
   })

@@ -1,9 +1,10 @@
 // The stored data, and the rules that every change to it has to pass.
+import time
 import server/saved_state { Tx }
 import server/store
 import ./booking { Booking, longest_booking }
 import ./cart { Load }
-import ./minute { Minute, Span, rounded_down, rounded_up }
+import ./minute { Minute, Span, date_of, day_of, rounded_down, rounded_up }
 import ./name { Label, Name }
 import ./outing { Member, Outing }
 import ./plant { Plant }
@@ -58,10 +59,35 @@ fn State.has_on_roster(self, member: Member) -> Bool {
   @people.has(member.person)
 }
 
+// Returns the first day on which the bookings that are still to come aren't safe in this layout.
+pub fn State.first_unsafe_day(self, plant: Plant, now: Moment) -> time.Date? {
+  last = try @bookings.all_by(it => it.end).reversed().limit(1).values().pop()
+  var start = rounded_down(now)
+  while start < last.span().end {
+    window = Span { start, end: day_of(date_of(start)).end }
+    if safety.find_hazard(plant, @outings_during(window), window) is not none {
+      return date_of(start)
+    }
+
+    start = window.end
+  }
+
+  none
+}
+
+// Whether a booking that hasn't ended has a member who passes this test.
+fn State.still_needs(self, now: Moment, is_wanted: fn(Member) -> Bool) -> Bool {
+  for row in @bookings.all_by(it => it.end).after(rounded_down(now)) {
+    if row.value().members().any(is_wanted) { return true }
+  }
+
+  false
+}
+
 pub State is saved_state.Stored {
   fn rules(before: State, after: State, edit tx: Tx) {
     // A new table won't compile until it's listed here.
-    State { plant: _, people: _, carts: _, bookings } = after
+    State { plant, people, carts, bookings } = after
 
     are_safe = bookings.all_changes(before.bookings, (id, _, saved) => {
       after.accepts(id, saved else return true, tx.now)
@@ -75,5 +101,21 @@ pub State is saved_state.Stored {
     })
 
     tx.guard_rule("a booking doesn't change while it's under way", none_under_way)
+
+    layout_is_safe = plant == before.plant or after.first_unsafe_day(plant, tx.now) is none
+    tx.guard_rule("a new layout is safe for the bookings that haven't ended", layout_is_safe)
+
+    // A request may break these two, and gets 409 with the message.
+    people_stay = people.all_changes(before.people, (name, _, saved) => {
+      saved is not none or not after.still_needs(tx.now, member => member.person == name)
+    })
+
+    tx.guard_rule("a booked person stays", people_stay, message: "That person is booked.")
+
+    carts_stay = carts.all_changes(before.carts, (name, was, _) => {
+      was is none or not after.still_needs(tx.now, member => member.cart?.name == name)
+    })
+
+    tx.guard_rule("a booked cart stays as it is", carts_stay, message: "That cart is booked.")
   }
 }

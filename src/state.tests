@@ -74,3 +74,27 @@ test "an outing is found at each of its minutes, and at no others" {
   found = state_with_ana().outings_during(Span { start, end: start + 1 })
   expect found.size == if 0 <= start < 21 { 1 } else { 0 }
 }
+
+test "a new layout has to be safe for a booking until it has ended" {
+  var plant = sample_plant()
+  match each(0..5) {
+    0 => plant.rooms["packing"].grade = :iso7
+    1 => plant.airlocks["gowning"].change_minutes = 5
+    2 => plant.airlocks["gowning"].cart_capacity = 0
+    3 => plant.airlocks["gowning"].one_way = true
+    else => _ = plant.rooms.swap_remove("packing")
+  }
+
+  expect not is_allowed(each(-5_000, 0, 18), state => state.plant = plant)
+  expect is_allowed(21, state => state.plant = plant)
+  expect is_allowed(0, state => state.plant.rooms["packing"].capacity = 1)
+}
+
+test "a person or a cart stays until their bookings have ended" {
+  (now, has_ended) = each((-100, false), (20, false), (21, true))
+  expect is_allowed(now, state => state.people.remove("ana")) == has_ended
+  expect is_allowed(now, state => state.carts.remove("bin")) == has_ended
+  expect is_allowed(now, state => state.carts.put("bin", :clean)) == has_ended
+  expect is_allowed(now, state => state.people.remove("beto"))
+  expect is_allowed(now, state => state.carts.remove("trays"))
+}
