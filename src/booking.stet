@@ -1,4 +1,4 @@
-import ./minute { Span, minutes_per_day }
+import ./minute { Span, minutes_per_day, rounded_down }
 import ./name { Label }
 import ./outing { Member }
 import ./planner { Plan }
@@ -19,4 +19,11 @@ pub fn Booking.span(self) -> Span {
 
 pub fn Booking.members(self) -> List<Member> {
   @plan.outings.map(outing => Member { person: outing.person, cart: outing.cart })
+}
+
+pub type Stage = upcoming | under_way | ended
+
+pub fn Booking.stage(self, now: Moment) -> Stage {
+  (span, minute) = (@span(), rounded_down(now))
+  if minute < span.start { :upcoming } else if minute < span.end { :under_way } else { :ended }
 }

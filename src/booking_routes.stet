@@ -1,15 +1,20 @@
-// The routes that make and show bookings.
+// The routes that make, show, change and cancel bookings.
 import error
 import server/http { Request, Response, SignedIn, Staff }
 import server/verbs { Verbs }
 import ./booking { Booking }
 import ./new_booking { NewBooking }
-import ./state { database }
+import ./state { database, State }
 import ./views { BookingView }
 
 pub fn add_routes(edit router: http.Router<Text>) {
   router.read("GET /bookings/:id", show)
-  router.with(http.Options { cpu: 20s }, group => { group.write("POST /bookings", book) })
+  router.write("DELETE /bookings/:id", cancel)
+  router.with(http.Options { cpu: 20s }, group => {
+    group.read("POST /plans", preview)
+    group.write("POST /bookings", book)
+    group.write("PUT /bookings/:id", rebook)
+  })
 }
 
 fn show(_: SignedIn<Text>, request: Request, id: Str) -> BookingView {
@@ -18,25 +23,64 @@ fn show(_: SignedIn<Text>, request: Request, id: Str) -> BookingView {
   })
 }
 
+fn cancel(caller: Staff<Text>, request: Request, id: Str) -> Response {
+  database.write(request, caller, (state, tx) => {
+    if error.found(state.bookings.get(id)).stage(tx.now) is :under_way { fail already_begun() }
+    state.bookings.remove(id)
+    http.empty(204)
+  })
+}
+
+fn preview(caller: Staff<Text>, request: Request, new: NewBooking) -> BookingView {
+  now = Clock.now()
+  database.read(request, state => {
+    views.of_booking(none, new.plan(state, none, caller.id, now), state.plant.garments)
+  })
+}
+
+fn book(caller: Staff<Text>, request: Request, new: NewBooking) -> Response {
+  plan_and_save(caller, request, new, replaced: none)
+}
+
+fn rebook(caller: Staff<Text>, request: Request, id: Str, new: NewBooking) -> Response {
+  plan_and_save(caller, request, new, replaced: id)
+}
+
 type Draft = planned(Booking) | refused(error.Error)
 
 // Planning comes before the change, so that other writers don't wait for it. A refusal is raised
 // inside the change all the same, or a retry would be refused on account of its own first try.
-fn book(caller: Staff<Text>, request: Request, new: NewBooking) -> Response {
+fn plan_and_save(
+  caller: Staff<Text>,
+  request: Request,
+  new: NewBooking,
+  replaced: Str?,
+) -> Response {
   now = Clock.now()
   draft = database.read(request, state => {
-    Draft.planned(new.plan(state, caller.id, now)) catch e { Draft.refused(e) }
+    Draft.planned(new.plan(state, replaced, caller.id, now)) catch e { Draft.refused(e) }
   })
 
   database.write(request, caller, (state, tx) => {
-    id = tx.new_id()
+    if replaced is some(old_id) { check_upcoming(state, old_id, tx.now) }
+    id: Text = replaced else tx.new_id()
     booking = match draft {
       :refused(e) => fail e
       :planned(planned) if state.accepts(id, planned, tx.now) => planned
-      :planned(_) => new.plan(state, tx.user_id, tx.now)  // Something else was saved meanwhile.
+      // Something else was saved meanwhile, or its first minute has passed.
+      :planned(_) => new.plan(state, replaced, tx.user_id, tx.now)
     }
 
-    state.bookings.insert(id, booking)
-    http.json_of(201, views.of_booking(id, booking, state.plant.garments))
+    state.bookings.put(id, booking)
+    view = views.of_booking(id, booking, state.plant.garments)
+    http.json_of(if replaced is none { 201 } else { 200 }, view)
   })
+}
+
+fn check_upcoming(state: State, id: Str, now: Moment) {
+  if error.found(state.bookings.get(id)).stage(now) is not :upcoming { fail already_begun() }
+}
+
+fn already_begun() -> error.Error {
+  error.conflict("that booking has begun", code: "already_begun")
 }

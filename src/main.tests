@@ -211,3 +211,57 @@ test "what a booking relies on can't be taken away until it has ended" {
       and sofia.delete("/carts/bin").status() == 204
   })
 }
+
+test "a preview reserves nothing, and canceling frees what a booking had" {
+  with_server(() => {
+    sofia = set_up_plant()
+    (for_ana, for_beto) = (
+      from_eight([task("probe", "testing", ["ana"])]),
+      from_eight([task("probe", "testing", ["beto"])]),
+    )
+    expect sofia.post("/plans", for_beto).text_at("tasks.0.start") == at("08:14")
+
+    booked = sofia.post("/bookings", for_ana)
+    expect booked.text_at("tasks.0.start") == at("08:14")
+    expect sofia.post("/plans", for_beto).text_at("tasks.0.start") == at("08:25")
+
+    path = "/bookings/{booked.text_at("id")}"
+    expect client("marco").delete(path).status() == 204
+    expect sofia.get(path).status() == 404 and sofia.put(path, for_ana).status() == 404
+    expect sofia.post("/plans", for_beto).text_at("tasks.0.start") == at("08:14")
+  })
+}
+
+test "a booking can be replaced until it begins, and is kept if its replacement doesn't fit" {
+  with_server(() => {
+    sofia = set_up_plant()
+    first = from_eight([task("probe", "testing", ["ana"])])
+    path = "/bookings/{sofia.post("/bookings", first).text_at("id")}"
+
+    replaced = sofia.put(path, first.replace("ana", "beto"))
+    expect replaced.status() == 200 and replaced.text_at("tasks.0.start") == at("08:14")
+    expect sofia.put(path, from_eight([task("probe", "testing", ["ana", "beto"])])).status() == 409
+    expect sofia.get(path).body == replaced.body
+
+    wait(5h)
+    expect sofia.put(path, first).text_at("error") == "already_begun"
+    expect sofia.delete(path).text_at("error") == "already_begun"
+
+    wait(1h)
+    expect sofia.put(path, first).text_at("error") == "already_begun"
+    expect sofia.delete(path).status() == 204
+  })
+}
+
+test "a booking that races with a person's removal or a new layout never outlives what it needs" {
+  with_server(() => {
+    sofia = set_up_plant()
+    statuses = simulate(only: [], () => tasks.map_index(3, i => match i {
+      0 => sofia.post("/bookings", from_eight([task("probe", "testing", ["ana"])])).status()
+      1 => sofia.delete("/people/ana").status()
+      else => sofia.put("/plant", plant_json.replace("testing", "x-ray")).status()
+    }))
+
+    expect statuses is [201, 409, 409] | [400, 204, 200]
+  })
+}

@@ -33,13 +33,14 @@ pub type NewTasks = List<NewTask> where 1 <= it.size <= 30
 pub data NewBooking { title: Label?, from: Moment, until: Moment?, tasks: NewTasks }
 pub NewBooking is Json
 
-pub fn NewBooking.plan(self, state: State, booked_by: Str, now: Moment) -> Booking {
+// What the booking with the id `replaced` has reserved counts as free.
+pub fn NewBooking.plan(self, state: State, replaced: Str?, booked_by: Str, now: Moment) -> Booking {
   window = @window(now)
   var tasks = List<Task>()
   for new in @tasks { tasks.push(new.resolve(state, tasks)) }
 
   var ledger = Ledger(Floor(state.plant), window)
-  for outing in state.outings_during(window) { ledger.reserve(outing) }
+  for outing in state.outings_during(window, except: replaced) { ledger.reserve(outing) }
   plan = planner.plan(ledger, tasks) catch e { fail refusal(e) }
   Booking { title: @title, booked_by, tasks, plan }
 }

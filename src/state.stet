@@ -96,9 +96,8 @@ pub State is saved_state.Stored {
     tx.guard_rule("a booking is saved only if it's safe beside the others", are_safe)
 
     // People who are inside have to go on being counted.
-    none_under_way = bookings.all_old_rows(before.bookings, booking => {
-      not booking.span().has(rounded_down(tx.now))
-    })
+    none_under_way =
+      bookings.all_old_rows(before.bookings, booking => booking.stage(tx.now) is not :under_way)
 
     tx.guard_rule("a booking doesn't change while it's under way", none_under_way)
 
