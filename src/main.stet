@@ -7,6 +7,7 @@ import server/config
 import server/http
 import server/saved_state
 import ./booking_routes
+import ./day_routes
 import ./plant_routes
 import ./roster_routes
 import ./state { database }
@@ -44,6 +45,7 @@ fn add_routes(edit router: http.Router<Text>) {
   plant_routes.add_routes(edit router)
   roster_routes.add_routes(edit router)
   booking_routes.add_routes(edit router)
+  day_routes.add_routes(edit router)
   router.health("/healthz", () => true)
 }
 

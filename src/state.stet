@@ -30,16 +30,25 @@ BookingIndexes is store.Indexes<Text, Booking> {
   fn add_keys(edit self, _id: Text, booking: Booking) { @end.add(booking.span().end) }
 }
 
-// The outings that overlap the window, apart from those of the booking whose id is `except`.
-pub fn State.outings_during(self, window: Span, except: Str? = none) -> List<Outing> {
-  var found = List<Outing>()
+// Calls `visit` with the id and the row of each booking that overlaps the window.
+pub fn State.visit_bookings(self, window: Span, visit: fn(Str, Booking)) {
   for row in @bookings
       .all_by(it => it.end)
       .after(window.start)
       .before(window.end + longest_booking) {
-    if row.key() == except { continue }
-    found += row.value().plan.outings.filter(outing => outing.span().overlaps(window))
+    booking = row.value()
+    if booking.span().overlaps(window) { visit(row.key(), booking) }
   }
+}
+
+// The outings that overlap the window, apart from those of the booking whose id is `except`.
+pub fn State.outings_during(self, window: Span, except: Str? = none) -> List<Outing> {
+  var found = List<Outing>()
+  @visit_bookings(window, (id, booking) => {
+    if id != except {
+      found += booking.plan.outings.filter(outing => outing.span().overlaps(window))
+    }
+  })
 
   found
 }

@@ -1,10 +1,10 @@
-// What clients are shown of a booking.
+// What clients are shown of bookings.
 import json { Json }
 import ./booking { Booking }
 import ./cart { Cart }
 import ./minute { LocalTime, Minute }
 import ./name { Label, Name }
-import ./outing { Outing, Step }
+import ./outing { Outing, Step, Turn }
 import ./plant { Garments, Grade }
 import ./task { Task }
 
@@ -32,7 +32,9 @@ pub data TaskView {
 }
 
 pub data MemberView { person: Name, cart: Name? }
+
 pub data Itinerary { person: Name, steps: List<StepView> }
+pub Itinerary is Json
 
 pub data StepView {
   start: LocalTime,
@@ -81,16 +83,18 @@ fn of_task(task: Task, start: Minute) -> TaskView {
 
 // One for each person, in order of their names.
 fn itineraries(outings: [Outing], garments: Garments) -> List<Itinerary> {
-  var all = List<Itinerary>()
-  for outing in outings.sorted_by(outing => (outing.person[..], outing.span().start)) {
-    if all.last()?.person != outing.person {
-      all.push(Itinerary { person: outing.person, steps: [] })
-    }
+  outings
+    .group_by(outing => outing.person)
+    .map((person, theirs) => itinerary(person, theirs, garments))
+    .sorted_by(each => each.person[..])
+}
 
-    all[all.size - 1].steps += outing.steps.map(step => of_step(step, outing.cart, garments))
-  }
+pub fn itinerary(person: Name, outings: [Outing], garments: Garments) -> Itinerary {
+  steps = outings
+    .sorted_by(outing => outing.span().start)
+    .flat_map(outing => outing.steps.map(step => of_step(step, outing.cart, garments)))
 
-  all
+  Itinerary { person, steps }
 }
 
 fn of_step(step: Step, cart: Cart?, garments: Garments) -> StepView {
@@ -107,7 +111,7 @@ fn of_step(step: Step, cart: Cart?, garments: Garments) -> StepView {
 }
 
 // Every change takes a fresh outfit.
-fn count_garments(steps: [Step], garments: Garments) -> List<GarmentCount> {
+pub fn count_garments(steps: [Step], garments: Garments) -> List<GarmentCount> {
   var counts = Map<(Name, Label), Int>()
   for step in steps {
     if step.activity is not :change { continue }
@@ -117,4 +121,48 @@ fn count_garments(steps: [Step], garments: Garments) -> List<GarmentCount> {
   counts
     .map(((airlock, garment), count) => GarmentCount { airlock, garment, count })
     .sorted_by(line => (line.airlock[..], line.garment[..]))
+}
+
+pub data BookingSummary {
+  id: Text,
+  title: Label?,
+  booked_by: Text,
+  start: LocalTime,
+  end: LocalTime,
+}
+
+pub fn summary(id: Str, booking: Booking) -> BookingSummary {
+  (start, end) = (local(booking.span().start), local(booking.span().end))
+  BookingSummary { id, title: booking.title, booked_by: booking.booked_by, start, end }
+}
+
+pub data TurnView {
+  start: LocalTime,
+  end: LocalTime,
+  toward: Name,
+  people: List<Name>,
+  carts: List<Cart>,
+}
+
+// One airlock's turns, in order of time.
+pub fn turns(outings: [Outing], airlock: Str) -> List<TurnView> {
+  var by_turn = Map<Turn, TurnView>()
+  for outing in outings.sorted_by(outing => outing.person[..]) {
+    for turn in outing.turns() {
+      if turn.airlock != airlock { continue }
+      (start, end) = (local(turn.span.start), local(turn.span.end))
+      edit view = by_turn.get_or_insert(turn, TurnView {
+        start,
+        end,
+        toward: turn.toward,
+        people: [],
+        carts: [],
+      })
+
+      view.people.push(outing.person)
+      if outing.cart is some(cart) { view.carts.push(cart) }
+    }
+  }
+
+  by_turn.values().sorted_by(view => view.start.minute)
 }
