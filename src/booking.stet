@@ -2,12 +2,19 @@ import ./minute { Span, minutes_per_day, rounded_down }
 import ./name { Label }
 import ./outing { Member }
 import ./planner { Plan }
+import ./reorder { Suggestion }
 import ./task { Task }
 
 // No booking lasts longer, which limits how far to look for those that overlap a given time.
 pub const longest_booking = minutes_per_day
 
-pub data Booking { title: Label?, booked_by: Text, tasks: List<Task>, plan: Plan }
+pub data Booking {
+  title: Label?,
+  booked_by: Text,
+  tasks: List<Task>,
+  plan: Plan,
+  suggestion: Suggestion? = none,
+}
 
 // From the first person's first step to the last one's last.
 pub fn Booking.span(self) -> Span {

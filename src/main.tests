@@ -314,3 +314,17 @@ test "a night booking is shown on both days, and each of its changes is counted 
     }
   })
 }
+
+test "a booking is made in the order given, and suggests one that saves a change" {
+  with_server(() => {
+    sofia = set_up_plant()
+    (fit, pack) = (task("fit", "assembly", ["ana"]), task("pack", "packing", ["ana"]))
+    probe = task("probe", "testing", ["ana"])
+    booked = sofia.post("/bookings", from_eight([fit, pack, probe]))
+    expect booked.int_at("changes") == 3
+    expect booked.json_at("suggestion") == `{"order":["fit","probe","pack"],"changes_saved":1}`
+
+    better = sofia.put("/bookings/{booked.text_at("id")}", from_eight([fit, probe, pack]))
+    expect better.int_at("changes") == 2 and not better.contains("suggestion")
+  })
+}

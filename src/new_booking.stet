@@ -10,6 +10,7 @@ import ./name { Label, Name }
 import ./outing { Member }
 import ./planner { Unplannable }
 import ./plant { invalid }
+import ./reorder
 import ./state { State }
 import ./task { Task, TaskMinutes }
 
@@ -42,7 +43,8 @@ pub fn NewBooking.plan(self, state: State, replaced: Str?, booked_by: Str, now: 
   var ledger = Ledger(Floor(state.plant), window)
   for outing in state.outings_during(window, except: replaced) { ledger.reserve(outing) }
   plan = planner.plan(ledger, tasks) catch e { fail refusal(e) }
-  Booking { title: @title, booked_by, tasks, plan }
+  suggestion = reorder.suggest(ledger, tasks, plan.changes())
+  Booking { title: @title, booked_by, tasks, plan, suggestion }
 }
 
 // The whole minutes that the booking may use.

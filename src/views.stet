@@ -6,6 +6,7 @@ import ./minute { LocalTime, Minute }
 import ./name { Label, Name }
 import ./outing { Outing, Step, Turn }
 import ./plant { Garments, Grade }
+import ./reorder { Suggestion }
 import ./task { Task }
 
 // A booking that's only proposed has no id.
@@ -19,6 +20,7 @@ pub data BookingView {
   itineraries: List<Itinerary>,
   changes: Int,
   garments: List<GarmentCount>,
+  suggestion: Suggestion?,
 }
 
 pub BookingView is Json
@@ -62,6 +64,7 @@ pub fn of_booking(id: Str?, booking: Booking, garments: Garments) -> BookingView
     itineraries: itineraries(outings, garments),
     changes: booking.plan.changes(),
     garments: count_garments(outings.flat_map(outing => outing.steps), garments),
+    suggestion: booking.suggestion,
   }
 }
 

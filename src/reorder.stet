@@ -1,0 +1,147 @@
+// Looks for an order of a booking's tasks that takes fewer changes. Orders are ranked by the
+// changes that they'd take in an empty plant with no waiting, and the best are then planned for
+// real.
+import ./floor { Floor, outside_id }
+import ./ledger { Ledger }
+import ./name { Name }
+import ./planner
+import ./task { Task }
+
+// `order` has the name of each task.
+pub data Suggestion { order: List<Name>, changes_saved: Int }
+
+// Every order of this many tasks is ranked. For more, the given order is improved step by step.
+const most_tasks_to_permute = 6
+
+// How many orders are planned for real. The first is all the orders of four tasks.
+const tries_when_permuting = 24
+const tries_otherwise = 2
+
+// `changes` is how many the tasks take in the order given, when they're planned on this ledger.
+pub fn suggest(ledger: Ledger, tasks: [Task], changes: Int) -> Suggestion? {
+  estimator = Estimator(ledger.floor, tasks)
+  (orders, tries) = if tasks.size <= most_tasks_to_permute {
+    (permutations(tasks.size)[1..].filter(order => estimator.allows(order)), tries_when_permuting)
+  } else {
+    (estimator.improvements(), tries_otherwise)
+  }
+
+  var best: Suggestion? = none, fewest = changes
+  for order in orders.sorted_by(order => estimator.changes(order)).first_items(tries) {
+    if estimator.changes(order) >= fewest { break }  // No plan takes fewer than its estimate.
+    reordered = order.map(at => tasks[at])
+    plan = planner.plan(copy ledger, reordered) catch planner.Unplannable(_) { continue }
+    if plan.changes() < fewest {
+      fewest = plan.changes()
+      best = Suggestion { order: reordered.map(task => task.name), changes_saved: changes - fewest }
+    }
+  }
+
+  best
+}
+
+// Positions in the list of tasks.
+type Order = List<Int>
+
+// The orders of 0..size, beginning with the one that changes nothing.
+fn permutations(size: Int) -> List<Order> {
+  var orders: List<Order> = [[]]
+  for _ in 0..size {
+    orders = orders.flat_map(order => {
+      List.filled_by(size, at => at).filter(at => not order.has(at)).map(at => order + [at])
+    })
+  }
+
+  orders
+}
+
+// One member's part in a task. People and carts are numbered.
+data Seat { task: Int, person: Int, cart: Int? }
+
+type Estimator {
+  seats: List<List<Seat>>,  // by task
+  people: Size,
+  prerequisites: List<List<Int>>,  // by task
+
+  // The fewest changes between two tasks' rooms. The last row and column are for outside.
+  on_foot: List<List<Int?>>,
+  with_cart: List<List<Int?>>,
+}
+
+fn Estimator.new(floor: Floor, tasks: [Task]) -> Estimator {
+  var people = Map<Text, Int>(), carts = Map<Text, Int>(), seats = List<List<Seat>>()
+  for at, task in tasks {
+    seats.push(task.team.map(member => Seat {
+      task: at,
+      person: number(edit people, member.person),
+      cart: member.cart.map(cart => number(edit carts, cart.name)),
+    }))
+  }
+
+  prerequisites = tasks.map(task => task.after.map(name => {
+    tasks.find_where(earlier => earlier.name == name) else panic("`after` names a task")
+  }))
+
+  stops = tasks.map(task => floor.id(task.room)) + [outside_id]
+  on_foot = stops.map(from => stops.map(to => floor.fewest_changes(from, to, with_cart: false)))
+  with_cart = stops.map(from => stops.map(to => floor.fewest_changes(from, to, with_cart: true)))
+  Estimator { seats, people: people.size, prerequisites, on_foot, with_cart }
+}
+
+fn number(edit numbers: Map<Text, Int>, name: Str) -> Int {
+  next = numbers.size
+  numbers.get_or_insert(name, next)
+}
+
+// Whether each task comes later than those that it's `after`.
+fn Estimator.allows(self, order: Order) -> Bool {
+  every at in 0..order.size { @prerequisites[order[at]].all(task => order[..at].has(task)) }
+}
+
+fn Estimator.changes(self, order: Order) -> Int {
+  outside = @seats.size
+  var total = 0, last_seats = List<Seat?>.filled(@people, none)
+  for task in order {
+    for seat in @seats[task] {
+      total += match last_seats[seat.person] {
+        none => @leg(outside, task, seat)
+        some(last) if last.cart == seat.cart => @leg(last.task, task, seat)
+        some(last) => @leg(last.task, outside, last) + @leg(outside, task, seat)
+      }
+
+      last_seats[seat.person] = seat
+    }
+  }
+
+  total + last_seats.filter_map(last => last).sum(last => @leg(last.task, outside, last))
+}
+
+fn Estimator.leg(self, from: Int, to: Int, seat: Seat) -> Int {
+  changes = if seat.cart is none { @on_foot[from][to] } else { @with_cart[from][to] }
+  changes else panic("the tasks have been planned, so each has a way in and out")
+}
+
+// Returns ever better orders, each one move from the last.
+fn Estimator.improvements(self) -> List<Order> {
+  var found = List<Order>(), order = List.filled_by(@seats.size, at => at)
+  loop {
+    order = @best_move(order) else return found
+    found.push(order)
+  }
+}
+
+// Tries swapping each run of tasks with each run that follows it. Returns none if nothing helps.
+fn Estimator.best_move(self, order: Order) -> Order? {
+  var best: Order? = none, fewest = @changes(order)
+  for start in 0..order.size {
+    for middle in start + 1..order.size {
+      for end in middle + 1..=order.size {
+        moved = order[..start] + order[middle..end] + order[start..middle] + order[end..]
+        changes = @changes(moved)
+        if changes < fewest and @allows(moved) { (best, fewest) = (moved, changes) }
+      }
+    }
+  }
+
+  best
+}

@@ -1,0 +1,71 @@
+import random
+import ./model
+import ./samples { bin, ledger_of, sample_plant, task_for, task_with_cart }
+
+fn suggestion_for(tasks: [Task]) -> Suggestion? {
+  ledger = ledger_of(sample_plant())
+  suggest(ledger, tasks, planner.plan(ledger, tasks).changes())
+}
+
+fn by_ana(name: Name, room: Name) -> Task { task_for(["ana"], name, room, 5) }
+
+test "doing the cleanest tasks together saves a change, unless a task has to come between them" {
+  (fit, pack, probe) =
+    (by_ana("fit", "assembly"), by_ana("pack", "packing"), by_ana("probe", "testing"))
+  expect suggestion_for([fit, pack, probe])
+    == Suggestion { order: ["fit", "probe", "pack"], changes_saved: 1 }
+  expect suggestion_for([fit, probe, pack]) is none and suggestion_for([fit]) is none
+
+  then_probe = Task { ..probe, after: ["pack"] }
+  expect suggestion_for([fit, pack, then_probe])?.order == ["pack", "fit", "probe"]
+  expect suggestion_for([fit, Task { ..pack, after: ["fit"] }, then_probe]) is none
+}
+
+test "doing a cart's tasks together saves going out for it twice" {
+  expect suggestion_for([
+    task_with_cart("ana", bin, "clear", "hall"),
+    by_ana("pack", "packing"),
+    task_with_cart("ana", bin, "empty", "packing"),
+  ]) == Suggestion { order: ["clear", "empty", "pack"], changes_saved: 1 }
+}
+
+test "a long list that goes in and out is gathered by grade" {
+  tasks = List.filled_by(12, i => by_ana("task-{i}", if i % 2 == 0 { "assembly" } else { "lobby" }))
+  expect suggestion_for(tasks)?.changes_saved == 10
+}
+
+// Returns none if the order breaks an `after`, or doesn't fit.
+fn changes_in_order(ledger: Ledger, tasks: [Task]) -> Int? {
+  for at, task in tasks {
+    if not task.after.all(name => tasks[..at].any(earlier => earlier.name == name)) { return none }
+  }
+
+  planner.plan(ledger, tasks).changes() catch planner.Unplannable(_) { none }
+}
+
+// Tries every way to add the rest to `done`.
+fn fewest_in_any_order(ledger: Ledger, done: [Task], rest: [Task]) -> Int? {
+  if rest.is_empty() { return changes_in_order(ledger, done) }
+  rest
+    .filter_map(
+      next => fewest_in_any_order(ledger, done + [next], rest.filter(task => task != next))
+    )
+    .min()
+}
+
+test "a suggestion saves what it says, and for up to four tasks no order saves more" (seed: u64) {
+  var rng = random.new(seed)
+  plant = model.random_plant(edit rng)
+  count = 2 + rng.below(7)
+  tasks = model.random_tasks(edit rng, plant, count)
+  ledger = ledger_of(plant)
+  given = changes_in_order(ledger, tasks) else return
+  suggestion = suggest(ledger, tasks, given)
+  fewest = given - (suggestion?.changes_saved else 0)
+  if count <= 4 { expect fewest_in_any_order(ledger, [], tasks) == fewest }
+  if suggestion is some(found) {
+    expect found.order.sorted() == tasks.map(task => task.name) and fewest < given
+    reordered = found.order.flat_map(name => tasks.filter(task => task.name == name))
+    expect changes_in_order(ledger, reordered) == fewest
+  }
+}
