@@ -8,12 +8,14 @@ pub const outside_id = 0
 // Outside is the only room with no capacity.
 pub data FloorRoom { name: Name, grade: Grade, capacity: Int?, walk_minutes: Int }
 
-// One direction of a door or an airlock. A door's `turn_minutes` are 0.
+// One direction of a door or an airlock. A door's `turn_minutes` are 0. `minutes` adds the walk in
+// the room that it leads to.
 pub data Link {
   from: Size,
   to: Size,
   airlock: Size?,
   turn_minutes: Int,
+  minutes: Int,
   is_change: Bool,
   takes_carts: Bool,
 }
@@ -54,10 +56,21 @@ pub fn Floor.new(plant: Plant) -> Floor {
   for passage in plant.passages() {
     (from, to) = (floor.id(passage.from), floor.id(passage.to))
     is_change = floor.rooms[to].grade.is_cleaner_than(floor.rooms[from].grade)
-    var link = Link { from, to, airlock: none, turn_minutes: 0, is_change, takes_carts: true }
+    minutes = floor.rooms[to].walk_minutes
+    var link = Link {
+      from,
+      to,
+      airlock: none,
+      turn_minutes: 0,
+      minutes,
+      is_change,
+      takes_carts: true,
+    }
+
     if passage.airlock is some(name) {
       link.airlock = floor.id(name)
       link.turn_minutes = plant.airlocks[name].turn_minutes(is_change)
+      link.minutes += link.turn_minutes
       link.takes_carts = plant.airlocks[name].cart_capacity > 0
     }
 
@@ -74,9 +87,18 @@ pub fn Floor.id(self, place: Str) -> Size {
 
 // The fewest changes that lead from one room to another, or none if nothing does.
 pub fn Floor.fewest_changes(self, from: Size, to: Size, with_cart: Bool) -> Int? {
+  @least_cost(from, to, with_cart, link => if link.is_change { 1 } else { 0 })
+}
+
+// The same for minutes, with nobody in the way.
+pub fn Floor.fewest_minutes(self, from: Size, to: Size, with_cart: Bool) -> Int? {
+  @least_cost(from, to, with_cart, link => link.minutes)
+}
+
+fn Floor.least_cost(self, from: Size, to: Size, with_cart: Bool, cost: fn(Link) -> Int) -> Int? {
   links = @links.filter(link => link.takes_carts or not with_cart)
   network = graph.Network.from_edges(@rooms.size, links.map(link => (Int(link.from), Int(link.to))))
     else panic("links join rooms")
 
-  network.shortest_path(from, to, links.map(link => u32(if link.is_change { 1 } else { 0 })))?.cost
+  network.shortest_path(from, to, links.map(link => u32(cost(link))))?.cost
 }

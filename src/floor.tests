@@ -8,4 +8,5 @@ test "changes are counted toward cleaner rooms only, and a cart needs airlocks t
   expect floor.fewest_changes(outside_id, testing, with_cart: false) == 2
   expect floor.fewest_changes(testing, outside_id, with_cart: false) == 0
   expect floor.fewest_changes(outside_id, testing, with_cart: true) is none
+  expect floor.fewest_minutes(outside_id, testing, with_cart: false) == 14
 }

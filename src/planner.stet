@@ -9,6 +9,10 @@ import ./outing { Member, Outing, Step }
 import ./route_search { Position, route_out, route_to }
 import ./task { Task }
 
+// How much earlier than their route and their teammates call for someone may be sent in, to get
+// ahead of others. It also keeps each search short.
+const most_minutes_early = 60
+
 // `starts` has a minute for each task. `outings` are grouped by person, and then in order of time.
 pub data Plan { starts: List<Minute>, outings: List<Outing> }
 
@@ -109,13 +113,14 @@ fn first_opening(is_open: [Bool], window: Span, from: Minute, minutes: Int) -> M
 // Tries to bring the team in for this start, and out again. Unless it returns `:started`, the
 // team's itineraries are left unfinished.
 fn Planner.attempt(edit self, task: Task, start: Minute) -> Attempt {
-  // Those who are inside go first, so that their old ways out don't hold up those who are coming
-  // in.
-  team = task.team.sorted_by(member => not is_inside(@itineraries[member.person], member))
-  var last_arrival = start
+  // Those who are inside go first, so that their old ways out don't hold up the rest.
+  team = task.team.sorted_by(member => not can_go_on(@itineraries[member.person], member))
+  var first_departure = start, last_arrival = start
   for member in team {
-    arrival = @bring_in(member, task, start) else return :hopeless
-    last_arrival = max(last_arrival, arrival)
+    earliest = first_departure - @minutes_to_reach(task, member) - most_minutes_early
+    trip = @bring_in(member, task, start, earliest) else return :hopeless
+    if trip.departure is some(minute) { first_departure = min(first_departure, minute) }
+    last_arrival = max(last_arrival, trip.arrival)
   }
 
   if last_arrival > start { return :try_again_at(last_arrival) }
@@ -131,11 +136,26 @@ fn Planner.attempt(edit self, task: Task, start: Minute) -> Attempt {
   :started
 }
 
-// Returns when the member arrives. One who's late still takes their turns, so that the last arrival
-// shows how long the whole team needs.
-fn Planner.bring_in(edit self, member: Member, task: Task, start: Minute) -> Minute? {
+fn Planner.minutes_to_reach(self, task: Task, member: Member) -> Int {
+  floor = @ledger.floor
+  floor.fewest_minutes(outside_id, floor.id(task.room), with_cart: member.cart is not none)
+    else panic("`never_possible` found a way in")
+}
+
+// `departure` is when someone sets out from outside, or none if they stay inside.
+data Trip { departure: Minute?, arrival: Minute }
+
+// Someone who's late still takes their turns, so that the last arrival shows how long the whole
+// team needs.
+fn Planner.bring_in(
+  edit self,
+  member: Member,
+  task: Task,
+  start: Minute,
+  earliest: Minute,
+) -> Trip? {
   var outings = @withdraw(member.person)
-  from = @set_out(edit outings, member)
+  from = @set_out(edit outings, member, earliest)
   room = @ledger.floor.id(task.room)
   route = try route_to(@ledger, member, from, room, start)
   extend(edit outings, member, route.steps)
@@ -147,20 +167,22 @@ fn Planner.bring_in(edit self, member: Member, task: Task, start: Minute) -> Min
     ])
   }
 
+  entry = outings[outings.size - 1].span().start
   @commit(member.person, outings)
-  route.arrival
+  Trip { departure: if entry >= from.minute { entry } else { none }, arrival: route.arrival }
 }
 
 // Whether the member can go straight on from their last task. To change carts, they go outside.
-fn is_inside(outings: [Outing], member: Member) -> Bool {
+fn can_go_on(outings: [Outing], member: Member) -> Bool {
   outings.last() is some(last) and last.cart == member.cart
 }
 
 // Returns where the member's next route begins. If that's inside, this drops their old way out.
-fn Planner.set_out(self, edit outings: List<Outing>, member: Member) -> Position {
-  if not is_inside(outings, member) {
-    minute = outings.last().map(last => last.span().end) else @ledger.window.start
-    return Position { room: outside_id, minute }
+// Someone who'd be outside by `earliest` stays there until then.
+fn Planner.set_out(self, edit outings: List<Outing>, member: Member, earliest: Minute) -> Position {
+  outside_from = outings.last().map(last => last.span().end) else @ledger.window.start
+  if outside_from <= earliest or not can_go_on(outings, member) {
+    return Position { room: outside_id, minute: max(outside_from, earliest) }
   }
 
   edit steps = outings[outings.size - 1].steps

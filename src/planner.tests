@@ -88,6 +88,22 @@ test "a task isn't put where its team couldn't get out afterward" {
   expect plan(ledger_of(plant, others.outings), [Task { ..long, minutes: 90 }]).starts[0] > 110
 }
 
+test "a team that needs hours to get in still starts when it's asked to" {
+  var plant = sample_plant()
+  plant.airlocks["inner"].change_minutes = 60
+  fit = Task { ..task_for(["ana", "beto", "caro", "dani"], "fit", "assembly"), not_before: 270 }
+  found = plan(ledger_of(plant), [fit])
+  expect found.starts == [270] and found.changes_in("inner") == [29, 89, 149, 209]
+}
+
+test "nobody is sent in over an hour early to get ahead of others" {
+  blocking = Task { ..task_for(["beto", "caro", "dani"], "mop", "hall", 150), not_before: 50 }
+  ledger = ledger_of(sample_plant(), plan_alone([blocking]).outings)
+  pack = task_for(["ana"], "pack", "packing", 120)
+  expect plan(ledger, [Task { ..pack, not_before: 90 }]).starts == [90]
+  expect plan(ledger, [Task { ..pack, not_before: 150, minutes: 10 }]).starts[0] > 200
+}
+
 test "a task that can't be done says why" {
   var plant = sample_plant()
   plant.airlocks["inner"].cart_capacity = 0

@@ -13,19 +13,20 @@ pub data Suggestion { order: List<Name>, changes_saved: Int }
 // Every order of this many tasks is ranked. For more, the given order is improved step by step.
 const most_tasks_to_permute = 6
 
-// How many orders are planned for real. The first is all the orders of four tasks.
-const tries_when_permuting = 24
-const tries_otherwise = 2
+// A plan's work goes by its seats, which are the sizes of its teams added up. Orders are planned
+// for real until they've had about this many.
+const seats_to_try = 600
 
 // `changes` is how many the tasks take in the order given, when they're planned on this ledger.
 pub fn suggest(ledger: Ledger, tasks: [Task], changes: Int) -> Suggestion? {
   estimator = Estimator(ledger.floor, tasks)
-  (orders, tries) = if tasks.size <= most_tasks_to_permute {
-    (permutations(tasks.size)[1..].filter(order => estimator.allows(order)), tries_when_permuting)
+  orders = if tasks.size <= most_tasks_to_permute {
+    permutations(tasks.size)[1..].filter(order => estimator.allows(order))
   } else {
-    (estimator.improvements(), tries_otherwise)
+    estimator.improvements()
   }
 
+  tries = seats_to_try.ceil_div(tasks.sum(task => task.team.size))
   var best: Suggestion? = none, fewest = changes
   for order in orders.sorted_by(order => estimator.changes(order)).first_items(tries) {
     if estimator.changes(order) >= fewest { break }  // No plan takes fewer than its estimate.

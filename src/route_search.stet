@@ -90,7 +90,7 @@ fn Search.advance(edit self) {
   for id, link in ledger.floor.links {
     way = @ways[row + link.from]
     if way == unreached { continue }
-    minutes = link.turn_minutes + ledger.floor.rooms[link.to].walk_minutes
+    minutes = link.minutes
     cost = Int(way.cost)
       + minutes * cost_of_moving
       + if link.is_change { cost_of_change } else { 0 }
