@@ -1,6 +1,8 @@
 // These tests run the real server on a simulated network, disk and clock.
 import json
 import tasks
+import server/access_test { Customer }
+import server/request_search
 import server/scenarios { Reply, TestClient, anonymous, as_user, kill, start, wait }
 import ./samples { plant_json }
 
@@ -327,4 +329,46 @@ test "a booking is made in the order given, and suggests one that saves a change
     better = sofia.put("/bookings/{booked.text_at("id")}", from_eight([fit, probe, pack]))
     expect better.int_at("changes") == 2 and not better.contains("suggestion")
   })
+}
+
+fn with_plant(scene: fn()) {
+  with_server(() => {
+    _ = set_up_plant()
+    scene()
+  })
+}
+
+// Everyone works in the one plant, so the callers differ only in their roles.
+fn set_up_callers(name: Str) -> Customer {
+  (sofia, screen) = (client("sofia"), client("screen"))
+  _ = sofia.put("/plant", sofia.get("/plant").body)
+  _ = sofia.post("/people", json.object().put("name", name).put("full_name", name).finish())
+  _ = sofia.post("/carts", json.object().put("name", name).put("load", "clean").finish())
+  wish = from_eight([
+    task("fit", "assembly", ["ana+bin", "beto"]),
+    task("pack", "packing", ["ana"]),
+  ])
+    .replace(`"pack"`, `"pack","after":["fit"]`)
+    .replace(`"tasks"`, `"until":"2027-03-01T17:00:00-06:00","tasks"`)
+
+  _ = sofia.post("/plans", wish)
+  _ = sofia.put("/bookings/{sofia.post("/bookings", wish).text_at("id")}", wish)
+  for path in [
+    "/bookings", "/garments", "/people/ana/itinerary", "/carts/bin/itinerary",
+    "/airlocks/inner/turns",
+  ] {
+    _ = sofia.get("{path}?date=2027-03-01")
+  }
+
+  Customer { people: [sofia, screen], refused: [(screen, "POST PUT DELETE /*")] }
+}
+
+test "a viewer can change nothing, and a stranger can see nothing" {
+  set_time_limit(5m)
+  access_test.run(with_plant, set_up_callers, [:shared("/*")])
+}
+
+test "no sequence of requests breaks a rule" (seed: request_search.Seed) {
+  set_time_limit(5m)
+  request_search.run(with_plant, seed, set_up_callers)
 }
