@@ -15,6 +15,9 @@ import ./state { State }
 import ./task { Task, TaskMinutes }
 
 const furthest_ahead = 366 * 24h
+const most_tasks = 30
+
+pub type TaskNames = List<Name> where it.size <= most_tasks
 
 pub data NewMember { person: Name, cart: Name? }
 pub type NewTeam = List<NewMember> where 1 <= it.size <= 20
@@ -25,10 +28,10 @@ pub data NewTask {
   minutes: TaskMinutes,
   team: NewTeam,
   not_before: Moment?,
-  after: List<Name> = [],
+  after: TaskNames = [],
 }
 
-pub type NewTasks = List<NewTask> where 1 <= it.size <= 30
+pub type NewTasks = List<NewTask> where 1 <= it.size <= most_tasks
 
 // Nobody goes in before `from`, and everyone is out by `until`.
 pub data NewBooking { title: Label?, from: Moment, until: Moment?, tasks: NewTasks }
