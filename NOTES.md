@@ -22,3 +22,30 @@ SPEC.md is a short brief. These are the answers that the program assumes.
 5. A task's whole team is in its room, with its carts, from its start to its end.
 6. An itinerary that has been given out stays as it is, unless a supervisor changes or cancels that
    booking before it begins.
+
+## Other rules
+- Bookings are first come, first served. A new one never moves another, and canceling one doesn't
+  move the rest up.
+- Tasks are placed one at a time, each as early as the planner finds room for it, even if that takes
+  a route with another change. It doesn't try every arrangement, so it can answer `no_time` for a
+  tight booking that a cleverer plan would fit.
+- People set out as late as they can. Those who have to be early wait in the task's room if it has
+  places. Nobody is sent in over an hour early just to get ahead of others.
+- Between two tasks, a person waits inside for up to about 30 minutes for each change that this
+  saves, and at most about an hour, on top of the time that going out and back would take.
+  Otherwise they go outside.
+- Those who share an airlock turn enter together, go the same way and leave together. They may be
+  from different bookings.
+- Someone may enter a room or an airlock in the same minute that another leaves it.
+- An outing ends with one minute outside, before that person or cart can go in again.
+- If `from` has passed, planning begins at the next whole minute. If `until` has, it's refused.
+- A suggestion covers one booking, and is as of when that was planned. It may end later than the
+  order given. Every order is considered for up to four tasks whose teams add up to at most 25
+  people. Beyond that, a better order can be missed.
+- Any supervisor may replace or cancel any booking until its first step. One that has ended can be
+  deleted, and is kept until then.
+- A layout is refused if a booking that hasn't ended would break a rule in it. The reply's `date` is
+  the first such day. A person or a cart can't be removed until their bookings have ended.
+- Garments are always shown from the current layout, even for a booking that was made earlier.
+- An outing that crosses midnight is in both days' itineraries. A turn and its garments belong to
+  the day on which the turn starts.
