@@ -71,6 +71,12 @@ pub const outside: Name = "outside"
 
 // Returns none unless `place` is a room or outside.
 pub fn Plant.grade_of(self, place: Str) -> Grade? {
+  // The claims about clothing go by this function, so it has one of its own.
+  claim if place == outside { result == Grade.unclassified }
+  claim every name, room in @rooms {
+    if name == place and name != outside { result == room.grade }
+  }
+
   if place == outside { :unclassified } else { @rooms.get(place)?.grade }
 }
 
