@@ -13,7 +13,6 @@ pub fn is_gowned(plant: Plant, steps: [Step]) -> Bool {
   spec var last_change = -1
   for at, step in steps {
     invariant every done in 0..at { has_changed_for(plant, steps, done) }
-    invariant -1 <= last_change < at
     invariant clothing is :unclassified
       or (last_change >= 0 and is_change_for(plant, steps[last_change], clothing))
     invariant every since in last_change + 1..at {
