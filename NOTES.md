@@ -12,6 +12,9 @@ SPEC.md is a short brief. These are the answers that the program assumes.
   outside, so tasks that should share a change belong in one booking.
 - **Is clothing still good after a visit to a dirtier room?** No. Going back takes a fresh change.
   It doesn't wear out with time, though.
+- **Do a layout's new garments apply to bookings that were already made?** No, by rule 6. A booking
+  keeps the garments that it was given, and a day's stock counts those. To give it the new ones,
+  replace it before it begins.
 
 ## Rules that must always hold
 1. Nobody is sent from a dirtier room to a cleaner one without changing in an airlock on the way.
@@ -46,6 +49,5 @@ SPEC.md is a short brief. These are the answers that the program assumes.
   deleted, and is kept until then.
 - A layout is refused if a booking that hasn't ended would break a rule in it. The reply's `date` is
   the first such day. A person or a cart can't be removed until their bookings have ended.
-- Garments are always shown from the current layout, even for a booking that was made earlier.
 - An outing that crosses midnight is in both days' itineraries. A turn and its garments belong to
   the day on which the turn starts.

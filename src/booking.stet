@@ -2,6 +2,7 @@ import ./minute { Span, minutes_per_day, rounded_down }
 import ./name { Label }
 import ./outing { Member }
 import ./planner { Plan }
+import ./plant { Garments }
 import ./reorder { Suggestion }
 import ./task { Task }
 
@@ -14,6 +15,10 @@ pub data Booking {
   tasks: List<Task>,
   plan: Plan,
   suggestion: Suggestion? = none,
+
+  // The layout's garments when this was saved. Read them with `State.garments_of`, since bookings
+  // that the first release saved have none.
+  garments: Garments? = none,
 }
 
 // From the first person's first step to the last one's last.

@@ -19,7 +19,8 @@ pub fn add_routes(edit router: http.Router<Text>) {
 
 fn show(_: SignedIn<Text>, request: Request, id: Str) -> BookingView {
   database.read(request, state => {
-    views.of_booking(id, error.found(state.bookings.get(id)), state.plant.garments)
+    booking = error.found(state.bookings.get(id))
+    views.of_booking(id, booking, state.garments_of(booking))
   })
 }
 
@@ -34,7 +35,8 @@ fn cancel(caller: Staff<Text>, request: Request, id: Str) -> Response {
 fn preview(caller: Staff<Text>, request: Request, new: NewBooking) -> BookingView {
   now = Clock.now()
   database.read(request, state => {
-    views.of_booking(none, new.plan(state, none, caller.id, now), state.plant.garments)
+    booking = new.plan(state, none, caller.id, now)
+    views.of_booking(none, booking, state.garments_of(booking))
   })
 }
 
@@ -72,7 +74,7 @@ fn plan_and_save(
     }
 
     state.bookings.put(id, booking)
-    view = views.of_booking(id, booking, state.plant.garments)
+    view = views.of_booking(id, booking, state.garments_of(booking))
     http.json_of(if replaced is none { 201 } else { 200 }, view)
   })
 }

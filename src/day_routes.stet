@@ -6,7 +6,8 @@ import server/http { Request, SignedIn }
 import server/verbs { Verbs }
 import ./minute { Span, day_of }
 import ./name { Name }
-import ./state { database }
+import ./outing { Outing }
+import ./state { database, State }
 import ./views { BookingSummary, GarmentCount, Itinerary, TurnView }
 
 pub fn add_routes(edit router: http.Router<Text>) {
@@ -20,6 +21,21 @@ pub fn add_routes(edit router: http.Router<Text>) {
 data Day is http.Query { date: time.Date }
 
 fn Day.span(self) -> Span { day_of(@date) }
+
+// The day's outings that pass this test, each with the garments that its booking was given.
+fn Day.outings(self, state: State, is_wanted: fn(Outing) -> Bool) -> List<Itinerary> {
+  var found = List<Itinerary>()
+  state.visit_bookings(@span(), (_, booking) => {
+    garments = state.garments_of(booking)
+    for outing in booking.plan.outings {
+      if outing.span().overlaps(@span()) and is_wanted(outing) {
+        found.push(views.of_outing(outing, garments))
+      }
+    }
+  })
+
+  found
+}
 
 data Bookings is Json { bookings: List<BookingSummary> }
 
@@ -35,8 +51,7 @@ fn list_bookings(_: SignedIn<Text>, request: Request, day: Day) -> Bookings {
 fn show_person(_: SignedIn<Text>, request: Request, name: Name, day: Day) -> Itinerary {
   database.read(request, state => {
     if not state.people.has(name) { fail error.not_found() }
-    outings = state.outings_during(day.span()).filter(outing => outing.person == name)
-    views.itinerary(name, outings, state.plant.garments)
+    views.joined(name, day.outings(state, outing => outing.person == name))
   })
 }
 
@@ -45,12 +60,8 @@ data CartOutings is Json { cart: Name, outings: List<Itinerary> }
 fn show_cart(_: SignedIn<Text>, request: Request, name: Name, day: Day) -> CartOutings {
   database.read(request, state => {
     if not state.carts.has(name) { fail error.not_found() }
-    outings = state.outings_during(day.span())
-      .filter(outing => outing.cart?.name == name)
-      .sorted_by(outing => outing.span().start)
-      .map(outing => views.itinerary(outing.person, [outing], state.plant.garments))
-
-    CartOutings { cart: name, outings }
+    outings = day.outings(state, outing => outing.cart?.name == name)
+    CartOutings { cart: name, outings: outings.sorted_by(outing => outing.steps[0].start.minute) }
   })
 }
 
@@ -69,9 +80,10 @@ data GarmentList is Json { garments: List<GarmentCount> }
 
 fn list_garments(_: SignedIn<Text>, request: Request, day: Day) -> GarmentList {
   database.read(request, state => {
-    steps = state.outings_during(day.span())
-      .flat_map(outing => outing.steps.filter(step => day.span().has(step.span.start)))
+    steps = day
+      .outings(state, _ => true)
+      .flat_map(outing => outing.steps.filter(step => day.span().has(step.start.minute)))
 
-    GarmentList { garments: views.count_garments(steps, state.plant.garments) }
+    GarmentList { garments: views.count_garments(steps) }
   })
 }

@@ -298,6 +298,28 @@ test "a day's itineraries, turns and garments cover all of its bookings" {
   })
 }
 
+test "new garments are for later bookings, and change no itinerary that was given out" {
+  with_server(() => {
+    sofia = set_up_plant()
+    wish = from_eight([task("pack", "packing", ["ana+bin"])])
+    path = "/bookings/{sofia.post("/bookings", wish).text_at("id")}"
+    day_paths = ["/people/ana/itinerary", "/carts/bin/itinerary", "/garments"]
+    paths = day_paths.map(each => "{each}?date=2027-03-01") + [path]
+    given = paths.map(each => sofia.get(each).body)
+    expect sofia.put("/plant", plant_json.replace("smock", "apron")).status() == 200
+    expect paths.map(each => sofia.get(each).body) == given
+
+    later = sofia.post("/bookings", from_eight([task("pack", "packing", ["beto"])]))
+    expect later.json_at("itineraries.0.steps.1.put_on") == `["apron","gloves"]`
+    expect sofia.get("/garments?date=2027-03-01").json_at("garments")
+      == `[{"airlock":"gowning","garment":"apron","count":1},`
+        + `{"airlock":"gowning","garment":"gloves","count":2},`
+        + `{"airlock":"gowning","garment":"smock","count":1}]`
+
+    expect sofia.put(path, wish).json_at("itineraries.0.steps.1.put_on") == `["apron","gloves"]`
+  })
+}
+
 test "a night booking is shown on both days, and each of its changes is counted once" {
   with_server(() => {
     sofia = set_up_plant()

@@ -47,7 +47,7 @@ pub fn NewBooking.plan(self, state: State, replaced: Str?, booked_by: Str, now: 
   for outing in state.outings_during(window, except: replaced) { ledger.reserve(outing) }
   plan = planner.plan(ledger, tasks) catch e { fail refusal(e) }
   suggestion = reorder.suggest(ledger, tasks, plan.changes())
-  Booking { title: @title, booked_by, tasks, plan, suggestion }
+  Booking { title: @title, booked_by, tasks, plan, suggestion, garments: state.plant.garments }
 }
 
 // The whole minutes that the booking may use.

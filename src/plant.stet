@@ -42,6 +42,7 @@ pub type Outfit = List<Label> where it.size <= 20
 
 // The fresh garments that one person puts on to enter each grade.
 pub data Garments { iso8: Outfit = [], iso7: Outfit = [], iso6: Outfit = [], iso5: Outfit = [] }
+pub Garments is Json
 
 pub fn Garments.to_enter(self, grade: Grade) -> List<Label> {
   match grade {

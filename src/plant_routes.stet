@@ -30,7 +30,7 @@ fn replace_layout(caller: Staff<Text>, request: Request, plant: Plant) -> Respon
       )
     }
 
-    state.plant = plant
+    state.set_plant(plant)
     http.json_of(200, plant)
   })
 }

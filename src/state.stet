@@ -7,7 +7,7 @@ import ./cart { Load }
 import ./minute { Minute, Span, date_of, day_of, rounded_down, rounded_up }
 import ./name { Label, Name }
 import ./outing { Member, Outing }
-import ./plant { Plant }
+import ./plant { Garments, Plant }
 import ./safety
 
 pub data Person { full_name: Label }
@@ -18,6 +18,10 @@ pub type State {
   pub carts: store.Table<Name, Load> = store.Table(),
   // by id
   pub bookings: store.Table<Text, Booking, store.InMemory, BookingIndexes> = store.Table(),
+
+  // What bookings with no garments of their own were given. Until the layout is first replaced,
+  // that's still in `plant`.
+  first_garments: Garments? = none,
 }
 
 pub State is store.Tables
@@ -28,6 +32,18 @@ pub data BookingIndexes { end: store.Index<Minute> }
 
 BookingIndexes is store.Indexes<Text, Booking> {
   fn add_keys(edit self, _id: Text, booking: Booking) { @end.add(booking.span().end) }
+}
+
+// What the booking's people were told to put on, whatever the layout says by now.
+pub fn State.garments_of(self, booking: Booking) -> Garments {
+  booking.garments else @default_garments()
+}
+
+fn State.default_garments(self) -> Garments { @first_garments else @plant.garments }
+
+pub fn State.set_plant(edit self, take plant: Plant) {
+  @first_garments = @default_garments()
+  @plant = plant
 }
 
 // Calls `visit` with the id and the row of each booking that overlaps the window.
@@ -58,6 +74,7 @@ pub fn State.accepts(self, id: Str, booking: Booking, now: Moment) -> Bool {
   span = booking.span()
   span.start >= rounded_up(now)
     and span.minutes() <= longest_booking
+    and booking.garments == @plant.garments
     and booking.members().all(member => @has_on_roster(member))
     and safety.has_whole_teams(booking)
     and safety.find_hazard(@plant, booking.plan.outings + @outings_during(span, id), span) is none
@@ -96,7 +113,7 @@ fn State.still_needs(self, now: Moment, is_wanted: fn(Member) -> Bool) -> Bool {
 pub State is saved_state.Stored {
   fn rules(before: State, after: State, edit tx: Tx) {
     // A new table won't compile until it's listed here.
-    State { plant, people, carts, bookings } = after
+    State { plant, people, carts, bookings, first_garments: _ } = after
 
     are_safe = bookings.all_changes(before.bookings, (id, _, saved) => {
       after.accepts(id, saved else return true, tx.now)
@@ -109,6 +126,9 @@ pub State is saved_state.Stored {
       bookings.all_old_rows(before.bookings, booking => booking.stage(tx.now) is not :under_way)
 
     tx.guard_rule("a booking doesn't change while it's under way", none_under_way)
+
+    garments_stay = after.default_garments() == before.default_garments()
+    tx.guard_rule("a booking keeps the garments that it was given", garments_stay)
 
     layout_is_safe = plant == before.plant or after.first_unsafe_day(plant, tx.now) is none
     tx.guard_rule("a new layout is safe for the bookings that haven't ended", layout_is_safe)

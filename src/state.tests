@@ -7,7 +7,13 @@ import ./task { Task }
 // A booking that's planned as if the plant were empty.
 fn booking_of(task: Task) -> Booking {
   plan = planner.plan(ledger_of(sample_plant()), [task])
-  Booking { title: none, booked_by: "sofia", tasks: [task], plan }
+  Booking {
+    title: none,
+    booked_by: "sofia",
+    tasks: [task],
+    plan,
+    garments: sample_plant().garments,
+  }
 }
 
 // Ana takes the waste cart through "gowning" from minute 1 to 5, and works in "packing" from 7
@@ -97,4 +103,22 @@ test "a person or a cart stays until their bookings have ended" {
   expect is_allowed(now, state => state.carts.put("bin", :clean)) == has_ended
   expect is_allowed(now, state => state.people.remove("beto"))
   expect is_allowed(now, state => state.carts.remove("trays"))
+}
+
+test "a booking is saved only with the layout's garments" {
+  var booking = beto_fits()
+  booking.garments = each(none, some(Garments { iso8: ["smock", "gloves"], iso7: ["coverall"] }))
+  expect not may_add(booking)
+}
+
+test "a booking from the first release keeps its garments through new layouts" {
+  var state = state_with_ana(), plant = sample_plant()
+  for garment in ["hood", "boots"] {
+    plant.garments.iso8.push(garment)
+    state.set_plant(plant)
+    expect state.garments_of(Booking { ..beto_fits(), garments: none }) == sample_plant().garments
+  }
+
+  expect is_allowed(0, edited => edited.set_plant(plant))
+  expect not is_allowed(0, edited => edited.plant = plant)
 }

@@ -53,7 +53,8 @@ pub data StepView {
 pub data GarmentCount { airlock: Name, garment: Label, count: Int }
 
 pub fn of_booking(id: Str?, booking: Booking, garments: Garments) -> BookingView {
-  (outings, span) = (booking.plan.outings, booking.span())
+  (outings, span) =
+    (booking.plan.outings.map(outing => of_outing(outing, garments)), booking.span())
   BookingView {
     id,
     title: booking.title,
@@ -61,9 +62,9 @@ pub fn of_booking(id: Str?, booking: Booking, garments: Garments) -> BookingView
     start: local(span.start),
     end: local(span.end),
     tasks: of_tasks(booking),
-    itineraries: itineraries(outings, garments),
+    itineraries: itineraries(outings),
     changes: booking.plan.changes(),
-    garments: count_garments(outings.flat_map(outing => outing.steps), garments),
+    garments: count_garments(outings.flat_map(outing => outing.steps)),
     suggestion: booking.suggestion,
   }
 }
@@ -85,19 +86,22 @@ fn of_task(task: Task, start: Minute) -> TaskView {
 }
 
 // One for each person, in order of their names.
-fn itineraries(outings: [Outing], garments: Garments) -> List<Itinerary> {
+fn itineraries(outings: [Itinerary]) -> List<Itinerary> {
   outings
     .group_by(outing => outing.person)
-    .map((person, theirs) => itinerary(person, theirs, garments))
+    .map((person, theirs) => joined(person, theirs))
     .sorted_by(each => each.person[..])
 }
 
-pub fn itinerary(person: Name, outings: [Outing], garments: Garments) -> Itinerary {
-  steps = outings
-    .sorted_by(outing => outing.span().start)
-    .flat_map(outing => outing.steps.map(step => of_step(step, outing.cart, garments)))
-
+// Makes one itinerary of a person's outings.
+pub fn joined(person: Name, outings: [Itinerary]) -> Itinerary {
+  steps = outings.flat_map(outing => outing.steps).sorted_by(step => step.start.minute)
   Itinerary { person, steps }
+}
+
+pub fn of_outing(outing: Outing, garments: Garments) -> Itinerary {
+  steps = outing.steps.map(step => of_step(step, outing.cart, garments))
+  Itinerary { person: outing.person, steps }
 }
 
 fn of_step(step: Step, cart: Cart?, garments: Garments) -> StepView {
@@ -114,11 +118,10 @@ fn of_step(step: Step, cart: Cart?, garments: Garments) -> StepView {
 }
 
 // Every change takes a fresh outfit.
-pub fn count_garments(steps: [Step], garments: Garments) -> List<GarmentCount> {
+pub fn count_garments(steps: [StepView]) -> List<GarmentCount> {
   var counts = Map<(Name, Label), Int>()
   for step in steps {
-    if step.activity is not :change { continue }
-    for garment in garments.to_enter(step.clothing) { counts.increment((step.place, garment)) }
+    for garment in (step.put_on else continue) { counts.increment((step.place, garment)) }
   }
 
   counts
