@@ -73,7 +73,12 @@ fn plan_and_save(
       :planned(_) => new.plan(state, replaced, tx.user_id, tx.now)
     }
 
-    state.bookings.put(id, booking)
+    if replaced is none {
+      state.bookings.insert(id, booking)
+    } else {
+      state.bookings.put(id, booking)
+    }
+
     view = views.of_booking(id, booking, state.garments_of(booking))
     http.json_of(if replaced is none { 201 } else { 200 }, view)
   })

@@ -10,10 +10,7 @@ import ./booking_routes
 import ./day_routes
 import ./plant_routes
 import ./roster_routes
-import ./state { database }
-
-const viewer_role = 0
-const supervisor_role = 1
+import ./state { database, supervisor_role, viewer_role }
 
 // Supervisors may do everything. Viewers, such as a screen by an airlock, may only read.
 type Callers { supervisors: config.Tokens, viewers: config.Tokens }

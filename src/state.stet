@@ -10,6 +10,9 @@ import ./outing { Member, Outing }
 import ./plant { Garments, Plant }
 import ./safety
 
+pub const viewer_role = 0
+pub const supervisor_role = 1
+
 pub data Person { full_name: Label }
 
 pub type State {
@@ -121,14 +124,31 @@ pub State is saved_state.Stored {
 
     tx.guard_rule("a booking is saved only if it's safe beside the others", are_safe)
 
-    // People who are inside have to go on being counted.
-    none_under_way =
-      bookings.all_old_rows(before.bookings, booking => booking.stage(tx.now) is not :under_way)
+    // People who are inside have to go on being counted, and what has happened isn't rewritten.
+    is_in_time = bookings.all_changes(before.bookings, (_, was, saved) => match was?.stage(tx.now) {
+      none | some(:upcoming) => true
+      some(:under_way) => false
+      some(:ended) => saved is none
+    })
 
-    tx.guard_rule("a booking doesn't change while it's under way", none_under_way)
+    kept_in_time =
+      tx.keeps_rule("a booking that has begun can only be deleted, once it has ended", is_in_time)
+    proved require kept_in_time
+
+    is_alone = bookings.all_changes(before.bookings, (id, _, _) => {
+      plant == before.plant and bookings.all_changes(before.bookings, (other, _, _) => other == id)
+    })
+
+    kept_alone =
+      tx.keeps_rule("a booking doesn't change with another, or with the layout", is_alone)
+    proved require kept_alone
 
     garments_stay = after.default_garments() == before.default_garments()
-    tx.guard_rule("a booking keeps the garments that it was given", garments_stay)
+    kept_garments = tx.keeps_rule("a booking keeps the garments that it was given", garments_stay)
+    proved require kept_garments
+
+    by_supervisor = bookings.all_changes(before.bookings, (_, _, _) => tx.role >= supervisor_role)
+    tx.guard_rule("only a supervisor makes, changes or cancels a booking", by_supervisor)
 
     layout_is_safe = plant == before.plant or after.first_unsafe_day(plant, tx.now) is none
     tx.guard_rule("a new layout is safe for the bookings that haven't ended", layout_is_safe)

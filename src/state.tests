@@ -26,9 +26,9 @@ fn state_with_ana() -> State {
   state
 }
 
-fn is_allowed(at: Minute, make_edit: fn(edit State)) -> Bool {
+fn is_allowed(at: Minute, make_edit: fn(edit State), role: Int = supervisor_role) -> Bool {
   before = state_with_ana()
-  var after = copy before, tx = saved_state.fake_tx("sofia", Moment.from_seconds(at * 60))
+  var after = copy before, tx = saved_state.fake_tx("sofia", Moment.from_seconds(at * 60), role)
   make_edit(edit after)
   saved_state.run_rules(before, after, edit tx)
   tx.broken_rule is none
@@ -75,6 +75,31 @@ test "a booking doesn't change while it's under way" {
   expect not is_allowed(each(0, 20), state => state.bookings.remove("first"))
 }
 
+test "a booking is replaced only before it begins" {
+  later = booking_of(Task { ..task_for(["beto"], "fit", "assembly"), not_before: 100 })
+  now = each(-1, 0, 20, 21)
+  expect is_allowed(now, state => state.bookings.put("first", later)) == (now < 0)
+}
+
+test "a booking isn't moved or canceled to make way for another, or for a layout" {
+  later = booking_of(Task { ..task_for(["ana"], "pack", "packing"), not_before: 100 })
+  is_moved = each(true, false)
+  for other_edit in 0..3 {
+    allowed = is_allowed(-1, state => {
+      if is_moved { state.bookings.put("first", later) } else { state.bookings.remove("first") }
+      if other_edit == 1 { state.bookings.insert("second", beto_fits()) }
+      if other_edit == 2 { state.plant.rooms["lobby"].capacity = 9 }
+    })
+
+    expect allowed == (other_edit == 0)
+  }
+}
+
+test "a viewer can't make or cancel a booking" {
+  expect not is_allowed(-1, state => state.bookings.insert("second", beto_fits()), viewer_role)
+  expect not is_allowed(-1, state => state.bookings.remove("first"), viewer_role)
+}
+
 test "an outing is found at each of its minutes, and at no others" {
   start = each(-1_500, -1, 0, 20, 21)
   found = state_with_ana().outings_during(Span { start, end: start + 1 })
@@ -91,8 +116,8 @@ test "a new layout has to be safe for a booking until it has ended" {
     else => _ = plant.rooms.swap_remove("packing")
   }
 
-  expect not is_allowed(each(-5_000, 0, 18), state => state.plant = plant)
-  expect is_allowed(21, state => state.plant = plant)
+  expect not is_allowed(each(-5_000, 0, 18), state => state.set_plant(plant))
+  expect is_allowed(21, state => state.set_plant(plant))
   expect is_allowed(0, state => state.plant.rooms["packing"].capacity = 1)
 }
 
