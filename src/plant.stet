@@ -74,6 +74,7 @@ pub const outside: Name = "outside"
 pub fn Plant.grade_of(self, place: Str) -> Grade? {
   // The claims about clothing go by this function, so it has one of its own.
   claim if place == outside { result == Grade.unclassified }
+  claim if place != outside and not @rooms.has(place) { result is none }
   claim every name, room in @rooms {
     if name == place and name != outside { result == room.grade }
   }
@@ -84,7 +85,32 @@ pub fn Plant.grade_of(self, place: Str) -> Grade? {
 // One direction of a door or an airlock.
 pub data Passage { from: Name, to: Name, airlock: Name? }
 
+// Whether the layout has a door that may be used in this direction.
+pub spec fn Plant.has_door(self, from: Str, to: Str) -> Bool {
+  any door in @doors {
+    (door.from == from and door.to == to)
+      or (not door.one_way and door.to == from and door.from == to)
+  }
+}
+
+// The same for the airlock of this name.
+pub spec fn Plant.has_airlock(self, name: Str, from: Str, to: Str) -> Bool {
+  @airlocks.get(name) is some(airlock)
+    and ((airlock.from == from and airlock.to == to)
+      or (not airlock.one_way and airlock.to == from and airlock.from == to))
+}
+
+pub spec fn Plant.has_passage(self, passage: Passage) -> Bool {
+  match passage.airlock {
+    none => @has_door(passage.from, passage.to)
+    some(name) => @has_airlock(name, passage.from, passage.to)
+  }
+}
+
 pub fn Plant.passages(self) -> List<Passage> {
+  // The planner and the check both go by this list, so neither would notice a made-up passage.
+  claim every passage in result { @has_passage(passage) }
+
   var all = List<Passage>()
   for door in @doors {
     all.push(Passage { from: door.from, to: door.to, airlock: none })

@@ -1,3 +1,4 @@
+import ./plant { Door }
 import ./samples { one_after_another, sample_plant, to_assembly_and_back }
 
 fn can_walk(plant: Plant, steps: [Step]) -> Bool {
@@ -41,4 +42,13 @@ test "a route can't go against a one-way airlock, through a wall or faster than 
   }
 
   expect not can_walk(plant, to_assembly_and_back())
+}
+
+test "a route can't pass through a place that isn't in the layout, even by a door" {
+  var plant = sample_plant()
+  plant.doors.push(Door { from: outside, to: "attic" })
+  expect not can_walk(plant, one_after_another([
+    ("attic", 1, each(:walk, :leave), :unclassified),
+    ("outside", 1, :leave, :unclassified),
+  ]))
 }

@@ -4,7 +4,7 @@ import ./crowd_check { loads_in, people_in, places_of_cart, places_of_person }
 import ./minute { Minute, Span }
 import ./outing { Member, Outing }
 import ./plant { Plant }
-import ./route_check { has_changed_for }
+import ./route_check { has_changed_for, is_real_route }
 import ./task { Task }
 
 pub type Hazard =
@@ -17,6 +17,11 @@ pub type Hazard =
 
 // Returns the first hazard in these outings. They're compared only during the window.
 pub fn find_hazard(plant: Plant, outings: [Outing], window: Span) -> Hazard? {
+  // Nobody is in a place that the layout lacks, or jumps from one place to another.
+  claim if result is none {
+    every outing in outings { is_real_route(plant, outing.steps) }
+  }
+
   // Nobody is in a clean room without having changed for it since they were last in a dirtier one.
   claim if result is none {
     every outing in outings {
