@@ -12,6 +12,7 @@ pub fn is_within_limits(plant: Plant, outings: [Outing], window: Span) -> Bool {
       (every name, room in plant.rooms { people_in(outings, name, minute) <= room.capacity })
         and every name, airlock in plant.airlocks {
           people_in(outings, name, minute) <= airlock.capacity
+            and carts_in(outings, name, minute) <= airlock.cart_capacity
         }
     }
   }
@@ -19,7 +20,10 @@ pub fn is_within_limits(plant: Plant, outings: [Outing], window: Span) -> Bool {
   people = tally(outings, window, :people_by_place)
   carts = tally(outings, window, :carts_by_place)
   prove every name: Text, minute: Minute {
-    if window.has(minute) { people.at(name, minute) == people_in(outings, name, minute) }
+    if window.has(minute) {
+      people.at(name, minute) == people_in(outings, name, minute)
+        and carts.at(name, minute) == carts_in(outings, name, minute)
+    }
   } by {
     // A tally counts by a Measure, and the claim by its own definition. They agree.
     measures_match(outings, name, minute)
@@ -97,6 +101,12 @@ pub spec fn people_in(outings: [Outing], place: Str, minute: Minute) -> Int {
   outings.sum(outing => outing.steps.count(step => step.place == place and is_during(step, minute)))
 }
 
+pub spec fn carts_in(outings: [Outing], place: Str, minute: Minute) -> Int {
+  outings.sum(outing => outing.steps.count(step => {
+    outing.cart is not none and step.place == place and is_during(step, minute)
+  }))
+}
+
 pub spec fn loads_in(outings: [Outing], load: Load, place: Str, minute: Minute) -> Int {
   outings.sum(outing => outing.steps.count(step => {
     outing.cart?.load == load and step.place == place and is_during(step, minute)
@@ -146,6 +156,7 @@ spec fn Measure.total(self, outings: [Outing], key: Str, minute: Minute) -> Int 
 
 proof fn measures_match(outings: [Outing], key: Str, minute: Minute) {
   claim Measure.people_by_place.total(outings, key, minute) == people_in(outings, key, minute)
+  claim Measure.carts_by_place.total(outings, key, minute) == carts_in(outings, key, minute)
   claim Measure.loads_by_place(:waste).total(outings, key, minute)
     == loads_in(outings, :waste, key, minute)
   claim Measure.loads_by_place(:clean).total(outings, key, minute)

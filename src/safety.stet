@@ -1,6 +1,6 @@
 // The whole check that a booking passes before it's saved, whatever the planner says.
 import ./booking { Booking }
-import ./crowd_check { loads_in, people_in, places_of_cart, places_of_person }
+import ./crowd_check { carts_in, loads_in, people_in, places_of_cart, places_of_person }
 import ./minute { Minute, Span }
 import ./outing { Member, Outing }
 import ./plant { Plant }
@@ -36,11 +36,12 @@ pub fn find_hazard(plant: Plant, outings: [Outing], window: Span) -> Hazard? {
     }
   }
 
-  // No airlock is ever over its limit, or holds both waste and clean materials.
+  // No airlock is ever over its limits, or holds both waste and clean materials.
   claim if result is none {
     every minute in window.start..window.end {
       every name, airlock in plant.airlocks {
         people_in(outings, name, minute) <= airlock.capacity
+          and carts_in(outings, name, minute) <= airlock.cart_capacity
           and (loads_in(outings, :waste, name, minute) == 0
             or loads_in(outings, :clean, name, minute) == 0)
       }
@@ -74,6 +75,8 @@ pub fn find_hazard(plant: Plant, outings: [Outing], window: Span) -> Hazard? {
 
 // Returns whether each task's whole team is at work in its room, from its start to its end.
 pub fn has_whole_teams(booking: Booking) -> Bool {
+  claim if result { is_staffed(booking) }
+
   booking.plan.starts.size == booking.tasks.size and every at in 0..booking.tasks.size {
     booking.tasks[at].team.all(member => {
       is_at_work(booking.plan.outings, member, booking.tasks[at], booking.plan.starts[at])
@@ -82,10 +85,32 @@ pub fn has_whole_teams(booking: Booking) -> Bool {
 }
 
 fn is_at_work(outings: [Outing], member: Member, task: Task, start: Minute) -> Bool {
+  claim if result { stays_for_task(outings, member, task, start) }
+
   span = Span { start, end: start + task.minutes }
   outings.any(outing => {
     outing.person == member.person and outing.cart == member.cart and outing.steps.any(step => {
       step.span == span and step.place == task.room and step.activity == :work(task.name)
     })
   })
+}
+
+// Each task has a start, and everyone in its team stays for all of it.
+pub spec fn is_staffed(booking: Booking) -> Bool {
+  every at, task in booking.tasks {
+    booking.plan.starts.get(at) is some(start)
+      and every member in task.team { stays_for_task(booking.plan.outings, member, task, start) }
+  }
+}
+
+spec fn stays_for_task(outings: [Outing], member: Member, task: Task, start: Minute) -> Bool {
+  any outing in outings {
+    outing.person == member.person and outing.cart == member.cart and any step in outing.steps {
+      step.place == task.room
+        and step.activity is :work(name)
+        and name == task.name
+        and step.span.start <= start
+        and start + task.minutes <= step.span.end
+    }
+  }
 }

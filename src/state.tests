@@ -70,6 +70,17 @@ test "a booking is refused if it lacks a change, a step or a worker, or begins i
   expect not may_add(booking)
 }
 
+test "a booking is refused if a worker is in the wrong room, leaves early or lacks their cart" {
+  var booking = beto_fits()
+  match each(0..3) {
+    0 => booking.tasks[0].room = "testing"
+    1 => booking.tasks[0].minutes += 1
+    else => booking.tasks[0].team[0].cart = trays
+  }
+
+  expect not may_add(booking)
+}
+
 test "a booking doesn't change while it's under way" {
   expect is_allowed(each(-1, 21), state => state.bookings.remove("first"))
   expect not is_allowed(each(0, 20), state => state.bookings.remove("first"))
