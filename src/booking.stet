@@ -1,6 +1,6 @@
-import ./minute { Span, minutes_per_day, rounded_down }
+import ./minute { Minute, Span, minutes_per_day, rounded_down }
 import ./name { Label }
-import ./outing { Member }
+import ./outing { Member, Outing }
 import ./planner { Plan }
 import ./plant { Garments }
 import ./reorder { Suggestion }
@@ -23,10 +23,49 @@ pub data Booking {
 
 // From the first person's first step to the last one's last.
 pub fn Booking.span(self) -> Span {
+  claim every outing in @plan.outings {
+    result.start <= outing.steps[0].span.start
+      and outing.steps[outing.steps.size - 1].span.end <= result.end
+  }
+
   Span {
     start: @plan.outings.map(outing => outing.span().start).min() else panic("it has a task"),
     end: @plan.outings.map(outing => outing.span().end).max() else panic("it has a task"),
   }
+}
+
+// What finding a booking by its end relies on: it isn't too long, and no step is before its
+// outing's first or after its last.
+pub spec fn Booking.is_well_timed(self) -> Bool {
+  @span() returns _
+    and @span().end - @span().start <= longest_booking
+    and every outing in @plan.outings {
+      every step in outing.steps {
+        outing.steps[0].span.start <= step.span.start
+          and step.span.end <= outing.steps[outing.steps.size - 1].span.end
+      }
+    }
+}
+
+pub fn Booking.outings_during(self, window: Span) -> List<Outing> {
+  claim every outing: Outing, minute: Minute {
+    if window.has(minute) and outing.is_out_at(minute) and @is_well_timed() {
+      result.count_of(outing) == @plan.outings.count_of(outing)
+    }
+  }
+
+  var found = List<Outing>()
+  for done, next in @plan.outings {
+    invariant every outing: Outing, minute: Minute {
+      if window.has(minute) and outing.is_out_at(minute) and @is_well_timed() {
+        found.count_of(outing) == @plan.outings[..done].count_of(outing)
+      }
+    }
+
+    if next.span().overlaps(window) { found.push(next) }
+  }
+
+  found
 }
 
 pub fn Booking.members(self) -> List<Member> {

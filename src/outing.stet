@@ -1,6 +1,6 @@
 // What a person's itinerary is made of.
 import ./cart { Cart }
-import ./minute { Span }
+import ./minute { Minute, Span }
 import ./name { Name }
 import ./plant { Grade }
 
@@ -24,6 +24,18 @@ pub data Outing { person: Name, cart: Cart?, steps: List<Step> } where not steps
 
 pub fn Outing.span(self) -> Span {
   Span { start: @steps[0].span.start, end: @steps[@steps.size - 1].span.end }
+}
+
+// Whether the person has a step at this minute.
+pub spec fn Outing.is_out_at(self, minute: Minute) -> Bool {
+  any step in @steps { step.span.start <= minute < step.span.end }
+}
+
+// Whether `found` has each outing of `all` that's out at this minute, as often as `all` does.
+pub spec fn has_everyone_at(found: [Outing], all: [Outing], minute: Minute) -> Bool {
+  every outing: Outing {
+    if outing.is_out_at(minute) { all.count_of(outing) <= found.count_of(outing) }
+  }
 }
 
 // One person in a task's team, and the cart that they bring.

@@ -1,4 +1,6 @@
 // The stored data, and the rules that every change to it has to pass.
+part state_proofs
+
 import time
 import server/saved_state { Tx }
 import server/store
@@ -6,7 +8,7 @@ import ./booking { Booking, longest_booking }
 import ./cart { Load }
 import ./minute { Minute, Span, date_of, day_of, rounded_down, rounded_up }
 import ./name { Label, Name }
-import ./outing { Member, Outing }
+import ./outing { Member, Outing, has_everyone_at }
 import ./plant { Garments, Plant }
 import ./safety
 
@@ -49,25 +51,70 @@ pub fn State.set_plant(edit self, take plant: Plant) {
   @plant = plant
 }
 
+// Every stored outing, with no use of the index.
+spec fn State.all_outings(self) -> [Outing] { @ids().flat_map(id => @outings_of(id)) }
+
+spec fn State.ids(self) -> [Text] { @bookings.entries().map(entry => entry.0) }
+
+spec fn State.outings_of(self, id: Str?) -> [Outing] {
+  if id is some(key) and @bookings.row(key) is some(booking) { booking.plan.outings } else { [] }
+}
+
+spec fn State.is_well_timed(self) -> Bool {
+  every id: Text {
+    if @bookings.row(id) is some(booking) { booking.is_well_timed() }
+  }
+}
+
+// The ids of the bookings that overlap the window, and perhaps of some that come after it.
+fn State.ids_around(self, window: Span) -> List<Text> {
+  claim every id: Text {
+    if @bookings.row(id) is some(booking)
+        and booking.is_well_timed()
+        and booking.span().overlaps(window) {
+      result.has(id)
+    }
+  }
+
+  @bookings.all_by(it => it.end).after(window.start).before(window.end + longest_booking).keys()
+}
+
 // Calls `visit` with the id and the row of each booking that overlaps the window.
 pub fn State.visit_bookings(self, window: Span, visit: fn(Str, Booking)) {
-  for row in @bookings
-      .all_by(it => it.end)
-      .after(window.start)
-      .before(window.end + longest_booking) {
-    booking = row.value()
-    if booking.span().overlaps(window) { visit(row.key(), booking) }
+  for id in @ids_around(window) {
+    _ = @bookings.read(id, booking => if booking.span().overlaps(window) { visit(id, booking) })
   }
 }
 
 // The outings that overlap the window, apart from those of the booking whose id is `except`.
 pub fn State.outings_during(self, window: Span, except: Str? = none) -> List<Outing> {
-  var found = List<Outing>()
-  @visit_bookings(window, (id, booking) => {
-    if id != except {
-      found += booking.plan.outings.filter(outing => outing.span().overlaps(window))
+  // Nobody else who's booked for a minute of the window is left out.
+  claim if @is_well_timed() {
+    every minute in window.start..window.end {
+      has_everyone_at(@outings_of(except) + result, @all_outings(), minute)
     }
-  })
+  }
+
+  ids = @ids_around(window).filter(id => id != except)
+  var found = List<Outing>()
+  for done, id in ids {
+    invariant every outing: Outing, minute: Minute {
+      if window.has(minute) and outing.is_out_at(minute) and @is_well_timed() {
+        found.count_of(outing) == @copies_in(ids[..done], outing)
+      }
+    }
+
+    found += @bookings.read(id, booking => booking.outings_during(window))
+      else panic("the index has only stored bookings")
+  }
+
+  prove every outing: Outing, minute: Minute {
+    if window.has(minute) and outing.is_out_at(minute) and @is_well_timed() {
+      @all_outings().count_of(outing) <= (@outings_of(except) + found).count_of(outing)
+    }
+  } by {
+    covers_every_copy(self, outing, ids, except)
+  }
 
   found
 }
