@@ -34,17 +34,11 @@ pub fn Booking.span(self) -> Span {
   }
 }
 
-// What finding a booking by its end relies on: it isn't too long, and no step is before its
-// outing's first or after its last.
+// What finding a booking by its end relies on.
 pub spec fn Booking.is_well_timed(self) -> Bool {
   @span() returns _
     and @span().end - @span().start <= longest_booking
-    and every outing in @plan.outings {
-      every step in outing.steps {
-        outing.steps[0].span.start <= step.span.start
-          and step.span.end <= outing.steps[outing.steps.size - 1].span.end
-      }
-    }
+    and every outing in @plan.outings { outing.is_in_order() }
 }
 
 pub fn Booking.outings_during(self, window: Span) -> List<Outing> {

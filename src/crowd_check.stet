@@ -2,8 +2,9 @@
 // planner, so that a mistake there is caught here.
 import ./cart { Load }
 import ./minute { Minute, Span }
-import ./outing { Outing, Step, Turn }
+import ./outing { Outing, Step, Turn, has_everyone_at }
 import ./plant { Plant }
+import ./sums { sum_within }
 import ./tally { Tally }
 
 pub fn is_within_limits(plant: Plant, outings: [Outing], window: Span) -> Bool {
@@ -164,6 +165,24 @@ proof fn measures_match(outings: [Outing], key: Str, minute: Minute) {
   claim Measure.places_by_person.total(outings, key, minute)
     == places_of_person(outings, key, minute)
   claim Measure.places_by_cart.total(outings, key, minute) == places_of_cart(outings, key, minute)
+}
+
+pub proof fn counts_no_fewer(found: [Outing], all: [Outing], key: Str, minute: Minute) {
+  require has_everyone_at(found, all, minute)
+  claim people_in(all, key, minute) <= people_in(found, key, minute)
+  claim carts_in(all, key, minute) <= carts_in(found, key, minute)
+  claim loads_in(all, :waste, key, minute) <= loads_in(found, :waste, key, minute)
+  claim loads_in(all, :clean, key, minute) <= loads_in(found, :clean, key, minute)
+  claim places_of_person(all, key, minute) <= places_of_person(found, key, minute)
+  claim places_of_cart(all, key, minute) <= places_of_cart(found, key, minute)
+
+  measures_match(found, key, minute)
+  measures_match(all, key, minute)
+  prove every measure: Measure {
+    measure.total(all, key, minute) <= measure.total(found, key, minute)
+  } by {
+    sum_within(all, found, outing => measure.count(outing, outing.steps, key, minute))
+  }
 }
 
 fn tally(outings: [Outing], window: Span, measure: Measure) -> Tally {

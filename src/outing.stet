@@ -26,6 +26,13 @@ pub fn Outing.span(self) -> Span {
   Span { start: @steps[0].span.start, end: @steps[@steps.size - 1].span.end }
 }
 
+// No step starts before the first, or ends after the last.
+pub spec fn Outing.is_in_order(self) -> Bool {
+  every step in @steps {
+    @steps[0].span.start <= step.span.start and step.span.end <= @steps[@steps.size - 1].span.end
+  }
+}
+
 // Whether the person has a step at this minute.
 pub spec fn Outing.is_out_at(self, minute: Minute) -> Bool {
   any step in @steps { step.span.start <= minute < step.span.end }

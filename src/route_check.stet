@@ -1,6 +1,6 @@
 // Checks one outing against the layout. This shares no code with the planner, so that a mistake
 // there is caught here.
-import ./outing { Step }
+import ./outing { Outing, Step }
 import ./plant { Grade, Passage, Plant, outside }
 
 // Follows a person's clothing, and returns whether it's right for every room that they're in.
@@ -142,4 +142,31 @@ spec fn is_turn(step: Step) -> Bool { step.activity is :change | :pass }
 
 spec fn place_before(steps: [Step], at: Int) -> Str {
   if steps.get(at - 1) is some(step) { step.place } else { outside }
+}
+
+pub proof fn steps_are_in_order(plant: Plant, outing: Outing) {
+  require is_real_route(plant, outing.steps)
+  claim outing.is_in_order()
+
+  prove every at in 1..outing.steps.size {
+    outing.steps[at - 1].span.end == outing.steps[at].span.start
+  }
+
+  prove every at in 0..outing.steps.size {
+    outing.steps[0].span.start <= outing.steps[at].span.start
+      and outing.steps[at].span.end <= outing.steps[outing.steps.size - 1].span.end
+  } by {
+    time_goes_on(outing.steps, 0, at)
+    time_goes_on(outing.steps, at, outing.steps.size - 1)
+  }
+}
+
+proof fn time_goes_on(steps: [Step], earlier: Int, later: Int) {
+  require 0 <= earlier <= later < steps.size
+  require every at in 1..steps.size { steps[at - 1].span.end == steps[at].span.start }
+  claim steps[earlier].span.start <= steps[later].span.start
+  claim steps[earlier].span.end <= steps[later].span.end
+  decreases later
+
+  if earlier < later { time_goes_on(steps, earlier, later - 1) }
 }

@@ -2,7 +2,7 @@
 import ./booking { Booking }
 import ./crowd_check { carts_in, loads_in, people_in, places_of_cart, places_of_person }
 import ./minute { Minute, Span }
-import ./outing { Member, Outing }
+import ./outing { Member, Outing, has_everyone_at }
 import ./plant { Plant }
 import ./route_check { has_changed_for, is_real_route }
 import ./task { Task }
@@ -14,6 +14,62 @@ pub type Hazard =
   | mixed_loads
   | clashing_turns
   | double_booking
+
+// Rules 1 to 4 of NOTES.md, at one minute.
+pub spec fn is_safe_at(plant: Plant, outings: [Outing], minute: Minute) -> Bool {
+  routes_are_safe = every outing in outings {
+    if outing.is_out_at(minute) {
+      is_real_route(plant, outing.steps)
+        and every at in 0..outing.steps.size { has_changed_for(plant, outing.steps, at) }
+    }
+  }
+
+  rooms_are_safe = every name, room in plant.rooms {
+    people_in(outings, name, minute) <= room.capacity
+  }
+
+  airlocks_are_safe = every name, airlock in plant.airlocks {
+    people_in(outings, name, minute) <= airlock.capacity
+      and carts_in(outings, name, minute) <= airlock.cart_capacity
+      and (loads_in(outings, :waste, name, minute) == 0
+        or loads_in(outings, :clean, name, minute) == 0)
+  }
+
+  is_booked_once = every name: Text {
+    places_of_person(outings, name, minute) <= 1 and places_of_cart(outings, name, minute) <= 1
+  }
+
+  routes_are_safe and rooms_are_safe and airlocks_are_safe and is_booked_once
+}
+
+// So it's enough to check those who are out at that minute, and canceling can't break a rule.
+pub proof fn checking_everyone_is_enough(
+  plant: Plant,
+  found: [Outing],
+  all: [Outing],
+  minute: Minute,
+) {
+  require has_everyone_at(found, all, minute), is_safe_at(plant, found, minute)
+  claim is_safe_at(plant, all, minute)
+
+  prove every outing in all {
+    if outing.is_out_at(minute) { found.has(outing) }
+  } by {
+    count_of_positive(all, outing)
+    count_of_positive(found, outing)
+  }
+
+  prove every name: Text {
+    people_in(all, name, minute) <= people_in(found, name, minute)
+      and carts_in(all, name, minute) <= carts_in(found, name, minute)
+      and 0 <= loads_in(all, :waste, name, minute) <= loads_in(found, :waste, name, minute)
+      and 0 <= loads_in(all, :clean, name, minute) <= loads_in(found, :clean, name, minute)
+      and places_of_person(all, name, minute) <= places_of_person(found, name, minute)
+      and places_of_cart(all, name, minute) <= places_of_cart(found, name, minute)
+  } by {
+    crowd_check.counts_no_fewer(found, all, name, minute)
+  }
+}
 
 // Returns the first hazard in these outings. They're compared only during the window.
 pub fn find_hazard(plant: Plant, outings: [Outing], window: Span) -> Hazard? {
@@ -29,32 +85,8 @@ pub fn find_hazard(plant: Plant, outings: [Outing], window: Span) -> Hazard? {
     }
   }
 
-  // No room is ever over its limit.
   claim if result is none {
-    every minute in window.start..window.end {
-      every name, room in plant.rooms { people_in(outings, name, minute) <= room.capacity }
-    }
-  }
-
-  // No airlock is ever over its limits, or holds both waste and clean materials.
-  claim if result is none {
-    every minute in window.start..window.end {
-      every name, airlock in plant.airlocks {
-        people_in(outings, name, minute) <= airlock.capacity
-          and carts_in(outings, name, minute) <= airlock.cart_capacity
-          and (loads_in(outings, :waste, name, minute) == 0
-            or loads_in(outings, :clean, name, minute) == 0)
-      }
-    }
-  }
-
-  // No person or cart is ever in two places.
-  claim if result is none {
-    every minute in window.start..window.end {
-      every name: Text {
-        places_of_person(outings, name, minute) <= 1 and places_of_cart(outings, name, minute) <= 1
-      }
-    }
+    every minute in window.start..window.end { is_safe_at(plant, outings, minute) }
   }
 
   passages = Set.of(plant.passages())

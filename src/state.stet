@@ -10,7 +10,9 @@ import ./minute { Minute, Span, date_of, day_of, rounded_down, rounded_up }
 import ./name { Label, Name }
 import ./outing { Member, Outing, has_everyone_at }
 import ./plant { Garments, Plant }
+import ./route_check
 import ./safety
+import ./sums { sum_within }
 
 pub const viewer_role = 0
 pub const supervisor_role = 1
@@ -64,6 +66,11 @@ spec fn State.is_well_timed(self) -> Bool {
   every id: Text {
     if @bookings.row(id) is some(booking) { booking.is_well_timed() }
   }
+}
+
+// Whether all the stored bookings together keep rules 1 to 4 at this minute, in this layout.
+spec fn State.is_safe_at(self, plant: Plant, minute: Minute) -> Bool {
+  safety.is_safe_at(plant, @all_outings(), minute)
 }
 
 // The ids of the bookings that overlap the window, and perhaps of some that come after it.
@@ -121,13 +128,35 @@ pub fn State.outings_during(self, window: Span, except: Str? = none) -> List<Out
 
 // Whether this booking may be saved under this id, in place of any that has it now.
 pub fn State.accepts(self, id: Str, booking: Booking, now: Moment) -> Bool {
+  claim if result { booking.is_well_timed() and safety.is_staffed(booking) }
+
+  // Once it's saved, everything that's stored is safe at each of its minutes.
+  claim if result and @is_well_timed() and @bookings.row(id) == booking {
+    every minute in booking.span().start..booking.span().end { @is_safe_at(@plant, minute) }
+  }
+
   span = booking.span()
-  span.start >= rounded_up(now)
+  is_in_order = span.start >= rounded_up(now)
     and span.minutes() <= longest_booking
     and booking.garments == @plant.garments
     and booking.members().all(member => @has_on_roster(member))
     and safety.has_whole_teams(booking)
-    and safety.find_hazard(@plant, booking.plan.outings + @outings_during(span, id), span) is none
+
+  if not is_in_order { return false }
+  outings = booking.plan.outings + @outings_during(span, id)
+  if safety.find_hazard(@plant, outings, span) is not none { return false }
+
+  prove every outing in booking.plan.outings { outing.is_in_order() } by {
+    route_check.steps_are_in_order(@plant, outing)
+  }
+
+  prove every minute in span.start..span.end {
+    if @is_well_timed() and @bookings.row(id) == booking { @is_safe_at(@plant, minute) }
+  } by {
+    safety.checking_everyone_is_enough(@plant, outings, @all_outings(), minute)
+  }
+
+  true
 }
 
 fn State.has_on_roster(self, member: Member) -> Bool {
@@ -137,18 +166,49 @@ fn State.has_on_roster(self, member: Member) -> Bool {
 
 // Returns the first day on which the bookings that are still to come aren't safe in this layout.
 pub fn State.first_unsafe_day(self, plant: Plant, now: Moment) -> time.Date? {
-  last = try @bookings.all_by(it => it.end).reversed().limit(1).values().pop()
+  claim if result is none and @is_well_timed() {
+    every minute: Minute {
+      if minute >= rounded_down(now) { @is_safe_at(plant, minute) }
+    }
+  }
+
   var start = rounded_down(now)
-  while start < last.span().end {
+  while @has_booking_after(start) {
+    invariant if @is_well_timed() {
+      every minute in rounded_down(now)..start { @is_safe_at(plant, minute) }
+    }
+
     window = Span { start, end: day_of(date_of(start)).end }
-    if safety.find_hazard(plant, @outings_during(window), window) is not none {
-      return date_of(start)
+    outings = @outings_during(window)
+    if safety.find_hazard(plant, outings, window) is not none { return date_of(start) }
+    prove every minute in window.start..window.end {
+      if @is_well_timed() { @is_safe_at(plant, minute) }
+    } by {
+      safety.checking_everyone_is_enough(plant, outings, @all_outings(), minute)
     }
 
     start = window.end
   }
 
+  prove every minute: Minute {
+    if minute >= start and @is_well_timed() { @is_safe_at(plant, minute) }
+  } by {
+    empty_plant_is_safe(self, plant, minute)
+  }
+
   none
+}
+
+fn State.has_booking_after(self, minute: Minute) -> Bool {
+  claim if not result {
+    every id: Text {
+      if @bookings.row(id) is some(booking) and booking.is_well_timed() {
+        booking.span().end <= minute
+      }
+    }
+  }
+
+  @bookings.all_by(it => it.end).after(minute).first() is not none
 }
 
 // Whether a booking that hasn't ended has a member who passes this test.

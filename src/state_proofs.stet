@@ -24,7 +24,9 @@ proof fn covers_every_copy(state: State, outing: Outing, ids: [Text], except: St
 }
 
 proof fn ids_differ(state: State) {
-  claim every j in 0..state.ids().size {
+  claim every id: Text { state.ids().count_of(id) <= 1 }
+
+  prove every j in 0..state.ids().size {
     every i in 0..j { state.ids()[i] != state.ids()[j] }
   }
 }
@@ -33,22 +35,18 @@ proof fn count_by_ids(state: State, ids: [Text], outing: Outing) {
   claim ids.flat_map(id => state.outings_of(id)).count_of(outing) == state.copies_in(ids, outing)
 }
 
-// A sum over different ids is at most the sum over a list that has each of those that count.
-proof fn sum_within(few: [Text], many: [Text], amount: fn(Text) -> Int) {
-  require every j in 0..few.size {
-    every i in 0..j { few[i] != few[j] }
+proof fn empty_plant_is_safe(state: State, plant: Plant, minute: Minute) {
+  require every id: Text {
+    every outing in state.outings_of(id) { not outing.is_out_at(minute) }
   }
 
-  require every id in many { amount(id) >= 0 }
-  require every id in few { amount(id) == 0 or many.has(id) }
-  claim few.sum(amount) <= many.sum(amount)
-  decreases few.size
+  claim state.is_safe_at(plant, minute)
 
-  last = few.last() else return
-  if many.find(last) is some(at) {
-    sum_without(many, at, amount)
-    sum_within(few[..few.size - 1], many.without(at), amount)
-  } else {
-    sum_within(few[..few.size - 1], many, amount)
+  prove every outing: Outing {
+    if outing.is_out_at(minute) { state.all_outings().count_of(outing) == 0 }
+  } by {
+    covers_every_copy(state, outing, [], none)
   }
+
+  safety.checking_everyone_is_enough(plant, [], state.all_outings(), minute)
 }
