@@ -27,7 +27,7 @@ fn show(_: SignedIn<Text>, request: Request, id: Str) -> BookingView {
 fn cancel(caller: Staff<Text>, request: Request, id: Str) -> Response {
   database.write(request, caller, (state, tx) => {
     if error.found(state.bookings.get(id)).stage(tx.now) is :under_way { fail already_begun() }
-    state.bookings.remove(id)
+    state.remove_booking(id)
     http.empty(204)
   })
 }
@@ -66,17 +66,16 @@ fn plan_and_save(
   database.write(request, caller, (state, tx) => {
     if replaced is some(old_id) { check_upcoming(state, old_id, tx.now) }
     id: Text = replaced else tx.new_id()
-    booking = match draft {
+    if replaced is none and state.bookings.has(id) { panic("a new id is in use") }
+    var booking = match draft {
       :refused(e) => fail e
-      :planned(planned) if state.accepts(id, planned, tx.now) => planned
-      // Something else was saved meanwhile, or its first minute has passed.
-      :planned(_) => new.plan(state, replaced, tx.user_id, tx.now)
+      :planned(planned) => planned
     }
 
-    if replaced is none {
-      state.bookings.insert(id, booking)
-    } else {
-      state.bookings.put(id, booking)
+    if not state.save_booking(id, booking, tx.now) {
+      // Something else was saved meanwhile, or its first minute has passed.
+      booking = new.plan(state, replaced, tx.user_id, tx.now)
+      if not state.save_booking(id, booking, tx.now) { panic("the planner's booking isn't safe") }
     }
 
     view = views.of_booking(id, booking, state.garments_of(booking))

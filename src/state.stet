@@ -53,13 +53,17 @@ pub fn State.set_plant(edit self, take plant: Plant) {
   @plant = plant
 }
 
-// Every stored outing, with no use of the index.
-spec fn State.all_outings(self) -> [Outing] { @ids().flat_map(id => @outings_of(id)) }
+// Every stored outing, with no use of the index, apart from those of the booking `except`.
+spec fn State.all_outings(self, except: Str?) -> [Outing] {
+  @ids(except).flat_map(id => @outings_of(id))
+}
 
-spec fn State.ids(self) -> [Text] { @bookings.entries().map(entry => entry.0) }
+spec fn State.ids(self, except: Str?) -> [Text] {
+  @bookings.entries().map(entry => entry.0).filter(id => id != except)
+}
 
-spec fn State.outings_of(self, id: Str?) -> [Outing] {
-  if id is some(key) and @bookings.row(key) is some(booking) { booking.plan.outings } else { [] }
+spec fn State.outings_of(self, id: Str) -> [Outing] {
+  if @bookings.row(id) is some(booking) { booking.plan.outings } else { [] }
 }
 
 spec fn State.is_well_timed(self) -> Bool {
@@ -70,7 +74,26 @@ spec fn State.is_well_timed(self) -> Bool {
 
 // Whether all the stored bookings together keep rules 1 to 4 at this minute, in this layout.
 spec fn State.is_safe_at(self, plant: Plant, minute: Minute) -> Bool {
-  safety.is_safe_at(plant, @all_outings(), minute)
+  safety.is_safe_at(plant, @all_outings(none), minute)
+}
+
+// Rules 1 to 4 hold from this minute on, and rule 5 holds for every stored booking.
+spec fn State.is_safe_from(self, first: Minute) -> Bool {
+  @is_well_timed()
+    and (every minute: Minute {
+      if minute >= first { @is_safe_at(@plant, minute) }
+    })
+    and every id: Text {
+      if @bookings.row(id) is some(booking) { safety.is_staffed(booking) }
+    }
+}
+
+// A change that's made now keeps the State safe. That's said from each later minute too, so that it
+// carries over from one change to the next even if the clock is set back between them.
+spec fn stays_safe(before: State, after: State, now: Moment) -> Bool {
+  every first: Minute {
+    if first >= rounded_down(now) and before.is_safe_from(first) { after.is_safe_from(first) }
+  }
 }
 
 // The ids of the bookings that overlap the window, and perhaps of some that come after it.
@@ -98,7 +121,7 @@ pub fn State.outings_during(self, window: Span, except: Str? = none) -> List<Out
   // Nobody else who's booked for a minute of the window is left out.
   claim if @is_well_timed() {
     every minute in window.start..window.end {
-      has_everyone_at(@outings_of(except) + result, @all_outings(), minute)
+      has_everyone_at(result, @all_outings(except), minute)
     }
   }
 
@@ -117,7 +140,7 @@ pub fn State.outings_during(self, window: Span, except: Str? = none) -> List<Out
 
   prove every outing: Outing, minute: Minute {
     if window.has(minute) and outing.is_out_at(minute) and @is_well_timed() {
-      @all_outings().count_of(outing) <= (@outings_of(except) + found).count_of(outing)
+      @all_outings(except).count_of(outing) <= found.count_of(outing)
     }
   } by {
     covers_every_copy(self, outing, ids, except)
@@ -130,9 +153,10 @@ pub fn State.outings_during(self, window: Span, except: Str? = none) -> List<Out
 pub fn State.accepts(self, id: Str, booking: Booking, now: Moment) -> Bool {
   claim if result { booking.is_well_timed() and safety.is_staffed(booking) }
 
-  // Once it's saved, everything that's stored is safe at each of its minutes.
-  claim if result and @is_well_timed() and @bookings.row(id) == booking {
-    every minute in booking.span().start..booking.span().end { @is_safe_at(@plant, minute) }
+  claim if result and @is_well_timed() {
+    every minute in booking.span().start..booking.span().end {
+      safety.is_safe_at(@plant, booking.plan.outings + @all_outings(id), minute)
+    }
   }
 
   span = booking.span()
@@ -150,13 +174,44 @@ pub fn State.accepts(self, id: Str, booking: Booking, now: Moment) -> Bool {
     route_check.steps_are_in_order(@plant, outing)
   }
 
+  spec everyone = booking.plan.outings + @all_outings(id)
   prove every minute in span.start..span.end {
-    if @is_well_timed() and @bookings.row(id) == booking { @is_safe_at(@plant, minute) }
+    if @is_well_timed() { safety.is_safe_at(@plant, everyone, minute) }
   } by {
-    safety.checking_everyone_is_enough(@plant, outings, @all_outings(), minute)
+    safety.checking_everyone_is_enough(@plant, outings, everyone, minute)
   }
 
   true
+}
+
+// Returns false, and saves nothing, unless the State `accepts` the booking.
+pub fn State.save_booking(edit self, id: Str, booking: Booking, now: Moment) -> Bool {
+  claim stays_safe(old self, self, now)
+
+  if not @accepts(id, booking, now) { return false }
+  spec before = self
+  @bookings.put(id, booking)
+  prove if before.is_well_timed() { @is_well_timed() }
+  prove every minute: Minute {
+    if before.is_well_timed() and before.is_safe_at(@plant, minute) { @is_safe_at(@plant, minute) }
+  } by {
+    one_change_is_safe(before, self, id, minute)
+  }
+
+  true
+}
+
+pub fn State.remove_booking(edit self, id: Str) {
+  claim every now: Moment { stays_safe(old self, self, now) }
+
+  spec before = self
+  @bookings.remove(id)
+  prove if before.is_well_timed() { @is_well_timed() }
+  prove every minute: Minute {
+    if before.is_safe_at(@plant, minute) { @is_safe_at(@plant, minute) }
+  } by {
+    one_change_is_safe(before, self, id, minute)
+  }
 }
 
 fn State.has_on_roster(self, member: Member) -> Bool {
@@ -184,7 +239,7 @@ pub fn State.first_unsafe_day(self, plant: Plant, now: Moment) -> time.Date? {
     prove every minute in window.start..window.end {
       if @is_well_timed() { @is_safe_at(plant, minute) }
     } by {
-      safety.checking_everyone_is_enough(plant, outings, @all_outings(), minute)
+      safety.checking_everyone_is_enough(plant, outings, @all_outings(none), minute)
     }
 
     start = window.end
@@ -272,5 +327,10 @@ pub State is saved_state.Stored {
     })
 
     tx.guard_rule("a booked cart stays as it is", carts_stay, message: "That cart is booked.")
+
+    // No route can make the stored bookings unsafe, even without the guards above.
+    if not tx.skips_proof {
+      proved require stays_safe(before, after, tx.now)
+    }
   }
 }
