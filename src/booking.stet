@@ -69,6 +69,19 @@ pub fn Booking.members(self) -> List<Member> {
 pub type Stage = upcoming | under_way | ended
 
 pub fn Booking.stage(self, now: Moment) -> Stage {
+  // The routes and the rule that keeps a booking as it is both go by this function.
+  claim every outing in @plan.outings {
+    every step in outing.steps {
+      if outing.is_in_order() and result is :upcoming { rounded_down(now) < step.span.start }
+    }
+  }
+
+  claim every outing in @plan.outings {
+    every step in outing.steps {
+      if outing.is_in_order() and result is :ended { step.span.end <= rounded_down(now) }
+    }
+  }
+
   (span, minute) = (@span(), rounded_down(now))
   if minute < span.start { :upcoming } else if minute < span.end { :under_way } else { :ended }
 }

@@ -7,7 +7,13 @@ pub type Minute = Int
 pub const minutes_per_day = 1_440
 const micros_per_minute = 60_000_000
 
-pub fn rounded_down(moment: Moment) -> Minute { moment.micros().floor_div(micros_per_minute) }
+pub fn rounded_down(moment: Moment) -> Minute {
+  // The claims about the store say "now" by this function.
+  claim result * 60_000_000 <= moment.micros() < (result + 1) * 60_000_000
+
+  moment.micros().floor_div(micros_per_minute)
+}
+
 pub fn rounded_up(moment: Moment) -> Minute { moment.micros().ceil_div(micros_per_minute) }
 
 expect rounded_down(Moment.from_ms(119_999)) == 1 and rounded_up(Moment.from_ms(60_001)) == 2
