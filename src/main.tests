@@ -1,9 +1,14 @@
 // These tests run the real server on a simulated network, disk and clock.
 import json
+import random { Rng }
 import tasks
 import server/access_test { Customer }
 import server/request_search
 import server/scenarios { Reply, TestClient, anonymous, as_user, kill, start, wait }
+import ./model
+import ./outing { Outing }
+import ./plant { Plant }
+import ./replies { Itinerary, ShownBooking, minute_of, moment_of, wish_json }
 import ./samples { plant_json }
 
 with scenarios
@@ -350,6 +355,176 @@ test "a booking is made in the order given, and suggests one that saves a change
 
     better = sofia.put("/bookings/{booked.text_at("id")}", from_eight([fit, probe, pack]))
     expect better.int_at("changes") == 2 and not better.contains("suggestion")
+  })
+}
+
+data Given { id: Text, body: Text, booking: ShownBooking }
+
+// A supervisor who acts at random, and remembers what the server has given out.
+type Shift { rng: Rng, plant: Plant, given: List<Given> = [] }
+
+fn this_minute() -> Int { minute_of(Clock.now()) }
+
+// It begins late in the evening, half way through a minute.
+fn Shift.begin(seed: u64) -> Shift {
+  var rng = random.new(seed)
+  (sofia, plant) = (client("sofia"), model.random_plant(edit rng))
+  expect sofia.put("/plant", json.encode(plant)).status() == 200
+  for n in 0..6 {
+    _ = sofia.post(
+      "/people",
+      json.object().put("name", "person-{n}").put("full_name", "P").finish(),
+    )
+  }
+
+  for n, load in ["waste", "clean", "clean"] {
+    _ = sofia.post("/carts", json.object().put("name", "cart-{n}").put("load", load).finish())
+  }
+
+  wait(19h + 45m + 30s)
+  Shift { rng, plant }
+}
+
+fn Shift.outings(self) -> List<Outing> {
+  @given.flat_map(given => given.booking.outings().map(shown => shown.outing()))
+}
+
+// Makes a booking, or replaces the one at this position. Most get within a few minutes of the time
+// that a preview took, and some get the whole day.
+fn Shift.book(edit self, replaced: Int?) {
+  (sofia, count, from) = (client("sofia"), 1 + @rng.below(3), this_minute() - 5 + @rng.below(70))
+  var wanted = model.random_tasks(edit @rng, @plant, count)
+  for edit task in wanted {
+    task.not_before = task.not_before.map(delay => from + delay / 4)
+  }
+
+  preview = sofia.post("/plans", wish_json(wanted, from, none))
+  expect preview.status() == 200
+  tight = minute_of(json.decode<ShownBooking>(preview.body).end) - 3 + @rng.below(6)
+  until = if @rng.below(4) == 0 { none } else { some(max(tight, max(from, this_minute() + 1) + 1)) }
+  wish = wish_json(wanted, from, until)
+  reply = match replaced {
+    none => sofia.post("/bookings", wish)
+    some(index) => sofia.put("/bookings/{@given[index].id}", wish)
+  }
+
+  if replaced is some(index) and @given[index].booking.start <= Clock.now() {
+    expect reply.text_at("error") == "already_begun"
+    return
+  }
+
+  if until is not none and reply.status() == 409 {
+    expect reply.text_at("error") == "no_time"
+    return
+  }
+
+  expect reply.status() == if replaced is none { 201 } else { 200 }
+  booking = json.decode<ShownBooking>(reply.body)
+  if replaced is some(index) { _ = @given.remove(index) }
+  @given.push(Given { id: reply.text_at("id"), body: reply.body, booking })
+
+  outings = booking.outings()
+  expect booking.start == outings.map(outing => outing.start()).min()
+  expect booking.end == outings.map(outing => outing.end()).max()
+  expect booking.start >= moment_of(from) and booking.start > Clock.now()
+  expect booking.end <= moment_of(until else from + 1_440)
+
+  steps = outings.flat_map(outing => outing.steps)
+  expect booking.garments == replies.stock_for(steps)
+  for step in steps.filter(step => step.activity == "change") {
+    expect step.put_on == @plant.garments.to_enter(step.clothing)
+  }
+
+  starts = booking.tasks.map(task => minute_of(task.start))
+  model.expect_done(wanted, starts, outings.map(shown => shown.outing()))
+  model.expect_safe(@plant, @outings(), this_minute())
+}
+
+fn Shift.cancel(edit self, index: Int) {
+  given = @given[index]
+  is_under_way = given.booking.start <= Clock.now() < given.booking.end
+  expect client("marco").delete("/bookings/{given.id}").status()
+    == if is_under_way { 409 } else { 204 }
+  if not is_under_way { _ = @given.remove(index) }
+}
+
+// Changes a garment and one place's limit, which is allowed exactly if everyone still fits there.
+fn Shift.change_layout(edit self) {
+  var plant = @plant
+  plant.garments.iso8 = ["smock-{@rng.below(9)}"]
+  places = plant.rooms.keys() + plant.airlocks.keys()
+  (place, capacity) = (places[@rng.below(places.size)], 1 + @rng.below(3))
+  if edit plant.rooms.get(place) is some(room) { room.capacity = capacity }
+  if edit plant.airlocks.get(place) is some(airlock) { airlock.capacity = capacity }
+
+  fits = model.most_in(place, @outings(), this_minute()) <= capacity
+  expect client("marco").put("/plant", json.encode(plant)).status() == if fits { 200 } else { 409 }
+  if fits { @plant = plant }
+}
+
+fn Shift.act(edit self) {
+  chosen = if @given.is_empty() { none } else { some(@rng.below(@given.size)) }
+  match @rng.below(12) {
+    0 | 1 => @book(replaced: chosen)
+    2 => if chosen is some(index) { @cancel(index) }
+    3 | 4 => @change_layout()
+    5 | 6 => wait(1m * (1 + @rng.below(40)))
+    else => @book(replaced: none)
+  }
+}
+
+fn Shift.expect_bookings_as_given(self) {
+  for given in @given {
+    expect client("screen").get("/bookings/{given.id}").body == given.body
+  }
+}
+
+// `first` is the minute at which that date begins.
+fn Shift.expect_day_as_given(self, date: Str, first: Int) {
+  (screen, from, to) = (client("screen"), moment_of(first), moment_of(first + 1_440))
+  listed = screen.get("/bookings?date={date}")
+  for given in @given {
+    expect listed.contains(given.id) == (given.booking.start < to and from < given.booking.end)
+  }
+
+  outings = @given
+    .flat_map(given => given.booking.outings())
+    .filter(outing => outing.start() < to and from < outing.end())
+    .sorted_by(outing => outing.start())
+
+  for n in 0..6 {
+    shown = json.decode<Itinerary>(screen.get("/people/person-{n}/itinerary?date={date}").body)
+    expect shown.steps
+      == outings.filter(outing => outing.person == "person-{n}").flat_map(outing => outing.steps)
+  }
+
+  for n in 0..3 {
+    shown = json.decode<List<Itinerary>>(
+      screen.get("/carts/cart-{n}/itinerary?date={date}").json_at("outings")
+    )
+    expect shown == outings.filter(outing => outing.steps[0].cart?.name == "cart-{n}")
+  }
+
+  steps = outings.flat_map(outing => outing.steps).filter(step => from <= step.start < to)
+  expect screen.get("/garments?date={date}").json_at("garments")
+    == json.encode(replies.stock_for(steps))
+}
+
+test "through a random night, every reply keeps the rules and stays as it was given" (seed: u64) {
+  set_time_limit(5m)
+  with_server(() => {
+    var shift = Shift.begin(seed)
+    midnight = this_minute() + 75
+    for _ in 0..16 {
+      shift.act()
+      shift.expect_bookings_as_given()
+    }
+
+    kill()
+    start([])
+    shift.expect_bookings_as_given()
+    shift.expect_day_as_given("2027-03-01", midnight - 1_440)
+    shift.expect_day_as_given("2027-03-02", midnight)
   })
 }
 

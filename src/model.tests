@@ -17,11 +17,10 @@ fn sightings_at(outings: [Outing], minute: Int) -> List<Sighting> {
   })
 }
 
-// Looks round the whole plant at each minute.
-pub fn expect_safe(plant: Plant, outings: [Outing]) {
+// Looks round the whole plant at each minute, from `first` on.
+pub fn expect_safe(plant: Plant, outings: [Outing], first: Int = 0) {
   for outing in outings { expect_changes(plant, outing) }
   spans = outings.flat_map(outing => outing.steps.map(step => step.span))
-  first = spans.map(span => span.start).min() else return
   end = spans.map(span => span.end).max() else return
   for minute in first..end {
     everyone = sightings_at(outings, minute)
@@ -39,6 +38,18 @@ pub fn expect_safe(plant: Plant, outings: [Outing]) {
       }
     }
   }
+}
+
+// The most people that are in this place at once, from `first` on.
+pub fn most_in(place: Str, outings: [Outing], first: Int) -> Int {
+  spans = outings.flat_map(
+    outing => outing.steps.filter(step => step.place == place).map(step => step.span)
+  )
+  spans
+      .map(span => max(span.start, first))
+      .map(minute => spans.count(span => span.start <= minute < span.end))
+      .max()
+    else 0
 }
 
 // There's a change just before each room that's cleaner than the last, and nowhere else.
