@@ -1,3 +1,4 @@
+import random
 import ./cart { Cart }
 import ./name { Name }
 import ./plant { outside }
@@ -65,4 +66,30 @@ test "a turn is shared only by those who start together and go the same way" {
   expect takes_turns([ana, visit("beto", "gowning", each(0, 4), next: "hall")], hour)
   expect not takes_turns([ana, visit("beto", "gowning", 1, next: "hall")], hour)
   expect not takes_turns([ana, visit("beto", "gowning", 0, next: "lobby")], hour)
+}
+
+test "turns clash if any two in one airlock overlap and differ, in whatever order they come" (
+  seed: u64,
+) {
+  var rng = random.new(seed)
+  outings = List.filled_by(2 + rng.below(5), _ => {
+    airlock: Name = if rng.below(2) == 0 { "gowning" } else { "inner" }
+    var outing = visit(
+      "ana",
+      airlock,
+      4 * rng.below(5),
+      next: if rng.below(8) == 0 { "lobby" } else { "hall" },
+    )
+    if rng.below(8) == 0 { outing.steps[0].span.end += rng.below(12) - 3 }
+    outing
+  })
+
+  has_clash = outings.any(a => outings.any(b => {
+    (ours, theirs) = (a.steps[0], b.steps[0])
+    ours.place == theirs.place
+      and theirs.span.start <= ours.span.start < theirs.span.end
+      and (ours.span != theirs.span or a.steps[1].place != b.steps[1].place)
+  }))
+
+  expect takes_turns(outings, hour) == not has_clash
 }

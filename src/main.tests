@@ -273,6 +273,35 @@ test "a booking that races with a person's removal or a new layout never outlive
   })
 }
 
+test "a booking that races with new garments keeps the ones in its reply" {
+  with_server(() => {
+    sofia = set_up_plant()
+    answers = simulate(only: [], () => tasks.map_index(3, i => match i {
+      0 => sofia.post("/bookings", from_eight([task("pack", "packing", ["ana"])]))
+      1 => sofia.post("/bookings", from_eight([task("pack", "packing", ["beto"])]))
+      else => client("marco").put("/plant", plant_json.replace("smock", "apron"))
+    }))
+
+    expect answers.map(answer => answer.status()) == [201, 201, 200]
+    for booked in answers[..2] {
+      expect sofia.get("/bookings/{booked.text_at("id")}").body == booked.body
+    }
+  })
+}
+
+test "a layout has to fit a booking that's nearly a year away, behind a nearer one" {
+  with_server(() => {
+    sofia = set_up_plant()
+    far = from_eight([task("pack", "packing", ["ana", "beto"])]).replace("2027-03-01", "2028-02-29")
+    for wish in [from_eight([task("pack", "packing", ["ana"])]), far] {
+      expect sofia.post("/bookings", wish).status() == 201
+    }
+
+    smaller = plant_json.replace(`"iso8", "capacity": 4`, `"iso8", "capacity": 1`)
+    expect sofia.put("/plant", smaller).text_at("date") == "2028-02-29"
+  })
+}
+
 test "a day's itineraries, turns and garments cover all of its bookings" {
   with_server(() => {
     (sofia, screen) = (set_up_plant(), client("screen"))
