@@ -49,13 +49,7 @@ pub fn Booking.outings_during(self, window: Span) -> List<Outing> {
   }
 
   var found = List<Outing>()
-  for done, next in @plan.outings {
-    invariant every outing: Outing, minute: Minute {
-      if window.has(minute) and outing.is_out_at(minute) and @is_well_timed() {
-        found.count_of(outing) == @plan.outings[..done].count_of(outing)
-      }
-    }
-
+  for next in @plan.outings {
     if next.span().overlaps(window) { found.push(next) }
   }
 

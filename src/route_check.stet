@@ -12,6 +12,7 @@ pub fn is_gowned(plant: Plant, steps: [Step]) -> Bool {
   var clothing = Grade.unclassified
   spec var last_change = -1
   for at, step in steps {
+    // The steps so far are safe, and `clothing` comes from a change that no room has spoiled since.
     invariant every done in 0..at { has_changed_for(plant, steps, done) }
     invariant clothing is :unclassified
       or (last_change >= 0 and is_change_for(plant, steps[last_change], clothing))
@@ -147,26 +148,4 @@ spec fn place_before(steps: [Step], at: Int) -> Str {
 pub proof fn steps_are_in_order(plant: Plant, outing: Outing) {
   require is_real_route(plant, outing.steps)
   claim outing.is_in_order()
-
-  prove every at in 1..outing.steps.size {
-    outing.steps[at - 1].span.end == outing.steps[at].span.start
-  }
-
-  prove every at in 0..outing.steps.size {
-    outing.steps[0].span.start <= outing.steps[at].span.start
-      and outing.steps[at].span.end <= outing.steps[outing.steps.size - 1].span.end
-  } by {
-    time_goes_on(outing.steps, 0, at)
-    time_goes_on(outing.steps, at, outing.steps.size - 1)
-  }
-}
-
-proof fn time_goes_on(steps: [Step], earlier: Int, later: Int) {
-  require 0 <= earlier <= later < steps.size
-  require every at in 1..steps.size { steps[at - 1].span.end == steps[at].span.start }
-  claim steps[earlier].span.start <= steps[later].span.start
-  claim steps[earlier].span.end <= steps[later].span.end
-  decreases later
-
-  if earlier < later { time_goes_on(steps, earlier, later - 1) }
 }

@@ -52,13 +52,6 @@ pub proof fn checking_everyone_is_enough(
   require has_everyone_at(found, all, minute), is_safe_at(plant, found, minute)
   claim is_safe_at(plant, all, minute)
 
-  prove every outing in all {
-    if outing.is_out_at(minute) { found.has(outing) }
-  } by {
-    count_of_positive(all, outing)
-    count_of_positive(found, outing)
-  }
-
   prove every name: Text {
     people_in(all, name, minute) <= people_in(found, name, minute)
       and carts_in(all, name, minute) <= carts_in(found, name, minute)

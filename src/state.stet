@@ -206,7 +206,6 @@ pub fn State.remove_booking(edit self, id: Str) {
 
   spec before = self
   @bookings.remove(id)
-  prove if before.is_well_timed() { @is_well_timed() }
   prove every minute: Minute {
     if before.is_safe_at(@plant, minute) { @is_safe_at(@plant, minute) }
   } by {

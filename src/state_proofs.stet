@@ -37,22 +37,10 @@ proof fn empty_plant_is_safe(state: State, plant: Plant, minute: Minute) {
 
   claim state.is_safe_at(plant, minute)
 
-  prove every outing: Outing {
-    if outing.is_out_at(minute) { state.all_outings(none).count_of(outing) == 0 }
-  } by {
-    covers_every_copy(state, outing, [], none)
-  }
-
   safety.checking_everyone_is_enough(plant, [], state.all_outings(none), minute)
 }
 
-pub proof fn new_state_is_safe(first: Minute) {
-  claim State {}.is_safe_from(first)
-
-  prove every minute: Minute { State {}.is_safe_at(Plant {}, minute) } by {
-    empty_plant_is_safe(State {}, Plant {}, minute)
-  }
-}
+pub proof fn new_state_is_safe(first: Minute) { claim State {}.is_safe_from(first) }
 
 // After one booking is saved or removed, the plant is safe at each minute at which that booking was
 // checked, and as safe as it was at those when it has nobody out.

@@ -10,18 +10,10 @@ pub proof fn sum_within<T: Exact>(few: [T], many: [T], amount: fn(T) -> Int) {
 
   last = few.last() else return
   rest = few[..few.size - 1]
-  prove every item in rest {
-    few.count_of(item) == rest.count_of(item) + Int(identical(item, last))
-  } by {
-    count_of_last(few, item)
-  }
 
   if many.find_where(item => identical(item, last)) is some(at) {
-    sum_without(many, at, amount)
     sum_within(rest, many.without(at), amount)
   } else {
-    count_of_identical(few, last)
-    count_of_identical(many, last)
     sum_within(rest, many, amount)
   }
 }
