@@ -2,7 +2,9 @@
 import exec
 import json
 import web
-import ./built_server { Airlock, Booking, Door, Member, NewBooking, Plant, Room, Task, grades }
+import ./built_server {
+  Airlock, Booking, Cart, Door, Member, NewBooking, Person, Plant, Room, Task, grades,
+}
 
 const people = 600
 
@@ -40,15 +42,30 @@ fn book_a_year(api: web.Client) {
   }
 }
 
+// However much is booked, each route that changes something still has time to.
+fn make_every_change(api: web.Client) {
+  wish = json.encode(for_everyone("iso8", Clock.now() + 1h, with_carts: false))
+  id = api.post_json<Booking>("/bookings", wish).id
+  _ = api.request("/bookings/{id}", web.Request { method: "PUT", body: :json(wish) })
+  _ = api.request("/bookings/{id}", web.Request { method: "DELETE" })
+
+  // Every booking is looked at, to see that it doesn't need these.
+  _ = api.post_json<Person>("/people", json.encode(Person { name: "spare", full_name: "Spare" }))
+  _ = api.post_json<Cart>("/carts", json.encode(Cart { name: "spare", load: "clean" }))
+  _ = api.request("/people/spare", web.Request { method: "DELETE" })
+  _ = api.request("/carts/spare", web.Request { method: "DELETE" })
+
+  var plant = roomy_plant()
+  plant.garments["iso8"] = ["smock"]
+  built_server.put_plant(api, plant)
+}
+
 fn main() {
   api = built_server.supervisor()
   server = built_server.start()
-  var plant = roomy_plant()
-  built_server.put_plant(api, plant)
+  built_server.put_plant(api, roomy_plant())
   built_server.add_roster(api, people)
   book_a_year(api)
-
-  plant.garments["iso8"] = ["smock"]
-  built_server.put_plant(api, plant)
+  make_every_change(api)
   if exec.stop(server, :term, 10s) is not :exited(0) { panic("the server didn't stop cleanly") }
 }
