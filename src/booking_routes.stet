@@ -10,11 +10,9 @@ import ./views { BookingView }
 pub fn add_routes(edit router: http.Router<Text>) {
   router.read("GET /bookings/:id", show)
   router.write("DELETE /bookings/:id", cancel)
-  router.with(http.Options { cpu: 20s }, group => {
-    group.read("POST /plans", preview)
-    group.write("POST /bookings", book)
-    group.write("PUT /bookings/:id", rebook)
-  })
+  router.read("POST /plans", preview)
+  router.write("POST /bookings", book)
+  router.write("PUT /bookings/:id", rebook)
 }
 
 fn show(_: SignedIn<Text>, request: Request, id: Str) -> BookingView {

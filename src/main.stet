@@ -39,10 +39,14 @@ fn Callers.sign_in(self, request: http.SignInRequest) -> auth.SignIn<Text> {
 }
 
 fn add_routes(edit router: http.Router<Text>) {
-  plant_routes.add_routes(edit router)
-  roster_routes.add_routes(edit router)
-  booking_routes.add_routes(edit router)
-  day_routes.add_routes(edit router)
+  // Planning can take seconds, and so can checking a change against a year of bookings.
+  router.with(http.Options { cpu: 20s }, group => {
+    plant_routes.add_routes(edit group)
+    roster_routes.add_routes(edit group)
+    booking_routes.add_routes(edit group)
+    day_routes.add_routes(edit group)
+  })
+
   router.health("/healthz", () => true)
 }
 
