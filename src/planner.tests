@@ -104,6 +104,23 @@ test "nobody is sent in over an hour early to get ahead of others" {
   expect plan(ledger, [Task { ..pack, not_before: 150, minutes: 10 }]).starts[0] > 200
 }
 
+// The lobby holds one person, and from minute 9 to 208 it's free for one minute in every 50.
+test "nor is a team, a little earlier for each of its members" {
+  var plant = sample_plant()
+  plant.rooms["lobby"].capacity = 1
+  mopping = List.filled_by(4, i => {
+    Task { ..task_for(["cleaner-{i}"], "mop-{i}", "lobby", 48), not_before: 10 + 50 * i }
+  })
+
+  ledger = ledger_of(plant, plan(ledger_of(plant), mopping).outings)
+  pack = Task { ..task_for(["ana", "beto", "caro", "dani"], "pack", "packing"), not_before: 210 }
+  found = plan(ledger, [pack])
+
+  // With the plant to themselves, the first of them would set out 19 minutes before the task.
+  expect plan(ledger_of(plant), [pack]).outings.map(outing => outing.span().start).min() == 191
+  for outing in found.outings { expect found.starts[0] - outing.span().start <= 19 + 60 }
+}
+
 test "a task that can't be done says why" {
   var plant = sample_plant()
   plant.airlocks["inner"].cart_capacity = 0
