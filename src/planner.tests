@@ -2,6 +2,7 @@ import random
 import ./crowd_check
 import ./floor { Floor }
 import ./model
+import ./plant { Door, Plant, Room }
 import ./route_check
 import ./samples { bin, describe, ledger_of, sample_plant, task_for, task_with_cart, trays }
 
@@ -14,6 +15,11 @@ fn Plan.changes_in(self, airlock: Str) -> List<Minute> {
     .filter(step => step.place == airlock and step.activity is :change)
     .map(step => step.span.start)
     .sorted()
+}
+
+// How long before its start the first person sets out, in a plan of one task.
+fn Plan.lead(self) -> Int {
+  @starts[0] - (@outings.map(outing => outing.span().start).min() else panic("it has a team"))
 }
 
 test "an itinerary has each change on the way in, and none on the way out" {
@@ -114,11 +120,8 @@ test "nor is a team, a little earlier for each of its members" {
 
   ledger = ledger_of(plant, plan(ledger_of(plant), mopping).outings)
   pack = Task { ..task_for(["ana", "beto", "caro", "dani"], "pack", "packing"), not_before: 210 }
-  found = plan(ledger, [pack])
-
-  // With the plant to themselves, the first of them would set out 19 minutes before the task.
-  expect plan(ledger_of(plant), [pack]).outings.map(outing => outing.span().start).min() == 191
-  for outing in found.outings { expect found.starts[0] - outing.span().start <= 19 + 60 }
+  expect plan(ledger_of(plant), [pack]).lead() == 19
+  expect plan(ledger, [pack]).lead() <= 19 + 60
 }
 
 test "a task that can't be done says why" {
@@ -165,4 +168,40 @@ test "in any small plant, bookings are planned in full and keep every rule" (see
   expect crowd_check.keeps_loads_apart(plant, booked, window)
   expect crowd_check.has_no_double_booking(booked, window)
     and crowd_check.takes_turns(booked, window)
+}
+
+// Puts a porch for one person between the plant and outside.
+fn behind_a_porch(take plant: Plant) -> Plant {
+  for edit door in plant.doors {
+    if door.from == "outside" { door.from = "porch" }
+    if door.to == "outside" { door.to = "porch" }
+  }
+
+  for name in plant.airlocks.keys() {
+    edit airlock = plant.airlocks[name]
+    if airlock.from == "outside" { airlock.from = "porch" }
+    if airlock.to == "outside" { airlock.to = "porch" }
+  }
+
+  plant.rooms["porch"] = Room { grade: :unclassified, capacity: 1 }
+  plant.doors.push(Door { from: "outside", to: "porch" })
+  plant
+}
+
+// The porch is free only for a minute or two now and then, so it would often help to go in early.
+test "in any small plant, others bring a team in at most an hour earlier" (seed: u64) {
+  var rng = random.new(seed)
+  plant = behind_a_porch(model.random_plant(edit rng))
+  empty = Ledger(Floor(plant), Span { start: 0, end: 2_000 })
+  var busy = copy empty, clock = 200
+  while clock < 800 {
+    mop = Task { ..task_for(["cleaner"], "mop", "porch", 10 + rng.below(60)), not_before: clock }
+    for outing in plan(busy, [mop]).outings { busy.reserve(outing) }
+    clock += mop.minutes + 2 + rng.below(2)
+  }
+
+  for wanted in model.random_tasks(edit rng, plant, 10) {
+    task = Task { ..wanted, not_before: 400 + rng.below(400), after: [] }
+    expect plan(busy, [task]).lead() <= plan(empty, [task]).lead() + 60
+  }
 }
