@@ -33,7 +33,8 @@ SPEC.md is a short brief. These are the answers that the program assumes.
   a route with another change. It doesn't try every arrangement, so it can answer `no_time` for a
   tight booking that a cleverer plan would fit.
 - People set out as late as they can. Those who have to be early wait in the task's room if it has
-  places. Nobody is sent in over an hour early just to get ahead of others.
+  places. To get ahead of others, nobody is sent in over an hour earlier than the first of their
+  team would set out in an empty plant. The task starts later instead.
 - Between two tasks, a person waits inside for up to about 30 minutes for each change that this
   saves, and at most about an hour, on top of the time that going out and back would take.
   Otherwise they go outside.

@@ -60,14 +60,17 @@ type Planner { ledger: Ledger, itineraries: Map<Text, List<Outing>> = Map() }
 type Attempt = started | try_again_at(Minute) | hopeless
 
 // Returns the task's start, or none if it doesn't fit in the window.
-fn Planner.add(edit self, task: Task, earliest: Minute) -> Minute? {
+fn Planner.add(edit self, take task: Task, earliest: Minute) -> Minute? {
+  // Those who are inside go first, so that their old ways out don't hold up the rest.
+  task.team.sort_by(member => not can_go_on(@itineraries.get(member.person) else [], member))
+  minutes_to_gather = @minutes_to_gather(task)
   before = task.team.map(member => @withdraw(member.person))
   is_open = @open_minutes(task)
   var from = earliest
   loop {
     for i, member in task.team { @commit(member.person, before[i]) }
     start = try first_opening(is_open, @ledger.window, from, task.minutes)
-    match @attempt(task, start) {
+    match @attempt(task, start, start - minutes_to_gather - most_minutes_early) {
       :started => return start
       :try_again_at(later) => from = later
       :hopeless => return none
@@ -111,22 +114,13 @@ fn first_opening(is_open: [Bool], window: Span, from: Minute, minutes: Int) -> M
 }
 
 // Tries to bring the team in for this start, and out again. Unless it returns `:started`, the
-// team's itineraries are left unfinished.
-fn Planner.attempt(edit self, task: Task, start: Minute) -> Attempt {
-  // Those who are inside go first, so that their old ways out don't hold up the rest.
-  team = task.team.sorted_by(member => not can_go_on(@itineraries[member.person], member))
-  var first_departure = start, last_arrival = start
-  for member in team {
-    earliest = first_departure - @minutes_to_reach(task, member) - most_minutes_early
-    trip = @bring_in(member, task, start, earliest) else return :hopeless
-    if trip.departure is some(minute) { first_departure = min(first_departure, minute) }
-    last_arrival = max(last_arrival, trip.arrival)
-  }
-
-  if last_arrival > start { return :try_again_at(last_arrival) }
+// team's itineraries are left unfinished. `earliest` is as for `gather`.
+fn Planner.attempt(edit self, task: Task, start: Minute, earliest: Minute) -> Attempt {
+  team = @gather(task, start, earliest) else return :hopeless
+  if team.last_arrival > start { return :try_again_at(team.last_arrival) }
 
   end = Position { room: @ledger.floor.id(task.room), minute: start + task.minutes }
-  for member in team {
+  for member in task.team {
     var outings = @withdraw(member.person)
     steps = route_out(@ledger, member, end) else return @after_being_trapped(member, end)
     extend(edit outings, member, steps)
@@ -134,6 +128,31 @@ fn Planner.attempt(edit self, task: Task, start: Minute) -> Attempt {
   }
 
   :started
+}
+
+data Gathering { first_departure: Minute, last_arrival: Minute }
+
+// Brings the team to the task's room. Anyone who'd be outside by `earliest` stays there until then.
+fn Planner.gather(edit self, task: Task, start: Minute, earliest: Minute) -> Gathering? {
+  var first_departure = start, last_arrival = start
+  for member in task.team {
+    ahead_of_teammates = first_departure - @minutes_to_reach(task, member) - most_minutes_early
+    trip = try @bring_in(member, task, start, max(earliest, ahead_of_teammates))
+    if trip.departure is some(minute) { first_departure = min(first_departure, minute) }
+    last_arrival = max(last_arrival, trip.arrival)
+  }
+
+  Gathering { first_departure, last_arrival }
+}
+
+// How long the team needs to come in from outside when it has the plant to itself, or the whole
+// window if that's less.
+fn Planner.minutes_to_gather(self, task: Task) -> Int {
+  enough = task.team.sum(member => @minutes_to_reach(task, member) + most_minutes_early)
+  window = Span { start: 0, end: min(enough, @ledger.window.minutes()) }
+  var rehearsal = Planner { ledger: Ledger(@ledger.floor, window) }
+  team = rehearsal.gather(task, window.end, window.start) else return window.minutes()
+  window.end - team.first_departure
 }
 
 fn Planner.minutes_to_reach(self, task: Task, member: Member) -> Int {
