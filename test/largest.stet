@@ -1,7 +1,8 @@
 // Sends the built server the largest layout and the largest booking that it allows, and then checks
-// that the booking is really on the disk.
+// that the booking and its reply are really on the disk.
 import exec
 import json
+import web
 import ./built_server {
   Airlock, Booking, Door, Member, NewBooking, Plant, Room, Task, grades, start,
 }
@@ -43,11 +44,16 @@ fn main() {
   built_server.put_plant(api, largest_plant())
   built_server.add_roster(api, 100)
 
-  booking = api.post_json<Booking>("/bookings", json.encode(largest_booking()))
+  wish = json.encode(largest_booking())
+  call = web.Request { method: "POST", headers: [("idempotency-key", "1")], body: :json(wish) }
+  reply = api.request("/bookings", call)
+  booking = json.decode<Booking>(reply.full_body())
   if booking.itineraries.size != 100 { panic("someone has no itinerary") }
 
   _ = exec.stop(server, :kill, 0s)
   server = start()
   if api.get_json<Booking>("/bookings/{booking.id}") != booking { panic("the booking is lost") }
+  retry = api.request("/bookings", call)
+  if retry.full_body() != reply.full_body() { panic("a retry got another reply") }
   if exec.stop(server, :term, 10s) is not :exited(0) { panic("the server didn't stop cleanly") }
 }
