@@ -1,4 +1,5 @@
 // Fills the built server with bookings, and checks that it can still be used.
+import codec
 import exec
 import json
 import web
@@ -7,6 +8,8 @@ import ./built_server {
 }
 
 const people = 600
+
+fn longest_outfit() -> List<Text> { List.filled_by(20, i => "garment {i}".pad_end(200, '.')) }
 
 // One room of each grade, in a row, with space for everyone. Each room is named for its grade.
 fn roomy_plant() -> Plant {
@@ -17,7 +20,7 @@ fn roomy_plant() -> Plant {
       (from, to) = (grades[i - 1], grades[i])
       ("to-{to}", Airlock { from, to, capacity: 1_000 })
     }),
-    garments: Map.of(grades[1..], grade => (grade, ["gloves"])),
+    garments: Map.of(grades[1..], grade => (grade, longest_outfit())),
   }
 }
 
@@ -42,22 +45,32 @@ fn book_a_year(api: web.Client) {
   }
 }
 
+// Sends a change and then retries it, which has to give the same reply. Returns that.
+fn change(api: web.Client, method: Str, path: Url, body: web.Body = :empty) -> List<u8> {
+  key = codec.hex(Random.bytes(16))
+  call = web.Request { method, headers: [("idempotency-key", key)], body }
+  (reply, retry) = (api.request(path, call), api.request(path, call))
+  if retry.full_body() != reply.full_body() { panic("a retry got another reply") }
+  copy reply.full_body()
+}
+
 // However much is booked, each route that changes something still has time to.
 fn make_every_change(api: web.Client) {
-  wish = json.encode(for_everyone("iso8", Clock.now() + 1h, with_carts: false))
-  id = api.post_json<Booking>("/bookings", wish).id
-  _ = api.request("/bookings/{id}", web.Request { method: "PUT", body: :json(wish) })
-  _ = api.request("/bookings/{id}", web.Request { method: "DELETE" })
+  // This one's reply takes 10 MB.
+  wish = json.encode(for_everyone("iso5", Clock.now() + 1h, with_carts: false))
+  id = json.decode<Booking>(change(api, "POST", "/bookings", :json(wish))).id
+  _ = change(api, "PUT", "/bookings/{id}", :json(wish))
+  _ = change(api, "DELETE", "/bookings/{id}")
 
   // Every booking is looked at, to see that it doesn't need these.
-  _ = api.post_json<Person>("/people", json.encode(Person { name: "spare", full_name: "Spare" }))
-  _ = api.post_json<Cart>("/carts", json.encode(Cart { name: "spare", load: "clean" }))
-  _ = api.request("/people/spare", web.Request { method: "DELETE" })
-  _ = api.request("/carts/spare", web.Request { method: "DELETE" })
+  _ = change(api, "POST", "/people", :json(json.encode(Person { name: "spare", full_name: "S" })))
+  _ = change(api, "POST", "/carts", :json(json.encode(Cart { name: "spare", load: "clean" })))
+  _ = change(api, "DELETE", "/people/spare")
+  _ = change(api, "DELETE", "/carts/spare")
 
   var plant = roomy_plant()
   plant.garments["iso8"] = ["smock"]
-  built_server.put_plant(api, plant)
+  _ = change(api, "PUT", "/plant", :json(json.encode(plant)))
 }
 
 fn main() {
