@@ -55,7 +55,11 @@ fn main() {
   host = settings.host("HOST") else "127.0.0.1"
   port = settings.port("PORT") else 8080
   callers = Callers.from_settings()
-  http_config = http.Config { max_body: 262_144, staff_role: supervisor_role }
+  http_config = http.Config {
+    max_body: 262_144,
+    max_kept_response: system.no_limit,  // so that a retry gets even the largest booking's reply
+    staff_role: supervisor_role,
+  }
 
   // Check the settings first, since opening the data may upgrade it, and that can't be undone.
   http_config.validate(host)
