@@ -1,7 +1,8 @@
 // Fills the built server with bookings, and checks that it can still be used.
 import codec
 import exec
-import json
+import json { Json }
+import time
 import web
 import ./built_server {
   Airlock, Booking, Cart, Door, Member, NewBooking, Person, Plant, Room, Task, grades,
@@ -45,6 +46,23 @@ fn book_a_year(api: web.Client) {
   }
 }
 
+const rounds = 20
+
+// Sends everyone to the cleanest room and back, round after round.
+fn book_a_busy_day(api: web.Client, date: time.Date) {
+  midnight = time.parse("{date}T00:00:00-06:00") else panic("that's a time")
+  wish = json.encode(for_everyone("iso5", midnight, with_carts: false))
+  for _ in 0..rounds { _ = api.post("/bookings", :json(wish)) }
+}
+
+data GarmentCount { count: Int }
+data Garments is Json { garments: List<GarmentCount> }
+
+fn read_the_day(api: web.Client, date: time.Date) {
+  counts = api.get_json<Garments>("/garments?date={date}").garments.map(line => line.count)
+  if counts != List.filled(4 * 20, rounds * people) { panic("the garments are miscounted") }
+}
+
 // Sends a change and then retries it, which has to give the same reply. Returns that.
 fn change(api: web.Client, method: Str, path: Url, body: web.Body = :empty) -> List<u8> {
   key = codec.hex(Random.bytes(16))
@@ -78,6 +96,11 @@ fn main() {
   server = built_server.start()
   built_server.put_plant(api, roomy_plant())
   built_server.add_roster(api, people)
+
+  busy_day = time.date(Clock.now() + 72h)
+  book_a_busy_day(api, busy_day)
+  read_the_day(api, busy_day)
+
   book_a_year(api)
   make_every_change(api)
   if exec.stop(server, :term, 10s) is not :exited(0) { panic("the server didn't stop cleanly") }
