@@ -55,11 +55,31 @@ fn book_a_busy_day(api: web.Client, date: time.Date) {
   for _ in 0..rounds { _ = api.post("/bookings", :json(wish)) }
 }
 
-data GarmentCount { count: Int }
-data Garments is Json { garments: List<GarmentCount> }
+// Returns the list that has this name in the reply.
+fn listed(api: web.Client, path: Url, name: Str) -> List<json.RawJson> {
+  api.get(path).json().at(name).decode<List<json.RawJson>>()
+}
 
+data GarmentCount is Json { count: Int }
+data Turn is Json { people: List<Text> }
+
+// Each view of the day can be read, and leaves nothing out.
 fn read_the_day(api: web.Client, date: time.Date) {
-  counts = api.get_json<Garments>("/garments?date={date}").garments.map(line => line.count)
+  if listed(api, "/bookings?date={date}", "bookings").size != rounds { panic("a booking is lost") }
+
+  // A round has 8 turns, 9 walks, the task and the minute outside.
+  steps = listed(api, "/people/person-0/itinerary?date={date}", "steps")
+  if steps.size != rounds * 19 { panic("a step is lost") }
+  if not listed(api, "/carts/cart-0/itinerary?date={date}", "outings").is_empty() {
+    panic("a cart is booked")
+  }
+
+  turns = listed(api, "/airlocks/to-iso5/turns?date={date}", "turns")
+  seats = turns.sum(turn => turn.decode<Turn>().people.size)
+  if seats != 2 * rounds * people { panic("the turns are miscounted") }
+
+  lines = listed(api, "/garments?date={date}", "garments")
+  counts = lines.map(line => line.decode<GarmentCount>().count)
   if counts != List.filled(4 * 20, rounds * people) { panic("the garments are miscounted") }
 }
 
