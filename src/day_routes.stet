@@ -8,7 +8,7 @@ import ./minute { Span, day_of }
 import ./name { Name }
 import ./outing { Outing }
 import ./state { database, State }
-import ./views { BookingSummary, GarmentCount, Itinerary, TurnView }
+import ./views { BookingSummary, GarmentCount, Itinerary, Stock, TurnView }
 
 pub fn add_routes(edit router: http.Router<Text>) {
   router.read("GET /bookings", list_bookings)
@@ -80,10 +80,11 @@ data GarmentList is Json { garments: List<GarmentCount> }
 
 fn list_garments(_: SignedIn<Text>, request: Request, day: Day) -> GarmentList {
   database.read(request, state => {
-    steps = day
-      .outings(state, _ => true)
-      .flat_map(outing => outing.steps.filter(step => day.span().has(step.start.minute)))
+    var stock = Stock()
+    state.visit_bookings(day.span(), (_, booking) => {
+      stock.add(booking, state.garments_of(booking), day.span())
+    })
 
-    GarmentList { garments: views.count_garments(steps) }
+    GarmentList { garments: stock.lines() }
   })
 }

@@ -2,7 +2,7 @@
 import json { Json }
 import ./booking { Booking }
 import ./cart { Cart }
-import ./minute { LocalTime, Minute }
+import ./minute { LocalTime, Minute, Span }
 import ./name { Label, Name }
 import ./outing { Outing, Step, Turn }
 import ./plant { Garments, Grade }
@@ -55,6 +55,8 @@ pub data GarmentCount { airlock: Name, garment: Label, count: Int }
 pub fn of_booking(id: Str?, booking: Booking, garments: Garments) -> BookingView {
   (outings, span) =
     (booking.plan.outings.map(outing => of_outing(outing, garments)), booking.span())
+  var stock = Stock()
+  stock.add(booking, garments, span)
   BookingView {
     id,
     title: booking.title,
@@ -64,7 +66,7 @@ pub fn of_booking(id: Str?, booking: Booking, garments: Garments) -> BookingView
     tasks: of_tasks(booking),
     itineraries: itineraries(outings),
     changes: booking.plan.changes(),
-    garments: count_garments(outings.flat_map(outing => outing.steps)),
+    garments: stock.lines(),
     suggestion: booking.suggestion,
   }
 }
@@ -117,14 +119,23 @@ fn of_step(step: Step, cart: Cart?, garments: Garments) -> StepView {
   }
 }
 
-// Every change takes a fresh outfit.
-pub fn count_garments(steps: [StepView]) -> List<GarmentCount> {
-  var counts = Map<(Name, Label), Int>()
-  for step in steps {
-    for garment in (step.put_on else continue) { counts.increment((step.place, garment)) }
-  }
+// The garments that some bookings take, by airlock.
+pub type Stock { counts: Map<(Name, Label), Int> }
 
-  counts
+pub fn Stock.new() -> Stock { Stock { counts: Map() } }
+
+// Adds a fresh outfit for each of the booking's changes that starts during the window.
+pub fn Stock.add(edit self, booking: Booking, garments: Garments, window: Span) {
+  for outing in booking.plan.outings {
+    for step in outing.steps {
+      if step.activity is not :change or not window.has(step.span.start) { continue }
+      for garment in garments.to_enter(step.clothing) { @counts.increment((step.place, garment)) }
+    }
+  }
+}
+
+pub fn Stock.lines(self) -> List<GarmentCount> {
+  @counts
     .map(((airlock, garment), count) => GarmentCount { airlock, garment, count })
     .sorted_by(line => (line.airlock[..], line.garment[..]))
 }
