@@ -7,7 +7,7 @@ import server/request_search
 import server/scenarios { Reply, TestClient, anonymous, as_user, kill, start, wait }
 import ./model
 import ./outing { Outing }
-import ./plant { Plant }
+import ./plant { Airlock, Grade, Plant, Room }
 import ./replies { Itinerary, ShownBooking, minute_of, moment_of, wish_json }
 import ./samples { plant_json }
 
@@ -564,10 +564,24 @@ fn with_plant(scene: fn()) {
   })
 }
 
+// The sample plant, with a first room of this grade.
+fn plant_with_annex(grade: Grade) -> Plant {
+  var plant = samples.sample_plant() catch _ { panic("the sample is valid") }
+  rooms = replace(edit plant.rooms, Map())
+  plant.rooms["annex"] = Room { grade, capacity: 1 }
+  for name, room in rooms { plant.rooms[name] = room }
+  plant.airlocks["side"] = Airlock { from: "lobby", to: "annex", capacity: 1, change_minutes: 1 }
+  (plant.garments.iso6, plant.garments.iso5) = (["hood"], ["goggles"])
+  plant
+}
+
 // Everyone works in the one plant, so the callers differ only in their roles.
 fn set_up_callers(name: Str) -> Customer {
   (sofia, screen) = (client("sofia"), client("screen"))
-  _ = sofia.put("/plant", sofia.get("/plant").body)
+  for grade in Grade.all {
+    _ = sofia.put("/plant", json.encode(plant_with_annex(grade)))
+  }
+
   _ = sofia.post("/people", json.object().put("name", name).put("full_name", name).finish())
   _ = sofia.post("/carts", json.object().put("name", name).put("load", "clean").finish())
   wish = from_eight([
