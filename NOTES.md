@@ -12,20 +12,12 @@ SPEC.md is a short brief. These are the answers that the program assumes.
   outside, so tasks that should share a change belong in one booking.
 - **Is clothing still good after a visit to a dirtier room?** No. Going back takes a fresh change.
   It doesn't wear out with time, though.
-- **Do a layout's new garments apply to bookings that were already made?** No, by rule 6. A booking
-  keeps the garments that it was given, and a day's stock counts those. To give it the new ones,
-  replace it before it begins.
 - **May someone be shut in after their task?** Yes. If a full room is their only way out, they wait
   until it has a place, which can take hours. A limit on that wait would start such tasks later.
-- **Can the rest of a booking be called off once it has begun?** No, by rule 6. Its people, carts and
-  places stay reserved for up to 24 hours, even if someone goes home, and the layout can't drop an
-  airlock that it uses, even a broken one. The alternative is to cancel outings that haven't begun.
 - **What if the server's clock is set back by over a minute?** The server believes it. A booking
   that had begun can then be canceled, and one that had ended counts again. If a newer layout doesn't
   fit that one, planning for its minutes can get 500 until they've passed. The alternative is never
   to go back, but then a clock that had once run a day fast would block that day's bookings.
-- **Is the best order needed?** No. For seven tasks the suggestion often isn't the best, and there may
-  be none though a change could be saved. `no_time` comes with no order, even if another would fit.
 
 ## Rules that must always hold
 1. Nobody is sent from a dirtier room to a cleaner one without changing in an airlock on the way.
@@ -56,9 +48,13 @@ SPEC.md is a short brief. These are the answers that the program assumes.
 - If `from` has passed, planning begins at the next whole minute. If `until` has, it's refused.
 - A suggestion covers one booking, and is as of when that was planned. It may end later than the
   order given. Every order is considered for up to four tasks whose teams add up to at most 25
-  people. Beyond that, a better order can be missed.
+  people. Beyond that, a better order can be missed. `no_time` comes with no order, even if another
+  would fit.
 - Any supervisor may replace or cancel any booking until its first step. One that has ended can be
-  deleted, and is kept until then.
+  deleted, and is kept until then. In between it can't be called off, even in part, so it holds its
+  people, carts and places, and the layout can't drop an airlock that it uses.
+- A layout's new garments don't reach bookings that were already made. A booking keeps the garments
+  that it was given, and a day's stock counts those. To give it the new ones, replace it.
 - A layout is refused if a booking that hasn't ended would break a rule in it. The reply's `date` is
   the first such day. It's also refused if it regrades a room that such a booking uses, even to a
   dirtier grade. A person or a cart can't be removed until their bookings have ended.
