@@ -2,14 +2,17 @@
 import json
 import random { Rng }
 import tasks
+import time
 import server/access_test { Customer }
 import server/request_search
 import server/scenarios { Reply, TestClient, anonymous, as_user, kill, start, wait }
 import ./model
+import ./name { Name }
 import ./outing { Outing }
 import ./plant { Airlock, Grade, Plant, Room }
 import ./replies { Itinerary, ShownBooking, minute_of, moment_of, wish_json }
-import ./samples { plant_json }
+import ./samples { corridor_json, plant_json, task_for }
+import ./task { Task, TaskMinutes }
 
 with scenarios
 
@@ -384,6 +387,105 @@ test "a booking is made in the order given, and suggests one that saves a change
 
     better = sofia.put("/bookings/{booked.text_at("id")}", from_eight([fit, probe, pack]))
     expect better.int_at("changes") == 2 and not better.contains("suggestion")
+  })
+}
+
+fn minute_at(clock: Str) -> Int { minute_of(time.parse(at(clock)) else panic("that's a time")) }
+
+// Saves README.md's layout and these people, and returns a supervisor.
+fn set_up_corridor(people: [Str]) -> TestClient {
+  sofia = client("sofia")
+  expect sofia.put("/plant", corridor_json).status() == 200
+  for name in people {
+    _ = sofia.post("/people", json.object().put("name", name).put("full_name", name).finish())
+  }
+
+  sofia
+}
+
+fn from_seven(wanted: [Task], until: Str? = none) -> Text {
+  wish_json(wanted, minute_at("07:00"), until.map(clock => minute_at(clock)))
+}
+
+// Four people fill "packing" from 08:00 to 13:00. It's the only way out of "assembly".
+fn set_up_full_packing() -> TestClient {
+  packers = ["beto", "caro", "dani", "eva"]
+  sofia = set_up_corridor(packers + ["ana"])
+  pack = Task { ..task_for(packers, "pack", "packing", 300), not_before: minute_at("08:00") }
+  expect sofia.post("/bookings", from_seven([pack])).text_at("tasks.0.start") == at("08:00")
+  sofia
+}
+
+fn ana_checks(minutes: TaskMinutes) -> Task {
+  Task { ..task_for(["ana"], "check", "assembly", minutes), not_before: minute_at("08:00") }
+}
+
+fn ana_goes_on(room: Name, minutes: TaskMinutes, not_before: Str = "07:00") -> Task {
+  Task { ..task_for(["ana"], "next", room, minutes), not_before: minute_at(not_before) }
+}
+
+// As in "start 08:00 08:05, inside 07:46-13:05".
+fn timetable(reply: Reply) -> Text {
+  booking = json.decode<ShownBooking>(reply.body)
+  starts = booking.tasks.map(each => clock_at(each.start))
+  outings = booking.outings().map(each => "{clock_at(each.start())}-{clock_at(each.end())}")
+  "start {starts.join(" ")}, inside {outings.join(" ")}"
+}
+
+fn clock_at(moment: Moment) -> Text {
+  minutes = minute_of(moment) - minute_at("00:00")
+  "{(minutes / 60).zero_pad(2)}:{(minutes % 60).zero_pad(2)}"
+}
+
+// Plans Ana's tasks, books them, and replaces the booking. All three give the same times.
+fn expect_timetable(sofia: TestClient, wanted: [Task], times: Str) -> Reply {
+  wish = from_seven(wanted)
+  expect timetable(sofia.post("/plans", wish)) == times
+
+  booked = sofia.post("/bookings", wish)
+  path = "/bookings/{booked.text_at("id")}"
+  expect timetable(booked) == times and timetable(sofia.put(path, wish)) == times
+  expect sofia.delete(path).status() == 204
+  booked
+}
+
+test "a task starts later if its team couldn't be out within an hour of the usual time" {
+  with_server(() => {
+    sofia = set_up_full_packing()
+    short = expect_timetable(sofia, [ana_checks(5)], "start 13:09, inside 12:55-13:19")
+    expect not short.contains(`"activity":"wait"`)
+    _ = expect_timetable(sofia, [ana_checks(240)], "start 08:00, inside 07:46-13:05")
+    _ = expect_timetable(sofia, [ana_checks(239)], "start 08:01, inside 07:46-13:05")
+
+    refused = sofia.post("/bookings", from_seven([ana_checks(5)], until: "13:10"))
+    expect refused.status() == 409 and refused.text_at("error") == "no_time"
+    expect refused.text_at("field") == "tasks[0]"
+  })
+}
+
+test "someone who goes straight on to another task isn't shut in" {
+  with_server(() => {
+    wanted = [ana_checks(5), ana_goes_on("assembly", 280)]
+    booked =
+      expect_timetable(set_up_full_packing(), wanted, "start 08:00 08:05, inside 07:46-13:05")
+    expect booked.int_at("changes") == 2
+  })
+}
+
+test "a task starts later if there'd be no way out during a long gap after it" {
+  with_server(() => {
+    sofia = set_up_full_packing()
+    (in_packing, at_three) = (ana_goes_on("packing", 10), ana_goes_on("assembly", 5, "15:00"))
+    _ = expect_timetable(
+      sofia,
+      [ana_checks(5), in_packing],
+      "start 13:09 13:16, inside 12:55-13:29",
+    )
+    _ = expect_timetable(
+      sofia,
+      [ana_checks(5), at_three],
+      "start 13:09 15:00, inside 12:55-13:19 14:46-15:10",
+    )
   })
 }
 

@@ -38,6 +38,25 @@ pub const plant_json = """
 
 pub fn sample_plant() -> Plant { json.decode<Plant>(plant_json) }
 
+// README.md's example.
+//
+//   outside - lobby =gowning= packing =inner= assembly
+pub const corridor_json = """
+  \{
+    "rooms": \{
+      "lobby": \{"grade": "unclassified", "capacity": 10},
+      "packing": \{"grade": "iso8", "capacity": 4},
+      "assembly": \{"grade": "iso7", "capacity": 3, "walk_minutes": 2}
+    },
+    "doors": [\{"from": "outside", "to": "lobby"}],
+    "airlocks": \{
+      "gowning": \{"from": "lobby", "to": "packing", "capacity": 2, "cart_capacity": 1, "change_minutes": 4},
+      "inner": \{"from": "packing", "to": "assembly", "capacity": 1, "change_minutes": 6}
+    },
+    "garments": \{"iso8": ["smock", "hairnet"], "iso7": ["coverall", "hood", "gloves"]}
+  }
+  """
+
 pub const bin = Cart { name: "bin", load: :waste }
 pub const trays = Cart { name: "trays", load: :clean }
 
