@@ -1,10 +1,13 @@
-import random
+import random { Rng }
 import ./crowd_check
 import ./floor { Floor }
 import ./model
+import ./name { Name }
 import ./plant { Door, Plant, Room }
 import ./route_check
+import ./safety
 import ./samples { bin, describe, ledger_of, sample_plant, task_for, task_with_cart, trays }
+import ./task { TaskMinutes }
 
 fn plan_alone(tasks: [Task]) -> Plan { plan(ledger_of(sample_plant()), tasks) }
 
@@ -203,5 +206,132 @@ test "in any small plant, others bring a team in at most an hour earlier" (seed:
   for wanted in model.random_tasks(edit rng, plant, 10) {
     task = Task { ..wanted, not_before: 400 + rng.below(400), after: [] }
     expect plan(busy, [task]).lead() <= plan(empty, [task]).lead() + 60
+  }
+}
+
+fn ledger_until(end: Minute, plant: Plant, outings: [Outing] = []) -> Ledger {
+  var ledger = Ledger(Floor(plant), Span { start: 0, end })
+  for outing in outings { ledger.reserve(outing) }
+  ledger
+}
+
+// Someone who's in the porch from `start` to `end`.
+fn mopping(start: Minute, end: Minute) -> Outing {
+  in_porch = Step {
+    place: "porch",
+    span: Span { start, end },
+    activity: :walk,
+    clothing: :unclassified,
+  }
+
+  leaving = Step {
+    ..in_porch,
+    place: "outside",
+    span: Span { start: end, end: end + 1 },
+    activity: :leave,
+  }
+
+  Outing { person: "cleaner", cart: none, steps: [in_porch, leaving] }
+}
+
+// The porch is taken again and again, for a few minutes or for hours.
+fn random_mopping(edit rng: Rng) -> List<Outing> {
+  var outings = List<Outing>(), clock = 100
+  while clock < 900 {
+    end = clock + 1 + rng.below(200)
+    outings.push(mopping(clock, end))
+    clock = end + 1 + rng.below(40)
+  }
+
+  outings
+}
+
+// How long after its last task the last person is out.
+fn Plan.minutes_after(self, last: Task) -> Int {
+  end = @outings.map(outing => outing.span().end).max() else panic("it has a team")
+  end - @starts[@starts.size - 1] - last.minutes
+}
+
+fn plan_by_itself(empty: Ledger, task: Task) -> Plan {
+  plan(empty, [Task { ..task, not_before: 500, after: [] }])
+}
+
+// Whoever goes outside after a task is out within an hour of its team's usual time. Whoever stays
+// for another waits at most an hour, on top of the usual time to go out and come back.
+fn expect_nobody_shut_in(empty: Ledger, tasks: [Task], found: Plan) {
+  for outing in found.outings {
+    theirs = tasks.filter(task => outing.steps.any(step => step.activity == :work(task.name)))
+    work = outing.steps.filter(step => step.activity is :work(_)).map(step => step.span)
+    for i, task in theirs {
+      deadline = work[i].end + plan_by_itself(empty, task).minutes_after(task) + 60
+      match theirs.get(i + 1) {
+        none => expect outing.span().end <= deadline
+        some(next) => expect work[i + 1].start <= deadline + plan_by_itself(empty, next).lead()
+      }
+    }
+  }
+}
+
+test "in any small plant, nobody is shut in after a task" (seed: u64) {
+  var rng = random.new(seed)
+  plant = behind_a_porch(model.random_plant(edit rng))
+  empty = ledger_until(3_000, plant)
+  var booked = random_mopping(edit rng)
+  for _ in 0..3 {
+    count = 1 + rng.below(6)
+    var tasks = model.random_tasks(edit rng, plant, count)
+    for edit task in tasks {
+      task.not_before = rng.below(500)
+      if rng.below(3) == 0 { task.minutes = 1 + rng.below(150) }
+    }
+
+    found = plan(ledger_until(3_000, plant, booked), tasks)
+    model.expect_done(tasks, found.starts, found.outings)
+    expect_nobody_shut_in(empty, tasks, found)
+    booked += found.outings
+  }
+
+  model.expect_safe(plant, booked)
+  expect safety.find_hazard(plant, booked, empty.window) is none
+}
+
+// A task for one person, with no cart.
+fn random_task_for_ana(edit rng: Rng, plant: Plant, name: Name, minutes: TaskMinutes) -> Task {
+  rooms = plant.rooms.keys().filter(room => room != "porch")
+  task_for(["ana"], name, rooms[rng.below(rooms.size)], minutes)
+}
+
+// A start is possible if the task gets it in a window that ends when Ana would have to be out.
+test "in any small plant, a task is put off only until there's a way out in time" (seed: u64) {
+  var rng = random.new(seed)
+  plant = behind_a_porch(model.random_plant(edit rng))
+  (booked, minutes) = (random_mopping(edit rng), 1 + rng.below(60))
+  (task, wanted) = (random_task_for_ana(edit rng, plant, "check", minutes), 100 + rng.below(400))
+  allowed = minutes + plan_by_itself(ledger_until(1_500, plant), task).minutes_after(task) + 60
+  start = plan(ledger_until(1_500, plant, booked), [Task { ..task, not_before: wanted }]).starts[0]
+  for minute in wanted..=start {
+    ledger = ledger_until(minute + allowed, plant, booked)
+    starts = plan(ledger, [Task { ..task, not_before: minute }]).starts catch Unplannable(_) { [] }
+    expect (starts == [minute]) == (minute == start)
+  }
+}
+
+// The porch is taken from the start of the first task until the end of the second. In the first gap
+// that she'd spend outside, waiting can be just as good, so that one may go either way.
+test "in any small plant, having no way out doesn't make a longer wait allowed" (seed: u64) {
+  var rng = random.new(seed), shorter_gap_is_inside = true
+  plant = behind_a_porch(model.random_plant(edit rng))
+  first = Task { ..random_task_for_ana(edit rng, plant, "first", 10), not_before: 100 }
+  second = random_task_for_ana(edit rng, plant, "second", 200)
+  for gap in 0..150 {
+    tasks = [first, Task { ..second, not_before: 110 + gap }]
+    usual = plan(ledger_until(1_000, plant), tasks)
+    blocked = ledger_until(1_000, plant, [mopping(100, usual.starts[1] + 200)])
+    is_put_off = plan(blocked, tasks).starts[0] > 100
+    is_inside = usual.outings.size == 1
+    needs_porch = usual.outings[0].steps.count(step => step.place == "porch") > 2
+    if is_inside and not needs_porch { expect not is_put_off }
+    if not is_inside and not shorter_gap_is_inside { expect is_put_off }
+    shorter_gap_is_inside = is_inside
   }
 }
