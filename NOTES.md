@@ -12,8 +12,9 @@ SPEC.md is a short brief. These are the answers that the program assumes.
   outside, so tasks that should share a change belong in one booking.
 - **Is clothing still good after a visit to a dirtier room?** No. Going back takes a fresh change.
   It doesn't wear out with time, though.
-- **May someone be shut in after their task?** Yes. If a full room is their only way out, they wait
-  until it has a place, which can take hours. A limit on that wait would start such tasks later.
+- **May allowed waits add up?** Yes. Each gap is judged by itself, and tasks start as early as they
+  can. So four five-minute tasks can be spread over the five hours that a way out is blocked, with
+  their person inside throughout. The alternative is a limit on all the waiting in one outing.
 - **What if the server's clock is set back by over a minute?** The server believes it. A booking
   that had begun can then be canceled, and one that had ended counts again. If a newer layout doesn't
   fit that one, planning for its minutes can get 500 until they've passed. The alternative is never
@@ -27,7 +28,11 @@ SPEC.md is a short brief. These are the answers that the program assumes.
 4. No person or cart is expected in two places at once.
 5. A task's whole team is in its room, with its carts, from its start to its end.
 6. An itinerary that has been given out stays as it is, unless a supervisor changes or cancels that
-   booking before it begins.
+   booking before it begins. So no other booking moves to let someone out.
+7. No new plan shuts anyone in. Someone who goes outside after a task is out at most an hour later
+   than the last of that task's team would be with the plant to themselves. The same goes for a gap
+   between two tasks that's too long to wait inside. Bookings that were stored with longer waits stay
+   as they are, and are no reason to refuse another booking or a layout.
 
 ## Other rules
 - Bookings are first come, first served. A new one never moves another, and canceling one doesn't
@@ -40,7 +45,11 @@ SPEC.md is a short brief. These are the answers that the program assumes.
   team would set out in an empty plant. The task starts later instead.
 - Between two tasks, a person waits inside for up to about 30 minutes for each change that this
   saves, and at most about an hour, on top of the time that going out and back would take.
-  Otherwise they go outside, as soon as there's a way.
+  Otherwise they go outside, as soon as there's a way. If others hold up their way out, going out and
+  back is timed as in an empty plant, with their own team's queues, so being held up excuses nothing.
+- To keep rule 7, the task before the wait starts later, as early as the planner finds room, or else
+  the answer is `no_time`. First, though, the planner tries a faster way out that takes another
+  change, and for a gap, sending the person out and back in time for their next task.
 - Those who share an airlock turn enter together, go the same way and leave together. They may be
   from different bookings.
 - Someone may enter a room or an airlock in the same minute that another leaves it.

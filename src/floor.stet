@@ -95,7 +95,13 @@ pub fn Floor.fewest_minutes(self, from: Size, to: Size, with_cart: Bool) -> Int?
   @least_cost(from, to, with_cart, link => link.minutes)
 }
 
-fn Floor.least_cost(self, from: Size, to: Size, with_cart: Bool, cost: fn(Link) -> Int) -> Int? {
+pub fn Floor.least_cost(
+  self,
+  from: Size,
+  to: Size,
+  with_cart: Bool,
+  cost: fn(Link) -> Int,
+) -> Int? {
   links = @links.filter(link => link.takes_carts or not with_cart)
   network = graph.Network.from_edges(@rooms.size, links.map(link => (Int(link.from), Int(link.to))))
     else panic("links join rooms")

@@ -2,11 +2,14 @@
 //
 // After each task, everyone has an itinerary that ends outside, and all of it is reserved. Their
 // next task replaces that way out. So nobody is ever stranded by the tasks in between.
+part planner_waits
+
 import ./floor { outside_id }
 import ./ledger { Ledger }
 import ./minute { Minute, Span }
+import ./name { Name }
 import ./outing { Member, Outing, Step }
-import ./route_search { Position, route_out, route_to }
+import ./route_search { Position, minutes_worth_waiting, route_out, route_to }
 import ./task { Task }
 
 // How much earlier than their route and their teammates call for someone may be sent in, to get
@@ -30,17 +33,24 @@ pub fn plan(take ledger: Ledger, tasks: [Task]) -> Plan {
     if never_possible(ledger, task) is some(reason) { fail Unplannable { task: at, reason } }
   }
 
-  var planner = Planner { ledger }, starts = List<Minute>()
-  for at, task in tasks {
-    var earliest =
-      max(planner.ledger.window.start, task.not_before else planner.ledger.window.start)
-    for i, start in starts {
-      if task.waits_for(tasks[i]) { earliest = max(earliest, start + tasks[i].minutes) }
+  opening = ledger.window.start
+  var not_before = tasks.map(task => max(opening, task.not_before else opening))
+  var planner = Planner { ledger }, placed = List<Placed>()
+  while tasks.get(placed.size) is some(task) {
+    at = placed.size
+    var earliest = not_before[at]
+    for earlier in placed {
+      if task.waits_for(earlier.task) { earliest = max(earliest, earlier.end()) }
     }
 
-    starts.push(planner.add(task, earliest) else fail Unplannable { task: at, reason: :no_time })
+    placed.push(planner.add(task, earliest, tasks[at + 1..])
+      else fail Unplannable { task: at, reason: :no_time })
+    delay = planner.let_out_of_gaps(placed) else continue
+    not_before[delay.task] = delay.start
+    for undone in reverse placed.split_off(delay.task) { planner.undo(undone) }
   }
 
+  starts = placed.map(each => each.start)
   Plan { starts, outings: planner.itineraries.values().flat_map(outings => outings) }
 }
 
@@ -55,29 +65,47 @@ fn never_possible(ledger: Ledger, task: Task) -> Reason? {
   if has_way_in and has_way_out { none } else { :no_route_for_cart }
 }
 
-type Planner { ledger: Ledger, itineraries: Map<Text, List<Outing>> = Map() }
+type Planner {
+  ledger: Ledger,
+  itineraries: Map<Text, List<Outing>> = Map(),
+
+  // What rehearsals have shown, since a task can be placed many times.
+  known_gatherings: Map<Task, Int> = Map(),
+  known_exits: Map<Task, Int> = Map(),
+}
 
 type Attempt = started | try_again_at(Minute) | hopeless
 
-// Returns the task's start, or none if it doesn't fit in the window.
-fn Planner.add(edit self, take task: Task, earliest: Minute) -> Minute? {
+// A task that has a start. `before` has its team's itineraries from before it was added.
+data Placed { task: Task, start: Minute, before: Map<Name, List<Outing>> }
+
+fn Placed.end(self) -> Minute { @start + @task.minutes }
+
+// Returns none if the task doesn't fit in the window. `to_come` are the tasks listed after it.
+fn Planner.add(edit self, task: Task, earliest: Minute, to_come: [Task]) -> Placed? {
   // Those who are inside go first, so that their old ways out don't hold up the rest.
-  task.team.sort_by(member => not can_go_on(@itineraries.get(member.person) else [], member))
-  minutes_to_gather = @minutes_to_gather(task)
-  before = task.team.map(member => @withdraw(member.person))
+  var ordered = copy task
+  ordered.team.sort_by(member => not can_go_on(@itineraries.get(member.person) else [], member))
+  finishers = task.team.filter(member => not to_come.any(other => other.has(member.person)))
+  most_lead = @minutes_to_gather(ordered) + most_minutes_early
+  before = Map.of(ordered.team, member => (member.person, @withdraw(member.person)))
   is_open = @open_minutes(task)
-  var from = earliest
+  var placed = Placed { task, start: earliest, before }
   loop {
-    for i, member in task.team { @commit(member.person, before[i]) }
-    start = try first_opening(is_open, @ledger.window, from, task.minutes)
-    match @attempt(task, start, start - minutes_to_gather - most_minutes_early) {
-      :started => return start
-      :try_again_at(later) => from = later
+    @undo(placed)
+    placed.start = try first_opening(is_open, @ledger.window, placed.start, task.minutes)
+    placed.start = match @attempt(ordered, placed.start, placed.start - most_lead) {
+      :started => @let_out(placed, finishers) else return placed
+      :try_again_at(later) => later
       :hopeless => return none
     }
-
-    for member in task.team { _ = @withdraw(member.person) }
   }
+}
+
+// Gives the team the itineraries that it had before. Any later task must have been undone.
+fn Planner.undo(edit self, placed: Placed) {
+  for person, _ in placed.before { _ = @withdraw(person) }
+  for person, outings in placed.before { @commit(person, outings) }
 }
 
 // Removes a person's itinerary, and frees what it had reserved.
@@ -147,7 +175,14 @@ fn Planner.gather(edit self, task: Task, start: Minute, earliest: Minute) -> Gat
 
 // How long the team needs to come in from outside when it has the plant to itself, or the whole
 // window if that's less.
-fn Planner.minutes_to_gather(self, task: Task) -> Int {
+fn Planner.minutes_to_gather(edit self, task: Task) -> Int {
+  if @known_gatherings.get(task) is some(minutes) { return minutes }
+  minutes = @rehearse_gathering(task)
+  @known_gatherings[task] = minutes
+  minutes
+}
+
+fn Planner.rehearse_gathering(self, task: Task) -> Int {
   enough = task.team.sum(member => @minutes_to_reach(task, member) + most_minutes_early)
   window = Span { start: 0, end: min(enough, @ledger.window.minutes()) }
   var rehearsal = Planner { ledger: Ledger(@ledger.floor, window) }
@@ -204,6 +239,11 @@ fn Planner.set_out(self, edit outings: List<Outing>, member: Member, earliest: M
     return Position { room: outside_id, minute: max(outside_from, earliest) }
   }
 
+  @drop_way_out(edit outings)
+}
+
+// Cuts an itinerary off at the end of its last task, and returns where that leaves the person.
+fn Planner.drop_way_out(self, edit outings: List<Outing>) -> Position {
   edit steps = outings[outings.size - 1].steps
   work = steps.find_last_where(step => step.activity is :work(_)) else panic("an outing has a task")
   steps.truncate(work + 1)

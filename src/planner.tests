@@ -3,7 +3,7 @@ import ./crowd_check
 import ./floor { Floor }
 import ./model
 import ./name { Name }
-import ./plant { Door, Plant, Room }
+import ./plant { Airlock, Door, Plant, Room }
 import ./route_check
 import ./safety
 import ./samples { bin, describe, ledger_of, sample_plant, task_for, task_with_cart, trays }
@@ -334,4 +334,92 @@ test "in any small plant, having no way out doesn't make a longer wait allowed" 
     if not is_inside and not shorter_gap_is_inside { expect is_put_off }
     shorter_gap_is_inside = is_inside
   }
+}
+
+// Plans the tasks while the porch is taken from `start` to `end`.
+fn plan_while_mopping(take plant: Plant, tasks: [Task], start: Minute, end: Minute) -> Plan {
+  plan(ledger_until(1_000, behind_a_porch(plant), [mopping(start, end)]), tasks)
+}
+
+fn Plan.spans(self) -> List<(Minute, Minute)> {
+  @outings.map(outing => (outing.span().start, outing.span().end))
+}
+
+// Ana works in "assembly" from minute 100 to 110, and would usually be out at 116.
+fn ana_fits() -> Task {
+  Task { ..task_for(["ana"], "fit", "assembly"), not_before: 100 }
+}
+
+fn ana_goes_on(room: Name, not_before: Minute, minutes: TaskMinutes = 10) -> Task {
+  Task { ..task_for(["ana"], "next", room, minutes), not_before }
+}
+
+test "a team's own queue on the way out doesn't count against it" {
+  var plant = sample_plant()
+  plant.airlocks["inner"].pass_minutes = 30
+  fit = Task {
+    ..ana_fits(),
+    team: task_for(["ana", "beto", "caro", "dani"], "fit", "assembly").team,
+  }
+
+  expect plan_while_mopping(plant, [fit], 0, 1).minutes_after(fit) == 125
+
+  (mopped_until, start) = each((290, 100), (291, 101))
+  found = plan_while_mopping(plant, [fit], 100, mopped_until)
+  expect found.starts == [start] and found.minutes_after(fit) == 125 + 60
+}
+
+test "someone who'd be out too late takes a way with another change, if that's in time" {
+  var plant = sample_plant()
+  plant.airlocks["hatch"] = Airlock {
+    from: "assembly",
+    to: "outside",
+    capacity: 1,
+    change_minutes: 1,
+    pass_minutes: 45,
+    one_way: true,
+  }
+
+  var porched = behind_a_porch(plant)
+  porched.airlocks["hatch"].to = "outside"
+  sweep = Task { ..ana_fits(), room: "hall" }
+  (mopped_until, out, changes) = each((172, 174, 1), (173, 163, 2))
+  found = plan(ledger_until(1_000, porched, [mopping(100, mopped_until)]), [sweep])
+  expect found.starts == [100] and found.spans() == [(93, out)] and found.changes() == changes
+}
+
+test "a long gap is spent outside, if there's a way out in time and a way back" {
+  found = plan_while_mopping(sample_plant(), [ana_fits(), ana_goes_on("assembly", 235)], 100, 165)
+  expect found.starts == [100, 235] and found.spans() == [(86, 167), (221, 251)]
+}
+
+// Going out and back would take 14 minutes, and staying is worth 32 more, since it saves one
+// change.
+test "a task is put off just enough to make the gap after it worth waiting" {
+  tasks = [ana_fits(), ana_goes_on("packing", 170)]
+  found = plan_while_mopping(sample_plant(), tasks, 100, each(168, 175))
+  expect found.starts == [170 - 46 - 10, 170] and found.outings.size == 1
+}
+
+test "someone who could leave as usual may stay for longer, if they couldn't get back" {
+  tasks = [ana_fits(), ana_goes_on("packing", 170, 200)]
+  found = plan_while_mopping(sample_plant(), tasks, 116, 350)
+  expect found.starts == [100, 170] and found.outings.size == 1
+}
+
+test "someone who goes out for a cart has to be out in time too" {
+  tasks = [ana_fits(), task_with_cart("ana", bin, "clear", "hall")]
+  (mopped_until, start) = each((174, 100), (175, 101))
+  expect plan_while_mopping(sample_plant(), tasks, 100, mopped_until).starts[0] == start
+}
+
+test "putting off one task can put off those before it, and leaves other people's alone" {
+  beto = Task { ..task_for(["beto"], "sweep", "lobby"), not_before: 50 }
+  tasks = [
+    ana_fits(),
+    beto,
+    ana_goes_on("assembly", 0),
+    Task { ..ana_goes_on("testing", 0), name: "last" },
+  ]
+  expect plan_while_mopping(sample_plant(), tasks, 100, 600).starts == [614, 50, 624, 635]
 }

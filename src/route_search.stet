@@ -1,7 +1,7 @@
 // Finds one person's route around what's already reserved. It sweeps forward a minute at a time,
 // and keeps the cheapest way to be in each room, free to move on, at each minute.
 import ./cart { Load }
-import ./floor { Link, outside_id }
+import ./floor { Floor, Link, outside_id }
 import ./ledger { Ledger }
 import ./minute { Minute, Span }
 import ./outing { Activity, Member, Step }
@@ -30,12 +30,40 @@ pub fn route_to(ledger: Ledger, member: Member, from: Position, goal: Size, due:
   Route { steps: search.steps_to(arrival), arrival }
 }
 
-// Returns steps that lead outside. They may be a little slower than others, if that saves a change.
-pub fn route_out(ledger: Ledger, member: Member, from: Position) -> List<Step>? {
+// Returns steps that lead outside. They may be a little slower than others, if that saves a change
+// and they still end by `due`.
+pub fn route_out(
+  ledger: Ledger,
+  member: Member,
+  from: Position,
+  due: Minute? = none,
+) -> List<Step>? {
   var search = Search(ledger, member, from, outside_id)
   first = try search.first_arrival(from.minute)
-  last = try search.first_arrival(min(first + minutes_per_change, ledger.window.end))
+  latest = min(first + minutes_per_change, ledger.window.end)
+  last = try search.first_arrival(if due is some(minute) { min(minute, latest) } else { latest })
   search.steps_to(last)
+}
+
+// The longest that it pays to wait inside between two rooms, on top of the time that going out and
+// back would take. It's about `minutes_per_change` for each change that staying inside saves.
+pub fn minutes_worth_waiting(floor: Floor, member: Member, from: Size, to: Size) -> Int {
+  saved = cost_beyond_waiting(floor, member, from, outside_id)
+    + cost_beyond_waiting(floor, member, outside_id, to)
+    - cost_beyond_waiting(floor, member, from, to)
+
+  saved / cost_of_waiting_at_goal
+}
+
+// How much more the way between two rooms costs than waiting for as long, with nobody in the way.
+fn cost_beyond_waiting(floor: Floor, member: Member, from: Size, to: Size) -> Int {
+  floor.least_cost(from, to, member.cart is not none, link => {
+    cost_of_taking(link) - link.minutes * cost_of_waiting_at_goal
+  }) else panic("a task's room has a way in and out")
+}
+
+fn cost_of_taking(link: Link) -> Int {
+  link.minutes * cost_of_moving + if link.is_change { cost_of_change } else { 0 }
 }
 
 // The cheapest way found to a room at a minute. `link` is the last one taken, or none after a wait.
@@ -91,9 +119,7 @@ fn Search.advance(edit self) {
     way = @ways[row + link.from]
     if way == unreached { continue }
     minutes = link.minutes
-    cost = Int(way.cost)
-      + minutes * cost_of_moving
-      + if link.is_change { cost_of_change } else { 0 }
+    cost = Int(way.cost) + cost_of_taking(link)
     if @improves(link.to, @now + minutes, cost) and @can_take(link, @now + minutes) {
       @record(link.to, @now + minutes, Way { cost: i32(cost), link: u16(id) })
     }

@@ -1,5 +1,6 @@
 // These tests break each rule in `State.rules` on purpose. The routes never do, so nothing else
 // would notice if a rule were weakened or removed.
+import ./outing { Step }
 import ./planner
 import ./samples { bin, ledger_of, sample_plant, task_for, task_with_cart, trays }
 import ./task { Task }
@@ -130,6 +131,23 @@ test "a new layout has to be safe for a booking until it has ended" {
   expect not is_allowed(each(-5_000, 0, 18), state => state.set_plant(plant))
   expect is_allowed(21, state => state.set_plant(plant))
   expect is_allowed(0, state => state.plant.rooms["packing"].capacity = 1)
+}
+
+// The limit on waiting binds only the planner, since bookings were saved before it had one.
+test "a stored booking with a long wait is in the way of no other booking, and no layout" {
+  var state = state_with_ana(), booking = beto_fits()
+  edit steps = booking.plan.outings[0].steps
+  for edit step in steps[6..] {
+    step.span = Span { start: step.span.start + 300, end: step.span.end + 300 }
+  }
+
+  span = Span { start: steps[5].span.end, end: steps[6].span.start }
+  steps.insert(6, Step { ..steps[5], activity: :wait, span })
+  state.bookings.insert("second", booking)
+
+  sweep = booking_of(Task { ..task_for(["caro"], "sweep", "lobby"), not_before: 100 })
+  expect state.accepts("third", sweep, Moment.epoch())
+  expect state.first_unsafe_day(sample_plant(), Moment.epoch()) is none
 }
 
 test "a person or a cart stays until their bookings have ended" {

@@ -23,3 +23,5 @@ pub fn Task.waits_for(self, earlier: Task) -> Bool {
     })
   })
 }
+
+pub fn Task.has(self, person: Str) -> Bool { @team.any(member => member.person == person) }

@@ -1,0 +1,158 @@
+// Keeps people from being shut in after a task, when others are in their way out.
+//
+// A way out is judged only once it's known to be needed, since the next task may replace it. So a
+// booking that shuts nobody in is planned as if none of this were here.
+part of planner
+
+// How much later someone may be out than the last of their team would be in an empty plant.
+const most_minutes_shut_in = 60
+
+fn Planner.out_by(edit self, placed: Placed) -> Minute {
+  placed.end() + @minutes_to_leave(placed.task) + most_minutes_shut_in
+}
+
+// How long the team needs to get outside when it has the plant to itself, or the whole window if
+// that's less.
+fn Planner.minutes_to_leave(edit self, task: Task) -> Int {
+  if @known_exits.get(task) is some(minutes) { return minutes }
+  minutes = @rehearse_leaving(task)
+  @known_exits[task] = minutes
+  minutes
+}
+
+fn Planner.rehearse_leaving(self, task: Task) -> Int {
+  (floor, room) = (@ledger.floor, @ledger.floor.id(task.room))
+  enough = task.team.sum(member => {
+    fewest = floor.fewest_minutes(room, outside_id, with_cart: member.cart is not none)
+    most_minutes_shut_in + (fewest else panic("`never_possible` found a way out"))
+  })
+
+  window = Span { start: 0, end: min(enough, @ledger.window.minutes()) }
+  var rehearsal = Ledger(floor, window), last_out = 0
+  for member in task.team {
+    steps = route_out(rehearsal, member, Position { room, minute: 0 }) else return window.end
+    way_out = Outing { person: member.person, cart: member.cart, steps }
+    rehearsal.reserve(way_out)
+    last_out = max(last_out, way_out.span().end)
+  }
+
+  last_out
+}
+
+// Sees that these members, who go outside after the task, are out in time. If one can't be, this
+// returns the next start that's worth trying, and leaves their itinerary unfinished.
+fn Planner.let_out(edit self, placed: Placed, members: [Member]) -> Minute? {
+  for member in members {
+    at = @itineraries[member.person].find_where(outing => outing.span().has(placed.start))
+      else panic("they work on the task")
+
+    out = @itineraries[member.person][at].span().end
+    if out <= placed.end() + most_minutes_shut_in { continue }  // This saves rehearsing.
+    if out <= @out_by(placed) { continue }
+
+    var outings = @withdraw(member.person)
+    rest = outings.split_off(at + 1)
+    if @hurry_out(edit outings, placed) is some(later) { return later }
+    @commit(member.person, outings + rest)
+  }
+
+  none
+}
+
+// Finds a new way out for a withdrawn itinerary whose last task is `placed`. If even the fastest is
+// too late, this returns the next start that's worth trying.
+fn Planner.hurry_out(edit self, edit outings: List<Outing>, placed: Placed) -> Minute? {
+  (last, due) = (outings[outings.size - 1], @out_by(placed))
+  member = Member { person: last.person, cart: last.cart }
+  from = @drop_way_out(edit outings)
+  steps = route_out(@ledger, member, from, due) else panic("the withdrawn itinerary led outside")
+  extend(edit outings, member, steps)
+  minutes_late = out_at(outings) - due
+  if minutes_late <= 0 { return none }
+
+  // Finishing later in the same stay gets nobody out sooner, but a later stay might.
+  match @after_being_trapped(member, from) {
+    :try_again_at(next_stay) => min(placed.start + minutes_late, next_stay)
+    else => placed.start + minutes_late
+  }
+}
+
+fn out_at(outings: [Outing]) -> Minute { outings[outings.size - 1].span().end }
+
+// The task at this position has to be placed again, no earlier than `start`.
+data Delay { task: Size, start: Minute }
+
+// Sees that nobody in the newest task's team is shut in between their previous task and that one.
+// If it returns a delay, the team's itineraries are left unfinished.
+fn Planner.let_out_of_gaps(edit self, placed: [Placed]) -> Delay? {
+  (earlier, next) = (placed[..placed.size - 1], placed[placed.size - 1])
+  stayers = next.task.team.filter(member => {
+    @itineraries[member.person].size == next.before[member.person].size
+  })
+
+  for member in next.task.team {
+    at = earlier.find_last_where(each => each.task.has(member.person)) else continue
+    later = if stayers.has(member) {
+      @limit_wait(member, earlier[at], next, stayers)
+    } else {
+      @let_out(earlier[at], [member])
+    }
+
+    if later is some(start) { return Delay { task: at, start } }
+  }
+
+  none
+}
+
+// If the member would wait inside for too long between these tasks, this sends them out and back.
+// If there's no time for that, it returns the next start that's worth trying for `last`.
+fn Planner.limit_wait(
+  edit self,
+  member: Member,
+  last: Placed,
+  next: Placed,
+  stayers: [Member],
+) -> Minute? {
+  excess = @excess_wait(member, last, next, stayers)
+  if excess <= 0 { return none }
+
+  rest = @withdraw(member.person)
+    .flat_map(outing => outing.steps)
+    .filter(step => step.span.start >= next.start)
+  var outings = next.before[member.person]
+  if @hurry_out(edit outings, last) is some(later) { return min(later, last.start + excess) }
+
+  earliest = next.start - @minutes_to_gather(next.task) - most_minutes_early
+  from = Position { room: outside_id, minute: max(out_at(outings), earliest) }
+  route = route_to(@ledger, member, from, @ledger.floor.id(next.task.room), next.start)
+  if route is some(back) and back.arrival == next.start {
+    extend(edit outings, member, back.steps + rest)
+    @commit(member.person, outings)
+    return none
+  }
+
+  last.start + excess
+}
+
+// How much later `last` would have to end for the member's wait to be allowed. It's allowed if they
+// could have left as usual, since then staying was the better route. Otherwise it has to be one
+// that they'd choose in an empty plant, given the queue of `stayers` that they'd be coming back in.
+fn Planner.excess_wait(
+  edit self,
+  member: Member,
+  last: Placed,
+  next: Placed,
+  stayers: [Member],
+) -> Int {
+  (from, to) = (@ledger.floor.id(last.task.room), @ledger.floor.id(next.task.room))
+  worth = min(minutes_worth_waiting(@ledger.floor, member, from, to), most_minutes_early)
+  for_round_trip = next.start - last.end() - worth
+  if for_round_trip <= @minutes_to_reach(next.task, member) { return 0 }  // This saves rehearsing.
+
+  going_out = @minutes_to_leave(last.task)
+  held_up = out_at(next.before[member.person]) - last.end() - going_out
+  if held_up <= 0 { return 0 }
+
+  coming_back = @minutes_to_gather(Task { ..next.task, team: stayers })
+  min(held_up, for_round_trip - going_out - coming_back)
+}
