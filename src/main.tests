@@ -5,7 +5,7 @@ import tasks
 import time
 import server/access_test { Customer }
 import server/request_search
-import server/scenarios { Reply, TestClient, anonymous, as_user, kill, start, wait }
+import server/scenarios { Reply, TestClient, anonymous, as_user, kill, move_clock, start, wait }
 import ./model
 import ./name { Name }
 import ./outing { Outing }
@@ -486,6 +486,70 @@ test "a task starts later if there'd be no way out during a long gap after it" {
       [ana_checks(5), at_three],
       "start 13:09 15:00, inside 12:55-13:19 14:46-15:10",
     )
+  })
+}
+
+// Ana works in "assembly" from 08:00 to 08:05, and is out at 08:10. At 09:00 the layout is
+// replaced, and the clock is then set back to 07:30. Returns a supervisor and the booking's path.
+fn set_clock_back(change_layout: fn(edit Plant)) -> (TestClient, Text) {
+  sofia = set_up_corridor(["ana", "beto"])
+  id = sofia.post("/bookings", from_seven([ana_checks(5)])).text_at("id")
+  wait(6h)
+
+  var plant = json.decode<Plant>(corridor_json)
+  change_layout(edit plant)
+  expect sofia.put("/plant", json.encode(plant)).status() == 200
+  move_clock(-90m)
+  (sofia, "/bookings/{id}")
+}
+
+fn drop_assembly(edit plant: Plant) {
+  _ = plant.rooms.swap_remove("assembly")
+  _ = plant.airlocks.swap_remove("inner")
+}
+
+fn beto_packs(from: Str) -> Text {
+  wish_json([task_for(["beto"], "pack", "packing")], minute_at(from), none)
+}
+
+fn expect_clock_set_back(reply: Reply) {
+  expect reply.status() == 409 and reply.text_at("error") == "clock_set_back"
+  expect reply.text_at("message").contains("set back")
+    and reply.text_at("message").contains("later `from`")
+}
+
+test "after the clock is set back, planning around a dropped room is refused plainly" {
+  with_server(() => {
+    (sofia, _) = set_clock_back(drop_assembly)
+    for path in ["/plans", "/bookings"] {
+      expect_clock_set_back(sofia.post(path, beto_packs("07:40")))
+    }
+
+    expect sofia.get("/bookings?date=2027-03-01").int_at("bookings.size") == 1
+
+    later = sofia.post("/bookings", beto_packs("08:30"))
+    expect later.status() == 201 and later.text_at("tasks.0.start") == at("08:36")
+
+    path = "/bookings/{later.text_at("id")}"
+    expect_clock_set_back(sofia.put(path, beto_packs("07:40")))
+    expect sofia.get(path).body == later.body
+  })
+}
+
+test "a booking that no longer fits can itself be replaced" {
+  with_server(() => {
+    (sofia, path) = set_clock_back(drop_assembly)
+    expect sofia.put(path, beto_packs("07:40")).text_at("tasks.0.start") == at("07:46")
+  })
+}
+
+test "a booking with another turn length is in the way only of those that overlap it" {
+  with_server(() => {
+    (sofia, _) = set_clock_back(plant => plant.airlocks["inner"].change_minutes = 7)
+    expect_clock_set_back(sofia.post("/bookings", beto_packs("07:40")))
+
+    sweep = wish_json([task_for(["beto"], "sweep", "lobby", 5)], minute_at("07:35"), none)
+    expect sofia.post("/bookings", sweep).status() == 201
   })
 }
 
