@@ -5,7 +5,9 @@ import tasks
 import time
 import server/access_test { Customer }
 import server/request_search
-import server/scenarios { Reply, TestClient, anonymous, as_user, kill, move_clock, start, wait }
+import server/scenarios {
+  Reply, TestClient, anonymous, as_user, kill, move_clock, start, stored_rows, wait,
+}
 import ./model
 import ./name { Name }
 import ./outing { Outing }
@@ -720,6 +722,72 @@ test "through a random night, every reply keeps the rules and stays as it was gi
     shift.expect_bookings_as_given()
     shift.expect_day_as_given("2027-03-01", midnight - 1_440)
     shift.expect_day_as_given("2027-03-02", midnight)
+  })
+}
+
+// A layout that differs in one of the ways that could leave a booking not fitting, or in none.
+fn Shift.other_layout(edit self) -> Plant {
+  var plant = @plant
+  match @rng.below(6) {
+    0 => plant = model.random_plant(edit @rng)
+    1 => for name in plant.rooms.keys() { plant.rooms[name].capacity = 1 }
+    2 => for name in plant.airlocks.keys() { plant.airlocks[name].capacity = 1 }
+    3 => for name in plant.airlocks.keys() {
+      plant.airlocks[name].change_minutes = 1 + @rng.below(6)
+    }
+    4 => {
+      // Two places swap names, even a room and an airlock, or one gets a new name.
+      names = plant.rooms.keys() + plant.airlocks.keys()
+      (a, b) = (names[@rng.below(names.size)], names.get(@rng.below(names.size + 1)) else "new")
+      plant = json.decode<Plant>(
+        json.encode(plant).replace(a, "swapped").replace(b, a).replace("swapped", b)
+      )
+    }
+    else => {}
+  }
+
+  plant
+}
+
+// Plans, books or replaces. Only a refusal for the clock is allowed, and only if `may_misfit`.
+fn Shift.book_after_clock_change(edit self, from: Int, may_misfit: Bool) {
+  count = 1 + @rng.below(3)
+  wish = wish_json(model.random_tasks(edit @rng, @plant, count), from, none)
+  replaceable = @given.first_where(given => given.booking.start > Clock.now())
+  (method, path, status) = match @rng.below(3) {
+    0 => ("POST", "/plans", 200)
+    1 if replaceable is some(given) => ("PUT", "/bookings/{given.id}", 200)
+    else => ("POST", "/bookings", 201)
+  }
+
+  stored = stored_rows("bookings")
+  reply = client("sofia").call(method, path, wish)
+  if may_misfit and reply.status() != status {
+    expect_clock_set_back(reply)
+    expect stored_rows("bookings") == stored
+  } else {
+    expect reply.status() == status
+  }
+}
+
+test "whatever the layout has become, a clock that's set back never gets 500" (seed: u64) {
+  set_time_limit(5m)
+  with_server(() => {
+    var shift = Shift.begin(seed)
+    for _ in 0..3 { shift.book(replaced: none) }
+    end = shift.given.map(given => minute_of(given.booking.end)).max() else return
+    minutes = end - this_minute()
+    wait(1m * minutes)
+
+    plant = shift.other_layout()
+    is_changed = plant != shift.plant
+    expect client("marco").put("/plant", json.encode(plant)).status() == 200
+    shift.plant = plant
+    move_clock(-1m * (1 + shift.rng.below(minutes + 30)))
+    for _ in 0..6 {
+      from = this_minute() + shift.rng.below(end + 10 - this_minute())
+      shift.book_after_clock_change(from, may_misfit: is_changed and from < end)
+    }
   })
 }
 
