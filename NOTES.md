@@ -15,10 +15,9 @@ SPEC.md is a short brief. These are the answers that the program assumes.
 - **May allowed waits add up?** Yes. Each gap is judged by itself, and tasks start as early as they
   can. So four five-minute tasks can be spread over the five hours that a way out is blocked, with
   their person inside throughout. The alternative is a limit on all the waiting in one outing.
-- **What if the server's clock is set back by over a minute?** The server believes it. A booking
-  that had begun can then be canceled, and one that had ended counts again. If a newer layout doesn't
-  fit that one, planning for its minutes can get 500 until they've passed. The alternative is never
-  to go back, but then a clock that had once run a day fast would block that day's bookings.
+- **After the clock is set back, should a preview be refused whenever its booking would be?** No.
+  `clock_set_back` only replaces a 500. If an old booking's places are all still there, but with a
+  lower limit or another turn length, `POST /plans` gives a plan that `POST /bookings` may refuse.
 
 ## Rules that must always hold
 1. Nobody is sent from a dirtier room to a cleaner one without changing in an airlock on the way.
@@ -33,6 +32,7 @@ SPEC.md is a short brief. These are the answers that the program assumes.
    than the last of that task's team would be with the plant to themselves. The same goes for a gap
    between two tasks that's too long to wait inside. Bookings that were stored with longer waits stay
    as they are, and are no reason to refuse another booking or a layout.
+8. A clock that was set back never makes planning, booking or replacing answer 500.
 
 ## Other rules
 - Bookings are first come, first served. A new one never moves another, and canceling one doesn't
@@ -67,5 +67,9 @@ SPEC.md is a short brief. These are the answers that the program assumes.
 - A layout is refused if a booking that hasn't ended would break a rule in it. The reply's `date` is
   the first such day. It's also refused if it regrades a room that such a booking uses, even to a
   dirtier grade. A person or a cart can't be removed until their bookings have ended.
+- The server believes its clock. If that's set back, a booking that had begun can be canceled, and
+  one that had ended counts again. If that one uses a place that the layout has dropped between a
+  request's `from` and `until`, the request gets `clock_set_back`. With any other misfit, a booking or
+  a replacement gets it only if its own plan overlaps the misfit.
 - An outing that crosses midnight is in both days' itineraries. A turn and its garments belong to
   the day on which the turn starts.

@@ -3,7 +3,7 @@ import error
 import server/http { Request, Response, SignedIn, Staff }
 import server/verbs { Verbs }
 import ./booking { Booking }
-import ./new_booking { NewBooking }
+import ./new_booking { NewBooking, clock_set_back }
 import ./state { database, State }
 import ./views { BookingView }
 
@@ -71,8 +71,9 @@ fn plan_and_save(
     }
 
     if not state.save_booking(id, booking, tx.now) {
-      // Something else was saved meanwhile, or its first minute has passed.
+      // Something else was saved meanwhile, its first minute has passed, or the clock was set back.
       booking = new.plan(state, replaced, tx.user_id, tx.now)
+      if not state.fits_layout_during(booking.span(), except: id) { fail clock_set_back() }
       if not state.save_booking(id, booking, tx.now) { panic("the planner's booking isn't safe") }
     }
 

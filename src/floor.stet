@@ -85,6 +85,13 @@ pub fn Floor.id(self, place: Str) -> Size {
   @ids.get(place) else panic("only places in the layout are planned with")
 }
 
+// Outside counts as a room.
+pub fn Floor.has_room(self, name: Str) -> Bool {
+  @ids.get(name) is some(id) and @rooms.get(id)?.name == name
+}
+
+pub fn Floor.has_airlock(self, name: Str) -> Bool { @ids.has(name) and not @has_room(name) }
+
 // The fewest changes that lead from one room to another, or none if nothing does.
 pub fn Floor.fewest_changes(self, from: Size, to: Size, with_cart: Bool) -> Int? {
   @least_cost(from, to, with_cart, link => if link.is_change { 1 } else { 0 })

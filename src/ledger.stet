@@ -25,7 +25,20 @@ pub fn Ledger.new(take floor: Floor, window: Span) -> Ledger {
   Ledger { floor, window, free_places, turns }
 }
 
-// This doesn't test that the outing fits. Whatever is outside the window is left out.
+// Whether the layout has each room and airlock that the outing uses during the window.
+pub fn Ledger.can_reserve(self, outing: Outing) -> Bool {
+  has_rooms = outing.steps.all(step => {
+    step.is_in_airlock() or not step.span.overlaps(@window) or @floor.has_room(step.place)
+  })
+
+  has_rooms and outing.turns().all(turn => {
+    not turn.span.overlaps(@window)
+      or (@floor.has_airlock(turn.airlock) and @floor.has_room(turn.toward))
+  })
+}
+
+// The outing must pass `can_reserve`. This doesn't test that there's space for it. Whatever is
+// outside the window is left out.
 pub fn Ledger.reserve(edit self, outing: Outing) { @record(outing, 1) }
 
 // Undoes `reserve`.

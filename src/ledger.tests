@@ -50,3 +50,20 @@ test "releasing an outing undoes reserving it" {
   expect ledger.free_places == without.free_places and ledger.turns == without.turns
   expect not ledger.busy_minutes(Member { person: "beto", cart: bin }).has(true)
 }
+
+test "an outing can be reserved only if the layout has the places that it uses in the window" {
+  (place, name, can_reserve) = each(
+    ("assembly", "x-ray", false),
+    ("assembly", "inner", false),
+    ("gowning", "hatch", false),
+    ("gowning", "hall", false),
+    ("outside", "garden", true),
+  )
+
+  var outing = outing_of("ana")
+  for edit step in outing.steps {
+    if step.place == place { step.place = name }
+  }
+
+  expect ledger_with([]).can_reserve(outing) == can_reserve
+}

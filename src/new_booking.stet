@@ -44,7 +44,11 @@ pub fn NewBooking.plan(self, state: State, replaced: Str?, booked_by: Str, now: 
   for new in @tasks { tasks.push(new.resolve(state, tasks)) }
 
   var ledger = Ledger(Floor(state.plant), window)
-  for outing in state.outings_during(window, except: replaced) { ledger.reserve(outing) }
+  for outing in state.outings_during(window, except: replaced) {
+    if not ledger.can_reserve(outing) { fail clock_set_back() }
+    ledger.reserve(outing)
+  }
+
   plan = planner.plan(ledger, tasks) catch e { fail refusal(e) }
   suggestion = reorder.suggest(ledger, tasks, plan.changes())
   Booking { title: @title, booked_by, tasks, plan, suggestion, garments: state.plant.garments }
@@ -108,4 +112,13 @@ fn refusal(failure: Unplannable) -> error.Error {
   }
 
   error.with_field(error.conflict(message, code: "{failure.reason}"), "tasks[{failure.task}]")
+}
+
+// A layout has to fit every booking that hasn't ended. So if one is in the way and doesn't fit, it
+// had ended when the layout was saved, and the clock has gone back since.
+pub fn clock_set_back() -> error.Error {
+  error.conflict(
+    "the server's clock seems to have been set back, so try a later `from`",
+    code: "clock_set_back",
+  )
 }

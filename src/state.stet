@@ -184,6 +184,11 @@ pub fn State.accepts(self, id: Str, booking: Booking, now: Moment) -> Bool {
   true
 }
 
+// Whether the bookings during the window, apart from `except`, fit the layout among themselves.
+pub fn State.fits_layout_during(self, window: Span, except: Str) -> Bool {
+  safety.find_hazard(@plant, @outings_during(window, except), window) is none
+}
+
 // Returns false, and saves nothing, unless the State `accepts` the booking.
 pub fn State.save_booking(edit self, id: Str, booking: Booking, now: Moment) -> Bool {
   claim stays_safe(old self, self, now)
