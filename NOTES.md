@@ -68,8 +68,8 @@ SPEC.md is a short brief. These are the answers that the program assumes.
   the first such day. It's also refused if it regrades a room that such a booking uses, even to a
   dirtier grade. A person or a cart can't be removed until their bookings have ended.
 - The server believes its clock. If that's set back, a booking that had begun can be canceled, and
-  one that had ended counts again. If that one uses a place that the layout has dropped between a
-  request's `from` and `until`, the request gets `clock_set_back`. With any other misfit, a booking or
-  a replacement gets it only if its own plan overlaps the misfit.
+  one that had ended counts again. A request gets `clock_set_back` if, between its `from` and `until`,
+  such a booking is in a place that the layout no longer has. A booking or a replacement also gets it
+  if its plan overlaps any other kind of misfit.
 - An outing that crosses midnight is in both days' itineraries. A turn and its garments belong to
   the day on which the turn starts.
