@@ -423,3 +423,23 @@ test "putting off one task can put off those before it, and leaves other people'
   ]
   expect plan_while_mopping(sample_plant(), tasks, 100, 600).starts == [614, 50, 624, 635]
 }
+
+// Until minute 130, the only way on from the bench is by the store and then the porch.
+test "a task that would be shut in can still have its room's next opening" {
+  rooms = Map.of(["porch", "entry", "bench", "store"], name => {
+    (Name(name), Room { grade: :unclassified, capacity: 1 })
+  })
+
+  doors = [
+    ("outside", "entry"),
+    ("entry", "bench"),
+    ("bench", "store"),
+    ("store", "porch"),
+    ("porch", "outside"),
+  ].map(((from, to)) => Door { from, to, one_way: from == "bench" })
+
+  var (at_entry, at_bench) = (mopping(100, 130), mopping(110, 130))
+  (at_entry.steps[0].place, at_bench.steps[0].place) = ("entry", "bench")
+  ledger = ledger_until(1_000, Plant { rooms, doors }, [at_entry, at_bench, mopping(100, 600)])
+  expect plan(ledger, [Task { ..ana_fits(), room: "bench" }]).starts == [132]
+}
