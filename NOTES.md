@@ -12,12 +12,11 @@ SPEC.md is a short brief. These are the answers that the program assumes.
   outside, so tasks that should share a change belong in one booking.
 - **Is clothing still good after a visit to a dirtier room?** No. Going back takes a fresh change.
   It doesn't wear out with time, though.
-- **May allowed waits add up?** Yes. Each gap is judged by itself, and tasks start as early as they
-  can. So four five-minute tasks can be spread over the five hours that a way out is blocked, with
-  their person inside throughout. The alternative is a limit on all the waiting in one outing.
-- **After the clock is set back, should a preview be refused whenever its booking would be?** No.
-  `clock_set_back` only replaces a 500. If an old booking's places are all still there, but with a
-  lower limit or another turn length, `POST /plans` gives a plan that `POST /bookings` may refuse.
+- **What does a revision put on for a grade that its booking has no garments for?** The layout's.
+  That happens if the layout has gained a grade since. The booking's own list would be a change
+  with nothing to put on, and rule 1 outranks that.
+- **Does "as soon as there's a way" hold even if the fastest way out takes a change?** Yes. Someone
+  who's called off takes the fastest. After a task, a way that's a little slower may save a change.
 
 ## Rules that must always hold
 1. Nobody is sent from a dirtier room to a cleaner one without changing in an airlock on the way.
@@ -26,13 +25,19 @@ SPEC.md is a short brief. These are the answers that the program assumes.
 3. Waste and clean materials are never in an airlock together.
 4. No person or cart is expected in two places at once.
 5. A task's whole team is in its room, with its carts, from its start to its end.
-6. An itinerary that has been given out stays as it is, unless a supervisor changes or cancels that
-   booking before it begins. So no other booking moves to let someone out.
+6. An itinerary that has been given out stays as it is, unless a supervisor revises that booking, or
+   replaces or cancels it before it begins. So no other booking moves to let someone out, or to make
+   way for a revision.
 7. No new plan shuts anyone in. Someone who goes outside after a task is out at most an hour later
    than the last of that task's team would be with the plant to themselves. The same goes for a gap
    between two tasks that's too long to wait inside. Bookings that were stored with longer waits stay
-   as they are, and are no reason to refuse another booking or a layout.
-8. A clock that was set back never makes planning, booking or replacing answer 500.
+   as they are, and are no reason to refuse another booking or a layout. Work that a revision keeps
+   can't be put off, so if the way out after it is blocked, people wait.
+8. A clock that was set back never makes planning, booking, replacing or revising answer 500.
+9. A revision never rewrites what has happened, or anything else before its `from`. Rules 1 to 5
+   hold across it.
+10. Calling off always gets everyone outside, no later than they'd have been. So does any revision,
+    for those who have no new task. It's never refused for lack of room for them.
 
 ## Other rules
 - Bookings are first come, first served. A new one never moves another, and canceling one doesn't
@@ -47,6 +52,7 @@ SPEC.md is a short brief. These are the answers that the program assumes.
   saves, and at most about an hour, on top of the time that going out and back would take.
   Otherwise they go outside, as soon as there's a way. If others hold up their way out, going out and
   back is timed as in an empty plant, with their own team's queues, so being held up excuses nothing.
+- Allowed waits may add up. Each gap is judged by itself, and tasks start as early as they can.
 - To keep rule 7, the task before the wait starts later, as early as the planner finds room, or else
   the answer is `no_time`. First, though, the planner tries a faster way out that takes another
   change, and for a gap, sending the person out and back in time for their next task.
@@ -60,8 +66,16 @@ SPEC.md is a short brief. These are the answers that the program assumes.
   people. Beyond that, a better order can be missed. `no_time` comes with no order, even if another
   would fit.
 - Any supervisor may replace or cancel any booking until its first step. One that has ended can be
-  deleted, and is kept until then. In between it can't be called off, even in part, so it holds its
-  people, carts and places, and the layout can't drop an airlock that it uses.
+  deleted, and is kept until then. In between it can only be revised.
+- A revision takes effect at a whole minute, which has to be after the booking's first step begins
+  and before its last one ends. It may be earlier than the last revision's, and both are listed.
+- At that minute, work and waits stop. A walk is finished, and so is an airlock turn with the step
+  after it, even if the turn ends just then. A task that would start just then is dropped.
+- Those with no new task get their ways out first, even if someone who has one must leave a full
+  room to let them through. They don't, if that would leave the other with nowhere to be.
+- A revision's `until` has to be after it takes effect, even if there are no new tasks.
+- A revision's preview has the booking's id, and lists the revision. A day's list of bookings only
+  sums them up, and has no `revisions`.
 - A layout's new garments don't reach bookings that were already made. A booking keeps the garments
   that it was given, and a day's stock counts those. To give it the new ones, replace it.
 - A layout is refused if a booking that hasn't ended would break a rule in it. The reply's `date` is
@@ -70,6 +84,8 @@ SPEC.md is a short brief. These are the answers that the program assumes.
 - The server believes its clock. If that's set back, a booking that had begun can be canceled, and
   one that had ended counts again. A request gets `clock_set_back` if, between its `from` and `until`,
   such a booking is in a place that the layout no longer has. A booking or a replacement also gets it
-  if its plan overlaps any other kind of misfit.
+  if its plan overlaps any other kind of misfit, so a preview may succeed where its booking is
+  refused. For a revision that's any of the plan that's still to come, even before its `from`. It
+  also gets it if its own booking no longer fits the layout or the roster.
 - An outing that crosses midnight is in both days' itineraries. A turn and its garments belong to
   the day on which the turn starts.
