@@ -19,7 +19,12 @@ pub data Booking {
   // The layout's garments when this was saved. Read them with `State.garments_of`, since bookings
   // that the first release saved have none.
   garments: Garments? = none,
+
+  revisions: List<Revision> = [],  // oldest first
 }
+
+// A supervisor replaced whatever the booking had from this minute on.
+pub data Revision { from: Minute, by: Text }
 
 // From the first person's first step to the last one's last.
 pub fn Booking.span(self) -> Span {

@@ -118,7 +118,7 @@ test "a booking gives each person's steps and the garments, and outlasts a crash
     booked =
       set_up_plant().post("/bookings", from_eight([task("fit", "assembly", ["ana+trays", "beto"])]))
     expect booked.status() == 201 and booked.text_at("booked_by") == "sofia"
-    expect booked.text_at("tasks.0.start") == at("08:19")
+    expect booked.text_at("tasks.0.start") == at("08:19") and booked.json_at("revisions") == "[]"
     expect booked.json_at("itineraries.0.steps.3")
       == `{"start":"2027-03-01T08:12:00-06:00","end":"2027-03-01T08:18:00-06:00","place":"inner",`
         + `"activity":"change","put_on":["coverall","gloves"],"clothing":"iso7",`

@@ -21,9 +21,12 @@ pub data BookingView {
   changes: Int,
   garments: List<GarmentCount>,
   suggestion: Suggestion?,
+  revisions: List<RevisionView>,
 }
 
 pub BookingView is Json
+
+pub data RevisionView { from: LocalTime, by: Text }
 
 pub data TaskView {
   name: Name,
@@ -68,6 +71,7 @@ pub fn of_booking(id: Str?, booking: Booking, garments: Garments) -> BookingView
     changes: booking.plan.changes(),
     garments: stock.lines(),
     suggestion: booking.suggestion,
+    revisions: booking.revisions.map(each => RevisionView { from: local(each.from), by: each.by }),
   }
 }
 
