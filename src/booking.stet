@@ -61,9 +61,7 @@ pub fn Booking.outings_during(self, window: Span) -> List<Outing> {
   found
 }
 
-pub fn Booking.members(self) -> List<Member> {
-  @plan.outings.map(outing => Member { person: outing.person, cart: outing.cart })
-}
+pub fn Booking.members(self) -> List<Member> { @plan.outings.map(outing => outing.member()) }
 
 pub type Stage = upcoming | under_way | ended
 

@@ -2,6 +2,7 @@
 // call none of the program's code, so that they can't share its mistakes.
 import random { Rng }
 import ./cart { Cart }
+import ./minute { Span }
 import ./name { Name }
 import ./outing { Member, Outing, Step }
 import ./plant { Airlock, Door, Garments, Grade, Plant, Room }
@@ -146,4 +147,29 @@ pub fn random_tasks(edit rng: Rng, plant: Plant, count: Int) -> List<Task> {
   }
 
   tasks
+}
+
+// What a revision keeps of an outing, by the ticket's words.
+pub fn kept_steps(outing: Outing, from: Int) -> List<Step> {
+  var kept = List<Step>()
+  for step in outing.steps {
+    is_after_turn = kept.last()?.activity is some(:change | :pass)
+    if step.span.start >= from and not is_after_turn { break }
+    is_stopped = step.span.end > from and step.activity is :work(_) | :wait
+    kept.push(
+      if is_stopped { Step { ..step, span: Span { ..step.span, end: from } } } else { step }
+    )
+  }
+
+  kept
+}
+
+// The outing is what's kept of `was`, and then a way out that ends no later.
+pub fn expect_called_off(was: Outing, outing: Outing, from: Int) {
+  kept = kept_steps(was, from)
+  expect outing.cart == was.cart and outing.steps[..kept.size] == kept
+  expect not outing.steps[kept.size..].any(step => step.activity is :work(_))
+
+  (last, old_last) = (outing.steps[outing.steps.size - 1], was.steps[was.steps.size - 1])
+  expect last.place == "outside" and last.span.end <= old_last.span.end
 }

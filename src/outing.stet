@@ -26,6 +26,38 @@ pub fn Outing.span(self) -> Span {
   Span { start: @steps[0].span.start, end: @steps[@steps.size - 1].span.end }
 }
 
+pub fn Outing.member(self) -> Member { Member { person: @person, cart: @cart } }
+
+pub fn Outing.last_step(self) -> read Step { @steps[@steps.size - 1] }
+
+// How many steps a revision from this minute keeps. Nobody can stop in an airlock, so a turn keeps
+// the step after it.
+pub fn Outing.steps_kept(self, from: Minute) -> Int {
+  begun = @steps.count(step => step.span.start < from)
+  if begun > 0 and @steps[begun - 1].is_in_airlock() { begun + 1 } else { begun }
+}
+
+// What a revision keeps of an outing that begins before it.
+pub fn Outing.cut_at(self, from: Minute) -> Outing {
+  var steps = copy @steps[..@steps_kept(from)]
+  edit last = steps[steps.size - 1]
+  if last.activity is :work(_) | :wait { last.span.end = min(last.span.end, from) }
+  Outing { person: @person, cart: @cart, steps }
+}
+
+// The same places at the same times, with waits in place of the work from this minute on.
+pub fn Outing.idle_from(self, from: Minute) -> Outing {
+  var idle = @cut_at(from)
+  for step in @steps {
+    if step.span.end <= idle.span().end { continue }
+    span = Span { start: idle.span().end, end: step.span.end }
+    activity: Activity = if step.activity is :work(_) { :wait } else { step.activity }
+    idle.steps.push(Step { ..step, span, activity })
+  }
+
+  idle
+}
+
 // No step starts before the first, or ends after the last.
 pub spec fn Outing.is_in_order(self) -> Bool {
   every step in @steps {

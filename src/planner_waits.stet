@@ -63,7 +63,7 @@ fn Planner.let_out(edit self, placed: Placed, members: [Member]) -> Minute? {
 // too late, this returns the next start that's worth trying.
 fn Planner.hurry_out(edit self, edit outings: List<Outing>, placed: Placed) -> Minute? {
   (last, due) = (outings[outings.size - 1], @out_by(placed))
-  member = Member { person: last.person, cart: last.cart }
+  member = last.member()
   from = @drop_way_out(edit outings)
   steps = route_out(@ledger, member, from, due) else panic("the withdrawn itinerary led outside")
   extend(edit outings, member, steps)

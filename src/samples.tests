@@ -107,8 +107,8 @@ pub fn task_with_cart(person: Name, cart: Cart, name: Name, room: Name) -> Task 
   Task { name, room, minutes: 10, team: [Member { person, cart }] }
 }
 
-pub fn ledger_of(plant: Plant, outings: [Outing] = []) -> Ledger {
-  var ledger = Ledger(Floor(plant), Span { start: 0, end: 300 })
+pub fn ledger_of(plant: Plant, outings: [Outing] = [], start: Int = 0, end: Int = 300) -> Ledger {
+  var ledger = Ledger(Floor(plant), Span { start, end })
   for outing in outings { ledger.reserve(outing) }
   ledger
 }

@@ -1,0 +1,112 @@
+import random
+import ./minute { Span }
+import ./model
+import ./name { Name }
+import ./planner
+import ./plant { Airlock, Door, Plant, Room }
+import ./safety
+import ./samples { describe, ledger_of, sample_plant, task_for, to_assembly_and_back }
+
+fn ana_fits() -> Outing {
+  Outing { person: "ana", cart: none, steps: to_assembly_and_back() }
+}
+
+test "work stops, and a walk is finished, as is a turn with the step after it" {
+  (from, last_kept, out) = each(
+    (1, "lobby walk 0-1", 2),
+    (2, "hall walk 5-6", 9),
+    (5, "hall walk 5-6", 9),
+    (13, "assembly walk 12-13", 18),
+    (20, `assembly work("fit") 13-20`, 25),
+    (47, "lobby walk 46-47", 48),
+  )
+
+  expect describe(ana_fits().cut_at(from).steps).ends_with(last_kept)
+  expect find(ledger_of(sample_plant(), start: from), [ana_fits()], [])[0].span().end == out
+}
+
+// When each person is out, in order of their names.
+fn ends(outings: [Outing]) -> List<Minute> {
+  outings.sorted_by(outing => outing.person[..]).map(outing => outing.span().end)
+}
+
+// Ana and Beto were going to be out at 34 and 35.
+test "someone with no new task goes first, even by a turn that another was going to take" {
+  plan = planner.plan(ledger_of(sample_plant()), [task_for(["ana", "beto"], "fit", "assembly")])
+  expect ends(plan.outings) == [34, 35]
+  found = find(ledger_of(sample_plant(), start: 29), [plan.outings[1]], [plan.outings[0]])
+  expect ends(found) == [35, 34]
+}
+
+test "the way out is the fastest, even if it takes a change" {
+  var plant = sample_plant()
+  plant.airlocks["gowning"].pass_minutes = 15
+  plant.airlocks["hatch"] = Airlock {
+    from: "assembly",
+    to: "outside",
+    capacity: 1,
+    change_minutes: 60,
+    one_way: true,
+  }
+
+  plan = planner.plan(ledger_of(plant), [task_for(["ana"], "sweep", "hall")])
+  expect ends(plan.outings) == [33]
+  expect ends(find(ledger_of(plant, start: 10), plan.outings, [])) == [19]
+}
+
+// The only way out is through three rooms for one, with one-way doors.
+test "someone doesn't go first if that leaves another with nowhere to be" {
+  rooms = Map.of([("first", 1), ("second", 1), ("third", 10)], ((name, walk_minutes)) => {
+    (Name(name), Room { grade: :unclassified, capacity: 1, walk_minutes })
+  })
+
+  doors = [
+    ("outside", "first"),
+    ("first", "second"),
+    ("second", "third"),
+    ("third", "outside"),
+  ].map(((from, to)) => Door { from, to, one_way: true })
+
+  plant = Plant { rooms, doors }
+  tasks = [
+    task_for(["caro"], "mop", "third", 30),
+    task_for(["beto"], "soak", "second", 80),
+    task_for(["ana"], "soak-more", "first", 80),
+  ]
+
+  outings = planner.plan(ledger_of(plant), tasks).outings
+  expect ends(outings) == [104, 94, 43]
+
+  // Caro's booking goes on, and she leaves "third" at 42.
+  found = find(ledger_of(plant, [outings[0]], start: 20), [outings[2]], [outings[1]])
+  expect ends(found) == [63, 53]
+}
+
+test "in any small plant, everyone gets out safely, and as soon as there's a way" (seed: u64) {
+  var rng = random.new(seed), others = List<Outing>(), ours = List<Outing>()
+  plant = model.random_plant(edit rng)
+  for turn in 0..3 {
+    count = 1 + rng.below(6)
+    tasks = model.random_tasks(edit rng, plant, count)
+    planned = planner.plan(ledger_of(plant, others + ours, end: 3_000), tasks).outings
+    if turn == 1 { ours = planned } else { others += planned }
+  }
+
+  for _ in 0..10 {
+    chosen = ours[rng.below(ours.size)].span()
+    from = chosen.start + 1 + rng.below(chosen.minutes() - 1)
+    inside = ours.filter(outing => outing.span().start < from < outing.span().end)
+    split = rng.below(inside.size + 1)
+    found = find(ledger_of(plant, others, from, 3_000), inside[split..], inside[..split])
+    expect found.size == inside.size
+    model.expect_safe(plant, others + found, from)
+    expect safety.find_hazard(plant, others + found, Span { start: from, end: 3_000 }) is none
+
+    for was in inside[split..] {
+      outing = found.first_where(each => each.person == was.person) else panic("they're found")
+      model.expect_called_off(was, outing, from)
+      rest = ledger_of(plant, others + found.filter(each => each != outing), from, 3_000)
+      expect fastest_way(rest, was.cut_at(from), outing.span().end - 1) is none
+    }
+  }
+}
