@@ -30,6 +30,9 @@ pub fn Outing.member(self) -> Member { Member { person: @person, cart: @cart } }
 
 pub fn Outing.last_step(self) -> read Step { @steps[@steps.size - 1] }
 
+// While it's being planned, an outing may stop short of outside.
+pub fn Outing.is_finished(self) -> Bool { @last_step().activity is :leave }
+
 // How many steps a revision from this minute keeps. Nobody can stop in an airlock, so a turn keeps
 // the step after it.
 pub fn Outing.steps_kept(self, from: Minute) -> Int {

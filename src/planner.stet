@@ -2,7 +2,7 @@
 //
 // After each task, everyone has an itinerary that ends outside, and all of it is reserved. Their
 // next task replaces that way out. So nobody is ever stranded by the tasks in between.
-part planner_waits
+part planner_resume, planner_waits
 
 import ./floor { outside_id }
 import ./ledger { Ledger }
@@ -27,15 +27,22 @@ pub fn Plan.changes(self) -> Int {
 pub data Unplannable { task: Size, reason: Reason }
 pub type Reason = team_too_large | no_route_for_cart | no_time
 
-// Each task's room has to be in the ledger's layout.
-pub fn plan(take ledger: Ledger, tasks: [Task]) -> Plan {
+// Each task's room has to be in the ledger's layout. In a revision, `inside` has the outings of
+// those who have a task and are inside as the window starts. Each has a way out, and isn't
+// reserved.
+pub fn plan(take ledger: Ledger, tasks: [Task], inside: [Outing] = []) -> Plan {
   for at, task in tasks {
     if never_possible(ledger, task) is some(reason) { fail Unplannable { task: at, reason } }
   }
 
+  if inside.is_empty() { place_all(ledger, tasks, []) } else { resume(ledger, tasks, inside) }
+}
+
+fn place_all(take ledger: Ledger, tasks: [Task], inside: [Outing]) -> Plan {
   opening = ledger.window.start
   var not_before = tasks.map(task => max(opening, task.not_before else opening))
   var planner = Planner { ledger }, placed = List<Placed>()
+  for outing in inside { planner.commit(outing.person, [outing]) }
   while tasks.get(placed.size) is some(task) {
     at = placed.size
     var earliest = not_before[at]
@@ -209,6 +216,7 @@ fn Planner.bring_in(
   earliest: Minute,
 ) -> Trip? {
   var outings = @withdraw(member.person)
+  if not @finish(edit outings) { return none }
   from = @set_out(edit outings, member, earliest)
   room = @ledger.floor.id(task.room)
   route = try route_to(@ledger, member, from, room, start)
@@ -242,12 +250,13 @@ fn Planner.set_out(self, edit outings: List<Outing>, member: Member, earliest: M
   @drop_way_out(edit outings)
 }
 
-// Cuts an itinerary off at the end of its last task, and returns where that leaves the person.
+// Cuts an itinerary off at the end of its last task, or of what a revision keeps if that's later.
+// Returns where that leaves the person.
 fn Planner.drop_way_out(self, edit outings: List<Outing>) -> Position {
-  edit steps = outings[outings.size - 1].steps
-  work = steps.find_last_where(step => step.activity is :work(_)) else panic("an outing has a task")
-  steps.truncate(work + 1)
-  Position { room: @ledger.floor.id(steps[work].place), minute: steps[work].span.end }
+  edit last = outings[outings.size - 1]
+  work = last.steps.find_last_where(step => step.activity is :work(_))
+  last.steps.truncate(max(work.map(at => at + 1) else 0, last.steps_kept(@ledger.window.start)))
+  Position { room: @ledger.floor.id(last.last_step().place), minute: last.span().end }
 }
 
 // Adds steps to an itinerary. One that follows a `leave` begins a new outing.

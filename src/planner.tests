@@ -8,6 +8,7 @@ import ./route_check
 import ./safety
 import ./samples { bin, describe, ledger_of, sample_plant, task_for, task_with_cart, trays }
 import ./task { TaskMinutes }
+import ./ways_out
 
 fn plan_alone(tasks: [Task]) -> Plan { plan(ledger_of(sample_plant()), tasks) }
 
@@ -442,4 +443,59 @@ test "a task that would be shut in can still have its room's next opening" {
   (at_entry.steps[0].place, at_bench.steps[0].place) = ("entry", "bench")
   ledger = ledger_until(1_000, Plant { rooms, doors }, [at_entry, at_bench, mopping(100, 600)])
   expect plan(ledger, [Task { ..ana_fits(), room: "bench" }]).starts == [132]
+}
+
+// Plans new tasks from this minute. Everyone who's inside then has to have one.
+fn plan_from(
+  from: Minute,
+  plant: Plant,
+  was: [Task],
+  tasks: [Task],
+  others: [Outing] = [],
+) -> Plan {
+  inside = plan(ledger_of(plant, others, end: 1_000), was).outings
+  ledger = ledger_of(plant, others, from, 1_000)
+  found = plan(ledger, tasks, ways_out.find(ledger, [], inside))
+  model.expect_done(tasks, found.starts, found.outings)
+  model.expect_safe(plant, others + found.outings)
+  found
+}
+
+test "a team that's on its way in can go on as it was" {
+  fit = Task { ..task_for(["ana", "beto"], "fit", "assembly"), not_before: 100 }
+  found = plan_from(each(88..=100), sample_plant(), [fit], [fit])
+  expect found.starts == [100] and found.changes() == 4
+}
+
+// Ana's way out is through the hall, which the others fill.
+test "people carry on without making way for someone who's staying too" {
+  (fit, mop) = (
+    task_for(["ana"], "fit", "assembly", 60),
+    task_for(["beto", "caro", "dani"], "mop", "hall", 60),
+  )
+  more = [Task { ..mop, name: "mop-2" }, Task { ..fit, name: "fit-2" }]
+  found = plan_from(50, sample_plant(), [fit, mop], more)
+  expect found.starts == [50, 50] and found.changes() == 5
+}
+
+test "someone whose next task is hours away gets out before a new task would shut them in" {
+  mop = task_for(["beto", "caro", "dani"], "mop", "hall", 300)
+  was = [task_for(["ana"], "fit", "assembly", 400), mop]
+  found =
+    plan_from(50, sample_plant(), was, [Task { ..mop, name: "more" }, ana_goes_on("hall", 500)])
+  expect found.outings.first_where(outing => outing.person == "ana")?.span().end == 55
+  expect found.starts[1] == 500
+}
+
+test "a way out that's blocked after kept work is no reason to refuse" {
+  plant = behind_a_porch(sample_plant())
+  was = [Task { ..ana_fits(), minutes: 500 }]
+  found = plan_from(110, plant, was, [ana_goes_on("assembly", 800)], [mopping(100, 600)])
+  expect found.starts == [800] and found.spans() == [(86, 602), (786, 816)]
+}
+
+test "a cart is taken out before someone else brings it in" {
+  was = [task_with_cart("ana", bin, "clear", "packing")]
+  tasks = [task_with_cart("beto", bin, "more", "hall"), task_with_cart("ana", bin, "last", "hall")]
+  expect plan_from(10, sample_plant(), was, tasks).spans() == [(0, 14), (33, 52), (14, 33)]
 }

@@ -1,0 +1,46 @@
+// Plans a revision's tasks, some of whose people are already inside.
+part of planner
+
+// Someone who goes on to a task may never use their way out, and reserving it would hold up others
+// for nothing. So this first tries without those. That can leave someone trapped or shut in by an
+// earlier task, and then they're all reserved.
+fn resume(take ledger: Ledger, tasks: [Task], inside: [Outing]) -> Plan {
+  from = ledger.window.start
+  unfinished = inside.map(outing => {
+    if keeps_cart(outing, tasks) { outing.cut_at(from) } else { outing }
+  })
+
+  direct = place_all(copy ledger, tasks, unfinished) catch _ {
+    return place_all(ledger, tasks, inside)
+  }
+
+  if not inside.any(outing => direct.holds_up(outing, from)) { return direct }
+
+  // The work before the wait can't be put off, so it's no reason to refuse.
+  place_all(ledger, tasks, inside) catch _ { direct }
+}
+
+// Whether the person's first task is with the cart that they have.
+fn keeps_cart(outing: Outing, tasks: [Task]) -> Bool {
+  first = tasks.first_where(task => task.has(outing.person)) else panic("they have a task")
+  first.team.has(outing.member())
+}
+
+// Whether the person is still neither at work nor outside, long after this way would have them out.
+fn Plan.holds_up(self, way_out: Outing, from: Minute) -> Bool {
+  due = way_out.span().end + most_minutes_shut_in
+  not @outings.any(outing => {
+    outing.person == way_out.person and outing.steps.any(step => {
+      from <= step.span.start < due and step.activity is :work(_) | :leave
+    })
+  })
+}
+
+// Gives an itinerary a way out, if `resume` left it with none. Returns false if there isn't one.
+fn Planner.finish(self, edit outings: List<Outing>) -> Bool {
+  last = outings.last() else return true
+  if last.is_finished() { return true }
+  (member, from) = (last.member(), @drop_way_out(edit outings))
+  extend(edit outings, member, route_out(@ledger, member, from) else return false)
+  true
+}
