@@ -28,6 +28,8 @@ pub fn Outing.span(self) -> Span {
 
 pub fn Outing.member(self) -> Member { Member { person: @person, cart: @cart } }
 
+pub fn Outing.changes(self) -> Int { @steps.count(step => step.activity is :change) }
+
 pub fn Outing.last_step(self) -> read Step { @steps[@steps.size - 1] }
 
 // While it's being planned, an outing may stop short of outside.

@@ -19,9 +19,7 @@ const most_minutes_early = 60
 // `starts` has a minute for each task. `outings` are grouped by person, and then in order of time.
 pub data Plan { starts: List<Minute>, outings: List<Outing> }
 
-pub fn Plan.changes(self) -> Int {
-  @outings.sum(outing => outing.steps.count(step => step.activity is :change))
-}
+pub fn Plan.changes(self) -> Int { @outings.sum(outing => outing.changes()) }
 
 // Why the task at this position couldn't be planned.
 pub data Unplannable { task: Size, reason: Reason }

@@ -4,6 +4,7 @@
 import ./floor { Floor, outside_id }
 import ./ledger { Ledger }
 import ./name { Name }
+import ./outing { Outing }
 import ./planner
 import ./task { Task }
 
@@ -18,8 +19,10 @@ const most_tasks_to_permute = 6
 const seats_to_try = 600
 
 // `changes` is how many the tasks take in the order given, when they're planned on this ledger.
-pub fn suggest(ledger: Ledger, tasks: [Task], changes: Int) -> Suggestion? {
-  estimator = Estimator(ledger.floor, tasks)
+// `inside` is as for `planner.plan`.
+pub fn suggest(ledger: Ledger, tasks: [Task], changes: Int, inside: [Outing] = []) -> Suggestion? {
+  kept = inside.map(outing => outing.cut_at(ledger.window.start))
+  estimator = Estimator(ledger.floor, tasks, kept)
   orders = if tasks.size <= most_tasks_to_permute {
     permutations(tasks.size)[1..].filter(order => estimator.allows(order))
   } else {
@@ -31,7 +34,7 @@ pub fn suggest(ledger: Ledger, tasks: [Task], changes: Int) -> Suggestion? {
   for order in orders.sorted_by(order => estimator.changes(order)).first_items(tries) {
     if estimator.changes(order) >= fewest { break }  // No plan takes fewer than its estimate.
     reordered = order.map(at => tasks[at])
-    plan = planner.plan(copy ledger, reordered) catch planner.Unplannable(_) { continue }
+    plan = planner.plan(copy ledger, reordered, inside) catch planner.Unplannable(_) { continue }
     if plan.changes() < fewest {
       fewest = plan.changes()
       best = Suggestion { order: reordered.map(task => task.name), changes_saved: changes - fewest }
@@ -56,37 +59,50 @@ fn permutations(size: Int) -> List<Order> {
   orders
 }
 
-// One member's part in a task. People and carts are numbered.
-data Seat { task: Int, person: Int, cart: Int? }
+// Someone at a stop. The stops are each task's room, then outside, and then the rooms that people
+// are in when a revision takes effect. People and carts are numbered.
+data Seat { stop: Int, person: Int, cart: Int? }
 
 type Estimator {
-  seats: List<List<Seat>>,  // by task
-  people: Size,
+  seats: List<List<Seat>>,   // by task
+  first_seats: List<Seat?>,  // by person, and none for those who start outside
+  changes_kept: Int,
   prerequisites: List<List<Int>>,  // by task
 
-  // The fewest changes between two tasks' rooms. The last row and column are for outside.
+  // The fewest changes from any stop to a task's room, or to outside.
   on_foot: List<List<Int?>>,
   with_cart: List<List<Int?>>,
 }
 
-fn Estimator.new(floor: Floor, tasks: [Task]) -> Estimator {
+fn Estimator.new(floor: Floor, tasks: [Task], kept: [Outing]) -> Estimator {
   var people = Map<Text, Int>(), carts = Map<Text, Int>(), seats = List<List<Seat>>()
   for at, task in tasks {
     seats.push(task.team.map(member => Seat {
-      task: at,
+      stop: at,
       person: number(edit people, member.person),
       cart: member.cart.map(cart => number(edit carts, cart.name)),
     }))
   }
 
-  prerequisites = tasks.map(task => task.after.map(name => {
-    tasks.find_where(earlier => earlier.name == name) else panic("`after` names a task")
-  }))
+  // `after` may also name a task that a revision keeps, which is over before any of these.
+  prerequisites = tasks.map(task => {
+    task.after.filter_map(name => tasks.find_where(earlier => earlier.name == name))
+  })
 
-  stops = tasks.map(task => floor.id(task.room)) + [outside_id]
-  on_foot = stops.map(from => stops.map(to => floor.fewest_changes(from, to, with_cart: false)))
-  with_cart = stops.map(from => stops.map(to => floor.fewest_changes(from, to, with_cart: true)))
-  Estimator { seats, people: people.size, prerequisites, on_foot, with_cart }
+  goals = tasks.map(task => floor.id(task.room)) + [outside_id]
+  var rooms = Map<Text, Int>(), first_seats = List<Seat?>.filled(people.size, none)
+  for outing in kept {
+    person = people[outing.person]
+    stop = goals.size + number(edit rooms, outing.last_step().place)
+    cart = outing.cart.map(cart => number(edit carts, cart.name))
+    first_seats[person] = Seat { stop, person, cart }
+  }
+
+  stops = goals + rooms.keys().map(room => floor.id(room))
+  on_foot = stops.map(from => goals.map(to => floor.fewest_changes(from, to, with_cart: false)))
+  with_cart = stops.map(from => goals.map(to => floor.fewest_changes(from, to, with_cart: true)))
+  changes_kept = kept.sum(outing => outing.changes())
+  Estimator { seats, first_seats, changes_kept, prerequisites, on_foot, with_cart }
 }
 
 fn number(edit numbers: Map<Text, Int>, name: Str) -> Int {
@@ -101,20 +117,20 @@ fn Estimator.allows(self, order: Order) -> Bool {
 
 fn Estimator.changes(self, order: Order) -> Int {
   outside = @seats.size
-  var total = 0, last_seats = List<Seat?>.filled(@people, none)
+  var total = @changes_kept, last_seats = copy @first_seats
   for task in order {
     for seat in @seats[task] {
       total += match last_seats[seat.person] {
         none => @leg(outside, task, seat)
-        some(last) if last.cart == seat.cart => @leg(last.task, task, seat)
-        some(last) => @leg(last.task, outside, last) + @leg(outside, task, seat)
+        some(last) if last.cart == seat.cart => @leg(last.stop, task, seat)
+        some(last) => @leg(last.stop, outside, last) + @leg(outside, task, seat)
       }
 
       last_seats[seat.person] = seat
     }
   }
 
-  total + last_seats.filter_map(last => last).sum(last => @leg(last.task, outside, last))
+  total + last_seats.filter_map(last => last).sum(last => @leg(last.stop, outside, last))
 }
 
 fn Estimator.leg(self, from: Int, to: Int, seat: Seat) -> Int {
