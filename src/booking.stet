@@ -61,6 +61,11 @@ pub fn Booking.outings_during(self, window: Span) -> List<Outing> {
   found
 }
 
+// The outings that begin before this minute, and end after it.
+pub fn Booking.outings_under_way(self, minute: Minute) -> List<Outing> {
+  @plan.outings.filter(outing => outing.span().start < minute < outing.span().end)
+}
+
 pub fn Booking.members(self) -> List<Member> { @plan.outings.map(outing => outing.member()) }
 
 pub type Stage = upcoming | under_way | ended

@@ -25,6 +25,16 @@ pub fn Ledger.new(take floor: Floor, window: Span) -> Ledger {
   Ledger { floor, window, free_places, turns }
 }
 
+// Ends the window at this minute, which has to be within it.
+pub fn Ledger.close_at(edit self, end: Minute) {
+  @window.end = end
+  size = @window.minutes()
+  for edit row in @free_places { row.truncate(size) }
+  for edit row in @turns { row.truncate(size) }
+  for _, edit row in @busy_people { row.truncate(size) }
+  for _, edit row in @busy_carts { row.truncate(size) }
+}
+
 // Whether the layout has each room and airlock that the outing uses during the window.
 pub fn Ledger.can_reserve(self, outing: Outing) -> Bool {
   has_rooms = outing.steps.all(step => {

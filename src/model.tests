@@ -1,6 +1,7 @@
 // A slow, plain reading of the rules, and random plants and tasks to try them on. The rules here
 // call none of the program's code, so that they can't share its mistakes.
 import random { Rng }
+import ./booking { Booking }
 import ./cart { Cart }
 import ./minute { Span }
 import ./name { Name }
@@ -172,4 +173,43 @@ pub fn expect_called_off(was: Outing, outing: Outing, from: Int) {
 
   (last, old_last) = (outing.steps[outing.steps.size - 1], was.steps[was.steps.size - 1])
   expect last.place == "outside" and last.span.end <= old_last.span.end
+}
+
+// `revised` has what the ticket keeps of `was`, ways out for those with no new task, and `tasks`.
+pub fn expect_revised(was: Booking, revised: Booking, tasks: [Task], from: Int) {
+  var kept_tasks = List<Task>(), kept_starts = List<Int>()
+  for at, task in was.tasks {
+    (start, end) = (was.plan.starts[at], was.plan.starts[at] + task.minutes)
+    if start >= from { continue }
+    kept_tasks.push(if end > from { Task { ..task, minutes: from - start } } else { task })
+    kept_starts.push(start)
+  }
+
+  new_starts = revised.plan.starts[kept_starts.size..]
+  expect revised.tasks == kept_tasks + tasks and revised.plan.starts == kept_starts + new_starts
+  expect new_starts.all(start => start >= from)
+  expect_done(revised.tasks, revised.plan.starts, revised.plan.outings)
+
+  // No work is left over from a task that was dropped or cut short.
+  work =
+    revised.plan.outings.flat_map(outing => outing.steps.filter(step => step.activity is :work(_)))
+  expect work.sum(step => step.span.end - step.span.start)
+    == revised.tasks.sum(task => task.minutes * task.team.size)
+
+  begun = was.plan.outings.filter(outing => outing.steps[0].span.start < from)
+  expect revised.plan.outings.count(outing => outing.steps[0].span.start < from) == begun.size
+  for outing in revised.plan.outings {
+    has_task = tasks.any(task => task.team.any(member => member.person == outing.person))
+    match begun.first_where(
+      each => each.person == outing.person
+        and each.steps[0].span.start == outing.steps[0].span.start
+    ) {
+      none => expect has_task and outing.steps[0].span.start >= from
+      some(before) if has_task => {
+        kept = kept_steps(before, from)
+        expect outing.cart == before.cart and outing.steps[..kept.size] == kept
+      }
+      some(before) => expect_called_off(before, outing, from)
+    }
+  }
 }

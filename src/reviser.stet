@@ -1,0 +1,54 @@
+// Puts a revised booking together, from what's kept, the ways out and a plan for the new tasks.
+import ./booking { Booking, Revision }
+import ./ledger { Ledger }
+import ./minute { Minute }
+import ./outing { Outing }
+import ./planner { Plan }
+import ./reorder
+import ./task { Task }
+import ./ways_out
+
+// The revision takes effect as the ledger's window starts, and those with new tasks are out by
+// `until`. The window has to last until then, and until `was` ends, and have only other bookings.
+pub fn revise(take ledger: Ledger, was: Booking, tasks: [Task], until: Minute, by: Str) -> Booking {
+  from = ledger.window.start
+  under_way = was.outings_under_way(from)
+  leavers = under_way.filter(outing => not goes_on(outing, tasks, from))
+  var leaving =
+    ways_out.find(ledger, leavers, under_way.filter(outing => goes_on(outing, tasks, from)))
+  inside = leaving.split_off(leavers.size)
+
+  var revised = what_is_over(was, from)
+  revised.revisions.push(Revision { from, by })
+  revised.plan.outings += leaving
+  if not tasks.is_empty() {
+    for outing in leaving { ledger.reserve(outing) }
+    ledger.close_at(until)
+    plan = planner.plan(ledger, tasks, inside)
+    revised.suggestion = reorder.suggest(ledger, tasks, plan.changes(), inside)
+    revised.tasks.extend(tasks)
+    revised.plan.starts += plan.starts
+    revised.plan.outings += plan.outings
+  }
+
+  revised.plan.outings.sort_by(outing => (outing.person[..], outing.span().start))
+  revised
+}
+
+// Someone whose kept steps take them outside sets out afresh, like a newcomer.
+fn goes_on(outing: Outing, tasks: [Task], from: Minute) -> Bool {
+  tasks.any(task => task.has(outing.person)) and not outing.cut_at(from).is_finished()
+}
+
+// The tasks that start before this minute, cut off there, and the outings that have ended by it.
+fn what_is_over(was: Booking, from: Minute) -> Booking {
+  outings = was.plan.outings.filter(outing => outing.span().end <= from)
+  var over = Booking { ..was, tasks: [], plan: Plan { starts: [], outings }, suggestion: none }
+  for at, start in was.plan.starts {
+    if start >= from { continue }
+    over.tasks.push(Task { ..was.tasks[at], minutes: min(was.tasks[at].minutes, from - start) })
+    over.plan.starts.push(start)
+  }
+
+  over
+}

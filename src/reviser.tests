@@ -1,0 +1,50 @@
+import random { Rng }
+import ./model
+import ./name { Name }
+import ./plant { Plant }
+import ./safety
+import ./samples { ledger_of, sample_plant, task_for }
+
+fn booking_of(ledger: Ledger, tasks: [Task]) -> Booking {
+  Booking { title: none, booked_by: "sofia", tasks, plan: planner.plan(ledger, tasks) }
+}
+
+// Ana would be out at 18, and Beto needs until 13 for his task.
+test "`until` binds only those with new tasks" {
+  was = booking_of(ledger_of(sample_plant()), [task_for(["ana"], "fit", "assembly")])
+  (ledger, sweep) = (ledger_of(sample_plant(), start: 10), task_for(["beto"], "sweep", "lobby", 1))
+  expect revise(ledger, was, [sweep], 13, "marco").span().end == 18
+  expect revise(ledger, was, [sweep], 12, "marco") fails planner.Unplannable { task: 0, .. }
+}
+
+// Tasks that can begin at about this minute, with names that no other round's have.
+fn new_tasks(edit rng: Rng, plant: Plant, round: Int, from: Minute) -> List<Task> {
+  count = rng.below(5)
+  model.random_tasks(edit rng, plant, count).map(task => Task {
+    ..task,
+    name: "{task.name}-{round}",
+    after: task.after.map(name => Name("{name}-{round}")),
+    not_before: task.not_before.map(delay => from + delay),
+  })
+}
+
+// With days to spare, there's always a plan, since everyone can go out and start again.
+test "in any small plant, revision after revision keeps every rule" (seed: u64) {
+  var rng = random.new(seed), others = List<Outing>()
+  plant = model.random_plant(edit rng)
+  var booking = booking_of(ledger_of(plant, end: 4_000), model.random_tasks(edit rng, plant, 5))
+  for round in 0..4 {
+    span = booking.span()
+    from = span.start + 1 + rng.below(span.minutes() - 1)
+    around = ledger_of(plant, others + booking.plan.outings, max(from - 20, 0), 4_000)
+    others += planner.plan(around, model.random_tasks(edit rng, plant, 2)).outings
+
+    tasks = new_tasks(edit rng, plant, round, from)
+    revised = revise(ledger_of(plant, others, from, 4_000), booking, tasks, 4_000, "marco")
+    model.expect_revised(booking, revised, tasks, from)
+    model.expect_safe(plant, others + revised.plan.outings)
+    expect safety.find_hazard(plant, others + revised.plan.outings, revised.span()) is none
+    expect safety.has_whole_teams(revised)
+    booking = revised
+  }
+}
