@@ -39,6 +39,12 @@ pub fn Booking.span(self) -> Span {
   }
 }
 
+// Its minutes from the current one on, or none if it has ended.
+pub fn Booking.span_left(self, now: Moment) -> Span? {
+  (start, end) = (max(@span().start, rounded_down(now)), @span().end)
+  if start < end { Span { start, end } } else { none }
+}
+
 // What finding a booking by its end relies on.
 pub spec fn Booking.is_well_timed(self) -> Bool {
   @span() returns _

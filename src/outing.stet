@@ -70,6 +70,13 @@ pub spec fn Outing.is_in_order(self) -> Bool {
   }
 }
 
+pub fn Outing.has_steps_in_order(self) -> Bool {
+  claim result == @is_in_order()
+
+  (start, end) = (@steps[0].span.start, @last_step().span.end)
+  @steps.all(step => start <= step.span.start and step.span.end <= end)
+}
+
 // Whether the person has a step at this minute.
 pub spec fn Outing.is_out_at(self, minute: Minute) -> Bool {
   any step in @steps { step.span.start <= minute < step.span.end }

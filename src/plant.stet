@@ -54,6 +54,16 @@ pub fn Garments.to_enter(self, grade: Grade) -> List<Label> {
   }
 }
 
+// These garments, with those of `other` for any grade that has none.
+pub fn Garments.completed_by(self, other: Garments) -> Garments {
+  Garments {
+    iso8: if @iso8.is_empty() { other.iso8 } else { @iso8 },
+    iso7: if @iso7.is_empty() { other.iso7 } else { @iso7 },
+    iso6: if @iso6.is_empty() { other.iso6 } else { @iso6 },
+    iso5: if @iso5.is_empty() { other.iso5 } else { @iso5 },
+  }
+}
+
 pub type Rooms = Map<Name, Room> where it.size <= 100
 pub type Doors = List<Door> where it.size <= 200
 pub type Airlocks = Map<Name, Airlock> where it.size <= 100

@@ -2,6 +2,7 @@ import random { Rng }
 import ./model
 import ./name { Name }
 import ./plant { Plant }
+import ./revision_check
 import ./safety
 import ./samples { ledger_of, sample_plant, task_for }
 
@@ -45,6 +46,7 @@ test "in any small plant, revision after revision keeps every rule" (seed: u64) 
     model.expect_safe(plant, others + revised.plan.outings)
     expect safety.find_hazard(plant, others + revised.plan.outings, revised.span()) is none
     expect safety.has_whole_teams(revised)
+    expect revision_check.is_revision(booking, revised, Moment.from_seconds(from * 60))
     booking = revised
   }
 }

@@ -1,6 +1,6 @@
 // Checks one outing against the layout. This shares no code with the planner, so that a mistake
 // there is caught here.
-import ./outing { Outing, Step }
+import ./outing { Step }
 import ./plant { Grade, Passage, Plant, outside }
 
 // Follows a person's clothing, and returns whether it's right for every room that they're in.
@@ -143,9 +143,4 @@ spec fn is_turn(step: Step) -> Bool { step.activity is :change | :pass }
 
 spec fn place_before(steps: [Step], at: Int) -> Str {
   if steps.get(at - 1) is some(step) { step.place } else { outside }
-}
-
-pub proof fn steps_are_in_order(plant: Plant, outing: Outing) {
-  require is_real_route(plant, outing.steps)
-  claim outing.is_in_order()
 }

@@ -10,7 +10,7 @@ import ./minute { Minute, Span, date_of, day_of, rounded_down, rounded_up }
 import ./name { Label, Name }
 import ./outing { Member, Outing, has_everyone_at }
 import ./plant { Garments, Plant }
-import ./route_check
+import ./revision_check
 import ./safety
 import ./sums { sum_within }
 
@@ -44,6 +44,12 @@ BookingIndexes is store.Indexes<Text, Booking> {
 // What the booking's people were told to put on, whatever the layout says by now.
 pub fn State.garments_of(self, booking: Booking) -> Garments {
   booking.garments else @default_garments()
+}
+
+// A revision keeps its booking's garments. But the layout may have gained a grade since, and a
+// change needs something to put on.
+pub fn State.garments_to_revise(self, was: Booking) -> Garments {
+  @garments_of(was).completed_by(@plant.garments)
 }
 
 fn State.default_garments(self) -> Garments { @first_garments else @plant.garments }
@@ -149,30 +155,26 @@ pub fn State.outings_during(self, window: Span, except: Str? = none) -> List<Out
   found
 }
 
-// Whether this booking may be saved under this id, in place of any that has it now.
+// Whether this booking is safe beside the others from now on, in place of any that has this id.
+// What's over needn't fit today's layout.
 pub fn State.accepts(self, id: Str, booking: Booking, now: Moment) -> Bool {
   claim if result { booking.is_well_timed() and safety.is_staffed(booking) }
 
   claim if result and @is_well_timed() {
-    every minute in booking.span().start..booking.span().end {
+    every minute in max(booking.span().start, rounded_down(now))..booking.span().end {
       safety.is_safe_at(@plant, booking.plan.outings + @all_outings(id), minute)
     }
   }
 
-  span = booking.span()
-  is_in_order = span.start >= rounded_up(now)
-    and span.minutes() <= longest_booking
-    and booking.garments == @plant.garments
+  is_in_order = booking.span().minutes() <= longest_booking
+    and booking.plan.outings.all(outing => outing.has_steps_in_order())
     and booking.members().all(member => @has_on_roster(member))
     and safety.has_whole_teams(booking)
 
   if not is_in_order { return false }
-  outings = booking.plan.outings + @outings_during(span, id)
+  span = booking.span_left(now) else return true
+  outings = booking.outings_during(span) + @outings_during(span, id)
   if safety.find_hazard(@plant, outings, span) is not none { return false }
-
-  prove every outing in booking.plan.outings { outing.is_in_order() } by {
-    route_check.steps_are_in_order(@plant, outing)
-  }
 
   spec everyone = booking.plan.outings + @all_outings(id)
   prove every minute in span.start..span.end {
@@ -184,21 +186,40 @@ pub fn State.accepts(self, id: Str, booking: Booking, now: Moment) -> Bool {
   true
 }
 
+// Whether this booking may come after what has this id now. Either it's all new, or it's a
+// revision.
+fn State.may_follow(self, id: Str, booking: Booking, now: Moment) -> Bool {
+  stored = @bookings.get(id)
+  if booking.revisions.is_empty() {
+    return stored?.stage(now) is none | some(:upcoming)
+      and booking.span().start >= rounded_up(now)
+      and booking.garments == @plant.garments
+  }
+
+  stored is some(was)
+    and revision_check.is_revision(was, booking, now)
+    and booking.garments == @garments_to_revise(was)
+}
+
 // Whether the bookings during the window, apart from `except`, fit the layout among themselves.
 pub fn State.fits_layout_during(self, window: Span, except: Str) -> Bool {
   safety.find_hazard(@plant, @outings_during(window, except), window) is none
 }
 
-// Returns false, and saves nothing, unless the State `accepts` the booking.
+// Returns false, and saves nothing, unless the booking `may_follow` and the State `accepts` it.
 pub fn State.save_booking(edit self, id: Str, booking: Booking, now: Moment) -> Bool {
   claim stays_safe(old self, self, now)
 
-  if not @accepts(id, booking, now) { return false }
+  if not @may_follow(id, booking, now) or not @accepts(id, booking, now) { return false }
   spec before = self
   @bookings.put(id, booking)
   prove if before.is_well_timed() { @is_well_timed() }
   prove every minute: Minute {
-    if before.is_well_timed() and before.is_safe_at(@plant, minute) { @is_safe_at(@plant, minute) }
+    if minute >= rounded_down(now)
+        and before.is_well_timed()
+        and before.is_safe_at(@plant, minute) {
+      @is_safe_at(@plant, minute)
+    }
   } by {
     one_change_is_safe(before, self, id, minute)
   }
@@ -293,13 +314,23 @@ pub State is saved_state.Stored {
     // People who are inside have to go on being counted, and what has happened isn't rewritten.
     is_in_time = bookings.all_changes(before.bookings, (_, was, saved) => match was?.stage(tx.now) {
       none | some(:upcoming) => true
-      some(:under_way) => false
+      some(:under_way) => saved is some(revised) and not revised.revisions.is_empty()
       some(:ended) => saved is none
     })
 
-    kept_in_time =
-      tx.keeps_rule("a booking that has begun can only be deleted, once it has ended", is_in_time)
+    kept_in_time = tx.keeps_rule(
+      "a booking that has begun can only be revised, or deleted once it has ended",
+      is_in_time,
+    )
     proved require kept_in_time
+
+    follows_on = bookings.all_changes(before.bookings, (id, _, saved) => {
+      before.may_follow(id, saved else return true, tx.now)
+    })
+
+    kept_following_on =
+      tx.keeps_rule("a booking is all new, or keeps what came before its revision", follows_on)
+    proved require kept_following_on
 
     is_alone = bookings.all_changes(before.bookings, (id, _, _) => {
       plant == before.plant and bookings.all_changes(before.bookings, (other, _, _) => other == id)

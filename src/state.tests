@@ -2,6 +2,7 @@
 // would notice if a rule were weakened or removed.
 import ./outing { Step }
 import ./planner
+import ./reviser
 import ./samples { bin, ledger_of, sample_plant, task_for, task_with_cart, trays }
 import ./task { Task }
 
@@ -82,7 +83,7 @@ test "a booking is refused if a worker is in the wrong room, leaves early or lac
   expect not may_add(booking)
 }
 
-test "a booking doesn't change while it's under way" {
+test "a booking isn't deleted while it's under way" {
   expect is_allowed(each(-1, 21), state => state.bookings.remove("first"))
   expect not is_allowed(each(0, 20), state => state.bookings.remove("first"))
 }
@@ -175,4 +176,73 @@ test "a booking from the first release keeps its garments through new layouts" {
 
   expect is_allowed(0, edited => edited.set_plant(plant))
   expect not is_allowed(0, edited => edited.plant = plant)
+}
+
+// Ana's booking, revised to have these tasks from this minute.
+fn revised(from: Minute, tasks: [Task] = []) -> Booking {
+  was = state_with_ana().bookings.get("first") else panic("it's stored")
+  reviser.revise(ledger_of(sample_plant(), start: from), was, tasks, 300, "sofia")
+}
+
+fn may_revise(booking: Booking, at: Minute = 10) -> Bool {
+  is_allowed(at, state => state.bookings.put("first", booking))
+}
+
+test "a revision is saved only by a supervisor, for its own booking, and before it takes effect" {
+  booking = revised(10, [task_for(["beto"], "fit", "assembly")])
+  expect may_revise(booking, at: each(-5, 0, 10)) and not may_revise(booking, at: each(11, 21))
+  expect not may_add(booking)
+  expect not is_allowed(10, state => state.bookings.put("first", booking), viewer_role)
+}
+
+test "a revision that's safe is refused if it rewrites anything before it" {
+  var booking = revised(10)
+  expect may_revise(booking)
+  match each(0..9) {
+    0 => booking.plan.outings[0].steps[0].span.start = -1
+    1 => booking.plan.outings += booking_of(task_for(["beto"], "sweep", "lobby", 1)).plan.outings
+    2 => (booking.tasks, booking.plan.starts) = ([], [])
+    3 => booking.tasks[0].not_before = 0
+    4 => booking.revisions[0].from = 11
+    5 => booking.revisions.push(booking.revisions[0])
+    6 => booking.title = "Another lot"
+    7 => booking.booked_by = "marco"
+    else => booking.garments = Garments { iso8: ["apron"], iso7: ["coverall", "gloves"] }
+  }
+
+  expect state_with_ana().accepts("first", booking, Moment.from_seconds(600))
+  expect not may_revise(booking)
+}
+
+// Called off at 10, Ana is out at 14. She was going to be out at 21.
+test "a revision is refused if it keeps someone inside for longer with no new task" {
+  var booking = revised(10)
+  (minutes, is_in_time) = each((7, true), (8, false))
+  edit steps = booking.plan.outings[0].steps
+  for edit step in steps[5..] {
+    step.span = Span { start: step.span.start + minutes, end: step.span.end + minutes }
+  }
+
+  steps.insert(5, Step { ..steps[4], activity: :wait, span: Span { start: 10, end: 10 + minutes } })
+  expect may_revise(booking) == is_in_time
+}
+
+test "a revision is refused if its new steps aren't safe" {
+  var booking = revised(10, [task_with_cart("ana", bin, "more", "assembly")])
+  expect may_revise(booking)
+  match each(0..3) {
+    0 => booking.plan.outings[0].steps[6].activity = :pass
+    1 => booking.plan.outings.push(booking.plan.outings[0])
+    else => booking.tasks[1].team.push(Member { person: "caro" })
+  }
+
+  expect not may_revise(booking)
+}
+
+test "a revision keeps its booking's garments, and takes the layout's for a grade that they lack" {
+  var state = state_with_ana(), plant = sample_plant()
+  (plant.garments.iso8, plant.garments.iso6) = (["apron"], ["hood"])
+  state.set_plant(plant)
+  was = Booking { ..beto_fits(), garments: each(none, some(sample_plant().garments)) }
+  expect state.garments_to_revise(was) == Garments { ..sample_plant().garments, iso6: ["hood"] }
 }
