@@ -1,9 +1,10 @@
-// The routes that make, show, change and cancel bookings.
+// The routes that make, show, change, revise and cancel bookings.
 import error
 import server/http { Request, Response, SignedIn, Staff }
 import server/verbs { Verbs }
 import ./booking { Booking }
 import ./new_booking { NewBooking, clock_set_back }
+import ./new_revision { NewRevision }
 import ./state { database, State }
 import ./views { BookingView }
 
@@ -13,6 +14,8 @@ pub fn add_routes(edit router: http.Router<Text>) {
   router.read("POST /plans", preview)
   router.write("POST /bookings", book)
   router.write("PUT /bookings/:id", rebook)
+  router.read("POST /bookings/:id/plans", preview_revision)
+  router.write("POST /bookings/:id/revisions", revise)
 }
 
 fn show(_: SignedIn<Text>, request: Request, id: Str) -> BookingView {
@@ -48,6 +51,13 @@ fn rebook(caller: Staff<Text>, request: Request, id: Str, new: NewBooking) -> Re
 
 type Draft = planned(Booking) | refused(error.Error)
 
+fn Draft.booking(self) -> Booking {
+  match self {
+    :refused(e) => fail e
+    :planned(planned) => planned
+  }
+}
+
 // Planning comes before the change, so that other writers don't wait for it. A refusal is raised
 // inside the change all the same, or a retry would be refused on account of its own first try.
 fn plan_and_save(
@@ -65,11 +75,7 @@ fn plan_and_save(
     if replaced is some(old_id) { check_upcoming(state, old_id, tx.now) }
     id: Text = replaced else tx.new_id()
     if replaced is none and state.bookings.has(id) { panic("a new id is in use") }
-    var booking = match draft {
-      :refused(e) => fail e
-      :planned(planned) => planned
-    }
-
+    var booking = draft.booking()
     if not state.save_booking(id, booking, tx.now) {
       // Something else was saved meanwhile, its first minute has passed, or the clock was set back.
       booking = new.plan(state, replaced, tx.user_id, tx.now)
@@ -79,6 +85,38 @@ fn plan_and_save(
 
     view = views.of_booking(id, booking, state.garments_of(booking))
     http.json_of(if replaced is none { 201 } else { 200 }, view)
+  })
+}
+
+fn preview_revision(
+  caller: Staff<Text>,
+  request: Request,
+  id: Str,
+  new: NewRevision,
+) -> BookingView {
+  now = Clock.now()
+  database.read(request, state => {
+    booking = new.plan(state, id, caller.id, now)
+    views.of_booking(id, booking, state.garments_of(booking))
+  })
+}
+
+// This plans before the change too, as `plan_and_save` does.
+fn revise(caller: Staff<Text>, request: Request, id: Str, new: NewRevision) -> Response {
+  now = Clock.now()
+  draft = database.read(request, state => {
+    Draft.planned(new.plan(state, id, caller.id, now)) catch e { Draft.refused(e) }
+  })
+
+  database.write(request, caller, (state, tx) => {
+    var booking = draft.booking()
+    if not state.save_booking(id, booking, tx.now) {
+      booking = new.plan(state, id, tx.user_id, tx.now)
+      if not state.fits_around(id, booking, tx.now) { fail clock_set_back() }
+      if not state.save_booking(id, booking, tx.now) { panic("the revised booking isn't safe") }
+    }
+
+    http.json_of(200, views.of_booking(id, booking, state.garments_of(booking)))
   })
 }
 

@@ -12,8 +12,8 @@ import ./model
 import ./name { Name }
 import ./outing { Outing }
 import ./plant { Airlock, Grade, Plant, Room }
-import ./replies { Itinerary, ShownBooking, minute_of, moment_of, wish_json }
-import ./samples { corridor_json, plant_json, task_for }
+import ./replies { Itinerary, ShownBooking, Stock, minute_of, moment_of, wish_json }
+import ./samples { bin, corridor_json, plant_json, task_for, task_with_cart }
 import ./task { Task, TaskMinutes }
 
 with scenarios
@@ -555,6 +555,202 @@ test "a booking with another turn length is in the way only of those that overla
   })
 }
 
+fn task_from(not_before: Str, people: [Str], name: Name, room: Name, minutes: TaskMinutes) -> Task {
+  Task { ..task_for(people, name, room, minutes), not_before: minute_at(not_before) }
+}
+
+// Returns the new booking's path.
+fn book_from_seven(wanted: [Task]) -> Text {
+  "/bookings/{client("sofia").post("/bookings", from_seven(wanted)).text_at("id")}"
+}
+
+fn ana_labels() -> Task { task_for(["ana"], "label", "packing", 30) }
+
+// Books the shift that most revisions here start from, and returns its path.
+fn set_up_shift() -> Text {
+  _ = set_up_corridor(["ana", "beto", "caro", "dani", "eva"])
+  path =
+    book_from_seven([task_from("08:00", ["ana", "beto"], "bond", "assembly", 120), ana_labels()])
+  expect outline(client("screen").get(path))
+    == "bond 08:00-10:00, label 10:02-10:32, ana 07:46-10:35, beto 07:40-10:06, 4 changes"
+
+  path
+}
+
+fn revision(from: Str?, wanted: [Task], until: Str? = none) -> Text {
+  wish_json(wanted, from.map(clock => minute_at(clock)), until.map(clock => minute_at(clock)))
+}
+
+// Previews a revision and then makes it. Only that is saved, and both give the same reply.
+fn revise(path: Str, from: Str?, wanted: [Task] = [], until: Str? = none) -> Reply {
+  (marco, wish) = (client("marco"), revision(from, wanted, until))
+  before = marco.get(path).body
+  preview = marco.post("{path}/plans", wish)
+  expect marco.get(path).body == before
+
+  reply = marco.post("{path}/revisions", wish)
+  expect (reply.status(), reply.body) == (preview.status(), preview.body)
+  expect marco.get(path).body == if reply.status() == 200 { reply.body } else { before }
+  reply
+}
+
+// Each task, each outing and the changes, as in "bond 08:00-09:00, ana 07:46-09:05, 2 changes".
+fn outline(reply: Reply) -> Text {
+  expect reply.status() == 200
+  booking = json.decode<ShownBooking>(reply.body)
+  work = booking.tasks.map(each => "{each.name} {clock_at(each.start)}-{clock_at(each.end)}")
+  outings = booking.outings().map(each => {
+    "{each.person} {clock_at(each.start())}-{clock_at(each.end())}"
+  })
+
+  "{(work + outings).join(", ")}, {reply.int_at("changes")} changes"
+}
+
+// A person's day, as in "lobby walk 07:46-07:47, gowning change 07:47-07:51".
+fn steps_of(person: Str) -> Text {
+  reply = client("screen").get("/people/{person}/itinerary?date=2027-03-01")
+  json.decode<Itinerary>(reply.body).steps
+    .map(step => "{step.place} {step.activity} {clock_at(step.start)}-{clock_at(step.end)}")
+    .join(", ")
+}
+
+fn refusal_of(reply: Reply) -> (Int, Text) { (reply.status(), reply.text_at("field")) }
+
+test "calling off a shift gets its people out, and frees them" {
+  with_server(() => {
+    path = set_up_shift()
+    wish = wish_json([task_for(["ana"], "pack", "packing")], minute_at("09:10"), none)
+    expect client("sofia").post("/plans", wish).text_at("tasks.0.start") == at("10:41")
+
+    called_off = revise(path, "09:00")
+    expect outline(called_off) == "bond 08:00-09:00, ana 07:46-09:06, beto 07:40-09:05, 4 changes"
+    expect called_off.json_at("revisions") == `[{"from":"` + at("09:00") + `","by":"marco"}]`
+    expect "/bookings/{called_off.text_at("id")}" == path
+      and called_off.text_at("booked_by") == "sofia"
+    expect client("sofia").post("/bookings", wish).text_at("tasks.0.start") == at("09:16")
+  })
+}
+
+fn overrun() -> List<Task> {
+  [task_for(["ana", "beto"], "bond-2", "assembly", 20), Task { ..ana_labels(), after: ["bond"] }]
+}
+
+test "a task that overruns is carried on with no new change" {
+  with_server(() => {
+    expect outline(revise(set_up_shift(), "10:00", overrun()))
+      == "bond 08:00-10:00, bond-2 10:00-10:20, label 10:22-10:52, "
+        + "ana 07:46-10:55, beto 07:40-10:26, 4 changes"
+  })
+}
+
+test "someone who falls ill gets out first, and a newcomer covers for them" {
+  with_server(() => {
+    wanted = [
+      task_for(["ana"], "bond-2", "assembly", 60),
+      task_for(["caro"], "cover", "assembly", 30),
+    ]
+    expect outline(revise(set_up_shift(), "09:00", wanted))
+      == "bond 08:00-09:00, bond-2 09:00-10:00, cover 09:16-09:46, "
+        + "ana 07:46-10:05, beto 07:40-09:05, caro 09:02-09:51, 6 changes"
+
+    expect steps_of("caro").contains("gowning change 09:03-09:07")
+    expect steps_of("beto").contains("gowning pass 09:02-09:03")
+  })
+}
+
+test "people who are called off while they change finish that, and turn round" {
+  with_server(() => {
+    expect outline(revise(set_up_shift(), "07:50"))
+      == "ana 07:46-07:55, beto 07:40-07:59, 3 changes"
+    expect steps_of("ana").contains("packing walk 07:51-07:52")
+    expect steps_of("beto").contains("assembly walk 07:52-07:54")
+
+    screen = client("screen")
+    stock = json.decode<List<Stock>>(screen.get("/garments?date=2027-03-01").json_at("garments"))
+    expect stock.map(line => "{line.count} {line.garment}")
+      == ["2 hairnet", "2 smock", "1 coverall", "1 gloves", "1 hood"]
+
+    expect screen.get("/airlocks/inner/turns?date=2027-03-01").int_at("turns.size") == 2
+  })
+}
+
+test "an overrun doesn't move the next booking, and is refused if it can't wait for it" {
+  with_server(() => {
+    path = set_up_shift()
+    next = book_from_seven([task_from("10:00", ["caro", "dani", "eva"], "fit", "assembly", 120)])
+    given = client("screen").get(next)
+    expect given.text_at("tasks.0.start") == at("10:16")
+
+    refused = revise(path, "10:00", overrun(), until: "11:00")
+    expect refusal_of(refused) == (409, "tasks[0]") and refused.text_at("error") == "no_time"
+    expect client("screen").get(next).body == given.body
+  })
+}
+
+test "someone who's called off behind a full room waits, and is out no later" {
+  with_server(() => {
+    sofia = set_up_full_packing()
+    given = steps_of("beto")
+    path = book_from_seven([ana_checks(300)])
+    expect outline(revise(path, "09:00")) == "check 08:00-09:00, ana 07:46-13:05, 2 changes"
+    expect steps_of("ana").contains("assembly wait 09:00-13:00") and steps_of("beto") == given
+    expect sofia.get("/bookings?date=2027-03-01").int_at("bookings.size") == 2
+  })
+}
+
+test "someone whose new task needs no cart takes theirs out first" {
+  with_server(() => {
+    _ = set_up_corridor(["beto"]).post("/carts", `{"name":"bin","load":"waste"}`)
+    clear = task_with_cart("beto", bin, "clear", "packing")
+    path = book_from_seven([Task { ..clear, minutes: 60, not_before: minute_at("08:00") }])
+    expect outline(revise(path, "08:30", [task_for(["beto"], "pack", "packing")]))
+      == "clear 08:00-08:30, pack 08:39-08:49, beto 07:54-08:33, beto 08:33-08:52, 2 changes"
+
+    expect client("screen").get("/carts/bin/itinerary?date=2027-03-01").int_at("outings.size") == 1
+  })
+}
+
+test "a revision that's refused says why" {
+  with_server(() => {
+    path = set_up_shift()
+    for from in ["07:40", "10:35"] {
+      refused = revise(path, from)
+      expect refused.status() == 409 and refused.text_at("error") == "not_under_way"
+    }
+
+    (label, crowd) = (ana_labels(), task_for(["ana", "beto", "caro", "dani"], "fit", "assembly"))
+    expect refusal_of(revise(path, "09:00", [Task { ..label, name: "bond" }]))
+      == (400, "tasks[0].name")
+    expect refusal_of(revise(path, "09:00", [Task { ..crowd, after: ["label"] }]))
+      == (400, "tasks[0].after[0]")
+    expect refusal_of(revise(path, "09:00", [label, crowd])) == (409, "tasks[1]")
+    expect refusal_of(revise(path, "09:00", [label], until: "09:00")) == (400, "until")
+
+    for route in ["plans", "revisions"] {
+      expect client("screen").post("{path}/{route}", revision("09:00", [])).status() == 403
+      expect client("sofia").post("/bookings/other/{route}", revision("09:00", [])).status() == 404
+      expect refusal_of(client("sofia").post("{path}/{route}", "\{}")) == (400, "tasks")
+    }
+  })
+}
+
+test "a revision takes effect at the next whole minute at the soonest, and outlasts a crash" {
+  from = each(none, some("08:10"))
+  with_server(() => {
+    path = set_up_shift()
+    move_clock(moment_of(minute_at("08:30")) + 20s - Clock.now())
+    called_off = revise(path, from)
+    expect called_off.text_at("tasks.0.end") == at("08:31")
+    expect called_off.text_at("revisions.0.from") == at("08:31")
+
+    kill()
+    start([])
+    expect client("screen").get(path).body == called_off.body
+    expect client("sofia").put(path, from_seven([ana_labels()])).text_at("error") == "already_begun"
+    expect client("sofia").delete(path).text_at("error") == "already_begun"
+  })
+}
+
 data Given { id: Text, body: Text, booking: ShownBooking }
 
 // A supervisor who acts at random, and remembers what the server has given out.
@@ -826,7 +1022,12 @@ fn set_up_callers(name: Str) -> Customer {
     .replace(`"tasks"`, `"until":"2027-03-01T17:00:00-06:00","tasks"`)
 
   _ = sofia.post("/plans", wish)
-  _ = sofia.put("/bookings/{sofia.post("/bookings", wish).text_at("id")}", wish)
+  booked = "/bookings/{sofia.post("/bookings", wish).text_at("id")}"
+  from = sofia.put(booked, wish).text_at("tasks.0.start")
+  for route in ["plans", "revisions"] {
+    _ = sofia.post("{booked}/{route}", wish.replace(at("08:00"), from))
+  }
+
   for path in [
     "/bookings", "/garments", "/people/ana/itinerary", "/carts/bin/itinerary",
     "/airlocks/inner/turns",

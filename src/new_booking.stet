@@ -15,7 +15,7 @@ import ./state { State }
 import ./task { Task, TaskMinutes }
 
 const furthest_ahead = 366 * 24h
-const most_tasks = 30
+pub const most_tasks = 30
 
 pub type TaskNames = List<Name> where it.size <= most_tasks
 
@@ -40,18 +40,22 @@ pub NewBooking is Json
 // What the booking with the id `replaced` has reserved counts as free.
 pub fn NewBooking.plan(self, state: State, replaced: Str?, booked_by: Str, now: Moment) -> Booking {
   window = @window(now)
-  var tasks = List<Task>()
-  for new in @tasks { tasks.push(new.resolve(state, tasks)) }
+  tasks = resolve(@tasks, state)
+  ledger = ledger_for(state, window, except: replaced)
+  plan = planner.plan(ledger, tasks) catch e { fail refusal(e) }
+  suggestion = reorder.suggest(ledger, tasks, plan.changes())
+  Booking { title: @title, booked_by, tasks, plan, suggestion, garments: state.plant.garments }
+}
 
+// What the stored bookings have reserved, apart from the one whose id is `except`.
+pub fn ledger_for(state: State, window: Span, except: Str?) -> Ledger {
   var ledger = Ledger(Floor(state.plant), window)
-  for outing in state.outings_during(window, except: replaced) {
+  for outing in state.outings_during(window, except) {
     if not ledger.can_reserve(outing) { fail clock_set_back() }
     ledger.reserve(outing)
   }
 
-  plan = planner.plan(ledger, tasks) catch e { fail refusal(e) }
-  suggestion = reorder.suggest(ledger, tasks, plan.changes())
-  Booking { title: @title, booked_by, tasks, plan, suggestion, garments: state.plant.garments }
+  ledger
 }
 
 // The whole minutes that the booking may use.
@@ -71,9 +75,14 @@ fn NewBooking.window(self, now: Moment) -> Span {
   Span { start, end }
 }
 
-// Looks up the task's names. `earlier` are the tasks that are listed before it.
-fn NewTask.resolve(self, state: State, earlier: [Task]) -> Task {
-  field = "tasks[{earlier.size}]"
+// Looks up the tasks' names. In a revision, they follow the tasks that are `kept`.
+pub fn resolve(new_tasks: [NewTask], state: State, kept: [Task] = []) -> List<Task> {
+  var tasks = copy kept
+  for i, new in new_tasks { tasks.push(new.resolve(state, tasks, "tasks[{i}]")) }
+  tasks.split_off(kept.size)
+}
+
+fn NewTask.resolve(self, state: State, earlier: [Task], field: Str) -> Task {
   if earlier.any(task => task.name == @name) { fail invalid("{field}.name", "is used twice") }
   if not state.plant.rooms.has(@room) { fail invalid("{field}.room", "isn't a room") }
   for i, name in @after {
@@ -104,7 +113,7 @@ fn NewMember.resolve(self, state: State, teammates: [Member], field: Str) -> Mem
   Member { person: @person, cart: Cart { name, load } }
 }
 
-fn refusal(failure: Unplannable) -> error.Error {
+pub fn refusal(failure: Unplannable) -> error.Error {
   message: error.Sentence = match failure.reason {
     :team_too_large => "has more people than its room may hold"
     :no_route_for_cart => "is in a room that a cart can't get into and out of"

@@ -22,9 +22,9 @@ data WishedTask {
   after: List<Name>,
 }
 
-data Wish is Json { from: Moment, until: Moment?, tasks: List<WishedTask> }
+data Wish is Json { from: Moment?, until: Moment?, tasks: List<WishedTask> }
 
-pub fn wish_json(tasks: [Task], from: Int, until: Int?) -> Text {
+pub fn wish_json(tasks: [Task], from: Int?, until: Int?) -> Text {
   wished = tasks.map(task => WishedTask {
     name: task.name,
     room: task.room,
@@ -34,7 +34,7 @@ pub fn wish_json(tasks: [Task], from: Int, until: Int?) -> Text {
     after: task.after,
   })
 
-  json.encode(Wish { from: moment_of(from), until: until.map(moment_of), tasks: wished })
+  json.encode(Wish { from: from.map(moment_of), until: until.map(moment_of), tasks: wished })
 }
 
 pub data ShownStep {
@@ -74,7 +74,7 @@ pub fn Itinerary.outing(self) -> Outing {
   Outing { person: @person, cart: @steps[0].cart, steps: @steps.map(step => step.step()) }
 }
 
-pub data ShownTask { start: Moment }
+pub data ShownTask { name: Name, start: Moment, end: Moment }
 pub data Stock { airlock: Text, garment: Text, count: Int }
 pub Stock is Json
 

@@ -18,9 +18,17 @@ pub fn revise(take ledger: Ledger, was: Booking, tasks: [Task], until: Minute, b
     ways_out.find(ledger, leavers, under_way.filter(outing => goes_on(outing, tasks, from)))
   inside = leaving.split_off(leavers.size)
 
-  var revised = what_is_over(was, from)
-  revised.revisions.push(Revision { from, by })
-  revised.plan.outings += leaving
+  var revised = Booking {
+    ..was,
+    tasks: kept_tasks(was, from),
+    plan: Plan {
+      starts: was.plan.starts.filter(start => start < from),
+      outings: was.plan.outings.filter(outing => outing.span().end <= from) + leaving,
+    },
+    suggestion: none,
+    revisions: was.revisions + [Revision { from, by }],
+  }
+
   if not tasks.is_empty() {
     for outing in leaving { ledger.reserve(outing) }
     ledger.close_at(until)
@@ -40,15 +48,15 @@ fn goes_on(outing: Outing, tasks: [Task], from: Minute) -> Bool {
   tasks.any(task => task.has(outing.person)) and not outing.cut_at(from).is_finished()
 }
 
-// The tasks that start before this minute, cut off there, and the outings that have ended by it.
-fn what_is_over(was: Booking, from: Minute) -> Booking {
-  outings = was.plan.outings.filter(outing => outing.span().end <= from)
-  var over = Booking { ..was, tasks: [], plan: Plan { starts: [], outings }, suggestion: none }
-  for at, start in was.plan.starts {
-    if start >= from { continue }
-    over.tasks.push(Task { ..was.tasks[at], minutes: min(was.tasks[at].minutes, from - start) })
-    over.plan.starts.push(start)
+// The tasks that start before this minute, which end then at the latest.
+pub fn kept_tasks(was: Booking, from: Minute) -> List<Task> {
+  var kept = List<Task>()
+  for at, task in was.tasks {
+    start = was.plan.starts[at]
+    if start < from {
+      kept.push(Task { ..task, minutes: min(task.minutes, from - start) })
+    }
   }
 
-  over
+  kept
 }

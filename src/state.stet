@@ -206,6 +206,16 @@ pub fn State.fits_layout_during(self, window: Span, except: Str) -> Bool {
   safety.find_hazard(@plant, @outings_during(window, except), window) is none
 }
 
+// Whether the booking with this id, and any in the way of its revision, fit the layout and the
+// roster from now on. They do unless the clock has been set back.
+pub fn State.fits_around(self, id: Str, revised: Booking, now: Moment) -> Bool {
+  if revised.span_left(now) is some(span) and not @fits_layout_during(span, except: id) {
+    return false
+  }
+
+  @bookings.get(id) is some(was) and @accepts(id, was, now)
+}
+
 // Returns false, and saves nothing, unless the booking `may_follow` and the State `accepts` it.
 pub fn State.save_booking(edit self, id: Str, booking: Booking, now: Moment) -> Bool {
   claim stays_safe(old self, self, now)

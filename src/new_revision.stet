@@ -1,0 +1,54 @@
+// Turns what a supervisor sends into a revised booking, or a refusal that names the field at fault.
+import error
+import json { Json }
+import ./booking { Booking, longest_booking }
+import ./minute { Span, rounded_down, rounded_up }
+import ./new_booking { NewTask, clock_set_back, most_tasks }
+import ./plant { invalid }
+import ./reviser
+import ./safety
+import ./state { State }
+
+const most_tasks_in_all = 60
+
+pub type RemainingTasks = List<NewTask> where it.size <= most_tasks
+
+// `tasks` is all the work that's left from `from` on. Those who have any are out by `until`.
+pub data NewRevision { from: Moment?, until: Moment?, tasks: RemainingTasks }
+pub NewRevision is Json
+
+pub fn NewRevision.plan(self, state: State, id: Str, by: Str, now: Moment) -> Booking {
+  was = error.found(state.bookings.get(id))
+  Span { start: from, end: until } = @window(was.span(), now)
+  kept = reviser.kept_tasks(was, from)
+  if kept.size + @tasks.size > most_tasks_in_all {
+    fail invalid("tasks", "would make over 60, with those that are kept")
+  }
+
+  tasks = new_booking.resolve(@tasks, state, kept)
+  end = if tasks.is_empty() { was.span().end } else { max(was.span().end, until) }
+  window = Span { start: from, end }
+  if safety.find_hazard(state.plant, was.outings_under_way(from), window) is not none {
+    fail clock_set_back()
+  }
+
+  ledger = new_booking.ledger_for(state, window, except: id)
+  revised = reviser.revise(ledger, was, tasks, until, by) catch e { fail new_booking.refusal(e) }
+  Booking { ..revised, garments: state.garments_to_revise(was) }
+}
+
+// The whole minutes that the new tasks may use, in a booking that has this span.
+fn NewRevision.window(self, booked: Span, now: Moment) -> Span {
+  start = rounded_up(max(@from else now, now))
+  if not booked.start < start < booked.end {
+    fail error.conflict("that booking isn't under way then", code: "not_under_way")
+  }
+
+  latest = booked.start + longest_booking
+  end = @until.map(until => rounded_down(until)) else latest
+  if not start < end <= latest {
+    fail invalid("until", "must be after from, and within 24 hours of the booking's first step")
+  }
+
+  Span { start, end }
+}
