@@ -751,6 +751,178 @@ test "a revision takes effect at the next whole minute at the soonest, and outla
   })
 }
 
+test "a booking may be revised again, even from earlier, and replacing it clears its revisions" {
+  with_server(() => {
+    path = set_up_shift()
+    _ = revise(path, "10:00", overrun())
+    again = revise(path, "09:00", [ana_labels()])
+    expect outline(again)
+      == "bond 08:00-09:00, label 09:03-09:33, ana 07:46-09:36, beto 07:40-09:05, 4 changes"
+
+    expect (again.text_at("revisions.0.from"), again.text_at("revisions.1.from"))
+      == (at("10:00"), at("09:00"))
+
+    expect client("sofia").put(path, from_seven([ana_labels()])).json_at("revisions") == "[]"
+  })
+}
+
+fn one_minute_tasks(prefix: Str, count: Size) -> List<Task> {
+  List.filled_by(count, i => task_for(["ana"], "{prefix}-{i}", "lobby", 1))
+}
+
+// The first tasks run from 07:01 to 07:31, and the next 30 until 08:01.
+test "a revision may have 30 new tasks, and 60 in all" {
+  with_server(() => {
+    _ = set_up_corridor(["ana"])
+    path = book_from_seven(one_minute_tasks("first", 30))
+    expect refusal_of(revise(path, "07:10", one_minute_tasks("second", 31))) == (400, "tasks")
+    expect revise(path, "07:31", one_minute_tasks("second", 30)).int_at("tasks.size") == 60
+    expect refusal_of(revise(path, "08:01", one_minute_tasks("third", 1))) == (400, "tasks")
+    expect revise(path, "08:00", one_minute_tasks("third", 1)).int_at("tasks.size") == 60
+  })
+}
+
+// The shift's first step is at 07:40, and it takes Ana 5 minutes to get out.
+test "a revised booking ends within 24 hours of its first step" {
+  with_server(() => {
+    (path, sofia) = (set_up_shift(), client("sofia"))
+    (from, latest) = (minute_at("09:00"), minute_at("07:40") + 1_440)
+    cases: List<(TaskMinutes, Int?, Int)> = [
+      (latest - from - 5, none, 200),
+      (latest - from - 4, none, 409),
+      (10, latest, 200),
+      (10, latest + 1, 400),
+    ]
+
+    for (minutes, until, status) in cases {
+      wish = wish_json([task_for(["ana"], "soak", "assembly", minutes)], from, until)
+      expect sofia.post("{path}/revisions", wish).status() == status
+    }
+  })
+}
+
+test "a revision's suggestion has only its new tasks, and can be taken" {
+  with_server(() => {
+    (path, inspect) = (set_up_shift(), task_for(["ana"], "inspect", "assembly"))
+    revised = revise(path, "09:00", [ana_labels(), inspect])
+    expect revised.json_at("suggestion") == `{"order":["inspect","label"],"changes_saved":1}`
+
+    better = revise(path, "09:00", [inspect, ana_labels()])
+    expect better.int_at("changes") == revised.int_at("changes") - 1
+    expect not better.contains("suggestion")
+  })
+}
+
+test "a revision's changes take the booking's garments, or the layout's for a new grade" {
+  with_server(() => {
+    path = set_up_shift()
+    var plant = json.decode<Plant>(corridor_json)
+    plant.rooms["filling"] = Room { grade: :iso6, capacity: 1 }
+    plant.airlocks["last"] = Airlock {
+      from: "assembly",
+      to: "filling",
+      capacity: 1,
+      change_minutes: 1,
+    }
+
+    (plant.garments.iso8, plant.garments.iso6) = (["apron"], ["mask"])
+    expect client("sofia").put("/plant", json.encode(plant)).status() == 200
+
+    revised = revise(path, "09:00", [task_for(["caro"], "fill", "filling")])
+    expect revised.json_at("itineraries.2.steps.1.put_on") == `["smock","hairnet"]`
+    expect revised.json_at("itineraries.2.steps.5.put_on") == `["mask"]`
+  })
+}
+
+test "a booking can be revised after the layout drops a room that it has finished with" {
+  with_server(() => {
+    sofia = set_up_corridor(["ana", "beto"])
+    path = book_from_seven([ana_checks(5), task_from("08:00", ["beto"], "pack", "packing", 120)])
+    wait(6h)
+
+    var plant = json.decode<Plant>(corridor_json)
+    drop_assembly(edit plant)
+    expect sofia.put("/plant", json.encode(plant)).status() == 200
+    expect outline(revise(path, "09:30", [Task { ..ana_labels(), after: ["check"] }]))
+      == "check 08:00-08:05, pack 08:00-09:30, label 09:36-10:06, "
+        + "ana 07:46-08:10, ana 09:30-10:09, beto 07:54-09:33, 4 changes"
+  })
+}
+
+test "calling off while everyone is outside ends the booking with its last outing" {
+  with_server(() => {
+    sofia = set_up_corridor(["ana", "beto"])
+    path = book_from_seven([ana_checks(5), task_from("15:00", ["beto"], "pack", "packing", 10)])
+    wait(6h)
+    expect outline(revise(path, none)) == "check 08:00-08:05, ana 07:46-08:10, 2 changes"
+    expect sofia.delete("/people/beto").status() == 204 and sofia.delete(path).status() == 204
+  })
+}
+
+test "revisions that race are made one after the other" {
+  with_server(() => {
+    path = set_up_shift()
+    wishes = [("sofia", revision("08:40", [])), ("marco", revision("08:30", overrun()))]
+    replies = simulate(only: [], () => tasks.map(wishes, ((supervisor, wish)) => {
+      client(supervisor).post("{path}/revisions", wish)
+    }))
+
+    by_order = replies.sorted_by(reply => reply.int_at("revisions.size"))
+    expect by_order.map(reply => reply.int_at("revisions.size")) == [1, 2]
+    expect client("screen").get(path).body == by_order[1].body
+  })
+}
+
+// "assembly" holds three, so the overrun and the other booking can't both have it at 10:16.
+test "a revision that races with a booking shares no place with it" {
+  with_server(() => {
+    (path, sofia) = (set_up_shift(), client("sofia"))
+    fit = task_from("10:00", ["caro", "dani", "eva"], "fit", "assembly", 60)
+    calls = [("{path}/revisions", revision("10:00", overrun())), ("/bookings", from_seven([fit]))]
+    replies = simulate(only: [], () => tasks.map(calls, ((route, body)) => sofia.post(route, body)))
+    expect replies.map(reply => reply.status()) == [200, 201]
+
+    shown = replies.flat_map(reply => json.decode<ShownBooking>(reply.body).outings())
+    plant = json.decode<Plant>(corridor_json)
+    model.expect_safe(plant, shown.map(each => each.outing()), minute_at("07:00"))
+  })
+}
+
+test "whatever fails, a confirmed revision is kept, and a retry doesn't revise twice" {
+  with_server(() => {
+    (path, sofia) = (set_up_shift(), client("sofia").with_header("idempotency-key", "1"))
+    reply = simulate(() => sofia.post("{path}/revisions", revision("10:00", overrun())))
+    retry = sofia.post("{path}/revisions", revision("10:00", overrun()))
+    expect retry.int_at("revisions.size") == 1 and client("screen").get(path).body == retry.body
+    if reply.end is :status(200) { expect retry.body == reply.body }
+  })
+}
+
+test "after the clock is set back, a booking that no longer fits can't be revised" {
+  is_dropped = each(true, false)
+  with_server(() => {
+    (_, path) = set_clock_back(plant => {
+      if is_dropped {
+        drop_assembly(edit plant)
+      } else {
+        plant.airlocks["inner"].change_minutes = 7
+      }
+    })
+
+    expect_clock_set_back(revise(path, "08:02"))
+  })
+}
+
+test "nor can one whose person has been removed" {
+  with_server(() => {
+    (sofia, path) = (client("sofia"), set_up_shift())
+    wait(8h)
+    expect sofia.delete("/people/beto").status() == 204
+    move_clock(-2h)
+    expect_clock_set_back(sofia.post("{path}/revisions", revision(none, [])))
+  })
+}
+
 data Given { id: Text, body: Text, booking: ShownBooking }
 
 // A supervisor who acts at random, and remembers what the server has given out.
