@@ -8,10 +8,12 @@ import server/request_search
 import server/scenarios {
   Reply, TestClient, anonymous, as_user, kill, move_clock, start, stored_rows, wait,
 }
+import ./booking { Booking }
 import ./model
 import ./name { Name }
 import ./outing { Outing }
-import ./plant { Airlock, Grade, Plant, Room }
+import ./planner { Plan }
+import ./plant { Airlock, Garments, Grade, Plant, Room }
 import ./replies { Itinerary, ShownBooking, Stock, minute_of, moment_of, wish_json }
 import ./samples { bin, corridor_json, plant_json, task_for, task_with_cart }
 import ./task { Task, TaskMinutes }
@@ -923,7 +925,13 @@ test "nor can one whose person has been removed" {
   })
 }
 
-data Given { id: Text, body: Text, booking: ShownBooking }
+data Given { id: Text, body: Text, booking: ShownBooking, tasks: List<Task>, garments: Garments }
+
+fn Given.stored(self) -> Booking {
+  starts = @booking.tasks.map(task => minute_of(task.start))
+  outings = @booking.outings().map(shown => shown.outing())
+  Booking { title: none, booked_by: "sofia", tasks: @tasks, plan: Plan { starts, outings } }
+}
 
 // A supervisor who acts at random, and remembers what the server has given out.
 type Shift { rng: Rng, plant: Plant, given: List<Given> = [] }
@@ -986,7 +994,13 @@ fn Shift.book(edit self, replaced: Int?) {
   expect reply.status() == if replaced is none { 201 } else { 200 }
   booking = json.decode<ShownBooking>(reply.body)
   if replaced is some(index) { _ = @given.remove(index) }
-  @given.push(Given { id: reply.text_at("id"), body: reply.body, booking })
+  @given.push(Given {
+    id: reply.text_at("id"),
+    body: reply.body,
+    booking,
+    tasks: wanted,
+    garments: @plant.garments,
+  })
 
   outings = booking.outings()
   expect booking.start == outings.map(outing => outing.start()).min()
@@ -1003,6 +1017,53 @@ fn Shift.book(edit self, replaced: Int?) {
   starts = booking.tasks.map(task => minute_of(task.start))
   model.expect_done(wanted, starts, outings.map(shown => shown.outing()))
   model.expect_safe(@plant, @outings(), this_minute())
+}
+
+// Up to three tasks, with names that nothing else has.
+fn Shift.remaining_work(edit self, from: Int) -> List<Task> {
+  (count, suffix) = (@rng.below(4), @rng.below(1_000_000_000))
+  model.revised_tasks(edit @rng, @plant, count, suffix, from)
+}
+
+// Revises the booking at this position. Only a tight `until` or the wrong minute gets a refusal.
+fn Shift.revise(edit self, index: Int) {
+  was = @given[index]
+  (start, end) = (minute_of(was.booking.start), minute_of(was.booking.end))
+  asked = start + @rng.below(end - start + 1)
+  from = max(asked, this_minute() + 1)
+  wanted = @remaining_work(from)
+  until = if @rng.below(2) == 0 { none } else { some(from + 1 + @rng.below(90)) }
+  reply = client("marco").post("/bookings/{was.id}/revisions", wish_json(wanted, asked, until))
+  if from <= start or from >= end {
+    expect reply.text_at("error") == "not_under_way"
+    return
+  }
+
+  if until is not none and not wanted.is_empty() and reply.status() == 409 {
+    expect reply.text_at("error") == "no_time"
+    return
+  }
+
+  expect reply.status() == 200
+  booking = json.decode<ShownBooking>(reply.body)
+  shown_tasks = booking.tasks.map(shown => {
+    task =
+      (wanted + was.tasks).first_where(each => each.name == shown.name) else panic("it's made up")
+    Task { ..task, minutes: minute_of(shown.end) - minute_of(shown.start) }
+  })
+
+  @given[index] = Given { ..was, body: reply.body, booking, tasks: shown_tasks }
+  model.expect_revised(was.stored(), @given[index].stored(), wanted, from)
+  model.expect_safe(@plant, @outings(), this_minute())
+  for outing in booking.outings().filter(each => wanted.any(task => task.has(each.person))) {
+    expect outing.end() <= moment_of(until else start + 1_440)
+  }
+
+  steps = booking.outings().flat_map(outing => outing.steps)
+  expect booking.garments == replies.stock_for(steps)
+  for step in steps.filter(step => step.activity == "change") {
+    expect step.put_on == was.garments.to_enter(step.clothing)
+  }
 }
 
 fn Shift.cancel(edit self, index: Int) {
@@ -1093,6 +1154,22 @@ test "through a random night, every reply keeps the rules and stays as it was gi
   })
 }
 
+test "through a random night of revisions, the same holds, and no other booking moves" (seed: u64) {
+  set_time_limit(5m)
+  with_server(() => {
+    var shift = Shift.begin(seed)
+    midnight = this_minute() + 75
+    for _ in 0..10 {
+      shift.act()
+      if not shift.given.is_empty() { shift.revise(shift.rng.below(shift.given.size)) }
+      shift.expect_bookings_as_given()
+    }
+
+    shift.expect_day_as_given("2027-03-01", midnight - 1_440)
+    shift.expect_day_as_given("2027-03-02", midnight)
+  })
+}
+
 // A layout that differs in one of the ways that could leave a booking not fitting, or in none.
 fn Shift.other_layout(edit self) -> Plant {
   var plant = @plant
@@ -1138,6 +1215,26 @@ fn Shift.book_after_clock_change(edit self, from: Int, may_misfit: Bool) {
   }
 }
 
+// Revises a booking at some minute that's left of it, or previews that.
+fn Shift.revise_after_clock_change(edit self, may_misfit: Bool) {
+  (sofia, index) = (client("sofia"), @rng.below(@given.size))
+  path = "/bookings/{@given[index].id}"
+  booking = json.decode<ShownBooking>(sofia.get(path).body)
+  (after, end) = (max(minute_of(booking.start), this_minute()), minute_of(booking.end))
+  if after + 1 >= end { return }
+
+  from = after + 1 + @rng.below(end - after - 1)
+  wish = wish_json(@remaining_work(from), from, none)
+  stored = stored_rows("bookings")
+  reply = sofia.post("{path}/{if @rng.below(3) == 0 { "plans" } else { "revisions" }}", wish)
+  if may_misfit and reply.status() != 200 {
+    expect_clock_set_back(reply)
+    expect stored_rows("bookings") == stored
+  } else {
+    expect reply.status() == 200
+  }
+}
+
 test "whatever the layout has become, a clock that's set back never gets 500" (seed: u64) {
   set_time_limit(5m)
   with_server(() => {
@@ -1156,6 +1253,8 @@ test "whatever the layout has become, a clock that's set back never gets 500" (s
       from = this_minute() + shift.rng.below(end + 10 - this_minute())
       shift.book_after_clock_change(from, may_misfit: is_changed and from < end)
     }
+
+    for _ in 0..4 { shift.revise_after_clock_change(may_misfit: is_changed) }
   })
 }
 

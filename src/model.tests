@@ -150,6 +150,22 @@ pub fn random_tasks(edit rng: Rng, plant: Plant, count: Int) -> List<Task> {
   tasks
 }
 
+// The same for a revision from this minute. The suffix keeps their names apart from earlier tasks'.
+pub fn revised_tasks(
+  edit rng: Rng,
+  plant: Plant,
+  count: Int,
+  suffix: Int,
+  from: Int,
+) -> List<Task> {
+  random_tasks(edit rng, plant, count).map(task => Task {
+    ..task,
+    name: "{task.name}-{suffix}",
+    after: task.after.map(name => Name("{name}-{suffix}")),
+    not_before: task.not_before.map(delay => from + delay),
+  })
+}
+
 // What a revision keeps of an outing, by the ticket's words.
 pub fn kept_steps(outing: Outing, from: Int) -> List<Step> {
   var kept = List<Step>()

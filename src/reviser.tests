@@ -1,7 +1,5 @@
-import random { Rng }
+import random
 import ./model
-import ./name { Name }
-import ./plant { Plant }
 import ./revision_check
 import ./safety
 import ./samples { ledger_of, sample_plant, task_for }
@@ -18,17 +16,6 @@ test "`until` binds only those with new tasks" {
   expect revise(ledger, was, [sweep], 12, "marco") fails planner.Unplannable { task: 0, .. }
 }
 
-// Tasks that can begin at about this minute, with names that no other round's have.
-fn new_tasks(edit rng: Rng, plant: Plant, round: Int, from: Minute) -> List<Task> {
-  count = rng.below(5)
-  model.random_tasks(edit rng, plant, count).map(task => Task {
-    ..task,
-    name: "{task.name}-{round}",
-    after: task.after.map(name => Name("{name}-{round}")),
-    not_before: task.not_before.map(delay => from + delay),
-  })
-}
-
 // With days to spare, there's always a plan, since everyone can go out and start again.
 test "in any small plant, revision after revision keeps every rule" (seed: u64) {
   var rng = random.new(seed), others = List<Outing>()
@@ -40,7 +27,8 @@ test "in any small plant, revision after revision keeps every rule" (seed: u64) 
     around = ledger_of(plant, others + booking.plan.outings, max(from - 20, 0), 4_000)
     others += planner.plan(around, model.random_tasks(edit rng, plant, 2)).outings
 
-    tasks = new_tasks(edit rng, plant, round, from)
+    count = rng.below(5)
+    tasks = model.revised_tasks(edit rng, plant, count, round, from)
     revised = revise(ledger_of(plant, others, from, 4_000), booking, tasks, 4_000, "marco")
     model.expect_revised(booking, revised, tasks, from)
     model.expect_safe(plant, others + revised.plan.outings)
