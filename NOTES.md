@@ -85,7 +85,7 @@ SPEC.md is a short brief. These are the answers that the program assumes.
   one that had ended counts again. A request gets `clock_set_back` if, between its `from` and `until`,
   such a booking is in a place that the layout no longer has. A booking or a replacement also gets it
   if its plan overlaps any other kind of misfit, so a preview may succeed where its booking is
-  refused. For a revision that's any of the plan that's still to come, even before its `from`. It
-  also gets it if its own booking no longer fits the layout or the roster.
+  refused. A revision gets it if a misfit overlaps the booking's old plan or its new one, from its
+  `from` on, or if one of the booking's people or carts has been removed.
 - An outing that crosses midnight is in both days' itineraries. A turn and its garments belong to
   the day on which the turn starts.

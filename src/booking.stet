@@ -39,11 +39,13 @@ pub fn Booking.span(self) -> Span {
   }
 }
 
-// Its minutes from the current one on, or none if it has ended.
-pub fn Booking.span_left(self, now: Moment) -> Span? {
-  (start, end) = (max(@span().start, rounded_down(now)), @span().end)
-  if start < end { Span { start, end } } else { none }
+// Its minutes from this one on, or none if it has ended by then.
+pub fn Booking.span_from(self, first: Minute) -> Span? {
+  if first < @span().end { Span { start: first, end: @span().end } } else { none }
 }
+
+// The first minute of its newest plan.
+pub fn Booking.planned_from(self) -> Minute { @revisions.last()?.from else @span().start }
 
 // What finding a booking by its end relies on.
 pub spec fn Booking.is_well_timed(self) -> Bool {
@@ -65,11 +67,6 @@ pub fn Booking.outings_during(self, window: Span) -> List<Outing> {
   }
 
   found
-}
-
-// The outings that begin before this minute, and end after it.
-pub fn Booking.outings_under_way(self, minute: Minute) -> List<Outing> {
-  @plan.outings.filter(outing => outing.span().start < minute < outing.span().end)
 }
 
 pub fn Booking.members(self) -> List<Member> { @plan.outings.map(outing => outing.member()) }

@@ -112,7 +112,11 @@ fn revise(caller: Staff<Text>, request: Request, id: Str, new: NewRevision) -> R
     var booking = draft.booking()
     if not state.save_booking(id, booking, tx.now) {
       booking = new.plan(state, id, tx.user_id, tx.now)
-      if not state.fits_around(id, booking, tx.now) { fail clock_set_back() }
+      if booking.span_from(booking.planned_from()) is some(span)
+          and not state.fits_layout_during(span, except: id) {
+        fail clock_set_back()
+      }
+
       if not state.save_booking(id, booking, tx.now) { panic("the revised booking isn't safe") }
     }
 

@@ -915,7 +915,36 @@ test "after the clock is set back, a booking that no longer fits can't be revise
   })
 }
 
-test "nor can one whose person has been removed" {
+test "nor can one that such a booking overlaps, until after that one's end" {
+  with_server(() => {
+    sofia = set_up_corridor(["ana", "beto"])
+    _ = book_from_seven([ana_checks(5)])
+    path = book_from_seven([task_from("07:45", ["beto"], "pack", "packing", 180)])
+    wait(6h)
+    expect sofia.put("/plant", corridor_json.replace(`"change_minutes": 6`, `"change_minutes": 7`))
+        .status()
+      == 200
+    move_clock(-90m)
+    expect_clock_set_back(revise(path, "08:09"))
+    expect outline(revise(path, "08:10")) == "pack 07:45-08:10, beto 07:39-08:13, 1 changes"
+  })
+}
+
+// Ana and Beto each had a booking in "packing", which now holds one.
+test "a revision that the clock leaves no room for is refused for that, and not for time" {
+  with_server(() => {
+    sofia = set_up_corridor(["ana", "beto"])
+    path = book_from_seven([task_from("08:00", ["ana"], "pack", "packing", 30)])
+    _ = book_from_seven([task_from("08:00", ["beto"], "pack", "packing", 30)])
+    wait(6h)
+    smaller = corridor_json.replace(`"capacity": 4`, `"capacity": 1`)
+    expect sofia.put("/plant", smaller).status() == 200
+    move_clock(-90m)
+    expect_clock_set_back(revise(path, "08:10", [ana_labels()], until: "08:50"))
+  })
+}
+
+test "after the clock is set back, a booking whose person has been removed can't be revised" {
   with_server(() => {
     (sofia, path) = (client("sofia"), set_up_shift())
     wait(8h)

@@ -6,7 +6,6 @@ import ./minute { Span, rounded_down, rounded_up }
 import ./new_booking { NewTask, clock_set_back, most_tasks }
 import ./plant { invalid }
 import ./reviser
-import ./safety
 import ./state { State }
 
 const most_tasks_in_all = 60
@@ -26,13 +25,12 @@ pub fn NewRevision.plan(self, state: State, id: Str, by: Str, now: Moment) -> Bo
   }
 
   tasks = new_booking.resolve(@tasks, state, kept)
-  end = if tasks.is_empty() { was.span().end } else { max(was.span().end, until) }
-  window = Span { start: from, end }
-  if safety.find_hazard(state.plant, was.outings_under_way(from), window) is not none {
-    fail clock_set_back()
-  }
 
-  ledger = new_booking.ledger_for(state, window, except: id)
+  // The reviser relies on the old outings, which are still safe unless the clock was set back.
+  if not state.accepts(id, was, from) { fail clock_set_back() }
+
+  end = if tasks.is_empty() { was.span().end } else { max(was.span().end, until) }
+  ledger = new_booking.ledger_for(state, Span { start: from, end }, except: id)
   revised = reviser.revise(ledger, was, tasks, until, by) catch e { fail new_booking.refusal(e) }
   Booking { ..revised, garments: state.garments_to_revise(was) }
 }

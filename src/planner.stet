@@ -9,7 +9,7 @@ import ./ledger { Ledger }
 import ./minute { Minute, Span }
 import ./name { Name }
 import ./outing { Member, Outing, Step }
-import ./route_search { Position, minutes_worth_waiting, route_out, route_to }
+import ./route_search { Position, minutes_worth_waiting, position_after, route_out, route_to }
 import ./task { Task }
 
 // How much earlier than their route and their teammates call for someone may be sent in, to get
@@ -241,7 +241,7 @@ fn can_go_on(outings: [Outing], member: Member) -> Bool {
 // Someone who'd be outside by `earliest` stays there until then.
 fn Planner.set_out(self, edit outings: List<Outing>, member: Member, earliest: Minute) -> Position {
   outside_from = outings.last().map(last => last.span().end) else @ledger.window.start
-  if outside_from <= earliest or not can_go_on(outings, member) {
+  if outside_from <= earliest or not can_go_on(outings, member) or @needs_old_way_out(outings) {
     return Position { room: outside_id, minute: max(outside_from, earliest) }
   }
 
@@ -254,7 +254,7 @@ fn Planner.drop_way_out(self, edit outings: List<Outing>) -> Position {
   edit last = outings[outings.size - 1]
   work = last.steps.find_last_where(step => step.activity is :work(_))
   last.steps.truncate(max(work.map(at => at + 1) else 0, last.steps_kept(@ledger.window.start)))
-  Position { room: @ledger.floor.id(last.last_step().place), minute: last.span().end }
+  position_after(@ledger, last)
 }
 
 // Adds steps to an itinerary. One that follows a `leave` begins a new outing.

@@ -44,3 +44,12 @@ fn Planner.finish(self, edit outings: List<Outing>) -> Bool {
   extend(edit outings, member, route_out(@ledger, member, from) else return false)
   true
 }
+
+// Whether someone with no new task yet has no way out but their old one. A search can't find that
+// again if it shares a turn that was booked before the layout made turns shorter.
+fn Planner.needs_old_way_out(self, outings: [Outing]) -> Bool {
+  (last, from) = (outings[outings.size - 1], @ledger.window.start)
+  has_new_task = last.steps.any(step => step.activity is :work(_) and step.span.start >= from)
+  if has_new_task { return false }
+  route_out(@ledger, last.member(), position_after(@ledger, last.cut_at(from))) is none
+}

@@ -12,7 +12,7 @@ import ./ways_out
 // `until`. The window has to last until then, and until `was` ends, and have only other bookings.
 pub fn revise(take ledger: Ledger, was: Booking, tasks: [Task], until: Minute, by: Str) -> Booking {
   from = ledger.window.start
-  under_way = was.outings_under_way(from)
+  under_way = was.plan.outings.filter(outing => outing.span().start < from < outing.span().end)
   leavers = under_way.filter(outing => not goes_on(outing, tasks, from))
   var leaving =
     ways_out.find(ledger, leavers, under_way.filter(outing => goes_on(outing, tasks, from)))

@@ -1,5 +1,6 @@
 import random
 import ./model
+import ./plant { Airlock }
 import ./revision_check
 import ./safety
 import ./samples { ledger_of, sample_plant, task_for }
@@ -36,5 +37,44 @@ test "in any small plant, revision after revision keeps every rule" (seed: u64) 
     expect safety.has_whole_teams(revised)
     expect revision_check.is_revision(booking, revised, Moment.from_seconds(from * 60))
     booking = revised
+  }
+}
+
+// Ana and Beto leave by one turn, from 17 to 27. She's out at 29, when her next booking begins.
+test "someone can come back for a task after a way out that only the old layout would give" {
+  var plant = sample_plant()
+  plant.airlocks["gowning"].pass_minutes = 10
+  was = booking_of(ledger_of(plant), [task_for(["ana"], "mop", "hall", 11)])
+  others = planner.plan(ledger_of(plant, was.plan.outings), [
+    task_for(["beto"], "dust", "hall", 11),
+    task_for(["ana"], "sweep", "lobby"),
+  ]).outings
+
+  ledger = ledger_of(sample_plant(), others, start: 17)
+  revised = revise(ledger, was, [task_for(["ana"], "more", "hall")], 300, "marco")
+  expect revised.plan.starts == [6, 47] and revised.plan.outings[0] == was.plan.outings[0]
+}
+
+test "in any small plant, a revision fits around what was booked while it was slower" (seed: u64) {
+  var rng = random.new(seed), booked = List<Booking>()
+  var plant = model.random_plant(edit rng)
+  for _ in 0..4 {
+    ledger = ledger_of(plant, booked.flat_map(each => each.plan.outings), end: 4_000)
+    booked.push(booking_of(ledger, model.random_tasks(edit rng, plant, 3)))
+  }
+
+  for name in plant.rooms.keys() { plant.rooms[name].walk_minutes = 1 }
+  for name in plant.airlocks.keys() {
+    plant.airlocks[name] = Airlock { ..plant.airlocks[name], change_minutes: 1, pass_minutes: 1 }
+  }
+
+  was = booked.remove(rng.below(4))
+  others = booked.flat_map(each => each.plan.outings)
+  for round in 0..8 {
+    (from, count) = (was.span().start + 1 + rng.below(was.span().minutes() - 1), rng.below(4))
+    tasks = model.revised_tasks(edit rng, plant, count, round, from)
+    revised = revise(ledger_of(plant, others, from, 4_000), was, tasks, 4_000, "marco")
+    model.expect_revised(was, revised, tasks, from)
+    expect safety.find_hazard(plant, others + revised.plan.outings, revised.span()) is none
   }
 }

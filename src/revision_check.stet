@@ -1,8 +1,8 @@
 // Checks a revised booking against what it was. This shares no code with the reviser, so that a
 // mistake there is caught here.
 import ./booking { Booking }
-import ./minute { Minute, rounded_up }
-import ./outing { Activity, Member, Outing }
+import ./minute { Minute, Span, rounded_up }
+import ./outing { Activity, Member, Outing, Step }
 import ./name { Name }
 import ./plant { Grade }
 import ./task { Task }
@@ -13,7 +13,7 @@ pub fn is_revision(was: Booking, revised: Booking, now: Moment) -> Bool {
   claim if result {
     revised.revisions.last() is some(last)
       and last.from * 60_000_000 >= now.micros()
-      and has_same_past(was, revised, last.from)
+      and has_same_past(was.plan.outings, revised.plan.outings, last.from)
       and keeps_nobody_longer(was, revised, last.from)
   }
 
@@ -23,7 +23,8 @@ pub fn is_revision(was: Booking, revised: Booking, now: Moment) -> Bool {
     and (revised.title, revised.booked_by) == (was.title, was.booked_by)
     and from >= rounded_up(now)
     and was.span().start < from < was.span().end
-    and traces(revised, from) == traces(was, from)
+    and past_of(revised.plan.outings, from) == past_of(was.plan.outings, from)
+    and keeps_what_is_over(was, revised, from)
     and keeps_tasks(was, revised, from)
     and lets_leavers_out(was, revised, from)
 }
@@ -31,8 +32,8 @@ pub fn is_revision(was: Booking, revised: Booking, now: Moment) -> Bool {
 // What an itinerary says of one minute.
 data Sighting { member: Member, place: Name, activity: Activity, clothing: Grade }
 
-spec fn shows(booking: Booking, seen: Sighting, minute: Minute) -> Bool {
-  any outing in booking.plan.outings {
+spec fn shows(outings: [Outing], seen: Sighting, minute: Minute) -> Bool {
+  any outing in outings {
     any step in outing.steps {
       step.span.start <= minute < step.span.end
         and outing.person == seen.member.person
@@ -45,40 +46,46 @@ spec fn shows(booking: Booking, seen: Sighting, minute: Minute) -> Bool {
 }
 
 // Before `from`, nothing is taken out of anyone's itinerary, and nothing is put in.
-spec fn has_same_past(was: Booking, revised: Booking, from: Minute) -> Bool {
+spec fn has_same_past(was: [Outing], revised: [Outing], from: Minute) -> Bool {
   every seen: Sighting, minute: Minute {
     if minute < from { shows(revised, seen, minute) == shows(was, seen, minute) }
   }
 }
 
-data Trace { seen: Sighting, start: Minute, end: Minute }
+// The outings as far as `from`, in an order that doesn't depend on the booking's.
+fn past_of(outings: [Outing], from: Minute) -> List<Outing> {
+  claim has_same_past(outings, result, from)
 
-// Each step that starts before `from`, as far as then.
-fn traces(booking: Booking, from: Minute) -> List<Trace> {
-  claim every seen: Sighting, minute: Minute {
-    if minute < from {
-      shows(booking, seen, minute)
-        == any trace in result { trace.seen == seen and trace.start <= minute < trace.end }
+  var past = List<Outing>()
+  for done, outing in outings {
+    invariant has_same_past(outings[..done], past, from)
+
+    steps = steps_before(outing.steps, from)
+    if not steps.is_empty() {
+      past.push(Outing { person: outing.person, cart: outing.cart, steps })
     }
   }
 
-  var found = List<Trace>()
-  for outing in booking.plan.outings {
-    for step in outing.steps {
-      if step.span.start >= from { continue }
-      seen = Sighting {
-        member: outing.member(),
-        place: step.place,
-        activity: step.activity,
-        clothing: step.clothing,
-      }
+  past.sorted_by(outing => (outing.person[..], outing.span().start))
+}
 
-      found.push(Trace { seen, start: step.span.start, end: min(step.span.end, from) })
+fn steps_before(steps: [Step], from: Minute) -> List<Step> {
+  steps.filter(step => step.span.start < from).map(step => Step {
+    ..step,
+    span: Span { start: step.span.start, end: min(step.span.end, from) },
+  })
+}
+
+// Whether each outing that's over by `from` is one that the booking had.
+fn keeps_what_is_over(was: Booking, revised: Booking, from: Minute) -> Bool {
+  claim if result {
+    every outing in revised.plan.outings {
+      outing.span().end > from or was.plan.outings.has(outing)
     }
   }
 
-  found.sort_by(trace => (trace.seen.member.person[..], trace.start))
-  found
+  known = Set.of(was.plan.outings)
+  revised.plan.outings.all(outing => outing.span().end > from or known.has(outing))
 }
 
 // Whether the tasks that start before `from` are the same, and each ends then at the latest.

@@ -4,7 +4,7 @@ import ./cart { Load }
 import ./floor { Floor, Link, outside_id }
 import ./ledger { Ledger }
 import ./minute { Minute, Span }
-import ./outing { Activity, Member, Step }
+import ./outing { Activity, Member, Outing, Step }
 
 // Waiting outside costs nothing, so people set out as late as they can. A minute inside costs about
 // 10, and least in the room that they're going to, where they aren't in their teammates' way.
@@ -18,6 +18,11 @@ const cost_of_change = 10 * minutes_per_change
 
 // Where someone is, and when they're free to move on.
 pub data Position { room: Size, minute: Minute }
+
+// Where an outing leaves someone. It may stop short of outside.
+pub fn position_after(ledger: Ledger, outing: Outing) -> Position {
+  Position { room: ledger.floor.id(outing.last_step().place), minute: outing.span().end }
+}
 
 // `steps` leaves out the time that's spent waiting outside.
 pub data Route { steps: List<Step>, arrival: Minute }

@@ -155,13 +155,13 @@ pub fn State.outings_during(self, window: Span, except: Str? = none) -> List<Out
   found
 }
 
-// Whether this booking is safe beside the others from now on, in place of any that has this id.
-// What's over needn't fit today's layout.
-pub fn State.accepts(self, id: Str, booking: Booking, now: Moment) -> Bool {
+// Whether this booking is safe beside the others from `first` on, in place of any that has this id.
+// What's over by then needn't fit today's layout.
+pub fn State.accepts(self, id: Str, booking: Booking, first: Minute) -> Bool {
   claim if result { booking.is_well_timed() and safety.is_staffed(booking) }
 
   claim if result and @is_well_timed() {
-    every minute in max(booking.span().start, rounded_down(now))..booking.span().end {
+    every minute in first..booking.span().end {
       safety.is_safe_at(@plant, booking.plan.outings + @all_outings(id), minute)
     }
   }
@@ -172,7 +172,7 @@ pub fn State.accepts(self, id: Str, booking: Booking, now: Moment) -> Bool {
     and safety.has_whole_teams(booking)
 
   if not is_in_order { return false }
-  span = booking.span_left(now) else return true
+  span = booking.span_from(first) else return true
   outings = booking.outings_during(span) + @outings_during(span, id)
   if safety.find_hazard(@plant, outings, span) is not none { return false }
 
@@ -206,21 +206,12 @@ pub fn State.fits_layout_during(self, window: Span, except: Str) -> Bool {
   safety.find_hazard(@plant, @outings_during(window, except), window) is none
 }
 
-// Whether the booking with this id, and any in the way of its revision, fit the layout and the
-// roster from now on. They do unless the clock has been set back.
-pub fn State.fits_around(self, id: Str, revised: Booking, now: Moment) -> Bool {
-  if revised.span_left(now) is some(span) and not @fits_layout_during(span, except: id) {
-    return false
-  }
-
-  @bookings.get(id) is some(was) and @accepts(id, was, now)
-}
-
 // Returns false, and saves nothing, unless the booking `may_follow` and the State `accepts` it.
 pub fn State.save_booking(edit self, id: Str, booking: Booking, now: Moment) -> Bool {
   claim stays_safe(old self, self, now)
 
-  if not @may_follow(id, booking, now) or not @accepts(id, booking, now) { return false }
+  if not @may_follow(id, booking, now) { return false }
+  if not @accepts(id, booking, booking.planned_from()) { return false }
   spec before = self
   @bookings.put(id, booking)
   prove if before.is_well_timed() { @is_well_timed() }
@@ -316,7 +307,8 @@ pub State is saved_state.Stored {
     State { plant, people, carts, bookings, first_garments: _ } = after
 
     are_safe = bookings.all_changes(before.bookings, (id, _, saved) => {
-      after.accepts(id, saved else return true, tx.now)
+      booking = saved else return true
+      after.accepts(id, booking, booking.planned_from())
     })
 
     tx.guard_rule("a booking is saved only if it's safe beside the others", are_safe)

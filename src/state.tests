@@ -147,7 +147,7 @@ test "a stored booking with a long wait is in the way of no other booking, and n
   state.bookings.insert("second", booking)
 
   sweep = booking_of(Task { ..task_for(["caro"], "sweep", "lobby"), not_before: 100 })
-  expect state.accepts("third", sweep, Moment.epoch())
+  expect state.accepts("third", sweep, 0)
   expect state.first_unsafe_day(sample_plant(), Moment.epoch()) is none
 }
 
@@ -210,7 +210,7 @@ test "a revision that's safe is refused if it rewrites anything before it" {
     else => booking.garments = Garments { iso8: ["apron"], iso7: ["coverall", "gloves"] }
   }
 
-  expect state_with_ana().accepts("first", booking, Moment.from_seconds(600))
+  expect state_with_ana().accepts("first", booking, 10)
   expect not may_revise(booking)
 }
 

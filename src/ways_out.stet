@@ -6,7 +6,7 @@ import ./floor { outside_id }
 import ./ledger { Ledger }
 import ./minute { Minute }
 import ./outing { Outing }
-import ./route_search { Position, route_to }
+import ./route_search { position_after, route_to }
 
 // Returns each outing as far as it's kept, and then the fastest way out. `leavers` have no new
 // task, so they go first, and none of them ends later than it did. The outings must be under way as
@@ -68,7 +68,7 @@ fn Trial.speed_up(edit self) {
 fn Trial.ends(self) -> List<Minute> { @outings.map(outing => outing.span().end) }
 
 fn fastest_way(ledger: Ledger, take kept: Outing, due: Minute) -> Outing? {
-  from = Position { room: ledger.floor.id(kept.last_step().place), minute: kept.span().end }
+  from = position_after(ledger, kept)
   kept.steps += try route_to(ledger, kept.member(), from, outside_id, due: from.minute)?.steps
   if kept.span().end <= due { kept } else { none }
 }
