@@ -61,6 +61,12 @@ pub fn Booking.outings_during(self, window: Span) -> List<Outing> {
     }
   }
 
+  claim every outing in @plan.outings {
+    if outing.steps[0].span.start < window.end and window.start < outing.last_step().span.end {
+      result.has(outing)
+    }
+  }
+
   var found = List<Outing>()
   for next in @plan.outings {
     if next.span().overlaps(window) { found.push(next) }

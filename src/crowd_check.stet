@@ -126,7 +126,21 @@ pub spec fn places_of_cart(outings: [Outing], name: Str, minute: Minute) -> Int 
   }))
 }
 
-spec fn is_during(step: Step, minute: Minute) -> Bool { step.span.start <= minute < step.span.end }
+// Whether two lists of outings add the same to each of those counts, at this minute.
+pub spec fn has_same_crowd(a: [Outing], b: [Outing], minute: Minute) -> Bool {
+  every name: Text {
+    people_in(a, name, minute) == people_in(b, name, minute)
+      and carts_in(a, name, minute) == carts_in(b, name, minute)
+      and loads_in(a, :waste, name, minute) == loads_in(b, :waste, name, minute)
+      and loads_in(a, :clean, name, minute) == loads_in(b, :clean, name, minute)
+      and places_of_person(a, name, minute) == places_of_person(b, name, minute)
+      and places_of_cart(a, name, minute) == places_of_cart(b, name, minute)
+  }
+}
+
+pub spec fn is_during(step: Step, minute: Minute) -> Bool {
+  step.span.start <= minute < step.span.end
+}
 
 // What a tally counts, and under which key.
 type Measure =

@@ -1,6 +1,7 @@
 // Checks a revised booking against what it was. This shares no code with the reviser, so that a
 // mistake there is caught here.
 import ./booking { Booking }
+import ./crowd_check { has_same_crowd, is_during }
 import ./minute { Minute, Span, rounded_up }
 import ./outing { Activity, Member, Outing, Step }
 import ./name { Name }
@@ -9,12 +10,11 @@ import ./task { Task }
 
 // Whether `revised` is `was` with one more revision, which may be made now.
 pub fn is_revision(was: Booking, revised: Booking, now: Moment) -> Bool {
-  // It takes effect no sooner than now, and keeps rules 9 and 10 of NOTES.md.
+  claim if result { is_fair(was, revised, now) }
   claim if result {
-    revised.revisions.last() is some(last)
-      and last.from * 60_000_000 >= now.micros()
-      and has_same_past(was.plan.outings, revised.plan.outings, last.from)
-      and keeps_nobody_longer(was, revised, last.from)
+    every outing in revised.plan.outings {
+      outing.span().end > revised.planned_from() or was.plan.outings.has(outing)
+    }
   }
 
   last = revised.revisions.last() else return false
@@ -29,26 +29,41 @@ pub fn is_revision(was: Booking, revised: Booking, now: Moment) -> Bool {
     and lets_leavers_out(was, revised, from)
 }
 
+// The newest revision takes effect no sooner than now, and keeps rules 9 and 10 of NOTES.md.
+pub spec fn is_fair(was: Booking, revised: Booking, now: Moment) -> Bool {
+  revised.revisions.last() is some(last)
+    and last.from * 60_000_000 >= now.micros()
+    and has_same_past(was.plan.outings, revised.plan.outings, last.from)
+    and keeps_nobody_longer(was, revised, last.from)
+}
+
 // What an itinerary says of one minute.
 data Sighting { member: Member, place: Name, activity: Activity, clothing: Grade }
 
 spec fn shows(outings: [Outing], seen: Sighting, minute: Minute) -> Bool {
   any outing in outings {
-    any step in outing.steps {
-      step.span.start <= minute < step.span.end
-        and outing.person == seen.member.person
-        and outing.cart == seen.member.cart
-        and step.place == seen.place
-        and step.activity == seen.activity
-        and step.clothing == seen.clothing
-    }
+    outing.person == seen.member.person
+      and outing.cart == seen.member.cart
+      and has_step(outing.steps, seen, minute)
+  }
+}
+
+spec fn has_step(steps: [Step], seen: Sighting, minute: Minute) -> Bool {
+  any step in steps {
+    is_during(step, minute)
+      and step.place == seen.place
+      and step.activity == seen.activity
+      and step.clothing == seen.clothing
   }
 }
 
 // Before `from`, nothing is taken out of anyone's itinerary, and nothing is put in.
 spec fn has_same_past(was: [Outing], revised: [Outing], from: Minute) -> Bool {
-  every seen: Sighting, minute: Minute {
-    if minute < from { shows(revised, seen, minute) == shows(was, seen, minute) }
+  every minute: Minute {
+    if minute < from {
+      has_same_crowd(was, revised, minute)
+        and every seen: Sighting { shows(revised, seen, minute) == shows(was, seen, minute) }
+    }
   }
 }
 
@@ -60,20 +75,63 @@ fn past_of(outings: [Outing], from: Minute) -> List<Outing> {
   for done, outing in outings {
     invariant has_same_past(outings[..done], past, from)
 
-    steps = steps_before(outing.steps, from)
-    if not steps.is_empty() {
-      past.push(Outing { person: outing.person, cart: outing.cart, steps })
-    }
+    begun = part_before(outing, from)
+    proof same_past_adds_up(outings[..done], past, [outing], begun, from)
+    prove outings[..done + 1] == outings[..done] + [outing]
+    past += begun
   }
 
   past.sorted_by(outing => (outing.person[..], outing.span().start))
 }
 
+proof fn same_past_adds_up(
+  a: [Outing],
+  b: [Outing],
+  more_a: [Outing],
+  more_b: [Outing],
+  from: Minute,
+) {
+  require has_same_past(a, b, from), has_same_past(more_a, more_b, from)
+  claim has_same_past(a + more_a, b + more_b, from)
+}
+
+// The list is empty if the outing hasn't begun.
+fn part_before(outing: Outing, from: Minute) -> List<Outing> {
+  claim has_same_past([outing], result, from)
+
+  steps = steps_before(outing.steps, from)
+  if steps.is_empty() { [] } else { [Outing { person: outing.person, cart: outing.cart, steps }] }
+}
+
 fn steps_before(steps: [Step], from: Minute) -> List<Step> {
-  steps.filter(step => step.span.start < from).map(step => Step {
-    ..step,
-    span: Span { start: step.span.start, end: min(step.span.end, from) },
-  })
+  claim has_same_steps(steps, result, from)
+
+  var before = List<Step>()
+  for done, step in steps {
+    invariant has_same_steps(steps[..done], before, from)
+
+    if step.span.start >= from { continue }
+    before.push(Step {
+      ..step,
+      span: Span { start: step.span.start, end: min(step.span.end, from) },
+    })
+  }
+
+  before
+}
+
+// What `has_same_past` comes to for one person.
+spec fn has_same_steps(a: [Step], b: [Step], from: Minute) -> Bool {
+  every minute: Minute {
+    if minute < from {
+      a.count(step => is_during(step, minute)) == b.count(step => is_during(step, minute))
+        and (every place: Text {
+          a.count(step => step.place == place and is_during(step, minute))
+            == b.count(step => step.place == place and is_during(step, minute))
+        })
+        and every seen: Sighting { has_step(a, seen, minute) == has_step(b, seen, minute) }
+    }
+  }
 }
 
 // Whether each outing that's over by `from` is one that the booking had.

@@ -18,10 +18,7 @@ pub type Hazard =
 // Rules 1 to 4 of NOTES.md, at one minute.
 pub spec fn is_safe_at(plant: Plant, outings: [Outing], minute: Minute) -> Bool {
   routes_are_safe = every outing in outings {
-    if outing.is_out_at(minute) {
-      is_real_route(plant, outing.steps)
-        and every at in 0..outing.steps.size { has_changed_for(plant, outing.steps, at) }
-    }
+    if outing.is_out_at(minute) { has_safe_route(plant, outing) }
   }
 
   rooms_are_safe = every name, room in plant.rooms {
@@ -40,6 +37,27 @@ pub spec fn is_safe_at(plant: Plant, outings: [Outing], minute: Minute) -> Bool 
   }
 
   routes_are_safe and rooms_are_safe and airlocks_are_safe and is_booked_once
+}
+
+pub spec fn has_safe_route(plant: Plant, outing: Outing) -> Bool {
+  is_real_route(plant, outing.steps)
+    and every at in 0..outing.steps.size { has_changed_for(plant, outing.steps, at) }
+}
+
+// A minute that a revision leaves as it was stays safe, so long as its people's routes do.
+pub proof fn same_crowd_is_safe(
+  plant: Plant,
+  was: [Outing],
+  revised: [Outing],
+  others: [Outing],
+  minute: Minute,
+) {
+  require is_safe_at(plant, was + others, minute), crowd_check.has_same_crowd(was, revised, minute)
+  require every outing in revised {
+    if outing.is_out_at(minute) { has_safe_route(plant, outing) }
+  }
+
+  claim is_safe_at(plant, revised + others, minute)
 }
 
 // So it's enough to check those who are out at that minute, and canceling can't break a rule.

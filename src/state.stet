@@ -6,6 +6,7 @@ import server/saved_state { Tx }
 import server/store
 import ./booking { Booking, longest_booking }
 import ./cart { Load }
+import ./crowd_check
 import ./minute { Minute, Span, date_of, day_of, rounded_down, rounded_up }
 import ./name { Label, Name }
 import ./outing { Member, Outing, has_everyone_at }
@@ -166,6 +167,12 @@ pub fn State.accepts(self, id: Str, booking: Booking, first: Minute) -> Bool {
     }
   }
 
+  claim if result {
+    every outing in booking.plan.outings {
+      if outing.span().end > first { safety.has_safe_route(@plant, outing) }
+    }
+  }
+
   is_in_order = booking.span().minutes() <= longest_booking
     and booking.plan.outings.all(outing => outing.has_steps_in_order())
     and booking.members().all(member => @has_on_roster(member))
@@ -189,6 +196,14 @@ pub fn State.accepts(self, id: Str, booking: Booking, first: Minute) -> Bool {
 // Whether this booking may come after what has this id now. Either it's all new, or it's a
 // revision.
 fn State.may_follow(self, id: Str, booking: Booking, now: Moment) -> Bool {
+  claim if result and @bookings.row(id) is some(was) {
+    if booking.revisions.is_empty() {
+      was.stage(now) is :upcoming
+    } else {
+      was.stage(now) is not :ended and revision_check.is_fair(was, booking, now)
+    }
+  }
+
   stored = @bookings.get(id)
   if booking.revisions.is_empty() {
     return stored?.stage(now) is none | some(:upcoming)
@@ -209,6 +224,7 @@ pub fn State.fits_layout_during(self, window: Span, except: Str) -> Bool {
 // Returns false, and saves nothing, unless the booking `may_follow` and the State `accepts` it.
 pub fn State.save_booking(edit self, id: Str, booking: Booking, now: Moment) -> Bool {
   claim stays_safe(old self, self, now)
+  claim if result { (old self).may_follow(id, booking, now) } else { identical(self, old self) }
 
   if not @may_follow(id, booking, now) { return false }
   if not @accepts(id, booking, booking.planned_from()) { return false }
@@ -216,12 +232,12 @@ pub fn State.save_booking(edit self, id: Str, booking: Booking, now: Moment) -> 
   @bookings.put(id, booking)
   prove if before.is_well_timed() { @is_well_timed() }
   prove every minute: Minute {
-    if minute >= rounded_down(now)
-        and before.is_well_timed()
-        and before.is_safe_at(@plant, minute) {
-      @is_safe_at(@plant, minute)
-    }
+    if before.is_well_timed() and before.is_safe_at(@plant, minute) { @is_safe_at(@plant, minute) }
   } by {
+    if minute < booking.planned_from() and not booking.revisions.is_empty() {
+      kept_minute_is_safe(before, id, booking.plan.outings, minute)
+    }
+
     one_change_is_safe(before, self, id, minute)
   }
 

@@ -93,3 +93,34 @@ proof fn others_stay(before: State, after: State, id: Text, outing: Outing) {
   covers_every_copy(before, outing, before.ids(none), id)
   count_by_ids(before, before.ids(none), outing)
 }
+
+// A minute before a revision takes effect isn't checked again. It's safe since nothing has changed.
+proof fn kept_minute_is_safe(state: State, id: Text, revised: [Outing], minute: Minute) {
+  require state.is_safe_at(state.plant, minute)
+  require crowd_check.has_same_crowd(state.outings_of(id), revised, minute)
+  require every outing in revised {
+    state.outings_of(id).has(outing) or safety.has_safe_route(state.plant, outing)
+  }
+
+  claim safety.is_safe_at(state.plant, revised + state.all_outings(id), minute)
+
+  spec (was, others) = (state.outings_of(id), state.all_outings(id))
+  prove every outing: Outing {
+    (was + others).count_of(outing) <= state.all_outings(none).count_of(outing)
+  } by {
+    parts_are_stored(state, id, outing)
+  }
+
+  safety.checking_everyone_is_enough(state.plant, state.all_outings(none), was + others, minute)
+  safety.same_crowd_is_safe(state.plant, was, revised, others, minute)
+}
+
+proof fn parts_are_stored(state: State, id: Text, outing: Outing) {
+  claim state.outings_of(id).count_of(outing) + state.all_outings(id).count_of(outing)
+    <= state.all_outings(none).count_of(outing)
+
+  count_by_ids(state, state.ids(id), outing)
+  count_by_ids(state, state.ids(none), outing)
+  ids_differ(state, id)
+  sum_within(state.ids(id) + [id], state.ids(none), each => state.outings_of(each).count_of(outing))
+}
