@@ -45,11 +45,16 @@ fn Planner.finish(self, edit outings: List<Outing>) -> Bool {
   true
 }
 
-// Whether someone with no new task yet has no way out but their old one. A search can't find that
-// again if it shares a turn that was booked before the layout made turns shorter.
+// Whether someone has no way out but the one that they had before the revision. A search can't find
+// that again if it has a turn that was booked before the layout made turns shorter.
 fn Planner.needs_old_way_out(self, outings: [Outing]) -> Bool {
-  (last, from) = (outings[outings.size - 1], @ledger.window.start)
-  has_new_task = last.steps.any(step => step.activity is :work(_) and step.span.start >= from)
-  if has_new_task { return false }
-  route_out(@ledger, last.member(), position_after(@ledger, last.cut_at(from))) is none
+  (last, from, floor) = (outings[outings.size - 1], @ledger.window.start, @ledger.floor)
+  has_old_turn = last.steps[last.steps_kept(from)..].any(step => {
+    step.is_in_airlock()
+      and step.span.minutes()
+        != floor.airlocks[floor.id(step.place)].1.turn_minutes(step.activity is :change)
+  })
+
+  has_old_turn
+    and route_out(@ledger, last.member(), position_after(@ledger, last.cut_at(from))) is none
 }
