@@ -44,13 +44,22 @@ pub Member is Json
 pub data Task { name: Text, room: Text, minutes: Int, team: List<Member> }
 pub Task is Json
 
+// A revision is sent in the same form.
 pub data NewBooking { from: Moment, tasks: List<Task> }
 pub NewBooking is Json
 
 pub data Itinerary { person: Text, steps: List<json.RawJson> }
 pub Itinerary is Json
 
-pub data Booking { id: Text, changes: Int, itineraries: List<Itinerary> }
+pub data Booking {
+  id: Text,
+  start: Moment,
+  end: Moment,
+  tasks: List<json.RawJson>,
+  changes: Int,
+  itineraries: List<Itinerary>,
+}
+
 pub Booking is Json
 
 // Starts the server, and waits until it says that it's ready.

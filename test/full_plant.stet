@@ -96,7 +96,9 @@ fn change(api: web.Client, method: Str, path: Url, body: web.Body = :empty) -> L
 fn make_every_change(api: web.Client) {
   // This one's reply takes 10 MB.
   wish = json.encode(for_everyone("iso5", Clock.now() + 1h, with_carts: false))
-  id = json.decode<Booking>(change(api, "POST", "/bookings", :json(wish))).id
+  Booking { id, start, .. } = json.decode<Booking>(change(api, "POST", "/bookings", :json(wish)))
+  revision = json.encode(for_everyone("iso6", start + 10m, with_carts: false))
+  _ = change(api, "POST", "/bookings/{id}/revisions", :json(revision))
   _ = change(api, "PUT", "/bookings/{id}", :json(wish))
   _ = change(api, "DELETE", "/bookings/{id}")
 

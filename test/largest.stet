@@ -1,7 +1,7 @@
-// Sends the built server the largest layout and the largest booking that it allows, and then checks
-// that the booking and its reply are really on the disk.
+// Sends the built server the largest layout, booking and revision that it allows, and checks that
+// they and the booking's reply are really on the disk.
 import exec
-import json
+import json { Json }
 import web
 import ./built_server {
   Airlock, Booking, Door, Member, NewBooking, Plant, Room, Task, grades, start,
@@ -38,6 +38,24 @@ fn largest_booking() -> NewBooking {
   NewBooking { from: Clock.now() + 24h, tasks }
 }
 
+// Once every task has started, this adds as many again. Half way through those, it calls them off.
+fn revise(api: web.Client, booking: Booking) -> Booking {
+  starts = booking.tasks.map(task => task.decode<TaskStart>().start)
+  from = (starts.max() else panic("it has tasks")) + 1m
+  tasks = largest_booking().tasks.map(task => Task { ..task, name: "more-{task.name}" })
+  wish = json.encode(NewBooking { from, tasks })
+  preview = api.post_json<Booking>("/bookings/{booking.id}/plans", wish)
+  longer = api.post_json<Booking>("/bookings/{booking.id}/revisions", wish)
+  if longer.tasks.size != 60 or longer != preview { panic("the revision isn't as previewed") }
+
+  call_off = NewBooking { from: from + (longer.end - from) / 2, tasks: [] }
+  shorter = api.post_json<Booking>("/bookings/{booking.id}/revisions", json.encode(call_off))
+  if shorter.end >= longer.end { panic("calling off got nobody out sooner") }
+  shorter
+}
+
+data TaskStart is Json { start: Moment }
+
 fn main() {
   api = built_server.supervisor()
   var server = start()
@@ -55,5 +73,10 @@ fn main() {
   if api.get_json<Booking>("/bookings/{booking.id}") != booking { panic("the booking is lost") }
   retry = api.request("/bookings", call)
   if retry.full_body() != reply.full_body() { panic("a retry got another reply") }
+
+  revised = revise(api, booking)
+  _ = exec.stop(server, :kill, 0s)
+  server = start()
+  if api.get_json<Booking>("/bookings/{booking.id}") != revised { panic("a revision is lost") }
   if exec.stop(server, :term, 10s) is not :exited(0) { panic("the server didn't stop cleanly") }
 }
