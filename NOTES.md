@@ -73,6 +73,7 @@ SPEC.md is a short brief. These are the answers that the program assumes.
   after it, even if the turn ends just then. A task that would start just then is dropped.
 - Those with no new task get their ways out first, even if someone who has one must leave a full
   room to let them through. They don't, if that would leave the other with nowhere to be.
+- Rule 7 holds for a revision's new tasks. So one may be put off while its person waits inside.
 - A revision's `until` has to be after it takes effect, even if there are no new tasks.
 - A revision's preview has the booking's id, and lists the revision. A day's list of bookings only
   sums them up, and has no `revisions`.

@@ -700,6 +700,15 @@ test "someone who's called off behind a full room waits, and is out no later" {
   })
 }
 
+test "a new task behind a full room is put off, though its person has to wait either way" {
+  with_server(() => {
+    _ = set_up_full_packing()
+    expect outline(revise(book_from_seven([ana_checks(300)]), "09:00", [
+      ana_goes_on("assembly", 5),
+    ])) == "check 08:00-09:00, next 11:55-12:00, ana 07:46-13:05, 2 changes"
+  })
+}
+
 test "someone whose new task needs no cart takes theirs out first" {
   with_server(() => {
     _ = set_up_corridor(["beto"]).post("/carts", `{"name":"bin","load":"waste"}`)

@@ -1,7 +1,8 @@
 // Fits a booking's tasks, one at a time, around what's already reserved.
 //
 // After each task, everyone has an itinerary that ends outside, and all of it is reserved. Their
-// next task replaces that way out. So nobody is ever stranded by the tasks in between.
+// next task replaces that way out. So nobody is ever stranded by the tasks in between. Only
+// `resume` takes that risk, and it starts again if it has to.
 part planner_resume, planner_waits
 
 import ./floor { outside_id }

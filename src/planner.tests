@@ -499,3 +499,34 @@ test "a cart is taken out before someone else brings it in" {
   tasks = [task_with_cart("beto", bin, "more", "hall"), task_with_cart("ana", bin, "last", "hall")]
   expect plan_from(10, sample_plant(), was, tasks).spans() == [(0, 14), (33, 52), (14, 33)]
 }
+
+test "someone who takes a cart out doesn't queue behind those who are staying" {
+  var fit = task_for(["ana", "beto"], "fit", "assembly", 60)
+  fit.team[1].cart = bin
+  tasks = [task_for(["ana"], "fit-2", "assembly", 60), task_for(["beto"], "sweep", "lobby")]
+  expect plan_from(50, sample_plant(), [fit], tasks).starts == [50, 56]
+}
+
+test "in any small plant, nobody is shut in after a revision's new task" (seed: u64) {
+  var rng = random.new(seed)
+  plant = behind_a_porch(model.random_plant(edit rng))
+  (empty, others) = (ledger_until(3_000, plant), random_mopping(edit rng))
+  var long = model.random_tasks(edit rng, plant, 3)
+  for edit task in long { task.minutes = 1 + rng.below(300) }
+  was = plan(ledger_until(3_000, plant, others), long)
+  (from, count) = (was.starts[0] + rng.below(long[0].minutes), 1 + rng.below(6))
+  tasks = model.revised_tasks(edit rng, plant, count, 0, from)
+  stayers = was.outings.filter(outing => {
+    outing.span().start < from
+      and not outing.cut_at(from).is_finished()
+      and tasks.any(task => task.has(outing.person))
+  })
+
+  ledger = ledger_of(plant, others, from, 3_000)
+  var found = plan(ledger, tasks, ways_out.find(ledger, [], stayers))
+  model.expect_done(tasks, found.starts, found.outings)
+  model.expect_safe(plant, others + found.outings)
+
+  for edit outing in found.outings { outing.steps.retain(step => step.span.end > from) }
+  expect_nobody_shut_in(empty, tasks, found)
+}

@@ -2,14 +2,11 @@
 part of planner
 
 // Someone who goes on to a task may never use their way out, and reserving it would hold up others
-// for nothing. So this first tries without those. That can leave someone trapped or shut in by an
-// earlier task, and then they're all reserved.
+// for nothing. So this first tries with none reserved, and finds each as its person's task comes
+// up. That can leave someone trapped or shut in by an earlier task, and then they're all reserved.
 fn resume(take ledger: Ledger, tasks: [Task], inside: [Outing]) -> Plan {
   from = ledger.window.start
-  unfinished = inside.map(outing => {
-    if keeps_cart(outing, tasks) { outing.cut_at(from) } else { outing }
-  })
-
+  unfinished = inside.map(outing => outing.cut_at(from))
   direct = place_all(copy ledger, tasks, unfinished) catch _ {
     return place_all(ledger, tasks, inside)
   }
@@ -18,12 +15,6 @@ fn resume(take ledger: Ledger, tasks: [Task], inside: [Outing]) -> Plan {
 
   // The work before the wait can't be put off, so it's no reason to refuse.
   place_all(ledger, tasks, inside) catch _ { direct }
-}
-
-// Whether the person's first task is with the cart that they have.
-fn keeps_cart(outing: Outing, tasks: [Task]) -> Bool {
-  first = tasks.first_where(task => task.has(outing.person)) else panic("they have a task")
-  first.team.has(outing.member())
 }
 
 // Whether the person is still neither at work nor outside, long after this way would have them out.
