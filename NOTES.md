@@ -3,8 +3,10 @@
 ## Open questions
 SPEC.md is a short brief. These are the answers that the program assumes.
 
-- **May someone with no cart share an airlock turn with a waste cart?** Yes. Materials travel on
-  carts, and the garments that people put on aren't counted as clean materials.
+- **Does what's carried by hand count as waste or clean materials in an airlock?** Yes. It takes no
+  cart's place, but it never shares a turn with the other kind, whether that's carried or on a cart.
+- **May someone who brings nothing share an airlock turn with waste?** Yes. The garments that people
+  put on aren't counted as clean materials.
 - **Is an empty waste cart waste?** Yes. A cart is for waste or for clean materials, for good.
 - **Can a cart be left in a room?** No. Carts are kept outside, and one person pushes a cart in and
   out again. Someone who needs another cart, or none, goes outside first.
@@ -12,19 +14,15 @@ SPEC.md is a short brief. These are the answers that the program assumes.
   outside, so tasks that should share a change belong in one booking.
 - **Is clothing still good after a visit to a dirtier room?** No. Going back takes a fresh change.
   It doesn't wear out with time, though.
-- **What does a revision put on for a grade that its booking has no garments for?** The layout's.
-  That happens if the layout has gained a grade since. The booking's own list would be a change
-  with nothing to put on, and rule 1 outranks that.
-- **Does "as soon as there's a way" hold even if the fastest way out takes a change?** Yes. Someone
-  who's called off takes the fastest. After a task, a way that's a little slower may save a change.
 
 ## Rules that must always hold
 1. Nobody is sent from a dirtier room to a cleaner one without changing in an airlock on the way.
 2. No room or airlock ever holds more people than its limit, counting those who are only passing
    through or waiting.
-3. Waste and clean materials are never in an airlock together.
+3. Waste and clean materials are never in an airlock together, whether on carts or carried by hand.
 4. No person or cart is expected in two places at once.
-5. A task's whole team is in its room, with its carts, from its start to its end.
+5. A task's whole team is in its room, with its carts and what it carries, from its start to its
+   end.
 6. An itinerary that has been given out stays as it is, unless a supervisor revises that booking, or
    replaces or cancels it before it begins. So no other booking moves to let someone out, or to make
    way for a revision.
@@ -38,6 +36,8 @@ SPEC.md is a short brief. These are the answers that the program assumes.
    hold across it.
 10. Calling off always gets everyone outside, no later than they'd have been. So does any revision,
     for those who have no new task. It's never refused for lack of room for them.
+11. Carrying something by hand never takes a cart's place in an airlock.
+12. Nobody picks anything up or puts it down inside, and their itinerary shows it all the way.
 
 ## Other rules
 - Bookings are first come, first served. A new one never moves another, and canceling one doesn't
@@ -58,6 +58,7 @@ SPEC.md is a short brief. These are the answers that the program assumes.
   change, and for a gap, sending the person out and back in time for their next task.
 - Those who share an airlock turn enter together, go the same way and leave together. They may be
   from different bookings.
+- A `carries` that's null is the same as none, as a `cart` is.
 - Someone may enter a room or an airlock in the same minute that another leaves it.
 - An outing ends with one minute outside, before that person or cart can go in again.
 - If `from` has passed, planning begins at the next whole minute. If `until` has, it's refused.
@@ -73,6 +74,10 @@ SPEC.md is a short brief. These are the answers that the program assumes.
   after it, even if the turn ends just then. A task that would start just then is dropped.
 - Those with no new task get their ways out first, even if someone who has one must leave a full
   room to let them through. They don't, if that would leave the other with nowhere to be.
+- Someone who's called off takes the fastest way out, even if that takes a change. After a task, a
+  way that's a little slower may save a change.
+- A revision's change into a grade that its booking has no garments for uses the layout's. That
+  happens if the layout has gained a grade since.
 - Rule 7 holds for a revision's new tasks. So one may be put off while its person waits inside.
 - A revision's `until` has to be after it takes effect, even if there are no new tasks.
 - A revision's preview has the booking's id, and lists the revision. A day's list of bookings only
