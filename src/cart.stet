@@ -1,7 +1,8 @@
 import json { Json }
 import ./name { Name }
 
-// What a cart is kept for. A waste cart counts as waste even while it's empty.
+// What a cart is kept for, or what someone carries by hand. A waste cart counts as waste even while
+// it's empty.
 pub type Load = clean | waste
 pub Load is Json
 

@@ -110,7 +110,9 @@ pub spec fn carts_in(outings: [Outing], place: Str, minute: Minute) -> Int {
 
 pub spec fn loads_in(outings: [Outing], load: Load, place: Str, minute: Minute) -> Int {
   outings.sum(outing => outing.steps.count(step => {
-    outing.cart?.load == load and step.place == place and is_during(step, minute)
+    (outing.cart?.load == load or outing.carries == load)
+      and step.place == place
+      and is_during(step, minute)
   }))
 }
 
@@ -155,7 +157,9 @@ fn Measure.key(self, outing: Outing, step: Step) -> Str? {
   match self {
     :people_by_place => step.place
     :carts_by_place => if outing.cart is not none { step.place } else { none }
-    :loads_by_place(load) => if outing.cart?.load == load { step.place } else { none }
+    :loads_by_place(load) => {
+      if outing.cart?.load == load or outing.carries == load { step.place } else { none }
+    }
     :places_by_person => outing.person
     :places_by_cart => outing.cart?.name
   }

@@ -54,6 +54,33 @@ test "waste and clean materials may share a room, but not an airlock" {
   expect keeps_loads_apart(plant, [waste, visit("beto", "gowning", 0)], hour)
 }
 
+fn carrying(load: Load, person: Name, start: Minute) -> Outing {
+  Outing { ..visit(person, "gowning", start), carries: load }
+}
+
+test "what's carried by hand takes no cart's place" {
+  var plant = sample_plant()
+  (ana, load) = (carrying(:waste, "ana", 0), each(Load.all))
+  plant.airlocks["gowning"].cart_capacity = 1
+  expect is_within_limits(plant, [carrying(load, "ana", 0), visit("beto", "gowning", 0, bin)], hour)
+
+  plant.airlocks["gowning"].cart_capacity = 0
+  expect is_within_limits(plant, [ana, carrying(load, "beto", 0)], hour)
+  expect has_no_double_booking([ana, carrying(load, "beto", 0)], hour)
+}
+
+test "what's carried by hand is kept apart from the other kind, in hand or on a cart" {
+  (plant, load, cart) = (sample_plant(), each(Load.all), each(bin, trays))
+  ana = carrying(load, "ana", 0)
+  for start in [0, 3, 4] {
+    is_allowed = load == cart.load or start == 4
+    expect keeps_loads_apart(plant, [ana, visit("beto", "gowning", start, cart)], hour)
+      == is_allowed
+    expect keeps_loads_apart(plant, [ana, carrying(cart.load, "beto", start)], hour) == is_allowed
+    expect keeps_loads_apart(plant, [ana, visit("beto", "gowning", start)], hour)
+  }
+}
+
 test "a person or a cart is in one place at a time" {
   ana = visit("ana", "hall", 0, bin)
   expect not has_no_double_booking([ana, visit("ana", "packing", 4)], hour)

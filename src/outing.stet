@@ -1,5 +1,5 @@
 // What a person's itinerary is made of.
-import ./cart { Cart }
+import ./cart { Cart, Load }
 import ./minute { Minute, Span }
 import ./name { Name }
 import ./plant { Grade }
@@ -18,15 +18,16 @@ pub data Step { place: Name, span: Span, activity: Activity, clothing: Grade }
 
 pub fn Step.is_in_airlock(self) -> Bool { @activity is :change | :pass }
 
-// One person's way from outside, in street clothes, to outside again. They push the same cart, if
-// they have one, all the way.
-pub data Outing { person: Name, cart: Cart?, steps: List<Step> } where not steps.is_empty()
+// One person's way from outside, in street clothes, to outside again. They push the same cart, or
+// carry the same load by hand, all the way.
+pub data Outing { person: Name, cart: Cart?, carries: Load? = none, steps: List<Step> }
+  where not steps.is_empty()
 
 pub fn Outing.span(self) -> Span {
   Span { start: @steps[0].span.start, end: @steps[@steps.size - 1].span.end }
 }
 
-pub fn Outing.member(self) -> Member { Member { person: @person, cart: @cart } }
+pub fn Outing.member(self) -> Member { Member { person: @person, cart: @cart, carries: @carries } }
 
 pub fn Outing.changes(self) -> Int { @steps.count(step => step.activity is :change) }
 
@@ -47,7 +48,7 @@ pub fn Outing.cut_at(self, from: Minute) -> Outing {
   var steps = copy @steps[..@steps_kept(from)]
   edit last = steps[steps.size - 1]
   if last.activity is :work(_) | :wait { last.span.end = min(last.span.end, from) }
-  Outing { person: @person, cart: @cart, steps }
+  Outing { person: @person, cart: @cart, carries: @carries, steps }
 }
 
 // The same places at the same times, with waits in place of the work from this minute on.
@@ -89,8 +90,9 @@ pub spec fn has_everyone_at(found: [Outing], all: [Outing], minute: Minute) -> B
   }
 }
 
-// One person in a task's team, and the cart that they bring.
-pub data Member { person: Name, cart: Cart? = none }
+// One person in a task's team, and the cart that they bring or what they carry by hand.
+pub data Member { person: Name, cart: Cart? = none, carries: Load? = none }
+  where cart is none or carries is none
 
 // One use of an airlock. Those who share a turn go in together, and come out together into
 // `toward`.

@@ -44,6 +44,7 @@ spec fn shows(outings: [Outing], seen: Sighting, minute: Minute) -> Bool {
   any outing in outings {
     outing.person == seen.member.person
       and outing.cart == seen.member.cart
+      and outing.carries == seen.member.carries
       and has_step(outing.steps, seen, minute)
   }
 }
@@ -100,7 +101,7 @@ fn part_before(outing: Outing, from: Minute) -> List<Outing> {
   claim has_same_past([outing], result, from)
 
   steps = steps_before(outing.steps, from)
-  if steps.is_empty() { [] } else { [Outing { person: outing.person, cart: outing.cart, steps }] }
+  if steps.is_empty() { [] } else { [Outing { ..outing, steps }] }
 }
 
 fn steps_before(steps: [Step], from: Minute) -> List<Step> {

@@ -132,9 +132,12 @@ fn is_at_work(outings: [Outing], member: Member, task: Task, start: Minute) -> B
 
   span = Span { start, end: start + task.minutes }
   outings.any(outing => {
-    outing.person == member.person and outing.cart == member.cart and outing.steps.any(step => {
-      step.span == span and step.place == task.room and step.activity == :work(task.name)
-    })
+    outing.person == member.person
+      and outing.cart == member.cart
+      and outing.carries == member.carries
+      and outing.steps.any(step => {
+        step.span == span and step.place == task.room and step.activity == :work(task.name)
+      })
   })
 }
 
@@ -148,12 +151,15 @@ pub spec fn is_staffed(booking: Booking) -> Bool {
 
 spec fn stays_for_task(outings: [Outing], member: Member, task: Task, start: Minute) -> Bool {
   any outing in outings {
-    outing.person == member.person and outing.cart == member.cart and any step in outing.steps {
-      step.place == task.room
-        and step.activity is :work(name)
-        and name == task.name
-        and step.span.start <= start
-        and start + task.minutes <= step.span.end
-    }
+    outing.person == member.person
+      and outing.cart == member.cart
+      and outing.carries == member.carries
+      and any step in outing.steps {
+        step.place == task.room
+          and step.activity is :work(name)
+          and name == task.name
+          and step.span.start <= start
+          and start + task.minutes <= step.span.end
+      }
   }
 }

@@ -83,6 +83,14 @@ test "a booking is refused if a worker is in the wrong room, leaves early or lac
   expect not may_add(booking)
 }
 
+// This shares Ana's turn in "gowning".
+test "a booking is saved only if its worker carries what the task says, and that's safe" {
+  var booking = beto_fits()
+  (asked, carried) = (each(none, some(Load.clean), some(Load.waste)), each(Load.all))
+  (booking.tasks[0].team[0].carries, booking.plan.outings[0].carries) = (asked, carried)
+  expect may_add(booking) == (asked == carried and carried is :waste)
+}
+
 test "a booking isn't deleted while it's under way" {
   expect is_allowed(each(-1, 21), state => state.bookings.remove("first"))
   expect not is_allowed(each(0, 20), state => state.bookings.remove("first"))
@@ -212,6 +220,18 @@ test "a revision that's safe is refused if it rewrites anything before it" {
 
   expect state_with_ana().accepts("first", booking, 10)
   expect not may_revise(booking)
+}
+
+// Beto is on his way in at minute 3, so no task says what he has.
+test "a revision is refused if it changes what someone came in with" {
+  (had, has) = (each(none, some(Load.waste)), each(none, some(Load.clean), some(Load.waste)))
+  var was = beto_fits()
+  (was.tasks[0].team[0].carries, was.plan.outings[0].carries) = (had, had)
+  var booking = reviser.revise(ledger_of(sample_plant(), start: 3), was, [], 300, "sofia")
+  expect booking.plan.outings[0].carries == had
+
+  booking.plan.outings[0].carries = has
+  expect revision_check.is_revision(was, booking, Moment.epoch()) == (has == had)
 }
 
 // Called off at 10, Ana is out at 14. She was going to be out at 21.
