@@ -5,8 +5,9 @@ import ./floor { Floor, Link, outside_id }
 import ./minute { Minute, Span }
 import ./outing { Member, Outing }
 
-// A turn that someone has taken. It's recorded at each of its minutes.
-data TakenTurn { span: Span, toward: Size, people: Int, carts: Int, load: Load? }
+// A turn that someone has taken. It's recorded at each of its minutes. `loaded` counts the people
+// who bring its `load`, on a cart or by hand.
+data TakenTurn { span: Span, toward: Size, people: i32, carts: i32, loaded: i32, load: Load? }
 
 // Each row has an item for each minute of the window.
 pub type Ledger {
@@ -63,16 +64,18 @@ fn Ledger.record(edit self, outing: Outing, people: i32) {
     for i in first..end { @free_places[room][i] -= people }
   }
 
+  load = outing.member().load()
   for turn in outing.turns() {
     if not turn.span.overlaps(@window) { continue }
     (airlock, toward) = (@floor.id(turn.airlock), @floor.id(turn.toward))
     (first, end) = @positions(turn.span)
     var taken = @turns[airlock][first]
-      else TakenTurn { span: turn.span, toward, people: 0, carts: 0, load: none }
+      else TakenTurn { span: turn.span, toward, people: 0, carts: 0, loaded: 0, load: none }
     taken.people += people
-    if outing.cart is some(cart) {
-      taken.carts += people
-      taken.load = if taken.carts > 0 { cart.load } else { none }
+    if outing.cart is not none { taken.carts += people }
+    if load is not none {
+      taken.loaded += people
+      taken.load = if taken.loaded > 0 { load } else { none }
     }
 
     for i in first..end {
@@ -111,20 +114,19 @@ pub fn Ledger.has_places(self, room: Size, minute: Minute, people: Int) -> Bool 
 
 // Whether one more person, with this load, can go through the link from this minute on. That takes
 // an empty airlock, or a turn that they can share.
-pub fn Ledger.can_cross(self, link: Link, start: Minute, load: Load?) -> Bool {
+pub fn Ledger.can_cross(self, link: Link, start: Minute, load: Load?, with_cart: Bool) -> Bool {
   id = link.airlock else return true
   (_, airlock) = @floor.airlocks[id]
   first = start - @window.start
   taken = @turns[id][first]
     else return @turns[id][first..first + link.turn_minutes].all(turn => turn is none)
-      and (load is none or link.takes_carts)
+      and (not with_cart or link.takes_carts)
 
   is_same_turn = taken.span.start == start
     and taken.span.minutes() == link.turn_minutes
     and taken.toward == link.to
 
-  fits_cart = load is none
-    or (taken.carts < airlock.cart_capacity and (taken.load is none or taken.load == load))
-
-  is_same_turn and taken.people < airlock.capacity and fits_cart
+  fits_cart = not with_cart or taken.carts < airlock.cart_capacity
+  fits_load = load is none or taken.load is none or taken.load == load
+  is_same_turn and taken.people < airlock.capacity and fits_cart and fits_load
 }

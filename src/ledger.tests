@@ -1,6 +1,6 @@
 import ./cart { Cart }
 import ./name { Name }
-import ./samples { bin, sample_plant, to_assembly_and_back, trays }
+import ./samples { bin, ledger_of, sample_plant, to_assembly_and_back, trays }
 
 // This changes in "gowning" from minute 1 to 5, and is in "assembly" from 12 to 43.
 fn outing_of(person: Name, cart: Cart? = none) -> Outing {
@@ -21,17 +21,51 @@ fn Ledger.link(self, from: Str, to: Str) -> Link {
 test "a turn can be joined only at its start, in its direction, and while it has room" {
   ledger = ledger_with([outing_of("ana")])
   (inward, outward) = (ledger.link("lobby", "hall"), ledger.link("hall", "lobby"))
-  expect ledger.can_cross(inward, each(1, 5), none)
-  expect not ledger.can_cross(inward, each(0, 2, 4), none)
-  expect not ledger.can_cross(outward, 1, none)
-  expect not ledger_with([outing_of("ana"), outing_of("beto")]).can_cross(inward, 1, none)
+  expect ledger.can_cross(inward, each(1, 5), none, with_cart: false)
+  expect not ledger.can_cross(inward, each(0, 2, 4), none, with_cart: false)
+  expect not ledger.can_cross(outward, 1, none, with_cart: false)
+
+  full = ledger_with([outing_of("ana"), outing_of("beto")])
+  expect not full.can_cross(inward, 1, none, with_cart: false)
 }
 
 test "a cart joins a turn that has no cart of the other kind" {
   ledger = ledger_with([outing_of("ana", bin)])
   inward = ledger.link("lobby", "hall")
-  expect ledger.can_cross(inward, 1, :waste) and ledger.can_cross(inward, 1, none)
-  expect not ledger.can_cross(inward, 1, :clean)
+  expect ledger.can_cross(inward, 1, :waste, with_cart: true)
+  expect ledger.can_cross(inward, 1, none, with_cart: false)
+  expect not ledger.can_cross(inward, 1, :clean, with_cart: true)
+}
+
+fn carrying(load: Load, person: Name) -> Outing { Outing { ..outing_of(person), carries: load } }
+
+test "waste and clean materials don't share a turn, whether on a cart or by hand" {
+  ledger = ledger_with([each(outing_of("ana", bin), carrying(:waste, "ana"))])
+  (inward, with_cart) = (ledger.link("lobby", "hall"), each(true, false))
+  expect ledger.can_cross(inward, 1, :waste, with_cart)
+  expect not ledger.can_cross(inward, 1, :clean, with_cart)
+}
+
+test "what's carried neither needs a cart's place nor takes one" {
+  var plant = sample_plant()
+  plant.airlocks["gowning"].cart_capacity = 1
+  (by_hand, by_cart) =
+    (ledger_of(plant, [carrying(:waste, "ana")]), ledger_of(plant, [outing_of("ana", bin)]))
+
+  inward = by_hand.link("lobby", "hall")
+  expect by_hand.can_cross(inward, 1, :waste, with_cart: true)
+  expect by_cart.can_cross(inward, 1, :waste, with_cart: false)
+  expect not by_cart.can_cross(inward, 1, :waste, with_cart: true)
+}
+
+test "a turn has its load until the last who brings it is released" {
+  pair = [outing_of("ana", bin), carrying(:waste, "beto")]
+  var ledger = ledger_with(pair + [outing_of("caro")])
+  first = each(0, 1)
+  ledger.release(pair[first])
+  expect ledger.turns == ledger_with([pair[1 - first], outing_of("caro")]).turns
+  ledger.release(pair[1 - first])
+  expect ledger.turns == ledger_with([outing_of("caro")]).turns
 }
 
 test "an outing takes a place in each room, its person and its cart" {

@@ -2,26 +2,33 @@
 // call none of the program's code, so that they can't share its mistakes.
 import random { Rng }
 import ./booking { Booking }
-import ./cart { Cart }
+import ./cart { Cart, Load }
 import ./minute { Span }
 import ./name { Name }
 import ./outing { Member, Outing, Step }
 import ./plant { Airlock, Door, Garments, Grade, Plant, Room }
 import ./task { Task }
 
-data Sighting { person: Name, cart: Cart?, step: Step }
+data Sighting { person: Name, cart: Cart?, carries: Load?, step: Step }
 
 fn sightings_at(outings: [Outing], minute: Int) -> List<Sighting> {
   outings.flat_map(outing => {
-    outing.steps
-      .filter(step => step.span.start <= minute < step.span.end)
-      .map(step => Sighting { person: outing.person, cart: outing.cart, step })
+    outing.steps.filter(step => step.span.start <= minute < step.span.end).map(step => Sighting {
+      person: outing.person,
+      cart: outing.cart,
+      carries: outing.carries,
+      step,
+    })
   })
 }
 
 // Looks round the whole plant at each minute, from `first` on.
 pub fn expect_safe(plant: Plant, outings: [Outing], first: Int = 0) {
-  for outing in outings { expect_changes(plant, outing) }
+  for outing in outings {
+    expect_changes(plant, outing)
+    expect outing.cart is none or outing.carries is none
+  }
+
   spans = outings.flat_map(outing => outing.steps.map(step => step.span))
   end = spans.map(span => span.end).max() else return
   for minute in first..end {
@@ -33,8 +40,9 @@ pub fn expect_safe(plant: Plant, outings: [Outing], first: Int = 0) {
       company = everyone.filter(other => other.step.place == seen.step.place)
       if plant.rooms.get(seen.step.place) is some(room) { expect company.size <= room.capacity }
       if plant.airlocks.get(seen.step.place) is some(airlock) {
-        loads = company.filter_map(other => other.cart?.load)
-        expect company.size <= airlock.capacity and loads.size <= airlock.cart_capacity
+        carts = company.filter_map(other => other.cart)
+        loads = carts.map(cart => cart.load) + company.filter_map(other => other.carries)
+        expect company.size <= airlock.capacity and carts.size <= airlock.cart_capacity
         expect not (loads.has(:waste) and loads.has(:clean))
         expect company.all(other => other.step.span == seen.step.span)
       }
@@ -82,7 +90,9 @@ pub fn expect_done(tasks: [Task], starts: [Int], outings: [Outing]) {
     for minute in starts[at]..starts[at] + task.minutes {
       working = sightings_at(outings, minute).filter(seen => seen.step.activity == :work(task.name))
       expect working.size == task.team.size and working.all(seen => seen.step.place == task.room)
-      expect working.all(seen => task.team.has(Member { person: seen.person, cart: seen.cart }))
+      expect working.all(seen => {
+        task.team.has(Member { person: seen.person, cart: seen.cart, carries: seen.carries })
+      })
     }
 
     for i, earlier in tasks[..at] {
@@ -184,7 +194,8 @@ pub fn kept_steps(outing: Outing, from: Int) -> List<Step> {
 // The outing is what's kept of `was`, and then a way out that ends no later.
 pub fn expect_called_off(was: Outing, outing: Outing, from: Int) {
   kept = kept_steps(was, from)
-  expect outing.cart == was.cart and outing.steps[..kept.size] == kept
+  expect outing.cart == was.cart and outing.carries == was.carries
+  expect outing.steps[..kept.size] == kept
   expect not outing.steps[kept.size..].any(step => step.activity is :work(_))
 
   (last, old_last) = (outing.steps[outing.steps.size - 1], was.steps[was.steps.size - 1])
@@ -223,7 +234,8 @@ pub fn expect_revised(was: Booking, revised: Booking, tasks: [Task], from: Int) 
       none => expect has_task and outing.steps[0].span.start >= from
       some(before) if has_task => {
         kept = kept_steps(before, from)
-        expect outing.cart == before.cart and outing.steps[..kept.size] == kept
+        expect outing.cart == before.cart and outing.carries == before.carries
+        expect outing.steps[..kept.size] == kept
       }
       some(before) => expect_called_off(before, outing, from)
     }

@@ -94,6 +94,14 @@ pub spec fn has_everyone_at(found: [Outing], all: [Outing], minute: Minute) -> B
 pub data Member { person: Name, cart: Cart? = none, carries: Load? = none }
   where cart is none or carries is none
 
+// What they bring through an airlock, on a cart or by hand.
+pub fn Member.load(self) -> Load? { @cart?.load else @carries }
+
+// An outing on which they have that cart or load all the way.
+pub fn Member.outing(self, take steps: List<Step>) -> Outing {
+  Outing { person: @person, cart: @cart, carries: @carries, steps }
+}
+
 // One use of an airlock. Those who share a turn go in together, and come out together into
 // `toward`.
 pub data Turn { airlock: Name, span: Span, toward: Name }

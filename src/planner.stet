@@ -233,9 +233,10 @@ fn Planner.bring_in(
   Trip { departure: if entry >= from.minute { entry } else { none }, arrival: route.arrival }
 }
 
-// Whether the member can go straight on from their last task. To change carts, they go outside.
+// Whether the member can go straight on from their last task. To change their cart or what they
+// carry, they go outside.
 fn can_go_on(outings: [Outing], member: Member) -> Bool {
-  outings.last() is some(last) and last.cart == member.cart
+  outings.last() is some(last) and last.cart == member.cart and last.carries == member.carries
 }
 
 // Returns where the member's next route begins. If that's inside, this drops their old way out.
@@ -264,7 +265,7 @@ fn extend(edit outings: List<Outing>, member: Member, steps: [Step]) {
     if edit outings.last() is some(last) and last.steps.last()?.activity != :leave {
       last.steps.push(step)
     } else {
-      outings.push(Outing { person: member.person, cart: member.cart, steps: [step] })
+      outings.push(member.outing([step]))
     }
   }
 }

@@ -1,4 +1,5 @@
 import random { Rng }
+import ./cart { Load }
 import ./crowd_check
 import ./floor { Floor }
 import ./model
@@ -6,7 +7,9 @@ import ./name { Name }
 import ./plant { Airlock, Door, Plant, Room }
 import ./route_check
 import ./safety
-import ./samples { bin, describe, ledger_of, sample_plant, task_for, task_with_cart, trays }
+import ./samples {
+  bin, carrying, describe, ledger_of, sample_plant, task_for, task_with_cart, trays,
+}
 import ./task { TaskMinutes }
 import ./ways_out
 
@@ -69,6 +72,45 @@ test "someone goes outside to swap carts, and a cart goes outside to swap people
   found = plan_alone([deliver, next])
   expect found.outings.map(outing => outing.span())
     == [Span { start: 0, end: 21 }, Span { start: 21, end: 42 }]
+}
+
+test "someone goes outside to pick something up, to put it down or to swap it" {
+  members = [
+    Member { person: "ana" },
+    Member { person: "ana", carries: :clean },
+    Member { person: "ana", carries: :waste },
+    Member { person: "ana", cart: trays },
+  ]
+
+  (first, next, pack) = (each(members), each(members), task_for(["ana"], "pack", "packing"))
+  found = plan_alone([Task { ..pack, team: [first] }, Task { ..pack, name: "more", team: [next] }])
+  expect found.starts == if first == next { [7, 17] } else { [7, 28] }
+  expect found.outings.map(outing => outing.member())
+    == if first == next { [first] } else { [first, next] }
+}
+
+test "a team takes separate turns with waste and clean materials, in and out" {
+  var sort = carrying(:clean, task_for(["ana", "beto"], "sort", "hall"))
+  expect plan_alone([sort]).spans() == [(0, 19), (0, 19)]
+
+  sort.team[1] =
+    each(Member { person: "beto", carries: :waste }, Member { person: "beto", cart: bin })
+  expect plan_alone([sort]).changes_in("gowning") == [1, 5]
+  expect plan_alone([sort]).outings.map(outing => outing.span().end) == [23, 24]
+}
+
+test "in any small plant, carrying one kind gives the same plan as carrying nothing" (
+  seed: u64,
+  load: Load,
+) {
+  var rng = random.new(seed)
+  var plant = model.random_plant(edit rng)
+  for name in plant.airlocks.keys() { plant.airlocks[name].cart_capacity = rng.below(2) }
+  (ledger, tasks) = (ledger_of(plant, end: 3_000), model.random_tasks(edit rng, plant, 5))
+  usual = plan(ledger, tasks.map(task => carrying(none, task)))
+  found = plan(ledger, tasks.map(task => carrying(load, task)))
+  expect found.starts == usual.starts
+  expect found.outings == usual.outings.map(outing => Outing { ..outing, carries: load })
 }
 
 test "someone who's waiting for their next task makes way for others" {
@@ -368,6 +410,20 @@ test "a team's own queue on the way out doesn't count against it" {
   (mopped_until, start) = each((290, 100), (291, 101))
   found = plan_while_mopping(plant, [fit], 100, mopped_until)
   expect found.starts == [start] and found.minutes_after(fit) == 125 + 60
+}
+
+// Together they'd be out 35 minutes after the task, but Beto has to wait for a turn of his own.
+test "nor does the queue that its waste and clean materials make" {
+  var plant = sample_plant()
+  plant.airlocks["inner"].capacity = 2
+  plant.airlocks["inner"].pass_minutes = 30
+  team = [Member { person: "ana", carries: :clean }, Member { person: "beto", carries: :waste }]
+  fit = Task { ..ana_fits(), team }
+  expect plan_while_mopping(plant, [fit], 0, 1).minutes_after(fit) == 65
+
+  (mopped_until, start) = each((232, 100), (233, 101))
+  found = plan_while_mopping(plant, [fit], 100, mopped_until)
+  expect found.starts == [start] and found.minutes_after(fit) == 65 + 60
 }
 
 test "someone who'd be out too late takes a way with another change, if that's in time" {

@@ -31,7 +31,7 @@ fn Planner.rehearse_leaving(self, task: Task) -> Int {
   var rehearsal = Ledger(floor, window), last_out = 0
   for member in task.team {
     steps = route_out(rehearsal, member, Position { room, minute: 0 }) else return window.end
-    way_out = Outing { person: member.person, cart: member.cart, steps }
+    way_out = member.outing(steps)
     rehearsal.reserve(way_out)
     last_out = max(last_out, way_out.span().end)
   }

@@ -79,6 +79,7 @@ const unreached = Way { cost: i32.max_value(), link: none }
 type Search {
   ledger: read Ledger,
   load: Load?,
+  with_cart: Bool,
   is_busy: List<Bool>,
   from: Position,
   goal: Size,
@@ -90,7 +91,8 @@ fn Search.new(ledger: Ledger, member: Member, from: Position, goal: Size) -> Sea
   var ways = List.filled(ledger.floor.rooms.size, unreached)
   ways[from.room].cost = 0
   is_busy = ledger.busy_minutes(member)
-  Search { ledger, load: member.cart?.load, is_busy, from, goal, ways, now: from.minute }
+  (load, with_cart) = (member.load(), member.cart is not none)
+  Search { ledger, load, with_cart, is_busy, from, goal, ways, now: from.minute }
 }
 
 inline fn Search.index(self, room: Size, minute: Minute) -> Int {
@@ -157,7 +159,7 @@ fn Search.can_stay(self, room: Size, minute: Minute) -> Bool {
 // Whether the member can go through the link now, and then walk in the next room until `end`.
 fn Search.can_take(self, link: Link, end: Minute) -> Bool {
   entry = @now + link.turn_minutes
-  @ledger.can_cross(link, @now, @load)
+  @ledger.can_cross(link, @now, @load, @with_cart)
     and (every minute in @now..entry { @is_free(minute) })
     and every minute in entry..end { @can_stay(link.to, minute) }
 }

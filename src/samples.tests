@@ -1,6 +1,6 @@
 // What several test files share.
 import json
-import ./cart { Cart }
+import ./cart { Cart, Load }
 import ./floor { Floor }
 import ./ledger { Ledger }
 import ./minute { Span }
@@ -105,6 +105,11 @@ pub fn task_for(people: [Str], name: Name, room: Name, minutes: TaskMinutes = 10
 
 pub fn task_with_cart(person: Name, cart: Cart, name: Name, room: Name) -> Task {
   Task { name, room, minutes: 10, team: [Member { person, cart }] }
+}
+
+// The same task, with everyone in its team carrying this by hand.
+pub fn carrying(load: Load?, task: Task) -> Task {
+  Task { ..task, team: task.team.map(member => Member { person: member.person, carries: load }) }
 }
 
 pub fn ledger_of(plant: Plant, outings: [Outing] = [], start: Int = 0, end: Int = 300) -> Ledger {
