@@ -1,6 +1,7 @@
 // Looks for an order of a booking's tasks that takes fewer changes. Orders are ranked by the
 // changes that they'd take in an empty plant with no waiting, and the best are then planned for
 // real.
+import ./cart { Load }
 import ./floor { Floor, outside_id }
 import ./ledger { Ledger }
 import ./name { Name }
@@ -61,7 +62,7 @@ fn permutations(size: Int) -> List<Order> {
 
 // Someone at a stop. The stops are each task's room, then outside, and then the rooms that people
 // are in when a revision takes effect. People and carts are numbered.
-data Seat { stop: Int, person: Int, cart: Int? }
+data Seat { stop: Int, person: Int, cart: Int?, carries: Load? }
 
 type Estimator {
   seats: List<List<Seat>>,   // by task
@@ -81,6 +82,7 @@ fn Estimator.new(floor: Floor, tasks: [Task], kept: [Outing]) -> Estimator {
       stop: at,
       person: number(edit people, member.person),
       cart: member.cart.map(cart => number(edit carts, cart.name)),
+      carries: member.carries,
     }))
   }
 
@@ -95,7 +97,7 @@ fn Estimator.new(floor: Floor, tasks: [Task], kept: [Outing]) -> Estimator {
     person = people[outing.person]
     stop = goals.size + number(edit rooms, outing.last_step().place)
     cart = outing.cart.map(cart => number(edit carts, cart.name))
-    first_seats[person] = Seat { stop, person, cart }
+    first_seats[person] = Seat { stop, person, cart, carries: outing.carries }
   }
 
   stops = goals + rooms.keys().map(room => floor.id(room))
@@ -122,7 +124,9 @@ fn Estimator.changes(self, order: Order) -> Int {
     for seat in @seats[task] {
       total += match last_seats[seat.person] {
         none => @leg(outside, task, seat)
-        some(last) if last.cart == seat.cart => @leg(last.stop, task, seat)
+        some(last) if last.cart == seat.cart and last.carries == seat.carries => {
+          @leg(last.stop, task, seat)
+        }
         some(last) => @leg(last.stop, outside, last) + @leg(outside, task, seat)
       }
 

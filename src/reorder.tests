@@ -1,6 +1,6 @@
 import random
 import ./model
-import ./samples { bin, ledger_of, sample_plant, task_for, task_with_cart }
+import ./samples { bin, carrying, ledger_of, sample_plant, task_for, task_with_cart }
 import ./ways_out
 
 fn suggestion_for(tasks: [Task]) -> Suggestion? {
@@ -33,6 +33,22 @@ test "doing a cart's tasks together saves going out for it twice" {
 test "a long list that goes in and out is gathered by grade" {
   tasks = List.filled_by(12, i => by_ana("task-{i}", if i % 2 == 0 { "assembly" } else { "lobby" }))
   expect suggestion_for(tasks)?.changes_saved == 10
+}
+
+test "a long list is gathered by what's carried" {
+  loads: List<Load?> = [:clean, :waste, none]
+  tasks = List.filled_by(9, i => carrying(loads[i % 3], by_ana("task-{i}", "hall")))
+  expect suggestion_for(tasks)?.changes_saved == 6
+}
+
+test "someone who's inside saves a change by first doing the task for what they have in hand" {
+  ledger = ledger_of(sample_plant(), start: 8)
+  was = planner.plan(ledger_of(sample_plant()), [carrying(:waste, by_ana("clear", "hall"))])
+  inside = ways_out.find(ledger, [], was.outings)
+  others = List.filled_by(6, i => by_ana("task-{i}", "hall"))
+  tasks = others + [carrying(:waste, by_ana("more", "hall"))]
+  found = suggest(ledger, tasks, planner.plan(ledger, tasks, inside).changes(), inside)
+  expect found?.order.first() == "more" and found?.changes_saved == 1
 }
 
 test "someone who's in a clean room saves a change by doing its task first" {
