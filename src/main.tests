@@ -9,13 +9,14 @@ import server/scenarios {
   Reply, TestClient, anonymous, as_user, kill, move_clock, start, stored_rows, wait,
 }
 import ./booking { Booking }
+import ./cart { Load }
 import ./model
 import ./name { Name }
-import ./outing { Outing }
+import ./outing { Member, Outing }
 import ./planner { Plan }
 import ./plant { Airlock, Garments, Grade, Plant, Room }
 import ./replies { Itinerary, ShownBooking, Stock, minute_of, moment_of, wish_json }
-import ./samples { bin, corridor_json, plant_json, task_for, task_with_cart }
+import ./samples { bin, carrying, corridor_json, plant_json, task_for, task_with_cart }
 import ./task { Task, TaskMinutes }
 
 with scenarios
@@ -960,6 +961,175 @@ test "after the clock is set back, a booking whose person has been removed can't
     expect sofia.delete("/people/beto").status() == 204
     move_clock(-2h)
     expect_clock_set_back(sofia.post("{path}/revisions", revision(none, [])))
+  })
+}
+
+fn set_up_carriers() -> TestClient {
+  sofia = set_up_corridor(["ana", "beto"])
+  expect sofia.post("/carts", `{"name":"bin","load":"waste"}`).status() == 201
+  sofia
+}
+
+// What every step of each outing shows in its person's hands.
+fn carried(reply: Reply) -> List<Load?> {
+  json.decode<ShownBooking>(reply.body).outings().map(shown => shown.outing().carries)
+}
+
+test "what's carried goes where carts can't, is shown all the way, and outlasts a crash" {
+  with_server(() => {
+    (sofia, wanted) = (set_up_carriers(), [carrying(:clean, task_for(["ana"], "fit", "assembly"))])
+    shown = expect_timetable(sofia, wanted, "start 07:14, inside 07:00-07:29")
+    expect shown.int_at("changes") == 2 and shown.text_at("tasks.0.end") == at("07:24")
+    expect shown.json_at("tasks.0.team") == `[{"person":"ana","carries":"clean"}]`
+    expect carried(shown) == [:clean] and not shown.contains(`"cart"`)
+
+    with_cart = from_seven([task_with_cart("ana", bin, "fit", "assembly")])
+    expect sofia.post("/bookings", with_cart).text_at("error") == "no_route_for_cart"
+
+    booked = sofia.post("/bookings", from_seven(wanted))
+    kill()
+    start([])
+    expect sofia.get("/bookings/{booked.text_at("id")}").body == booked.body
+    expect sofia.get("/people/ana/itinerary?date=2027-03-01").body == shown.json_at("itineraries.0")
+  })
+}
+
+test "someone who carries waste shares a turn with more of it, in hand or on a cart" {
+  (beto, carts) = each(
+    (Member { person: "beto", carries: :waste }, "[]"),
+    (Member { person: "beto", cart: bin }, `[{"name":"bin","load":"waste"}]`),
+  )
+
+  with_server(() => {
+    var clear = carrying(:waste, task_for(["ana"], "clear", "packing"))
+    clear.team.push(beto)
+    booked = set_up_carriers().post("/bookings", from_seven([clear]))
+    expect timetable(booked) == "start 07:06, inside 07:00-07:19 07:00-07:19"
+    expect carried(booked) == [:waste, beto.carries]
+    expect client("screen").get("/airlocks/gowning/turns?date=2027-03-01").json_at("turns.0")
+      == `{"start":"2027-03-01T07:01:00-06:00","end":"2027-03-01T07:05:00-06:00",`
+        + `"toward":"packing","people":["ana","beto"],"carts":`
+        + carts
+        + "}"
+  })
+}
+
+fn ana_packs(name: Name, load: Load?) -> Task { carrying(load, task_for(["ana"], name, "packing")) }
+
+test "someone stays inside with what they carry, and goes outside to put it down" {
+  with_server(() => {
+    (sofia, first) = (set_up_carriers(), ana_packs("first", :clean))
+    same = expect_timetable(
+      sofia,
+      [first, ana_packs("second", :clean)],
+      "start 07:06 07:16, inside 07:00-07:29",
+    )
+
+    expect same.int_at("changes") == 1 and carried(same) == [:clean]
+
+    other = expect_timetable(
+      sofia,
+      [first, ana_packs("second", none)],
+      "start 07:06 07:25, inside 07:00-07:19 07:19-07:38",
+    )
+
+    expect other.int_at("changes") == 2 and carried(other) == [:clean, none]
+    expect other.json_at("tasks.1.team") == `[{"person":"ana"}]`
+    expect not other.json_at("itineraries.0.steps.7").contains("carries")
+  })
+}
+
+test "doing the tasks for one load together saves a change" {
+  with_server(() => {
+    booked = expect_timetable(
+      set_up_carriers(),
+      [ana_packs("first", :clean), ana_packs("second", none), ana_packs("third", :clean)],
+      "start 07:06 07:25 07:44, inside 07:00-07:19 07:19-07:38 07:38-07:57",
+    )
+
+    expect booked.int_at("changes") == 3 and booked.int_at("suggestion.changes_saved") == 1
+  })
+}
+
+// Beto works in "assembly" from 08:00 to 09:00. Returns the booking's path.
+fn book_beto_with(load: Load?) -> Text {
+  _ = set_up_carriers()
+  book_from_seven([carrying(load, task_from("08:00", ["beto"], "clear", "assembly", 60))])
+}
+
+test "someone who's called off takes what they carry out with them" {
+  with_server(() => {
+    called_off = revise(book_beto_with(:waste), "08:30")
+    expect outline(called_off) == "clear 08:00-08:30, beto 07:46-08:35, 2 changes"
+    expect carried(called_off) == [:waste]
+    expect called_off.text_at("tasks.0.team.0.carries") == "waste"
+  })
+}
+
+test "someone goes straight on to a new task only if it has what they came in with" {
+  loads: List<Load?> = [none, :clean, :waste]
+  (had, has) = (each(loads), each(loads))
+  with_server(() => {
+    more = carrying(has, task_for(["beto"], "more", "assembly"))
+    revised = revise(book_beto_with(had), "08:30", [more])
+    expect carried(revised) == if had == has { [had] } else { [had, has] }
+    expect outline(revised)
+      == if had == has {
+        "clear 08:00-08:30, more 08:30-08:40, beto 07:46-08:45, 2 changes"
+      } else {
+        "clear 08:00-08:30, more 08:49-08:59, beto 07:46-08:35, beto 08:35-09:04, 4 changes"
+      }
+  })
+}
+
+test "`carries` is refused unless it's clean or waste, and there's no cart" {
+  with_server(() => {
+    (path, sofia) = (book_beto_with(none), client("sofia"))
+    stored = stored_rows("bookings")
+    wish = revision("08:30", [ana_packs("pack", :clean)])
+    for member in [
+      `"carries":"parts"`,
+      `"carries":"Clean"`,
+      `"carries":""`,
+      `"carries":true`,
+      `"carries":["clean"]`,
+      `"carries":{"clean":[]}`,
+      `"cart":"bin","carries":"waste"`,
+      `"cart":"sled","carries":"clean"`,
+    ] {
+      body = wish.replace(`"carries":"clean"`, member)
+      for route in ["/plans", "/bookings", "{path}/plans", "{path}/revisions"] {
+        expect refusal_of(sofia.post(route, body)) == (400, "tasks[0].team[0].carries")
+      }
+
+      expect refusal_of(sofia.put(path, body)) == (400, "tasks[0].team[0].carries")
+    }
+
+    expect stored_rows("bookings") == stored
+    expect carried(sofia.post("/plans", wish.replace(`"clean"`, "null"))) == [none]
+  })
+}
+
+// Both requests have the same turn in "gowning" at first, and it has a place for each.
+test "supervisors who book waste and clean materials at the same time get separate turns" {
+  waste = each(Member { person: "beto", carries: :waste }, Member { person: "beto", cart: bin })
+  with_server(() => {
+    _ = set_up_carriers()
+    pack = ana_packs("pack", :clean)
+    wishes = [("sofia", pack), ("marco", Task { ..pack, team: [waste] })]
+    starts = simulate(only: [], () => tasks.map(wishes, ((supervisor, wanted)) => {
+      client(supervisor).post("/bookings", from_seven([wanted])).text_at("tasks.0.start")
+    }))
+
+    expect starts.sorted() == [at("07:06"), at("07:10")]
+  })
+}
+
+test "an airlock may stop taking carts while someone is booked to carry something through it" {
+  with_server(() => {
+    _ = book_beto_with(:waste)
+    no_carts = corridor_json.replace(`"cart_capacity": 1`, `"cart_capacity": 0`)
+    expect client("sofia").put("/plant", no_carts).status() == 200
   })
 }
 

@@ -2,7 +2,7 @@
 import error
 import json { Json }
 import ./booking { Booking, longest_booking }
-import ./cart { Cart }
+import ./cart { Cart, Load }
 import ./floor { Floor }
 import ./ledger { Ledger }
 import ./minute { Span, rounded_down, rounded_up }
@@ -19,7 +19,7 @@ pub const most_tasks = 30
 
 pub type TaskNames = List<Name> where it.size <= most_tasks
 
-pub data NewMember { person: Name, cart: Name? }
+pub data NewMember { person: Name, cart: Name?, carries: Load? }
 pub type NewTeam = List<NewMember> where 1 <= it.size <= 20
 
 pub data NewTask {
@@ -104,7 +104,11 @@ fn NewMember.resolve(self, state: State, teammates: [Member], field: Str) -> Mem
     fail invalid("{field}.person", "is already in the team")
   }
 
-  name = @cart else return Member { person: @person }
+  name = @cart else return Member { person: @person, carries: @carries }
+  if @carries is not none {
+    fail invalid("{field}.carries", "can't be given with a cart")
+  }
+
   load = state.carts.get(name) else fail invalid("{field}.cart", "isn't a known cart")
   if teammates.any(other => other.cart?.name == name) {
     fail invalid("{field}.cart", "is already in the team")

@@ -1,7 +1,7 @@
 // Bookings as a client sends and reads them, and what a day's views should then show. None of this
 // calls the program's code.
 import json { Json }
-import ./cart { Cart }
+import ./cart { Cart, Load }
 import ./name { Name }
 import ./outing { Activity, Outing, Step }
 import ./minute { Span }
@@ -11,7 +11,7 @@ import ./task { Task }
 pub fn moment_of(minute: Int) -> Moment { Moment.from_seconds(minute * 60) }
 pub fn minute_of(moment: Moment) -> Int { moment.seconds() / 60 }
 
-data WishedMember { person: Text, cart: Text? }
+data WishedMember { person: Text, cart: Text?, carries: Load? }
 
 data WishedTask {
   name: Text,
@@ -29,7 +29,11 @@ pub fn wish_json(tasks: [Task], from: Int?, until: Int?) -> Text {
     name: task.name,
     room: task.room,
     minutes: task.minutes,
-    team: task.team.map(member => WishedMember { person: member.person, cart: member.cart?.name }),
+    team: task.team.map(member => WishedMember {
+      person: member.person,
+      cart: member.cart?.name,
+      carries: member.carries,
+    }),
     not_before: task.not_before.map(moment_of),
     after: task.after,
   })
@@ -46,6 +50,7 @@ pub data ShownStep {
   put_on: List<Text> = [],
   clothing: Grade,
   cart: Cart?,
+  carries: Load?,
 }
 
 fn ShownStep.step(self) -> Step {
@@ -70,8 +75,9 @@ pub fn Itinerary.start(self) -> Moment { @steps[0].start }
 pub fn Itinerary.end(self) -> Moment { @steps[@steps.size - 1].end }
 
 pub fn Itinerary.outing(self) -> Outing {
-  expect @steps.all(step => step.cart == @steps[0].cart)
-  Outing { person: @person, cart: @steps[0].cart, steps: @steps.map(step => step.step()) }
+  (cart, carries) = (@steps[0].cart, @steps[0].carries)
+  expect @steps.all(step => step.cart == cart and step.carries == carries)
+  Outing { person: @person, cart, carries, steps: @steps.map(step => step.step()) }
 }
 
 pub data ShownTask { name: Name, start: Moment, end: Moment }

@@ -1,7 +1,7 @@
 // What clients are shown of bookings.
 import json { Json }
 import ./booking { Booking }
-import ./cart { Cart }
+import ./cart { Cart, Load }
 import ./minute { LocalTime, Minute, Span }
 import ./name { Label, Name }
 import ./outing { Outing, Step, Turn }
@@ -36,7 +36,7 @@ pub data TaskView {
   team: List<MemberView>,
 }
 
-pub data MemberView { person: Name, cart: Name? }
+pub data MemberView { person: Name, cart: Name?, carries: Load? }
 
 pub data Itinerary { person: Name, steps: List<StepView> }
 pub Itinerary is Json
@@ -50,6 +50,7 @@ pub data StepView {
   put_on: List<Label>?,
   clothing: Grade,
   cart: Cart?,
+  carries: Load?,
 }
 
 // How many of a garment an airlock has to have in stock.
@@ -87,7 +88,11 @@ fn of_task(task: Task, start: Minute) -> TaskView {
     room: task.room,
     start: local(start),
     end: local(start + task.minutes),
-    team: task.team.map(member => MemberView { person: member.person, cart: member.cart?.name }),
+    team: task.team.map(member => MemberView {
+      person: member.person,
+      cart: member.cart?.name,
+      carries: member.carries,
+    }),
   }
 }
 
@@ -106,11 +111,11 @@ pub fn joined(person: Name, outings: [Itinerary]) -> Itinerary {
 }
 
 pub fn of_outing(outing: Outing, garments: Garments) -> Itinerary {
-  steps = outing.steps.map(step => of_step(step, outing.cart, garments))
+  steps = outing.steps.map(step => of_step(step, outing, garments))
   Itinerary { person: outing.person, steps }
 }
 
-fn of_step(step: Step, cart: Cart?, garments: Garments) -> StepView {
+fn of_step(step: Step, outing: Outing, garments: Garments) -> StepView {
   StepView {
     start: local(step.span.start),
     end: local(step.span.end),
@@ -119,7 +124,8 @@ fn of_step(step: Step, cart: Cart?, garments: Garments) -> StepView {
     task: if step.activity is :work(task) { task } else { none },
     put_on: if step.activity is :change { garments.to_enter(step.clothing) } else { none },
     clothing: step.clothing,
-    cart,
+    cart: outing.cart,
+    carries: outing.carries,
   }
 }
 
