@@ -136,9 +136,11 @@ pub fn random_plant(edit rng: Rng) -> Plant {
   plant
 }
 
-// Tasks that fit their rooms, for six people and three carts.
+// Tasks that fit their rooms, for six people and three carts. In about half of the lists, people
+// often carry something. The rest have more people who stay inside from one task to the next.
 pub fn random_tasks(edit rng: Rng, plant: Plant, count: Int) -> List<Task> {
   var tasks = List<Task>()
+  loads: List<Load?> = if rng.below(2) == 0 { [none] } else { [none, :clean, :waste] }
   for i in 0..count {
     room = plant.rooms.keys()[rng.below(plant.rooms.size)]
     var people = List<Name>.filled_by(6, n => "person-{n}")
@@ -146,9 +148,12 @@ pub fn random_tasks(edit rng: Rng, plant: Plant, count: Int) -> List<Task> {
       List.filled_by(3, n => Cart { name: "cart-{n}", load: if n == 0 { :waste } else { :clean } })
     rng.shuffle(edit people)
     rng.shuffle(edit carts)
-    team = people[..1 + rng.below(plant.rooms[room].capacity)].map(person => Member {
-      person,
-      cart: if rng.below(4) == 0 { carts.pop() } else { none },
+    team = people[..1 + rng.below(plant.rooms[room].capacity)].map(person => {
+      if rng.below(4) == 0 {
+        Member { person, cart: carts.pop() }
+      } else {
+        Member { person, carries: loads[rng.below(loads.size)] }
+      }
     })
 
     var task = Task { name: "task-{i}", room, minutes: 1 + rng.below(20), team }

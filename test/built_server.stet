@@ -38,7 +38,7 @@ pub Person is Json
 pub data Cart { name: Text, load: Text }
 pub Cart is Json
 
-pub data Member { person: Text, cart: Text? }
+pub data Member { person: Text, cart: Text?, carries: Text? = none }
 pub Member is Json
 
 pub data Task { name: Text, room: Text, minutes: Int, team: List<Member> }

@@ -24,12 +24,18 @@ fn largest_plant() -> Plant {
   }
 }
 
-// 30 tasks for 20 people each, out of 100. Every tenth person has a cart.
+// 30 tasks for 20 people each, out of 100. Every tenth person has a cart, and two in ten carry
+// something, which is clean for one task and waste for another.
 fn largest_booking() -> NewBooking {
   tasks = List.filled_by(30, i => {
     team = List.filled_by(20, seat => {
       n = (i * 13 + seat * 3) % 100
-      Member { person: "person-{n}", cart: if n % 10 == 0 { "cart-{n}" } else { none } }
+      load: Text = if (i + n) % 2 == 0 { "clean" } else { "waste" }
+      Member {
+        person: "person-{n}",
+        cart: if n % 10 == 0 { "cart-{n}" } else { none },
+        carries: if n % 10 is 1 | 2 { load } else { none },
+      }
     })
 
     Task { name: "task-{i}", room: "room-{i * 37 % 100}", minutes: 10, team }
