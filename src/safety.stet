@@ -3,7 +3,7 @@ import ./booking { Booking }
 import ./crowd_check { carts_in, loads_in, people_in, places_of_cart, places_of_person }
 import ./minute { Minute, Span }
 import ./outing { Member, Outing, has_everyone_at }
-import ./plant { Plant }
+import ./plant { Plant, outside }
 import ./route_check { has_changed_for, is_real_route }
 import ./task { Task }
 
@@ -42,6 +42,57 @@ pub spec fn is_safe_at(plant: Plant, outings: [Outing], minute: Minute) -> Bool 
 pub spec fn has_safe_route(plant: Plant, outing: Outing) -> Bool {
   is_real_route(plant, outing.steps)
     and every at in 0..outing.steps.size { has_changed_for(plant, outing.steps, at) }
+}
+
+// Rule 3 as the harm that it prevents: nobody who has clean materials, in whatever way, is in an
+// airlock with someone who has waste.
+pub proof fn clean_never_meets_waste(
+  plant: Plant,
+  outings: [Outing],
+  clean: Outing,
+  waste: Outing,
+  minute: Minute,
+) {
+  require is_safe_at(plant, outings, minute), outings.has(clean), outings.has(waste)
+  require clean.carries == :clean or clean.cart?.load == :clean
+  require waste.carries == :waste or waste.cart?.load == :waste
+  claim every name, _ in plant.airlocks {
+    not (is_in(clean, name, minute) and is_in(waste, name, minute))
+  }
+}
+
+// Rule 12: someone who's inside has the same in their hands a minute later.
+pub proof fn nothing_changes_hands_inside(
+  plant: Plant,
+  outings: [Outing],
+  outing: Outing,
+  place: Str,
+  minute: Minute,
+) {
+  require is_safe_at(plant, outings, minute), is_safe_at(plant, outings, minute + 1)
+  require outings.has(outing), is_in(outing, place, minute), place != outside
+  claim outing.is_out_at(minute + 1)
+  claim every other in outings {
+    if other.person == outing.person and other.is_out_at(minute + 1) {
+      other.carries == outing.carries and other.cart == outing.cart
+    }
+  }
+
+  // Their outing goes on, so any other would put them in two places.
+  prove every other in outings {
+    if other != outing {
+      places_of_person([outing, other], outing.person, minute + 1)
+        <= places_of_person(outings, outing.person, minute + 1)
+    }
+  } by {
+    crowd_check.counts_no_fewer(outings, [outing, other], outing.person, minute + 1)
+  }
+}
+
+spec fn is_in(outing: Outing, place: Str, minute: Minute) -> Bool {
+  any step in outing.steps {
+    step.place == place and step.span.start <= minute < step.span.end
+  }
 }
 
 // A minute that a revision leaves as it was stays safe, so long as its people's routes do.
