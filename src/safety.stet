@@ -84,8 +84,6 @@ pub proof fn nothing_changes_hands_inside(
       places_of_person([outing, other], outing.person, minute + 1)
         <= places_of_person(outings, outing.person, minute + 1)
     }
-  } by {
-    crowd_check.counts_no_fewer(outings, [outing, other], outing.person, minute + 1)
   }
 }
 
