@@ -21,13 +21,16 @@ import ./task { Task, TaskMinutes }
 
 with scenarios
 
-fn with_server(scene: fn()) {
+fn with_server(scene: fn()) { with_server_on([], scene) }
+
+fn with_server_on(files: [(Str, [u8])], scene: fn()) {
   scenarios.run(
     main,
     settings: [
       "SUPERVISOR_TOKENS=sofia:token-of-sofia-0123456789,marco:token-of-marco-0123456789",
       "VIEWER_TOKENS=screen:token-of-screen-0123456789",
     ],
+    files: files,
     scene,
   )
 }
@@ -1079,6 +1082,23 @@ test "someone goes straight on to a new task only if it has what they came in wi
       } else {
         "clear 08:00-08:30, more 08:49-08:59, beto 07:46-08:35, beto 08:35-09:04, 4 changes"
       }
+  })
+}
+
+// What the last release without `carries` saved: README.md's layout, and a booking in which Beto
+// works in "assembly" from 08:00 to 09:00.
+const before_carries: [(Str, [u8])] = embed "../test/before_carries/"
+
+test "a booking that was stored before `carries` has none, and can still be revised" {
+  paths = before_carries.map(((name, _)) => "data/{name}")
+  with_server_on(List.filled_by(paths.size, i => (paths[i][..], before_carries[i].1)), () => {
+    screen = client("screen")
+    path = "/bookings/{screen.get("/bookings?date=2027-03-01").text_at("bookings.0.id")}"
+    expect outline(screen.get(path)) == "clear 08:00-09:00, beto 07:46-09:05, 2 changes"
+    expect not screen.get(path).contains("carries")
+
+    revised = revise(path, "08:30", [carrying(:waste, task_for(["beto"], "more", "assembly"))])
+    expect revised.text_at("tasks.1.start") == at("08:49") and carried(revised) == [none, :waste]
   })
 }
 
