@@ -65,3 +65,78 @@ All of it was against the built server.
 
 Not tried: setting the clock back, which would have meant changing the machine's, and a full year of
 bookings.
+
+## 2027-01-09, a second look, at d35677b
+One more bug was found. The code hasn't changed since the review above, so its bug is open too.
+
+### Bug: a booking of six tasks runs for 30 seconds and gets 503, though it fits
+**Input.** Take README.md's layout, and make these changes:
+
+- Give its three rooms a `capacity` of 20.
+- Give `gowning` a `capacity` of 1 and `pass_minutes` 2, and `inner` 2 and 3.
+- Add 97 rooms of `{"grade": "iso8", "capacity": 4}`, each with a door from `packing`. No task uses
+  them.
+
+Add the people `p0` to `p39`. On one day, book `p20` to `p39` into `lobby` twice: for 120 minutes
+from 05:00, and for 240 from 09:30. Then send these tasks to `POST /bookings`, from 00:00 that day:
+
+| `name` | `room` | `minutes` | `team` | `not_before` |
+|-|-|-|-|-|
+| `a` | `packing` | 10 | `p6` | |
+| `b` | `assembly` | 5 | `p0` to `p7` | |
+| `c` | `packing` | 10 | `p2` | |
+| `d` | `assembly` | 10 | `p0` to `p19` | 05:00 |
+| `e` | `packing` | 30 | `p14` | |
+| `f` | `packing` | 120 | `p0` to `p19` | 07:00 |
+
+**The right answer** is 201 within seconds. The tasks fit at 00:06, 00:54, 01:07, 05:45, 05:59 and
+10:29, and everyone is out by 14:11. The program gives that plan in 3 seconds if each task is `after`
+the one before it. README.md allows about 3 seconds for the largest booking, and several times that
+if its way out is blocked. This one has a fifth of its tasks, and 51 places in teams against 600.
+
+**The program** works for 30 seconds, saves nothing, and answers 503 `unavailable`: "it can't be done
+now". A retry gets the same, and `POST /plans` gets 504. Nothing tells the supervisor what to change.
+
+- With 40 rooms in all, the plan takes 15 seconds, and with just the first three, 2.5. With all 100
+  and nothing in `lobby`, it takes 0.3. A faster machine may get in under the 30.
+- It's rare: it took a search for slow inputs to find it. That also found six tasks for eight people
+  that take 9 seconds, in another plant of 100 rooms. No random request took over 2.
+- Other callers were served meanwhile, and a call-off took no longer than usual.
+
+### For the owner to decide
+README.md or NOTES.md allows each of these, but they could hurt someone. They use README.md's layout.
+
+- **Waste can be sent through the cleanest room.** Add a one-way airlock from `assembly` to
+  `outside`. Ana carries `waste` for 30 minutes in `packing`, from 07:00, and ten people fill `lobby`
+  for 20 minutes from 07:10. Called off from 07:15, she changes and takes the scrap through
+  `assembly`, since that's the fastest way out. Should waste stay out of rooms that are cleaner than
+  its task's?
+- **A short overrun can stop a team for hours.** From 07:00, Ana has 240 minutes in `assembly`, and
+  four others have 230 in `packing`. Revise that from 08:00, with the 194 minutes that she has left,
+  and then 199 for them, which is 15 more. The four are sent outside at 08:00, and start again at
+  11:17, after she has passed through. With their task listed first, they work on and she waits 5
+  minutes. The `suggestion` has that order, but only as saving 4 changes. Should work that's under
+  way be placed first, or the reply say that it was stopped?
+- **A revision forgets the booking's `until`.** That same booking was made with an `until` of 12:00.
+  The revision gives none, and gets a plain 200 with people inside until 14:39. Should the booking's
+  own `until` be the default?
+
+### What was tried
+All of it was against the built server, and mostly where the review above hadn't looked.
+
+- Time in busy plants: 87,000 random bookings and revisions in plants of 4 to 100 rooms, call-offs
+  of up to 600 people (none over a second), and searches for the slowest input.
+- 270,000 small bookings and 1.5 million previews of their revisions, in empty plants that included
+  one-way airlocks and rooms for one. None got `no_time` or 500.
+- Nine minutes by the real clock in 30 plants, with layouts, carts and revisions changing while
+  bookings were under way. Nothing got 500 or `clock_set_back`, and no booking changed by itself.
+- A year of 36,300 bookings, which took 120 MB of memory. A new layout took a second, and so did a
+  restart at most.
+- Twelve stops and kills while four callers booked across midnight. All 4,629 confirmed bookings
+  were kept, no retry booked twice, and the days' garments and turns added up. The data folder works
+  through a link, and a second server won't start on it.
+- Misspelled and repeated JSON fields, odd dates and page markers, and one `Idempotency-Key` used on
+  another route, by another supervisor and by a viewer with the same name.
+
+Not tried: setting the clock back, and a full disk. Replies weren't checked against a separate model
+of the safety rules again.
