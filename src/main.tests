@@ -1153,6 +1153,53 @@ test "an airlock may stop taking carts while someone is booked to carry somethin
   })
 }
 
+// Saves README.md's layout with these changes, and the people. Returns a supervisor.
+fn set_up_corridor_with(people: [Str], change_layout: fn(edit Plant)) -> TestClient {
+  sofia = set_up_corridor(people)
+  var plant = json.decode<Plant>(corridor_json)
+  change_layout(edit plant)
+  expect sofia.put("/plant", json.encode(plant)).status() == 200
+  sofia
+}
+
+const everyone: [Str] = ["ana", "beto", "caro", "dani", "eva"]
+
+fn set_up_slow_gowning() -> TestClient {
+  set_up_corridor_with(everyone, plant => plant.airlocks["gowning"].pass_minutes = 3)
+}
+
+// There are 24 orders of the team of "pack".
+fn hand_over(order: Size) -> List<Task> {
+  var unlisted: List<Member> = [
+    Member { person: "beto", carries: :waste },
+    Member { person: "caro", carries: :waste },
+    Member { person: "dani", carries: :clean },
+    Member { person: "ana" },
+  ]
+
+  team = [order / 6, order / 2 % 3, order % 2, 0].map(at => unlisted.remove(at))
+  [
+    task_for(["ana"], "prep", "packing"),
+    Task { name: "pack", room: "packing", minutes: 10, team },
+    carrying(:clean, task_for(["dani"], "hand-over", "lobby")),
+  ]
+}
+
+test "three short tasks fit in an empty plant, however a team is listed" {
+  with_server(() => {
+    sofia = set_up_slow_gowning()
+    for order in 0..24 {
+      booked = sofia.post("/bookings", from_seven(hand_over(order)))
+      expect booked.status() == 201 and booked.text_at("end") <= at("08:00")
+      expect timetable(booked).starts_with("start 07:06 07:16 ")
+      expect sofia.delete("/bookings/{booked.text_at("id")}").status() == 204
+    }
+
+    path = book_from_seven([task_for(["eva"], "sweep", "lobby", 30)])
+    expect revise(path, "07:10", hand_over(0)).status() == 200
+  })
+}
+
 data Given { id: Text, body: Text, booking: ShownBooking, tasks: List<Task>, garments: Garments }
 
 fn Given.stored(self) -> Booking {
