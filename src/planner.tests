@@ -216,6 +216,43 @@ test "in any small plant, bookings are planned in full and keep every rule" (see
     and crowd_check.takes_turns(booked, window)
 }
 
+// Big teams with mixed loads queue at slow airlocks, so it matters who goes first.
+fn random_slow_plant(edit rng: Rng) -> Plant {
+  var plant = model.random_plant(edit rng)
+  for name in plant.rooms.keys() { plant.rooms[name].capacity = 4 + rng.below(3) }
+  for name in plant.airlocks.keys() { plant.airlocks[name].pass_minutes = 1 + rng.below(12) }
+  plant
+}
+
+test "in any empty plant, tasks fit in the time that they'd take as separate bookings" (seed: u64) {
+  var rng = random.new(seed), end = 0
+  (plant, count) = (random_slow_plant(edit rng), 2 + rng.below(4))
+  tasks = model.random_tasks(edit rng, plant, count)
+  for task in tasks {
+    alone = plan(ledger_of(plant, start: end, end: 5_000), [Task { ..task, after: [] }])
+    end = alone.outings.map(outing => outing.span().end).max() else panic("it has a team")
+  }
+
+  found = plan(ledger_of(plant, end: end), tasks)
+  model.expect_done(tasks, found.starts, found.outings)
+  model.expect_safe(plant, found.outings)
+  expect found.outings.all(outing => outing.span().end <= end)
+}
+
+// The last of the team is inside already, and one of them goes on to another task.
+test "in an empty plant, a team's own queue never puts its task off" (seed: u64) {
+  var rng = random.new(seed), plant = sample_plant()
+  plant.airlocks["gowning"].pass_minutes = 1 + rng.below(12)
+  loads: List<Load?> = [none, :clean, :waste]
+  team = List.filled_by(4, n => Member { person: "person-{n}", carries: loads[rng.below(3)] })
+  pack = Task { name: "pack", room: "packing", minutes: 10, team }
+  (ledger, tasks) = (ledger_of(plant), [Task { ..pack, name: "prep", team: [team[3]] }, pack])
+  for member in team {
+    last = Task { name: "last", room: "lobby", minutes: 1, team: [member] }
+    expect plan(ledger, tasks + [last]).starts[..2] == plan(ledger, tasks).starts
+  }
+}
+
 // Puts a porch for one person between the plant and outside.
 fn behind_a_porch(take plant: Plant) -> Plant {
   for edit door in plant.doors {
