@@ -38,13 +38,16 @@ SPEC.md is a short brief. These are the answers that the program assumes.
     for those who have no new task. It's never refused for lack of room for them.
 11. Carrying something by hand never takes a cart's place in an airlock.
 12. Nobody picks anything up or puts it down inside, and their itinerary shows it all the way.
+13. In an empty plant, tasks that would fit one after another as separate bookings never get
+    `no_time`.
 
 ## Other rules
 - Bookings are first come, first served. A new one never moves another, and canceling one doesn't
   move the rest up.
 - Tasks are placed one at a time, each as early as the planner finds room for it, even if that takes
-  a route with another change. It doesn't try every arrangement, so it can answer `no_time` for a
-  tight booking that a cleverer plan would fit.
+  a route with another change. If they don't fit that way, everyone goes outside, and each task's
+  team sets out once the last one's is out. It doesn't try every arrangement, so it can answer
+  `no_time` for a tight booking that a cleverer plan would fit.
 - People set out as late as they can. Those who have to be early wait in the task's room if it has
   places. To get ahead of others, nobody is sent in over an hour earlier than the first of their
   team would set out in an empty plant. The task starts later instead.

@@ -26,6 +26,16 @@ pub fn Ledger.new(take floor: Floor, window: Span) -> Ledger {
   Ledger { floor, window, free_places, turns }
 }
 
+// Starts the window at this minute, which has to be within it.
+pub fn Ledger.open_at(edit self, start: Minute) {
+  skipped = start - @window.start
+  @window.start = start
+  for edit row in @free_places { row.remove_range(0, skipped) }
+  for edit row in @turns { row.remove_range(0, skipped) }
+  for _, edit row in @busy_people { row.remove_range(0, skipped) }
+  for _, edit row in @busy_carts { row.remove_range(0, skipped) }
+}
+
 // Ends the window at this minute, which has to be within it.
 pub fn Ledger.close_at(edit self, end: Minute) {
   @window.end = end

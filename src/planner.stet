@@ -34,7 +34,30 @@ pub fn plan(take ledger: Ledger, tasks: [Task], inside: [Outing] = []) -> Plan {
     if never_possible(ledger, task) is some(reason) { fail Unplannable { task: at, reason } }
   }
 
+  plan_together(ledger, tasks, inside) catch e {
+    one_after_another(ledger, tasks, inside) else fail e
+  }
+}
+
+fn plan_together(ledger: Ledger, tasks: [Task], inside: [Outing]) -> Plan {
   if inside.is_empty() { place_all(ledger, tasks, []) } else { resume(ledger, tasks, inside) }
+}
+
+// The last resort: everyone goes outside, and each task is planned like a booking of its own, from
+// when the last one's team is out.
+fn one_after_another(take ledger: Ledger, tasks: [Task], inside: [Outing]) -> Plan? {
+  var all = Plan { starts: [], outings: inside }
+  for task in tasks {
+    opening = all.outings.map(outing => outing.span().end).max() else ledger.window.start
+    if opening >= ledger.window.end { return none }
+    ledger.open_at(opening)
+    alone = place_all(copy ledger, [task], []) catch Unplannable(_) { return none }
+    all.starts += alone.starts
+    all.outings += alone.outings
+  }
+
+  all.outings.sort_by(outing => outing.person[..])
+  all
 }
 
 fn place_all(take ledger: Ledger, tasks: [Task], inside: [Outing]) -> Plan {
@@ -82,8 +105,9 @@ type Planner {
 
 type Attempt = started | try_again_at(Minute) | hopeless
 
-// A task that has a start. `before` has its team's itineraries from before it was added.
-data Placed { task: Task, start: Minute, before: Map<Name, List<Outing>> }
+// A task that has a start. `ordered` is the same with its team in the order that they go in and
+// out, and `before` has their itineraries from before it was added.
+data Placed { task: Task, ordered: Task, start: Minute, before: Map<Name, List<Outing>> }
 
 fn Placed.end(self) -> Minute { @start + @task.minutes }
 
@@ -96,7 +120,7 @@ fn Planner.add(edit self, task: Task, earliest: Minute, to_come: [Task]) -> Plac
   most_lead = @minutes_to_gather(ordered) + most_minutes_early
   before = Map.of(ordered.team, member => (member.person, @withdraw(member.person)))
   is_open = @open_minutes(task)
-  var placed = Placed { task, start: earliest, before }
+  var placed = Placed { task, ordered, start: earliest, before }
   loop {
     @undo(placed)
     placed.start = try first_opening(is_open, @ledger.window, placed.start, task.minutes)

@@ -1,5 +1,5 @@
 import random { Rng }
-import ./cart { Load }
+import ./cart { Cart, Load }
 import ./crowd_check
 import ./floor { Floor }
 import ./model
@@ -251,6 +251,28 @@ test "in an empty plant, a team's own queue never puts its task off" (seed: u64)
     last = Task { name: "last", room: "lobby", minutes: 1, team: [member] }
     expect plan(ledger, tasks + [last]).starts[..2] == plan(ledger, tasks).starts
   }
+}
+
+// Those who are inside for "prep" would leave "pack" first, in turns of their own. That takes two
+// hours more than sharing the carts' turns, so the last of the team would be shut in.
+test "tasks that don't fit together are done one after another" {
+  var plant = sample_plant()
+  plant.rooms["hall"].capacity = 8
+  plant.airlocks["gowning"] = Airlock {
+    ..plant.airlocks["gowning"],
+    cart_capacity: 1,
+    pass_minutes: 60,
+  }
+
+  prep = task_for(["ana", "beto", "caro", "dani"], "prep", "hall")
+  team = prep.team.flat_map(member => {
+    pusher: Name = "with-{member.person}"
+    List.filled(1, Member { person: pusher, cart: Cart { name: pusher, load: :clean } }) + [member]
+  })
+
+  (tasks, ledger) = ([prep, Task { ..prep, name: "pack", team }], ledger_of(plant, end: 1_000))
+  expect plan_together(ledger, tasks, []) fails Unplannable { task: 1, reason: :no_time }
+  expect plan(ledger, tasks).starts == [10, 160]
 }
 
 // Puts a porch for one person between the plant and outside.

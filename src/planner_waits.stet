@@ -149,7 +149,8 @@ fn Planner.excess_wait(
   for_round_trip = next.start - last.end() - worth
   if for_round_trip <= @minutes_to_reach(next.task, member) { return 0 }  // This saves rehearsing.
 
-  going_out = @minutes_to_leave(last.task)
+  // A team may be slower in the order that it really leaves in, and no later start would mend that.
+  going_out = max(@minutes_to_leave(last.task), @minutes_to_leave(last.ordered))
   held_up = out_at(next.before[member.person]) - last.end() - going_out
   if held_up <= 0 { return 0 }
 
