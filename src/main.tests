@@ -1200,6 +1200,61 @@ test "three short tasks fit in an empty plant, however a team is listed" {
   })
 }
 
+fn people_numbered(first: Int, end: Int) -> List<Text> {
+  List.filled_by(end - first, i => "p{first + i}")
+}
+
+fn strs(names: [Text]) -> List<Str> { names.map(name => name[..]) }
+
+test "at a shift change, nobody steps into a cleaner room to make way" {
+  with_server(() => {
+    people = people_numbered(0, 7)
+    sofia = set_up_corridor(strs(people))
+    _ = book_from_seven([task_from("08:00", strs(people[..3]), "early", "packing", 120)])
+    late = task_from("10:00", strs(people[3..]), "late", "packing", 120)
+    booked = sofia.post("/bookings", wish_json([late], minute_at("09:00"), none))
+    expect not booked.contains("inner") and booked.int_at("changes") == 4
+    expect booked.text_at("tasks.0.start") <= at("10:07")
+  })
+}
+
+fn add_exit(edit plant: Plant) {
+  plant.airlocks["exit"] = Airlock {
+    from: "assembly",
+    to: "outside",
+    capacity: 1,
+    change_minutes: 1,
+    one_way: true,
+  }
+}
+
+fn ana_clears() -> Task { carrying(:waste, task_for(["ana"], "clear", "packing", 30)) }
+
+test "scrap that's called off waits for the lobby, and doesn't go out through a cleaner room" {
+  with_server(() => {
+    visitors = people_numbered(0, 10)
+    sofia = set_up_corridor_with(strs(visitors) + ["ana"], add_exit)
+    path = book_from_seven([ana_clears()])
+    visit = task_for(strs(visitors), "visit", "lobby", 20)
+    expect sofia.post("/bookings", wish_json([visit], minute_at("07:10"), none)).status() == 201
+    expect outline(revise(path, "07:15")) == "clear 07:06-07:15, ana 07:00-07:33, 1 changes"
+    expect steps_of("ana").contains("packing wait 07:15-07:30")
+  })
+}
+
+test "someone goes through a cleaner room if the layout has no other way" {
+  with_server(() => {
+    _ = set_up_corridor_with(["ana"], plant => {
+      add_exit(edit plant)
+      plant.airlocks["gowning"].one_way = true
+    })
+
+    path = book_from_seven([ana_clears()])
+    expect outline(client("screen").get(path)) == "clear 07:06-07:36, ana 07:00-07:46, 2 changes"
+    expect outline(revise(path, "07:15")) == "clear 07:06-07:15, ana 07:00-07:25, 2 changes"
+  })
+}
+
 data Given { id: Text, body: Text, booking: ShownBooking, tasks: List<Task>, garments: Garments }
 
 fn Given.stored(self) -> Booking {
