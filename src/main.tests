@@ -1346,6 +1346,7 @@ fn Shift.book(edit self, replaced: Int?) {
 
   starts = booking.tasks.map(task => minute_of(task.start))
   model.expect_done(wanted, starts, outings.map(shown => shown.outing()))
+  model.expect_no_needless_room(@plant, wanted, outings.map(shown => shown.outing()))
   model.expect_safe(@plant, @outings(), this_minute())
 }
 
@@ -1384,6 +1385,7 @@ fn Shift.revise(edit self, index: Int) {
 
   @given[index] = Given { ..was, body: reply.body, booking, tasks: shown_tasks }
   model.expect_revised(was.stored(), @given[index].stored(), wanted, from)
+  model.expect_no_needless_room(@plant, wanted, @given[index].stored().plan.outings, from)
   model.expect_safe(@plant, @outings(), this_minute())
   for outing in booking.outings().filter(each => wanted.any(task => task.has(each.person))) {
     expect outing.end() <= moment_of(until else start + 1_440)

@@ -83,6 +83,55 @@ fn expect_changes(plant: Plant, outing: Outing) {
   }
 }
 
+fn grade_of(plant: Plant, place: Str) -> Int {
+  Int(plant.rooms.get(place)?.grade else Grade.unclassified)
+}
+
+// Whether the layout has a way between two rooms that enters nothing cleaner than `limit`.
+fn has_way(plant: Plant, from: Name, to: Name, with_cart: Bool, limit: Int) -> Bool {
+  airlocks = plant.airlocks.values().filter(airlock => airlock.cart_capacity > 0 or not with_cart)
+  joins =
+    plant.doors + airlocks.map(each => Door { from: each.from, to: each.to, one_way: each.one_way })
+  var reached = Set<Name>.of([from])
+  for _ in 0..=plant.rooms.size {
+    for join in joins {
+      if reached.has(join.from) and grade_of(plant, join.to) <= limit { reached.add(join.to) }
+      if reached.has(join.to) and grade_of(plant, join.from) <= limit and not join.one_way {
+        reached.add(join.from)
+      }
+    }
+  }
+
+  reached.has(to)
+}
+
+// Whether any trip enters a room that's cleaner than both its ends, though the layout has a way
+// that isn't as clean. Trips end at work and outside, and the first begins after what `from` keeps.
+pub fn enters_needless_room(plant: Plant, outing: Outing, from: Int = 0) -> Bool {
+  kept = kept_steps(outing, from)
+  var origin: Name = kept.last()?.place else "outside", cleanest = 0
+  for step in outing.steps[kept.size..] {
+    cleanest = max(cleanest, grade_of(plant, step.place))
+    if step.activity is not :work(_) | :leave { continue }
+    if cleanest > max(grade_of(plant, origin), grade_of(plant, step.place))
+        and has_way(plant, origin, step.place, outing.cart is not none, cleanest - 1) {
+      return true
+    }
+
+    (origin, cleanest) = (step.place, 0)
+  }
+
+  false
+}
+
+// The same for any of the people who have one of these tasks.
+pub fn expect_no_needless_room(plant: Plant, tasks: [Task], outings: [Outing], from: Int = 0) {
+  for outing in outings {
+    has_task = tasks.any(task => task.team.any(member => member.person == outing.person))
+    expect not (has_task and enters_needless_room(plant, outing, from))
+  }
+}
+
 // Each team is in its room for the whole of its task, and the tasks come in the order asked for.
 pub fn expect_done(tasks: [Task], starts: [Int], outings: [Outing]) {
   for at, task in tasks {

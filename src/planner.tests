@@ -201,6 +201,7 @@ test "in any small plant, bookings are planned in full and keep every rule" (see
     tasks = model.random_tasks(edit rng, plant, count)
     found = plan(ledger, tasks)
     model.expect_done(tasks, found.starts, found.outings)
+    model.expect_no_needless_room(plant, tasks, found.outings)
     booked += found.outings
   }
 
@@ -389,6 +390,7 @@ test "in any small plant, nobody is shut in after a task" (seed: u64) {
 
     found = plan(ledger_until(3_000, plant, booked), tasks)
     model.expect_done(tasks, found.starts, found.outings)
+    model.expect_no_needless_room(plant, tasks, found.outings)
     expect_nobody_shut_in(empty, tasks, found)
     booked += found.outings
   }

@@ -32,6 +32,7 @@ test "in any small plant, revision after revision keeps every rule" (seed: u64) 
     tasks = model.revised_tasks(edit rng, plant, count, round, from)
     revised = revise(ledger_of(plant, others, from, 4_000), booking, tasks, 4_000, "marco")
     model.expect_revised(booking, revised, tasks, from)
+    model.expect_no_needless_room(plant, tasks, revised.plan.outings, from)
     model.expect_safe(plant, others + revised.plan.outings)
     expect safety.find_hazard(plant, others + revised.plan.outings, revised.span()) is none
     expect safety.has_whole_teams(revised)

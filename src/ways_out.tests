@@ -2,8 +2,9 @@ import random
 import ./minute { Span }
 import ./model
 import ./name { Name }
+import ./outing { Step }
 import ./planner
-import ./plant { Airlock, Door, Plant, Room }
+import ./plant { Airlock, Door, Grade, Plant, Room }
 import ./safety
 import ./samples { describe, ledger_of, sample_plant, task_for, to_assembly_and_back }
 
@@ -82,6 +83,15 @@ test "someone doesn't go first if that leaves another with nowhere to be" {
   expect ends(found) == [63, 53]
 }
 
+// Outings that fill each room of this grade or a cleaner one, for good.
+fn filling_rooms(plant: Plant, grade: Grade) -> List<Outing> {
+  plant.rooms.entry_list().filter(room => Int(room.value.grade) >= Int(grade)).flat_map(room => {
+    span = Span { start: 0, end: 3_000 }
+    steps: List<Step> = [Step { place: room.key, span, activity: :wait, clothing: grade }]
+    List.filled(room.value.capacity, Outing { person: "filler", cart: none, steps })
+  })
+}
+
 test "in any small plant, everyone gets out safely, and as soon as there's a way" (seed: u64) {
   var rng = random.new(seed), others = List<Outing>(), ours = List<Outing>()
   plant = model.random_plant(edit rng)
@@ -105,8 +115,15 @@ test "in any small plant, everyone gets out safely, and as soon as there's a way
     for was in inside[split..] {
       outing = found.first_where(each => each.person == was.person) else panic("they're found")
       model.expect_called_off(was, outing, from)
-      rest = ledger_of(plant, others + found.filter(each => each != outing), from, 3_000)
-      expect fastest_way(rest, was.cut_at(from), outing.span().end - 1) is none
+      (kept, rest) = (was.cut_at(from), others + found.filter(each => each != outing))
+      expect fastest_way(ledger_of(plant, rest, from, 3_000), kept, outing.span().end - 1) is none
+
+      // A cleaner room is only for someone who couldn't be out in time without it.
+      if not model.enters_needless_room(plant, outing, from) { continue }
+      grades = outing.steps[kept.steps.size..].map(step => Int(step.clothing))
+      cleanest = Grade.all[grades.max() else panic("it has a room")]
+      barred = ledger_of(plant, rest + filling_rooms(plant, cleanest), from, 3_000)
+      expect fastest_way(barred, kept, was.span().end) is none
     }
   }
 }
