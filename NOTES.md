@@ -14,6 +14,9 @@ SPEC.md is a short brief. These are the answers that the program assumes.
   outside, so tasks that should share a change belong in one booking.
 - **Is clothing still good after a visit to a dirtier room?** No. Going back takes a fresh change.
   It doesn't wear out with time, though.
+- **What if someone with a new task can neither wait where a revision leaves them, nor go anywhere
+  but a cleaner room that they don't need?** The revision gets `no_time`, and a slightly later `from`
+  should work. If their stored outing already had such a detour, they go out by it and come back.
 
 ## Rules that must always hold
 1. Nobody is sent from a dirtier room to a cleaner one without changing in an airlock on the way.
@@ -40,6 +43,11 @@ SPEC.md is a short brief. These are the answers that the program assumes.
 12. Nobody picks anything up or puts it down inside, and their itinerary shows it all the way.
 13. In an empty plant, tasks that would fit one after another as separate bookings never get
     `no_time`.
+14. No new plan takes anyone into a cleaner room than their trip needs. A trip runs from outside, a
+    task or where a revision's kept steps leave them, to their next task or outside. It needs its
+    cleaner end's grade, or the least that the layout allows for them and their cart. A busy room is
+    no excuse, except where rule 10 can't be kept otherwise. Stored bookings stay as they are, and
+    are no reason to refuse a booking, a revision or a layout.
 
 ## Other rules
 - Bookings are first come, first served. A new one never moves another, and canceling one doesn't
@@ -76,9 +84,10 @@ SPEC.md is a short brief. These are the answers that the program assumes.
 - At that minute, work and waits stop. A walk is finished, and so is an airlock turn with the step
   after it, even if the turn ends just then. A task that would start just then is dropped.
 - Those with no new task get their ways out first, even if someone who has one must leave a full
-  room to let them through. They don't, if that would leave the other with nowhere to be.
-- Someone who's called off takes the fastest way out, even if that takes a change. After a task, a
-  way that's a little slower may save a change.
+  room to let them through. They don't, if that would leave the other with nowhere to be, or
+  only a cleaner room.
+- Someone who's called off takes the fastest way out, that rule 14 allows, even if that takes a
+  change. After a task, a way that's a little slower may save a change.
 - A revision's change into a grade that its booking has no garments for uses the layout's. That
   happens if the layout has gained a grade since.
 - Rule 7 holds for a revision's new tasks. So one may be put off while its person waits inside.

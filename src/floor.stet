@@ -1,7 +1,8 @@
 // A layout with its rooms and airlocks numbered, which is how the planner searches it.
 import graph
 import ./name { Name }
-import ./plant { Airlock, Grade, Plant, outside }
+import ./outing { Outing, Step }
+import ./plant { Airlock, Grade, Plant, cleaner_of, outside }
 
 pub const outside_id = 0
 
@@ -25,6 +26,10 @@ pub type Floor {
   pub readonly airlocks: List<(Name, Airlock)>,
   pub readonly links: List<Link>,
   ids: Map<Text, Size>,  // A room and an airlock never share a name.
+
+  // `cleanest_needed`, from each room to each other.
+  needed_on_foot: List<List<Grade>> = [],
+  needed_with_cart: List<List<Grade>> = [],
 }
 
 // The plant must have passed `validate`.
@@ -77,7 +82,58 @@ pub fn Floor.new(plant: Plant) -> Floor {
     floor.links.push(link)
   }
 
+  floor.needed_on_foot = floor.grades_needed(with_cart: false)
+  floor.needed_with_cart = floor.grades_needed(with_cart: true)
   floor
+}
+
+// This is the Floyd-Warshall algorithm, where a way costs the grade of its cleanest room.
+fn Floor.grades_needed(self, with_cart: Bool) -> List<List<Grade>> {
+  var needed = @rooms.map(_ => List.filled(@rooms.size, Grade.iso5))
+  for id, room in @rooms { needed[id][id] = room.grade }
+  for link in @links_within(:iso5, with_cart) { needed[link.from][link.to] = @grade_of(link) }
+
+  for via in 0..@rooms.size {
+    onward = copy needed[via]
+    for edit row in needed {
+      so_far = row[via]
+      for to, grade in onward {
+        if row[to].is_cleaner_than(cleaner_of(so_far, grade)) {
+          row[to] = cleaner_of(so_far, grade)
+        }
+      }
+    }
+  }
+
+  needed
+}
+
+// The cleanest grade that a trip may enter. That's its cleaner end's, unless every way that the
+// layout has is through something cleaner. With no way at all, it sets no limit.
+pub fn Floor.cleanest_needed(self, from: Size, to: Size, with_cart: Bool) -> Grade {
+  if with_cart { @needed_with_cart[from][to] } else { @needed_on_foot[from][to] }
+}
+
+// Whether these steps, which lead on from a room, have a trip that enters a cleaner room than it
+// needs. A trip ends at work, outside or with the last step.
+pub fn Floor.has_detour(self, from: Size, steps: [Step], with_cart: Bool) -> Bool {
+  var origin = from, cleanest = Grade.unclassified
+  for at, step in steps {
+    if step.is_in_airlock() { continue }
+    room = @id(step.place)
+    cleanest = cleaner_of(cleanest, @rooms[room].grade)
+    if step.activity is not :work(_) | :leave and at < steps.size - 1 { continue }
+    if cleanest.is_cleaner_than(@cleanest_needed(origin, room, with_cart)) { return true }
+    (origin, cleanest) = (room, :unclassified)
+  }
+
+  false
+}
+
+// The same for what follows this many of an outing's steps.
+pub fn Floor.has_detour_after(self, outing: Outing, done: Int) -> Bool {
+  from = if done == 0 { outside_id } else { @id(outing.steps[done - 1].place) }
+  @has_detour(from, outing.steps[done..], outing.cart is not none)
 }
 
 // Returns a room's position in `rooms`, or an airlock's in `airlocks`.
@@ -92,12 +148,12 @@ pub fn Floor.has_room(self, name: Str) -> Bool {
 
 pub fn Floor.has_airlock(self, name: Str) -> Bool { @ids.has(name) and not @has_room(name) }
 
-// The fewest changes that lead from one room to another, or none if nothing does.
+// No route from one room to another has fewer changes than this. It's none if there's no way.
 pub fn Floor.fewest_changes(self, from: Size, to: Size, with_cart: Bool) -> Int? {
-  @least_cost(from, to, with_cart, link => if link.is_change { 1 } else { 0 })
+  @cheapest_within(:iso5, from, to, with_cart, link => if link.is_change { 1 } else { 0 })
 }
 
-// The same for minutes, with nobody in the way.
+// The fewest minutes that a trip takes with nobody in the way, or none if there's no way.
 pub fn Floor.fewest_minutes(self, from: Size, to: Size, with_cart: Bool) -> Int? {
   @least_cost(from, to, with_cart, link => link.minutes)
 }
@@ -109,9 +165,31 @@ pub fn Floor.least_cost(
   with_cart: Bool,
   cost: fn(Link) -> Int,
 ) -> Int? {
-  links = @links.filter(link => link.takes_carts or not with_cart)
+  @cheapest_within(@cleanest_needed(from, to, with_cart), from, to, with_cart, cost)
+}
+
+fn Floor.cheapest_within(
+  self,
+  cleanest: Grade,
+  from: Size,
+  to: Size,
+  with_cart: Bool,
+  cost: fn(Link) -> Int,
+) -> Int? {
+  links = @links_within(cleanest, with_cart)
   network = graph.Network.from_edges(@rooms.size, links.map(link => (Int(link.from), Int(link.to))))
     else panic("links join rooms")
 
   network.shortest_path(from, to, links.map(link => u32(cost(link))))?.cost
+}
+
+// The links that someone can take without being in anything cleaner than this.
+pub fn Floor.links_within(self, cleanest: Grade, with_cart: Bool) -> List<Link> {
+  @links.filter(link => {
+    (link.takes_carts or not with_cart) and not @grade_of(link).is_cleaner_than(cleanest)
+  })
+}
+
+fn Floor.grade_of(self, link: Link) -> Grade {
+  cleaner_of(@rooms[link.from].grade, @rooms[link.to].grade)
 }

@@ -2,7 +2,8 @@
 //
 // After each task, everyone has an itinerary that ends outside, and all of it is reserved. Their
 // next task replaces that way out. So nobody is ever stranded by the tasks in between. Only
-// `resume` takes that risk, and it starts again if it has to.
+// `resume` takes that risk, and it starts again if it has to. A way out may be a detour through a
+// cleaner room while a later task could still replace it, but no finished plan has one.
 part planner_resume, planner_waits
 
 import ./floor { outside_id }
@@ -10,7 +11,9 @@ import ./ledger { Ledger }
 import ./minute { Minute, Span }
 import ./name { Name }
 import ./outing { Member, Outing, Step }
-import ./route_search { Position, minutes_worth_waiting, position_after, route_out, route_to }
+import ./route_search {
+  Position, Route, minutes_worth_waiting, position_after, route_out, route_to,
+}
 import ./task { Task }
 
 // How much earlier than their route and their teammates call for someone may be sent in, to get
@@ -46,6 +49,7 @@ fn plan_together(ledger: Ledger, tasks: [Task], inside: [Outing]) -> Plan {
 // The last resort: everyone goes outside, and each task is planned like a booking of its own, from
 // when the last one's team is out.
 fn one_after_another(take ledger: Ledger, tasks: [Task], inside: [Outing]) -> Plan? {
+  if inside.any(outing => ledger.has_detour(outing)) { return none }
   var all = Plan { starts: [], outings: inside }
   for task in tasks {
     opening = all.outings.map(outing => outing.span().end).max() else ledger.window.start
@@ -79,8 +83,14 @@ fn place_all(take ledger: Ledger, tasks: [Task], inside: [Outing]) -> Plan {
     for undone in reverse placed.split_off(delay.task) { planner.undo(undone) }
   }
 
-  starts = placed.map(each => each.start)
-  Plan { starts, outings: planner.itineraries.values().flat_map(outings => outings) }
+  // Someone who's boxed in by what a revision keeps has no task to put off.
+  outings = planner.itineraries.values().flat_map(theirs => theirs)
+  if outings.first_where(outing => planner.ledger.has_detour(outing)) is some(stray) {
+    at = tasks.find_where(task => task.has(stray.person)) else panic("everyone here has a task")
+    fail Unplannable { task: at, reason: :no_time }
+  }
+
+  Plan { starts: placed.map(each => each.start), outings }
 }
 
 // Returns why the task couldn't be done even in an empty plant.
@@ -180,12 +190,17 @@ fn Planner.attempt(edit self, task: Task, start: Minute, earliest: Minute) -> At
   end = Position { room: @ledger.floor.id(task.room), minute: start + task.minutes }
   for member in task.team {
     var outings = @withdraw(member.person)
-    steps = route_out(@ledger, member, end) else return @after_being_trapped(member, end)
+    steps = @any_way_out(member, end) else return @after_being_trapped(member, end)
     extend(edit outings, member, steps)
     @commit(member.person, outings)
   }
 
   :started
+}
+
+// It's a detour only if there's no other, and `let_out` rules that out if it's ever needed.
+fn Planner.any_way_out(self, member: Member, from: Position) -> List<Step>? {
+  route_out(@ledger, member, from) else route_out(@ledger, member, from, allowed: :iso5)
 }
 
 data Gathering { first_departure: Minute, last_arrival: Minute }
@@ -240,9 +255,8 @@ fn Planner.bring_in(
 ) -> Trip? {
   var outings = @withdraw(member.person)
   if not @finish(edit outings) { return none }
-  from = @set_out(edit outings, member, earliest)
   room = @ledger.floor.id(task.room)
-  route = try route_to(@ledger, member, from, room, start)
+  (from, route) = try @set_out(edit outings, member, room, start, earliest)
   extend(edit outings, member, route.steps)
   if route.arrival == start {
     span = Span { start, end: start + task.minutes }
@@ -263,23 +277,51 @@ fn can_go_on(outings: [Outing], member: Member) -> Bool {
   outings.last() is some(last) and last.cart == member.cart and last.carries == member.carries
 }
 
-// Returns where the member's next route begins. If that's inside, this drops their old way out.
-// Someone who'd be outside by `earliest` stays there until then.
-fn Planner.set_out(self, edit outings: List<Outing>, member: Member, earliest: Minute) -> Position {
+// Returns where the member's route to a room begins, and that route. If it begins inside, this
+// drops their old way out. Someone who'd be outside by `earliest` stays there until then.
+fn Planner.set_out(
+  self,
+  edit outings: List<Outing>,
+  member: Member,
+  room: Size,
+  due: Minute,
+  earliest: Minute,
+) -> (Position, Route)? {
   outside_from = outings.last().map(last => last.span().end) else @ledger.window.start
-  if outside_from <= earliest or not can_go_on(outings, member) or @needs_old_way_out(outings) {
-    return Position { room: outside_id, minute: max(outside_from, earliest) }
+  if can_go_on(outings, member) {
+    last = outings[outings.size - 1]
+    from = @start_of_way_out(last)
+    if (outside_from > earliest or @leaves_by_detour(last))
+        and route_to(@ledger, member, from, room, due) is some(route) {
+      return (@drop_way_out(edit outings), route)
+    }
   }
 
-  @drop_way_out(edit outings)
+  // Their old way out may be one that a search can't find: a detour, or one with a turn that was
+  // booked before the layout made turns shorter.
+  from = Position { room: outside_id, minute: max(outside_from, earliest) }
+  (from, try route_to(@ledger, member, from, room, due))
 }
 
-// Cuts an itinerary off at the end of its last task, or of what a revision keeps if that's later.
-// Returns where that leaves the person.
+// A way out follows the outing's last task, or what a revision keeps if that's later.
+fn Planner.steps_before_way_out(self, outing: Outing) -> Int {
+  work = outing.steps.find_last_where(step => step.activity is :work(_))
+  max(work.map(at => at + 1) else 0, outing.steps_kept(@ledger.window.start))
+}
+
+fn Planner.start_of_way_out(self, outing: Outing) -> Position {
+  step = outing.steps[@steps_before_way_out(outing) - 1]
+  Position { room: @ledger.floor.id(step.place), minute: step.span.end }
+}
+
+fn Planner.leaves_by_detour(self, outing: Outing) -> Bool {
+  @ledger.floor.has_detour_after(outing, @steps_before_way_out(outing))
+}
+
+// Cuts off an itinerary's last way out, and returns where that leaves the person.
 fn Planner.drop_way_out(self, edit outings: List<Outing>) -> Position {
   edit last = outings[outings.size - 1]
-  work = last.steps.find_last_where(step => step.activity is :work(_))
-  last.steps.truncate(max(work.map(at => at + 1) else 0, last.steps_kept(@ledger.window.start)))
+  last.steps.truncate(@steps_before_way_out(last))
   position_after(@ledger, last)
 }
 

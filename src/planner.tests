@@ -1,3 +1,4 @@
+import json
 import random { Rng }
 import ./cart { Cart, Load }
 import ./crowd_check
@@ -488,22 +489,36 @@ test "nor does the queue that its waste and clean materials make" {
 }
 
 test "someone who'd be out too late takes a way with another change, if that's in time" {
-  var plant = sample_plant()
-  plant.airlocks["hatch"] = Airlock {
-    from: "assembly",
-    to: "outside",
-    capacity: 1,
-    change_minutes: 1,
-    pass_minutes: 45,
-    one_way: true,
-  }
+  plant = samples.with_hatch(behind_a_porch(sample_plant()), 45)
+  (mopped_until, out, changes) = each((174, 176, 2), (175, 165, 3))
+  found = plan(ledger_until(1_000, plant, [mopping(100, mopped_until)]), [ana_fits()])
+  expect found.starts == [100] and found.spans() == [(86, out)] and found.changes() == changes
+}
 
-  var porched = behind_a_porch(plant)
-  porched.airlocks["hatch"].to = "outside"
+test "but if that's through a cleaner room than their task's, the task starts later" {
+  plant = samples.with_hatch(behind_a_porch(sample_plant()), 45)
   sweep = Task { ..ana_fits(), room: "hall" }
-  (mopped_until, out, changes) = each((172, 174, 1), (173, 163, 2))
-  found = plan(ledger_until(1_000, porched, [mopping(100, mopped_until)]), [sweep])
-  expect found.starts == [100] and found.spans() == [(93, out)] and found.changes() == changes
+  found = plan(ledger_until(1_000, plant, [mopping(100, 173)]), [sweep])
+  expect found.starts == [101] and found.spans() == [(94, 175)] and found.changes() == 1
+}
+
+test "nobody goes out through a cleaner room for a gap, even if their next task is as clean" {
+  plant = samples.with_hatch(behind_a_porch(sample_plant()), 1)
+  tasks = [Task { ..ana_fits(), room: "hall" }, ana_goes_on("assembly", 500)]
+  found = plan(ledger_until(1_000, plant, [mopping(100, 130)]), tasks)
+  expect found.starts == [100, 500] and found.spans() == [(93, 132), (486, 516)]
+}
+
+// Ana mops until 16. The lobby is taken by then, and "packing" a minute later, both until 117.
+test "a task needs no way out of its own if its person goes on into a cleaner room" {
+  var plant = json.decode<Plant>(samples.corridor_json)
+  for room in ["lobby", "packing"] { plant.rooms[room].capacity = 1 }
+  var (in_lobby, in_packing) = (mopping(10, 117), mopping(17, 117))
+  (in_lobby.steps[0].place, in_packing.steps[0].place) = ("lobby", "packing")
+  (ledger, mop) = (ledger_of(plant, [in_lobby, in_packing]), task_for(["ana"], "mop", "packing"))
+  expect plan(ledger, [mop, ana_goes_on("assembly", 0, 100)]).starts == [6, 24]
+  expect plan(ledger, [mop, ana_goes_on("lobby", 0)]).starts[0] == 123
+  expect plan(ledger, [mop]).starts == [123]
 }
 
 test "a long gap is spent outside, if there's a way out in time and a way back" {

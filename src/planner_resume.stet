@@ -32,20 +32,6 @@ fn Planner.finish(self, edit outings: List<Outing>) -> Bool {
   last = outings.last() else return true
   if last.is_finished() { return true }
   (member, from) = (last.member(), @drop_way_out(edit outings))
-  extend(edit outings, member, route_out(@ledger, member, from) else return false)
+  extend(edit outings, member, @any_way_out(member, from) else return false)
   true
-}
-
-// Whether someone has no way out but the one that they had before the revision. A search can't find
-// that again if it has a turn that was booked before the layout made turns shorter.
-fn Planner.needs_old_way_out(self, outings: [Outing]) -> Bool {
-  (last, from, floor) = (outings[outings.size - 1], @ledger.window.start, @ledger.floor)
-  has_old_turn = last.steps[last.steps_kept(from)..].any(step => {
-    step.is_in_airlock()
-      and step.span.minutes()
-        != floor.airlocks[floor.id(step.place)].1.turn_minutes(step.activity is :change)
-  })
-
-  has_old_turn
-    and route_out(@ledger, last.member(), position_after(@ledger, last.cut_at(from))) is none
 }

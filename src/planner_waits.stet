@@ -39,16 +39,19 @@ fn Planner.rehearse_leaving(self, task: Task) -> Int {
   last_out
 }
 
-// Sees that these members, who go outside after the task, are out in time. If one can't be, this
-// returns the next start that's worth trying, and leaves their itinerary unfinished.
+// Sees that these members, who go outside after the task, are out in time and by no detour. If
+// one can't be, this returns the next start that's worth trying, and leaves their itinerary
+// unfinished.
 fn Planner.let_out(edit self, placed: Placed, members: [Member]) -> Minute? {
   for member in members {
     at = @itineraries[member.person].find_where(outing => outing.span().has(placed.start))
       else panic("they work on the task")
 
-    out = @itineraries[member.person][at].span().end
-    if out <= placed.end() + most_minutes_shut_in { continue }  // This saves rehearsing.
-    if out <= @out_by(placed) { continue }
+    if not @leaves_by_detour(@itineraries[member.person][at]) {
+      out = @itineraries[member.person][at].span().end
+      if out <= placed.end() + most_minutes_shut_in { continue }  // This saves rehearsing.
+      if out <= @out_by(placed) { continue }
+    }
 
     var outings = @withdraw(member.person)
     rest = outings.split_off(at + 1)
@@ -59,21 +62,24 @@ fn Planner.let_out(edit self, placed: Placed, members: [Member]) -> Minute? {
   none
 }
 
-// Finds a new way out for a withdrawn itinerary whose last task is `placed`. If even the fastest is
-// too late, this returns the next start that's worth trying.
+// Finds a new way out for a withdrawn itinerary whose last task is `placed`. If there's none, or
+// even the fastest is too late, this returns the next start that's worth trying.
 fn Planner.hurry_out(edit self, edit outings: List<Outing>, placed: Placed) -> Minute? {
   (last, due) = (outings[outings.size - 1], @out_by(placed))
   member = last.member()
   from = @drop_way_out(edit outings)
-  steps = route_out(@ledger, member, from, due) else panic("the withdrawn itinerary led outside")
-  extend(edit outings, member, steps)
-  minutes_late = out_at(outings) - due
-  if minutes_late <= 0 { return none }
+  var later = @ledger.window.end
+  if route_out(@ledger, member, from, due) is some(steps) {
+    extend(edit outings, member, steps)
+    minutes_late = out_at(outings) - due
+    if minutes_late <= 0 { return none }
+    later = placed.start + minutes_late
+  }
 
   // Finishing later in the same stay gets nobody out sooner, but a later stay might.
   match @after_being_trapped(member, from) {
-    :try_again_at(next_stay) => min(placed.start + minutes_late, next_stay)
-    else => placed.start + minutes_late
+    :try_again_at(next_stay) => min(later, next_stay)
+    else => later
   }
 }
 
@@ -151,7 +157,9 @@ fn Planner.excess_wait(
 
   // A team may be slower in the order that it really leaves in, and no later start would mend that.
   going_out = max(@minutes_to_leave(last.task), @minutes_to_leave(last.ordered))
-  held_up = out_at(next.before[member.person]) - last.end() - going_out
+  way_out = next.before[member.person].last() else panic("they work on `last`")
+  out = if @leaves_by_detour(way_out) { @ledger.window.end } else { way_out.span().end }
+  held_up = out - last.end() - going_out
   if held_up <= 0 { return 0 }
 
   coming_back = @minutes_to_gather(Task { ..next.task, team: stayers })

@@ -12,6 +12,10 @@ pub fn Grade.is_cleaner_than(self, other: Grade) -> Bool { Int(self) > Int(other
 expect Grade.iso7.is_cleaner_than(:iso8) and Grade.iso8.is_cleaner_than(:unclassified)
 expect not Grade.iso7.is_cleaner_than(each(:iso7, :iso5))
 
+pub fn cleaner_of(a: Grade, b: Grade) -> Grade {
+  if a.is_cleaner_than(b) { a } else { b }
+}
+
 pub type Capacity = Int where 1 <= it <= 1_000
 pub type CartCapacity = Int where 0 <= it <= 1_000
 pub type ShortMinutes = Int where 1 <= it <= 60

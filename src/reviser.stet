@@ -16,7 +16,7 @@ pub fn revise(take ledger: Ledger, was: Booking, tasks: [Task], until: Minute, b
   leavers = under_way.filter(outing => not goes_on(outing, tasks, from))
   var leaving =
     ways_out.find(ledger, leavers, under_way.filter(outing => goes_on(outing, tasks, from)))
-  inside = leaving.split_off(leavers.size)
+  var inside = leaving.split_off(leavers.size)
 
   var revised = Booking {
     ..was,
@@ -32,7 +32,16 @@ pub fn revise(take ledger: Ledger, was: Booking, tasks: [Task], until: Minute, b
   if not tasks.is_empty() {
     for outing in leaving { ledger.reserve(outing) }
     ledger.close_at(until)
-    plan = planner.plan(ledger, tasks, inside)
+    plan = planner.plan(ledger, tasks, inside) catch e {
+      // A stored detour is no reason to refuse, so whoever can't get off theirs goes out by it.
+      strays = inside.filter(outing => is_on_stored_detour(ledger, outing, under_way))
+      if strays.is_empty() { fail e }
+      for outing in strays { ledger.reserve(outing) }
+      revised.plan.outings += strays
+      inside.retain(outing => not strays.has(outing))
+      planner.plan(ledger, tasks, inside)
+    }
+
     revised.suggestion = reorder.suggest(ledger, tasks, plan.changes(), inside)
     revised.tasks.extend(tasks)
     revised.plan.starts += plan.starts
@@ -41,6 +50,12 @@ pub fn revise(take ledger: Ledger, was: Booking, tasks: [Task], until: Minute, b
 
   revised.plan.outings.sort_by(outing => (outing.person[..], outing.span().start))
   revised
+}
+
+// Whether this way out is a detour, for someone whose stored outing was about to have one too.
+fn is_on_stored_detour(ledger: Ledger, way_out: Outing, stored: [Outing]) -> Bool {
+  ledger.has_detour(way_out)
+    and stored.any(outing => outing.person == way_out.person and ledger.has_detour(outing))
 }
 
 // Someone whose kept steps take them outside sets out afresh, like a newcomer.

@@ -1,6 +1,7 @@
+import json
 import random
 import ./model
-import ./plant { Airlock }
+import ./plant { Airlock, Plant }
 import ./revision_check
 import ./safety
 import ./samples { ledger_of, sample_plant, task_for }
@@ -15,6 +16,40 @@ test "`until` binds only those with new tasks" {
   (ledger, sweep) = (ledger_of(sample_plant(), start: 10), task_for(["beto"], "sweep", "lobby", 1))
   expect revise(ledger, was, [sweep], 13, "marco").span().end == 18
   expect revise(ledger, was, [sweep], 12, "marco") fails planner.Unplannable { task: 0, .. }
+}
+
+// At minute 6 Ana is in "packing", on her way to "assembly". Beto is about to fill the one, and
+// Caro has filled the lobby behind him. Returns the ledger from then on, and Ana's booking.
+fn boxed_in() -> (Ledger, Booking) {
+  var plant = json.decode<Plant>(samples.corridor_json)
+  for room in ["lobby", "packing"] { plant.rooms[room].capacity = 1 }
+  was = booking_of(ledger_of(plant), [task_for(["ana"], "fit", "assembly", 100)])
+  others = planner.plan(ledger_of(plant, was.plan.outings), [
+    task_for(["beto"], "pack", "packing", 30),
+    Task { ..task_for(["caro"], "sweep", "lobby", 30), not_before: 6 },
+  ])
+
+  (ledger_of(plant, others.outings, start: 6), was)
+}
+
+test "someone who's called off with nowhere else to be goes into a cleaner room" {
+  (ledger, was) = boxed_in()
+  outing = revise(ledger, was, [], 300, "marco").plan.outings[0]
+  expect outing.steps.any(step => step.place == "assembly") and outing.span().end == 44
+}
+
+test "with a new task they don't, unless it's there or their stored outing had that detour" {
+  (ledger, was) = boxed_in()
+  dust = task_for(["ana"], "dust", "lobby")
+  expect revise(ledger, was, [dust], 300, "marco") fails planner.Unplannable {
+    reason: :no_time,
+    ..,
+  }
+
+  expect revise(ledger, was, [Task { ..dust, room: "assembly" }], 300, "marco").plan.starts == [14]
+
+  called_off = revise(ledger, was, [], 300, "marco")
+  expect revise(ledger, called_off, [dust], 300, "marco").plan.starts == [45]
 }
 
 // With days to spare, there's always a plan, since everyone can go out and start again.

@@ -5,6 +5,7 @@ import ./floor { Floor, Link, outside_id }
 import ./ledger { Ledger }
 import ./minute { Minute, Span }
 import ./outing { Activity, Member, Outing, Step }
+import ./plant { Grade, cleaner_of }
 
 // Waiting outside costs nothing, so people set out as late as they can. A minute inside costs about
 // 10, and least in the room that they're going to, where they aren't in their teammates' way.
@@ -25,29 +26,82 @@ pub fn position_after(ledger: Ledger, outing: Outing) -> Position {
 }
 
 // `steps` leaves out the time that's spent waiting outside.
-pub data Route { steps: List<Step>, arrival: Minute }
+pub data Route { steps: List<Step>, arrival: Minute, cost: Int }
 
 // Returns the cheapest route that has the member in `goal` at `due`, or else as soon afterward as
-// any can. Returns none if there's none in the ledger's window.
+// any can. Returns none if there's none in the ledger's window. The route has no detour.
 pub fn route_to(ledger: Ledger, member: Member, from: Position, goal: Size, due: Minute) -> Route? {
-  var search = Search(ledger, member, from, goal)
-  arrival = try search.first_arrival(due)
-  Route { steps: search.steps_to(arrival), arrival }
+  (floor, with_cart) = (ledger.floor, member.cart is not none)
+  going_out = floor.cleanest_needed(from.room, outside_id, with_cart)
+  coming_in = floor.cleanest_needed(outside_id, goal, with_cart)
+  links = floor.links_within(cleaner_of(going_out, coming_in), with_cart)
+  route = try route_by(links, ledger, member, from, goal, due)
+  if not floor.has_detour(from.room, route.steps, with_cart) { return route }
+
+  // Staying inside is one trip and going out and back is two, each with a limit of its own.
+  indoors = floor.links_within(floor.cleanest_needed(from.room, goal, with_cart), with_cart)
+    .filter(link => link.to != outside_id)
+
+  routes = [
+    route_by(indoors, ledger, member, from, goal, due),
+    out_and_back(ledger, member, from, goal, due),
+  ]
+
+  routes.filter_map(found => found).min_by(found => (found.arrival, found.cost))
+}
+
+fn out_and_back(ledger: Ledger, member: Member, from: Position, goal: Size, due: Minute) -> Route? {
+  out = try fastest_out(ledger, member, from)
+  back = try route_to(ledger, member, Position { room: outside_id, minute: out.arrival }, goal, due)
+  Route { steps: out.steps + back.steps, arrival: back.arrival, cost: out.cost + back.cost }
+}
+
+// It may go through rooms as clean as `allowed`, even if that's a detour.
+pub fn fastest_out(
+  ledger: Ledger,
+  member: Member,
+  from: Position,
+  allowed: Grade = :unclassified,
+) -> Route? {
+  links = links_out(ledger.floor, member, from.room, allowed)
+  route_by(links, ledger, member, from, outside_id, due: from.minute)
 }
 
 // Returns steps that lead outside. They may be a little slower than others, if that saves a change
-// and they still end by `due`.
+// and they still end by `due`. `allowed` is as for `fastest_out`.
 pub fn route_out(
   ledger: Ledger,
   member: Member,
   from: Position,
   due: Minute? = none,
+  allowed: Grade = :unclassified,
 ) -> List<Step>? {
-  var search = Search(ledger, member, from, outside_id)
+  links = links_out(ledger.floor, member, from.room, allowed)
+  var search = Search(links, ledger, member, from, outside_id)
   first = try search.first_arrival(from.minute)
   latest = min(first + minutes_per_change, ledger.window.end)
   last = try search.first_arrival(if due is some(minute) { min(minute, latest) } else { latest })
   search.steps_to(last)
+}
+
+fn links_out(floor: Floor, member: Member, from: Size, allowed: Grade) -> List<Link> {
+  with_cart = member.cart is not none
+  needed = floor.cleanest_needed(from, outside_id, with_cart)
+  floor.links_within(cleaner_of(needed, allowed), with_cart)
+}
+
+fn route_by(
+  take links: List<Link>,
+  ledger: Ledger,
+  member: Member,
+  from: Position,
+  goal: Size,
+  due: Minute,
+) -> Route? {
+  var search = Search(links, ledger, member, from, goal)
+  arrival = try search.first_arrival(due)
+  cost = search.ways[search.index(goal, arrival)].cost
+  Route { steps: search.steps_to(arrival), arrival, cost }
 }
 
 // The longest that it pays to wait inside between two rooms, on top of the time that going out and
@@ -77,6 +131,7 @@ data Way { cost: i32, link: u16? }
 const unreached = Way { cost: i32.max_value(), link: none }
 
 type Search {
+  links: List<Link>,  // those that it may take
   ledger: read Ledger,
   load: Load?,
   with_cart: Bool,
@@ -87,12 +142,18 @@ type Search {
   now: Minute,      // The ways up to this minute are final.
 }
 
-fn Search.new(ledger: Ledger, member: Member, from: Position, goal: Size) -> Search {
+fn Search.new(
+  take links: List<Link>,
+  ledger: Ledger,
+  member: Member,
+  from: Position,
+  goal: Size,
+) -> Search {
   var ways = List.filled(ledger.floor.rooms.size, unreached)
   ways[from.room].cost = 0
   is_busy = ledger.busy_minutes(member)
   (load, with_cart) = (member.load(), member.cart is not none)
-  Search { ledger, load, with_cart, is_busy, from, goal, ways, now: from.minute }
+  Search { links, ledger, load, with_cart, is_busy, from, goal, ways, now: from.minute }
 }
 
 inline fn Search.index(self, room: Size, minute: Minute) -> Int {
@@ -122,7 +183,8 @@ fn Search.advance(edit self) {
     }
   }
 
-  for id, link in ledger.floor.links {
+  for id in 0..@links.size {
+    link = @links[id]
     way = @ways[row + link.from]
     if way == unreached { continue }
     minutes = link.minutes
@@ -171,7 +233,7 @@ fn Search.steps_to(self, arrival: Minute) -> List<Step> {
   while end > @from.minute {
     here = floor.rooms[room]
     if @ways[@index(room, end)].link is some(id) {
-      link = floor.links[id]
+      link = @links[id]
       entry = end - here.walk_minutes
       activity: Activity = if room == outside_id { :leave } else { :walk }
       steps.push(Step {

@@ -6,7 +6,7 @@ import ./ledger { Ledger }
 import ./minute { Span }
 import ./name { Name }
 import ./outing { Activity, Member, Outing, Step }
-import ./plant { Grade, Plant }
+import ./plant { Airlock, Grade, Plant, Room, ShortMinutes }
 import ./task { Task, TaskMinutes }
 
 //   outside - lobby =gowning= hall - packing
@@ -37,6 +37,16 @@ pub const plant_json = """
   """
 
 pub fn sample_plant() -> Plant { json.decode<Plant>(plant_json) }
+
+// Adds a second way out from the hall, which takes a change into a room that's as clean as
+// "assembly", and then this long in a hatch.
+pub fn with_hatch(take plant: Plant, pass_minutes: ShortMinutes) -> Plant {
+  side = Airlock { from: "hall", to: "staging", capacity: 1, change_minutes: 6, one_way: true }
+  plant.rooms["staging"] = Room { grade: :iso7, capacity: 1 }
+  plant.airlocks["side"] = side
+  plant.airlocks["hatch"] = Airlock { ..side, from: "staging", to: "outside", pass_minutes }
+  plant
+}
 
 // README.md's example.
 //

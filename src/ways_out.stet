@@ -1,16 +1,19 @@
 // Finds ways out for those who are inside when a revision takes effect.
 //
 // There's always one, since anyone can follow their old outing, and wait where they'd have worked.
-// That's only a last resort, because it holds places that the revision frees.
-import ./floor { outside_id }
+// That's only a last resort, because it holds places that the revision frees, and it may now be a
+// detour through a cleaner room.
 import ./ledger { Ledger }
 import ./minute { Minute }
 import ./outing { Outing }
-import ./route_search { position_after, route_to }
+import ./plant { Grade }
+import ./route_search { fastest_out, position_after }
 
-// Returns each outing as far as it's kept, and then the fastest way out. `leavers` have no new
-// task, so they go first, and none of them ends later than it did. The outings must be under way as
-// the ledger's window starts, end within it, and fit in it. They mustn't be reserved.
+// Returns each outing as far as it's kept, and then the fastest way out that has no detour. If
+// there's none in time, it's the fastest through rooms that are no cleaner than they must be.
+// `leavers` have no new task, so they go first, and none of them ends later than it did. The
+// outings must be under way as the ledger's window starts, end within it, and fit in it. They
+// mustn't be reserved.
 pub fn find(ledger: Ledger, leavers: [Outing], stayers: [Outing]) -> List<Outing> {
   var exits = List<Exit>()
   for outing in by_end(leavers) { exits.push(Exit { was: outing, due: outing.span().end }) }
@@ -18,21 +21,27 @@ pub fn find(ledger: Ledger, leavers: [Outing], stayers: [Outing]) -> List<Outing
 
   loop {
     var trial = Trial(ledger, exits), is_anyone_stuck = false
-    for at in 0..exits.size {
-      if exits[at].holds_old_way or trial.reroute(at, exits[at].due) { continue }
-      (exits[at].holds_old_way, is_anyone_stuck) = (true, true)
+    for at in List.filled_by(exits.size, at => at).sorted_by(at => Int(exits[at].standing)) {
+      edit exit = exits[at]
+      if exit.standing is :holds_old_way or trial.reroute(at, exit.due) { continue }
+      is_anyone_stuck = true
+      is_detour = ledger.has_detour(exit.was.idle_from(ledger.window.start))
+      exit.standing = if is_detour and exit.standing is :in_turn { :first } else { :holds_old_way }
     }
 
     if is_anyone_stuck { continue }
-    if exits.any(exit => exit.holds_old_way) { trial.speed_up() }
+    if exits.any(exit => exit.standing is :holds_old_way) { trial.speed_up(exits) }
     return trial.outings
   }
 }
 
 fn by_end(outings: [Outing]) -> List<Outing> { outings.sorted_by(outing => outing.span().end) }
 
-// Someone `holds_old_way` if those who went first have left them no other by `due`.
-data Exit { was: Outing, due: Minute, holds_old_way: Bool = false }
+// Someone `holds_old_way` if those who went before have left them no other by `due`. If that would
+// be a detour, they try going `first` before they do.
+type Standing = holds_old_way | first | in_turn
+
+data Exit { was: Outing, due: Minute, standing: Standing = :in_turn }
 
 // Everyone's outing so far, all of which is reserved.
 type Trial { ledger: Ledger, outings: List<Outing> }
@@ -40,7 +49,7 @@ type Trial { ledger: Ledger, outings: List<Outing> }
 fn Trial.new(take ledger: Ledger, exits: [Exit]) -> Trial {
   from = ledger.window.start
   outings = exits.map(exit => {
-    if exit.holds_old_way { exit.was.idle_from(from) } else { exit.was.cut_at(from) }
+    if exit.standing is :holds_old_way { exit.was.idle_from(from) } else { exit.was.cut_at(from) }
   })
 
   for outing in outings { ledger.reserve(outing) }
@@ -48,27 +57,39 @@ fn Trial.new(take ledger: Ledger, exits: [Exit]) -> Trial {
 }
 
 // Gives this outing the fastest way out. Returns false, and leaves it alone, if that's after `due`.
-fn Trial.reroute(edit self, at: Size, due: Minute) -> Bool {
+// It may be a detour through rooms as clean as `allowed`.
+fn Trial.reroute(edit self, at: Size, due: Minute, allowed: Grade = :unclassified) -> Bool {
   @ledger.release(@outings[at])
-  found = fastest_way(@ledger, @outings[at].cut_at(@ledger.window.start), due)
+  found = fastest_way(@ledger, @outings[at].cut_at(@ledger.window.start), due, allowed)
   if found is some(outing) { @outings[at] = outing }
   @ledger.reserve(@outings[at])
   found is not none
 }
 
-// Each old way that's given up can let others out sooner.
-fn Trial.speed_up(edit self) {
+// Each old way that's given up can let others out sooner, or by rooms that aren't as clean.
+fn Trial.speed_up(edit self, exits: [Exit]) {
   loop {
-    ends = @ends()
-    for at, end in ends { _ = @reroute(at, end) }
-    if @ends() == ends { return }
+    ranks = @ranks()
+    for at, (cleanest, end) in ranks {
+      for allowed in Grade.all.filter(grade => not grade.is_cleaner_than(cleanest)) {
+        if @reroute(at, if allowed == cleanest { end } else { exits[at].due }, allowed) { break }
+      }
+    }
+
+    if @ranks() == ranks { return }
   }
 }
 
-fn Trial.ends(self) -> List<Minute> { @outings.map(outing => outing.span().end) }
+// For each way out, the cleanest grade of its detour if it has one, and its end.
+fn Trial.ranks(self) -> List<(Grade, Minute)> {
+  @outings.map(outing => {
+    if not @ledger.has_detour(outing) { return (Grade.unclassified, outing.span().end) }
+    grades = outing.steps[outing.steps_kept(@ledger.window.start)..].map(step => step.clothing)
+    (grades.max_by(grade => Int(grade)) else panic("a detour has a step"), outing.span().end)
+  })
+}
 
-fn fastest_way(ledger: Ledger, take kept: Outing, due: Minute) -> Outing? {
-  from = position_after(ledger, kept)
-  kept.steps += try route_to(ledger, kept.member(), from, outside_id, due: from.minute)?.steps
+fn fastest_way(ledger: Ledger, take kept: Outing, due: Minute, allowed: Grade) -> Outing? {
+  kept.steps += try fastest_out(ledger, kept.member(), position_after(ledger, kept), allowed)?.steps
   if kept.span().end <= due { kept } else { none }
 }

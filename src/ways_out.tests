@@ -1,10 +1,9 @@
-import random
+import random { Rng }
 import ./minute { Span }
 import ./model
 import ./name { Name }
-import ./outing { Step }
 import ./planner
-import ./plant { Airlock, Door, Grade, Plant, Room }
+import ./plant { Airlock, Door, Plant, Room }
 import ./safety
 import ./samples { describe, ledger_of, sample_plant, task_for, to_assembly_and_back }
 
@@ -39,20 +38,13 @@ test "someone with no new task goes first, even by a turn that another was going
   expect ends(found) == [35, 34]
 }
 
-test "the way out is the fastest, even if it takes a change" {
-  var plant = sample_plant()
+test "the way out is the fastest, even if it takes a change, but not through a cleaner room" {
+  var plant = samples.with_hatch(sample_plant(), 1)
   plant.airlocks["gowning"].pass_minutes = 15
-  plant.airlocks["hatch"] = Airlock {
-    from: "assembly",
-    to: "outside",
-    capacity: 1,
-    change_minutes: 60,
-    one_way: true,
-  }
-
-  plan = planner.plan(ledger_of(plant), [task_for(["ana"], "sweep", "hall")])
-  expect ends(plan.outings) == [33]
-  expect ends(find(ledger_of(plant, start: 10), plan.outings, [])) == [19]
+  (room, planned, called_off) = each((Name("assembly"), 42, 26), (Name("hall"), 33, 32))
+  plan = planner.plan(ledger_of(plant), [task_for(["ana"], "sweep", room)])
+  expect ends(plan.outings) == [planned]
+  expect ends(find(ledger_of(plant, start: 15), plan.outings, [])) == [called_off]
 }
 
 // The only way out is through three rooms for one, with one-way doors.
@@ -83,19 +75,22 @@ test "someone doesn't go first if that leaves another with nowhere to be" {
   expect ends(found) == [63, 53]
 }
 
-// Outings that fill each room of this grade or a cleaner one, for good.
-fn filling_rooms(plant: Plant, grade: Grade) -> List<Outing> {
-  plant.rooms.entry_list().filter(room => Int(room.value.grade) >= Int(grade)).flat_map(room => {
-    span = Span { start: 0, end: 3_000 }
-    steps: List<Step> = [Step { place: room.key, span, activity: :wait, clothing: grade }]
-    List.filled(room.value.capacity, Outing { person: "filler", cart: none, steps })
-  })
+test "in any small plant, everyone gets out safely, and as soon as there's a way" (seed: u64) {
+  var rng = random.new(seed)
+  plant = model.random_plant(edit rng)
+  expect_everyone_out(edit rng, plant, bookings: 3)
 }
 
-test "in any small plant, everyone gets out safely, and as soon as there's a way" (seed: u64) {
-  var rng = random.new(seed), others = List<Outing>(), ours = List<Outing>()
-  plant = model.random_plant(edit rng)
-  for turn in 0..3 {
+test "the same goes if it's so crowded that people are boxed in" (seed: u64) {
+  var rng = random.new(seed)
+  var plant = model.random_plant(edit rng)
+  for name in plant.rooms.keys() { plant.rooms[name].capacity = 1 }
+  expect_everyone_out(edit rng, plant, bookings: 12)
+}
+
+fn expect_everyone_out(edit rng: Rng, plant: Plant, bookings: Int) {
+  var others = List<Outing>(), ours = List<Outing>()
+  for turn in 0..bookings {
     count = 1 + rng.below(6)
     tasks = model.random_tasks(edit rng, plant, count)
     planned = planner.plan(ledger_of(plant, others + ours, end: 3_000), tasks).outings
@@ -115,15 +110,16 @@ test "in any small plant, everyone gets out safely, and as soon as there's a way
     for was in inside[split..] {
       outing = found.first_where(each => each.person == was.person) else panic("they're found")
       model.expect_called_off(was, outing, from)
-      (kept, rest) = (was.cut_at(from), others + found.filter(each => each != outing))
-      expect fastest_way(ledger_of(plant, rest, from, 3_000), kept, outing.span().end - 1) is none
+      rest = ledger_of(plant, others + found.filter(each => each != outing), from, 3_000)
+      kept = was.cut_at(from)
+      grades = outing.steps[kept.steps.size..].map(step => step.clothing)
+      cleanest = grades.max_by(grade => Int(grade)) else Grade.unclassified
+      expect fastest_way(rest, kept, outing.span().end - 1, cleanest) is none
 
       // A cleaner room is only for someone who couldn't be out in time without it.
-      if not model.enters_needless_room(plant, outing, from) { continue }
-      grades = outing.steps[kept.steps.size..].map(step => Int(step.clothing))
-      cleanest = Grade.all[grades.max() else panic("it has a room")]
-      barred = ledger_of(plant, rest + filling_rooms(plant, cleanest), from, 3_000)
-      expect fastest_way(barred, kept, was.span().end) is none
+      if model.enters_needless_room(plant, outing, from) {
+        expect fastest_way(rest, kept, was.span().end, Grade.all[Int(cleanest) - 1]) is none
+      }
     }
   }
 }
