@@ -1218,6 +1218,17 @@ test "at a shift change, nobody steps into a cleaner room to make way" {
   })
 }
 
+test "a shift change that needs no cleaner room starts as soon as there are places" {
+  (early, late, clock) = each((1, 4, "10:01"), (2, 4, "10:02"), (3, 2, "10:01"), (3, 3, "10:02"))
+  with_server(() => {
+    people = people_numbered(0, early + late)
+    sofia = set_up_corridor(strs(people))
+    _ = book_from_seven([task_from("08:00", strs(people[..early]), "early", "packing", 120)])
+    wish = from_seven([task_from("10:00", strs(people[early..]), "late", "packing", 120)])
+    expect sofia.post("/bookings", wish).text_at("tasks.0.start") == at(clock)
+  })
+}
+
 fn add_exit(edit plant: Plant) {
   plant.airlocks["exit"] = Airlock {
     from: "assembly",

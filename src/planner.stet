@@ -134,7 +134,7 @@ fn Planner.add(edit self, task: Task, earliest: Minute, to_come: [Task]) -> Plac
   loop {
     @undo(placed)
     placed.start = try first_opening(is_open, @ledger.window, placed.start, task.minutes)
-    placed.start = match @attempt(ordered, placed.start, placed.start - most_lead) {
+    placed.start = match @attempt(placed, placed.start - most_lead) {
       :started => @let_out(placed, finishers) else return placed
       :try_again_at(later) => later
       :hopeless => return none
@@ -183,9 +183,16 @@ fn first_opening(is_open: [Bool], window: Span, from: Minute, minutes: Int) -> M
 
 // Tries to bring the team in for this start, and out again. Unless it returns `:started`, the
 // team's itineraries are left unfinished. `earliest` is as for `gather`.
-fn Planner.attempt(edit self, task: Task, start: Minute, earliest: Minute) -> Attempt {
-  team = @gather(task, start, earliest) else return :hopeless
-  if team.last_arrival > start { return :try_again_at(team.last_arrival) }
+fn Planner.attempt(edit self, placed: Placed, earliest: Minute) -> Attempt {
+  // Teammates who are late get in each other's way in a full room, which would put the next try off
+  // for too long. So they first gather with the run of the plant, and then again if that used it.
+  (task, start) = (placed.ordered, placed.start)
+  for may_detour in [true, false] {
+    team = @gather(task, start, earliest, may_detour) else return :hopeless
+    if team.last_arrival > start { return :try_again_at(team.last_arrival) }
+    if not team.has_detour { break }
+    @undo(placed)
+  }
 
   end = Position { room: @ledger.floor.id(task.room), minute: start + task.minutes }
   for member in task.team {
@@ -203,19 +210,26 @@ fn Planner.any_way_out(self, member: Member, from: Position) -> List<Step>? {
   route_out(@ledger, member, from) else route_out(@ledger, member, from, allowed: :iso5)
 }
 
-data Gathering { first_departure: Minute, last_arrival: Minute }
+data Gathering { first_departure: Minute, last_arrival: Minute, has_detour: Bool }
 
 // Brings the team to the task's room. Anyone who'd be outside by `earliest` stays there until then.
-fn Planner.gather(edit self, task: Task, start: Minute, earliest: Minute) -> Gathering? {
-  var first_departure = start, last_arrival = start
+fn Planner.gather(
+  edit self,
+  task: Task,
+  start: Minute,
+  earliest: Minute,
+  may_detour: Bool,
+) -> Gathering? {
+  var first_departure = start, last_arrival = start, has_detour = false
   for member in task.team {
     ahead_of_teammates = first_departure - @minutes_to_reach(task, member) - most_minutes_early
-    trip = try @bring_in(member, task, start, max(earliest, ahead_of_teammates))
+    trip = try @bring_in(member, task, start, max(earliest, ahead_of_teammates), may_detour)
     if trip.departure is some(minute) { first_departure = min(first_departure, minute) }
     last_arrival = max(last_arrival, trip.arrival)
+    has_detour = has_detour or trip.has_detour
   }
 
-  Gathering { first_departure, last_arrival }
+  Gathering { first_departure, last_arrival, has_detour }
 }
 
 // How long the team needs to come in from outside when it has the plant to itself, or the whole
@@ -231,7 +245,8 @@ fn Planner.rehearse_gathering(self, task: Task) -> Int {
   enough = task.team.sum(member => @minutes_to_reach(task, member) + most_minutes_early)
   window = Span { start: 0, end: min(enough, @ledger.window.minutes()) }
   var rehearsal = Planner { ledger: Ledger(@ledger.floor, window) }
-  team = rehearsal.gather(task, window.end, window.start) else return window.minutes()
+  team =
+    rehearsal.gather(task, window.end, window.start, may_detour: false) else return window.minutes()
   window.end - team.first_departure
 }
 
@@ -242,7 +257,7 @@ fn Planner.minutes_to_reach(self, task: Task, member: Member) -> Int {
 }
 
 // `departure` is when someone sets out from outside, or none if they stay inside.
-data Trip { departure: Minute?, arrival: Minute }
+data Trip { departure: Minute?, arrival: Minute, has_detour: Bool }
 
 // Someone who's late still takes their turns, so that the last arrival shows how long the whole
 // team needs.
@@ -252,11 +267,12 @@ fn Planner.bring_in(
   task: Task,
   start: Minute,
   earliest: Minute,
+  may_detour: Bool,
 ) -> Trip? {
   var outings = @withdraw(member.person)
   if not @finish(edit outings) { return none }
   room = @ledger.floor.id(task.room)
-  (from, route) = try @set_out(edit outings, member, room, start, earliest)
+  (from, route) = try @set_out(edit outings, member, room, start, earliest, may_detour)
   extend(edit outings, member, route.steps)
   if route.arrival == start {
     span = Span { start, end: start + task.minutes }
@@ -268,7 +284,12 @@ fn Planner.bring_in(
 
   entry = outings[outings.size - 1].span().start
   @commit(member.person, outings)
-  Trip { departure: if entry >= from.minute { entry } else { none }, arrival: route.arrival }
+  Trip {
+    departure: if entry >= from.minute { entry } else { none },
+    arrival: route.arrival,
+    has_detour: may_detour
+      and @ledger.floor.has_detour(from.room, route.steps, member.cart is not none),
+  }
 }
 
 // Whether the member can go straight on from their last task. To change their cart or what they
@@ -286,13 +307,14 @@ fn Planner.set_out(
   room: Size,
   due: Minute,
   earliest: Minute,
+  may_detour: Bool,
 ) -> (Position, Route)? {
   outside_from = outings.last().map(last => last.span().end) else @ledger.window.start
   if can_go_on(outings, member) {
     last = outings[outings.size - 1]
     from = @start_of_way_out(last)
     if (outside_from > earliest or @leaves_by_detour(last))
-        and route_to(@ledger, member, from, room, due) is some(route) {
+        and route_to(@ledger, member, from, room, due, may_detour) is some(route) {
       return (@drop_way_out(edit outings), route)
     }
   }
@@ -300,7 +322,7 @@ fn Planner.set_out(
   // Their old way out may be one that a search can't find: a detour, or one with a turn that was
   // booked before the layout made turns shorter.
   from = Position { room: outside_id, minute: max(outside_from, earliest) }
-  (from, try route_to(@ledger, member, from, room, due))
+  (from, try route_to(@ledger, member, from, room, due, may_detour))
 }
 
 // A way out follows the outing's last task, or what a revision keeps if that's later.

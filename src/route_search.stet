@@ -29,8 +29,19 @@ pub fn position_after(ledger: Ledger, outing: Outing) -> Position {
 pub data Route { steps: List<Step>, arrival: Minute, cost: Int }
 
 // Returns the cheapest route that has the member in `goal` at `due`, or else as soon afterward as
-// any can. Returns none if there's none in the ledger's window. The route has no detour.
-pub fn route_to(ledger: Ledger, member: Member, from: Position, goal: Size, due: Minute) -> Route? {
+// any can. Returns none if there's none in the ledger's window.
+pub fn route_to(
+  ledger: Ledger,
+  member: Member,
+  from: Position,
+  goal: Size,
+  due: Minute,
+  may_detour: Bool = false,
+) -> Route? {
+  if may_detour {
+    return route_by(ledger.floor.links, ledger, member, from, goal, due)
+  }
+
   (floor, with_cart) = (ledger.floor, member.cart is not none)
   going_out = floor.cleanest_needed(from.room, outside_id, with_cart)
   coming_in = floor.cleanest_needed(outside_id, goal, with_cart)
