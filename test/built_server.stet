@@ -7,10 +7,10 @@ import web
 const token: Literal = "token-of-sofia-0123456789"
 pub const grades = ["unclassified", "iso8", "iso7", "iso6", "iso5"]
 
-pub data Room { grade: Text, capacity: Int = 40 }
+pub data Room { grade: Text, capacity: Int = 40, walk_minutes: Int = 1 }
 pub Room is Json
 
-pub data Door { from: Text, to: Text }
+pub data Door { from: Text, to: Text, one_way: Bool = false }
 pub Door is Json
 
 pub data Airlock {
@@ -19,6 +19,8 @@ pub data Airlock {
   capacity: Int = 2,
   cart_capacity: Int = 1,
   change_minutes: Int = 4,
+  pass_minutes: Int = 1,
+  one_way: Bool = false,
 }
 
 pub Airlock is Json
@@ -41,7 +43,7 @@ pub Cart is Json
 pub data Member { person: Text, cart: Text?, carries: Text? = none }
 pub Member is Json
 
-pub data Task { name: Text, room: Text, minutes: Int, team: List<Member> }
+pub data Task { name: Text, room: Text, minutes: Int, team: List<Member>, not_before: Moment? = none }
 pub Task is Json
 
 // A revision is sent in the same form.
@@ -52,7 +54,7 @@ pub data Itinerary { person: Text, steps: List<json.RawJson> }
 pub Itinerary is Json
 
 pub data Booking {
-  id: Text,
+  id: Text = "",  // A new booking's preview has none.
   start: Moment,
   end: Moment,
   tasks: List<json.RawJson>,
