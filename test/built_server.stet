@@ -43,7 +43,14 @@ pub Cart is Json
 pub data Member { person: Text, cart: Text?, carries: Text? = none }
 pub Member is Json
 
-pub data Task { name: Text, room: Text, minutes: Int, team: List<Member>, not_before: Moment? = none }
+pub data Task {
+  name: Text,
+  room: Text,
+  minutes: Int,
+  team: List<Member>,
+  not_before: Moment? = none,
+}
+
 pub Task is Json
 
 // A revision is sent in the same form.
@@ -63,6 +70,23 @@ pub data Booking {
 }
 
 pub Booking is Json
+
+// Five rings of 20 rooms, one for each grade, with airlocks from each ring to the next.
+pub fn largest_plant() -> Plant {
+  numbers = List.filled_by(100, i => i)
+  Plant {
+    rooms: Map.of(numbers, i => ("room-{i}", Room { grade: grades[i / 20] })),
+    doors: List.filled_by(200, i => {
+      (room, stride) = (i / 2, if i % 2 == 0 { 1 } else { 5 })
+      from = if i == 1 { "outside" } else { "room-{room}" }
+      Door { from, to: "room-{room / 20 * 20 + (room + stride) % 20}" }
+    }),
+    airlocks: Map.of(numbers, i => {
+      ("airlock-{i}", Airlock { from: "room-{i % 80}", to: "room-{i % 80 + 20}" })
+    }),
+    garments: Map.of(grades[1..], grade => (grade, List.filled_by(20, i => "{grade} garment {i}"))),
+  }
+}
 
 // Starts the server, and waits until it says that it's ready.
 pub fn start() -> exec.Child {

@@ -1,7 +1,7 @@
 // Sends the built server requests that take the planner many tries, and checks that each is
 // answered in time.
 import exec
-import json
+import json { Json }
 import time
 import web
 import ./built_server { Airlock, Booking, Door, Member, NewBooking, Plant, Room, Task }
@@ -52,6 +52,7 @@ fn book(api: web.Client, from: Moment, tasks: [Task]) -> Booking {
 
 // The lobby is full twice that day, so the tasks are put off again and again, in most orders.
 fn book_six_tasks(api: web.Client) {
+  built_server.put_plant(api, sprawling_plant())
   from = midnight_in(2)
   _ = book(api, from + 5h, [task_for(20, 20, "visit", "lobby", 120)])
   _ = book(api, from + 9h + 30m, [task_for(20, 20, "visit", "lobby", 240)])
@@ -74,11 +75,86 @@ fn book_six_tasks(api: web.Client) {
   }
 }
 
+data Refusal is Json { error: Text, message: Text }
+
+// Books 30 short tasks, by turns for 20 people and for one of them, while the only way out is
+// blocked for ten hours. Each is `stride` rooms on from the last. Returns whether they're booked.
+fn book_behind_a_block(api: web.Client, from: Moment, stride: Int) -> Bool {
+  _ = book(api, from + 100m, [task_for(20, 20, "block", "room-5", 600)])
+  tasks = List.filled_by(30, i => {
+    (first, size) = if i % 2 == 0 { (0, 20) } else { (i * 7 % 20, 1) }
+    task_for(first, size, "task-{i}", "room-{(20 + i * stride) % 100}", 2)
+  })
+
+  body: web.Body = :json(json.encode(NewBooking { from, tasks }))
+  :response(reply) = api.send("/bookings", web.Request { method: "POST", body, timeout: 60s })
+    else panic("there was no answer")
+
+  if reply.status == 201 { return true }
+  if reply.status != 409 { panic("a hard booking got neither a plan nor a refusal") }
+  refusal = json.decode<Refusal>(reply.full_body())
+  if refusal.error != "too_hard_to_plan" or not refusal.message.contains("split the work") {
+    panic("the refusal doesn't say what to do")
+  }
+
+  day = api.get("/bookings?date={time.date(from)}").json().at("bookings")
+  if day.decode<List<json.RawJson>>().size != 1 { panic("a refused booking was saved") }
+  false
+}
+
+fn book_ever_harder(api: web.Client) {
+  var plant = built_server.largest_plant()
+  for name in plant.rooms.keys() { plant.rooms[name].capacity = 20 }
+  built_server.put_plant(api, plant)
+  are_booked =
+    [1, 37, 13, 11].map(stride => book_behind_a_block(api, midnight_in(2 * stride), stride))
+  if not are_booked[0] { panic("an easier one was refused") }
+  if not are_booked.has(false) { panic("none was too hard, so the refusal isn't tested") }
+}
+
+// The only exit lets one person out each minute, and 600 people are given new tasks.
+fn revise_behind_a_queue(api: web.Client) {
+  var plant = built_server.largest_plant()
+  for name in plant.rooms.keys() { plant.rooms[name].capacity = 1_000 }
+  for name in plant.airlocks.keys() { plant.airlocks[name].capacity = 20 }
+  plant.doors[1].one_way = true
+  plant.airlocks["airlock-99"] = Airlock {
+    from: "room-0",
+    to: "outside",
+    capacity: 1,
+    one_way: true,
+  }
+
+  built_server.put_plant(api, plant)
+
+  from = midnight_in(2)
+  tasks =
+    List.filled_by(30, i => task_for(i * 20, 20, "task-{i}", "room-{i * 37 % 100}", 100 + i * 20))
+  id = book(api, from, tasks).id
+  more =
+    List.filled_by(30, i => Task { ..tasks[i], name: "more-{i}", minutes: 10 + i * 7 % 30 * 4 })
+  for wanted in [more, []] {
+    wish = json.encode(NewBooking { from: from + 90m, tasks: wanted })
+    _ = api.post_json<Booking>("/bookings/{id}/revisions", wish)
+  }
+}
+
+// Cancels what's booked for the day after tomorrow, so that the layout can change.
+fn clear_the_day(api: web.Client) {
+  day = api.get("/bookings?date={time.date(midnight_in(2))}").json()
+  for booking in day.at("bookings").items() {
+    _ = api.request("/bookings/{booking.at("id").text()}", web.Request { method: "DELETE" })
+  }
+}
+
 fn main() {
   api = built_server.supervisor()
   server = built_server.start()
-  built_server.put_plant(api, sprawling_plant())
   built_server.add_roster(api, 600)
   book_six_tasks(api)
+  clear_the_day(api)
+  revise_behind_a_queue(api)
+  clear_the_day(api)
+  book_ever_harder(api)
   if exec.stop(server, :term, 10s) is not :exited(0) { panic("the server didn't stop cleanly") }
 }

@@ -3,26 +3,7 @@
 import exec
 import json { Json }
 import web
-import ./built_server {
-  Airlock, Booking, Door, Member, NewBooking, Plant, Room, Task, grades, start,
-}
-
-// Five rings of 20 rooms, one for each grade, with airlocks from each ring to the next.
-fn largest_plant() -> Plant {
-  numbers = List.filled_by(100, i => i)
-  Plant {
-    rooms: Map.of(numbers, i => ("room-{i}", Room { grade: grades[i / 20] })),
-    doors: List.filled_by(200, i => {
-      (room, stride) = (i / 2, if i % 2 == 0 { 1 } else { 5 })
-      from = if i == 1 { "outside" } else { "room-{room}" }
-      Door { from, to: "room-{room / 20 * 20 + (room + stride) % 20}" }
-    }),
-    airlocks: Map.of(numbers, i => {
-      ("airlock-{i}", Airlock { from: "room-{i % 80}", to: "room-{i % 80 + 20}" })
-    }),
-    garments: Map.of(grades[1..], grade => (grade, List.filled_by(20, i => "{grade} garment {i}"))),
-  }
-}
+import ./built_server { Booking, Member, NewBooking, Task, largest_plant, start }
 
 // 30 tasks for 20 people each, out of 100. Every tenth person has a cart, and two in ten carry
 // something, which is clean for one task and waste for another.
