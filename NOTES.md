@@ -48,6 +48,8 @@ SPEC.md is a short brief. These are the answers that the program assumes.
     cleaner end's grade, or the least that the layout allows for them and their cart. A busy room is
     no excuse, except where rule 10 can't be kept otherwise. Stored bookings stay as they are, and
     are no reason to refuse a booking, a revision or a layout.
+15. Planning never runs into a timeout. If it has to give up, the answer is `too_hard_to_plan`, and
+    nothing is saved. A call-off never gets that.
 
 ## Other rules
 - Bookings are first come, first served. A new one never moves another, and canceling one doesn't
@@ -75,8 +77,8 @@ SPEC.md is a short brief. These are the answers that the program assumes.
 - If `from` has passed, planning begins at the next whole minute. If `until` has, it's refused.
 - A suggestion covers one booking, and is as of when that was planned. It may end later than the
   order given. Every order is considered for up to four tasks whose teams add up to at most 25
-  people. Beyond that, a better order can be missed. `no_time` comes with no order, even if another
-  would fit.
+  people, until the limit in README.md. Beyond that, a better order can be missed. `no_time` comes
+  with no order, even if another would fit.
 - Any supervisor may replace or cancel any booking until its first step. One that has ended can be
   deleted, and is kept until then. In between it can only be revised.
 - A revision takes effect at a whole minute, which has to be after the booking's first step begins

@@ -3,6 +3,7 @@ import error
 import json { Json }
 import ./booking { Booking, longest_booking }
 import ./cart { Cart, Load }
+import ./effort { TooHard }
 import ./floor { Floor }
 import ./ledger { Ledger }
 import ./minute { Span, rounded_down, rounded_up }
@@ -42,7 +43,7 @@ pub fn NewBooking.plan(self, state: State, replaced: Str?, booked_by: Str, now: 
   window = @window(now)
   tasks = resolve(@tasks, state)
   ledger = ledger_for(state, window, except: replaced)
-  plan = planner.plan(ledger, tasks) catch e { fail refusal(e) }
+  plan = or_refuse(() => planner.plan(ledger, tasks))
   suggestion = reorder.suggest(ledger, tasks, plan.changes())
   Booking { title: @title, booked_by, tasks, plan, suggestion, garments: state.plant.garments }
 }
@@ -117,7 +118,20 @@ fn NewMember.resolve(self, state: State, teammates: [Member], field: Str) -> Mem
   Member { person: @person, cart: Cart { name, load } }
 }
 
-pub fn refusal(failure: Unplannable) -> error.Error {
+// Turns the planner's failures into what a supervisor is told.
+pub fn or_refuse<T>(planning: fn() -> T fails Unplannable | TooHard) -> T {
+  planning() catch e {
+    match e {
+      Unplannable(failure) => fail refusal(failure)
+      TooHard(_) => fail error.conflict(
+        "this is too hard to plan at once, so split the work into smaller requests",
+        code: "too_hard_to_plan",
+      )
+    }
+  }
+}
+
+fn refusal(failure: Unplannable) -> error.Error {
   message: error.Sentence = match failure.reason {
     :team_too_large => "has more people than its room may hold"
     :no_route_for_cart => "is in a room that a cart can't get into and out of"

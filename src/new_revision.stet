@@ -31,7 +31,7 @@ pub fn NewRevision.plan(self, state: State, id: Str, by: Str, now: Moment) -> Bo
 
   end = if tasks.is_empty() { was.span().end } else { max(was.span().end, until) }
   ledger = new_booking.ledger_for(state, Span { start: from, end }, except: id)
-  revised = reviser.revise(ledger, was, tasks, until, by) catch e { fail new_booking.refusal(e) }
+  revised = new_booking.or_refuse(() => reviser.revise(ledger, was, tasks, until, by))
   Booking { ..revised, garments: state.garments_to_revise(was) }
 }
 

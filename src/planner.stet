@@ -6,6 +6,7 @@
 // cleaner room while a later task could still replace it, but no finished plan has one.
 part planner_resume, planner_waits
 
+import ./effort { Effort }
 import ./floor { outside_id }
 import ./ledger { Ledger }
 import ./minute { Minute, Span }
@@ -33,29 +34,49 @@ pub type Reason = team_too_large | no_route_for_cart | no_time
 // those who have a task and are inside as the window starts. Each has a way out, and isn't
 // reserved.
 pub fn plan(take ledger: Ledger, tasks: [Task], inside: [Outing] = []) -> Plan {
+  var effort = Effort.for_plan()
+  plan_within(edit effort, ledger, tasks, inside)
+}
+
+// The same, for plans that share one limit.
+pub fn plan_within(
+  edit effort: Effort,
+  take ledger: Ledger,
+  tasks: [Task],
+  inside: [Outing],
+) -> Plan {
   for at, task in tasks {
     if never_possible(ledger, task) is some(reason) { fail Unplannable { task: at, reason } }
   }
 
-  plan_together(ledger, tasks, inside) catch e {
-    one_after_another(ledger, tasks, inside) else fail e
+  plan_together(edit effort, ledger, tasks, inside) catch Unplannable(e) {
+    one_after_another(edit effort, ledger, tasks, inside) else fail e
   }
 }
 
-fn plan_together(ledger: Ledger, tasks: [Task], inside: [Outing]) -> Plan {
-  if inside.is_empty() { place_all(ledger, tasks, []) } else { resume(ledger, tasks, inside) }
+fn plan_together(edit effort: Effort, ledger: Ledger, tasks: [Task], inside: [Outing]) -> Plan {
+  if inside.is_empty() {
+    place_all(edit effort, ledger, tasks, [])
+  } else {
+    resume(edit effort, ledger, tasks, inside)
+  }
 }
 
 // The last resort: everyone goes outside, and each task is planned like a booking of its own, from
 // when the last one's team is out.
-fn one_after_another(take ledger: Ledger, tasks: [Task], inside: [Outing]) -> Plan? {
+fn one_after_another(
+  edit effort: Effort,
+  take ledger: Ledger,
+  tasks: [Task],
+  inside: [Outing],
+) -> Plan? {
   if inside.any(outing => ledger.has_detour(outing)) { return none }
   var all = Plan { starts: [], outings: inside }
   for task in tasks {
     opening = all.outings.map(outing => outing.span().end).max() else ledger.window.start
     if opening >= ledger.window.end { return none }
     ledger.open_at(opening)
-    alone = place_all(copy ledger, [task], []) catch Unplannable(_) { return none }
+    alone = place_all(edit effort, copy ledger, [task], []) catch Unplannable(_) { return none }
     all.starts += alone.starts
     all.outings += alone.outings
   }
@@ -64,11 +85,22 @@ fn one_after_another(take ledger: Ledger, tasks: [Task], inside: [Outing]) -> Pl
   all
 }
 
-fn place_all(take ledger: Ledger, tasks: [Task], inside: [Outing]) -> Plan {
-  opening = ledger.window.start
-  var not_before = tasks.map(task => max(opening, task.not_before else opening))
-  var planner = Planner { ledger }, placed = List<Placed>()
+fn place_all(edit effort: Effort, take ledger: Ledger, tasks: [Task], inside: [Outing]) -> Plan {
+  var planner = Planner { ledger, effort }
   for outing in inside { planner.commit(outing.person, [outing]) }
+  found = planner.place(tasks) catch e {
+    effort = planner.effort
+    fail e
+  }
+
+  effort = planner.effort
+  found
+}
+
+fn Planner.place(edit self, tasks: [Task]) -> Plan {
+  opening = @ledger.window.start
+  var not_before = tasks.map(task => max(opening, task.not_before else opening))
+  var placed = List<Placed>()
   while tasks.get(placed.size) is some(task) {
     at = placed.size
     var earliest = not_before[at]
@@ -76,16 +108,16 @@ fn place_all(take ledger: Ledger, tasks: [Task], inside: [Outing]) -> Plan {
       if task.waits_for(earlier.task) { earliest = max(earliest, earlier.end()) }
     }
 
-    placed.push(planner.add(task, earliest, tasks[at + 1..])
+    placed.push(@add(task, earliest, tasks[at + 1..])
       else fail Unplannable { task: at, reason: :no_time })
-    delay = planner.let_out_of_gaps(placed) else continue
+    delay = @let_out_of_gaps(placed) else continue
     not_before[delay.task] = delay.start
-    for undone in reverse placed.split_off(delay.task) { planner.undo(undone) }
+    for undone in reverse placed.split_off(delay.task) { @undo(undone) }
   }
 
   // Someone who's boxed in by what a revision keeps has no task to put off.
-  outings = planner.itineraries.values().flat_map(theirs => theirs)
-  if outings.first_where(outing => planner.ledger.has_detour(outing)) is some(stray) {
+  outings = @itineraries.values().flat_map(theirs => theirs)
+  if outings.first_where(outing => @ledger.has_detour(outing)) is some(stray) {
     at = tasks.find_where(task => task.has(stray.person)) else panic("everyone here has a task")
     fail Unplannable { task: at, reason: :no_time }
   }
@@ -106,6 +138,7 @@ fn never_possible(ledger: Ledger, task: Task) -> Reason? {
 
 type Planner {
   ledger: Ledger,
+  effort: Effort,
   itineraries: Map<Text, List<Outing>> = Map(),
 
   // What rehearsals have shown, since a task can be placed many times.
@@ -132,6 +165,7 @@ fn Planner.add(edit self, task: Task, earliest: Minute, to_come: [Task]) -> Plac
   is_open = @open_minutes(task)
   var placed = Placed { task, ordered, start: earliest, before }
   loop {
+    @effort.check()
     @undo(placed)
     placed.start = try first_opening(is_open, @ledger.window, placed.start, task.minutes)
     placed.start = match @attempt(placed, placed.start - most_lead) {
@@ -157,7 +191,11 @@ fn Planner.withdraw(edit self, person: Str) -> List<Outing> {
 
 // The person's itinerary must have been withdrawn.
 fn Planner.commit(edit self, person: Str, take outings: List<Outing>) {
-  for outing in outings { @ledger.reserve(outing) }
+  for outing in outings {
+    @ledger.reserve(outing)
+    @effort.spend(200 * outing.steps.size + 4 * outing.span().minutes())  // and for releasing it
+  }
+
   @itineraries[person] = outings
 }
 
@@ -206,8 +244,9 @@ fn Planner.attempt(edit self, placed: Placed, earliest: Minute) -> Attempt {
 }
 
 // It's a detour only if there's no other, and `let_out` rules that out if it's ever needed.
-fn Planner.any_way_out(self, member: Member, from: Position) -> List<Step>? {
-  route_out(@ledger, member, from) else route_out(@ledger, member, from, allowed: :iso5)
+fn Planner.any_way_out(edit self, member: Member, from: Position) -> List<Step>? {
+  route_out(edit @effort, @ledger, member, from)
+    else route_out(edit @effort, @ledger, member, from, allowed: :iso5)
 }
 
 data Gathering { first_departure: Minute, last_arrival: Minute, has_detour: Bool }
@@ -241,13 +280,13 @@ fn Planner.minutes_to_gather(edit self, task: Task) -> Int {
   minutes
 }
 
-fn Planner.rehearse_gathering(self, task: Task) -> Int {
+fn Planner.rehearse_gathering(edit self, task: Task) -> Int {
   enough = task.team.sum(member => @minutes_to_reach(task, member) + most_minutes_early)
   window = Span { start: 0, end: min(enough, @ledger.window.minutes()) }
-  var rehearsal = Planner { ledger: Ledger(@ledger.floor, window) }
-  team =
-    rehearsal.gather(task, window.end, window.start, may_detour: false) else return window.minutes()
-  window.end - team.first_departure
+  var rehearsal = Planner { ledger: Ledger(copy @ledger.floor, window), effort: @effort }
+  team = rehearsal.gather(task, window.end, window.start, may_detour: false)
+  @effort = rehearsal.effort
+  window.end - (team?.first_departure else window.start)
 }
 
 fn Planner.minutes_to_reach(self, task: Task, member: Member) -> Int {
@@ -301,7 +340,7 @@ fn can_go_on(outings: [Outing], member: Member) -> Bool {
 // Returns where the member's route to a room begins, and that route. If it begins inside, this
 // drops their old way out. Someone who'd be outside by `earliest` stays there until then.
 fn Planner.set_out(
-  self,
+  edit self,
   edit outings: List<Outing>,
   member: Member,
   room: Size,
@@ -314,7 +353,7 @@ fn Planner.set_out(
     last = outings[outings.size - 1]
     from = @start_of_way_out(last)
     if (outside_from > earliest or @leaves_by_detour(last))
-        and route_to(@ledger, member, from, room, due, may_detour) is some(route) {
+        and route_to(edit @effort, @ledger, member, from, room, due, may_detour) is some(route) {
       return (@drop_way_out(edit outings), route)
     }
   }
@@ -322,7 +361,7 @@ fn Planner.set_out(
   // Their old way out may be one that a search can't find: a detour, or one with a turn that was
   // booked before the layout made turns shorter.
   from = Position { room: outside_id, minute: max(outside_from, earliest) }
-  (from, try route_to(@ledger, member, from, room, due, may_detour))
+  (from, try route_to(edit @effort, @ledger, member, from, room, due, may_detour))
 }
 
 // A way out follows the outing's last task, or what a revision keeps if that's later.

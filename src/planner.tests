@@ -2,6 +2,7 @@ import json
 import random { Rng }
 import ./cart { Cart, Load }
 import ./crowd_check
+import ./effort { TooHard }
 import ./floor { Floor }
 import ./model
 import ./name { Name }
@@ -273,8 +274,46 @@ test "tasks that don't fit together are done one after another" {
   })
 
   (tasks, ledger) = ([prep, Task { ..prep, name: "pack", team }], ledger_of(plant, end: 1_000))
-  expect plan_together(ledger, tasks, []) fails Unplannable { task: 1, reason: :no_time }
+  var effort = Effort.for_plan()
+  expect plan_together(edit effort, ledger, tasks, []) fails Unplannable {
+    task: 1,
+    reason: :no_time,
+  }
+
   expect plan(ledger, tasks).starts == [10, 160]
+}
+
+test "a limit on effort never changes an answer, except to say that it's too hard" (seed: u64) {
+  var rng = random.new(seed)
+  plant = model.random_plant(edit rng)
+  was = plan(ledger_of(plant, end: 1_000), model.random_tasks(edit rng, plant, 3))
+  (from, end) = (was.starts[0], was.starts[0] + 1 + rng.below(400))
+  (ledger, tasks) =
+    (ledger_of(plant, start: from, end: end), model.revised_tasks(edit rng, plant, 4, 0, from))
+  inside =
+    ways_out.find(ledger_of(plant, start: from, end: 1_000), [], stayers_of(was, tasks, from))
+  usual: Plan? = plan(ledger, tasks, inside) catch Unplannable(_) { none }
+  var units = 0
+  loop {
+    units = 2 * units + 1_000
+    var effort = Effort.of(units)
+    found: Plan? = plan_within(edit effort, ledger, tasks, inside) catch e {
+      if e is TooHard(_) { continue }
+      none
+    }
+
+    expect found == usual
+    break
+  }
+}
+
+// The outings of those who are inside at this minute, and have one of these tasks.
+fn stayers_of(was: Plan, tasks: [Task], from: Minute) -> List<Outing> {
+  was.outings.filter(outing => {
+    outing.span().start < from
+      and not outing.cut_at(from).is_finished()
+      and tasks.any(task => task.has(outing.person))
+  })
 }
 
 // Puts a porch for one person between the plant and outside.
@@ -648,14 +687,8 @@ test "in any small plant, nobody is shut in after a revision's new task" (seed: 
   was = plan(ledger_until(3_000, plant, others), long)
   (from, count) = (was.starts[0] + rng.below(long[0].minutes), 1 + rng.below(6))
   tasks = model.revised_tasks(edit rng, plant, count, 0, from)
-  stayers = was.outings.filter(outing => {
-    outing.span().start < from
-      and not outing.cut_at(from).is_finished()
-      and tasks.any(task => task.has(outing.person))
-  })
-
   ledger = ledger_of(plant, others, from, 3_000)
-  var found = plan(ledger, tasks, ways_out.find(ledger, [], stayers))
+  var found = plan(ledger, tasks, ways_out.find(ledger, [], stayers_of(was, tasks, from)))
   model.expect_done(tasks, found.starts, found.outings)
   model.expect_safe(plant, others + found.outings)
 

@@ -4,17 +4,17 @@ part of planner
 // Someone who goes on to a task may never use their way out, and reserving it would hold up others
 // for nothing. So this first tries with none reserved, and finds each as its person's task comes
 // up. That can leave someone trapped or shut in by an earlier task, and then they're all reserved.
-fn resume(take ledger: Ledger, tasks: [Task], inside: [Outing]) -> Plan {
+fn resume(edit effort: Effort, take ledger: Ledger, tasks: [Task], inside: [Outing]) -> Plan {
   from = ledger.window.start
   unfinished = inside.map(outing => outing.cut_at(from))
-  direct = place_all(copy ledger, tasks, unfinished) catch _ {
-    return place_all(ledger, tasks, inside)
+  direct = place_all(edit effort, copy ledger, tasks, unfinished) catch Unplannable(_) {
+    return place_all(edit effort, ledger, tasks, inside)
   }
 
   if not inside.any(outing => direct.holds_up(outing, from)) { return direct }
 
   // The work before the wait can't be put off, so it's no reason to refuse.
-  place_all(ledger, tasks, inside) catch _ { direct }
+  place_all(edit effort, ledger, tasks, inside) catch Unplannable(_) { direct }
 }
 
 // Whether the person is still neither at work nor outside, long after this way would have them out.
@@ -28,7 +28,7 @@ fn Plan.holds_up(self, way_out: Outing, from: Minute) -> Bool {
 }
 
 // Gives an itinerary a way out, if `resume` left it with none. Returns false if there isn't one.
-fn Planner.finish(self, edit outings: List<Outing>) -> Bool {
+fn Planner.finish(edit self, edit outings: List<Outing>) -> Bool {
   last = outings.last() else return true
   if last.is_finished() { return true }
   (member, from) = (last.member(), @drop_way_out(edit outings))

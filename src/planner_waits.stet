@@ -20,7 +20,7 @@ fn Planner.minutes_to_leave(edit self, task: Task) -> Int {
   minutes
 }
 
-fn Planner.rehearse_leaving(self, task: Task) -> Int {
+fn Planner.rehearse_leaving(edit self, task: Task) -> Int {
   (floor, room) = (@ledger.floor, @ledger.floor.id(task.room))
   enough = task.team.sum(member => {
     fewest = floor.fewest_minutes(room, outside_id, with_cart: member.cart is not none)
@@ -28,9 +28,10 @@ fn Planner.rehearse_leaving(self, task: Task) -> Int {
   })
 
   window = Span { start: 0, end: min(enough, @ledger.window.minutes()) }
-  var rehearsal = Ledger(floor, window), last_out = 0
+  var rehearsal = Ledger(copy floor, window), last_out = 0
   for member in task.team {
-    steps = route_out(rehearsal, member, Position { room, minute: 0 }) else return window.end
+    steps = route_out(edit @effort, rehearsal, member, Position { room, minute: 0 })
+      else return window.end
     way_out = member.outing(steps)
     rehearsal.reserve(way_out)
     last_out = max(last_out, way_out.span().end)
@@ -39,10 +40,11 @@ fn Planner.rehearse_leaving(self, task: Task) -> Int {
   last_out
 }
 
-// Sees that these members, who go outside after the task, are out in time and by no detour. If
-// one can't be, this returns the next start that's worth trying, and leaves their itinerary
-// unfinished.
+// Sees that these members, who go outside after the task, are out in time and by no detour. If some
+// can't be, this returns the next start that's worth trying, and leaves their itineraries
+// unfinished. That start has to suit the last of them, or a queue would take a try for each person.
 fn Planner.let_out(edit self, placed: Placed, members: [Member]) -> Minute? {
+  var next_starts = List<Minute>()
   for member in members {
     at = @itineraries[member.person].find_where(outing => outing.span().has(placed.start))
       else panic("they work on the task")
@@ -55,11 +57,11 @@ fn Planner.let_out(edit self, placed: Placed, members: [Member]) -> Minute? {
 
     var outings = @withdraw(member.person)
     rest = outings.split_off(at + 1)
-    if @hurry_out(edit outings, placed) is some(later) { return later }
+    if @hurry_out(edit outings, placed) is some(later) { next_starts.push(later) }
     @commit(member.person, outings + rest)
   }
 
-  none
+  next_starts.max()
 }
 
 // Finds a new way out for a withdrawn itinerary whose last task is `placed`. If there's none, or
@@ -69,7 +71,7 @@ fn Planner.hurry_out(edit self, edit outings: List<Outing>, placed: Placed) -> M
   member = last.member()
   from = @drop_way_out(edit outings)
   var later = @ledger.window.end
-  if route_out(@ledger, member, from, due) is some(steps) {
+  if route_out(edit @effort, @ledger, member, from, due) is some(steps) {
     extend(edit outings, member, steps)
     minutes_late = out_at(outings) - due
     if minutes_late <= 0 { return none }
@@ -130,7 +132,8 @@ fn Planner.limit_wait(
 
   earliest = next.start - @minutes_to_gather(next.task) - most_minutes_early
   from = Position { room: outside_id, minute: max(out_at(outings), earliest) }
-  route = route_to(@ledger, member, from, @ledger.floor.id(next.task.room), next.start)
+  route =
+    route_to(edit @effort, @ledger, member, from, @ledger.floor.id(next.task.room), next.start)
   if route is some(back) and back.arrival == next.start {
     extend(edit outings, member, back.steps + rest)
     @commit(member.person, outings)

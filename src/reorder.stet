@@ -2,6 +2,7 @@
 // changes that they'd take in an empty plant with no waiting, and the best are then planned for
 // real.
 import ./cart { Load }
+import ./effort { Effort, TooHard }
 import ./floor { Floor, outside_id }
 import ./ledger { Ledger }
 import ./name { Name }
@@ -16,7 +17,7 @@ pub data Suggestion { order: List<Name>, changes_saved: Int }
 const most_tasks_to_permute = 6
 
 // A plan's work goes by its seats, which are the sizes of its teams added up. Orders are planned
-// for real until they've had about this many.
+// for real until they've had about this many, or have taken too much effort.
 const seats_to_try = 600
 
 // `changes` is how many the tasks take in the order given, when they're planned on this ledger.
@@ -31,11 +32,17 @@ pub fn suggest(ledger: Ledger, tasks: [Task], changes: Int, inside: [Outing] = [
   }
 
   tries = seats_to_try.ceil_div(tasks.sum(task => task.team.size))
-  var best: Suggestion? = none, fewest = changes
+  var best: Suggestion? = none, fewest = changes, effort = Effort.for_suggestion()
   for order in orders.sorted_by(order => estimator.changes(order)).first_items(tries) {
     if estimator.changes(order) >= fewest { break }  // No plan takes fewer than its estimate.
     reordered = order.map(at => tasks[at])
-    plan = planner.plan(copy ledger, reordered, inside) catch planner.Unplannable(_) { continue }
+    plan = planner.plan_within(edit effort, copy ledger, reordered, inside) catch e {
+      match e {
+        planner.Unplannable(_) => continue
+        TooHard(_) => break
+      }
+    }
+
     if plan.changes() < fewest {
       fewest = plan.changes()
       best = Suggestion { order: reordered.map(task => task.name), changes_saved: changes - fewest }

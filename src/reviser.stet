@@ -1,5 +1,6 @@
 // Puts a revised booking together, from what's kept, the ways out and a plan for the new tasks.
 import ./booking { Booking, Revision }
+import ./effort { Effort }
 import ./ledger { Ledger }
 import ./minute { Minute }
 import ./outing { Outing }
@@ -32,14 +33,15 @@ pub fn revise(take ledger: Ledger, was: Booking, tasks: [Task], until: Minute, b
   if not tasks.is_empty() {
     for outing in leaving { ledger.reserve(outing) }
     ledger.close_at(until)
-    plan = planner.plan(ledger, tasks, inside) catch e {
+    var effort = Effort.for_plan()
+    plan = planner.plan_within(edit effort, ledger, tasks, inside) catch planner.Unplannable(e) {
       // A stored detour is no reason to refuse, so whoever can't get off theirs goes out by it.
       strays = inside.filter(outing => is_on_stored_detour(ledger, outing, under_way))
       if strays.is_empty() { fail e }
       for outing in strays { ledger.reserve(outing) }
       revised.plan.outings += strays
       inside.retain(outing => not strays.has(outing))
-      planner.plan(ledger, tasks, inside)
+      planner.plan_within(edit effort, ledger, tasks, inside)
     }
 
     revised.suggestion = reorder.suggest(ledger, tasks, plan.changes(), inside)

@@ -1,6 +1,7 @@
 // Finds one person's route around what's already reserved. It sweeps forward a minute at a time,
-// and keeps the cheapest way to be in each room, free to move on, at each minute.
+// and keeps the least that it costs to be in each room, free to move on, at each minute.
 import ./cart { Load }
+import ./effort { Effort }
 import ./floor { Floor, Link, outside_id }
 import ./ledger { Ledger }
 import ./minute { Minute, Span }
@@ -31,6 +32,7 @@ pub data Route { steps: List<Step>, arrival: Minute, cost: Int }
 // Returns the cheapest route that has the member in `goal` at `due`, or else as soon afterward as
 // any can. Returns none if there's none in the ledger's window.
 pub fn route_to(
+  edit effort: Effort,
   ledger: Ledger,
   member: Member,
   from: Position,
@@ -39,69 +41,87 @@ pub fn route_to(
   may_detour: Bool = false,
 ) -> Route? {
   if may_detour {
-    return route_by(ledger.floor.links, ledger, member, from, goal, due)
+    return route_by(edit effort, ledger.floor.links, ledger, member, from, goal, due)
   }
 
   (floor, with_cart) = (ledger.floor, member.cart is not none)
-  going_out = floor.cleanest_needed(from.room, outside_id, with_cart)
   coming_in = floor.cleanest_needed(outside_id, goal, with_cart)
-  links = floor.links_within(cleaner_of(going_out, coming_in), with_cart)
-  route = try route_by(links, ledger, member, from, goal, due)
+  links = links_for(floor, member, from.room, outside_id, allowed: coming_in)
+  route = try route_by(edit effort, links, ledger, member, from, goal, due)
   if not floor.has_detour(from.room, route.steps, with_cart) { return route }
 
   // Staying inside is one trip and going out and back is two, each with a limit of its own.
-  indoors = floor.links_within(floor.cleanest_needed(from.room, goal, with_cart), with_cart)
-    .filter(link => link.to != outside_id)
-
+  indoors = links_for(floor, member, from.room, goal).filter(link => link.to != outside_id)
   routes = [
-    route_by(indoors, ledger, member, from, goal, due),
-    out_and_back(ledger, member, from, goal, due),
+    route_by(edit effort, indoors, ledger, member, from, goal, due),
+    out_and_back(edit effort, ledger, member, from, goal, due),
   ]
 
   routes.filter_map(found => found).min_by(found => (found.arrival, found.cost))
 }
 
-fn out_and_back(ledger: Ledger, member: Member, from: Position, goal: Size, due: Minute) -> Route? {
-  out = try fastest_out(ledger, member, from)
-  back = try route_to(ledger, member, Position { room: outside_id, minute: out.arrival }, goal, due)
+fn out_and_back(
+  edit effort: Effort,
+  ledger: Ledger,
+  member: Member,
+  from: Position,
+  goal: Size,
+  due: Minute,
+) -> Route? {
+  out = try fastest_out(edit effort, ledger, member, from)
+  outside = Position { room: outside_id, minute: out.arrival }
+  links = links_for(ledger.floor, member, outside_id, goal)
+  back = try route_by(edit effort, links, ledger, member, outside, goal, due)
   Route { steps: out.steps + back.steps, arrival: back.arrival, cost: out.cost + back.cost }
 }
 
 // It may go through rooms as clean as `allowed`, even if that's a detour.
 pub fn fastest_out(
+  edit effort: Effort,
   ledger: Ledger,
   member: Member,
   from: Position,
   allowed: Grade = :unclassified,
 ) -> Route? {
-  links = links_out(ledger.floor, member, from.room, allowed)
-  route_by(links, ledger, member, from, outside_id, due: from.minute)
+  links = links_for(ledger.floor, member, from.room, outside_id, allowed)
+  route_by(edit effort, links, ledger, member, from, outside_id, due: from.minute)
 }
 
 // Returns steps that lead outside. They may be a little slower than others, if that saves a change
 // and they still end by `due`. `allowed` is as for `fastest_out`.
 pub fn route_out(
+  edit effort: Effort,
   ledger: Ledger,
   member: Member,
   from: Position,
   due: Minute? = none,
   allowed: Grade = :unclassified,
 ) -> List<Step>? {
-  links = links_out(ledger.floor, member, from.room, allowed)
-  var search = Search(links, ledger, member, from, outside_id)
-  first = try search.first_arrival(from.minute)
+  links = links_for(ledger.floor, member, from.room, outside_id, allowed)
+  var search = Search(edit effort, links, ledger, member, from, outside_id)
+  first = try search.first_arrival(edit effort, from.minute)
   latest = min(first + minutes_per_change, ledger.window.end)
-  last = try search.first_arrival(if due is some(minute) { min(minute, latest) } else { latest })
+  last = try search.first_arrival(
+    edit effort,
+    if due is some(minute) { min(minute, latest) } else { latest },
+  )
   search.steps_to(last)
 }
 
-fn links_out(floor: Floor, member: Member, from: Size, allowed: Grade) -> List<Link> {
+// The links that one trip may take.
+fn links_for(
+  floor: Floor,
+  member: Member,
+  from: Size,
+  to: Size,
+  allowed: Grade = :unclassified,
+) -> List<Link> {
   with_cart = member.cart is not none
-  needed = floor.cleanest_needed(from, outside_id, with_cart)
-  floor.links_within(cleaner_of(needed, allowed), with_cart)
+  floor.links_within(cleaner_of(floor.cleanest_needed(from, to, with_cart), allowed), with_cart)
 }
 
 fn route_by(
+  edit effort: Effort,
   take links: List<Link>,
   ledger: Ledger,
   member: Member,
@@ -109,9 +129,9 @@ fn route_by(
   goal: Size,
   due: Minute,
 ) -> Route? {
-  var search = Search(links, ledger, member, from, goal)
-  arrival = try search.first_arrival(due)
-  cost = search.ways[search.index(goal, arrival)].cost
+  var search = Search(edit effort, links, ledger, member, from, goal)
+  arrival = try search.first_arrival(edit effort, due)
+  cost = search.cost(goal, arrival)
   Route { steps: search.steps_to(arrival), arrival, cost }
 }
 
@@ -136,91 +156,106 @@ fn cost_of_taking(link: Link) -> Int {
   link.minutes * cost_of_moving + if link.is_change { cost_of_change } else { 0 }
 }
 
-// The cheapest way found to a room at a minute. `link` is the last one taken, or none after a wait.
-data Way { cost: i32, link: u16? }
+// It's more than any route costs, and a link's cost can be added to it.
+const unreached: i32 = 1 << 30
 
-const unreached = Way { cost: i32.max_value(), link: none }
+// A link as the sweep needs it. Its start is `back` costs before the row of the minute that it
+// ends.
+data Hop { back: i32, to: i32, cost: i32 }
 
 type Search {
   links: List<Link>,  // those that it may take
+  hops: List<Hop>,    // by link
+  longest_link: Int,
   ledger: read Ledger,
   load: Load?,
   with_cart: Bool,
   is_busy: List<Bool>,
   from: Position,
   goal: Size,
-  ways: List<Way>,  // for each minute since `from`, and each room
-  now: Minute,      // The ways up to this minute are final.
+
+  // A row for each minute up to `now`, with a cost for each room. The rows begin `longest_link`
+  // minutes before `from`, so that every hop has a start to look at.
+  costs: List<i32>,
+  now: Minute,
+  last_reached: Minute,  // the latest minute at which the member can be anywhere
 }
 
 fn Search.new(
+  edit effort: Effort,
   take links: List<Link>,
   ledger: Ledger,
   member: Member,
   from: Position,
   goal: Size,
 ) -> Search {
-  var ways = List.filled(ledger.floor.rooms.size, unreached)
-  ways[from.room].cost = 0
-  is_busy = ledger.busy_minutes(member)
-  (load, with_cart) = (member.load(), member.cart is not none)
-  Search { links, ledger, load, with_cart, is_busy, from, goal, ways, now: from.minute }
+  (rooms, longest_link) = (ledger.floor.rooms.size, links.map(link => link.minutes).max() else 0)
+  hops = links.map(link => Hop {
+    back: i32(link.minutes * rooms - link.from),
+    to: i32(link.to),
+    cost: i32(cost_of_taking(link)),
+  })
+
+  effort.spend(30 * ledger.floor.links.size + 2_000)
+  var costs = List.filled((longest_link + 1) * rooms, unreached)
+  costs[longest_link * rooms + from.room] = 0
+  Search {
+    links,
+    hops,
+    longest_link,
+    ledger,
+    load: member.load(),
+    with_cart: member.cart is not none,
+    is_busy: ledger.busy_minutes(member),
+    from,
+    goal,
+    costs,
+    now: from.minute,
+    last_reached: from.minute,
+  }
 }
 
-inline fn Search.index(self, room: Size, minute: Minute) -> Int {
-  (minute - @from.minute) * @ledger.floor.rooms.size + room
+fn Search.cost(self, room: Size, minute: Minute) -> Int {
+  @costs[(minute - @from.minute + @longest_link) * @ledger.floor.rooms.size + room]
 }
 
-fn Search.first_arrival(edit self, due: Minute) -> Minute? {
-  // `ways` ends with the last minute that anything reaches.
-  while @index(0, @now) < @ways.size {
-    if @now >= due and @ways[@index(@goal, @now)] != unreached { return @now }
-    if @now == @ledger.window.end { break }
-    @advance()
+fn Search.first_arrival(edit self, edit effort: Effort, due: Minute) -> Minute? {
+  while @now < due or @cost(@goal, @now) == unreached {
+    if @now >= @ledger.window.end or @now > @last_reached + @longest_link { return none }
+    @advance(edit effort)
   }
 
-  none
+  @now
 }
 
-// Tries every way on from the current minute.
-fn Search.advance(edit self) {
-  (ledger, row) = (@ledger, @index(0, @now))
-  for room in 0..ledger.floor.rooms.size {
-    way = @ways[row + room]
-    if way == unreached { continue }
-    cost = Int(way.cost) + @cost_of_waiting(room)
-    if @improves(room, @now + 1, cost) and (room == outside_id or @can_stay(room, @now)) {
-      @record(room, @now + 1, Way { cost: i32(cost), link: none })
-    }
+// Works out the next minute's costs. Most links improve on nothing, and then the ledger isn't
+// asked.
+fn Search.advance(edit self, edit effort: Effort) {
+  (rooms, row) = (@ledger.floor.rooms.size, @costs.size)
+  var costs = replace(edit @costs, []), questions = 0
+  costs.grow_by(rooms, unreached)
+  for room in 0..rooms {
+    before = costs[row - rooms + room]
+    if before == unreached or not @can_wait(room, @now) { continue }
+    costs[row + room] = before + @cost_of_waiting(room)
   }
 
-  for id in 0..@links.size {
-    link = @links[id]
-    way = @ways[row + link.from]
-    if way == unreached { continue }
-    minutes = link.minutes
-    cost = Int(way.cost) + cost_of_taking(link)
-    if @improves(link.to, @now + minutes, cost) and @can_take(link, @now + minutes) {
-      @record(link.to, @now + minutes, Way { cost: i32(cost), link: u16(id) })
-    }
+  for id, hop in @hops {
+    cost = costs[row - hop.back] + hop.cost
+    if cost >= costs[row + hop.to] { continue }
+    questions += @links[id].minutes + 6
+    if @can_take(@links[id], @now + 1) { costs[row + hop.to] = cost }
   }
 
+  effort.spend(2 * rooms + @hops.size + 2 * questions + 20)
   @now += 1
+  if costs[row..].any(cost => cost != unreached) { @last_reached = @now }
+  @costs = costs
 }
 
-fn Search.cost_of_waiting(self, room: Size) -> Int {
+fn Search.cost_of_waiting(self, room: Size) -> i32 {
   if room == outside_id { return 0 }
   if room == @goal { cost_of_waiting_at_goal } else { cost_of_waiting_on_the_way }
-}
-
-fn Search.improves(self, room: Size, minute: Minute, cost: Int) -> Bool {
-  at = @index(room, minute)
-  minute <= @ledger.window.end and (at >= @ways.size or cost < @ways[at].cost)
-}
-
-fn Search.record(edit self, room: Size, minute: Minute, way: Way) {
-  @ways.grow_to(@index(0, minute + 1), unreached)
-  @ways[@index(room, minute)] = way
 }
 
 fn Search.is_free(self, minute: Minute) -> Bool { not @is_busy[minute - @ledger.window.start] }
@@ -229,47 +264,52 @@ fn Search.can_stay(self, room: Size, minute: Minute) -> Bool {
   @is_free(minute) and @ledger.has_places(room, minute, 1)
 }
 
-// Whether the member can go through the link now, and then walk in the next room until `end`.
-fn Search.can_take(self, link: Link, end: Minute) -> Bool {
-  entry = @now + link.turn_minutes
-  @ledger.can_cross(link, @now, @load, @with_cart)
-    and (every minute in @now..entry { @is_free(minute) })
+fn Search.can_wait(self, room: Size, minute: Minute) -> Bool {
+  room == outside_id or @can_stay(room, minute)
+}
+
+// Whether the member can go through the link, and then walk in the next room until `end`.
+inline fn Search.can_take(self, link: Link, end: Minute) -> Bool {
+  start = end - link.minutes
+  entry = start + link.turn_minutes
+  @ledger.can_cross(link, start, @load, @with_cart)
+    and (every minute in start..entry { @is_free(minute) })
     and every minute in entry..end { @can_stay(link.to, minute) }
 }
 
-// Follows the ways back from the goal at this minute.
+// The last link of the cheapest way to be in a room at this minute, or none if that ends with a
+// wait. Of ways that cost the same, it's the one whose last move begins first, and then a wait.
+fn Search.last_link(self, entrances: [Link], room: Size, end: Minute) -> Link? {
+  cost = @cost(room, end)
+  is_wait = @cost(room, end - 1) + @cost_of_waiting(room) == cost and @can_wait(room, end - 1)
+  entrances.first_where(link => {
+    (link.minutes > 1 or not is_wait)
+      and @cost(link.from, end - link.minutes) + cost_of_taking(link) == cost
+      and @can_take(link, end)
+  })
+}
+
+// Follows the cheapest way back from the goal at this minute.
 fn Search.steps_to(self, arrival: Minute) -> List<Step> {
   floor = @ledger.floor
   var steps = List<Step>(), room = @goal, end = arrival
   while end > @from.minute {
     here = floor.rooms[room]
-    if @ways[@index(room, end)].link is some(id) {
-      link = @links[id]
-      entry = end - here.walk_minutes
-      activity: Activity = if room == outside_id { :leave } else { :walk }
-      steps.push(Step {
-        place: here.name,
-        span: Span { start: entry, end },
-        activity,
-        clothing: here.grade,
-      })
-
-      (room, end) = (link.from, entry - link.turn_minutes)
-      if link.airlock is some(airlock) { steps.push(@turn_step(link, airlock, end)) }
-    } else {
-      var start = end - 1
-      while start > @from.minute and @ways[@index(room, start)].link is none { start -= 1 }
-      if room != outside_id {
-        steps.push(Step {
-          place: here.name,
-          span: Span { start, end },
-          activity: :wait,
-          clothing: here.grade,
-        })
-      }
-
-      end = start
+    entrances = @links.filter(link => link.to == room).sorted_by(link => -link.minutes)
+    var start = end
+    while start > @from.minute and @last_link(entrances, room, start) is none { start -= 1 }
+    if start < end and room != outside_id {
+      span = Span { start, end }
+      steps.push(Step { place: here.name, span, activity: :wait, clothing: here.grade })
     }
+
+    if start == @from.minute { break }
+    link = @last_link(entrances, room, start) else panic("the wait began with one")
+    span = Span { start: start - here.walk_minutes, end: start }
+    activity: Activity = if room == outside_id { :leave } else { :walk }
+    steps.push(Step { place: here.name, span, activity, clothing: here.grade })
+    (room, end) = (link.from, start - link.minutes)
+    if link.airlock is some(airlock) { steps.push(@turn_step(link, airlock, end)) }
   }
 
   steps.reverse()

@@ -7,7 +7,8 @@ const ana = Member { person: "ana" }
 // Describes the member's route from a room at minute 0.
 fn route(ledger: Ledger, member: Member, from: Str, to: Str, due: Minute) -> Text {
   start = Position { room: ledger.floor.id(from), minute: 0 }
-  found = route_to(ledger, member, start, ledger.floor.id(to), due) else return "none"
+  var effort = Effort.for_plan()
+  found = route_to(edit effort, ledger, member, start, ledger.floor.id(to), due) else return "none"
   describe(found.steps)
 }
 
@@ -73,6 +74,7 @@ test "the way out of a one-way plant is through its exit, even if a change would
   }
 
   ledger = ledger_of(plant)
-  steps = route_out(ledger, ana, Position { room: ledger.floor.id("hall"), minute: 0 })
+  var effort = Effort.for_plan()
+  steps = route_out(edit effort, ledger, ana, Position { room: ledger.floor.id("hall"), minute: 0 })
   expect steps.map(found => describe(found)) == "exit pass 0-15, outside leave 15-16"
 }

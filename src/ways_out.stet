@@ -3,6 +3,7 @@
 // There's always one, since anyone can follow their old outing, and wait where they'd have worked.
 // That's only a last resort, because it holds places that the revision frees, and it may now be a
 // detour through a cleaner room.
+import ./effort { Effort }
 import ./ledger { Ledger }
 import ./minute { Minute }
 import ./outing { Outing }
@@ -90,6 +91,13 @@ fn Trial.ranks(self) -> List<(Grade, Minute)> {
 }
 
 fn fastest_way(ledger: Ledger, take kept: Outing, due: Minute, allowed: Grade) -> Outing? {
-  kept.steps += try fastest_out(ledger, kept.member(), position_after(ledger, kept), allowed)?.steps
+  var unchecked = Effort.of(0)  // Getting people out never gives up.
+  kept.steps += try fastest_out(
+    edit unchecked,
+    ledger,
+    kept.member(),
+    position_after(ledger, kept),
+    allowed,
+  )?.steps
   if kept.span().end <= due { kept } else { none }
 }
