@@ -1266,6 +1266,63 @@ test "someone goes through a cleaner room if the layout has no other way" {
   })
 }
 
+const the_four: [Str] = ["beto", "caro", "dani", "eva"]
+
+// Ana bonds in "assembly", behind the four who fill "packing". Returns the booking's path.
+fn set_up_bond_and_pack() -> Text {
+  _ = set_up_corridor(everyone)
+  book_from_seven([
+    task_for(["ana"], "bond", "assembly", 240),
+    task_for(the_four, "pack", "packing", 230),
+  ])
+}
+
+fn bond_and_pack(pack_minutes: TaskMinutes, is_bond_first: Bool) -> List<Task> {
+  bond = task_for(["ana"], "bond-2", "assembly", 194)
+  pack = task_for(the_four, "pack-2", "packing", pack_minutes)
+  if is_bond_first { [bond, pack] } else { [pack, bond] }
+}
+
+// The last two tasks as the reply lists them, as in "bond-2 08:00, pack-2 11:17".
+fn new_starts(reply: Reply) -> Text {
+  expect reply.status() == 200
+  shown = json.decode<ShownBooking>(reply.body).tasks.last_items(2)
+  shown.map(each => "{each.name} {clock_at(each.start)}").join(", ")
+}
+
+test "work carries on through a short overrun, wherever it's listed" {
+  (is_bond_first, until) = (each(true, false), each(none, some("12:00")))
+  with_server(() => {
+    wanted = bond_and_pack(199, is_bond_first)
+    revised = revise(set_up_bond_and_pack(), "08:00", wanted, until)
+    expect new_starts(revised) == "{wanted[0].name} 08:00, {wanted[1].name} 08:00"
+    expect revised.text_at("end") == at("11:24") and revised.int_at("changes") == 6
+    expect steps_of("ana").contains("assembly wait 11:14-11:19")
+  })
+}
+
+test "if two tasks can't both carry on, the one that's listed first does" {
+  (is_bond_first, starts) =
+    each((true, "bond-2 08:00, pack-2 11:17"), (false, "pack-2 08:00, bond-2 08:30"))
+  with_server(() => {
+    revised = revise(set_up_bond_and_pack(), "08:00", bond_and_pack(284, is_bond_first))
+    expect new_starts(revised) == starts
+  })
+}
+
+test "a newcomer waits for work that carries on, unless that's after their task" {
+  (is_after, starts) =
+    each((false, "check 09:19, pack-2 08:00"), (true, "check 08:14, pack-2 08:27"))
+  with_server(() => {
+    _ = set_up_corridor(everyone)
+    path = book_from_seven([task_for(the_four, "pack", "packing", 120)])
+    var pack = task_for(the_four, "pack-2", "packing", 70)
+    if is_after { pack.after = ["check"] }
+    expect new_starts(revise(path, "08:00", [task_for(["ana"], "check", "assembly"), pack]))
+      == starts
+  })
+}
+
 data Given { id: Text, body: Text, booking: ShownBooking, tasks: List<Task>, garments: Garments }
 
 fn Given.stored(self) -> Booking {
