@@ -295,3 +295,24 @@ pub fn expect_revised(was: Booking, revised: Booking, tasks: [Task], from: Int) 
     }
   }
 }
+
+// The names of the revision's tasks that carry on, by the ticket's words.
+pub fn carrying_on(was: Booking, tasks: [Task], from: Int) -> List<Name> {
+  workers = sightings_at(was.plan.outings, from - 1).filter(seen => seen.step.activity is :work(_))
+  var names = List<Name>()
+  for at, task in tasks {
+    is_at_work = task.team.all(member => workers.any(seen => {
+      seen.step.place == task.room
+        and Member { person: seen.person, cart: seen.cart, carries: seen.carries } == member
+    }))
+
+    is_held_back = (task.not_before else from) > from or tasks[..at].any(earlier => {
+      task.after.has(earlier.name)
+        or earlier.team.any(a => task.team.any(b => a.person == b.person))
+    })
+
+    if is_at_work and not is_held_back { names.push(task.name) }
+  }
+
+  names
+}

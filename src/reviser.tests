@@ -1,6 +1,7 @@
 import json
 import random
 import ./model
+import ./name { Name }
 import ./plant { Airlock, Plant }
 import ./revision_check
 import ./safety
@@ -112,5 +113,40 @@ test "in any small plant, a revision fits around what was booked while it was sl
     revised = revise(ledger_of(plant, others, from, 4_000), was, tasks, 4_000, "marco")
     model.expect_revised(was, revised, tasks, from)
     expect safety.find_hazard(plant, others + revised.plan.outings, revised.span()) is none
+  }
+}
+
+// Whether each of the named tasks starts as the revision takes effect.
+fn are_prompt(revised: Booking, names: [Name]) -> List<Bool> {
+  names.map(name => {
+    at = revised.tasks.find_where(task => task.name == name) else panic("it was asked for")
+    revised.plan.starts[at] == revised.planned_from()
+  })
+}
+
+// Each room has a team, which mostly fills it, so they're in each other's ways out. Lists are
+// compared from the front, so the task that's listed first counts most.
+test "in any small plant, no other order lets more work carry on" (seed: u64) {
+  var rng = random.new(seed), teams = List<Task>()
+  plant = model.random_plant(edit rng)
+  for n, room in plant.rooms.keys().reversed() {
+    size = max(1, plant.rooms[room].capacity - rng.below(4) / 3)
+    people = List<Text>.filled_by(size, i => "team-{n}-{i}")
+    teams.push(task_for(people.map(person => person[..]), "task-{n}", room, 200 + rng.below(30)))
+  }
+
+  was = booking_of(ledger_of(plant, end: 2_000), teams)
+  var tasks =
+    teams.map(task => Task { ..task, name: "more-{task.name}", minutes: 1 + rng.below(150) })
+  rng.shuffle(edit tasks)
+  from = was.plan.starts[0] + 100
+  (ledger, names) = (ledger_of(plant, start: from, end: 2_000), model.carrying_on(was, tasks, from))
+  revised = revise(ledger, was, tasks, 2_000, "marco")
+  model.expect_revised(was, revised, tasks, from)
+  model.expect_safe(plant, revised.plan.outings)
+  for _ in 0..6 {
+    rng.shuffle(edit tasks)
+    expect are_prompt(revised, names)
+      >= are_prompt(revise(ledger, was, tasks, 2_000, "marco"), names)
   }
 }
