@@ -50,6 +50,8 @@ SPEC.md is a short brief. These are the answers that the program assumes.
     are no reason to refuse a booking, a revision or a layout.
 15. Planning never runs into a timeout. If it has to give up, the answer is `too_hard_to_plan`, and
     nothing is saved. A call-off never gets that.
+16. Work that can carry on through a revision is never stopped because of where it's listed.
+    README.md says which can, and what may still put it off.
 
 ## Other rules
 - Bookings are first come, first served. A new one never moves another, and canceling one doesn't
@@ -92,6 +94,10 @@ SPEC.md is a short brief. These are the answers that the program assumes.
   change. After a task, a way that's a little slower may save a change.
 - A revision's change into a grade that its booking has no garments for uses the layout's. That
   happens if the layout has gained a grade since.
+- A team that finishes just as a revision takes effect is still at work, and one that's only about to
+  start isn't. Work carries on even if a task that's listed earlier wants one of its carts.
+- Someone with a new task isn't left inside for over an hour extra, neither at work nor on their way
+  out, so that others can carry on. Those others step aside.
 - Rule 7 holds for a revision's new tasks. So one may be put off while its person waits inside.
 - A revision's `until` has to be after it takes effect, even if there are no new tasks.
 - A revision's preview has the booking's id, and lists the revision. A day's list of bookings only

@@ -4,9 +4,9 @@
 // next task replaces that way out. So nobody is ever stranded by the tasks in between. Only
 // `resume` takes that risk, and it starts again if it has to. A way out may be a detour through a
 // cleaner room while a later task could still replace it, but no finished plan has one.
-part planner_resume, planner_waits
+part planner_carry_on, planner_resume, planner_waits
 
-import ./effort { Effort }
+import ./effort { Effort, TooHard }
 import ./floor { outside_id }
 import ./ledger { Ledger }
 import ./minute { Minute, Span }
@@ -55,11 +55,12 @@ pub fn plan_within(
 }
 
 fn plan_together(edit effort: Effort, ledger: Ledger, tasks: [Task], inside: [Outing]) -> Plan {
-  if inside.is_empty() {
-    place_all(edit effort, ledger, tasks, [])
-  } else {
-    resume(edit effort, ledger, tasks, inside)
+  if inside.is_empty() { return place_all(edit effort, ledger, tasks, []) }
+  as_listed = resume(edit effort, ledger, tasks, inside) catch Unplannable(e) {
+    return carry_on(edit effort, ledger, tasks, inside, none) else fail e
   }
+
+  carry_on(edit effort, ledger, tasks, inside, as_listed) else panic("it keeps the plan it's given")
 }
 
 // The last resort: everyone goes outside, and each task is planned like a booking of its own, from
@@ -86,34 +87,55 @@ fn one_after_another(
 }
 
 fn place_all(edit effort: Effort, take ledger: Ledger, tasks: [Task], inside: [Outing]) -> Plan {
+  with_planner(edit effort, ledger, inside, planner => planner.complete(tasks))
+}
+
+// What the planner spends counts even if `work` fails.
+fn with_planner<T>(
+  edit effort: Effort,
+  take ledger: Ledger,
+  inside: [Outing],
+  work: fn(edit Planner) -> T fails Unplannable | TooHard,
+) -> T {
   var planner = Planner { ledger, effort }
   for outing in inside { planner.commit(outing.person, [outing]) }
-  found = planner.place(tasks) catch e {
+  outcome = work(edit planner) catch e {
     effort = planner.effort
     fail e
   }
 
   effort = planner.effort
-  found
+  outcome
 }
 
-fn Planner.place(edit self, tasks: [Task]) -> Plan {
+// Places tasks until this many have a start.
+fn Planner.place(edit self, tasks: [Task], count: Size) {
   opening = @ledger.window.start
-  var not_before = tasks.map(task => max(opening, task.not_before else opening))
-  var placed = List<Placed>()
-  while tasks.get(placed.size) is some(task) {
-    at = placed.size
-    var earliest = not_before[at]
-    for earlier in placed {
+  while @placed.size < count {
+    at = @placed.size
+    task = tasks[at]
+    var earliest = max(opening, @put_off_until.get(at) else task.not_before else opening)
+    for earlier in @placed {
       if task.waits_for(earlier.task) { earliest = max(earliest, earlier.end()) }
     }
 
-    placed.push(@add(task, earliest, tasks[at + 1..])
-      else fail Unplannable { task: at, reason: :no_time })
-    delay = @let_out_of_gaps(placed) else continue
-    not_before[delay.task] = delay.start
-    for undone in reverse placed.split_off(delay.task) { @undo(undone) }
+    added = @add(task, earliest, tasks[at + 1..])
+      else fail Unplannable { task: at, reason: :no_time }
+
+    var placed = replace(edit @placed, [])
+    placed.push(added)
+    if @let_out_of_gaps(placed) is some(delay) {
+      @put_off_until[delay.task] = delay.start
+      for undone in reverse placed.split_off(delay.task) { @undo(undone) }
+    }
+
+    @placed = placed
   }
+}
+
+// Places the tasks that are left, and returns the plan.
+fn Planner.complete(edit self, tasks: [Task]) -> Plan {
+  @place(tasks, tasks.size)
 
   // Someone who's boxed in by what a revision keeps has no task to put off.
   outings = @itineraries.values().flat_map(theirs => theirs)
@@ -122,7 +144,7 @@ fn Planner.place(edit self, tasks: [Task]) -> Plan {
     fail Unplannable { task: at, reason: :no_time }
   }
 
-  Plan { starts: placed.map(each => each.start), outings }
+  Plan { starts: @placed.map(each => each.start), outings }
 }
 
 // Returns why the task couldn't be done even in an empty plant.
@@ -140,6 +162,9 @@ type Planner {
   ledger: Ledger,
   effort: Effort,
   itineraries: Map<Text, List<Outing>> = Map(),
+  placed: List<Placed> = [],
+  put_off_until: Map<Int, Minute> = Map(),  // by the task's position
+  pinned: Size = 0,  // This many of the first tasks have to start as the window does.
 
   // What rehearsals have shown, since a task can be placed many times.
   known_gatherings: Map<Task, Int> = Map(),
@@ -154,13 +179,15 @@ data Placed { task: Task, ordered: Task, start: Minute, before: Map<Name, List<O
 
 fn Placed.end(self) -> Minute { @start + @task.minutes }
 
-// Returns none if the task doesn't fit in the window. `to_come` are the tasks listed after it.
+// Returns none if the task doesn't fit in the window, or is pinned and can't start at once.
+// `to_come` are the tasks listed after it.
 fn Planner.add(edit self, task: Task, earliest: Minute, to_come: [Task]) -> Placed? {
   // Those who are inside go first, so that their old ways out don't hold up the rest.
   var ordered = copy task
   ordered.team.sort_by(member => not can_go_on(@itineraries.get(member.person) else [], member))
   finishers = task.team.filter(member => not to_come.any(other => other.has(member.person)))
-  most_lead = @minutes_to_gather(ordered) + most_minutes_early
+  is_pinned = @placed.size < @pinned
+  most_lead = most_minutes_early + if is_pinned { 0 } else { @minutes_to_gather(ordered) }
   before = Map.of(ordered.team, member => (member.person, @withdraw(member.person)))
   is_open = @open_minutes(task)
   var placed = Placed { task, ordered, start: earliest, before }
@@ -168,6 +195,7 @@ fn Planner.add(edit self, task: Task, earliest: Minute, to_come: [Task]) -> Plac
     @effort.check()
     @undo(placed)
     placed.start = try first_opening(is_open, @ledger.window, placed.start, task.minutes)
+    if is_pinned and placed.start > @ledger.window.start { return none }
     placed.start = match @attempt(placed, placed.start - most_lead) {
       :started => @let_out(placed, finishers) else return placed
       :try_again_at(later) => later
@@ -309,7 +337,8 @@ fn Planner.bring_in(
   may_detour: Bool,
 ) -> Trip? {
   var outings = @withdraw(member.person)
-  if not @finish(edit outings) { return none }
+  is_staying = can_go_on(outings, member) and out_at(outings) > earliest
+  if not is_staying and not @finish(edit outings) { return none }
   room = @ledger.floor.id(task.room)
   (from, route) = try @set_out(edit outings, member, room, start, earliest, may_detour)
   extend(edit outings, member, route.steps)
@@ -357,6 +386,8 @@ fn Planner.set_out(
       return (@drop_way_out(edit outings), route)
     }
   }
+
+  if outings.last() is some(last) and not last.is_finished() { return none }
 
   // Their old way out may be one that a search can't find: a detour, or one with a turn that was
   // booked before the layout made turns shorter.

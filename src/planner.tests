@@ -2,7 +2,6 @@ import json
 import random { Rng }
 import ./cart { Cart, Load }
 import ./crowd_check
-import ./effort { TooHard }
 import ./floor { Floor }
 import ./model
 import ./name { Name }

@@ -32,7 +32,7 @@ pub fn suggest(ledger: Ledger, tasks: [Task], changes: Int, inside: [Outing] = [
   }
 
   tries = seats_to_try.ceil_div(tasks.sum(task => task.team.size))
-  var best: Suggestion? = none, fewest = changes, effort = Effort.for_suggestion()
+  var best: Suggestion? = none, fewest = changes, effort = Effort.for_improving()
   for order in orders.sorted_by(order => estimator.changes(order)).first_items(tries) {
     if estimator.changes(order) >= fewest { break }  // No plan takes fewer than its estimate.
     reordered = order.map(at => tasks[at])

@@ -150,3 +150,26 @@ test "in any small plant, no other order lets more work carry on" (seed: u64) {
       >= are_prompt(revise(ledger, was, tasks, 2_000, "marco"), names)
   }
 }
+
+// Ana has the bin in the hall until minute 16.
+test "work carries on even if an earlier task wants its cart, but not with another load" {
+  clear = samples.task_with_cart("ana", samples.bin, "clear", "hall")
+  was = booking_of(ledger_of(sample_plant()), [clear])
+  (more, by_beto) =
+    (Task { ..clear, name: "more" }, samples.task_with_cart("beto", samples.bin, "next", "hall"))
+  ledger = ledger_of(sample_plant(), start: 16)
+  expect revise(ledger, was, [by_beto, more], 300, "marco").plan.starts == [6, 35, 16]
+
+  by_hand = samples.carrying(:waste, more)
+  expect revise(ledger, was, [by_beto, by_hand], 300, "marco").plan.starts == [6, 25, 25]
+}
+
+// Ana's only way to "assembly" is through the hall, which the others fill.
+test "work that could carry on makes way if `until` leaves no other time" {
+  mop = task_for(["beto", "caro", "dani"], "mop", "hall", 60)
+  was = booking_of(ledger_of(sample_plant()), [mop])
+  tasks = [task_for(["ana"], "fit", "assembly", 100), Task { ..mop, name: "more", minutes: 50 }]
+  ledger = ledger_of(sample_plant(), start: 30)
+  expect revise(ledger, was, tasks, 300, "marco").plan.starts[2] == 30
+  expect revise(ledger, was, tasks, 150, "marco").plan.starts[1] == 43
+}

@@ -132,10 +132,14 @@ fn revise_behind_a_queue(api: web.Client) {
     List.filled_by(30, i => task_for(i * 20, 20, "task-{i}", "room-{i * 37 % 100}", 100 + i * 20))
   id = book(api, from, tasks).id
   more =
-    List.filled_by(30, i => Task { ..tasks[i], name: "more-{i}", minutes: 10 + i * 7 % 30 * 4 })
+    List.filled_by(30, i => Task { ..tasks[i], name: "more-{i}", minutes: 10 + i * 7 % 30 * 6 })
   for wanted in [more, []] {
     wish = json.encode(NewBooking { from: from + 90m, tasks: wanted })
-    _ = api.post_json<Booking>("/bookings/{id}/revisions", wish)
+    _ = api.request("/bookings/{id}/revisions", web.Request {
+      method: "POST",
+      body: :json(wish),
+      timeout: 60s,
+    })
   }
 }
 

@@ -1,0 +1,172 @@
+// Lets work that's under way carry on through a revision, wherever its task is listed.
+//
+// Such tasks are pinned: they're placed before the others, and must start as the window does.
+part of planner
+
+// How often pinned tasks are placed again in another order.
+const most_reorderings = 3
+
+// Positions in the list of tasks.
+type Positions = List<Int>
+
+// Returns a plan in which as many tasks carry on as can, with those listed first preferred. That's
+// `as_listed`, unless pinning does better.
+fn carry_on(
+  edit effort: Effort,
+  ledger: Ledger,
+  tasks: [Task],
+  inside: [Outing],
+  take as_listed: Plan?,
+) -> Plan? {
+  var revision = Revision { ledger, tasks, inside, best: as_listed }
+  wanted = revision.all().filter(at => revision.can_carry_on(at))
+  if wanted.is_empty() or revision.pin(edit effort, wanted) { return revision.best }
+
+  // It's much quicker to place just the pinned tasks, and the rest can nearly always wait for them.
+  likely = most_allowed(wanted, pinned => {
+    revision.has_pinned(pinned) or revision.order_for(edit effort, pinned) is not none
+  })
+
+  if likely.is_empty() or (likely != wanted and revision.pin(edit effort, likely)) {
+    return revision.best
+  }
+
+  // Finding which of them is in the way takes a whole plan for each. That has a limit of its own,
+  // so that it can't get a revision for hundreds of people refused.
+  var allowance = Effort.for_improving()
+  _ = most_allowed(wanted, pinned => revision.pin(edit allowance, pinned)) catch e {
+    if revision.best is none { fail e }
+  }
+
+  effort.spend(allowance.spent)
+  revision.best
+}
+
+// Takes each position in turn, if it's allowed along with those taken so far.
+fn most_allowed(wanted: [Int], are_allowed: fn([Int]) -> Bool fails TooHard) -> Positions {
+  var taken = Positions()
+  for at in wanted {
+    taken.push(at)
+    if not are_allowed(taken) { _ = taken.pop() }
+  }
+
+  taken
+}
+
+// What `plan` was asked for, and the best plan so far.
+type Revision { ledger: read Ledger, tasks: [Task], inside: [Outing], best: Plan? }
+
+fn Revision.from(self) -> Minute { @ledger.window.start }
+fn Revision.all(self) -> Positions { List.filled_by(@tasks.size, at => at) }
+
+// Whether the task's whole team is at work in its room, and nothing holds it back.
+fn Revision.can_carry_on(self, at: Int) -> Bool {
+  task = @tasks[at]
+  is_held_back = (task.not_before else @from()) > @from() or @tasks[..at].any(earlier => {
+    task.after.has(earlier.name) or task.team.any(member => earlier.has(member.person))
+  })
+
+  not is_held_back and task.team.all(member => @inside.any(outing => {
+    last_kept = outing.steps[outing.steps_kept(@from()) - 1]
+    outing.member() == member and last_kept.place == task.room and last_kept.activity is :work(_)
+  }))
+}
+
+fn Revision.has_pinned(self, pinned: [Int]) -> Bool {
+  @best is some(found) and pinned.all(at => found.starts[at] == @from())
+}
+
+// Returns an order of all the tasks that begins with the pinned ones, and lets those start at once.
+fn Revision.order_for(self, edit effort: Effort, pinned: [Int]) -> Positions? {
+  // A way out can only block work that ends later, so the longest task goes first. One that still
+  // doesn't fit is moved to the front, where nobody has taken the places that its team needs.
+  var order = pinned.sorted_by(at => -@tasks[at].minutes) + @all().filter(at => not pinned.has(at))
+  kept = @inside.map(outing => outing.cut_at(@from()))
+  for _ in 0..=most_reorderings {
+    tasks = order.map(at => @tasks[at])
+    with_planner(
+      edit effort,
+      copy @ledger,
+      kept,
+      planner => planner.pin(tasks, pinned.size),
+    ) catch Unplannable(e) {
+      if e.task == 0 { break }
+      misfit = order.remove(e.task)
+      order.insert(0, misfit)
+      continue
+    }
+
+    return order
+  }
+
+  none
+}
+
+// When someone with no pinned task is given a way out. The earlier that is, the less likely they
+// are to be trapped or shut in, and the more likely it is to stop a pinned task.
+type WayOut = with_next_task | after_pinned | before_pinned
+
+// Sees that the best plan has these tasks carry on, or else returns false and leaves it alone.
+fn Revision.pin(edit self, edit effort: Effort, pinned: [Int]) -> Bool {
+  if @has_pinned(pinned) { return true }
+  order = @order_for(edit effort, pinned) else return false
+  others = @inside.filter(outing => not pinned.any(at => @tasks[at].has(outing.person)))
+  var ways_out = Map.of(others, outing => (outing.person, WayOut.with_next_task))
+  loop {
+    found = @plan_in_order(edit effort, order, pinned.size, ways_out)
+    let_down = others.filter(outing => {
+      ways_out[outing.person] is not :before_pinned
+        and (found.map(plan => plan.holds_up(outing, @from())) else true)
+    })
+
+    if let_down.is_empty() {
+      @best = found else return false
+      return true
+    }
+
+    for outing in let_down {
+      edit way_out = ways_out[outing.person]
+      way_out = if way_out is :with_next_task { :after_pinned } else { :before_pinned }
+    }
+  }
+}
+
+fn Revision.plan_in_order(
+  self,
+  edit effort: Effort,
+  order: Positions,
+  pinned: Size,
+  ways_out: Map<Name, WayOut>,
+) -> Plan? {
+  tasks = order.map(at => @tasks[at])
+  so_far = @inside.map(outing => {
+    if ways_out.get(outing.person) == :before_pinned { outing } else { outing.cut_at(@from()) }
+  })
+
+  found = with_planner(edit effort, copy @ledger, so_far, planner => {
+    planner.pin(tasks, pinned)
+    for outing in @inside {
+      if ways_out.get(outing.person) == :after_pinned { planner.try_to_finish(outing.person) }
+    }
+
+    planner.complete(tasks)
+  }) catch Unplannable(_) {
+    return none
+  }
+
+  var starts = List.filled(order.size, 0)
+  for turn, at in order { starts[at] = found.starts[turn] }
+  Plan { starts, outings: found.outings }
+}
+
+// Places this many of the first tasks, and keeps them from being put off.
+fn Planner.pin(edit self, tasks: [Task], count: Size) {
+  @pinned = count
+  @place(tasks, count)
+}
+
+fn Planner.try_to_finish(edit self, person: Str) {
+  var outings = @withdraw(person)
+  _ = @finish(edit outings)
+  @commit(person, outings)
+}
