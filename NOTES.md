@@ -97,7 +97,8 @@ SPEC.md is a short brief. These are the answers that the program assumes.
 - A team that finishes just as a revision takes effect is still at work, and one that's only about to
   start isn't. Work carries on even if a task that's listed earlier wants one of its carts.
 - Someone with a new task isn't left inside for over an hour extra, neither at work nor on their way
-  out, so that others can carry on. Those others step aside.
+  out, so that others can carry on. Those others step aside. After work that carries on, a wait that
+  short is always allowed, even if it saves no change.
 - Rule 7 holds for a revision's new tasks. So one may be put off while its person waits inside.
 - A revision's `until` has to be after it takes effect, even if there are no new tasks.
 - A revision's preview has the booking's id, and lists the revision. A day's list of bookings only

@@ -116,7 +116,7 @@ fn Revision.pin(edit self, edit effort: Effort, pinned: [Int]) -> Bool {
     found = @plan_in_order(edit effort, order, pinned.size, ways_out)
     let_down = others.filter(outing => {
       ways_out[outing.person] is not :before_pinned
-        and (found.map(plan => plan.holds_up(outing, @from())) else true)
+        and (found.map(plan => @shuts_in(plan, outing)) else true)
     })
 
     if let_down.is_empty() {
@@ -129,6 +129,13 @@ fn Revision.pin(edit self, edit effort: Effort, pinned: [Int]) -> Bool {
       way_out = if way_out is :with_next_task { :after_pinned } else { :before_pinned }
     }
   }
+}
+
+// A wait that the best plan has too is no reason to stop anyone's work.
+fn Revision.shuts_in(self, plan: Plan, way_out: Outing) -> Bool {
+  if not plan.holds_up(way_out, @from()) { return false }
+  best = @best else return true
+  plan.released_at(way_out.person, @from()) > best.released_at(way_out.person, @from())
 }
 
 fn Revision.plan_in_order(

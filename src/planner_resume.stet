@@ -19,12 +19,15 @@ fn resume(edit effort: Effort, take ledger: Ledger, tasks: [Task], inside: [Outi
 
 // Whether the person is still neither at work nor outside, long after this way would have them out.
 fn Plan.holds_up(self, way_out: Outing, from: Minute) -> Bool {
-  due = way_out.span().end + most_minutes_shut_in
-  not @outings.any(outing => {
-    outing.person == way_out.person and outing.steps.any(step => {
-      from <= step.span.start < due and step.activity is :work(_) | :leave
-    })
-  })
+  @released_at(way_out.person, from) >= way_out.span().end + most_minutes_shut_in
+}
+
+// When someone who's inside at `from` first starts work or gets outside.
+fn Plan.released_at(self, person: Str, from: Minute) -> Minute {
+  steps = @outings.filter(outing => outing.person == person).flat_map(outing => outing.steps)
+  steps.first_where(
+    step => step.span.start >= from and step.activity is :work(_) | :leave
+  )?.span.start else panic("they have a task")
 }
 
 // Gives an itinerary a way out, if `resume` left it with none. Returns false if there isn't one.

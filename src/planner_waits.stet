@@ -101,6 +101,8 @@ fn Planner.let_out_of_gaps(edit self, placed: [Placed]) -> Delay? {
   for member in next.task.team {
     at = earlier.find_last_where(each => each.task.has(member.person)) else continue
     later = if stayers.has(member) {
+      // Work that carries on isn't put off for a wait that's shorter than being shut in.
+      if at < @pinned and next.start <= @out_by(earlier[at]) { continue }
       @limit_wait(member, earlier[at], next, stayers)
     } else {
       @let_out(earlier[at], [member])

@@ -173,3 +173,29 @@ test "work that could carry on makes way if `until` leaves no other time" {
   expect revise(ledger, was, tasks, 300, "marco").plan.starts[2] == 30
   expect revise(ledger, was, tasks, 150, "marco").plan.starts[1] == 43
 }
+
+// "stock" keeps the lobby full for hours after "more". So "probe" has to start late whatever
+// happens, and Dani waits inside for it.
+test "work isn't stopped for someone who'd have to wait anyway" {
+  var plant = sample_plant()
+  plant.rooms["lobby"].capacity = 2
+  sort = Task { ..task_for(["ana", "beto"], "sort", "lobby", 100), not_before: 30 }
+  was = booking_of(ledger_of(plant), [task_for(["dani"], "fit", "assembly", 200), sort])
+  tasks = [
+    Task { ..sort, name: "more", minutes: 84 },
+    Task { ..sort, name: "stock", minutes: 179 },
+    task_for(["dani"], "probe", "testing", 131),
+  ]
+
+  revised = revise(ledger_of(plant, start: 40, end: 500), was, tasks, 500, "marco")
+  expect revised.plan.starts[2] == 40
+}
+
+// Dani, who's called off, takes the turn that Ana would usually leave "assembly" by.
+test "work isn't stopped to save a few minutes' wait after it" {
+  var plant = sample_plant()
+  plant.airlocks["inner"].pass_minutes = 10
+  was = booking_of(ledger_of(plant), [task_for(["ana", "dani"], "fit", "assembly", 100)])
+  tasks = [task_for(["ana"], "more", "assembly", 1), task_for(["ana"], "sweep", "lobby")]
+  expect revise(ledger_of(plant, start: 40), was, tasks, 300, "marco").plan.starts[1] == 40
+}
