@@ -1,5 +1,9 @@
 # Reviews
 
+Both bugs below have since been fixed. Of the questions for the owner, waste no longer goes through
+a cleaner room, and an overrun no longer stops a team because of where it's listed. The owner has
+settled the rest, which stay as they are.
+
 ## 2027-01-09, at 5bf2a21
 One bug was found. No reply that was checked broke a safety rule, and nothing was lost.
 
