@@ -1,8 +1,8 @@
 // Fits a booking's tasks, one at a time, around what's already reserved.
 //
 // After each task, everyone has an itinerary that ends outside, and all of it is reserved. Their
-// next task replaces that way out. So nobody is ever stranded by the tasks in between. Only
-// `resume` takes that risk, and it starts again if it has to. A way out may be a detour through a
+// next task replaces that way out. So nobody is ever stranded by the tasks in between. Only a
+// revision takes that risk, and it starts again if it has to. A way out may be a detour through a
 // cleaner room while a later task could still replace it, but no finished plan has one.
 part planner_carry_on, planner_resume, planner_waits
 
