@@ -9,14 +9,14 @@ import server/scenarios {
   Reply, TestClient, anonymous, as_user, kill, move_clock, start, stored_rows, wait,
 }
 import ./booking { Booking }
-import ./cart { Load }
+import ./cart { Cart, Load }
 import ./model
 import ./name { Name }
 import ./outing { Member, Outing }
 import ./planner { Plan }
 import ./plant { Airlock, Garments, Grade, Plant, Room }
 import ./replies { Itinerary, ShownBooking, Stock, minute_of, moment_of, wish_json }
-import ./samples { bin, carrying, corridor_json, plant_json, task_for, task_with_cart }
+import ./samples { bin, carrying, corridor_json, plant_json, task_for, task_with_cart, trays }
 import ./task { Task, TaskMinutes }
 
 with scenarios
@@ -109,20 +109,24 @@ fn set_up_plant() -> TestClient {
 // A scene begins at 03:00 on March 1 by the plant's clocks.
 fn at(clock: Str) -> Text { "2027-03-01T{clock}:00-06:00" }
 
-fn from_eight(tasks_json: [Str]) -> Text {
-  `{"from":"` + at("08:00") + `","tasks":[` + tasks_json.join(",") + "]}"
+fn minute_at(clock: Str) -> Int { minute_in(at(clock)) }
+fn minute_in(text: Str) -> Int { minute_of(time.parse(text) else panic("that's a time")) }
+
+// The body of a booking or a revision.
+fn wish_from(from: Str?, wanted: [Task], until: Str? = none) -> Text {
+  wish_json(wanted, from.map(clock => minute_at(clock)), until.map(clock => minute_at(clock)))
 }
 
-// Ten minutes of work. A member is a person, or a person and a cart, as in "ana+bin".
-fn task(name: Str, room: Str, team: [Str]) -> Text {
-  members = team.map(member => `{"person":"` + member.replace("+", `","cart":"`) + `"}`)
-  `{"name":"` + name + `","room":"` + room + `","minutes":10,"team":[` + members.join(",") + "]}"
+// Ten minutes in "assembly" for Ana, who brings this cart, and Beto.
+fn fit_with(cart: Cart) -> Task {
+  var fit = task_for(["ana", "beto"], "fit", "assembly")
+  fit.team[0].cart = cart
+  fit
 }
 
 test "a booking gives each person's steps and the garments, and outlasts a crash" {
   with_server(() => {
-    booked =
-      set_up_plant().post("/bookings", from_eight([task("fit", "assembly", ["ana+trays", "beto"])]))
+    booked = set_up_plant().post("/bookings", wish_from("08:00", [fit_with(trays)]))
     expect booked.status() == 201 and booked.text_at("booked_by") == "sofia"
     expect booked.text_at("tasks.0.start") == at("08:19") and booked.json_at("revisions") == "[]"
     expect booked.json_at("itineraries.0.steps.3")
@@ -141,10 +145,7 @@ test "a booking gives each person's steps and the garments, and outlasts a crash
 test "a booking that's refused names the field at fault" {
   with_server(() => {
     sofia = set_up_plant()
-    good = from_eight([
-      task("fit", "assembly", ["ana+trays", "beto"]),
-      task("pack", "packing", ["caro"]),
-    ])
+    good = wish_from("08:00", [fit_with(trays), task_for(["caro"], "pack", "packing")])
     for (from, to, status, field) in [
       (`"pack"`, `"fit"`, 400, "tasks[1].name"),
       (`"packing"`, `"outside"`, 400, "tasks[1].room"),
@@ -164,12 +165,14 @@ test "a booking that's refused names the field at fault" {
       refused = sofia.post("/bookings", good.replace(from, to))
       expect (refused.status(), refused.text_at("field")) == (status, field)
     }
+
+    expect sofia.post("/bookings", good.replace(`"fit"`, `"fit","after":[]`)).status() == 201
   })
 }
 
 test "nobody is sent anywhere in the past" {
   with_server(() => {
-    early = from_eight([task("sweep", "lobby", ["ana"])]).replace("T08", "T02")
+    early = wish_from("02:00", [task_for(["ana"], "sweep", "lobby")])
     expect set_up_plant().post("/bookings", early).text_at("start") == at("03:01")
   })
 }
@@ -178,10 +181,14 @@ test "nobody is sent anywhere in the past" {
 test "supervisors who book one room at the same time get it one after another" {
   with_server(() => {
     _ = set_up_plant()
-    wishes = [("sofia", "ana+bin"), ("marco", "beto+trays"), ("sofia", "caro")]
-    starts = simulate(only: [], () => tasks.map(wishes, ((supervisor, member)) => {
-      body = from_eight([task("probe", "testing", [member])])
-      client(supervisor).post("/bookings", body).text_at("tasks.0.start")
+    wishes = [
+      ("sofia", task_with_cart("ana", bin, "probe", "testing")),
+      ("marco", task_with_cart("beto", trays, "probe", "testing")),
+      ("sofia", task_for(["caro"], "probe", "testing")),
+    ]
+
+    starts = simulate(only: [], () => tasks.map(wishes, ((supervisor, probe)) => {
+      client(supervisor).post("/bookings", wish_from("08:00", [probe])).text_at("tasks.0.start")
     }))
 
     expect starts.sorted() == [at("08:14"), at("08:25"), at("08:36")]
@@ -190,9 +197,7 @@ test "supervisors who book one room at the same time get it one after another" {
 
 // There's no time to do the task twice, so a retry that was planned afresh would be refused.
 fn book_with_key(person: Str) -> Reply {
-  body = from_eight([task("sweep", "lobby", [person])])
-    .replace(`"tasks"`, `"until":"2027-03-01T08:15:00-06:00","tasks"`)
-
+  body = wish_from("08:00", [task_for([person], "sweep", "lobby")], until: "08:15")
   client("sofia").with_header("idempotency-key", person).post("/bookings", body)
 }
 
@@ -213,8 +218,11 @@ test "whatever fails, a confirmed booking is kept, and a retry doesn't book twic
 test "what a booking relies on can't be taken away until it has ended" {
   with_server(() => {
     sofia = set_up_plant()
-    for member in ["ana+bin", "beto"] {
-      expect sofia.post("/bookings", from_eight([task("sweep", "lobby", [member])])).status() == 201
+    for sweep in [
+      task_with_cart("ana", bin, "sweep", "lobby"),
+      task_for(["beto"], "sweep", "lobby"),
+    ] {
+      expect sofia.post("/bookings", wish_from("08:00", [sweep])).status() == 201
     }
 
     smaller = plant_json.replace(`"capacity": 10`, `"capacity": 1`)
@@ -234,8 +242,8 @@ test "a preview reserves nothing, and canceling frees what a booking had" {
   with_server(() => {
     sofia = set_up_plant()
     (for_ana, for_beto) = (
-      from_eight([task("probe", "testing", ["ana"])]),
-      from_eight([task("probe", "testing", ["beto"])]),
+      wish_from("08:00", [task_for(["ana"], "probe", "testing")]),
+      wish_from("08:00", [task_for(["beto"], "probe", "testing")]),
     )
     expect sofia.post("/plans", for_beto).text_at("tasks.0.start") == at("08:14")
 
@@ -253,12 +261,14 @@ test "a preview reserves nothing, and canceling frees what a booking had" {
 test "a booking can be replaced until it begins, and is kept if its replacement doesn't fit" {
   with_server(() => {
     sofia = set_up_plant()
-    first = from_eight([task("probe", "testing", ["ana"])])
+    first = wish_from("08:00", [task_for(["ana"], "probe", "testing")])
     path = "/bookings/{sofia.post("/bookings", first).text_at("id")}"
 
     replaced = sofia.put(path, first.replace("ana", "beto"))
     expect replaced.status() == 200 and replaced.text_at("tasks.0.start") == at("08:14")
-    expect sofia.put(path, from_eight([task("probe", "testing", ["ana", "beto"])])).status() == 409
+    expect sofia.put(path, wish_from("08:00", [task_for(["ana", "beto"], "probe", "testing")]))
+        .status()
+      == 409
     expect sofia.get(path).body == replaced.body
 
     wait(5h)
@@ -275,7 +285,8 @@ test "a booking that races with a person's removal or a new layout never outlive
   with_server(() => {
     sofia = set_up_plant()
     statuses = simulate(only: [], () => tasks.map_index(3, i => match i {
-      0 => sofia.post("/bookings", from_eight([task("probe", "testing", ["ana"])])).status()
+      0 => sofia.post("/bookings", wish_from("08:00", [task_for(["ana"], "probe", "testing")]))
+        .status()
       1 => sofia.delete("/people/ana").status()
       else => sofia.put("/plant", plant_json.replace("testing", "x-ray")).status()
     }))
@@ -288,8 +299,8 @@ test "a booking that races with new garments keeps the ones in its reply" {
   with_server(() => {
     sofia = set_up_plant()
     answers = simulate(only: [], () => tasks.map_index(3, i => match i {
-      0 => sofia.post("/bookings", from_eight([task("pack", "packing", ["ana"])]))
-      1 => sofia.post("/bookings", from_eight([task("pack", "packing", ["beto"])]))
+      0 => sofia.post("/bookings", wish_from("08:00", [task_for(["ana"], "pack", "packing")]))
+      1 => sofia.post("/bookings", wish_from("08:00", [task_for(["beto"], "pack", "packing")]))
       else => client("marco").put("/plant", plant_json.replace("smock", "apron"))
     }))
 
@@ -303,8 +314,9 @@ test "a booking that races with new garments keeps the ones in its reply" {
 test "a layout has to fit a booking that's nearly a year away, behind a nearer one" {
   with_server(() => {
     sofia = set_up_plant()
-    far = from_eight([task("pack", "packing", ["ana", "beto"])]).replace("2027-03-01", "2028-02-29")
-    for wish in [from_eight([task("pack", "packing", ["ana"])]), far] {
+    far = wish_from("08:00", [task_for(["ana", "beto"], "pack", "packing")])
+      .replace("2027-03-01", "2028-02-29")
+    for wish in [wish_from("08:00", [task_for(["ana"], "pack", "packing")]), far] {
       expect sofia.post("/bookings", wish).status() == 201
     }
 
@@ -316,8 +328,13 @@ test "a layout has to fit a booking that's nearly a year away, behind a nearer o
 test "a day's itineraries, turns and garments cover all of its bookings" {
   with_server(() => {
     (sofia, screen) = (set_up_plant(), client("screen"))
-    for member in ["ana+bin", "beto+trays", "caro", "ana"] {
-      _ = sofia.post("/bookings", from_eight([task("pack", "packing", [member])]))
+    for pack in [
+      task_with_cart("ana", bin, "pack", "packing"),
+      task_with_cart("beto", trays, "pack", "packing"),
+      task_for(["caro"], "pack", "packing"),
+      task_for(["ana"], "pack", "packing"),
+    ] {
+      _ = sofia.post("/bookings", wish_from("08:00", [pack]))
     }
 
     expect screen.get("/bookings?date=2027-03-01").int_at("bookings.size") == 4
@@ -346,7 +363,7 @@ test "a day's itineraries, turns and garments cover all of its bookings" {
 test "new garments are for later bookings, and change no itinerary that was given out" {
   with_server(() => {
     sofia = set_up_plant()
-    wish = from_eight([task("pack", "packing", ["ana+bin"])])
+    wish = wish_from("08:00", [task_with_cart("ana", bin, "pack", "packing")])
     path = "/bookings/{sofia.post("/bookings", wish).text_at("id")}"
     day_paths = ["/people/ana/itinerary", "/carts/bin/itinerary", "/garments"]
     paths = day_paths.map(each => "{each}?date=2027-03-01") + [path]
@@ -354,7 +371,7 @@ test "new garments are for later bookings, and change no itinerary that was give
     expect sofia.put("/plant", plant_json.replace("smock", "apron")).status() == 200
     expect paths.map(each => sofia.get(each).body) == given
 
-    later = sofia.post("/bookings", from_eight([task("pack", "packing", ["beto"])]))
+    later = sofia.post("/bookings", wish_from("08:00", [task_for(["beto"], "pack", "packing")]))
     expect later.json_at("itineraries.0.steps.1.put_on") == `["apron","gloves"]`
     expect sofia.get("/garments?date=2027-03-01").json_at("garments")
       == `[{"airlock":"gowning","garment":"apron","count":1},`
@@ -368,10 +385,7 @@ test "new garments are for later bookings, and change no itinerary that was give
 test "a night booking is shown on both days, and each of its changes is counted once" {
   with_server(() => {
     sofia = set_up_plant()
-    _ = sofia.post(
-      "/bookings",
-      from_eight([task("fit", "assembly", ["ana"])]).replace("T08:00", "T23:57"),
-    )
+    _ = sofia.post("/bookings", wish_from("23:57", [task_for(["ana"], "fit", "assembly")]))
     for (date, airlock) in [("2027-03-01", "gowning"), ("2027-03-02", "inner")] {
       expect sofia.get("/bookings?date={date}").int_at("bookings.size") == 1
       expect sofia.get("/people/ana/itinerary?date={date}").int_at("steps.size") == 11
@@ -387,18 +401,16 @@ test "a night booking is shown on both days, and each of its changes is counted 
 test "a booking is made in the order given, and suggests one that saves a change" {
   with_server(() => {
     sofia = set_up_plant()
-    (fit, pack) = (task("fit", "assembly", ["ana"]), task("pack", "packing", ["ana"]))
-    probe = task("probe", "testing", ["ana"])
-    booked = sofia.post("/bookings", from_eight([fit, pack, probe]))
+    (fit, pack) = (task_for(["ana"], "fit", "assembly"), task_for(["ana"], "pack", "packing"))
+    probe = task_for(["ana"], "probe", "testing")
+    booked = sofia.post("/bookings", wish_from("08:00", [fit, pack, probe]))
     expect booked.int_at("changes") == 3
     expect booked.json_at("suggestion") == `{"order":["fit","probe","pack"],"changes_saved":1}`
 
-    better = sofia.put("/bookings/{booked.text_at("id")}", from_eight([fit, probe, pack]))
+    better = sofia.put("/bookings/{booked.text_at("id")}", wish_from("08:00", [fit, probe, pack]))
     expect better.int_at("changes") == 2 and not better.contains("suggestion")
   })
 }
-
-fn minute_at(clock: Str) -> Int { minute_of(time.parse(at(clock)) else panic("that's a time")) }
 
 // Saves README.md's layout and these people, and returns a supervisor.
 fn set_up_corridor(people: [Str]) -> TestClient {
@@ -411,16 +423,12 @@ fn set_up_corridor(people: [Str]) -> TestClient {
   sofia
 }
 
-fn from_seven(wanted: [Task], until: Str? = none) -> Text {
-  wish_json(wanted, minute_at("07:00"), until.map(clock => minute_at(clock)))
-}
-
 // Four people fill "packing" from 08:00 to 13:00. It's the only way out of "assembly".
 fn set_up_full_packing() -> TestClient {
   packers = ["beto", "caro", "dani", "eva"]
   sofia = set_up_corridor(packers + ["ana"])
   pack = Task { ..task_for(packers, "pack", "packing", 300), not_before: minute_at("08:00") }
-  expect sofia.post("/bookings", from_seven([pack])).text_at("tasks.0.start") == at("08:00")
+  expect sofia.post("/bookings", wish_from("07:00", [pack])).text_at("tasks.0.start") == at("08:00")
   sofia
 }
 
@@ -447,7 +455,7 @@ fn clock_at(moment: Moment) -> Text {
 
 // Plans Ana's tasks, books them, and replaces the booking. All three give the same times.
 fn expect_timetable(sofia: TestClient, wanted: [Task], times: Str) -> Reply {
-  wish = from_seven(wanted)
+  wish = wish_from("07:00", wanted)
   expect timetable(sofia.post("/plans", wish)) == times
 
   booked = sofia.post("/bookings", wish)
@@ -465,7 +473,7 @@ test "a task starts later if its team couldn't be out within an hour of the usua
     _ = expect_timetable(sofia, [ana_checks(240)], "start 08:00, inside 07:46-13:05")
     _ = expect_timetable(sofia, [ana_checks(239)], "start 08:01, inside 07:46-13:05")
 
-    refused = sofia.post("/bookings", from_seven([ana_checks(5)], until: "13:10"))
+    refused = sofia.post("/bookings", wish_from("07:00", [ana_checks(5)], until: "13:10"))
     expect refused.status() == 409 and refused.text_at("error") == "no_time"
     expect refused.text_at("field") == "tasks[0]"
   })
@@ -501,7 +509,7 @@ test "a task starts later if there'd be no way out during a long gap after it" {
 // replaced, and the clock is then set back to 07:30. Returns a supervisor and the booking's path.
 fn set_clock_back(change_layout: fn(edit Plant)) -> (TestClient, Text) {
   sofia = set_up_corridor(["ana", "beto"])
-  id = sofia.post("/bookings", from_seven([ana_checks(5)])).text_at("id")
+  id = sofia.post("/bookings", wish_from("07:00", [ana_checks(5)])).text_at("id")
   wait(6h)
 
   var plant = json.decode<Plant>(corridor_json)
@@ -516,9 +524,7 @@ fn drop_assembly(edit plant: Plant) {
   _ = plant.airlocks.swap_remove("inner")
 }
 
-fn beto_packs(from: Str) -> Text {
-  wish_json([task_for(["beto"], "pack", "packing")], minute_at(from), none)
-}
+fn beto_packs(from: Str) -> Text { wish_from(from, [task_for(["beto"], "pack", "packing")]) }
 
 fn expect_clock_set_back(reply: Reply) {
   expect reply.status() == 409 and reply.text_at("error") == "clock_set_back"
@@ -556,7 +562,7 @@ test "a booking with another turn length is in the way only of those that overla
     (sofia, _) = set_clock_back(plant => plant.airlocks["inner"].change_minutes = 7)
     expect_clock_set_back(sofia.post("/bookings", beto_packs("07:40")))
 
-    sweep = wish_json([task_for(["beto"], "sweep", "lobby", 5)], minute_at("07:35"), none)
+    sweep = wish_from("07:35", [task_for(["beto"], "sweep", "lobby", 5)])
     expect sofia.post("/bookings", sweep).status() == 201
   })
 }
@@ -567,7 +573,7 @@ fn task_from(not_before: Str, people: [Str], name: Name, room: Name, minutes: Ta
 
 // Returns the new booking's path.
 fn book_from_seven(wanted: [Task]) -> Text {
-  "/bookings/{client("sofia").post("/bookings", from_seven(wanted)).text_at("id")}"
+  "/bookings/{client("sofia").post("/bookings", wish_from("07:00", wanted)).text_at("id")}"
 }
 
 fn ana_labels() -> Task { task_for(["ana"], "label", "packing", 30) }
@@ -583,13 +589,9 @@ fn set_up_shift() -> Text {
   path
 }
 
-fn revision(from: Str?, wanted: [Task], until: Str? = none) -> Text {
-  wish_json(wanted, from.map(clock => minute_at(clock)), until.map(clock => minute_at(clock)))
-}
-
 // Previews a revision and then makes it. Only that is saved, and both give the same reply.
 fn revise(path: Str, from: Str?, wanted: [Task] = [], until: Str? = none) -> Reply {
-  (marco, wish) = (client("marco"), revision(from, wanted, until))
+  (marco, wish) = (client("marco"), wish_from(from, wanted, until))
   before = marco.get(path).body
   preview = marco.post("{path}/plans", wish)
   expect marco.get(path).body == before
@@ -625,7 +627,7 @@ fn refusal_of(reply: Reply) -> (Int, Text) { (reply.status(), reply.text_at("fie
 test "calling off a shift gets its people out, and frees them" {
   with_server(() => {
     path = set_up_shift()
-    wish = wish_json([task_for(["ana"], "pack", "packing")], minute_at("09:10"), none)
+    wish = wish_from("09:10", [task_for(["ana"], "pack", "packing")])
     expect client("sofia").post("/plans", wish).text_at("tasks.0.start") == at("10:41")
 
     called_off = revise(path, "09:00")
@@ -742,8 +744,8 @@ test "a revision that's refused says why" {
     expect refusal_of(revise(path, "09:00", [label], until: "09:00")) == (400, "until")
 
     for route in ["plans", "revisions"] {
-      expect client("screen").post("{path}/{route}", revision("09:00", [])).status() == 403
-      expect client("sofia").post("/bookings/other/{route}", revision("09:00", [])).status() == 404
+      expect client("screen").post("{path}/{route}", wish_from("09:00", [])).status() == 403
+      expect client("sofia").post("/bookings/other/{route}", wish_from("09:00", [])).status() == 404
       expect refusal_of(client("sofia").post("{path}/{route}", "\{}")) == (400, "tasks")
     }
   })
@@ -761,7 +763,8 @@ test "a revision takes effect at the next whole minute at the soonest, and outla
     kill()
     start([])
     expect client("screen").get(path).body == called_off.body
-    expect client("sofia").put(path, from_seven([ana_labels()])).text_at("error") == "already_begun"
+    expect client("sofia").put(path, wish_from("07:00", [ana_labels()])).text_at("error")
+      == "already_begun"
     expect client("sofia").delete(path).text_at("error") == "already_begun"
   })
 }
@@ -777,7 +780,8 @@ test "a booking may be revised again, even from earlier, and replacing it clears
     expect (again.text_at("revisions.0.from"), again.text_at("revisions.1.from"))
       == (at("10:00"), at("09:00"))
 
-    expect client("sofia").put(path, from_seven([ana_labels()])).json_at("revisions") == "[]"
+    expect client("sofia").put(path, wish_from("07:00", [ana_labels()])).json_at("revisions")
+      == "[]"
   })
 }
 
@@ -877,7 +881,7 @@ test "calling off while everyone is outside ends the booking with its last outin
 test "revisions that race are made one after the other" {
   with_server(() => {
     path = set_up_shift()
-    wishes = [("sofia", revision("08:40", [])), ("marco", revision("08:30", overrun()))]
+    wishes = [("sofia", wish_from("08:40", [])), ("marco", wish_from("08:30", overrun()))]
     replies = simulate(only: [], () => tasks.map(wishes, ((supervisor, wish)) => {
       client(supervisor).post("{path}/revisions", wish)
     }))
@@ -893,7 +897,10 @@ test "a revision that races with a booking shares no place with it" {
   with_server(() => {
     (path, sofia) = (set_up_shift(), client("sofia"))
     fit = task_from("10:00", ["caro", "dani", "eva"], "fit", "assembly", 60)
-    calls = [("{path}/revisions", revision("10:00", overrun())), ("/bookings", from_seven([fit]))]
+    calls = [
+      ("{path}/revisions", wish_from("10:00", overrun())),
+      ("/bookings", wish_from("07:00", [fit])),
+    ]
     replies = simulate(only: [], () => tasks.map(calls, ((route, body)) => sofia.post(route, body)))
     expect replies.map(reply => reply.status()) == [200, 201]
 
@@ -906,8 +913,8 @@ test "a revision that races with a booking shares no place with it" {
 test "whatever fails, a confirmed revision is kept, and a retry doesn't revise twice" {
   with_server(() => {
     (path, sofia) = (set_up_shift(), client("sofia").with_header("idempotency-key", "1"))
-    reply = simulate(() => sofia.post("{path}/revisions", revision("10:00", overrun())))
-    retry = sofia.post("{path}/revisions", revision("10:00", overrun()))
+    reply = simulate(() => sofia.post("{path}/revisions", wish_from("10:00", overrun())))
+    retry = sofia.post("{path}/revisions", wish_from("10:00", overrun()))
     expect retry.int_at("revisions.size") == 1 and client("screen").get(path).body == retry.body
     if reply.end is :status(200) { expect retry.body == reply.body }
   })
@@ -963,7 +970,7 @@ test "after the clock is set back, a booking whose person has been removed can't
     wait(8h)
     expect sofia.delete("/people/beto").status() == 204
     move_clock(-2h)
-    expect_clock_set_back(sofia.post("{path}/revisions", revision(none, [])))
+    expect_clock_set_back(sofia.post("{path}/revisions", wish_from(none, [])))
   })
 }
 
@@ -986,10 +993,10 @@ test "what's carried goes where carts can't, is shown all the way, and outlasts 
     expect shown.json_at("tasks.0.team") == `[{"person":"ana","carries":"clean"}]`
     expect carried(shown) == [:clean] and not shown.contains(`"cart"`)
 
-    with_cart = from_seven([task_with_cart("ana", bin, "fit", "assembly")])
+    with_cart = wish_from("07:00", [task_with_cart("ana", bin, "fit", "assembly")])
     expect sofia.post("/bookings", with_cart).text_at("error") == "no_route_for_cart"
 
-    booked = sofia.post("/bookings", from_seven(wanted))
+    booked = sofia.post("/bookings", wish_from("07:00", wanted))
     kill()
     start([])
     expect sofia.get("/bookings/{booked.text_at("id")}").body == booked.body
@@ -1006,7 +1013,7 @@ test "someone who carries waste shares a turn with more of it, in hand or on a c
   with_server(() => {
     var clear = carrying(:waste, task_for(["ana"], "clear", "packing"))
     clear.team.push(beto)
-    booked = set_up_carriers().post("/bookings", from_seven([clear]))
+    booked = set_up_carriers().post("/bookings", wish_from("07:00", [clear]))
     expect timetable(booked) == "start 07:06, inside 07:00-07:19 07:00-07:19"
     expect carried(booked) == [:waste, beto.carries]
     expect client("screen").get("/airlocks/gowning/turns?date=2027-03-01").json_at("turns.0")
@@ -1106,7 +1113,7 @@ test "`carries` is refused unless it's clean or waste, and there's no cart" {
   with_server(() => {
     (path, sofia) = (book_beto_with(none), client("sofia"))
     stored = stored_rows("bookings")
-    wish = revision("08:30", [ana_packs("pack", :clean)])
+    wish = wish_from("08:30", [ana_packs("pack", :clean)])
     for member in [
       `"carries":"parts"`,
       `"carries":"Clean"`,
@@ -1138,7 +1145,7 @@ test "supervisors who book waste and clean materials at the same time get separa
     pack = ana_packs("pack", :clean)
     wishes = [("sofia", pack), ("marco", Task { ..pack, team: [waste] })]
     starts = simulate(only: [], () => tasks.map(wishes, ((supervisor, wanted)) => {
-      client(supervisor).post("/bookings", from_seven([wanted])).text_at("tasks.0.start")
+      client(supervisor).post("/bookings", wish_from("07:00", [wanted])).text_at("tasks.0.start")
     }))
 
     expect starts.sorted() == [at("07:06"), at("07:10")]
@@ -1189,7 +1196,7 @@ test "three short tasks fit in an empty plant, however a team is listed" {
   with_server(() => {
     sofia = set_up_slow_gowning()
     for order in 0..24 {
-      booked = sofia.post("/bookings", from_seven(hand_over(order)))
+      booked = sofia.post("/bookings", wish_from("07:00", hand_over(order)))
       expect booked.status() == 201 and booked.text_at("end") <= at("08:00")
       expect timetable(booked).starts_with("start 07:06 07:16 ")
       expect sofia.delete("/bookings/{booked.text_at("id")}").status() == 204
@@ -1212,7 +1219,7 @@ test "at a shift change, nobody steps into a cleaner room to make way" {
     sofia = set_up_corridor(strs(people))
     _ = book_from_seven([task_from("08:00", strs(people[..3]), "early", "packing", 120)])
     late = task_from("10:00", strs(people[3..]), "late", "packing", 120)
-    booked = sofia.post("/bookings", wish_json([late], minute_at("09:00"), none))
+    booked = sofia.post("/bookings", wish_from("09:00", [late]))
     expect not booked.contains("inner") and booked.int_at("changes") == 4
     expect booked.text_at("tasks.0.start") <= at("10:07")
   })
@@ -1224,7 +1231,7 @@ test "a shift change that needs no cleaner room starts as soon as there are plac
     people = people_numbered(0, early + late)
     sofia = set_up_corridor(strs(people))
     _ = book_from_seven([task_from("08:00", strs(people[..early]), "early", "packing", 120)])
-    wish = from_seven([task_from("10:00", strs(people[early..]), "late", "packing", 120)])
+    wish = wish_from("07:00", [task_from("10:00", strs(people[early..]), "late", "packing", 120)])
     expect sofia.post("/bookings", wish).text_at("tasks.0.start") == at(clock)
   })
 }
@@ -1247,7 +1254,7 @@ test "scrap that's called off waits for the lobby, and doesn't go out through a 
     sofia = set_up_corridor_with(strs(visitors) + ["ana"], add_exit)
     path = book_from_seven([ana_clears()])
     visit = task_for(strs(visitors), "visit", "lobby", 20)
-    expect sofia.post("/bookings", wish_json([visit], minute_at("07:10"), none)).status() == 201
+    expect sofia.post("/bookings", wish_from("07:10", [visit])).status() == 201
     expect outline(revise(path, "07:15")) == "clear 07:06-07:15, ana 07:00-07:33, 1 changes"
     expect steps_of("ana").contains("packing wait 07:15-07:30")
   })
@@ -1685,18 +1692,13 @@ fn set_up_callers(name: Str) -> Customer {
 
   _ = sofia.post("/people", json.object().put("name", name).put("full_name", name).finish())
   _ = sofia.post("/carts", json.object().put("name", name).put("load", "clean").finish())
-  wish = from_eight([
-    task("fit", "assembly", ["ana+bin", "beto"]),
-    task("pack", "packing", ["ana"]),
-  ])
-    .replace(`"pack"`, `"pack","after":["fit"]`)
-    .replace(`"tasks"`, `"until":"2027-03-01T17:00:00-06:00","tasks"`)
-
+  wanted = [fit_with(bin), Task { ..task_for(["ana"], "pack", "packing"), after: ["fit"] }]
+  wish = wish_from("08:00", wanted, until: "17:00")
   _ = sofia.post("/plans", wish)
   booked = "/bookings/{sofia.post("/bookings", wish).text_at("id")}"
-  from = sofia.put(booked, wish).text_at("tasks.0.start")
+  from = minute_in(sofia.put(booked, wish).text_at("tasks.0.start"))
   for route in ["plans", "revisions"] {
-    _ = sofia.post("{booked}/{route}", wish.replace(at("08:00"), from))
+    _ = sofia.post("{booked}/{route}", wish_json(wanted, from, minute_at("17:00")))
   }
 
   for path in [

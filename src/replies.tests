@@ -19,7 +19,7 @@ data WishedTask {
   minutes: Int,
   team: List<WishedMember>,
   not_before: Moment?,
-  after: List<Name>,
+  after: List<Name>?,
 }
 
 data Wish is Json { from: Moment?, until: Moment?, tasks: List<WishedTask> }
@@ -35,7 +35,7 @@ pub fn wish_json(tasks: [Task], from: Int?, until: Int?) -> Text {
       carries: member.carries,
     }),
     not_before: task.not_before.map(moment_of),
-    after: task.after,
+    after: if task.after.is_empty() { none } else { task.after },
   })
 
   json.encode(Wish { from: from.map(moment_of), until: until.map(moment_of), tasks: wished })
