@@ -440,12 +440,16 @@ fn ana_goes_on(room: Name, minutes: TaskMinutes, not_before: Str = "07:00") -> T
   Task { ..task_for(["ana"], "next", room, minutes), not_before: minute_at(not_before) }
 }
 
-// As in "start 08:00 08:05, inside 07:46-13:05".
-fn timetable(reply: Reply) -> Text {
+// Each task, each outing and the changes, as in "bond 08:00-09:00, ana 07:46-09:05, 2 changes".
+fn outline(reply: Reply, status: Int = 200) -> Text {
+  expect reply.status() == status
   booking = json.decode<ShownBooking>(reply.body)
-  starts = booking.tasks.map(each => clock_at(each.start))
-  outings = booking.outings().map(each => "{clock_at(each.start())}-{clock_at(each.end())}")
-  "start {starts.join(" ")}, inside {outings.join(" ")}"
+  work = booking.tasks.map(each => "{each.name} {clock_at(each.start)}-{clock_at(each.end)}")
+  outings = booking.outings().map(each => {
+    "{each.person} {clock_at(each.start())}-{clock_at(each.end())}"
+  })
+
+  "{(work + outings).join(", ")}, {reply.int_at("changes")} changes"
 }
 
 fn clock_at(moment: Moment) -> Text {
@@ -453,14 +457,15 @@ fn clock_at(moment: Moment) -> Text {
   "{(minutes / 60).zero_pad(2)}:{(minutes % 60).zero_pad(2)}"
 }
 
-// Plans Ana's tasks, books them, and replaces the booking. All three give the same times.
-fn expect_timetable(sofia: TestClient, wanted: [Task], times: Str) -> Reply {
-  wish = wish_from("07:00", wanted)
-  expect timetable(sofia.post("/plans", wish)) == times
+// Previews the tasks from 07:00, books them, replaces the booking and cancels it. The first three
+// have the same outline. Returns the booking's reply.
+fn expect_outline(wanted: [Task], expected: Str) -> Reply {
+  (sofia, wish) = (client("sofia"), wish_from("07:00", wanted))
+  expect outline(sofia.post("/plans", wish)) == expected
 
   booked = sofia.post("/bookings", wish)
   path = "/bookings/{booked.text_at("id")}"
-  expect timetable(booked) == times and timetable(sofia.put(path, wish)) == times
+  expect outline(booked, 201) == expected and outline(sofia.put(path, wish)) == expected
   expect sofia.delete(path).status() == 204
   booked
 }
@@ -468,10 +473,10 @@ fn expect_timetable(sofia: TestClient, wanted: [Task], times: Str) -> Reply {
 test "a task starts later if its team couldn't be out within an hour of the usual time" {
   with_server(() => {
     sofia = set_up_full_packing()
-    short = expect_timetable(sofia, [ana_checks(5)], "start 13:09, inside 12:55-13:19")
+    short = expect_outline([ana_checks(5)], "check 13:09-13:14, ana 12:55-13:19, 2 changes")
     expect not short.contains(`"activity":"wait"`)
-    _ = expect_timetable(sofia, [ana_checks(240)], "start 08:00, inside 07:46-13:05")
-    _ = expect_timetable(sofia, [ana_checks(239)], "start 08:01, inside 07:46-13:05")
+    _ = expect_outline([ana_checks(240)], "check 08:00-12:00, ana 07:46-13:05, 2 changes")
+    _ = expect_outline([ana_checks(239)], "check 08:01-12:00, ana 07:46-13:05, 2 changes")
 
     refused = sofia.post("/bookings", wish_from("07:00", [ana_checks(5)], until: "13:10"))
     expect refused.status() == 409 and refused.text_at("error") == "no_time"
@@ -482,25 +487,22 @@ test "a task starts later if its team couldn't be out within an hour of the usua
 test "someone who goes straight on to another task isn't shut in" {
   with_server(() => {
     wanted = [ana_checks(5), ana_goes_on("assembly", 280)]
-    booked =
-      expect_timetable(set_up_full_packing(), wanted, "start 08:00 08:05, inside 07:46-13:05")
-    expect booked.int_at("changes") == 2
+    _ = set_up_full_packing()
+    _ = expect_outline(wanted, "check 08:00-08:05, next 08:05-12:45, ana 07:46-13:05, 2 changes")
   })
 }
 
 test "a task starts later if there'd be no way out during a long gap after it" {
   with_server(() => {
-    sofia = set_up_full_packing()
+    _ = set_up_full_packing()
     (in_packing, at_three) = (ana_goes_on("packing", 10), ana_goes_on("assembly", 5, "15:00"))
-    _ = expect_timetable(
-      sofia,
+    _ = expect_outline(
       [ana_checks(5), in_packing],
-      "start 13:09 13:16, inside 12:55-13:29",
+      "check 13:09-13:14, next 13:16-13:26, ana 12:55-13:29, 2 changes",
     )
-    _ = expect_timetable(
-      sofia,
+    _ = expect_outline(
       [ana_checks(5), at_three],
-      "start 13:09 15:00, inside 12:55-13:19 14:46-15:10",
+      "check 13:09-13:14, next 15:00-15:05, ana 12:55-13:19, ana 14:46-15:10, 4 changes",
     )
   })
 }
@@ -600,18 +602,6 @@ fn revise(path: Str, from: Str?, wanted: [Task] = [], until: Str? = none) -> Rep
   expect (reply.status(), reply.body) == (preview.status(), preview.body)
   expect marco.get(path).body == if reply.status() == 200 { reply.body } else { before }
   reply
-}
-
-// Each task, each outing and the changes, as in "bond 08:00-09:00, ana 07:46-09:05, 2 changes".
-fn outline(reply: Reply) -> Text {
-  expect reply.status() == 200
-  booking = json.decode<ShownBooking>(reply.body)
-  work = booking.tasks.map(each => "{each.name} {clock_at(each.start)}-{clock_at(each.end)}")
-  outings = booking.outings().map(each => {
-    "{each.person} {clock_at(each.start())}-{clock_at(each.end())}"
-  })
-
-  "{(work + outings).join(", ")}, {reply.int_at("changes")} changes"
 }
 
 // A person's day, as in "lobby walk 07:46-07:47, gowning change 07:47-07:51".
@@ -988,8 +978,7 @@ fn carried(reply: Reply) -> List<Load?> {
 test "what's carried goes where carts can't, is shown all the way, and outlasts a crash" {
   with_server(() => {
     (sofia, wanted) = (set_up_carriers(), [carrying(:clean, task_for(["ana"], "fit", "assembly"))])
-    shown = expect_timetable(sofia, wanted, "start 07:14, inside 07:00-07:29")
-    expect shown.int_at("changes") == 2 and shown.text_at("tasks.0.end") == at("07:24")
+    shown = expect_outline(wanted, "fit 07:14-07:24, ana 07:00-07:29, 2 changes")
     expect shown.json_at("tasks.0.team") == `[{"person":"ana","carries":"clean"}]`
     expect carried(shown) == [:clean] and not shown.contains(`"cart"`)
 
@@ -1014,7 +1003,7 @@ test "someone who carries waste shares a turn with more of it, in hand or on a c
     var clear = carrying(:waste, task_for(["ana"], "clear", "packing"))
     clear.team.push(beto)
     booked = set_up_carriers().post("/bookings", wish_from("07:00", [clear]))
-    expect timetable(booked) == "start 07:06, inside 07:00-07:19 07:00-07:19"
+    expect outline(booked, 201) == "clear 07:06-07:16, ana 07:00-07:19, beto 07:00-07:19, 2 changes"
     expect carried(booked) == [:waste, beto.carries]
     expect client("screen").get("/airlocks/gowning/turns?date=2027-03-01").json_at("turns.0")
       == `{"start":"2027-03-01T07:01:00-06:00","end":"2027-03-01T07:05:00-06:00",`
@@ -1028,22 +1017,21 @@ fn ana_packs(name: Name, load: Load?) -> Task { carrying(load, task_for(["ana"],
 
 test "someone stays inside with what they carry, and goes outside to put it down" {
   with_server(() => {
-    (sofia, first) = (set_up_carriers(), ana_packs("first", :clean))
-    same = expect_timetable(
-      sofia,
+    _ = set_up_carriers()
+    first = ana_packs("first", :clean)
+    same = expect_outline(
       [first, ana_packs("second", :clean)],
-      "start 07:06 07:16, inside 07:00-07:29",
+      "first 07:06-07:16, second 07:16-07:26, ana 07:00-07:29, 1 changes",
     )
 
-    expect same.int_at("changes") == 1 and carried(same) == [:clean]
+    expect carried(same) == [:clean]
 
-    other = expect_timetable(
-      sofia,
+    other = expect_outline(
       [first, ana_packs("second", none)],
-      "start 07:06 07:25, inside 07:00-07:19 07:19-07:38",
+      "first 07:06-07:16, second 07:25-07:35, ana 07:00-07:19, ana 07:19-07:38, 2 changes",
     )
 
-    expect other.int_at("changes") == 2 and carried(other) == [:clean, none]
+    expect carried(other) == [:clean, none]
     expect other.json_at("tasks.1.team") == `[{"person":"ana"}]`
     expect not other.json_at("itineraries.0.steps.7").contains("carries")
   })
@@ -1051,13 +1039,14 @@ test "someone stays inside with what they carry, and goes outside to put it down
 
 test "doing the tasks for one load together saves a change" {
   with_server(() => {
-    booked = expect_timetable(
-      set_up_carriers(),
+    _ = set_up_carriers()
+    booked = expect_outline(
       [ana_packs("first", :clean), ana_packs("second", none), ana_packs("third", :clean)],
-      "start 07:06 07:25 07:44, inside 07:00-07:19 07:19-07:38 07:38-07:57",
+      "first 07:06-07:16, second 07:25-07:35, third 07:44-07:54, "
+        + "ana 07:00-07:19, ana 07:19-07:38, ana 07:38-07:57, 3 changes",
     )
 
-    expect booked.int_at("changes") == 3 and booked.int_at("suggestion.changes_saved") == 1
+    expect booked.int_at("suggestion.changes_saved") == 1
   })
 }
 
@@ -1197,8 +1186,8 @@ test "three short tasks fit in an empty plant, however a team is listed" {
     sofia = set_up_slow_gowning()
     for order in 0..24 {
       booked = sofia.post("/bookings", wish_from("07:00", hand_over(order)))
-      expect booked.status() == 201 and booked.text_at("end") <= at("08:00")
-      expect timetable(booked).starts_with("start 07:06 07:16 ")
+      expect booked.text_at("end") <= at("08:00")
+      expect outline(booked, 201).starts_with("prep 07:06-07:16, pack 07:16-07:26, ")
       expect sofia.delete("/bookings/{booked.text_at("id")}").status() == 204
     }
 
@@ -1290,43 +1279,42 @@ fn bond_and_pack(pack_minutes: TaskMinutes, is_bond_first: Bool) -> List<Task> {
   if is_bond_first { [bond, pack] } else { [pack, bond] }
 }
 
-// The last two tasks as the reply lists them, as in "bond-2 08:00, pack-2 11:17".
-fn new_starts(reply: Reply) -> Text {
-  expect reply.status() == 200
-  shown = json.decode<ShownBooking>(reply.body).tasks.last_items(2)
-  shown.map(each => "{each.name} {clock_at(each.start)}").join(", ")
-}
-
 test "work carries on through a short overrun, wherever it's listed" {
   (is_bond_first, until) = (each(true, false), each(none, some("12:00")))
   with_server(() => {
     wanted = bond_and_pack(199, is_bond_first)
     revised = revise(set_up_bond_and_pack(), "08:00", wanted, until)
-    expect new_starts(revised) == "{wanted[0].name} 08:00, {wanted[1].name} 08:00"
+    (bond, pack) = ("bond-2 08:00-11:14", "pack-2 08:00-11:19")
+    expect outline(revised)
+      .contains(if is_bond_first { "{bond}, {pack}" } else { "{pack}, {bond}" })
     expect revised.text_at("end") == at("11:24") and revised.int_at("changes") == 6
     expect steps_of("ana").contains("assembly wait 11:14-11:19")
   })
 }
 
 test "if two tasks can't both carry on, the one that's listed first does" {
-  (is_bond_first, starts) =
-    each((true, "bond-2 08:00, pack-2 11:17"), (false, "pack-2 08:00, bond-2 08:30"))
+  (is_bond_first, times) = each(
+    (true, "bond-2 08:00-11:14, pack-2 11:17-16:01"),
+    (false, "pack-2 08:00-12:44, bond-2 08:30-11:44"),
+  )
   with_server(() => {
     revised = revise(set_up_bond_and_pack(), "08:00", bond_and_pack(284, is_bond_first))
-    expect new_starts(revised) == starts
+    expect outline(revised).contains(times)
   })
 }
 
 test "a newcomer waits for work that carries on, unless that's after their task" {
-  (is_after, starts) =
-    each((false, "check 09:19, pack-2 08:00"), (true, "check 08:14, pack-2 08:27"))
+  (is_after, times) = each(
+    (false, "check 09:19-09:29, pack-2 08:00-09:10"),
+    (true, "check 08:14-08:24, pack-2 08:27-09:37"),
+  )
   with_server(() => {
     _ = set_up_corridor(everyone)
     path = book_from_seven([task_for(the_four, "pack", "packing", 120)])
     var pack = task_for(the_four, "pack-2", "packing", 70)
     if is_after { pack.after = ["check"] }
-    expect new_starts(revise(path, "08:00", [task_for(["ana"], "check", "assembly"), pack]))
-      == starts
+    revised = revise(path, "08:00", [task_for(["ana"], "check", "assembly"), pack])
+    expect outline(revised).contains(times)
   })
 }
 
