@@ -93,18 +93,46 @@ test "a layout is saved only if its parts fit together" {
   })
 }
 
-// Saves the sample plant, four people and two carts, and returns a supervisor.
-fn set_up_plant() -> TestClient {
-  sofia = client("sofia")
-  _ = sofia.put("/plant", plant_json)
-  for name in ["ana", "beto", "caro", "dani"] {
-    _ = sofia.post("/people", json.object().put("name", name).put("full_name", name).finish())
+const everyone: [Str] = ["ana", "beto", "caro", "dani", "eva"]
+const the_four: [Str] = ["beto", "caro", "dani", "eva"]
+
+fn add_to_roster(people: [Str], carts: [Cart] = []) {
+  for name in people {
+    person = json.object().put("name", name).put("full_name", name).finish()
+    expect client("sofia").post("/people", person).status() == 201
   }
 
-  _ = sofia.post("/carts", `{"name":"bin","load":"waste"}`)
-  _ = sofia.post("/carts", `{"name":"trays","load":"clean"}`)
-  sofia
+  for cart in carts {
+    expect client("sofia").post("/carts", json.encode(cart)).status() == 201
+  }
 }
+
+// Saves the layout, the people and the carts, and returns a supervisor.
+fn set_up(layout_json: Str, people: [Str], carts: [Cart]) -> TestClient {
+  expect client("sofia").put("/plant", layout_json).status() == 200
+  add_to_roster(people, carts)
+  client("sofia")
+}
+
+fn set_up_plant() -> TestClient { set_up(plant_json, everyone, [bin, trays]) }
+
+// This has README.md's layout.
+fn set_up_corridor(people: [Str] = everyone) -> TestClient { set_up(corridor_json, people, [bin]) }
+
+// The saved layout with these changes, as a request's body.
+fn layout_with(change: fn(edit Plant)) -> Text {
+  var plant = json.decode<Plant>(client("screen").get("/plant").body)
+  change(edit plant)
+  json.encode(plant)
+}
+
+fn change_layout(change: fn(edit Plant)) {
+  expect client("sofia").put("/plant", layout_with(change)).status() == 200
+}
+
+fn swap_smock_for_apron(edit plant: Plant) { plant.garments.iso8[0] = "apron" }
+
+fn strs(names: [Text]) -> List<Str> { names.map(name => name[..]) }
 
 // A scene begins at 03:00 on March 1 by the plant's clocks.
 fn at(clock: Str) -> Text { "2027-03-01T{clock}:00-06:00" }
@@ -225,7 +253,7 @@ test "what a booking relies on can't be taken away until it has ended" {
       expect sofia.post("/bookings", wish_from("08:00", [sweep])).status() == 201
     }
 
-    smaller = plant_json.replace(`"capacity": 10`, `"capacity": 1`)
+    smaller = layout_with(plant => plant.rooms["lobby"].capacity = 1)
     refused = sofia.put("/plant", smaller)
     expect refused.status() == 409 and refused.text_at("date") == "2027-03-01"
     expect sofia.delete("/people/ana").status() == 409
@@ -298,10 +326,11 @@ test "a booking that races with a person's removal or a new layout never outlive
 test "a booking that races with new garments keeps the ones in its reply" {
   with_server(() => {
     sofia = set_up_plant()
+    with_aprons = layout_with(swap_smock_for_apron)
     answers = simulate(only: [], () => tasks.map_index(3, i => match i {
       0 => sofia.post("/bookings", wish_from("08:00", [task_for(["ana"], "pack", "packing")]))
       1 => sofia.post("/bookings", wish_from("08:00", [task_for(["beto"], "pack", "packing")]))
-      else => client("marco").put("/plant", plant_json.replace("smock", "apron"))
+      else => client("marco").put("/plant", with_aprons)
     }))
 
     expect answers.map(answer => answer.status()) == [201, 201, 200]
@@ -320,7 +349,7 @@ test "a layout has to fit a booking that's nearly a year away, behind a nearer o
       expect sofia.post("/bookings", wish).status() == 201
     }
 
-    smaller = plant_json.replace(`"iso8", "capacity": 4`, `"iso8", "capacity": 1`)
+    smaller = layout_with(plant => plant.rooms["packing"].capacity = 1)
     expect sofia.put("/plant", smaller).text_at("date") == "2028-02-29"
   })
 }
@@ -368,7 +397,7 @@ test "new garments are for later bookings, and change no itinerary that was give
     day_paths = ["/people/ana/itinerary", "/carts/bin/itinerary", "/garments"]
     paths = day_paths.map(each => "{each}?date=2027-03-01") + [path]
     given = paths.map(each => sofia.get(each).body)
-    expect sofia.put("/plant", plant_json.replace("smock", "apron")).status() == 200
+    change_layout(swap_smock_for_apron)
     expect paths.map(each => sofia.get(each).body) == given
 
     later = sofia.post("/bookings", wish_from("08:00", [task_for(["beto"], "pack", "packing")]))
@@ -412,22 +441,10 @@ test "a booking is made in the order given, and suggests one that saves a change
   })
 }
 
-// Saves README.md's layout and these people, and returns a supervisor.
-fn set_up_corridor(people: [Str]) -> TestClient {
-  sofia = client("sofia")
-  expect sofia.put("/plant", corridor_json).status() == 200
-  for name in people {
-    _ = sofia.post("/people", json.object().put("name", name).put("full_name", name).finish())
-  }
-
-  sofia
-}
-
 // Four people fill "packing" from 08:00 to 13:00. It's the only way out of "assembly".
 fn set_up_full_packing() -> TestClient {
-  packers = ["beto", "caro", "dani", "eva"]
-  sofia = set_up_corridor(packers + ["ana"])
-  pack = Task { ..task_for(packers, "pack", "packing", 300), not_before: minute_at("08:00") }
+  sofia = set_up_corridor()
+  pack = Task { ..task_for(the_four, "pack", "packing", 300), not_before: minute_at("08:00") }
   expect sofia.post("/bookings", wish_from("07:00", [pack])).text_at("tasks.0.start") == at("08:00")
   sofia
 }
@@ -509,14 +526,11 @@ test "a task starts later if there'd be no way out during a long gap after it" {
 
 // Ana works in "assembly" from 08:00 to 08:05, and is out at 08:10. At 09:00 the layout is
 // replaced, and the clock is then set back to 07:30. Returns a supervisor and the booking's path.
-fn set_clock_back(change_layout: fn(edit Plant)) -> (TestClient, Text) {
-  sofia = set_up_corridor(["ana", "beto"])
+fn set_clock_back(change: fn(edit Plant)) -> (TestClient, Text) {
+  sofia = set_up_corridor()
   id = sofia.post("/bookings", wish_from("07:00", [ana_checks(5)])).text_at("id")
   wait(6h)
-
-  var plant = json.decode<Plant>(corridor_json)
-  change_layout(edit plant)
-  expect sofia.put("/plant", json.encode(plant)).status() == 200
+  change_layout(change)
   move_clock(-90m)
   (sofia, "/bookings/{id}")
 }
@@ -525,6 +539,8 @@ fn drop_assembly(edit plant: Plant) {
   _ = plant.rooms.swap_remove("assembly")
   _ = plant.airlocks.swap_remove("inner")
 }
+
+fn slow_down_inner(edit plant: Plant) { plant.airlocks["inner"].change_minutes = 7 }
 
 fn beto_packs(from: Str) -> Text { wish_from(from, [task_for(["beto"], "pack", "packing")]) }
 
@@ -561,7 +577,7 @@ test "a booking that no longer fits can itself be replaced" {
 
 test "a booking with another turn length is in the way only of those that overlap it" {
   with_server(() => {
-    (sofia, _) = set_clock_back(plant => plant.airlocks["inner"].change_minutes = 7)
+    (sofia, _) = set_clock_back(slow_down_inner)
     expect_clock_set_back(sofia.post("/bookings", beto_packs("07:40")))
 
     sweep = wish_from("07:35", [task_for(["beto"], "sweep", "lobby", 5)])
@@ -582,7 +598,7 @@ fn ana_labels() -> Task { task_for(["ana"], "label", "packing", 30) }
 
 // Books the shift that most revisions here start from, and returns its path.
 fn set_up_shift() -> Text {
-  _ = set_up_corridor(["ana", "beto", "caro", "dani", "eva"])
+  _ = set_up_corridor()
   path =
     book_from_seven([task_from("08:00", ["ana", "beto"], "bond", "assembly", 120), ana_labels()])
   expect outline(client("screen").get(path))
@@ -707,7 +723,7 @@ test "a new task behind a full room is put off, though its person has to wait ei
 
 test "someone whose new task needs no cart takes theirs out first" {
   with_server(() => {
-    _ = set_up_corridor(["beto"]).post("/carts", `{"name":"bin","load":"waste"}`)
+    _ = set_up_corridor()
     clear = task_with_cart("beto", bin, "clear", "packing")
     path = book_from_seven([Task { ..clear, minutes: 60, not_before: minute_at("08:00") }])
     expect outline(revise(path, "08:30", [task_for(["beto"], "pack", "packing")]))
@@ -782,7 +798,7 @@ fn one_minute_tasks(prefix: Str, count: Size) -> List<Task> {
 // The first tasks run from 07:01 to 07:31, and the next 30 until 08:01.
 test "a revision may have 30 new tasks, and 60 in all" {
   with_server(() => {
-    _ = set_up_corridor(["ana"])
+    _ = set_up_corridor()
     path = book_from_seven(one_minute_tasks("first", 30))
     expect refusal_of(revise(path, "07:10", one_minute_tasks("second", 31))) == (400, "tasks")
     expect revise(path, "07:31", one_minute_tasks("second", 30)).int_at("tasks.size") == 60
@@ -825,17 +841,17 @@ test "a revision's suggestion has only its new tasks, and can be taken" {
 test "a revision's changes take the booking's garments, or the layout's for a new grade" {
   with_server(() => {
     path = set_up_shift()
-    var plant = json.decode<Plant>(corridor_json)
-    plant.rooms["filling"] = Room { grade: :iso6, capacity: 1 }
-    plant.airlocks["last"] = Airlock {
-      from: "assembly",
-      to: "filling",
-      capacity: 1,
-      change_minutes: 1,
-    }
+    change_layout(plant => {
+      plant.rooms["filling"] = Room { grade: :iso6, capacity: 1 }
+      plant.airlocks["last"] = Airlock {
+        from: "assembly",
+        to: "filling",
+        capacity: 1,
+        change_minutes: 1,
+      }
 
-    (plant.garments.iso8, plant.garments.iso6) = (["apron"], ["mask"])
-    expect client("sofia").put("/plant", json.encode(plant)).status() == 200
+      (plant.garments.iso8, plant.garments.iso6) = (["apron"], ["mask"])
+    })
 
     revised = revise(path, "09:00", [task_for(["caro"], "fill", "filling")])
     expect revised.json_at("itineraries.2.steps.1.put_on") == `["smock","hairnet"]`
@@ -845,13 +861,10 @@ test "a revision's changes take the booking's garments, or the layout's for a ne
 
 test "a booking can be revised after the layout drops a room that it has finished with" {
   with_server(() => {
-    sofia = set_up_corridor(["ana", "beto"])
+    _ = set_up_corridor()
     path = book_from_seven([ana_checks(5), task_from("08:00", ["beto"], "pack", "packing", 120)])
     wait(6h)
-
-    var plant = json.decode<Plant>(corridor_json)
-    drop_assembly(edit plant)
-    expect sofia.put("/plant", json.encode(plant)).status() == 200
+    change_layout(drop_assembly)
     expect outline(revise(path, "09:30", [Task { ..ana_labels(), after: ["check"] }]))
       == "check 08:00-08:05, pack 08:00-09:30, label 09:36-10:06, "
         + "ana 07:46-08:10, ana 09:30-10:09, beto 07:54-09:33, 4 changes"
@@ -860,7 +873,7 @@ test "a booking can be revised after the layout drops a room that it has finishe
 
 test "calling off while everyone is outside ends the booking with its last outing" {
   with_server(() => {
-    sofia = set_up_corridor(["ana", "beto"])
+    sofia = set_up_corridor()
     path = book_from_seven([ana_checks(5), task_from("15:00", ["beto"], "pack", "packing", 10)])
     wait(6h)
     expect outline(revise(path, none)) == "check 08:00-08:05, ana 07:46-08:10, 2 changes"
@@ -914,11 +927,7 @@ test "after the clock is set back, a booking that no longer fits can't be revise
   is_dropped = each(true, false)
   with_server(() => {
     (_, path) = set_clock_back(plant => {
-      if is_dropped {
-        drop_assembly(edit plant)
-      } else {
-        plant.airlocks["inner"].change_minutes = 7
-      }
+      if is_dropped { drop_assembly(edit plant) } else { slow_down_inner(edit plant) }
     })
 
     expect_clock_set_back(revise(path, "08:02"))
@@ -927,13 +936,11 @@ test "after the clock is set back, a booking that no longer fits can't be revise
 
 test "nor can one that such a booking overlaps, until after that one's end" {
   with_server(() => {
-    sofia = set_up_corridor(["ana", "beto"])
+    _ = set_up_corridor()
     _ = book_from_seven([ana_checks(5)])
     path = book_from_seven([task_from("07:45", ["beto"], "pack", "packing", 180)])
     wait(6h)
-    expect sofia.put("/plant", corridor_json.replace(`"change_minutes": 6`, `"change_minutes": 7`))
-        .status()
-      == 200
+    change_layout(slow_down_inner)
     move_clock(-90m)
     expect_clock_set_back(revise(path, "08:09"))
     expect outline(revise(path, "08:10")) == "pack 07:45-08:10, beto 07:39-08:13, 1 changes"
@@ -943,12 +950,11 @@ test "nor can one that such a booking overlaps, until after that one's end" {
 // Ana and Beto each had a booking in "packing", which now holds one.
 test "a revision that the clock leaves no room for is refused for that, and not for time" {
   with_server(() => {
-    sofia = set_up_corridor(["ana", "beto"])
+    _ = set_up_corridor()
     path = book_from_seven([task_from("08:00", ["ana"], "pack", "packing", 30)])
     _ = book_from_seven([task_from("08:00", ["beto"], "pack", "packing", 30)])
     wait(6h)
-    smaller = corridor_json.replace(`"capacity": 4`, `"capacity": 1`)
-    expect sofia.put("/plant", smaller).status() == 200
+    change_layout(plant => plant.rooms["packing"].capacity = 1)
     move_clock(-90m)
     expect_clock_set_back(revise(path, "08:10", [ana_labels()], until: "08:50"))
   })
@@ -964,12 +970,6 @@ test "after the clock is set back, a booking whose person has been removed can't
   })
 }
 
-fn set_up_carriers() -> TestClient {
-  sofia = set_up_corridor(["ana", "beto"])
-  expect sofia.post("/carts", `{"name":"bin","load":"waste"}`).status() == 201
-  sofia
-}
-
 // What every step of each outing shows in its person's hands.
 fn carried(reply: Reply) -> List<Load?> {
   json.decode<ShownBooking>(reply.body).outings().map(shown => shown.outing().carries)
@@ -977,7 +977,7 @@ fn carried(reply: Reply) -> List<Load?> {
 
 test "what's carried goes where carts can't, is shown all the way, and outlasts a crash" {
   with_server(() => {
-    (sofia, wanted) = (set_up_carriers(), [carrying(:clean, task_for(["ana"], "fit", "assembly"))])
+    (sofia, wanted) = (set_up_corridor(), [carrying(:clean, task_for(["ana"], "fit", "assembly"))])
     shown = expect_outline(wanted, "fit 07:14-07:24, ana 07:00-07:29, 2 changes")
     expect shown.json_at("tasks.0.team") == `[{"person":"ana","carries":"clean"}]`
     expect carried(shown) == [:clean] and not shown.contains(`"cart"`)
@@ -1002,7 +1002,7 @@ test "someone who carries waste shares a turn with more of it, in hand or on a c
   with_server(() => {
     var clear = carrying(:waste, task_for(["ana"], "clear", "packing"))
     clear.team.push(beto)
-    booked = set_up_carriers().post("/bookings", wish_from("07:00", [clear]))
+    booked = set_up_corridor().post("/bookings", wish_from("07:00", [clear]))
     expect outline(booked, 201) == "clear 07:06-07:16, ana 07:00-07:19, beto 07:00-07:19, 2 changes"
     expect carried(booked) == [:waste, beto.carries]
     expect client("screen").get("/airlocks/gowning/turns?date=2027-03-01").json_at("turns.0")
@@ -1017,7 +1017,7 @@ fn ana_packs(name: Name, load: Load?) -> Task { carrying(load, task_for(["ana"],
 
 test "someone stays inside with what they carry, and goes outside to put it down" {
   with_server(() => {
-    _ = set_up_carriers()
+    _ = set_up_corridor()
     first = ana_packs("first", :clean)
     same = expect_outline(
       [first, ana_packs("second", :clean)],
@@ -1039,7 +1039,7 @@ test "someone stays inside with what they carry, and goes outside to put it down
 
 test "doing the tasks for one load together saves a change" {
   with_server(() => {
-    _ = set_up_carriers()
+    _ = set_up_corridor()
     booked = expect_outline(
       [ana_packs("first", :clean), ana_packs("second", none), ana_packs("third", :clean)],
       "first 07:06-07:16, second 07:25-07:35, third 07:44-07:54, "
@@ -1052,7 +1052,7 @@ test "doing the tasks for one load together saves a change" {
 
 // Beto works in "assembly" from 08:00 to 09:00. Returns the booking's path.
 fn book_beto_with(load: Load?) -> Text {
-  _ = set_up_carriers()
+  _ = set_up_corridor()
   book_from_seven([carrying(load, task_from("08:00", ["beto"], "clear", "assembly", 60))])
 }
 
@@ -1130,7 +1130,7 @@ test "`carries` is refused unless it's clean or waste, and there's no cart" {
 test "supervisors who book waste and clean materials at the same time get separate turns" {
   waste = each(Member { person: "beto", carries: :waste }, Member { person: "beto", cart: bin })
   with_server(() => {
-    _ = set_up_carriers()
+    _ = set_up_corridor()
     pack = ana_packs("pack", :clean)
     wishes = [("sofia", pack), ("marco", Task { ..pack, team: [waste] })]
     starts = simulate(only: [], () => tasks.map(wishes, ((supervisor, wanted)) => {
@@ -1144,24 +1144,8 @@ test "supervisors who book waste and clean materials at the same time get separa
 test "an airlock may stop taking carts while someone is booked to carry something through it" {
   with_server(() => {
     _ = book_beto_with(:waste)
-    no_carts = corridor_json.replace(`"cart_capacity": 1`, `"cart_capacity": 0`)
-    expect client("sofia").put("/plant", no_carts).status() == 200
+    change_layout(plant => plant.airlocks["gowning"].cart_capacity = 0)
   })
-}
-
-// Saves README.md's layout with these changes, and the people. Returns a supervisor.
-fn set_up_corridor_with(people: [Str], change_layout: fn(edit Plant)) -> TestClient {
-  sofia = set_up_corridor(people)
-  var plant = json.decode<Plant>(corridor_json)
-  change_layout(edit plant)
-  expect sofia.put("/plant", json.encode(plant)).status() == 200
-  sofia
-}
-
-const everyone: [Str] = ["ana", "beto", "caro", "dani", "eva"]
-
-fn set_up_slow_gowning() -> TestClient {
-  set_up_corridor_with(everyone, plant => plant.airlocks["gowning"].pass_minutes = 3)
 }
 
 // There are 24 orders of the team of "pack".
@@ -1183,7 +1167,8 @@ fn hand_over(order: Size) -> List<Task> {
 
 test "three short tasks fit in an empty plant, however a team is listed" {
   with_server(() => {
-    sofia = set_up_slow_gowning()
+    sofia = set_up_corridor()
+    change_layout(plant => plant.airlocks["gowning"].pass_minutes = 3)
     for order in 0..24 {
       booked = sofia.post("/bookings", wish_from("07:00", hand_over(order)))
       expect booked.text_at("end") <= at("08:00")
@@ -1199,8 +1184,6 @@ test "three short tasks fit in an empty plant, however a team is listed" {
 fn people_numbered(first: Int, end: Int) -> List<Text> {
   List.filled_by(end - first, i => "p{first + i}")
 }
-
-fn strs(names: [Text]) -> List<Str> { names.map(name => name[..]) }
 
 test "at a shift change, nobody steps into a cleaner room to make way" {
   with_server(() => {
@@ -1240,7 +1223,8 @@ fn ana_clears() -> Task { carrying(:waste, task_for(["ana"], "clear", "packing",
 test "scrap that's called off waits for the lobby, and doesn't go out through a cleaner room" {
   with_server(() => {
     visitors = people_numbered(0, 10)
-    sofia = set_up_corridor_with(strs(visitors) + ["ana"], add_exit)
+    sofia = set_up_corridor(strs(visitors) + ["ana"])
+    change_layout(add_exit)
     path = book_from_seven([ana_clears()])
     visit = task_for(strs(visitors), "visit", "lobby", 20)
     expect sofia.post("/bookings", wish_from("07:10", [visit])).status() == 201
@@ -1251,7 +1235,8 @@ test "scrap that's called off waits for the lobby, and doesn't go out through a 
 
 test "someone goes through a cleaner room if the layout has no other way" {
   with_server(() => {
-    _ = set_up_corridor_with(["ana"], plant => {
+    _ = set_up_corridor()
+    change_layout(plant => {
       add_exit(edit plant)
       plant.airlocks["gowning"].one_way = true
     })
@@ -1262,11 +1247,9 @@ test "someone goes through a cleaner room if the layout has no other way" {
   })
 }
 
-const the_four: [Str] = ["beto", "caro", "dani", "eva"]
-
 // Ana bonds in "assembly", behind the four who fill "packing". Returns the booking's path.
 fn set_up_bond_and_pack() -> Text {
-  _ = set_up_corridor(everyone)
+  _ = set_up_corridor()
   book_from_seven([
     task_for(["ana"], "bond", "assembly", 240),
     task_for(the_four, "pack", "packing", 230),
@@ -1309,7 +1292,7 @@ test "a newcomer waits for work that carries on, unless that's after their task"
     (true, "check 08:14-08:24, pack-2 08:27-09:37"),
   )
   with_server(() => {
-    _ = set_up_corridor(everyone)
+    _ = set_up_corridor()
     path = book_from_seven([task_for(the_four, "pack", "packing", 120)])
     var pack = task_for(the_four, "pack-2", "packing", 70)
     if is_after { pack.after = ["check"] }
@@ -1334,19 +1317,8 @@ fn this_minute() -> Int { minute_of(Clock.now()) }
 // It begins late in the evening, half way through a minute.
 fn Shift.begin(seed: u64) -> Shift {
   var rng = random.new(seed)
-  (sofia, plant) = (client("sofia"), model.random_plant(edit rng))
-  expect sofia.put("/plant", json.encode(plant)).status() == 200
-  for n in 0..6 {
-    _ = sofia.post(
-      "/people",
-      json.object().put("name", "person-{n}").put("full_name", "P").finish(),
-    )
-  }
-
-  for n, load in ["waste", "clean", "clean"] {
-    _ = sofia.post("/carts", json.object().put("name", "cart-{n}").put("load", load).finish())
-  }
-
+  plant = model.random_plant(edit rng)
+  _ = set_up(json.encode(plant), strs(model.everyone()), model.every_cart())
   wait(19h + 45m + 30s)
   Shift { rng, plant }
 }
@@ -1678,8 +1650,7 @@ fn set_up_callers(name: Str) -> Customer {
     _ = sofia.put("/plant", json.encode(plant_with_annex(grade)))
   }
 
-  _ = sofia.post("/people", json.object().put("name", name).put("full_name", name).finish())
-  _ = sofia.post("/carts", json.object().put("name", name).put("load", "clean").finish())
+  add_to_roster([name], [Cart { name, load: :clean }])
   wanted = [fit_with(bin), Task { ..task_for(["ana"], "pack", "packing"), after: ["fit"] }]
   wish = wish_from("08:00", wanted, until: "17:00")
   _ = sofia.post("/plans", wish)

@@ -185,6 +185,13 @@ pub fn random_plant(edit rng: Rng) -> Plant {
   plant
 }
 
+// The people and the carts that random tasks have.
+pub fn everyone() -> List<Name> { List.filled_by(6, n => "person-{n}") }
+
+pub fn every_cart() -> List<Cart> {
+  List.filled_by(3, n => Cart { name: "cart-{n}", load: if n == 0 { :waste } else { :clean } })
+}
+
 // Tasks that fit their rooms, for six people and three carts. In about half of the lists, people
 // often carry something. The rest have more people who stay inside from one task to the next.
 pub fn random_tasks(edit rng: Rng, plant: Plant, count: Int) -> List<Task> {
@@ -192,9 +199,7 @@ pub fn random_tasks(edit rng: Rng, plant: Plant, count: Int) -> List<Task> {
   loads: List<Load?> = if rng.below(2) == 0 { [none] } else { [none, :clean, :waste] }
   for i in 0..count {
     room = plant.rooms.keys()[rng.below(plant.rooms.size)]
-    var people = List<Name>.filled_by(6, n => "person-{n}")
-    var carts =
-      List.filled_by(3, n => Cart { name: "cart-{n}", load: if n == 0 { :waste } else { :clean } })
+    var people = everyone(), carts = every_cart()
     rng.shuffle(edit people)
     rng.shuffle(edit carts)
     team = people[..1 + rng.below(plant.rooms[room].capacity)].map(person => {
