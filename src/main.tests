@@ -1,13 +1,11 @@
-// These tests run the real server on a simulated network, disk and clock.
+// Runs the real server on a simulated network, disk and clock. The tests here call every route,
+// and scenes/ has the rest, by subject.
 import json
 import random { Rng }
 import tasks
-import time
 import server/access_test { Customer }
 import server/request_search
-import server/scenarios {
-  Reply, TestClient, anonymous, as_user, kill, move_clock, start, stored_rows, wait,
-}
+import server/scenarios { Reply, TestClient, anonymous, kill, move_clock, start, stored_rows, wait }
 import ./booking { Booking }
 import ./cart { Cart, Load }
 import ./model
@@ -18,6 +16,14 @@ import ./plant { Airlock, Garments, Grade, Plant, Room }
 import ./replies { Itinerary, ShownBooking, Stock, minute_of, moment_of, wish_json }
 import ./samples { bin, carrying, corridor_json, plant_json, task_for, task_with_cart, trays }
 import ./task { Task, TaskMinutes }
+import ./scenes/calls {
+  at, book_from_seven, client, expect_clock_set_back, expect_outline, minute_at, minute_in, outline,
+  refusal_of, revise, steps_of, wish_from,
+}
+import ./scenes/setups {
+  add_to_roster, ana_checks, ana_labels, change_layout, drop_assembly, fit_with, layout_with,
+  set_up, set_up_corridor, set_up_plant, set_up_shift, strs, task_from, the_four,
+}
 
 with scenarios
 
@@ -35,11 +41,7 @@ fn with_server_on(files: [(Str, [u8])], scene: fn()) {
   )
 }
 
-fn client(name: Str) -> TestClient {
-  as_user(name).with_header("authorization", "Bearer token-of-{name}-0123456789")
-}
-
-const ana = `{"name":"ana","full_name":"Ana Solís"}`
+pub const ana = `{"name":"ana","full_name":"Ana Solís"}`
 
 test "only a supervisor adds a person" {
   with_server(() => {
@@ -93,64 +95,7 @@ test "a layout is saved only if its parts fit together" {
   })
 }
 
-const everyone: [Str] = ["ana", "beto", "caro", "dani", "eva"]
-const the_four: [Str] = ["beto", "caro", "dani", "eva"]
-
-fn add_to_roster(people: [Str], carts: [Cart] = []) {
-  for name in people {
-    person = json.object().put("name", name).put("full_name", name).finish()
-    expect client("sofia").post("/people", person).status() == 201
-  }
-
-  for cart in carts {
-    expect client("sofia").post("/carts", json.encode(cart)).status() == 201
-  }
-}
-
-// Saves the layout, the people and the carts, and returns a supervisor.
-fn set_up(layout_json: Str, people: [Str], carts: [Cart]) -> TestClient {
-  expect client("sofia").put("/plant", layout_json).status() == 200
-  add_to_roster(people, carts)
-  client("sofia")
-}
-
-fn set_up_plant() -> TestClient { set_up(plant_json, everyone, [bin, trays]) }
-
-// This has README.md's layout.
-fn set_up_corridor(people: [Str] = everyone) -> TestClient { set_up(corridor_json, people, [bin]) }
-
-// The saved layout with these changes, as a request's body.
-fn layout_with(change: fn(edit Plant)) -> Text {
-  var plant = json.decode<Plant>(client("screen").get("/plant").body)
-  change(edit plant)
-  json.encode(plant)
-}
-
-fn change_layout(change: fn(edit Plant)) {
-  expect client("sofia").put("/plant", layout_with(change)).status() == 200
-}
-
 fn swap_smock_for_apron(edit plant: Plant) { plant.garments.iso8[0] = "apron" }
-
-fn strs(names: [Text]) -> List<Str> { names.map(name => name[..]) }
-
-// A scene begins at 03:00 on March 1 by the plant's clocks.
-fn at(clock: Str) -> Text { "2027-03-01T{clock}:00-06:00" }
-
-fn minute_at(clock: Str) -> Int { minute_in(at(clock)) }
-fn minute_in(text: Str) -> Int { minute_of(time.parse(text) else panic("that's a time")) }
-
-// The body of a booking or a revision.
-fn wish_from(from: Str?, wanted: [Task], until: Str? = none) -> Text {
-  wish_json(wanted, from.map(clock => minute_at(clock)), until.map(clock => minute_at(clock)))
-}
-
-// Ten minutes in "assembly" for Ana, who brings this cart, and Beto.
-fn fit_with(cart: Cart) -> Task {
-  var fit = task_for(["ana", "beto"], "fit", "assembly")
-  fit.team[0].cart = cart
-  fit
-}
 
 test "a booking gives each person's steps and the garments, and outlasts a crash" {
   with_server(() => {
@@ -449,42 +394,8 @@ fn set_up_full_packing() -> TestClient {
   sofia
 }
 
-fn ana_checks(minutes: TaskMinutes) -> Task {
-  Task { ..task_for(["ana"], "check", "assembly", minutes), not_before: minute_at("08:00") }
-}
-
 fn ana_goes_on(room: Name, minutes: TaskMinutes, not_before: Str = "07:00") -> Task {
   Task { ..task_for(["ana"], "next", room, minutes), not_before: minute_at(not_before) }
-}
-
-// Each task, each outing and the changes, as in "bond 08:00-09:00, ana 07:46-09:05, 2 changes".
-fn outline(reply: Reply, status: Int = 200) -> Text {
-  expect reply.status() == status
-  booking = json.decode<ShownBooking>(reply.body)
-  work = booking.tasks.map(each => "{each.name} {clock_at(each.start)}-{clock_at(each.end)}")
-  outings = booking.outings().map(each => {
-    "{each.person} {clock_at(each.start())}-{clock_at(each.end())}"
-  })
-
-  "{(work + outings).join(", ")}, {reply.int_at("changes")} changes"
-}
-
-fn clock_at(moment: Moment) -> Text {
-  minutes = minute_of(moment) - minute_at("00:00")
-  "{(minutes / 60).zero_pad(2)}:{(minutes % 60).zero_pad(2)}"
-}
-
-// Previews the tasks from 07:00, books them, replaces the booking and cancels it. The first three
-// have the same outline. Returns the booking's reply.
-fn expect_outline(wanted: [Task], expected: Str) -> Reply {
-  (sofia, wish) = (client("sofia"), wish_from("07:00", wanted))
-  expect outline(sofia.post("/plans", wish)) == expected
-
-  booked = sofia.post("/bookings", wish)
-  path = "/bookings/{booked.text_at("id")}"
-  expect outline(booked, 201) == expected and outline(sofia.put(path, wish)) == expected
-  expect sofia.delete(path).status() == 204
-  booked
 }
 
 test "a task starts later if its team couldn't be out within an hour of the usual time" {
@@ -535,20 +446,9 @@ fn set_clock_back(change: fn(edit Plant)) -> (TestClient, Text) {
   (sofia, "/bookings/{id}")
 }
 
-fn drop_assembly(edit plant: Plant) {
-  _ = plant.rooms.swap_remove("assembly")
-  _ = plant.airlocks.swap_remove("inner")
-}
-
 fn slow_down_inner(edit plant: Plant) { plant.airlocks["inner"].change_minutes = 7 }
 
 fn beto_packs(from: Str) -> Text { wish_from(from, [task_for(["beto"], "pack", "packing")]) }
-
-fn expect_clock_set_back(reply: Reply) {
-  expect reply.status() == 409 and reply.text_at("error") == "clock_set_back"
-  expect reply.text_at("message").contains("set back")
-    and reply.text_at("message").contains("later `from`")
-}
 
 test "after the clock is set back, planning around a dropped room is refused plainly" {
   with_server(() => {
@@ -584,51 +484,6 @@ test "a booking with another turn length is in the way only of those that overla
     expect sofia.post("/bookings", sweep).status() == 201
   })
 }
-
-fn task_from(not_before: Str, people: [Str], name: Name, room: Name, minutes: TaskMinutes) -> Task {
-  Task { ..task_for(people, name, room, minutes), not_before: minute_at(not_before) }
-}
-
-// Returns the new booking's path.
-fn book_from_seven(wanted: [Task]) -> Text {
-  "/bookings/{client("sofia").post("/bookings", wish_from("07:00", wanted)).text_at("id")}"
-}
-
-fn ana_labels() -> Task { task_for(["ana"], "label", "packing", 30) }
-
-// Books the shift that most revisions here start from, and returns its path.
-fn set_up_shift() -> Text {
-  _ = set_up_corridor()
-  path =
-    book_from_seven([task_from("08:00", ["ana", "beto"], "bond", "assembly", 120), ana_labels()])
-  expect outline(client("screen").get(path))
-    == "bond 08:00-10:00, label 10:02-10:32, ana 07:46-10:35, beto 07:40-10:06, 4 changes"
-
-  path
-}
-
-// Previews a revision and then makes it. Only that is saved, and both give the same reply.
-fn revise(path: Str, from: Str?, wanted: [Task] = [], until: Str? = none) -> Reply {
-  (marco, wish) = (client("marco"), wish_from(from, wanted, until))
-  before = marco.get(path).body
-  preview = marco.post("{path}/plans", wish)
-  expect marco.get(path).body == before
-
-  reply = marco.post("{path}/revisions", wish)
-  expect (reply.status(), reply.body) == (preview.status(), preview.body)
-  expect marco.get(path).body == if reply.status() == 200 { reply.body } else { before }
-  reply
-}
-
-// A person's day, as in "lobby walk 07:46-07:47, gowning change 07:47-07:51".
-fn steps_of(person: Str) -> Text {
-  reply = client("screen").get("/people/{person}/itinerary?date=2027-03-01")
-  json.decode<Itinerary>(reply.body).steps
-    .map(step => "{step.place} {step.activity} {clock_at(step.start)}-{clock_at(step.end)}")
-    .join(", ")
-}
-
-fn refusal_of(reply: Reply) -> (Int, Text) { (reply.status(), reply.text_at("field")) }
 
 test "calling off a shift gets its people out, and frees them" {
   with_server(() => {
