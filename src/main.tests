@@ -5,7 +5,7 @@ import random { Rng }
 import tasks
 import server/access_test { Customer }
 import server/request_search
-import server/scenarios { Reply, TestClient, anonymous, kill, move_clock, start, stored_rows, wait }
+import server/scenarios { Reply, TestClient, kill, move_clock, start, stored_rows, wait }
 import ./booking { Booking }
 import ./cart { Cart, Load }
 import ./model
@@ -14,20 +14,20 @@ import ./outing { Member, Outing }
 import ./planner { Plan }
 import ./plant { Airlock, Garments, Grade, Plant, Room }
 import ./replies { Itinerary, ShownBooking, Stock, minute_of, moment_of, wish_json }
-import ./samples { bin, carrying, corridor_json, plant_json, task_for, task_with_cart, trays }
+import ./samples { bin, carrying, corridor_json, task_for, task_with_cart }
 import ./task { Task, TaskMinutes }
 import ./scenes/calls {
   at, book_from_seven, client, expect_clock_set_back, expect_outline, minute_at, minute_in, outline,
   refusal_of, revise, steps_of, wish_from,
 }
 import ./scenes/setups {
-  add_to_roster, ana_checks, ana_labels, change_layout, drop_assembly, fit_with, layout_with,
-  set_up, set_up_corridor, set_up_plant, set_up_shift, strs, task_from, the_four,
+  add_to_roster, ana_checks, ana_labels, change_layout, drop_assembly, fit_with, set_up,
+  set_up_corridor, set_up_plant, set_up_shift, strs, task_from, the_four,
 }
 
 with scenarios
 
-fn with_server(scene: fn()) { with_server_on([], scene) }
+pub fn with_server(scene: fn()) { with_server_on([], scene) }
 
 fn with_server_on(files: [(Str, [u8])], scene: fn()) {
   scenarios.run(
@@ -39,351 +39,6 @@ fn with_server_on(files: [(Str, [u8])], scene: fn()) {
     files: files,
     scene,
   )
-}
-
-pub const ana = `{"name":"ana","full_name":"Ana Solís"}`
-
-test "only a supervisor adds a person" {
-  with_server(() => {
-    expect anonymous().post("/people", ana).status() == 401
-    expect client("stranger").post("/people", ana).status() == 401
-    expect client("screen").post("/people", ana).status() == 403
-    expect client("sofia").post("/people", ana).status() == 201
-  })
-}
-
-test "a person outlasts a crash, and their name stays taken" {
-  with_server(() => {
-    expect client("sofia").post("/people", ana).status() == 201
-    kill()
-    start([])
-    expect client("marco").post("/people", ana).text_at("error") == "name_taken"
-  })
-}
-
-test "people and carts are listed in pages, and can be removed" {
-  with_server(() => {
-    (sofia, screen) = (client("sofia"), client("screen"))
-    expect sofia.post("/people", ana).status() == 201
-    expect sofia.post("/carts", `{"name":"trays","load":"clean"}`).status() == 201
-    expect sofia.post("/carts", `{"name":"bin","load":"waste"}`).status() == 201
-    expect sofia.post("/carts", `{"name":"bin","load":"clean"}`).status() == 409
-    expect screen.get("/people").body == `{"people":[` + ana + "]}"
-
-    first = screen.get("/carts?limit=1")
-    expect first.json_at("carts") == `[{"name":"bin","load":"waste"}]`
-    expect screen.get("/carts?from={first.text_at("next")}").text_at("carts.0.name") == "trays"
-
-    for path in ["/people/ana", "/carts/bin"] {
-      expect sofia.delete(path).status() == 204
-      expect sofia.delete(path).status() == 404
-    }
-  })
-}
-
-test "a layout is saved only if its parts fit together" {
-  with_server(() => {
-    sofia = client("sofia")
-    expect sofia.put("/plant", plant_json).status() == 200
-
-    refused = sofia.put("/plant", plant_json.replace(`"to": "testing"`, `"to": "hall"`))
-    expect refused.status() == 400 and refused.text_at("field") == "doors[2]"
-
-    kill()
-    start([])
-    expect client("screen").get("/plant").text_at("doors.2.to") == "testing"
-  })
-}
-
-fn swap_smock_for_apron(edit plant: Plant) { plant.garments.iso8[0] = "apron" }
-
-test "a booking gives each person's steps and the garments, and outlasts a crash" {
-  with_server(() => {
-    booked = set_up_plant().post("/bookings", wish_from("08:00", [fit_with(trays)]))
-    expect booked.status() == 201 and booked.text_at("booked_by") == "sofia"
-    expect booked.text_at("tasks.0.start") == at("08:19") and booked.json_at("revisions") == "[]"
-    expect booked.json_at("itineraries.0.steps.3")
-      == `{"start":"2027-03-01T08:12:00-06:00","end":"2027-03-01T08:18:00-06:00","place":"inner",`
-        + `"activity":"change","put_on":["coverall","gloves"],"clothing":"iso7",`
-        + `"cart":{"name":"trays","load":"clean"}}`
-
-    expect booked.json_at("garments.2") == `{"airlock":"inner","garment":"coverall","count":2}`
-
-    kill()
-    start([])
-    expect client("screen").get("/bookings/{booked.text_at("id")}").body == booked.body
-  })
-}
-
-test "a booking that's refused names the field at fault" {
-  with_server(() => {
-    sofia = set_up_plant()
-    good = wish_from("08:00", [fit_with(trays), task_for(["caro"], "pack", "packing")])
-    for (from, to, status, field) in [
-      (`"pack"`, `"fit"`, 400, "tasks[1].name"),
-      (`"packing"`, `"outside"`, 400, "tasks[1].room"),
-      (`"packing"`, `"gowning"`, 400, "tasks[1].room"),
-      (`"fit"`, `"fit","after":["pack"]`, 400, "tasks[0].after[0]"),
-      (`"beto"`, `"zoe"`, 400, "tasks[0].team[1].person"),
-      (`"beto"`, `"ana"`, 400, "tasks[0].team[1].person"),
-      (`"beto"`, `"beto","cart":"trays"`, 400, "tasks[0].team[1].cart"),
-      (`"trays"`, `"sled"`, 400, "tasks[0].team[0].cart"),
-      ("2027-03", "2027-02", 400, "from"),
-      ("2027-03", "9999-03", 400, "from"),
-      (`"tasks"`, `"until":"2027-03-01T08:00:59-06:00","tasks"`, 400, "until"),
-      (`"tasks"`, `"until":"2027-03-02T08:01:00-06:00","tasks"`, 400, "until"),
-      (`"tasks"`, `"until":"2027-03-01T08:30:00-06:00","tasks"`, 409, "tasks[0]"),
-      (`"assembly"`, `"testing"`, 409, "tasks[0]"),
-    ] {
-      refused = sofia.post("/bookings", good.replace(from, to))
-      expect (refused.status(), refused.text_at("field")) == (status, field)
-    }
-
-    expect sofia.post("/bookings", good.replace(`"fit"`, `"fit","after":[]`)).status() == 201
-  })
-}
-
-test "nobody is sent anywhere in the past" {
-  with_server(() => {
-    early = wish_from("02:00", [task_for(["ana"], "sweep", "lobby")])
-    expect set_up_plant().post("/bookings", early).text_at("start") == at("03:01")
-  })
-}
-
-// The room holds one person. Both requests have the same plan at first.
-test "supervisors who book one room at the same time get it one after another" {
-  with_server(() => {
-    _ = set_up_plant()
-    wishes = [
-      ("sofia", task_with_cart("ana", bin, "probe", "testing")),
-      ("marco", task_with_cart("beto", trays, "probe", "testing")),
-      ("sofia", task_for(["caro"], "probe", "testing")),
-    ]
-
-    starts = simulate(only: [], () => tasks.map(wishes, ((supervisor, probe)) => {
-      client(supervisor).post("/bookings", wish_from("08:00", [probe])).text_at("tasks.0.start")
-    }))
-
-    expect starts.sorted() == [at("08:14"), at("08:25"), at("08:36")]
-  })
-}
-
-// There's no time to do the task twice, so a retry that was planned afresh would be refused.
-fn book_with_key(person: Str) -> Reply {
-  body = wish_from("08:00", [task_for([person], "sweep", "lobby")], until: "08:15")
-  client("sofia").with_header("idempotency-key", person).post("/bookings", body)
-}
-
-test "whatever fails, a confirmed booking is kept, and a retry doesn't book twice" {
-  with_server(() => {
-    _ = set_up_plant()
-    people = ["ana", "beto"]
-    replies = simulate(() => tasks.map(people, person => book_with_key(person)))
-    for i, reply in replies {
-      retry = book_with_key(people[i])
-      expect retry.status() == 201
-      if reply.end is :status(201) { expect retry.body == reply.body }
-      expect client("screen").get("/bookings/{retry.text_at("id")}").body == retry.body
-    }
-  })
-}
-
-test "what a booking relies on can't be taken away until it has ended" {
-  with_server(() => {
-    sofia = set_up_plant()
-    for sweep in [
-      task_with_cart("ana", bin, "sweep", "lobby"),
-      task_for(["beto"], "sweep", "lobby"),
-    ] {
-      expect sofia.post("/bookings", wish_from("08:00", [sweep])).status() == 201
-    }
-
-    smaller = layout_with(plant => plant.rooms["lobby"].capacity = 1)
-    refused = sofia.put("/plant", smaller)
-    expect refused.status() == 409 and refused.text_at("date") == "2027-03-01"
-    expect sofia.delete("/people/ana").status() == 409
-      and sofia.delete("/carts/bin").status() == 409
-
-    wait(6h)
-    expect sofia.put("/plant", smaller).status() == 200
-    expect sofia.delete("/people/ana").status() == 204
-      and sofia.delete("/carts/bin").status() == 204
-  })
-}
-
-test "a preview reserves nothing, and canceling frees what a booking had" {
-  with_server(() => {
-    sofia = set_up_plant()
-    (for_ana, for_beto) = (
-      wish_from("08:00", [task_for(["ana"], "probe", "testing")]),
-      wish_from("08:00", [task_for(["beto"], "probe", "testing")]),
-    )
-    expect sofia.post("/plans", for_beto).text_at("tasks.0.start") == at("08:14")
-
-    booked = sofia.post("/bookings", for_ana)
-    expect booked.text_at("tasks.0.start") == at("08:14")
-    expect sofia.post("/plans", for_beto).text_at("tasks.0.start") == at("08:25")
-
-    path = "/bookings/{booked.text_at("id")}"
-    expect client("marco").delete(path).status() == 204
-    expect sofia.get(path).status() == 404 and sofia.put(path, for_ana).status() == 404
-    expect sofia.post("/plans", for_beto).text_at("tasks.0.start") == at("08:14")
-  })
-}
-
-test "a booking can be replaced until it begins, and is kept if its replacement doesn't fit" {
-  with_server(() => {
-    sofia = set_up_plant()
-    first = wish_from("08:00", [task_for(["ana"], "probe", "testing")])
-    path = "/bookings/{sofia.post("/bookings", first).text_at("id")}"
-
-    replaced = sofia.put(path, first.replace("ana", "beto"))
-    expect replaced.status() == 200 and replaced.text_at("tasks.0.start") == at("08:14")
-    expect sofia.put(path, wish_from("08:00", [task_for(["ana", "beto"], "probe", "testing")]))
-        .status()
-      == 409
-    expect sofia.get(path).body == replaced.body
-
-    wait(5h)
-    expect sofia.put(path, first).text_at("error") == "already_begun"
-    expect sofia.delete(path).text_at("error") == "already_begun"
-
-    wait(1h)
-    expect sofia.put(path, first).text_at("error") == "already_begun"
-    expect sofia.delete(path).status() == 204
-  })
-}
-
-test "a booking that races with a person's removal or a new layout never outlives what it needs" {
-  with_server(() => {
-    sofia = set_up_plant()
-    statuses = simulate(only: [], () => tasks.map_index(3, i => match i {
-      0 => sofia.post("/bookings", wish_from("08:00", [task_for(["ana"], "probe", "testing")]))
-        .status()
-      1 => sofia.delete("/people/ana").status()
-      else => sofia.put("/plant", plant_json.replace("testing", "x-ray")).status()
-    }))
-
-    expect statuses is [201, 409, 409] | [400, 204, 200]
-  })
-}
-
-test "a booking that races with new garments keeps the ones in its reply" {
-  with_server(() => {
-    sofia = set_up_plant()
-    with_aprons = layout_with(swap_smock_for_apron)
-    answers = simulate(only: [], () => tasks.map_index(3, i => match i {
-      0 => sofia.post("/bookings", wish_from("08:00", [task_for(["ana"], "pack", "packing")]))
-      1 => sofia.post("/bookings", wish_from("08:00", [task_for(["beto"], "pack", "packing")]))
-      else => client("marco").put("/plant", with_aprons)
-    }))
-
-    expect answers.map(answer => answer.status()) == [201, 201, 200]
-    for booked in answers[..2] {
-      expect sofia.get("/bookings/{booked.text_at("id")}").body == booked.body
-    }
-  })
-}
-
-test "a layout has to fit a booking that's nearly a year away, behind a nearer one" {
-  with_server(() => {
-    sofia = set_up_plant()
-    far = wish_from("08:00", [task_for(["ana", "beto"], "pack", "packing")])
-      .replace("2027-03-01", "2028-02-29")
-    for wish in [wish_from("08:00", [task_for(["ana"], "pack", "packing")]), far] {
-      expect sofia.post("/bookings", wish).status() == 201
-    }
-
-    smaller = layout_with(plant => plant.rooms["packing"].capacity = 1)
-    expect sofia.put("/plant", smaller).text_at("date") == "2028-02-29"
-  })
-}
-
-test "a day's itineraries, turns and garments cover all of its bookings" {
-  with_server(() => {
-    (sofia, screen) = (set_up_plant(), client("screen"))
-    for pack in [
-      task_with_cart("ana", bin, "pack", "packing"),
-      task_with_cart("beto", trays, "pack", "packing"),
-      task_for(["caro"], "pack", "packing"),
-      task_for(["ana"], "pack", "packing"),
-    ] {
-      _ = sofia.post("/bookings", wish_from("08:00", [pack]))
-    }
-
-    expect screen.get("/bookings?date=2027-03-01").int_at("bookings.size") == 4
-    expect screen.get("/bookings?date=2027-03-02").int_at("bookings.size") == 0
-
-    for_ana = screen.get("/people/ana/itinerary?date=2027-03-01")
-    expect for_ana.int_at("steps.size") == 18 and for_ana.text_at("steps.9.start") == at("08:22")
-    expect screen.get("/carts/trays/itinerary?date=2027-03-01").text_at("outings.0.person")
-      == "beto"
-
-    turns = screen.get("/airlocks/gowning/turns?date=2027-03-01")
-    expect turns.json_at("turns.0.people") == `["ana","caro"]`
-    expect turns.json_at("turns.0.carts") == `[{"name":"bin","load":"waste"}]`
-    expect turns.json_at("turns.1.people") == `["beto"]`
-      and turns.text_at("turns.1.start") == at("08:05")
-
-    expect screen.get("/garments?date=2027-03-01").json_at("garments.0")
-      == `{"airlock":"gowning","garment":"gloves","count":4}`
-
-    for path in ["/people/zoe/itinerary", "/carts/sled/itinerary", "/airlocks/hall/turns"] {
-      expect screen.get("{path}?date=2027-03-01").status() == 404
-    }
-  })
-}
-
-test "new garments are for later bookings, and change no itinerary that was given out" {
-  with_server(() => {
-    sofia = set_up_plant()
-    wish = wish_from("08:00", [task_with_cart("ana", bin, "pack", "packing")])
-    path = "/bookings/{sofia.post("/bookings", wish).text_at("id")}"
-    day_paths = ["/people/ana/itinerary", "/carts/bin/itinerary", "/garments"]
-    paths = day_paths.map(each => "{each}?date=2027-03-01") + [path]
-    given = paths.map(each => sofia.get(each).body)
-    change_layout(swap_smock_for_apron)
-    expect paths.map(each => sofia.get(each).body) == given
-
-    later = sofia.post("/bookings", wish_from("08:00", [task_for(["beto"], "pack", "packing")]))
-    expect later.json_at("itineraries.0.steps.1.put_on") == `["apron","gloves"]`
-    expect sofia.get("/garments?date=2027-03-01").json_at("garments")
-      == `[{"airlock":"gowning","garment":"apron","count":1},`
-        + `{"airlock":"gowning","garment":"gloves","count":2},`
-        + `{"airlock":"gowning","garment":"smock","count":1}]`
-
-    expect sofia.put(path, wish).json_at("itineraries.0.steps.1.put_on") == `["apron","gloves"]`
-  })
-}
-
-test "a night booking is shown on both days, and each of its changes is counted once" {
-  with_server(() => {
-    sofia = set_up_plant()
-    _ = sofia.post("/bookings", wish_from("23:57", [task_for(["ana"], "fit", "assembly")]))
-    for (date, airlock) in [("2027-03-01", "gowning"), ("2027-03-02", "inner")] {
-      expect sofia.get("/bookings?date={date}").int_at("bookings.size") == 1
-      expect sofia.get("/people/ana/itinerary?date={date}").int_at("steps.size") == 11
-      expect sofia.get("/airlocks/gowning/turns?date={date}").int_at("turns.size") == 1
-
-      garments = sofia.get("/garments?date={date}")
-      expect garments.int_at("garments.size") == 2
-        and garments.text_at("garments.0.airlock") == airlock
-    }
-  })
-}
-
-test "a booking is made in the order given, and suggests one that saves a change" {
-  with_server(() => {
-    sofia = set_up_plant()
-    (fit, pack) = (task_for(["ana"], "fit", "assembly"), task_for(["ana"], "pack", "packing"))
-    probe = task_for(["ana"], "probe", "testing")
-    booked = sofia.post("/bookings", wish_from("08:00", [fit, pack, probe]))
-    expect booked.int_at("changes") == 3
-    expect booked.json_at("suggestion") == `{"order":["fit","probe","pack"],"changes_saved":1}`
-
-    better = sofia.put("/bookings/{booked.text_at("id")}", wish_from("08:00", [fit, probe, pack]))
-    expect better.int_at("changes") == 2 and not better.contains("suggestion")
-  })
 }
 
 // Four people fill "packing" from 08:00 to 13:00. It's the only way out of "assembly".
@@ -1000,39 +655,6 @@ test "an airlock may stop taking carts while someone is booked to carry somethin
   with_server(() => {
     _ = book_beto_with(:waste)
     change_layout(plant => plant.airlocks["gowning"].cart_capacity = 0)
-  })
-}
-
-// There are 24 orders of the team of "pack".
-fn hand_over(order: Size) -> List<Task> {
-  var unlisted: List<Member> = [
-    Member { person: "beto", carries: :waste },
-    Member { person: "caro", carries: :waste },
-    Member { person: "dani", carries: :clean },
-    Member { person: "ana" },
-  ]
-
-  team = [order / 6, order / 2 % 3, order % 2, 0].map(at => unlisted.remove(at))
-  [
-    task_for(["ana"], "prep", "packing"),
-    Task { name: "pack", room: "packing", minutes: 10, team },
-    carrying(:clean, task_for(["dani"], "hand-over", "lobby")),
-  ]
-}
-
-test "three short tasks fit in an empty plant, however a team is listed" {
-  with_server(() => {
-    sofia = set_up_corridor()
-    change_layout(plant => plant.airlocks["gowning"].pass_minutes = 3)
-    for order in 0..24 {
-      booked = sofia.post("/bookings", wish_from("07:00", hand_over(order)))
-      expect booked.text_at("end") <= at("08:00")
-      expect outline(booked, 201).starts_with("prep 07:06-07:16, pack 07:16-07:26, ")
-      expect sofia.delete("/bookings/{booked.text_at("id")}").status() == 204
-    }
-
-    path = book_from_seven([task_for(["eva"], "sweep", "lobby", 30)])
-    expect revise(path, "07:10", hand_over(0)).status() == 200
   })
 }
 
