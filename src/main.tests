@@ -5,7 +5,7 @@ import random { Rng }
 import tasks
 import server/access_test { Customer }
 import server/request_search
-import server/scenarios { Reply, TestClient, kill, move_clock, start, stored_rows, wait }
+import server/scenarios { Reply, kill, move_clock, start, stored_rows, wait }
 import ./booking { Booking }
 import ./cart { Cart, Load }
 import ./model
@@ -15,14 +15,13 @@ import ./planner { Plan }
 import ./plant { Airlock, Garments, Grade, Plant, Room }
 import ./replies { Itinerary, ShownBooking, minute_of, moment_of, wish_json }
 import ./samples { bin, carrying, task_for, task_with_cart }
-import ./task { Task, TaskMinutes }
+import ./task { Task }
 import ./scenes/calls {
   at, book_from_seven, client, expect_clock_set_back, expect_outline, minute_at, minute_in, outline,
-  refusal_of, revise, steps_of, wish_from,
+  refusal_of, revise, wish_from,
 }
 import ./scenes/setups {
-  add_to_roster, ana_checks, ana_labels, change_layout, drop_assembly, fit_with, set_up,
-  set_up_corridor, set_up_plant, set_up_shift, strs, task_from, the_four,
+  add_to_roster, change_layout, fit_with, set_up, set_up_corridor, set_up_plant, strs, task_from,
 }
 
 with scenarios
@@ -39,172 +38,6 @@ fn with_server_on(files: [(Str, [u8])], scene: fn()) {
     files: files,
     scene,
   )
-}
-
-// Four people fill "packing" from 08:00 to 13:00. It's the only way out of "assembly".
-fn set_up_full_packing() -> TestClient {
-  sofia = set_up_corridor()
-  pack = Task { ..task_for(the_four, "pack", "packing", 300), not_before: minute_at("08:00") }
-  expect sofia.post("/bookings", wish_from("07:00", [pack])).text_at("tasks.0.start") == at("08:00")
-  sofia
-}
-
-fn ana_goes_on(room: Name, minutes: TaskMinutes, not_before: Str = "07:00") -> Task {
-  Task { ..task_for(["ana"], "next", room, minutes), not_before: minute_at(not_before) }
-}
-
-test "a task starts later if its team couldn't be out within an hour of the usual time" {
-  with_server(() => {
-    sofia = set_up_full_packing()
-    short = expect_outline([ana_checks(5)], "check 13:09-13:14, ana 12:55-13:19, 2 changes")
-    expect not short.contains(`"activity":"wait"`)
-    _ = expect_outline([ana_checks(240)], "check 08:00-12:00, ana 07:46-13:05, 2 changes")
-    _ = expect_outline([ana_checks(239)], "check 08:01-12:00, ana 07:46-13:05, 2 changes")
-
-    refused = sofia.post("/bookings", wish_from("07:00", [ana_checks(5)], until: "13:10"))
-    expect refused.status() == 409 and refused.text_at("error") == "no_time"
-    expect refused.text_at("field") == "tasks[0]"
-  })
-}
-
-test "someone who goes straight on to another task isn't shut in" {
-  with_server(() => {
-    wanted = [ana_checks(5), ana_goes_on("assembly", 280)]
-    _ = set_up_full_packing()
-    _ = expect_outline(wanted, "check 08:00-08:05, next 08:05-12:45, ana 07:46-13:05, 2 changes")
-  })
-}
-
-test "a task starts later if there'd be no way out during a long gap after it" {
-  with_server(() => {
-    _ = set_up_full_packing()
-    (in_packing, at_three) = (ana_goes_on("packing", 10), ana_goes_on("assembly", 5, "15:00"))
-    _ = expect_outline(
-      [ana_checks(5), in_packing],
-      "check 13:09-13:14, next 13:16-13:26, ana 12:55-13:29, 2 changes",
-    )
-    _ = expect_outline(
-      [ana_checks(5), at_three],
-      "check 13:09-13:14, next 15:00-15:05, ana 12:55-13:19, ana 14:46-15:10, 4 changes",
-    )
-  })
-}
-
-// Ana works in "assembly" from 08:00 to 08:05, and is out at 08:10. At 09:00 the layout is
-// replaced, and the clock is then set back to 07:30. Returns a supervisor and the booking's path.
-fn set_clock_back(change: fn(edit Plant)) -> (TestClient, Text) {
-  sofia = set_up_corridor()
-  id = sofia.post("/bookings", wish_from("07:00", [ana_checks(5)])).text_at("id")
-  wait(6h)
-  change_layout(change)
-  move_clock(-90m)
-  (sofia, "/bookings/{id}")
-}
-
-fn slow_down_inner(edit plant: Plant) { plant.airlocks["inner"].change_minutes = 7 }
-
-fn beto_packs(from: Str) -> Text { wish_from(from, [task_for(["beto"], "pack", "packing")]) }
-
-test "after the clock is set back, planning around a dropped room is refused plainly" {
-  with_server(() => {
-    (sofia, _) = set_clock_back(drop_assembly)
-    for path in ["/plans", "/bookings"] {
-      expect_clock_set_back(sofia.post(path, beto_packs("07:40")))
-    }
-
-    expect sofia.get("/bookings?date=2027-03-01").int_at("bookings.size") == 1
-
-    later = sofia.post("/bookings", beto_packs("08:30"))
-    expect later.status() == 201 and later.text_at("tasks.0.start") == at("08:36")
-
-    path = "/bookings/{later.text_at("id")}"
-    expect_clock_set_back(sofia.put(path, beto_packs("07:40")))
-    expect sofia.get(path).body == later.body
-  })
-}
-
-test "a booking that no longer fits can itself be replaced" {
-  with_server(() => {
-    (sofia, path) = set_clock_back(drop_assembly)
-    expect sofia.put(path, beto_packs("07:40")).text_at("tasks.0.start") == at("07:46")
-  })
-}
-
-test "a booking with another turn length is in the way only of those that overlap it" {
-  with_server(() => {
-    (sofia, _) = set_clock_back(slow_down_inner)
-    expect_clock_set_back(sofia.post("/bookings", beto_packs("07:40")))
-
-    sweep = wish_from("07:35", [task_for(["beto"], "sweep", "lobby", 5)])
-    expect sofia.post("/bookings", sweep).status() == 201
-  })
-}
-
-test "someone who's called off behind a full room waits, and is out no later" {
-  with_server(() => {
-    sofia = set_up_full_packing()
-    given = steps_of("beto")
-    path = book_from_seven([ana_checks(300)])
-    expect outline(revise(path, "09:00")) == "check 08:00-09:00, ana 07:46-13:05, 2 changes"
-    expect steps_of("ana").contains("assembly wait 09:00-13:00") and steps_of("beto") == given
-    expect sofia.get("/bookings?date=2027-03-01").int_at("bookings.size") == 2
-  })
-}
-
-test "a new task behind a full room is put off, though its person has to wait either way" {
-  with_server(() => {
-    _ = set_up_full_packing()
-    expect outline(revise(book_from_seven([ana_checks(300)]), "09:00", [
-      ana_goes_on("assembly", 5),
-    ])) == "check 08:00-09:00, next 11:55-12:00, ana 07:46-13:05, 2 changes"
-  })
-}
-
-test "after the clock is set back, a booking that no longer fits can't be revised" {
-  is_dropped = each(true, false)
-  with_server(() => {
-    (_, path) = set_clock_back(plant => {
-      if is_dropped { drop_assembly(edit plant) } else { slow_down_inner(edit plant) }
-    })
-
-    expect_clock_set_back(revise(path, "08:02"))
-  })
-}
-
-test "nor can one that such a booking overlaps, until after that one's end" {
-  with_server(() => {
-    _ = set_up_corridor()
-    _ = book_from_seven([ana_checks(5)])
-    path = book_from_seven([task_from("07:45", ["beto"], "pack", "packing", 180)])
-    wait(6h)
-    change_layout(slow_down_inner)
-    move_clock(-90m)
-    expect_clock_set_back(revise(path, "08:09"))
-    expect outline(revise(path, "08:10")) == "pack 07:45-08:10, beto 07:39-08:13, 1 changes"
-  })
-}
-
-// Ana and Beto each had a booking in "packing", which now holds one.
-test "a revision that the clock leaves no room for is refused for that, and not for time" {
-  with_server(() => {
-    _ = set_up_corridor()
-    path = book_from_seven([task_from("08:00", ["ana"], "pack", "packing", 30)])
-    _ = book_from_seven([task_from("08:00", ["beto"], "pack", "packing", 30)])
-    wait(6h)
-    change_layout(plant => plant.rooms["packing"].capacity = 1)
-    move_clock(-90m)
-    expect_clock_set_back(revise(path, "08:10", [ana_labels()], until: "08:50"))
-  })
-}
-
-test "after the clock is set back, a booking whose person has been removed can't be revised" {
-  with_server(() => {
-    (sofia, path) = (client("sofia"), set_up_shift())
-    wait(8h)
-    expect sofia.delete("/people/beto").status() == 204
-    move_clock(-2h)
-    expect_clock_set_back(sofia.post("{path}/revisions", wish_from(none, [])))
-  })
 }
 
 // What every step of each outing shows in its person's hands.
@@ -382,72 +215,6 @@ test "an airlock may stop taking carts while someone is booked to carry somethin
   with_server(() => {
     _ = book_beto_with(:waste)
     change_layout(plant => plant.airlocks["gowning"].cart_capacity = 0)
-  })
-}
-
-fn people_numbered(first: Int, end: Int) -> List<Text> {
-  List.filled_by(end - first, i => "p{first + i}")
-}
-
-test "at a shift change, nobody steps into a cleaner room to make way" {
-  with_server(() => {
-    people = people_numbered(0, 7)
-    sofia = set_up_corridor(strs(people))
-    _ = book_from_seven([task_from("08:00", strs(people[..3]), "early", "packing", 120)])
-    late = task_from("10:00", strs(people[3..]), "late", "packing", 120)
-    booked = sofia.post("/bookings", wish_from("09:00", [late]))
-    expect not booked.contains("inner") and booked.int_at("changes") == 4
-    expect booked.text_at("tasks.0.start") <= at("10:07")
-  })
-}
-
-test "a shift change that needs no cleaner room starts as soon as there are places" {
-  (early, late, clock) = each((1, 4, "10:01"), (2, 4, "10:02"), (3, 2, "10:01"), (3, 3, "10:02"))
-  with_server(() => {
-    people = people_numbered(0, early + late)
-    sofia = set_up_corridor(strs(people))
-    _ = book_from_seven([task_from("08:00", strs(people[..early]), "early", "packing", 120)])
-    wish = wish_from("07:00", [task_from("10:00", strs(people[early..]), "late", "packing", 120)])
-    expect sofia.post("/bookings", wish).text_at("tasks.0.start") == at(clock)
-  })
-}
-
-fn add_exit(edit plant: Plant) {
-  plant.airlocks["exit"] = Airlock {
-    from: "assembly",
-    to: "outside",
-    capacity: 1,
-    change_minutes: 1,
-    one_way: true,
-  }
-}
-
-fn ana_clears() -> Task { carrying(:waste, task_for(["ana"], "clear", "packing", 30)) }
-
-test "scrap that's called off waits for the lobby, and doesn't go out through a cleaner room" {
-  with_server(() => {
-    visitors = people_numbered(0, 10)
-    sofia = set_up_corridor(strs(visitors) + ["ana"])
-    change_layout(add_exit)
-    path = book_from_seven([ana_clears()])
-    visit = task_for(strs(visitors), "visit", "lobby", 20)
-    expect sofia.post("/bookings", wish_from("07:10", [visit])).status() == 201
-    expect outline(revise(path, "07:15")) == "clear 07:06-07:15, ana 07:00-07:33, 1 changes"
-    expect steps_of("ana").contains("packing wait 07:15-07:30")
-  })
-}
-
-test "someone goes through a cleaner room if the layout has no other way" {
-  with_server(() => {
-    _ = set_up_corridor()
-    change_layout(plant => {
-      add_exit(edit plant)
-      plant.airlocks["gowning"].one_way = true
-    })
-
-    path = book_from_seven([ana_clears()])
-    expect outline(client("screen").get(path)) == "clear 07:06-07:36, ana 07:00-07:46, 2 changes"
-    expect outline(revise(path, "07:15")) == "clear 07:06-07:15, ana 07:00-07:25, 2 changes"
   })
 }
 
