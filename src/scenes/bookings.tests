@@ -56,6 +56,26 @@ test "a booking that's refused names the field at fault" {
   })
 }
 
+test "times may have any offset, and are rounded to the whole minutes that they allow" {
+  with_server(() => {
+    sofia = set_up_corridor()
+    wish =
+      wish_from("07:00", [task_for(["ana"], "pack", "packing")]).replace("T13:00:00", "T13:00:30")
+    planned = sofia.post("/plans", wish)
+    expect outline(planned) == "pack 07:07-07:17, ana 07:01-07:20, 1 changes"
+    expect planned.text_at("itineraries.0.steps.0.start") == "2027-03-01T07:01:00-06:00"
+
+    in_time = wish.replace(`"tasks"`, `"until":"2027-03-01T07:20:59-06:00","tasks"`)
+    expect sofia.post("/plans", in_time).body == planned.body
+
+    refused = sofia.post("/plans", in_time.replace("07:20:59", "07:19:59"))
+    expect refused.status() == 409 and refused.text_at("error") == "no_time"
+
+    later = wish.replace(`"team"`, `"not_before":"2027-03-01T08:00:01-06:00","team"`)
+    expect sofia.post("/plans", later).text_at("tasks.0.start") == at("08:01")
+  })
+}
+
 test "nobody is sent anywhere in the past" {
   with_server(() => {
     early = wish_from("02:00", [task_for(["ana"], "sweep", "lobby")])

@@ -1,9 +1,10 @@
 // What's shown of one day, across its bookings.
+import json
 import server/scenarios
 import ../main { with_server }
 import ../samples { bin, task_for, task_with_cart, trays }
 import ./calls { at, client, wish_from }
-import ./setups { set_up_plant }
+import ./setups { set_up_corridor, set_up_plant }
 
 with scenarios
 
@@ -54,6 +55,34 @@ test "a night booking is shown on both days, and each of its changes is counted 
       garments = sofia.get("/garments?date={date}")
       expect garments.int_at("garments.size") == 2
         and garments.text_at("garments.0.airlock") == airlock
+    }
+  })
+}
+
+// The day's list, if its only booking is Sofia's "Lot 41", from 07:00 to `end`.
+fn list_of_lot(id: Str, end: Str) -> Text {
+  entry = json.object()
+    .put("id", id)
+    .put("title", "Lot 41")
+    .put("booked_by", "sofia")
+    .put("start", at("07:00"))
+    .put("end", at(end))
+    .finish()
+
+  "[{entry}]"
+}
+
+test "a day's list only sums up each booking, as it was last saved" {
+  with_server(() => {
+    (sofia, day) = (set_up_corridor(), "/bookings?date=2027-03-01")
+    wish = wish_from("07:00", [task_for(["ana"], "pack", "packing", 120)])
+      .replace(`"tasks"`, `"title":"Lot 41","tasks"`)
+    id = sofia.post("/bookings", wish).text_at("id")
+    expect sofia.get(day).json_at("bookings") == list_of_lot(id, "09:09")
+
+    for (route, end) in [("plans", "09:09"), ("revisions", "08:03")] {
+      expect sofia.post("/bookings/{id}/{route}", wish_from("08:00", [])).status() == 200
+      expect sofia.get(day).json_at("bookings") == list_of_lot(id, end)
     }
   })
 }

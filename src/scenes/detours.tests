@@ -2,9 +2,9 @@
 import server/scenarios
 import ../main { with_server }
 import ../plant { Airlock, Plant }
-import ../samples { carrying, task_for }
+import ../samples { bin, carrying, task_for, task_with_cart }
 import ../task { Task }
-import ./calls { at, book_from_seven, client, outline, revise, steps_of, wish_from }
+import ./calls { at, book_from_seven, client, expect_outline, outline, revise, steps_of, wish_from }
 import ./setups { change_layout, set_up_corridor, strs, task_from }
 
 with scenarios
@@ -72,5 +72,30 @@ test "someone goes through a cleaner room if the layout has no other way" {
     path = book_from_seven([ana_clears()])
     expect outline(client("screen").get(path)) == "clear 07:06-07:36, ana 07:00-07:46, 2 changes"
     expect outline(revise(path, "07:15")) == "clear 07:06-07:15, ana 07:00-07:25, 2 changes"
+  })
+}
+
+test "a cart goes through a cleaner room if it has no other way, but what's carried doesn't" {
+  with_server(() => {
+    _ = set_up_corridor()
+    change_layout(plant => {
+      plant.airlocks["gowning"].cart_capacity = 0
+      plant.airlocks["inner"].cart_capacity = 1
+      plant.airlocks["dock"] = Airlock {
+        from: "outside",
+        to: "assembly",
+        capacity: 1,
+        cart_capacity: 1,
+        change_minutes: 1,
+      }
+    })
+
+    clear = task_with_cart("beto", bin, "clear", "packing")
+    pushed = expect_outline([clear], "clear 07:05-07:15, beto 07:00-07:25, 2 changes")
+    expect pushed.body.count(`"place":"assembly"`) == 2
+
+    carried =
+      expect_outline([carrying(:waste, clear)], "clear 07:06-07:16, beto 07:00-07:19, 1 changes")
+    expect not carried.contains("assembly")
   })
 }

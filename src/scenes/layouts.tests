@@ -2,10 +2,11 @@
 import tasks
 import server/scenarios { kill, start, wait }
 import ../main { with_server }
+import ../name { Name }
 import ../plant { Plant }
 import ../samples { bin, plant_json, task_for, task_with_cart }
-import ./calls { client, wish_from }
-import ./setups { change_layout, layout_with, set_up_plant }
+import ./calls { book_from_seven, client, wish_from }
+import ./setups { change_layout, layout_with, set_up_corridor, set_up_plant }
 
 with scenarios
 
@@ -57,6 +58,20 @@ test "a layout has to fit a booking that's nearly a year away, behind a nearer o
 
     smaller = layout_with(plant => plant.rooms["packing"].capacity = 1)
     expect sofia.put("/plant", smaller).text_at("date") == "2028-02-29"
+  })
+}
+
+test "a room that a booking uses can't be regraded, even to a dirtier grade" {
+  (room, status) = each((Name("assembly"), 409), (Name("packing"), 200))
+  with_server(() => {
+    sofia = set_up_corridor()
+    _ = book_from_seven([task_for(["ana"], "check", room)])
+    reply = sofia.put("/plant", layout_with(plant => plant.rooms["assembly"].grade = :iso8))
+    expect reply.status() == status
+    if status == 409 {
+      expect reply.text_at("error") == "bookings_in_the_way"
+        and reply.text_at("date") == "2027-03-01"
+    }
   })
 }
 
