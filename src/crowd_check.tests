@@ -13,6 +13,7 @@ fn visit(
   start: Minute,
   cart: Cart? = none,
   next: Name = outside,
+  carries: Load? = none,
 ) -> Outing {
   there = Step {
     place,
@@ -28,7 +29,7 @@ fn visit(
     activity: :walk,
   }
 
-  Outing { person, cart, steps: [there, onward] }
+  Outing { person, cart, carries, steps: [there, onward] }
 }
 
 test "one minute over a limit is too many, but someone may enter as another leaves" {
@@ -54,29 +55,33 @@ test "waste and clean materials may share a room, but not an airlock" {
   expect keeps_loads_apart(plant, [waste, visit("beto", "gowning", 0)], hour)
 }
 
-fn carrying(load: Load, person: Name, start: Minute) -> Outing {
-  Outing { ..visit(person, "gowning", start), carries: load }
-}
-
 test "what's carried by hand takes no cart's place" {
   var plant = sample_plant()
-  (ana, load) = (carrying(:waste, "ana", 0), each(Load.all))
+  (ana, load) = (visit("ana", "gowning", 0, carries: :waste), each(Load.all))
   plant.airlocks["gowning"].cart_capacity = 1
-  expect is_within_limits(plant, [carrying(load, "ana", 0), visit("beto", "gowning", 0, bin)], hour)
+  expect is_within_limits(
+    plant,
+    [visit("ana", "gowning", 0, carries: load), visit("beto", "gowning", 0, bin)],
+    hour,
+  )
 
   plant.airlocks["gowning"].cart_capacity = 0
-  expect is_within_limits(plant, [ana, carrying(load, "beto", 0)], hour)
-  expect has_no_double_booking([ana, carrying(load, "beto", 0)], hour)
+  expect is_within_limits(plant, [ana, visit("beto", "gowning", 0, carries: load)], hour)
+  expect has_no_double_booking([ana, visit("beto", "gowning", 0, carries: load)], hour)
 }
 
 test "what's carried by hand is kept apart from the other kind, in hand or on a cart" {
   (plant, load, cart) = (sample_plant(), each(Load.all), each(bin, trays))
-  ana = carrying(load, "ana", 0)
+  ana = visit("ana", "gowning", 0, carries: load)
   for start in [0, 3, 4] {
     is_allowed = load == cart.load or start == 4
     expect keeps_loads_apart(plant, [ana, visit("beto", "gowning", start, cart)], hour)
       == is_allowed
-    expect keeps_loads_apart(plant, [ana, carrying(cart.load, "beto", start)], hour) == is_allowed
+    expect keeps_loads_apart(
+      plant,
+      [ana, visit("beto", "gowning", start, carries: cart.load)],
+      hour,
+    ) == is_allowed
     expect keeps_loads_apart(plant, [ana, visit("beto", "gowning", start)], hour)
   }
 }

@@ -235,7 +235,8 @@ pub fn revised_tasks(
   })
 }
 
-// What a revision keeps of an outing, by the ticket's words.
+// What a revision keeps of an outing: the steps that have begun, and the one after an airlock turn.
+// Work and waits stop at `from`.
 pub fn kept_steps(outing: Outing, from: Int) -> List<Step> {
   var kept = List<Step>()
   for step in outing.steps {
@@ -261,7 +262,7 @@ pub fn expect_called_off(was: Outing, outing: Outing, from: Int) {
   expect last.place == "outside" and last.span.end <= old_last.span.end
 }
 
-// `revised` has what the ticket keeps of `was`, ways out for those with no new task, and `tasks`.
+// `revised` has all that `was` had before `from`, ways out for those with no new task, and `tasks`.
 pub fn expect_revised(was: Booking, revised: Booking, tasks: [Task], from: Int) {
   var kept_tasks = List<Task>(), kept_starts = List<Int>()
   for at, task in was.tasks {
@@ -301,7 +302,7 @@ pub fn expect_revised(was: Booking, revised: Booking, tasks: [Task], from: Int) 
   }
 }
 
-// The names of the revision's tasks that carry on, by the ticket's words.
+// The names of the revision's tasks that carry on, as README.md defines that.
 pub fn carrying_on(was: Booking, tasks: [Task], from: Int) -> List<Name> {
   workers = sightings_at(was.plan.outings, from - 1).filter(seen => seen.step.activity is :work(_))
   var names = List<Name>()

@@ -2,14 +2,13 @@ import json
 import random { Rng }
 import ./cart { Cart, Load }
 import ./crowd_check
-import ./floor { Floor }
 import ./model
 import ./name { Name }
 import ./plant { Airlock, Door, Plant, Room }
 import ./route_check
 import ./safety
 import ./samples {
-  bin, carrying, describe, ledger_of, sample_plant, task_for, task_with_cart, trays,
+  bin, carrying, describe, ledger_of, sample_plant, stayers_of, task_for, task_with_cart, trays,
 }
 import ./task { TaskMinutes }
 import ./ways_out
@@ -196,8 +195,7 @@ test "in any small plant, bookings are planned in full and keep every rule" (see
   plant.validate()
   window = Span { start: 0, end: 3_000 }
   for _ in 0..4 {
-    var ledger = Ledger(Floor(plant), window)
-    for outing in booked { ledger.reserve(outing) }
+    ledger = ledger_of(plant, booked, window.start, window.end)
     count = 1 + rng.below(5)
     tasks = model.random_tasks(edit rng, plant, count)
     found = plan(ledger, tasks)
@@ -306,15 +304,6 @@ test "a limit on effort never changes an answer, except to say that it's too har
   }
 }
 
-// The outings of those who are inside at this minute, and have one of these tasks.
-fn stayers_of(was: Plan, tasks: [Task], from: Minute) -> List<Outing> {
-  was.outings.filter(outing => {
-    outing.span().start < from
-      and not outing.cut_at(from).is_finished()
-      and tasks.any(task => task.has(outing.person))
-  })
-}
-
 // Puts a porch for one person between the plant and outside.
 fn behind_a_porch(take plant: Plant) -> Plant {
   for edit door in plant.doors {
@@ -337,7 +326,7 @@ fn behind_a_porch(take plant: Plant) -> Plant {
 test "in any small plant, others bring a team in at most an hour earlier" (seed: u64) {
   var rng = random.new(seed)
   plant = behind_a_porch(model.random_plant(edit rng))
-  empty = Ledger(Floor(plant), Span { start: 0, end: 2_000 })
+  empty = ledger_of(plant, end: 2_000)
   var busy = copy empty, clock = 200
   while clock < 800 {
     mop = Task { ..task_for(["cleaner"], "mop", "porch", 10 + rng.below(60)), not_before: clock }
@@ -349,12 +338,6 @@ test "in any small plant, others bring a team in at most an hour earlier" (seed:
     task = Task { ..wanted, not_before: 400 + rng.below(400), after: [] }
     expect plan(busy, [task]).lead() <= plan(empty, [task]).lead() + 60
   }
-}
-
-fn ledger_until(end: Minute, plant: Plant, outings: [Outing] = []) -> Ledger {
-  var ledger = Ledger(Floor(plant), Span { start: 0, end })
-  for outing in outings { ledger.reserve(outing) }
-  ledger
 }
 
 // Someone who's in the porch from `start` to `end`.
@@ -417,7 +400,7 @@ fn expect_nobody_shut_in(empty: Ledger, tasks: [Task], found: Plan) {
 test "in any small plant, nobody is shut in after a task" (seed: u64) {
   var rng = random.new(seed)
   plant = behind_a_porch(model.random_plant(edit rng))
-  empty = ledger_until(3_000, plant)
+  empty = ledger_of(plant, end: 3_000)
   var booked = random_mopping(edit rng)
   for _ in 0..3 {
     count = 1 + rng.below(6)
@@ -427,7 +410,7 @@ test "in any small plant, nobody is shut in after a task" (seed: u64) {
       if rng.below(3) == 0 { task.minutes = 1 + rng.below(150) }
     }
 
-    found = plan(ledger_until(3_000, plant, booked), tasks)
+    found = plan(ledger_of(plant, booked, end: 3_000), tasks)
     model.expect_done(tasks, found.starts, found.outings)
     model.expect_no_needless_room(plant, tasks, found.outings)
     expect_nobody_shut_in(empty, tasks, found)
@@ -450,10 +433,11 @@ test "in any small plant, a task is put off only until there's a way out in time
   plant = behind_a_porch(model.random_plant(edit rng))
   (booked, minutes) = (random_mopping(edit rng), 1 + rng.below(60))
   (task, wanted) = (random_task_for_ana(edit rng, plant, "check", minutes), 100 + rng.below(400))
-  allowed = minutes + plan_by_itself(ledger_until(1_500, plant), task).minutes_after(task) + 60
-  start = plan(ledger_until(1_500, plant, booked), [Task { ..task, not_before: wanted }]).starts[0]
+  allowed = minutes + plan_by_itself(ledger_of(plant, end: 1_500), task).minutes_after(task) + 60
+  start =
+    plan(ledger_of(plant, booked, end: 1_500), [Task { ..task, not_before: wanted }]).starts[0]
   for minute in wanted..=start {
-    ledger = ledger_until(minute + allowed, plant, booked)
+    ledger = ledger_of(plant, booked, end: minute + allowed)
     starts = plan(ledger, [Task { ..task, not_before: minute }]).starts catch Unplannable(_) { [] }
     expect (starts == [minute]) == (minute == start)
   }
@@ -468,8 +452,8 @@ test "in any small plant, having no way out doesn't make a longer wait allowed" 
   second = random_task_for_ana(edit rng, plant, "second", 200)
   for gap in 0..150 {
     tasks = [first, Task { ..second, not_before: 110 + gap }]
-    usual = plan(ledger_until(1_000, plant), tasks)
-    blocked = ledger_until(1_000, plant, [mopping(100, usual.starts[1] + 200)])
+    usual = plan(ledger_of(plant, end: 1_000), tasks)
+    blocked = ledger_of(plant, [mopping(100, usual.starts[1] + 200)], end: 1_000)
     is_put_off = plan(blocked, tasks).starts[0] > 100
     is_inside = usual.outings.size == 1
     needs_porch = usual.outings[0].steps.count(step => step.place == "porch") > 2
@@ -481,7 +465,7 @@ test "in any small plant, having no way out doesn't make a longer wait allowed" 
 
 // Plans the tasks while the porch is taken from `start` to `end`.
 fn plan_while_mopping(take plant: Plant, tasks: [Task], start: Minute, end: Minute) -> Plan {
-  plan(ledger_until(1_000, behind_a_porch(plant), [mopping(start, end)]), tasks)
+  plan(ledger_of(behind_a_porch(plant), [mopping(start, end)], end: 1_000), tasks)
 }
 
 fn Plan.spans(self) -> List<(Minute, Minute)> {
@@ -529,21 +513,21 @@ test "nor does the queue that its waste and clean materials make" {
 test "someone who'd be out too late takes a way with another change, if that's in time" {
   plant = samples.with_hatch(behind_a_porch(sample_plant()), 45)
   (mopped_until, out, changes) = each((174, 176, 2), (175, 165, 3))
-  found = plan(ledger_until(1_000, plant, [mopping(100, mopped_until)]), [ana_fits()])
+  found = plan(ledger_of(plant, [mopping(100, mopped_until)], end: 1_000), [ana_fits()])
   expect found.starts == [100] and found.spans() == [(86, out)] and found.changes() == changes
 }
 
 test "but if that's through a cleaner room than their task's, the task starts later" {
   plant = samples.with_hatch(behind_a_porch(sample_plant()), 45)
   sweep = Task { ..ana_fits(), room: "hall" }
-  found = plan(ledger_until(1_000, plant, [mopping(100, 173)]), [sweep])
+  found = plan(ledger_of(plant, [mopping(100, 173)], end: 1_000), [sweep])
   expect found.starts == [101] and found.spans() == [(94, 175)] and found.changes() == 1
 }
 
 test "nobody goes out through a cleaner room for a gap, even if their next task is as clean" {
   plant = samples.with_hatch(behind_a_porch(sample_plant()), 1)
   tasks = [Task { ..ana_fits(), room: "hall" }, ana_goes_on("assembly", 500)]
-  found = plan(ledger_until(1_000, plant, [mopping(100, 130)]), tasks)
+  found = plan(ledger_of(plant, [mopping(100, 130)], end: 1_000), tasks)
   expect found.starts == [100, 500] and found.spans() == [(93, 132), (486, 516)]
 }
 
@@ -611,7 +595,7 @@ test "a task that would be shut in can still have its room's next opening" {
 
   var (at_entry, at_bench) = (mopping(100, 130), mopping(110, 130))
   (at_entry.steps[0].place, at_bench.steps[0].place) = ("entry", "bench")
-  ledger = ledger_until(1_000, Plant { rooms, doors }, [at_entry, at_bench, mopping(100, 600)])
+  ledger = ledger_of(Plant { rooms, doors }, [at_entry, at_bench, mopping(100, 600)], end: 1_000)
   expect plan(ledger, [Task { ..ana_fits(), room: "bench" }]).starts == [132]
 }
 
@@ -680,10 +664,10 @@ test "someone who takes a cart out doesn't queue behind those who are staying" {
 test "in any small plant, nobody is shut in after a revision's new task" (seed: u64) {
   var rng = random.new(seed)
   plant = behind_a_porch(model.random_plant(edit rng))
-  (empty, others) = (ledger_until(3_000, plant), random_mopping(edit rng))
+  (empty, others) = (ledger_of(plant, end: 3_000), random_mopping(edit rng))
   var long = model.random_tasks(edit rng, plant, 3)
   for edit task in long { task.minutes = 1 + rng.below(300) }
-  was = plan(ledger_until(3_000, plant, others), long)
+  was = plan(ledger_of(plant, others, end: 3_000), long)
   (from, count) = (was.starts[0] + rng.below(long[0].minutes), 1 + rng.below(6))
   tasks = model.revised_tasks(edit rng, plant, count, 0, from)
   ledger = ledger_of(plant, others, from, 3_000)

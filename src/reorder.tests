@@ -1,6 +1,6 @@
 import random
 import ./model
-import ./samples { bin, carrying, ledger_of, sample_plant, task_for, task_with_cart }
+import ./samples { bin, carrying, ledger_of, sample_plant, stayers_of, task_for, task_with_cart }
 import ./ways_out
 
 fn suggestion_for(tasks: [Task]) -> Suggestion? {
@@ -107,12 +107,6 @@ test "the same goes for a revision, with some people inside" (seed: u64) {
   was = planner.plan(ledger_of(plant, end: 1_000), model.random_tasks(edit rng, plant, 3))
   (from, count) = (was.starts[0] + rng.below(3), 2 + rng.below(5))
   tasks = model.random_tasks(edit rng, plant, count)
-  stayers = was.outings.filter(outing => {
-    outing.span().start < from
-      and not outing.cut_at(from).is_finished()
-      and tasks.any(task => task.has(outing.person))
-  })
-
   ledger = ledger_of(plant, start: from, end: 1_000)
-  expect_best_suggestion(ledger, ways_out.find(ledger, [], stayers), tasks)
+  expect_best_suggestion(ledger, ways_out.find(ledger, [], stayers_of(was, tasks, from)), tasks)
 }

@@ -5,11 +5,7 @@ import ./name { Name }
 import ./plant { Airlock, Plant }
 import ./revision_check
 import ./safety
-import ./samples { ledger_of, sample_plant, task_for }
-
-fn booking_of(ledger: Ledger, tasks: [Task]) -> Booking {
-  Booking { title: none, booked_by: "sofia", tasks, plan: planner.plan(ledger, tasks) }
-}
+import ./samples { booking_of, ledger_of, sample_plant, task_for }
 
 // Ana would be out at 18, and Beto needs until 13 for his task.
 test "`until` binds only those with new tasks" {

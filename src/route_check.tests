@@ -1,5 +1,5 @@
 import ./plant { Door }
-import ./samples { one_after_another, sample_plant, to_assembly_and_back }
+import ./samples { sample_plant, steps_through, to_assembly_and_back }
 
 fn can_walk(plant: Plant, steps: [Step]) -> Bool {
   is_walkable(plant, Set.of(plant.passages()), steps)
@@ -22,7 +22,7 @@ test "a change can't be skipped, cut short or made into the wrong garments" {
 }
 
 test "a minute in a dirtier room spoils the clothing" {
-  back_in = one_after_another([("inner", 6, :pass, :iso8), ("assembly", 1, :walk, :iso7)])
+  back_in = steps_through([("inner", 6, :pass, :iso8), ("assembly", 1, :walk, :iso7)])
   expect not is_gowned(sample_plant(), to_assembly_and_back()[..8] + back_in)
 }
 
@@ -47,7 +47,7 @@ test "a route can't go against a one-way airlock, through a wall or faster than 
 test "a route can't pass through a place that isn't in the layout, even by a door" {
   var plant = sample_plant()
   plant.doors.push(Door { from: outside, to: "attic" })
-  expect not can_walk(plant, one_after_another([
+  expect not can_walk(plant, steps_through([
     ("attic", 1, each(:walk, :leave), :unclassified),
     ("outside", 1, :leave, :unclassified),
   ]))

@@ -1,6 +1,5 @@
-import ./outing { Outing }
 import ./plant { Airlock }
-import ./samples { bin, describe, ledger_of, sample_plant, to_assembly_and_back, trays }
+import ./samples { bin, describe, ledger_of, outing_of, sample_plant, trays }
 
 const ana = Member { person: "ana" }
 
@@ -32,8 +31,7 @@ test "a short wait is spent inside, and a long one outside" {
 }
 
 test "a clean cart waits for the turn after a waste cart's" {
-  ledger =
-    ledger_of(sample_plant(), [Outing { person: "beto", cart: bin, steps: to_assembly_and_back() }])
+  ledger = ledger_of(sample_plant(), [outing_of("beto", bin)])
   expect route(ledger, ana, "outside", "hall", 0).contains("gowning change 1-5")
   expect route(ledger, Member { ..ana, cart: trays }, "outside", "hall", 0)
     .contains("gowning change 5-9")
@@ -42,14 +40,13 @@ test "a clean cart waits for the turn after a waste cart's" {
 test "nobody passes through a room that's full" {
   var plant = sample_plant()
   plant.rooms["assembly"].capacity = 1
-  ledger = ledger_of(plant, [Outing { person: "beto", cart: none, steps: to_assembly_and_back() }])
+  ledger = ledger_of(plant, [outing_of("beto")])
   expect route(ledger, ana, "outside", "testing", 0)
     .ends_with("assembly walk 43-44, testing walk 44-45")
 }
 
 test "someone who has another outing is routed after it" {
-  ledger =
-    ledger_of(sample_plant(), [Outing { person: "ana", cart: none, steps: to_assembly_and_back() }])
+  ledger = ledger_of(sample_plant(), [outing_of("ana")])
   expect route(ledger, ana, "outside", "lobby", 0) == "lobby walk 48-49"
 }
 

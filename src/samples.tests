@@ -1,11 +1,13 @@
 // What several test files share.
 import json
+import ./booking { Booking }
 import ./cart { Cart, Load }
 import ./floor { Floor }
 import ./ledger { Ledger }
-import ./minute { Span }
+import ./minute { Minute, Span }
 import ./name { Name }
 import ./outing { Activity, Member, Outing, Step }
+import ./planner { Plan }
 import ./plant { Airlock, Grade, Plant, Room, ShortMinutes }
 import ./task { Task, TaskMinutes }
 
@@ -70,8 +72,9 @@ pub const corridor_json = """
 pub const bin = Cart { name: "bin", load: :waste }
 pub const trays = Cart { name: "trays", load: :clean }
 
-// Each stop is a place, its minutes, the activity and the clothing.
-pub fn one_after_another(stops: [(Str, Int, Activity, Grade)]) -> List<Step> {
+// Steps from minute 0 on, with no gaps. Each stop is a place, its minutes, the activity and the
+// clothing.
+pub fn steps_through(stops: [(Str, Int, Activity, Grade)]) -> List<Step> {
   var steps = List<Step>(), clock = 0
   for (place, minutes, activity, clothing) in stops {
     steps.push(Step {
@@ -88,7 +91,7 @@ pub fn one_after_another(stops: [(Str, Int, Activity, Grade)]) -> List<Step> {
 }
 
 pub fn to_assembly_and_back() -> List<Step> {
-  one_after_another([
+  steps_through([
     ("lobby", 1, :walk, :unclassified),
     ("gowning", 4, :change, :iso8),
     ("hall", 1, :walk, :iso8),
@@ -101,6 +104,11 @@ pub fn to_assembly_and_back() -> List<Step> {
     ("lobby", 1, :walk, :unclassified),
     ("outside", 1, :leave, :unclassified),
   ])
+}
+
+// This changes in "gowning" from minute 1 to 5, and is in "assembly" from 12 to 43.
+pub fn outing_of(person: Name, cart: Cart? = none, carries: Load? = none) -> Outing {
+  Outing { person, cart, carries, steps: to_assembly_and_back() }
 }
 
 // As in "lobby walk 0-1, gowning change 1-5".
@@ -126,4 +134,17 @@ pub fn ledger_of(plant: Plant, outings: [Outing] = [], start: Int = 0, end: Int 
   var ledger = Ledger(Floor(plant), Span { start, end })
   for outing in outings { ledger.reserve(outing) }
   ledger
+}
+
+pub fn booking_of(ledger: Ledger, tasks: [Task]) -> Booking {
+  Booking { title: none, booked_by: "sofia", tasks, plan: planner.plan(ledger, tasks) }
+}
+
+// The outings of those who are inside at this minute, and have one of these tasks.
+pub fn stayers_of(was: Plan, tasks: [Task], from: Minute) -> List<Outing> {
+  was.outings.filter(outing => {
+    outing.span().start < from
+      and not outing.cut_at(from).is_finished()
+      and tasks.any(task => task.has(outing.person))
+  })
 }

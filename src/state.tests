@@ -1,21 +1,13 @@
 // These tests break each rule in `State.rules` on purpose. The routes never do, so nothing else
 // would notice if a rule were weakened or removed.
 import ./outing { Step }
-import ./planner
 import ./reviser
-import ./samples { bin, ledger_of, sample_plant, task_for, task_with_cart, trays }
+import ./samples { bin, booking_of, ledger_of, sample_plant, task_for, task_with_cart, trays }
 import ./task { Task }
 
-// A booking that's planned as if the plant were empty.
-fn booking_of(task: Task) -> Booking {
-  plan = planner.plan(ledger_of(sample_plant()), [task])
-  Booking {
-    title: none,
-    booked_by: "sofia",
-    tasks: [task],
-    plan,
-    garments: sample_plant().garments,
-  }
+// A booking that's planned as if the plant were empty, and has the layout's garments.
+fn booked_alone(task: Task) -> Booking {
+  Booking { ..booking_of(ledger_of(sample_plant()), [task]), garments: sample_plant().garments }
 }
 
 // Ana takes the waste cart through "gowning" from minute 1 to 5, and works in "packing" from 7
@@ -24,7 +16,7 @@ fn state_with_ana() -> State {
   var state = State { plant: sample_plant() }
   for name in ["ana", "beto", "caro"] { state.people.insert(name, Person { full_name: name }) }
   for cart in [bin, trays] { state.carts.insert(cart.name, cart.load) }
-  state.bookings.insert("first", booking_of(task_with_cart("ana", bin, "clear", "packing")))
+  state.bookings.insert("first", booked_alone(task_with_cart("ana", bin, "clear", "packing")))
   state
 }
 
@@ -40,12 +32,12 @@ fn may_add(booking: Booking, at: Minute = 0) -> Bool {
   is_allowed(at, state => state.bookings.insert("second", booking))
 }
 
-fn beto_fits() -> Booking { booking_of(task_for(["beto"], "fit", "assembly")) }
+fn beto_fits() -> Booking { booked_alone(task_for(["beto"], "fit", "assembly")) }
 
 test "a booking is saved only if it's safe beside the others" {
   expect may_add(beto_fits())
   expect not may_add(
-    booking_of(
+    booked_alone(
       each(
         task_for(["beto", "caro"], "pack", "packing"),  // a third person in "gowning"
         task_with_cart("beto", trays, "deliver", "packing"),
@@ -97,13 +89,13 @@ test "a booking isn't deleted while it's under way" {
 }
 
 test "a booking is replaced only before it begins" {
-  later = booking_of(Task { ..task_for(["beto"], "fit", "assembly"), not_before: 100 })
+  later = booked_alone(Task { ..task_for(["beto"], "fit", "assembly"), not_before: 100 })
   now = each(-1, 0, 20, 21)
   expect is_allowed(now, state => state.bookings.put("first", later)) == (now < 0)
 }
 
 test "a booking isn't moved or canceled to make way for another, or for a layout" {
-  later = booking_of(Task { ..task_for(["ana"], "pack", "packing"), not_before: 100 })
+  later = booked_alone(Task { ..task_for(["ana"], "pack", "packing"), not_before: 100 })
   is_moved = each(true, false)
   for other_edit in 0..3 {
     allowed = is_allowed(-1, state => {
@@ -154,7 +146,7 @@ test "a stored booking with a long wait is in the way of no other booking, and n
   steps.insert(6, Step { ..steps[5], activity: :wait, span })
   state.bookings.insert("second", booking)
 
-  sweep = booking_of(Task { ..task_for(["caro"], "sweep", "lobby"), not_before: 100 })
+  sweep = booked_alone(Task { ..task_for(["caro"], "sweep", "lobby"), not_before: 100 })
   expect state.accepts("third", sweep, 0)
   expect state.first_unsafe_day(sample_plant(), Moment.epoch()) is none
 }
@@ -208,7 +200,7 @@ test "a revision that's safe is refused if it rewrites anything before it" {
   expect may_revise(booking)
   match each(0..9) {
     0 => booking.plan.outings[0].steps[0].span.start = -1
-    1 => booking.plan.outings += booking_of(task_for(["beto"], "sweep", "lobby", 1)).plan.outings
+    1 => booking.plan.outings += booked_alone(task_for(["beto"], "sweep", "lobby", 1)).plan.outings
     2 => (booking.tasks, booking.plan.starts) = ([], [])
     3 => booking.tasks[0].not_before = 0
     4 => booking.revisions[0].from = 11

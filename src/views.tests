@@ -1,13 +1,7 @@
-import ./planner
-import ./samples { bin, ledger_of, sample_plant, task_for, task_with_cart }
+import ./samples { bin, booking_of, ledger_of, sample_plant, task_for, task_with_cart }
 
-fn view_of(tasks: List<Task>) -> BookingView {
-  plan = planner.plan(ledger_of(sample_plant()), tasks)
-  of_booking(
-    none,
-    Booking { title: none, booked_by: "sofia", tasks, plan },
-    sample_plant().garments,
-  )
+fn view_of(tasks: [Task]) -> BookingView {
+  of_booking(none, booking_of(ledger_of(sample_plant()), tasks), sample_plant().garments)
 }
 
 test "each change takes a fresh outfit from its airlock" {

@@ -5,11 +5,7 @@ import ./name { Name }
 import ./planner
 import ./plant { Airlock, Door, Plant, Room }
 import ./safety
-import ./samples { describe, ledger_of, sample_plant, task_for, to_assembly_and_back }
-
-fn ana_fits() -> Outing {
-  Outing { person: "ana", cart: none, steps: to_assembly_and_back() }
-}
+import ./samples { describe, ledger_of, outing_of, sample_plant, task_for }
 
 test "work stops, and a walk is finished, as is a turn with the step after it" {
   (from, last_kept, out) = each(
@@ -21,8 +17,8 @@ test "work stops, and a walk is finished, as is a turn with the step after it" {
     (47, "lobby walk 46-47", 48),
   )
 
-  expect describe(ana_fits().cut_at(from).steps).ends_with(last_kept)
-  expect find(ledger_of(sample_plant(), start: from), [ana_fits()], [])[0].span().end == out
+  expect describe(outing_of("ana").cut_at(from).steps).ends_with(last_kept)
+  expect find(ledger_of(sample_plant(), start: from), [outing_of("ana")], [])[0].span().end == out
 }
 
 // When each person is out, in order of their names.

@@ -19,7 +19,7 @@ fn set_up_full_packing() -> TestClient {
   sofia
 }
 
-fn ana_goes_on(room: Name, minutes: TaskMinutes, not_before: Str = "07:00") -> Task {
+fn next_for_ana(room: Name, minutes: TaskMinutes, not_before: Str = "07:00") -> Task {
   Task { ..task_for(["ana"], "next", room, minutes), not_before: minute_at(not_before) }
 }
 
@@ -39,7 +39,7 @@ test "a task starts later if its team couldn't be out within an hour of the usua
 
 test "someone who goes straight on to another task isn't shut in" {
   with_server(() => {
-    wanted = [ana_checks(5), ana_goes_on("assembly", 280)]
+    wanted = [ana_checks(5), next_for_ana("assembly", 280)]
     _ = set_up_full_packing()
     _ = expect_outline(wanted, "check 08:00-08:05, next 08:05-12:45, ana 07:46-13:05, 2 changes")
   })
@@ -48,7 +48,7 @@ test "someone who goes straight on to another task isn't shut in" {
 test "a task starts later if there'd be no way out during a long gap after it" {
   with_server(() => {
     _ = set_up_full_packing()
-    (in_packing, at_three) = (ana_goes_on("packing", 10), ana_goes_on("assembly", 5, "15:00"))
+    (in_packing, at_three) = (next_for_ana("packing", 10), next_for_ana("assembly", 5, "15:00"))
     _ = expect_outline(
       [ana_checks(5), in_packing],
       "check 13:09-13:14, next 13:16-13:26, ana 12:55-13:29, 2 changes",
@@ -75,7 +75,7 @@ test "a new task behind a full room is put off, though its person has to wait ei
   with_server(() => {
     _ = set_up_full_packing()
     expect outline(revise(book_from_seven([ana_checks(300)]), "09:00", [
-      ana_goes_on("assembly", 5),
+      next_for_ana("assembly", 5),
     ])) == "check 08:00-09:00, next 11:55-12:00, ana 07:46-13:05, 2 changes"
   })
 }
