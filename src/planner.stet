@@ -221,7 +221,7 @@ fn Planner.withdraw(edit self, person: Str) -> List<Outing> {
 fn Planner.commit(edit self, person: Str, take outings: List<Outing>) {
   for outing in outings {
     @ledger.reserve(outing)
-    @effort.spend(200 * outing.steps.size + 4 * outing.span().minutes())  // and for releasing it
+    @effort.count_reserving(outing.steps.size, outing.span().minutes())
   }
 
   @itineraries[person] = outings

@@ -38,7 +38,7 @@ fn carry_on(
     if revision.best is none { fail e }
   }
 
-  effort.spend(allowance.spent)
+  effort.include(allowance)
   revision.best
 }
 

@@ -196,7 +196,7 @@ fn Search.new(
     cost: i32(cost_of_taking(link)),
   })
 
-  effort.spend(30 * ledger.floor.links.size + 2_000)
+  effort.count_new_search(ledger.floor.links.size)
   var costs = List.filled((longest_link + 1) * rooms, unreached)
   costs[longest_link * rooms + from.room] = 0
   Search {
@@ -232,7 +232,7 @@ fn Search.first_arrival(edit self, edit effort: Effort, due: Minute) -> Minute? 
 // asked.
 fn Search.advance(edit self, edit effort: Effort) {
   (rooms, row) = (@ledger.floor.rooms.size, @costs.size)
-  var costs = replace(edit @costs, []), questions = 0
+  var costs = replace(edit @costs, [])
   costs.grow_by(rooms, unreached)
   for room in 0..rooms {
     before = costs[row - rooms + room]
@@ -243,11 +243,11 @@ fn Search.advance(edit self, edit effort: Effort) {
   for id, hop in @hops {
     cost = costs[row - hop.back] + hop.cost
     if cost >= costs[row + hop.to] { continue }
-    questions += @links[id].minutes + 6
+    effort.count_question(@links[id].minutes)
     if @can_take(@links[id], @now + 1) { costs[row + hop.to] = cost }
   }
 
-  effort.spend(2 * rooms + @hops.size + 2 * questions + 20)
+  effort.count_row(rooms, @hops.size)
   @now += 1
   if costs[row..].any(cost => cost != unreached) { @last_reached = @now }
   @costs = costs

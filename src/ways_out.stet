@@ -91,9 +91,9 @@ fn Trial.ranks(self) -> List<(Grade, Minute)> {
 }
 
 fn fastest_way(ledger: Ledger, take kept: Outing, due: Minute, allowed: Grade) -> Outing? {
-  var unchecked = Effort.of(0)  // Getting people out never gives up.
+  var effort = Effort.unlimited()  // Getting people out never gives up.
   kept.steps += try fastest_out(
-    edit unchecked,
+    edit effort,
     ledger,
     kept.member(),
     position_after(ledger, kept),
