@@ -116,7 +116,7 @@ pub fn Floor.cleanest_needed(self, from: Size, to: Size, with_cart: Bool) -> Gra
 
 // Whether these steps, which lead on from a room, have a trip that enters a cleaner room than it
 // needs. A trip ends at work, outside or with the last step.
-pub fn Floor.has_detour(self, from: Size, steps: [Step], with_cart: Bool) -> Bool {
+pub fn Floor.has_detour_in(self, steps: [Step], from: Size, with_cart: Bool) -> Bool {
   var origin = from, cleanest = Grade.unclassified
   for at, step in steps {
     if step.is_in_airlock() { continue }
@@ -130,10 +130,10 @@ pub fn Floor.has_detour(self, from: Size, steps: [Step], with_cart: Bool) -> Boo
   false
 }
 
-// The same for what follows this many of an outing's steps.
-pub fn Floor.has_detour_after(self, outing: Outing, done: Int) -> Bool {
-  from = if done == 0 { outside_id } else { @id(outing.steps[done - 1].place) }
-  @has_detour(from, outing.steps[done..], outing.cart is not none)
+// The same for an outing's steps from this position on.
+pub fn Floor.has_detour_from_step(self, outing: Outing, first: Int) -> Bool {
+  from = if first == 0 { outside_id } else { @id(outing.steps[first - 1].place) }
+  @has_detour_in(outing.steps[first..], from, outing.cart is not none)
 }
 
 // Returns a room's position in `rooms`, or an airlock's in `airlocks`.

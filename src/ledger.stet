@@ -59,8 +59,8 @@ pub fn Ledger.can_reserve(self, outing: Outing) -> Bool {
 }
 
 // Whether the outing has a detour, apart from in what a revision keeps as the window starts.
-pub fn Ledger.has_detour(self, outing: Outing) -> Bool {
-  @floor.has_detour_after(outing, outing.steps_kept(@window.start))
+pub fn Ledger.has_detour_after_kept_steps(self, outing: Outing) -> Bool {
+  @floor.has_detour_from_step(outing, outing.steps_kept(@window.start))
 }
 
 // The outing must pass `can_reserve`. This doesn't test that there's space for it. Whatever is

@@ -9,6 +9,7 @@ part planner_carry_on, planner_resume, planner_waits
 import ./effort { Effort, TooHard }
 import ./floor { outside_id }
 import ./ledger { Ledger }
+import ./leeway { Leeway }
 import ./minute { Minute, Span }
 import ./name { Name }
 import ./outing { Member, Outing, Step }
@@ -71,7 +72,7 @@ fn one_after_another(
   tasks: [Task],
   inside: [Outing],
 ) -> Plan? {
-  if inside.any(outing => ledger.has_detour(outing)) { return none }
+  if inside.any(outing => ledger.has_detour_after_kept_steps(outing)) { return none }
   var all = Plan { starts: [], outings: inside }
   for task in tasks {
     opening = all.outings.map(outing => outing.span().end).max() else ledger.window.start
@@ -139,7 +140,7 @@ fn Planner.complete(edit self, tasks: [Task]) -> Plan {
 
   // Someone who's boxed in by what a revision keeps has no task to put off.
   outings = @itineraries.values().flat_map(theirs => theirs)
-  if outings.first_where(outing => @ledger.has_detour(outing)) is some(stray) {
+  if outings.first_where(outing => @ledger.has_detour_after_kept_steps(outing)) is some(stray) {
     at = tasks.find_where(task => task.has(stray.person)) else panic("everyone here has a task")
     fail Unplannable { task: at, reason: :no_time }
   }
@@ -253,12 +254,13 @@ fn Planner.attempt(edit self, placed: Placed, earliest: Minute) -> Attempt {
   // Teammates who are late get in each other's way in a full room, which would put the next try off
   // for too long. So they first gather with the run of the plant, and then again if that used it.
   (task, start) = (placed.ordered, placed.start)
-  for may_detour in [true, false] {
-    team = @gather(task, start, earliest, may_detour) else return :hopeless
-    if team.last_arrival > start { return :try_again_at(team.last_arrival) }
-    if not team.has_detour { break }
+  var team = @gather(task, start, earliest, :anywhere) else return :hopeless
+  if team.last_arrival <= start and team.has_detour {
     @undo(placed)
+    team = @gather(task, start, earliest, :no_detour) else return :hopeless
   }
+
+  if team.last_arrival > start { return :try_again_at(team.last_arrival) }
 
   end = Position { room: @ledger.floor.id(task.room), minute: start + task.minutes }
   for member in task.team {
@@ -274,7 +276,7 @@ fn Planner.attempt(edit self, placed: Placed, earliest: Minute) -> Attempt {
 // It's a detour only if there's no other, and `let_out` rules that out if it's ever needed.
 fn Planner.any_way_out(edit self, member: Member, from: Position) -> List<Step>? {
   route_out(edit @effort, @ledger, member, from)
-    else route_out(edit @effort, @ledger, member, from, allowed: :iso5)
+    else route_out(edit @effort, @ledger, member, from, leeway: :anywhere)
 }
 
 data Gathering { first_departure: Minute, last_arrival: Minute, has_detour: Bool }
@@ -285,12 +287,12 @@ fn Planner.gather(
   task: Task,
   start: Minute,
   earliest: Minute,
-  may_detour: Bool,
+  leeway: Leeway,
 ) -> Gathering? {
   var first_departure = start, last_arrival = start, has_detour = false
   for member in task.team {
     ahead_of_teammates = first_departure - @minutes_to_reach(task, member) - most_minutes_early
-    trip = try @bring_in(member, task, start, max(earliest, ahead_of_teammates), may_detour)
+    trip = try @bring_in(member, task, start, max(earliest, ahead_of_teammates), leeway)
     if trip.departure is some(minute) { first_departure = min(first_departure, minute) }
     last_arrival = max(last_arrival, trip.arrival)
     has_detour = has_detour or trip.has_detour
@@ -312,7 +314,7 @@ fn Planner.rehearse_gathering(edit self, task: Task) -> Int {
   enough = task.team.sum(member => @minutes_to_reach(task, member) + most_minutes_early)
   window = Span { start: 0, end: min(enough, @ledger.window.minutes()) }
   var rehearsal = Planner { ledger: Ledger(copy @ledger.floor, window), effort: @effort }
-  team = rehearsal.gather(task, window.end, window.start, may_detour: false)
+  team = rehearsal.gather(task, window.end, window.start, :no_detour)
   @effort = rehearsal.effort
   window.end - (team?.first_departure else window.start)
 }
@@ -334,13 +336,13 @@ fn Planner.bring_in(
   task: Task,
   start: Minute,
   earliest: Minute,
-  may_detour: Bool,
+  leeway: Leeway,
 ) -> Trip? {
   var outings = @withdraw(member.person)
   is_staying = can_go_on(outings, member) and out_at(outings) > earliest
   if not is_staying and not @finish(edit outings) { return none }
   room = @ledger.floor.id(task.room)
-  (from, route) = try @set_out(edit outings, member, room, start, earliest, may_detour)
+  (from, route) = try @set_out(edit outings, member, room, start, earliest, leeway)
   extend(edit outings, member, route.steps)
   if route.arrival == start {
     span = Span { start, end: start + task.minutes }
@@ -355,8 +357,8 @@ fn Planner.bring_in(
   Trip {
     departure: if entry >= from.minute { entry } else { none },
     arrival: route.arrival,
-    has_detour: may_detour
-      and @ledger.floor.has_detour(from.room, route.steps, member.cart is not none),
+    has_detour: leeway is not :no_detour
+      and @ledger.floor.has_detour_in(route.steps, from.room, member.cart is not none),
   }
 }
 
@@ -375,14 +377,14 @@ fn Planner.set_out(
   room: Size,
   due: Minute,
   earliest: Minute,
-  may_detour: Bool,
+  leeway: Leeway,
 ) -> (Position, Route)? {
   outside_from = outings.last().map(last => last.span().end) else @ledger.window.start
   if can_go_on(outings, member) {
     last = outings[outings.size - 1]
     from = @start_of_way_out(last)
     if (outside_from > earliest or @leaves_by_detour(last))
-        and route_to(edit @effort, @ledger, member, from, room, due, may_detour) is some(route) {
+        and route_to(edit @effort, @ledger, member, from, room, due, leeway) is some(route) {
       return (@drop_way_out(edit outings), route)
     }
   }
@@ -392,7 +394,7 @@ fn Planner.set_out(
   // Their old way out may be one that a search can't find: a detour, or one with a turn that was
   // booked before the layout made turns shorter.
   from = Position { room: outside_id, minute: max(outside_from, earliest) }
-  (from, try route_to(edit @effort, @ledger, member, from, room, due, may_detour))
+  (from, try route_to(edit @effort, @ledger, member, from, room, due, leeway))
 }
 
 // A way out follows the outing's last task, or what a revision keeps if that's later.
@@ -407,7 +409,7 @@ fn Planner.start_of_way_out(self, outing: Outing) -> Position {
 }
 
 fn Planner.leaves_by_detour(self, outing: Outing) -> Bool {
-  @ledger.floor.has_detour_after(outing, @steps_before_way_out(outing))
+  @ledger.floor.has_detour_from_step(outing, @steps_before_way_out(outing))
 }
 
 // Cuts off an itinerary's last way out, and returns where that leaves the person.

@@ -56,8 +56,10 @@ pub fn revise(take ledger: Ledger, was: Booking, tasks: [Task], until: Minute, b
 
 // Whether this way out is a detour, for someone whose stored outing was about to have one too.
 fn is_on_stored_detour(ledger: Ledger, way_out: Outing, stored: [Outing]) -> Bool {
-  ledger.has_detour(way_out)
-    and stored.any(outing => outing.person == way_out.person and ledger.has_detour(outing))
+  ledger.has_detour_after_kept_steps(way_out)
+    and stored.any(
+      outing => outing.person == way_out.person and ledger.has_detour_after_kept_steps(outing)
+    )
 }
 
 // Someone whose kept steps take them outside sets out afresh, like a newcomer.

@@ -4,9 +4,10 @@ import ./cart { Load }
 import ./effort { Effort }
 import ./floor { Floor, Link, outside_id }
 import ./ledger { Ledger }
+import ./leeway { Leeway }
 import ./minute { Minute, Span }
 import ./outing { Activity, Member, Outing, Step }
-import ./plant { Grade, cleaner_of }
+import ./plant { cleaner_of }
 
 // Waiting outside costs nothing, so people set out as late as they can. A minute inside costs about
 // 10, and least in the room that they're going to, where they aren't in their teammates' way.
@@ -38,23 +39,29 @@ pub fn route_to(
   from: Position,
   goal: Size,
   due: Minute,
-  may_detour: Bool = false,
+  leeway: Leeway = :no_detour,
 ) -> Route? {
-  if may_detour {
-    return route_by(edit effort, ledger.floor.links, ledger, member, from, goal, due)
+  (floor, with_cart) = (ledger.floor, member.cart is not none)
+  if leeway is :anywhere {
+    // The ledger keeps a cart out of links that take none. Leaving those out here would find the
+    // same route, but change the count of effort.
+    return route_by(edit effort, floor.links, ledger, member, from, goal, due)
   }
 
-  (floor, with_cart) = (ledger.floor, member.cart is not none)
-  coming_in = floor.cleanest_needed(outside_id, goal, with_cart)
-  links = links_for(floor, member, from.room, outside_id, allowed: coming_in)
+  needed = cleaner_of(
+    floor.cleanest_needed(from.room, outside_id, with_cart),
+    floor.cleanest_needed(outside_id, goal, with_cart),
+  )
+
+  links = floor.links_within(leeway.cleanest(needed), with_cart)
   route = try route_by(edit effort, links, ledger, member, from, goal, due)
-  if not floor.has_detour(from.room, route.steps, with_cart) { return route }
+  if not floor.has_detour_in(route.steps, from.room, with_cart) { return route }
 
   // Staying inside is one trip and going out and back is two, each with a limit of its own.
-  indoors = links_for(floor, member, from.room, goal).filter(link => link.to != outside_id)
+  indoors = links_for(floor, member, from.room, goal, leeway).filter(link => link.to != outside_id)
   routes = [
     route_by(edit effort, indoors, ledger, member, from, goal, due),
-    out_and_back(edit effort, ledger, member, from, goal, due),
+    out_and_back(edit effort, ledger, member, from, goal, due, leeway),
   ]
 
   routes.filter_map(found => found).min_by(found => (found.arrival, found.cost))
@@ -67,37 +74,37 @@ fn out_and_back(
   from: Position,
   goal: Size,
   due: Minute,
+  leeway: Leeway,
 ) -> Route? {
-  out = try fastest_out(edit effort, ledger, member, from)
+  out = try fastest_out(edit effort, ledger, member, from, leeway)
   outside = Position { room: outside_id, minute: out.arrival }
-  links = links_for(ledger.floor, member, outside_id, goal)
+  links = links_for(ledger.floor, member, outside_id, goal, leeway)
   back = try route_by(edit effort, links, ledger, member, outside, goal, due)
   Route { steps: out.steps + back.steps, arrival: back.arrival, cost: out.cost + back.cost }
 }
 
-// It may go through rooms as clean as `allowed`, even if that's a detour.
 pub fn fastest_out(
   edit effort: Effort,
   ledger: Ledger,
   member: Member,
   from: Position,
-  allowed: Grade = :unclassified,
+  leeway: Leeway = :no_detour,
 ) -> Route? {
-  links = links_for(ledger.floor, member, from.room, outside_id, allowed)
+  links = links_for(ledger.floor, member, from.room, outside_id, leeway)
   route_by(edit effort, links, ledger, member, from, outside_id, due: from.minute)
 }
 
 // Returns steps that lead outside. They may be a little slower than others, if that saves a change
-// and they still end by `due`. `allowed` is as for `fastest_out`.
+// and they still end by `due`.
 pub fn route_out(
   edit effort: Effort,
   ledger: Ledger,
   member: Member,
   from: Position,
   due: Minute? = none,
-  allowed: Grade = :unclassified,
+  leeway: Leeway = :no_detour,
 ) -> List<Step>? {
-  links = links_for(ledger.floor, member, from.room, outside_id, allowed)
+  links = links_for(ledger.floor, member, from.room, outside_id, leeway)
   var search = Search(edit effort, links, ledger, member, from, outside_id)
   first = try search.first_arrival(edit effort, from.minute)
   latest = min(first + minutes_per_change, ledger.window.end)
@@ -109,15 +116,9 @@ pub fn route_out(
 }
 
 // The links that one trip may take.
-fn links_for(
-  floor: Floor,
-  member: Member,
-  from: Size,
-  to: Size,
-  allowed: Grade = :unclassified,
-) -> List<Link> {
+fn links_for(floor: Floor, member: Member, from: Size, to: Size, leeway: Leeway) -> List<Link> {
   with_cart = member.cart is not none
-  floor.links_within(cleaner_of(floor.cleanest_needed(from, to, with_cart), allowed), with_cart)
+  floor.links_within(leeway.cleanest(floor.cleanest_needed(from, to, with_cart)), with_cart)
 }
 
 fn route_by(

@@ -5,9 +5,9 @@
 // detour through a cleaner room.
 import ./effort { Effort }
 import ./ledger { Ledger }
+import ./leeway { Leeway }
 import ./minute { Minute }
 import ./outing { Outing }
-import ./plant { Grade }
 import ./route_search { fastest_out, position_after }
 
 // Returns each outing as far as it's kept, and then the fastest way out that has no detour. If
@@ -26,7 +26,7 @@ pub fn find(ledger: Ledger, leavers: [Outing], stayers: [Outing]) -> List<Outing
       edit exit = exits[at]
       if exit.standing is :holds_old_way or trial.reroute(at, exit.due) { continue }
       is_anyone_stuck = true
-      is_detour = ledger.has_detour(exit.was.idle_from(ledger.window.start))
+      is_detour = ledger.has_detour_after_kept_steps(exit.was.idle_from(ledger.window.start))
       exit.standing = if is_detour and exit.standing is :in_turn { :first } else { :holds_old_way }
     }
 
@@ -58,10 +58,9 @@ fn Trial.new(take ledger: Ledger, exits: [Exit]) -> Trial {
 }
 
 // Gives this outing the fastest way out. Returns false, and leaves it alone, if that's after `due`.
-// It may be a detour through rooms as clean as `allowed`.
-fn Trial.reroute(edit self, at: Size, due: Minute, allowed: Grade = :unclassified) -> Bool {
+fn Trial.reroute(edit self, at: Size, due: Minute, leeway: Leeway = :no_detour) -> Bool {
   @ledger.release(@outings[at])
-  found = fastest_way(@ledger, @outings[at].cut_at(@ledger.window.start), due, allowed)
+  found = fastest_way(@ledger, @outings[at].cut_at(@ledger.window.start), due, leeway)
   if found is some(outing) { @outings[at] = outing }
   @ledger.reserve(@outings[at])
   found is not none
@@ -71,9 +70,9 @@ fn Trial.reroute(edit self, at: Size, due: Minute, allowed: Grade = :unclassifie
 fn Trial.speed_up(edit self, exits: [Exit]) {
   loop {
     ranks = @ranks()
-    for at, (cleanest, end) in ranks {
-      for allowed in Grade.all.filter(grade => not grade.is_cleaner_than(cleanest)) {
-        if @reroute(at, if allowed == cleanest { end } else { exits[at].due }, allowed) { break }
+    for at, (taken, end) in ranks {
+      for leeway in taken.stricter() + [taken] {
+        if @reroute(at, if leeway == taken { end } else { exits[at].due }, leeway) { break }
       }
     }
 
@@ -81,23 +80,27 @@ fn Trial.speed_up(edit self, exits: [Exit]) {
   }
 }
 
-// For each way out, the cleanest grade of its detour if it has one, and its end.
-fn Trial.ranks(self) -> List<(Grade, Minute)> {
+// For each way out, the leeway that it takes, and its end.
+fn Trial.ranks(self) -> List<(Leeway, Minute)> {
   @outings.map(outing => {
-    if not @ledger.has_detour(outing) { return (Grade.unclassified, outing.span().end) }
+    if not @ledger.has_detour_after_kept_steps(outing) {
+      return (Leeway.no_detour, outing.span().end)
+    }
+
     grades = outing.steps[outing.steps_kept(@ledger.window.start)..].map(step => step.clothing)
-    (grades.max_by(grade => Int(grade)) else panic("a detour has a step"), outing.span().end)
+    cleanest = grades.max_by(grade => Int(grade)) else panic("a detour has a step")
+    (Leeway.up_to(cleanest), outing.span().end)
   })
 }
 
-fn fastest_way(ledger: Ledger, take kept: Outing, due: Minute, allowed: Grade) -> Outing? {
+fn fastest_way(ledger: Ledger, take kept: Outing, due: Minute, leeway: Leeway) -> Outing? {
   var effort = Effort.unlimited()  // Getting people out never gives up.
   kept.steps += try fastest_out(
     edit effort,
     ledger,
     kept.member(),
     position_after(ledger, kept),
-    allowed,
+    leeway,
   )?.steps
   if kept.span().end <= due { kept } else { none }
 }

@@ -3,7 +3,7 @@ import ./minute { Span }
 import ./model
 import ./name { Name }
 import ./planner
-import ./plant { Airlock, Door, Plant, Room }
+import ./plant { Airlock, Door, Grade, Plant, Room }
 import ./safety
 import ./samples { describe, ledger_of, outing_of, sample_plant, task_for }
 
@@ -110,11 +110,11 @@ fn expect_everyone_out(edit rng: Rng, plant: Plant, bookings: Int) {
       kept = was.cut_at(from)
       grades = outing.steps[kept.steps.size..].map(step => step.clothing)
       cleanest = grades.max_by(grade => Int(grade)) else Grade.unclassified
-      expect fastest_way(rest, kept, outing.span().end - 1, cleanest) is none
+      expect fastest_way(rest, kept, outing.span().end - 1, :up_to(cleanest)) is none
 
       // A cleaner room is only for someone who couldn't be out in time without it.
       if model.enters_needless_room(plant, outing, from) {
-        expect fastest_way(rest, kept, was.span().end, Grade.all[Int(cleanest) - 1]) is none
+        expect fastest_way(rest, kept, was.span().end, :up_to(Grade.all[Int(cleanest) - 1])) is none
       }
     }
   }
