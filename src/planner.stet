@@ -13,9 +13,8 @@ import ./leeway { Leeway }
 import ./minute { Minute, Span }
 import ./name { Name }
 import ./outing { Member, Outing, Step }
-import ./route_search {
-  Position, Route, minutes_worth_waiting, position_after, route_out, route_to,
-}
+import ./route_search { Position, Route, minutes_worth_waiting, route_out, route_to }
+import ./schedule { Schedule, can_go_on, extend, out_at }
 import ./task { Task }
 
 // How much earlier than their route and their teammates call for someone may be sent in, to get
@@ -98,8 +97,11 @@ fn with_planner<T>(
   inside: [Outing],
   work: fn(edit Planner) -> T fails Unplannable | TooHard,
 ) -> T {
-  var planner = Planner { ledger, effort }
-  for outing in inside { planner.commit(outing.person, [outing]) }
+  var planner = Planner { schedule: Schedule(ledger), effort }
+  for outing in inside {
+    planner.schedule.commit(edit planner.effort, outing.person, [outing])
+  }
+
   outcome = work(edit planner) catch e {
     effort = planner.effort
     fail e
@@ -111,7 +113,7 @@ fn with_planner<T>(
 
 // Places tasks until this many have a start.
 fn Planner.place(edit self, tasks: [Task], count: Size) {
-  opening = @ledger.window.start
+  opening = @schedule.ledger.window.start
   while @placed.size < count {
     at = @placed.size
     task = tasks[at]
@@ -127,7 +129,9 @@ fn Planner.place(edit self, tasks: [Task], count: Size) {
     placed.push(added)
     if @let_out_of_gaps(placed) is some(delay) {
       @put_off_until[delay.task] = delay.start
-      for undone in reverse placed.split_off(delay.task) { @undo(undone) }
+      for undone in reverse placed.split_off(delay.task) {
+        @schedule.restore(edit @effort, undone.before)
+      }
     }
 
     @placed = placed
@@ -139,8 +143,9 @@ fn Planner.complete(edit self, tasks: [Task]) -> Plan {
   @place(tasks, tasks.size)
 
   // Someone who's boxed in by what a revision keeps has no task to put off.
-  outings = @itineraries.values().flat_map(theirs => theirs)
-  if outings.first_where(outing => @ledger.has_detour_after_kept_steps(outing)) is some(stray) {
+  outings = @schedule.outings()
+  if outings.first_where(outing => @schedule.ledger.has_detour_after_kept_steps(outing))
+      is some(stray) {
     at = tasks.find_where(task => task.has(stray.person)) else panic("everyone here has a task")
     fail Unplannable { task: at, reason: :no_time }
   }
@@ -160,9 +165,8 @@ fn never_possible(ledger: Ledger, task: Task) -> Reason? {
 }
 
 type Planner {
-  ledger: Ledger,
+  schedule: Schedule,
   effort: Effort,
-  itineraries: Map<Text, List<Outing>> = Map(),
   placed: List<Placed> = [],
   put_off_until: Map<Int, Minute> = Map(),  // by the task's position
   pinned: Size = 0,  // This many of the first tasks have to start as the window does.
@@ -185,18 +189,18 @@ fn Placed.end(self) -> Minute { @start + @task.minutes }
 fn Planner.add(edit self, task: Task, earliest: Minute, to_come: [Task]) -> Placed? {
   // Those who are inside go first, so that their old ways out don't hold up the rest.
   var ordered = copy task
-  ordered.team.sort_by(member => not can_go_on(@itineraries.get(member.person) else [], member))
+  ordered.team.sort_by(member => not can_go_on(@schedule.itinerary(member.person), member))
   finishers = task.team.filter(member => not to_come.any(other => other.has(member.person)))
   is_pinned = @placed.size < @pinned
   most_lead = most_minutes_early + if is_pinned { 0 } else { @minutes_to_gather(ordered) }
-  before = Map.of(ordered.team, member => (member.person, @withdraw(member.person)))
+  before = Map.of(ordered.team, member => (member.person, @schedule.withdraw(member.person)))
   is_open = @open_minutes(task)
   var placed = Placed { task, ordered, start: earliest, before }
   loop {
     @effort.check()
-    @undo(placed)
-    placed.start = try first_opening(is_open, @ledger.window, placed.start, task.minutes)
-    if is_pinned and placed.start > @ledger.window.start { return none }
+    @schedule.restore(edit @effort, placed.before)
+    placed.start = try first_opening(is_open, @schedule.ledger.window, placed.start, task.minutes)
+    if is_pinned and placed.start > @schedule.ledger.window.start { return none }
     placed.start = match @attempt(placed, placed.start - most_lead) {
       :started => @let_out(placed, finishers) else return placed
       :try_again_at(later) => later
@@ -205,35 +209,13 @@ fn Planner.add(edit self, task: Task, earliest: Minute, to_come: [Task]) -> Plac
   }
 }
 
-// Gives the team the itineraries that it had before. Any later task must have been undone.
-fn Planner.undo(edit self, placed: Placed) {
-  for person, _ in placed.before { _ = @withdraw(person) }
-  for person, outings in placed.before { @commit(person, outings) }
-}
-
-// Removes a person's itinerary, and frees what it had reserved.
-fn Planner.withdraw(edit self, person: Str) -> List<Outing> {
-  outings = replace(edit @itineraries.get_or_insert(person, []), [])
-  for outing in outings { @ledger.release(outing) }
-  outings
-}
-
-// The person's itinerary must have been withdrawn.
-fn Planner.commit(edit self, person: Str, take outings: List<Outing>) {
-  for outing in outings {
-    @ledger.reserve(outing)
-    @effort.count_reserving(outing.steps.size, outing.span().minutes())
-  }
-
-  @itineraries[person] = outings
-}
-
 // For each minute of the window, whether the whole team is free and the room has places for it.
 fn Planner.open_minutes(self, task: Task) -> List<Bool> {
-  (room, window) = (@ledger.floor.id(task.room), @ledger.window)
-  busy = task.team.map(member => @ledger.busy_minutes(member))
+  (room, window) = (@schedule.ledger.floor.id(task.room), @schedule.ledger.window)
+  busy = task.team.map(member => @schedule.ledger.busy_minutes(member))
   List.filled_by(window.minutes(), i => {
-    @ledger.has_places(room, window.start + i, task.team.size) and not busy.any(row => row[i])
+    @schedule.ledger.has_places(room, window.start + i, task.team.size)
+      and not busy.any(row => row[i])
   })
 }
 
@@ -256,27 +238,20 @@ fn Planner.attempt(edit self, placed: Placed, earliest: Minute) -> Attempt {
   (task, start) = (placed.ordered, placed.start)
   var team = @gather(task, start, earliest, :anywhere) else return :hopeless
   if team.last_arrival <= start and team.has_detour {
-    @undo(placed)
+    @schedule.restore(edit @effort, placed.before)
     team = @gather(task, start, earliest, :no_detour) else return :hopeless
   }
 
   if team.last_arrival > start { return :try_again_at(team.last_arrival) }
 
-  end = Position { room: @ledger.floor.id(task.room), minute: start + task.minutes }
+  end = Position { room: @schedule.ledger.floor.id(task.room), minute: start + task.minutes }
   for member in task.team {
-    var outings = @withdraw(member.person)
-    steps = @any_way_out(member, end) else return @after_being_trapped(member, end)
-    extend(edit outings, member, steps)
-    @commit(member.person, outings)
+    var outings = @schedule.withdraw(member.person)
+    if not @schedule.finish(edit @effort, edit outings) { return @after_being_trapped(member, end) }
+    @schedule.commit(edit @effort, member.person, outings)
   }
 
   :started
-}
-
-// It's a detour only if there's no other, and `let_out` rules that out if it's ever needed.
-fn Planner.any_way_out(edit self, member: Member, from: Position) -> List<Step>? {
-  route_out(edit @effort, @ledger, member, from)
-    else route_out(edit @effort, @ledger, member, from, leeway: :anywhere)
 }
 
 data Gathering { first_departure: Minute, last_arrival: Minute, has_detour: Bool }
@@ -312,15 +287,19 @@ fn Planner.minutes_to_gather(edit self, task: Task) -> Int {
 
 fn Planner.rehearse_gathering(edit self, task: Task) -> Int {
   enough = task.team.sum(member => @minutes_to_reach(task, member) + most_minutes_early)
-  window = Span { start: 0, end: min(enough, @ledger.window.minutes()) }
-  var rehearsal = Planner { ledger: Ledger(copy @ledger.floor, window), effort: @effort }
+  window = Span { start: 0, end: min(enough, @schedule.ledger.window.minutes()) }
+  var rehearsal = Planner {
+    schedule: Schedule(Ledger(copy @schedule.ledger.floor, window)),
+    effort: @effort,
+  }
+
   team = rehearsal.gather(task, window.end, window.start, :no_detour)
   @effort = rehearsal.effort
   window.end - (team?.first_departure else window.start)
 }
 
 fn Planner.minutes_to_reach(self, task: Task, member: Member) -> Int {
-  floor = @ledger.floor
+  floor = @schedule.ledger.floor
   floor.fewest_minutes(outside_id, floor.id(task.room), with_cart: member.cart is not none)
     else panic("`never_possible` found a way in")
 }
@@ -338,34 +317,28 @@ fn Planner.bring_in(
   earliest: Minute,
   leeway: Leeway,
 ) -> Trip? {
-  var outings = @withdraw(member.person)
+  var outings = @schedule.withdraw(member.person)
   is_staying = can_go_on(outings, member) and out_at(outings) > earliest
-  if not is_staying and not @finish(edit outings) { return none }
-  room = @ledger.floor.id(task.room)
+  if not is_staying and not @schedule.finish(edit @effort, edit outings) { return none }
+  room = @schedule.ledger.floor.id(task.room)
   (from, route) = try @set_out(edit outings, member, room, start, earliest, leeway)
   extend(edit outings, member, route.steps)
   if route.arrival == start {
     span = Span { start, end: start + task.minutes }
-    clothing = @ledger.floor.rooms[room].grade
+    clothing = @schedule.ledger.floor.rooms[room].grade
     extend(edit outings, member, [
       Step { place: task.room, span, activity: :work(task.name), clothing },
     ])
   }
 
   entry = outings[outings.size - 1].span().start
-  @commit(member.person, outings)
+  @schedule.commit(edit @effort, member.person, outings)
   Trip {
     departure: if entry >= from.minute { entry } else { none },
     arrival: route.arrival,
     has_detour: leeway is not :no_detour
-      and @ledger.floor.has_detour_in(route.steps, from.room, member.cart is not none),
+      and @schedule.ledger.floor.has_detour_in(route.steps, from.room, member.cart is not none),
   }
-}
-
-// Whether the member can go straight on from their last task. To change their cart or what they
-// carry, they go outside.
-fn can_go_on(outings: [Outing], member: Member) -> Bool {
-  outings.last() is some(last) and last.cart == member.cart and last.carries == member.carries
 }
 
 // Returns where the member's route to a room begins, and that route. If it begins inside, this
@@ -379,13 +352,14 @@ fn Planner.set_out(
   earliest: Minute,
   leeway: Leeway,
 ) -> (Position, Route)? {
-  outside_from = outings.last().map(last => last.span().end) else @ledger.window.start
+  outside_from = outings.last().map(last => last.span().end) else @schedule.ledger.window.start
   if can_go_on(outings, member) {
     last = outings[outings.size - 1]
-    from = @start_of_way_out(last)
-    if (outside_from > earliest or @leaves_by_detour(last))
-        and route_to(edit @effort, @ledger, member, from, room, due, leeway) is some(route) {
-      return (@drop_way_out(edit outings), route)
+    from = @schedule.start_of_way_out(last)
+    if (outside_from > earliest or @schedule.leaves_by_detour(last))
+        and route_to(edit @effort, @schedule.ledger, member, from, room, due, leeway)
+          is some(route) {
+      return (@schedule.drop_way_out(edit outings), route)
     }
   }
 
@@ -394,48 +368,16 @@ fn Planner.set_out(
   // Their old way out may be one that a search can't find: a detour, or one with a turn that was
   // booked before the layout made turns shorter.
   from = Position { room: outside_id, minute: max(outside_from, earliest) }
-  (from, try route_to(edit @effort, @ledger, member, from, room, due, leeway))
-}
-
-// A way out follows the outing's last task, or what a revision keeps if that's later.
-fn Planner.steps_before_way_out(self, outing: Outing) -> Int {
-  work = outing.steps.find_last_where(step => step.activity is :work(_))
-  max(work.map(at => at + 1) else 0, outing.steps_kept(@ledger.window.start))
-}
-
-fn Planner.start_of_way_out(self, outing: Outing) -> Position {
-  step = outing.steps[@steps_before_way_out(outing) - 1]
-  Position { room: @ledger.floor.id(step.place), minute: step.span.end }
-}
-
-fn Planner.leaves_by_detour(self, outing: Outing) -> Bool {
-  @ledger.floor.has_detour_from_step(outing, @steps_before_way_out(outing))
-}
-
-// Cuts off an itinerary's last way out, and returns where that leaves the person.
-fn Planner.drop_way_out(self, edit outings: List<Outing>) -> Position {
-  edit last = outings[outings.size - 1]
-  last.steps.truncate(@steps_before_way_out(last))
-  position_after(@ledger, last)
-}
-
-// Adds steps to an itinerary. One that follows a `leave` begins a new outing.
-fn extend(edit outings: List<Outing>, member: Member, steps: [Step]) {
-  for step in steps {
-    if edit outings.last() is some(last) and last.steps.last()?.activity != :leave {
-      last.steps.push(step)
-    } else {
-      outings.push(member.outing([step]))
-    }
-  }
+  (from, try route_to(edit @effort, @schedule.ledger, member, from, room, due, leeway))
 }
 
 // Someone who has no way out would have none if they finished later in the same stay. So the next
 // start that's worth trying comes after whatever would force them out of the room.
 fn Planner.after_being_trapped(self, member: Member, at: Position) -> Attempt {
-  is_busy = @ledger.busy_minutes(member)
-  for minute in at.minute..@ledger.window.end {
-    if is_busy[minute - @ledger.window.start] or not @ledger.has_places(at.room, minute, 1) {
+  is_busy = @schedule.ledger.busy_minutes(member)
+  for minute in at.minute..@schedule.ledger.window.end {
+    if is_busy[minute - @schedule.ledger.window.start]
+        or not @schedule.ledger.has_places(at.room, minute, 1) {
       return :try_again_at(minute)
     }
   }

@@ -173,7 +173,7 @@ fn Planner.pin(edit self, tasks: [Task], count: Size) {
 }
 
 fn Planner.try_to_finish(edit self, person: Str) {
-  var outings = @withdraw(person)
-  _ = @finish(edit outings)
-  @commit(person, outings)
+  var outings = @schedule.withdraw(person)
+  _ = @schedule.finish(edit @effort, edit outings)
+  @schedule.commit(edit @effort, person, outings)
 }

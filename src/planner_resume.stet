@@ -29,12 +29,3 @@ fn Plan.released_at(self, person: Str, from: Minute) -> Minute {
     step => step.span.start >= from and step.activity is :work(_) | :leave
   )?.span.start else panic("they have a task")
 }
-
-// Gives an itinerary a way out, if `resume` left it with none. Returns false if there isn't one.
-fn Planner.finish(edit self, edit outings: List<Outing>) -> Bool {
-  last = outings.last() else return true
-  if last.is_finished() { return true }
-  (member, from) = (last.member(), @drop_way_out(edit outings))
-  extend(edit outings, member, @any_way_out(member, from) else return false)
-  true
-}

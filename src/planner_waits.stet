@@ -21,13 +21,13 @@ fn Planner.minutes_to_leave(edit self, task: Task) -> Int {
 }
 
 fn Planner.rehearse_leaving(edit self, task: Task) -> Int {
-  (floor, room) = (@ledger.floor, @ledger.floor.id(task.room))
+  (floor, room) = (@schedule.ledger.floor, @schedule.ledger.floor.id(task.room))
   enough = task.team.sum(member => {
     fewest = floor.fewest_minutes(room, outside_id, with_cart: member.cart is not none)
     most_minutes_shut_in + (fewest else panic("`never_possible` found a way out"))
   })
 
-  window = Span { start: 0, end: min(enough, @ledger.window.minutes()) }
+  window = Span { start: 0, end: min(enough, @schedule.ledger.window.minutes()) }
   var rehearsal = Ledger(copy floor, window), last_out = 0
   for member in task.team {
     steps = route_out(edit @effort, rehearsal, member, Position { room, minute: 0 })
@@ -46,19 +46,19 @@ fn Planner.rehearse_leaving(edit self, task: Task) -> Int {
 fn Planner.let_out(edit self, placed: Placed, members: [Member]) -> Minute? {
   var next_starts = List<Minute>()
   for member in members {
-    at = @itineraries[member.person].find_where(outing => outing.span().has(placed.start))
+    at = @schedule.itinerary(member.person).find_where(outing => outing.span().has(placed.start))
       else panic("they work on the task")
 
-    if not @leaves_by_detour(@itineraries[member.person][at]) {
-      out = @itineraries[member.person][at].span().end
+    if not @schedule.leaves_by_detour(@schedule.itinerary(member.person)[at]) {
+      out = @schedule.itinerary(member.person)[at].span().end
       if out <= placed.end() + most_minutes_shut_in { continue }  // This saves rehearsing.
       if out <= @out_by(placed) { continue }
     }
 
-    var outings = @withdraw(member.person)
+    var outings = @schedule.withdraw(member.person)
     rest = outings.split_off(at + 1)
     if @hurry_out(edit outings, placed) is some(later) { next_starts.push(later) }
-    @commit(member.person, outings + rest)
+    @schedule.commit(edit @effort, member.person, outings + rest)
   }
 
   next_starts.max()
@@ -69,9 +69,9 @@ fn Planner.let_out(edit self, placed: Placed, members: [Member]) -> Minute? {
 fn Planner.hurry_out(edit self, edit outings: List<Outing>, placed: Placed) -> Minute? {
   (last, due) = (outings[outings.size - 1], @out_by(placed))
   member = last.member()
-  from = @drop_way_out(edit outings)
-  var later = @ledger.window.end
-  if route_out(edit @effort, @ledger, member, from, due) is some(steps) {
+  from = @schedule.drop_way_out(edit outings)
+  var later = @schedule.ledger.window.end
+  if route_out(edit @effort, @schedule.ledger, member, from, due) is some(steps) {
     extend(edit outings, member, steps)
     minutes_late = out_at(outings) - due
     if minutes_late <= 0 { return none }
@@ -85,8 +85,6 @@ fn Planner.hurry_out(edit self, edit outings: List<Outing>, placed: Placed) -> M
   }
 }
 
-fn out_at(outings: [Outing]) -> Minute { outings[outings.size - 1].span().end }
-
 // The task at this position has to be placed again, no earlier than `start`.
 data Delay { task: Size, start: Minute }
 
@@ -95,7 +93,7 @@ data Delay { task: Size, start: Minute }
 fn Planner.let_out_of_gaps(edit self, placed: [Placed]) -> Delay? {
   (earlier, next) = (placed[..placed.size - 1], placed[placed.size - 1])
   stayers = next.task.team.filter(member => {
-    @itineraries[member.person].size == next.before[member.person].size
+    @schedule.itinerary(member.person).size == next.before[member.person].size
   })
 
   for member in next.task.team {
@@ -126,7 +124,7 @@ fn Planner.limit_wait(
   excess = @excess_wait(member, last, next, stayers)
   if excess <= 0 { return none }
 
-  rest = @withdraw(member.person)
+  rest = @schedule.withdraw(member.person)
     .flat_map(outing => outing.steps)
     .filter(step => step.span.start >= next.start)
   var outings = next.before[member.person]
@@ -134,11 +132,17 @@ fn Planner.limit_wait(
 
   earliest = next.start - @minutes_to_gather(next.task) - most_minutes_early
   from = Position { room: outside_id, minute: max(out_at(outings), earliest) }
-  route =
-    route_to(edit @effort, @ledger, member, from, @ledger.floor.id(next.task.room), next.start)
+  route = route_to(
+    edit @effort,
+    @schedule.ledger,
+    member,
+    from,
+    @schedule.ledger.floor.id(next.task.room),
+    next.start,
+  )
   if route is some(back) and back.arrival == next.start {
     extend(edit outings, member, back.steps + rest)
-    @commit(member.person, outings)
+    @schedule.commit(edit @effort, member.person, outings)
     return none
   }
 
@@ -155,15 +159,21 @@ fn Planner.excess_wait(
   next: Placed,
   stayers: [Member],
 ) -> Int {
-  (from, to) = (@ledger.floor.id(last.task.room), @ledger.floor.id(next.task.room))
-  worth = min(minutes_worth_waiting(@ledger.floor, member, from, to), most_minutes_early)
+  (from, to) =
+    (@schedule.ledger.floor.id(last.task.room), @schedule.ledger.floor.id(next.task.room))
+  worth = min(minutes_worth_waiting(@schedule.ledger.floor, member, from, to), most_minutes_early)
   for_round_trip = next.start - last.end() - worth
   if for_round_trip <= @minutes_to_reach(next.task, member) { return 0 }  // This saves rehearsing.
 
   // A team may be slower in the order that it really leaves in, and no later start would mend that.
   going_out = max(@minutes_to_leave(last.task), @minutes_to_leave(last.ordered))
   way_out = next.before[member.person].last() else panic("they work on `last`")
-  out = if @leaves_by_detour(way_out) { @ledger.window.end } else { way_out.span().end }
+  out = if @schedule.leaves_by_detour(way_out) {
+    @schedule.ledger.window.end
+  } else {
+    way_out.span().end
+  }
+
   held_up = out - last.end() - going_out
   if held_up <= 0 { return 0 }
 
