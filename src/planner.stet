@@ -8,18 +8,14 @@ part planner_carry_on, planner_resume, planner_waits
 
 import ./effort { Effort, TooHard }
 import ./floor { outside_id }
+import ./gathering { Summons, gather, minutes_to_reach, most_minutes_early }
 import ./ledger { Ledger }
-import ./leeway { Leeway }
 import ./minute { Minute, Span }
 import ./name { Name }
-import ./outing { Member, Outing, Step }
-import ./route_search { Position, Route, minutes_worth_waiting, route_out, route_to }
+import ./outing { Member, Outing }
+import ./route_search { Position, minutes_worth_waiting, route_out, route_to }
 import ./schedule { Schedule, can_go_on, extend, out_at }
 import ./task { Task }
-
-// How much earlier than their route and their teammates call for someone may be sent in, to get
-// ahead of others. It also keeps each search short.
-const most_minutes_early = 60
 
 // `starts` has a minute for each task. `outings` are grouped by person, and then in order of time.
 pub data Plan { starts: List<Minute>, outings: List<Outing> }
@@ -231,15 +227,17 @@ fn first_opening(is_open: [Bool], window: Span, from: Minute, minutes: Int) -> M
 }
 
 // Tries to bring the team in for this start, and out again. Unless it returns `:started`, the
-// team's itineraries are left unfinished. `earliest` is as for `gather`.
+// team's itineraries are left unfinished. `earliest` is as in a `Summons`.
 fn Planner.attempt(edit self, placed: Placed, earliest: Minute) -> Attempt {
   // Teammates who are late get in each other's way in a full room, which would put the next try off
   // for too long. So they first gather with the run of the plant, and then again if that used it.
   (task, start) = (placed.ordered, placed.start)
-  var team = @gather(task, start, earliest, :anywhere) else return :hopeless
+  summons = Summons { task, start, earliest, leeway: :anywhere }
+  var team = gather(edit @effort, edit @schedule, summons) else return :hopeless
   if team.last_arrival <= start and team.has_detour {
     @schedule.restore(edit @effort, placed.before)
-    team = @gather(task, start, earliest, :no_detour) else return :hopeless
+    team = gather(edit @effort, edit @schedule, Summons { ..summons, leeway: :no_detour })
+      else return :hopeless
   }
 
   if team.last_arrival > start { return :try_again_at(team.last_arrival) }
@@ -254,121 +252,12 @@ fn Planner.attempt(edit self, placed: Placed, earliest: Minute) -> Attempt {
   :started
 }
 
-data Gathering { first_departure: Minute, last_arrival: Minute, has_detour: Bool }
-
-// Brings the team to the task's room. Anyone who'd be outside by `earliest` stays there until then.
-fn Planner.gather(
-  edit self,
-  task: Task,
-  start: Minute,
-  earliest: Minute,
-  leeway: Leeway,
-) -> Gathering? {
-  var first_departure = start, last_arrival = start, has_detour = false
-  for member in task.team {
-    ahead_of_teammates = first_departure - @minutes_to_reach(task, member) - most_minutes_early
-    trip = try @bring_in(member, task, start, max(earliest, ahead_of_teammates), leeway)
-    if trip.departure is some(minute) { first_departure = min(first_departure, minute) }
-    last_arrival = max(last_arrival, trip.arrival)
-    has_detour = has_detour or trip.has_detour
-  }
-
-  Gathering { first_departure, last_arrival, has_detour }
-}
-
-// How long the team needs to come in from outside when it has the plant to itself, or the whole
-// window if that's less.
+// How long the team needs to come in from outside when it has the plant to itself.
 fn Planner.minutes_to_gather(edit self, task: Task) -> Int {
   if @known_gatherings.get(task) is some(minutes) { return minutes }
-  minutes = @rehearse_gathering(task)
+  minutes = gathering.rehearse(edit @effort, @schedule.ledger, task)
   @known_gatherings[task] = minutes
   minutes
-}
-
-fn Planner.rehearse_gathering(edit self, task: Task) -> Int {
-  enough = task.team.sum(member => @minutes_to_reach(task, member) + most_minutes_early)
-  window = Span { start: 0, end: min(enough, @schedule.ledger.window.minutes()) }
-  var rehearsal = Planner {
-    schedule: Schedule(Ledger(copy @schedule.ledger.floor, window)),
-    effort: @effort,
-  }
-
-  team = rehearsal.gather(task, window.end, window.start, :no_detour)
-  @effort = rehearsal.effort
-  window.end - (team?.first_departure else window.start)
-}
-
-fn Planner.minutes_to_reach(self, task: Task, member: Member) -> Int {
-  floor = @schedule.ledger.floor
-  floor.fewest_minutes(outside_id, floor.id(task.room), with_cart: member.cart is not none)
-    else panic("`never_possible` found a way in")
-}
-
-// `departure` is when someone sets out from outside, or none if they stay inside.
-data Trip { departure: Minute?, arrival: Minute, has_detour: Bool }
-
-// Someone who's late still takes their turns, so that the last arrival shows how long the whole
-// team needs.
-fn Planner.bring_in(
-  edit self,
-  member: Member,
-  task: Task,
-  start: Minute,
-  earliest: Minute,
-  leeway: Leeway,
-) -> Trip? {
-  var outings = @schedule.withdraw(member.person)
-  is_staying = can_go_on(outings, member) and out_at(outings) > earliest
-  if not is_staying and not @schedule.finish(edit @effort, edit outings) { return none }
-  room = @schedule.ledger.floor.id(task.room)
-  (from, route) = try @set_out(edit outings, member, room, start, earliest, leeway)
-  extend(edit outings, member, route.steps)
-  if route.arrival == start {
-    span = Span { start, end: start + task.minutes }
-    clothing = @schedule.ledger.floor.rooms[room].grade
-    extend(edit outings, member, [
-      Step { place: task.room, span, activity: :work(task.name), clothing },
-    ])
-  }
-
-  entry = outings[outings.size - 1].span().start
-  @schedule.commit(edit @effort, member.person, outings)
-  Trip {
-    departure: if entry >= from.minute { entry } else { none },
-    arrival: route.arrival,
-    has_detour: leeway is not :no_detour
-      and @schedule.ledger.floor.has_detour_in(route.steps, from.room, member.cart is not none),
-  }
-}
-
-// Returns where the member's route to a room begins, and that route. If it begins inside, this
-// drops their old way out. Someone who'd be outside by `earliest` stays there until then.
-fn Planner.set_out(
-  edit self,
-  edit outings: List<Outing>,
-  member: Member,
-  room: Size,
-  due: Minute,
-  earliest: Minute,
-  leeway: Leeway,
-) -> (Position, Route)? {
-  outside_from = outings.last().map(last => last.span().end) else @schedule.ledger.window.start
-  if can_go_on(outings, member) {
-    last = outings[outings.size - 1]
-    from = @schedule.start_of_way_out(last)
-    if (outside_from > earliest or @schedule.leaves_by_detour(last))
-        and route_to(edit @effort, @schedule.ledger, member, from, room, due, leeway)
-          is some(route) {
-      return (@schedule.drop_way_out(edit outings), route)
-    }
-  }
-
-  if outings.last() is some(last) and not last.is_finished() { return none }
-
-  // Their old way out may be one that a search can't find: a detour, or one with a turn that was
-  // booked before the layout made turns shorter.
-  from = Position { room: outside_id, minute: max(outside_from, earliest) }
-  (from, try route_to(edit @effort, @schedule.ledger, member, from, room, due, leeway))
 }
 
 // Someone who has no way out would have none if they finished later in the same stay. So the next

@@ -4,6 +4,7 @@ import ./cart { Cart, Load }
 import ./crowd_check
 import ./model
 import ./name { Name }
+import ./outing { Step }
 import ./plant { Airlock, Door, Plant, Room }
 import ./route_check
 import ./safety

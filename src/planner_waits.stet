@@ -163,7 +163,9 @@ fn Planner.excess_wait(
     (@schedule.ledger.floor.id(last.task.room), @schedule.ledger.floor.id(next.task.room))
   worth = min(minutes_worth_waiting(@schedule.ledger.floor, member, from, to), most_minutes_early)
   for_round_trip = next.start - last.end() - worth
-  if for_round_trip <= @minutes_to_reach(next.task, member) { return 0 }  // This saves rehearsing.
+
+  // This saves rehearsing.
+  if for_round_trip <= minutes_to_reach(@schedule.ledger.floor, next.task, member) { return 0 }
 
   // A team may be slower in the order that it really leaves in, and no later start would mend that.
   going_out = max(@minutes_to_leave(last.task), @minutes_to_leave(last.ordered))
