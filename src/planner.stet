@@ -83,32 +83,19 @@ fn one_after_another(
 }
 
 fn place_all(edit effort: Effort, take ledger: Ledger, tasks: [Task], inside: [Outing]) -> Plan {
-  with_planner(edit effort, ledger, inside, planner => planner.complete(tasks))
+  var planner = Planner(edit effort, ledger, inside)
+  planner.complete(edit effort, tasks)
 }
 
-// What the planner spends counts even if `work` fails.
-fn with_planner<T>(
-  edit effort: Effort,
-  take ledger: Ledger,
-  inside: [Outing],
-  work: fn(edit Planner) -> T fails Unplannable | TooHard,
-) -> T {
-  var planner = Planner { schedule: Schedule(ledger), effort }
-  for outing in inside {
-    planner.schedule.commit(edit planner.effort, outing.person, [outing])
-  }
-
-  outcome = work(edit planner) catch e {
-    effort = planner.effort
-    fail e
-  }
-
-  effort = planner.effort
-  outcome
+// It starts from these outings, which have to fit in the ledger.
+fn Planner.new(edit effort: Effort, take ledger: Ledger, inside: [Outing]) -> Planner {
+  var schedule = Schedule(ledger)
+  for outing in inside { schedule.commit(edit effort, outing.person, [outing]) }
+  Planner { schedule }
 }
 
 // Places tasks until this many have a start.
-fn Planner.place(edit self, tasks: [Task], count: Size) {
+fn Planner.place(edit self, edit effort: Effort, tasks: [Task], count: Size) {
   opening = @schedule.ledger.window.start
   while @placed.size < count {
     at = @placed.size
@@ -118,15 +105,15 @@ fn Planner.place(edit self, tasks: [Task], count: Size) {
       if task.waits_for(earlier.task) { earliest = max(earliest, earlier.end()) }
     }
 
-    added = @add(task, earliest, tasks[at + 1..])
+    added = @add(edit effort, task, earliest, tasks[at + 1..])
       else fail Unplannable { task: at, reason: :no_time }
 
     var placed = replace(edit @placed, [])
     placed.push(added)
-    if @let_out_of_gaps(placed) is some(delay) {
+    if @let_out_of_gaps(edit effort, placed) is some(delay) {
       @put_off_until[delay.task] = delay.start
       for undone in reverse placed.split_off(delay.task) {
-        @schedule.restore(edit @effort, undone.before)
+        @schedule.restore(edit effort, undone.before)
       }
     }
 
@@ -135,8 +122,8 @@ fn Planner.place(edit self, tasks: [Task], count: Size) {
 }
 
 // Places the tasks that are left, and returns the plan.
-fn Planner.complete(edit self, tasks: [Task]) -> Plan {
-  @place(tasks, tasks.size)
+fn Planner.complete(edit self, edit effort: Effort, tasks: [Task]) -> Plan {
+  @place(edit effort, tasks, tasks.size)
 
   // Someone who's boxed in by what a revision keeps has no task to put off.
   outings = @schedule.outings()
@@ -162,7 +149,6 @@ fn never_possible(ledger: Ledger, task: Task) -> Reason? {
 
 type Planner {
   schedule: Schedule,
-  effort: Effort,
   placed: List<Placed> = [],
   put_off_until: Map<Int, Minute> = Map(),  // by the task's position
   pinned: Size = 0,  // This many of the first tasks have to start as the window does.
@@ -182,23 +168,30 @@ fn Placed.end(self) -> Minute { @start + @task.minutes }
 
 // Returns none if the task doesn't fit in the window, or is pinned and can't start at once.
 // `to_come` are the tasks listed after it.
-fn Planner.add(edit self, task: Task, earliest: Minute, to_come: [Task]) -> Placed? {
+fn Planner.add(
+  edit self,
+  edit effort: Effort,
+  task: Task,
+  earliest: Minute,
+  to_come: [Task],
+) -> Placed? {
   // Those who are inside go first, so that their old ways out don't hold up the rest.
   var ordered = copy task
   ordered.team.sort_by(member => not can_go_on(@schedule.itinerary(member.person), member))
   finishers = task.team.filter(member => not to_come.any(other => other.has(member.person)))
   is_pinned = @placed.size < @pinned
-  most_lead = most_minutes_early + if is_pinned { 0 } else { @minutes_to_gather(ordered) }
+  most_lead = most_minutes_early
+    + if is_pinned { 0 } else { @minutes_to_gather(edit effort, ordered) }
   before = Map.of(ordered.team, member => (member.person, @schedule.withdraw(member.person)))
   is_open = @open_minutes(task)
   var placed = Placed { task, ordered, start: earliest, before }
   loop {
-    @effort.check()
-    @schedule.restore(edit @effort, placed.before)
+    effort.check()
+    @schedule.restore(edit effort, placed.before)
     placed.start = try first_opening(is_open, @schedule.ledger.window, placed.start, task.minutes)
     if is_pinned and placed.start > @schedule.ledger.window.start { return none }
-    placed.start = match @attempt(placed, placed.start - most_lead) {
-      :started => @let_out(placed, finishers) else return placed
+    placed.start = match @attempt(edit effort, placed, placed.start - most_lead) {
+      :started => @let_out(edit effort, placed, finishers) else return placed
       :try_again_at(later) => later
       :hopeless => return none
     }
@@ -228,15 +221,15 @@ fn first_opening(is_open: [Bool], window: Span, from: Minute, minutes: Int) -> M
 
 // Tries to bring the team in for this start, and out again. Unless it returns `:started`, the
 // team's itineraries are left unfinished. `earliest` is as in a `Summons`.
-fn Planner.attempt(edit self, placed: Placed, earliest: Minute) -> Attempt {
+fn Planner.attempt(edit self, edit effort: Effort, placed: Placed, earliest: Minute) -> Attempt {
   // Teammates who are late get in each other's way in a full room, which would put the next try off
   // for too long. So they first gather with the run of the plant, and then again if that used it.
   (task, start) = (placed.ordered, placed.start)
   summons = Summons { task, start, earliest, leeway: :anywhere }
-  var team = gather(edit @effort, edit @schedule, summons) else return :hopeless
+  var team = gather(edit effort, edit @schedule, summons) else return :hopeless
   if team.last_arrival <= start and team.has_detour {
-    @schedule.restore(edit @effort, placed.before)
-    team = gather(edit @effort, edit @schedule, Summons { ..summons, leeway: :no_detour })
+    @schedule.restore(edit effort, placed.before)
+    team = gather(edit effort, edit @schedule, Summons { ..summons, leeway: :no_detour })
       else return :hopeless
   }
 
@@ -245,17 +238,17 @@ fn Planner.attempt(edit self, placed: Placed, earliest: Minute) -> Attempt {
   end = Position { room: @schedule.ledger.floor.id(task.room), minute: start + task.minutes }
   for member in task.team {
     var outings = @schedule.withdraw(member.person)
-    if not @schedule.finish(edit @effort, edit outings) { return @after_being_trapped(member, end) }
-    @schedule.commit(edit @effort, member.person, outings)
+    if not @schedule.finish(edit effort, edit outings) { return @after_being_trapped(member, end) }
+    @schedule.commit(edit effort, member.person, outings)
   }
 
   :started
 }
 
 // How long the team needs to come in from outside when it has the plant to itself.
-fn Planner.minutes_to_gather(edit self, task: Task) -> Int {
+fn Planner.minutes_to_gather(edit self, edit effort: Effort, task: Task) -> Int {
   if @known_gatherings.get(task) is some(minutes) { return minutes }
-  minutes = gathering.rehearse(edit @effort, @schedule.ledger, task)
+  minutes = gathering.rehearse(edit effort, @schedule.ledger, task)
   @known_gatherings[task] = minutes
   minutes
 }

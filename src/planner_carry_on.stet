@@ -84,12 +84,8 @@ fn Revision.order_for(self, edit effort: Effort, pinned: [Int]) -> Positions? {
   kept = @inside.map(outing => outing.cut_at(@from()))
   for _ in 0..=most_reorderings {
     tasks = order.map(at => @tasks[at])
-    with_planner(
-      edit effort,
-      copy @ledger,
-      kept,
-      planner => planner.pin(tasks, pinned.size),
-    ) catch Unplannable(e) {
+    var planner = Planner(edit effort, copy @ledger, kept)
+    planner.pin(edit effort, tasks, pinned.size) catch Unplannable(e) {
       if e.task == 0 { break }
       misfit = order.remove(e.task)
       order.insert(0, misfit)
@@ -150,30 +146,28 @@ fn Revision.plan_in_order(
     if ways_out.get(outing.person) == :before_pinned { outing } else { outing.cut_at(@from()) }
   })
 
-  found = with_planner(edit effort, copy @ledger, so_far, planner => {
-    planner.pin(tasks, pinned)
-    for outing in @inside {
-      if ways_out.get(outing.person) == :after_pinned { planner.try_to_finish(outing.person) }
+  var planner = Planner(edit effort, copy @ledger, so_far)
+  planner.pin(edit effort, tasks, pinned) catch Unplannable(_) { return none }
+  for outing in @inside {
+    if ways_out.get(outing.person) == :after_pinned {
+      planner.try_to_finish(edit effort, outing.person)
     }
-
-    planner.complete(tasks)
-  }) catch Unplannable(_) {
-    return none
   }
 
+  found = planner.complete(edit effort, tasks) catch Unplannable(_) { return none }
   var starts = List.filled(order.size, 0)
   for turn, at in order { starts[at] = found.starts[turn] }
   Plan { starts, outings: found.outings }
 }
 
 // Places this many of the first tasks, and keeps them from being put off.
-fn Planner.pin(edit self, tasks: [Task], count: Size) {
+fn Planner.pin(edit self, edit effort: Effort, tasks: [Task], count: Size) {
   @pinned = count
-  @place(tasks, count)
+  @place(edit effort, tasks, count)
 }
 
-fn Planner.try_to_finish(edit self, person: Str) {
+fn Planner.try_to_finish(edit self, edit effort: Effort, person: Str) {
   var outings = @schedule.withdraw(person)
-  _ = @schedule.finish(edit @effort, edit outings)
-  @schedule.commit(edit @effort, person, outings)
+  _ = @schedule.finish(edit effort, edit outings)
+  @schedule.commit(edit effort, person, outings)
 }

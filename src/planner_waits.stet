@@ -7,31 +7,31 @@ part of planner
 // How much later someone may be out than the last of their team would be in an empty plant.
 const most_minutes_shut_in = 60
 
-fn Planner.out_by(edit self, placed: Placed) -> Minute {
-  placed.end() + @minutes_to_leave(placed.task) + most_minutes_shut_in
+fn Planner.out_by(edit self, edit effort: Effort, placed: Placed) -> Minute {
+  placed.end() + @minutes_to_leave(edit effort, placed.task) + most_minutes_shut_in
 }
 
 // How long the team needs to get outside when it has the plant to itself, or the whole window if
 // that's less.
-fn Planner.minutes_to_leave(edit self, task: Task) -> Int {
+fn Planner.minutes_to_leave(edit self, edit effort: Effort, task: Task) -> Int {
   if @known_exits.get(task) is some(minutes) { return minutes }
-  minutes = @rehearse_leaving(task)
+  minutes = rehearse_leaving(edit effort, @schedule.ledger, task)
   @known_exits[task] = minutes
   minutes
 }
 
-fn Planner.rehearse_leaving(edit self, task: Task) -> Int {
-  (floor, room) = (@schedule.ledger.floor, @schedule.ledger.floor.id(task.room))
+fn rehearse_leaving(edit effort: Effort, ledger: Ledger, task: Task) -> Int {
+  (floor, room) = (ledger.floor, ledger.floor.id(task.room))
   enough = task.team.sum(member => {
     fewest = floor.fewest_minutes(room, outside_id, with_cart: member.cart is not none)
     most_minutes_shut_in + (fewest else panic("`never_possible` found a way out"))
   })
 
-  window = Span { start: 0, end: min(enough, @schedule.ledger.window.minutes()) }
+  window = Span { start: 0, end: min(enough, ledger.window.minutes()) }
   var rehearsal = Ledger(copy floor, window), last_out = 0
   for member in task.team {
-    steps = route_out(edit @effort, rehearsal, member, Position { room, minute: 0 })
-      else return window.end
+    steps =
+      route_out(edit effort, rehearsal, member, Position { room, minute: 0 }) else return window.end
     way_out = member.outing(steps)
     rehearsal.reserve(way_out)
     last_out = max(last_out, way_out.span().end)
@@ -43,7 +43,7 @@ fn Planner.rehearse_leaving(edit self, task: Task) -> Int {
 // Sees that these members, who go outside after the task, are out in time and by no detour. If some
 // can't be, this returns the next start that's worth trying, and leaves their itineraries
 // unfinished. That start has to suit the last of them, or a queue would take a try for each person.
-fn Planner.let_out(edit self, placed: Placed, members: [Member]) -> Minute? {
+fn Planner.let_out(edit self, edit effort: Effort, placed: Placed, members: [Member]) -> Minute? {
   var next_starts = List<Minute>()
   for member in members {
     at = @schedule.itinerary(member.person).find_where(outing => outing.span().has(placed.start))
@@ -52,13 +52,13 @@ fn Planner.let_out(edit self, placed: Placed, members: [Member]) -> Minute? {
     if not @schedule.leaves_by_detour(@schedule.itinerary(member.person)[at]) {
       out = @schedule.itinerary(member.person)[at].span().end
       if out <= placed.end() + most_minutes_shut_in { continue }  // This saves rehearsing.
-      if out <= @out_by(placed) { continue }
+      if out <= @out_by(edit effort, placed) { continue }
     }
 
     var outings = @schedule.withdraw(member.person)
     rest = outings.split_off(at + 1)
-    if @hurry_out(edit outings, placed) is some(later) { next_starts.push(later) }
-    @schedule.commit(edit @effort, member.person, outings + rest)
+    if @hurry_out(edit effort, edit outings, placed) is some(later) { next_starts.push(later) }
+    @schedule.commit(edit effort, member.person, outings + rest)
   }
 
   next_starts.max()
@@ -66,12 +66,17 @@ fn Planner.let_out(edit self, placed: Placed, members: [Member]) -> Minute? {
 
 // Finds a new way out for a withdrawn itinerary whose last task is `placed`. If there's none, or
 // even the fastest is too late, this returns the next start that's worth trying.
-fn Planner.hurry_out(edit self, edit outings: List<Outing>, placed: Placed) -> Minute? {
-  (last, due) = (outings[outings.size - 1], @out_by(placed))
+fn Planner.hurry_out(
+  edit self,
+  edit effort: Effort,
+  edit outings: List<Outing>,
+  placed: Placed,
+) -> Minute? {
+  (last, due) = (outings[outings.size - 1], @out_by(edit effort, placed))
   member = last.member()
   from = @schedule.drop_way_out(edit outings)
   var later = @schedule.ledger.window.end
-  if route_out(edit @effort, @schedule.ledger, member, from, due) is some(steps) {
+  if route_out(edit effort, @schedule.ledger, member, from, due) is some(steps) {
     extend(edit outings, member, steps)
     minutes_late = out_at(outings) - due
     if minutes_late <= 0 { return none }
@@ -90,7 +95,7 @@ data Delay { task: Size, start: Minute }
 
 // Sees that nobody in the newest task's team is shut in between their previous task and that one.
 // If it returns a delay, the team's itineraries are left unfinished.
-fn Planner.let_out_of_gaps(edit self, placed: [Placed]) -> Delay? {
+fn Planner.let_out_of_gaps(edit self, edit effort: Effort, placed: [Placed]) -> Delay? {
   (earlier, next) = (placed[..placed.size - 1], placed[placed.size - 1])
   stayers = next.task.team.filter(member => {
     @schedule.itinerary(member.person).size == next.before[member.person].size
@@ -100,10 +105,10 @@ fn Planner.let_out_of_gaps(edit self, placed: [Placed]) -> Delay? {
     at = earlier.find_last_where(each => each.task.has(member.person)) else continue
     later = if stayers.has(member) {
       // Work that carries on isn't put off for a wait that's shorter than being shut in.
-      if at < @pinned and next.start <= @out_by(earlier[at]) { continue }
-      @limit_wait(member, earlier[at], next, stayers)
+      if at < @pinned and next.start <= @out_by(edit effort, earlier[at]) { continue }
+      @limit_wait(edit effort, member, earlier[at], next, stayers)
     } else {
-      @let_out(earlier[at], [member])
+      @let_out(edit effort, earlier[at], [member])
     }
 
     if later is some(start) { return Delay { task: at, start } }
@@ -116,24 +121,27 @@ fn Planner.let_out_of_gaps(edit self, placed: [Placed]) -> Delay? {
 // If there's no time for that, it returns the next start that's worth trying for `last`.
 fn Planner.limit_wait(
   edit self,
+  edit effort: Effort,
   member: Member,
   last: Placed,
   next: Placed,
   stayers: [Member],
 ) -> Minute? {
-  excess = @excess_wait(member, last, next, stayers)
+  excess = @excess_wait(edit effort, member, last, next, stayers)
   if excess <= 0 { return none }
 
   rest = @schedule.withdraw(member.person)
     .flat_map(outing => outing.steps)
     .filter(step => step.span.start >= next.start)
   var outings = next.before[member.person]
-  if @hurry_out(edit outings, last) is some(later) { return min(later, last.start + excess) }
+  if @hurry_out(edit effort, edit outings, last) is some(later) {
+    return min(later, last.start + excess)
+  }
 
-  earliest = next.start - @minutes_to_gather(next.task) - most_minutes_early
+  earliest = next.start - @minutes_to_gather(edit effort, next.task) - most_minutes_early
   from = Position { room: outside_id, minute: max(out_at(outings), earliest) }
   route = route_to(
-    edit @effort,
+    edit effort,
     @schedule.ledger,
     member,
     from,
@@ -142,7 +150,7 @@ fn Planner.limit_wait(
   )
   if route is some(back) and back.arrival == next.start {
     extend(edit outings, member, back.steps + rest)
-    @schedule.commit(edit @effort, member.person, outings)
+    @schedule.commit(edit effort, member.person, outings)
     return none
   }
 
@@ -154,6 +162,7 @@ fn Planner.limit_wait(
 // that they'd choose in an empty plant, given the queue of `stayers` that they'd be coming back in.
 fn Planner.excess_wait(
   edit self,
+  edit effort: Effort,
   member: Member,
   last: Placed,
   next: Placed,
@@ -168,7 +177,8 @@ fn Planner.excess_wait(
   if for_round_trip <= minutes_to_reach(@schedule.ledger.floor, next.task, member) { return 0 }
 
   // A team may be slower in the order that it really leaves in, and no later start would mend that.
-  going_out = max(@minutes_to_leave(last.task), @minutes_to_leave(last.ordered))
+  going_out =
+    max(@minutes_to_leave(edit effort, last.task), @minutes_to_leave(edit effort, last.ordered))
   way_out = next.before[member.person].last() else panic("they work on `last`")
   out = if @schedule.leaves_by_detour(way_out) {
     @schedule.ledger.window.end
@@ -179,6 +189,6 @@ fn Planner.excess_wait(
   held_up = out - last.end() - going_out
   if held_up <= 0 { return 0 }
 
-  coming_back = @minutes_to_gather(Task { ..next.task, team: stayers })
+  coming_back = @minutes_to_gather(edit effort, Task { ..next.task, team: stayers })
   min(held_up, for_round_trip - going_out - coming_back)
 }
