@@ -84,8 +84,8 @@ fn Revision.order_for(self, edit effort: Effort, pinned: [Int]) -> Positions? {
   kept = @inside.map(outing => outing.cut_at(@from()))
   for _ in 0..=most_reorderings {
     tasks = order.map(at => @tasks[at])
-    var planner = Planner(edit effort, copy @ledger, kept)
-    planner.pin(edit effort, tasks, pinned.size) catch Unplannable(e) {
+    var placer = Placer(edit effort, copy @ledger, kept)
+    placer.pin(edit effort, tasks, pinned.size) catch Unplannable(e) {
       if e.task == 0 { break }
       misfit = order.remove(e.task)
       order.insert(0, misfit)
@@ -146,27 +146,21 @@ fn Revision.plan_in_order(
     if ways_out.get(outing.person) == :before_pinned { outing } else { outing.cut_at(@from()) }
   })
 
-  var planner = Planner(edit effort, copy @ledger, so_far)
-  planner.pin(edit effort, tasks, pinned) catch Unplannable(_) { return none }
+  var placer = Placer(edit effort, copy @ledger, so_far)
+  placer.pin(edit effort, tasks, pinned) catch Unplannable(_) { return none }
   for outing in @inside {
     if ways_out.get(outing.person) == :after_pinned {
-      planner.try_to_finish(edit effort, outing.person)
+      placer.try_to_finish(edit effort, outing.person)
     }
   }
 
-  found = planner.complete(edit effort, tasks) catch Unplannable(_) { return none }
+  found = placer.complete(edit effort, tasks) catch Unplannable(_) { return none }
   var starts = List.filled(order.size, 0)
   for turn, at in order { starts[at] = found.starts[turn] }
   Plan { starts, outings: found.outings }
 }
 
-// Places this many of the first tasks, and keeps them from being put off.
-fn Planner.pin(edit self, edit effort: Effort, tasks: [Task], count: Size) {
-  @pinned = count
-  @place(edit effort, tasks, count)
-}
-
-fn Planner.try_to_finish(edit self, edit effort: Effort, person: Str) {
+fn Placer.try_to_finish(edit self, edit effort: Effort, person: Str) {
   var outings = @schedule.withdraw(person)
   _ = @schedule.finish(edit effort, edit outings)
   @schedule.commit(edit effort, person, outings)

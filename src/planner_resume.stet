@@ -16,16 +16,3 @@ fn resume(edit effort: Effort, take ledger: Ledger, tasks: [Task], inside: [Outi
   // The work before the wait can't be put off, so it's no reason to refuse.
   place_all(edit effort, ledger, tasks, inside) catch Unplannable(_) { direct }
 }
-
-// Whether the person is still neither at work nor outside, long after this way would have them out.
-fn Plan.holds_up(self, way_out: Outing, from: Minute) -> Bool {
-  @released_at(way_out.person, from) >= way_out.span().end + most_minutes_shut_in
-}
-
-// When someone who's inside at `from` first starts work or gets outside.
-fn Plan.released_at(self, person: Str, from: Minute) -> Minute {
-  steps = @outings.filter(outing => outing.person == person).flat_map(outing => outing.steps)
-  steps.first_where(
-    step => step.span.start >= from and step.activity is :work(_) | :leave
-  )?.span.start else panic("they have a task")
-}

@@ -1,19 +1,21 @@
-// Keeps people from being shut in after a task, when others are in their way out.
+// Judges how people leave after a task, by rules 7 and 14 of NOTES.md. Nobody may be shut in, wait
+// inside for too long between two tasks, or go out by a detour. If a better way out doesn't mend
+// that, this says how far to put the task off.
 //
 // A way out is judged only once it's known to be needed, since the next task may replace it. So a
-// booking that shuts nobody in is planned as if none of this were here.
+// booking that breaks neither rule is planned as if none of this were here.
 part of planner
 
 // How much later someone may be out than the last of their team would be in an empty plant.
 const most_minutes_shut_in = 60
 
-fn Planner.out_by(edit self, edit effort: Effort, placed: Placed) -> Minute {
+fn Placer.out_by(edit self, edit effort: Effort, placed: Placed) -> Minute {
   placed.end() + @minutes_to_leave(edit effort, placed.task) + most_minutes_shut_in
 }
 
 // How long the team needs to get outside when it has the plant to itself, or the whole window if
 // that's less.
-fn Planner.minutes_to_leave(edit self, edit effort: Effort, task: Task) -> Int {
+fn Placer.minutes_to_leave(edit self, edit effort: Effort, task: Task) -> Int {
   if @known_exits.get(task) is some(minutes) { return minutes }
   minutes = rehearse_leaving(edit effort, @schedule.ledger, task)
   @known_exits[task] = minutes
@@ -43,14 +45,15 @@ fn rehearse_leaving(edit effort: Effort, ledger: Ledger, task: Task) -> Int {
 // Sees that these members, who go outside after the task, are out in time and by no detour. If some
 // can't be, this returns the next start that's worth trying, and leaves their itineraries
 // unfinished. That start has to suit the last of them, or a queue would take a try for each person.
-fn Planner.let_out(edit self, edit effort: Effort, placed: Placed, members: [Member]) -> Minute? {
+fn Placer.let_out(edit self, edit effort: Effort, placed: Placed, members: [Member]) -> Minute? {
   var next_starts = List<Minute>()
   for member in members {
-    at = @schedule.itinerary(member.person).find_where(outing => outing.span().has(placed.start))
+    itinerary = @schedule.itinerary(member.person)
+    at = itinerary.find_where(outing => outing.span().has(placed.start))
       else panic("they work on the task")
 
-    if not @schedule.leaves_by_detour(@schedule.itinerary(member.person)[at]) {
-      out = @schedule.itinerary(member.person)[at].span().end
+    if not @schedule.leaves_by_detour(itinerary[at]) {
+      out = itinerary[at].span().end
       if out <= placed.end() + most_minutes_shut_in { continue }  // This saves rehearsing.
       if out <= @out_by(edit effort, placed) { continue }
     }
@@ -66,7 +69,7 @@ fn Planner.let_out(edit self, edit effort: Effort, placed: Placed, members: [Mem
 
 // Finds a new way out for a withdrawn itinerary whose last task is `placed`. If there's none, or
 // even the fastest is too late, this returns the next start that's worth trying.
-fn Planner.hurry_out(
+fn Placer.hurry_out(
   edit self,
   edit effort: Effort,
   edit outings: List<Outing>,
@@ -84,10 +87,7 @@ fn Planner.hurry_out(
   }
 
   // Finishing later in the same stay gets nobody out sooner, but a later stay might.
-  match @after_being_trapped(member, from) {
-    :try_again_at(next_stay) => min(later, next_stay)
-    else => later
-  }
+  min(later, end_of_stay(@schedule.ledger, member, from) else later)
 }
 
 // The task at this position has to be placed again, no earlier than `start`.
@@ -95,7 +95,7 @@ data Delay { task: Size, start: Minute }
 
 // Sees that nobody in the newest task's team is shut in between their previous task and that one.
 // If it returns a delay, the team's itineraries are left unfinished.
-fn Planner.let_out_of_gaps(edit self, edit effort: Effort, placed: [Placed]) -> Delay? {
+fn Placer.let_out_of_gaps(edit self, edit effort: Effort, placed: [Placed]) -> Delay? {
   (earlier, next) = (placed[..placed.size - 1], placed[placed.size - 1])
   stayers = next.task.team.filter(member => {
     @schedule.itinerary(member.person).size == next.before[member.person].size
@@ -119,7 +119,7 @@ fn Planner.let_out_of_gaps(edit self, edit effort: Effort, placed: [Placed]) -> 
 
 // If the member would wait inside for too long between these tasks, this sends them out and back.
 // If there's no time for that, it returns the next start that's worth trying for `last`.
-fn Planner.limit_wait(
+fn Placer.limit_wait(
   edit self,
   edit effort: Effort,
   member: Member,
@@ -140,14 +140,8 @@ fn Planner.limit_wait(
 
   earliest = next.start - @minutes_to_gather(edit effort, next.task) - most_minutes_early
   from = Position { room: outside_id, minute: max(out_at(outings), earliest) }
-  route = route_to(
-    edit effort,
-    @schedule.ledger,
-    member,
-    from,
-    @schedule.ledger.floor.id(next.task.room),
-    next.start,
-  )
+  room = @schedule.ledger.floor.id(next.task.room)
+  route = route_to(edit effort, @schedule.ledger, member, from, room, next.start)
   if route is some(back) and back.arrival == next.start {
     extend(edit outings, member, back.steps + rest)
     @schedule.commit(edit effort, member.person, outings)
@@ -160,7 +154,7 @@ fn Planner.limit_wait(
 // How much later `last` would have to end for the member's wait to be allowed. It's allowed if they
 // could have left as usual, since then staying was the better route. Otherwise it has to be one
 // that they'd choose in an empty plant, given the queue of `stayers` that they'd be coming back in.
-fn Planner.excess_wait(
+fn Placer.excess_wait(
   edit self,
   edit effort: Effort,
   member: Member,
@@ -168,27 +162,35 @@ fn Planner.excess_wait(
   next: Placed,
   stayers: [Member],
 ) -> Int {
-  (from, to) =
-    (@schedule.ledger.floor.id(last.task.room), @schedule.ledger.floor.id(next.task.room))
-  worth = min(minutes_worth_waiting(@schedule.ledger.floor, member, from, to), most_minutes_early)
+  (floor, closing) = (@schedule.ledger.floor, @schedule.ledger.window.end)
+  (from, to) = (floor.id(last.task.room), floor.id(next.task.room))
+  worth = min(minutes_worth_waiting(floor, member, from, to), most_minutes_early)
   for_round_trip = next.start - last.end() - worth
 
   // This saves rehearsing.
-  if for_round_trip <= minutes_to_reach(@schedule.ledger.floor, next.task, member) { return 0 }
+  if for_round_trip <= minutes_to_reach(floor, next.task, member) { return 0 }
 
   // A team may be slower in the order that it really leaves in, and no later start would mend that.
   going_out =
     max(@minutes_to_leave(edit effort, last.task), @minutes_to_leave(edit effort, last.ordered))
   way_out = next.before[member.person].last() else panic("they work on `last`")
-  out = if @schedule.leaves_by_detour(way_out) {
-    @schedule.ledger.window.end
-  } else {
-    way_out.span().end
-  }
-
+  out = if @schedule.leaves_by_detour(way_out) { closing } else { way_out.span().end }
   held_up = out - last.end() - going_out
   if held_up <= 0 { return 0 }
 
   coming_back = @minutes_to_gather(edit effort, Task { ..next.task, team: stayers })
   min(held_up, for_round_trip - going_out - coming_back)
+}
+
+// Whether the person is still neither at work nor outside, long after this way would have them out.
+fn Plan.holds_up(self, way_out: Outing, from: Minute) -> Bool {
+  @released_at(way_out.person, from) >= way_out.span().end + most_minutes_shut_in
+}
+
+// When someone who's inside at `from` first starts work or gets outside.
+fn Plan.released_at(self, person: Str, from: Minute) -> Minute {
+  steps = @outings.filter(outing => outing.person == person).flat_map(outing => outing.steps)
+  steps.first_where(
+    step => step.span.start >= from and step.activity is :work(_) | :leave
+  )?.span.start else panic("they have a task")
 }
