@@ -273,10 +273,7 @@ test "tasks that don't fit together are done one after another" {
 
   (tasks, ledger) = ([prep, Task { ..prep, name: "pack", team }], ledger_of(plant, end: 1_000))
   var effort = Effort.for_plan()
-  expect plan_together(edit effort, ledger, tasks, []) fails Unplannable {
-    task: 1,
-    reason: :no_time,
-  }
+  expect as_listed(edit effort, ledger, tasks, []) fails Unplannable { task: 1, reason: :no_time }
 
   expect plan(ledger, tasks).starts == [10, 160]
 }

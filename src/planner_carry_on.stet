@@ -10,36 +10,36 @@ const most_reorderings = 3
 type Positions = List<Int>
 
 // Returns a plan in which as many tasks carry on as can, with those listed first preferred. That's
-// `as_listed`, unless pinning does better.
+// `best`, the plan so far, unless pinning does better.
 fn carry_on(
   edit effort: Effort,
   ledger: Ledger,
   tasks: [Task],
   inside: [Outing],
-  take as_listed: Plan?,
+  take best: Plan?,
 ) -> Plan? {
-  var revision = Revision { ledger, tasks, inside, best: as_listed }
-  wanted = revision.all().filter(at => revision.can_carry_on(at))
-  if wanted.is_empty() or revision.pin(edit effort, wanted) { return revision.best }
+  var pinning = Pinning { ledger, tasks, inside, best }
+  wanted = pinning.all().filter(at => pinning.can_carry_on(at))
+  if wanted.is_empty() or pinning.pin(edit effort, wanted) { return pinning.best }
 
   // It's much quicker to place just the pinned tasks, and the rest can nearly always wait for them.
   likely = most_allowed(wanted, pinned => {
-    revision.has_pinned(pinned) or revision.order_for(edit effort, pinned) is not none
+    pinning.has_pinned(pinned) or pinning.order_for(edit effort, pinned) is not none
   })
 
-  if likely.is_empty() or (likely != wanted and revision.pin(edit effort, likely)) {
-    return revision.best
+  if likely.is_empty() or (likely != wanted and pinning.pin(edit effort, likely)) {
+    return pinning.best
   }
 
   // Finding which of them is in the way takes a whole plan for each. That has a limit of its own,
   // so that it can't get a revision for hundreds of people refused.
   var allowance = Effort.for_improving()
-  _ = most_allowed(wanted, pinned => revision.pin(edit allowance, pinned)) catch e {
-    if revision.best is none { fail e }
+  _ = most_allowed(wanted, pinned => pinning.pin(edit allowance, pinned)) catch e {
+    if pinning.best is none { fail e }
   }
 
   effort.include(allowance)
-  revision.best
+  pinning.best
 }
 
 // Takes each position in turn, if it's allowed along with those taken so far.
@@ -53,14 +53,14 @@ fn most_allowed(wanted: [Int], are_allowed: fn([Int]) -> Bool fails TooHard) -> 
   taken
 }
 
-// What `plan` was asked for, and the best plan so far.
-type Revision { ledger: read Ledger, tasks: [Task], inside: [Outing], best: Plan? }
+// The search for which tasks to pin: what `plan` was asked for, and the best plan so far.
+type Pinning { ledger: read Ledger, tasks: [Task], inside: [Outing], best: Plan? }
 
-fn Revision.from(self) -> Minute { @ledger.window.start }
-fn Revision.all(self) -> Positions { List.filled_by(@tasks.size, at => at) }
+fn Pinning.from(self) -> Minute { @ledger.window.start }
+fn Pinning.all(self) -> Positions { List.filled_by(@tasks.size, at => at) }
 
 // Whether the task's whole team is at work in its room, and nothing holds it back.
-fn Revision.can_carry_on(self, at: Int) -> Bool {
+fn Pinning.can_carry_on(self, at: Int) -> Bool {
   task = @tasks[at]
   is_held_back = (task.not_before else @from()) > @from() or @tasks[..at].any(earlier => {
     task.after.has(earlier.name) or task.team.any(member => earlier.has(member.person))
@@ -72,12 +72,12 @@ fn Revision.can_carry_on(self, at: Int) -> Bool {
   }))
 }
 
-fn Revision.has_pinned(self, pinned: [Int]) -> Bool {
+fn Pinning.has_pinned(self, pinned: [Int]) -> Bool {
   @best is some(found) and pinned.all(at => found.starts[at] == @from())
 }
 
 // Returns an order of all the tasks that begins with the pinned ones, and lets those start at once.
-fn Revision.order_for(self, edit effort: Effort, pinned: [Int]) -> Positions? {
+fn Pinning.order_for(self, edit effort: Effort, pinned: [Int]) -> Positions? {
   // A way out can only block work that ends later, so the longest task goes first. One that still
   // doesn't fit is moved to the front, where nobody has taken the places that its team needs.
   var order = pinned.sorted_by(at => -@tasks[at].minutes) + @all().filter(at => not pinned.has(at))
@@ -103,7 +103,7 @@ fn Revision.order_for(self, edit effort: Effort, pinned: [Int]) -> Positions? {
 type WayOut = with_next_task | after_pinned | before_pinned
 
 // Sees that the best plan has these tasks carry on, or else returns false and leaves it alone.
-fn Revision.pin(edit self, edit effort: Effort, pinned: [Int]) -> Bool {
+fn Pinning.pin(edit self, edit effort: Effort, pinned: [Int]) -> Bool {
   if @has_pinned(pinned) { return true }
   order = @order_for(edit effort, pinned) else return false
   others = @inside.filter(outing => not pinned.any(at => @tasks[at].has(outing.person)))
@@ -128,13 +128,13 @@ fn Revision.pin(edit self, edit effort: Effort, pinned: [Int]) -> Bool {
 }
 
 // A wait that the best plan has too is no reason to stop anyone's work.
-fn Revision.shuts_in(self, plan: Plan, way_out: Outing) -> Bool {
+fn Pinning.shuts_in(self, plan: Plan, way_out: Outing) -> Bool {
   if not plan.holds_up(way_out, @from()) { return false }
   best = @best else return true
   plan.released_at(way_out.person, @from()) > best.released_at(way_out.person, @from())
 }
 
-fn Revision.plan_in_order(
+fn Pinning.plan_in_order(
   self,
   edit effort: Effort,
   order: Positions,

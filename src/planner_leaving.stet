@@ -87,7 +87,8 @@ fn Placer.hurry_out(
   }
 
   // Finishing later in the same stay gets nobody out sooner, but a later stay might.
-  min(later, end_of_stay(@schedule.ledger, member, from) else later)
+  next_stay = end_of_stay(@schedule.ledger, member, from) else return later
+  min(later, next_stay)
 }
 
 // The task at this position has to be placed again, no earlier than `start`.

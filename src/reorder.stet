@@ -36,7 +36,7 @@ pub fn suggest(ledger: Ledger, tasks: [Task], changes: Int, inside: [Outing] = [
   for order in orders.sorted_by(order => estimator.changes(order)).first_items(tries) {
     if estimator.changes(order) >= fewest { break }  // No plan takes fewer than its estimate.
     reordered = order.map(at => tasks[at])
-    plan = planner.plan_within(edit effort, copy ledger, reordered, inside) catch e {
+    plan = planner.plan_within(edit effort, ledger, reordered, inside) catch e {
       match e {
         planner.Unplannable(_) => continue
         TooHard(_) => break

@@ -1,6 +1,5 @@
 // Puts a revised booking together, from what's kept, the ways out and a plan for the new tasks.
 import ./booking { Booking, Revision }
-import ./effort { Effort }
 import ./ledger { Ledger }
 import ./minute { Minute }
 import ./outing { Outing }
@@ -33,33 +32,15 @@ pub fn revise(take ledger: Ledger, was: Booking, tasks: [Task], until: Minute, b
   if not tasks.is_empty() {
     for outing in leaving { ledger.reserve(outing) }
     ledger.close_at(until)
-    var effort = Effort.for_plan()
-    plan = planner.plan_within(edit effort, ledger, tasks, inside) catch planner.Unplannable(e) {
-      // A stored detour is no reason to refuse, so whoever can't get off theirs goes out by it.
-      strays = inside.filter(outing => is_on_stored_detour(ledger, outing, under_way))
-      if strays.is_empty() { fail e }
-      for outing in strays { ledger.reserve(outing) }
-      revised.plan.outings += strays
-      inside.retain(outing => not strays.has(outing))
-      planner.plan_within(edit effort, ledger, tasks, inside)
-    }
-
+    (plan, sent_out) = planner.plan_revision(edit ledger, tasks, edit inside, stored: under_way)
     revised.suggestion = reorder.suggest(ledger, tasks, plan.changes(), inside)
     revised.tasks.extend(tasks)
     revised.plan.starts += plan.starts
-    revised.plan.outings += plan.outings
+    revised.plan.outings += sent_out + plan.outings
   }
 
   revised.plan.outings.sort_by(outing => (outing.person[..], outing.span().start))
   revised
-}
-
-// Whether this way out is a detour, for someone whose stored outing was about to have one too.
-fn is_on_stored_detour(ledger: Ledger, way_out: Outing, stored: [Outing]) -> Bool {
-  ledger.has_detour_after_kept_steps(way_out)
-    and stored.any(
-      outing => outing.person == way_out.person and ledger.has_detour_after_kept_steps(outing)
-    )
 }
 
 // Someone whose kept steps take them outside sets out afresh, like a newcomer.
