@@ -3,8 +3,9 @@ import error
 import server/http { Request, Response, SignedIn, Staff }
 import server/verbs { Verbs }
 import ./booking { Booking }
-import ./new_booking { NewBooking, clock_set_back }
+import ./new_booking { NewBooking }
 import ./new_revision { NewRevision }
+import ./refusals { clock_set_back }
 import ./state { database, State }
 import ./views { BookingView }
 

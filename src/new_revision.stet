@@ -3,8 +3,10 @@ import error
 import json { Json }
 import ./booking { Booking, longest_booking }
 import ./minute { Span, rounded_down, rounded_up }
-import ./new_booking { NewTask, clock_set_back, most_tasks }
+import ./new_tasks { NewTask, most_tasks }
 import ./plant { invalid }
+import ./refusals { clock_set_back, or_refuse }
+import ./reservations { ledger_for }
 import ./reviser
 import ./state { State }
 
@@ -24,14 +26,14 @@ pub fn NewRevision.plan(self, state: State, id: Str, by: Str, now: Moment) -> Bo
     fail invalid("tasks", "would make over 60, with those that are kept")
   }
 
-  tasks = new_booking.resolve(@tasks, state, kept)
+  tasks = new_tasks.resolve(@tasks, state, kept)
 
   // The reviser relies on the old outings, which are still safe unless the clock was set back.
   if not state.accepts(id, was, from) { fail clock_set_back() }
 
   end = if tasks.is_empty() { was.span().end } else { max(was.span().end, until) }
-  ledger = new_booking.ledger_for(state, Span { start: from, end }, except: id)
-  revised = new_booking.or_refuse(() => reviser.revise(ledger, was, tasks, until, by))
+  ledger = ledger_for(state, Span { start: from, end }, except: id)
+  revised = or_refuse(() => reviser.revise(ledger, was, tasks, until, by))
   Booking { ..revised, garments: state.garments_to_revise(was) }
 }
 
