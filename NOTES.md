@@ -91,27 +91,19 @@ Comments in the source cite these by number.
   with no order, even if another would fit.
 
 ### Revisions
-- A revision takes effect at a whole minute, which has to be after the booking's first step begins
-  and before its last one ends. It may be earlier than the last revision's, and both are listed.
+- A revision may take effect earlier than the last one did, and both are listed.
 - An airlock turn that ends just as a revision takes effect still keeps the step after it. A task
   that would start just then is dropped.
 - A team that finishes just as a revision takes effect is still at work, and one that's only about
-  to start isn't. Work carries on even if a task that's listed earlier wants one of its carts.
+  to start isn't. Work carries on even if its `not_before` is that very minute, or a task that's
+  listed earlier wants one of its carts.
 - A revision's `until` has to be after it takes effect, even if there are no new tasks.
 - A revision's change into a grade that its booking has no garments for uses the layout's. That
   happens if the layout has gained a grade since.
 - A revision's preview has the booking's id, and lists the revision.
 
-### Requests, layouts and days
+### Requests and days
 - A `cart` or a `carries` that's null is the same as none.
-- If `from` has passed, planning begins at the next whole minute. If `until` has, it's refused.
-- Any supervisor may replace or cancel any booking until its first step. One that has ended can be
-  deleted, and is kept until then. In between it can only be revised.
-- A layout's new garments don't reach bookings that were already made. A booking keeps the garments
-  that it was given, and a day's stock counts those. To give it the new ones, replace it.
-- A layout is refused if a booking that hasn't ended would break a rule in it. The reply's `date` is
-  the first such day. It's also refused if it regrades a room that such a booking uses, even to a
-  dirtier grade. A person or a cart can't be removed until their bookings have ended.
-- A day's list of bookings only sums them up, and has no `revisions`.
+- A booking whose `until` has passed is refused.
 - An outing that crosses midnight is in both days' itineraries. A turn and its garments belong to
   the day on which the turn starts.
