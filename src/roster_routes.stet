@@ -1,7 +1,7 @@
 // The routes for the people and the carts that can be booked.
 import error
 import json { Json }
-import server/http { Created, Reply, Request, Response, SignedIn, Staff }
+import server/http { Created, Request, Response, SignedIn, Staff }
 import server/verbs { Verbs }
 import ./cart { Cart }
 import ./name { Label, Name }

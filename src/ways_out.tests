@@ -3,7 +3,7 @@ import ./minute { Span }
 import ./model
 import ./name { Name }
 import ./planner
-import ./plant { Airlock, Door, Grade, Plant, Room }
+import ./plant { Door, Grade, Plant, Room }
 import ./safety
 import ./samples { describe, ledger_of, outing_of, sample_plant, task_for }
 
